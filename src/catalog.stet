@@ -1,0 +1,103 @@
+// Which registry turns which identifiers into which facts, for which purposes, and how fast.
+import json { Json }
+import time
+
+// The name of a registry or a lookup. A lookup's name is a part of its URL.
+pub type Name = Text where is_name(it), "must be letters, digits, _ and -"
+
+pub type FieldName = Text where not it.is_empty(), "can't be empty"
+pub type Purpose = Text where not it.is_empty(), "can't be empty"
+pub type FieldNames = List<FieldName> where not it.is_empty(), "can't be empty"
+pub type Count = Int where it >= 1
+
+// Positions in `Catalog.registries` and `Catalog.lookups`.
+pub type RegistryId = Size
+pub type LookupId = Size
+
+fn is_name(text: Str) -> Bool {
+  not text.is_empty() and text.bytes.all(c => c.is_letter() or c.is_digit() or c is '_' | '-')
+}
+
+pub data Limits {
+  max_batch: Count,       // keys in one call
+  max_concurrent: Count,  // calls at once
+  max_calls: Count,       // calls in any one `period`
+  period: time.Milliseconds = 1s,
+  timeout: time.Milliseconds = 2s,
+  batch_wait: time.Milliseconds = 20ms,  // how long a lookup waits for others to share its call
+}
+  where period > 0s, "period_ms must be above 0",
+    timeout > 0s, "timeout_ms must be above 0",
+    batch_wait >= 0s, "batch_wait_ms can't be negative"
+
+pub Limits is Json {
+  period as "period_ms"
+  timeout as "timeout_ms"
+  batch_wait as "batch_wait_ms"
+}
+
+// One thing that a registry can be asked. `purposes` has no default, since it controls access.
+pub data Service is Json {
+  name: Name,
+  needs: FieldNames,
+  gives: FieldNames,
+  purposes: List<Purpose>,
+}
+
+pub data Registry { name: Name, limits: Limits, services: List<Service> }
+
+// A service, with what the worker has to know about its registry.
+pub data Lookup {
+  id: LookupId,
+  registry: RegistryId,
+  source: Text,  // how a report cites it, such as "business/company"
+  name: Name,
+  needs: List<FieldName>,
+  gives: List<FieldName>,
+  purposes: List<Purpose>,
+  max_batch: Count,
+}
+
+pub fn Lookup.permits(self, purpose: Str) -> Bool { @purposes.has(purpose) }
+
+// Lookups keep the order of the catalog file, which is the operator's order of preference.
+pub type Catalog { pub readonly registries: List<Registry>, pub readonly lookups: List<Lookup> }
+
+pub type Repeated { what: Text }
+
+pub Repeated is Shown {
+  fn text(self) -> Text { "{@what} is listed twice" }
+}
+
+pub fn Catalog.new(take registries: List<Registry>) -> Catalog {
+  refuse_repeats("the registry", registries.map(registry => registry.name))
+
+  var lookups = List<Lookup>()
+  for registry_id, registry in registries {
+    for service in registry.services {
+      source = "{registry.name}/{service.name}"
+      refuse_repeats("in what {source} needs,", service.needs)
+      refuse_repeats("in what {source} gives,", service.gives)
+      lookups.push(Lookup {
+        id: lookups.size,
+        registry: registry_id,
+        source,
+        name: service.name,
+        needs: service.needs,
+        gives: service.gives,
+        purposes: service.purposes,
+        max_batch: registry.limits.max_batch,
+      })
+    }
+  }
+
+  refuse_repeats("the lookup", lookups.map(lookup => lookup.source))
+  Catalog { registries, lookups }
+}
+
+fn refuse_repeats(kind: Str, names: [Text]) {
+  var seen = Set<Text>()
+  for name in names {
+    if not seen.add(name) { fail Repeated { what: "{kind} {name}" } }
+  }
+}

@@ -1,0 +1,29 @@
+// Reads the catalog file, which is the only place that a registry's address can come from.
+import error
+import json { Json }
+import settings
+import system
+import web
+import ./catalog { Catalog, Limits, Name, Registry, Service }
+
+pub data CatalogFile is Json { registries: List<RegistryEntry> }
+
+data RegistryEntry { name: Name, url: system.Setting, limits: Limits, lookups: List<Service> }
+
+// `sites` has the address of each of the catalog's registries.
+pub data Config { catalog: Catalog, sites: List<web.Site> }
+
+pub fn CatalogFile.config(self) -> Config {
+  registries = @registries.map(entry => Registry {
+    name: entry.name,
+    limits: entry.limits,
+    services: entry.lookups,
+  })
+
+  Config { catalog: Catalog.new(registries), sites: @registries.map(entry => entry.site()) }
+}
+
+fn RegistryEntry.site(self) -> web.Site {
+  url = settings.parse_url(@url) else fail error.other("the url of {@name} isn't http or https")
+  web.site(url)
+}

@@ -1,0 +1,40 @@
+// These tests run the real main on a simulated machine.
+import server/scenarios { CommandResult, run_command, write_file }
+
+with scenarios
+
+const small_catalog = """
+  \{"registries": [\{
+    "name": "business", "url": "http://business.example",
+    "limits": \{"max_batch": 5, "max_concurrent": 1, "max_calls": 10\},
+    "lookups": [\{"name": "company", "needs": ["code"], "gives": ["name"], "purposes": ["grant"]\}]
+  \}]\}
+  """
+
+// Returns what the command says of the small catalog after one change to it.
+fn complaint(before: Str, after: Str) -> Text {
+  write_file("catalog.json", small_catalog.replace(before, after))
+  run = run_command("catalog.json")
+  expect run.exit_code == 2 and run.stdout == ""
+  run.stderr
+}
+
+test "a good catalog is accepted" {
+  scenarios.run(main, autostart: false, files: [("catalog.json", small_catalog)], () => {
+    expect run_command("catalog.json") == CommandResult {}
+  })
+}
+
+test "a mistake in the catalog is named, and stops the worker from starting" {
+  scenarios.run(main, autostart: false, () => {
+    expect run_command("missing.json").exit_code == 2
+    expect complaint(`"max_batch": 5`, `"max_batch": 0`).contains("max_batch")
+    expect complaint(`10}`, `10, "period_ms": 0}`).contains("period_ms must be above 0")
+    expect complaint(`, "purposes": ["grant"]`, "").contains("purposes")
+    expect complaint(`"max_calls"`, `"max_call"`).contains("max_call")
+    expect complaint(`["code"]`, `[]`).contains("can't be empty")
+    expect complaint(`["name"]`, `["name", "name"]`).contains("name is listed twice")
+    expect complaint(`"company"`, `".."`).contains("must be letters")
+    expect complaint("http:", "ftp:").contains("isn't http or https")
+  })
+}
