@@ -1,0 +1,65 @@
+// Values, and the chains of sources behind them.
+
+pub data Pair { field: Text, value: Text }
+
+// The identifiers that a lookup is made with, in the order of its `needs`.
+pub type Key = List<Pair>
+
+// A value that a lookup returned for a key.
+pub data Finding { pair: Pair, source: Text, key: Key }
+
+// Where one value came from. It starts with what the applicant wrote, and ends with that value.
+pub data Chain { given: List<Pair>, steps: List<Finding> }
+
+pub spec fn is_stated(known: Map<Text, Text>, pair: Pair) -> Bool {
+  known.get(pair.field) == pair.value
+}
+
+pub spec fn is_found(findings: [Finding], pair: Pair) -> Bool {
+  any finding in findings { finding.pair == pair }
+}
+
+// Each finding was looked up by values that are on the form or were found before it.
+pub spec fn is_grounded(known: Map<Text, Text>, findings: [Finding]) -> Bool {
+  every at, finding in findings {
+    every pair in finding.key { is_stated(known, pair) or is_found(findings[..at], pair) }
+  }
+}
+
+// Every identifier that a step uses is in the chain too, ahead of that step.
+pub spec fn Chain.is_complete(self) -> Bool {
+  every at, step in @steps {
+    every pair in step.key { @given.has(pair) or is_found(@steps[..at], pair) }
+  }
+}
+
+// Returns the chain that leads to the last of the findings.
+pub fn chain_to_last(known: Map<Text, Text>, findings: [Finding]) -> Chain {
+  require findings.size > 0
+  proved require is_grounded(known, findings)
+  claim result.is_complete()
+  claim result.steps.last() == findings.last()
+  claim every step in result.steps { findings.has(step) }
+  claim every pair in result.given { is_stated(known, pair) }
+
+  // Walk back in time. `needed` has the identifiers whose source hasn't been reached yet.
+  last = findings.size - 1
+  var steps: List<Finding> = [findings[last]], needed = copy findings[last].key
+  for at in reverse 0..last {
+    invariant every pair in needed { is_stated(known, pair) or is_found(findings[..at], pair) }
+
+    finding = findings[at]
+    if needed.has(finding.pair) and is_first_source(known, findings[..at], finding.pair) {
+      needed.retain(pair => pair != finding.pair)
+      needed.append(finding.key.filter(pair => not needed.has(pair)))
+      steps.insert(0, finding)
+    }
+  }
+
+  Chain { given: needed, steps }
+}
+
+// A finding that only confirms a value is no part of the chains that use the value.
+fn is_first_source(known: Map<Text, Text>, earlier: [Finding], pair: Pair) -> Bool {
+  known.get(pair.field) != pair.value and not earlier.any(finding => finding.pair == pair)
+}

@@ -1,0 +1,23 @@
+const code = Pair { field: "code", value: "10" }
+const plot = Pair { field: "plot", value: "P1" }
+const year = Pair { field: "year", value: "2026" }
+const area = Pair { field: "area", value: "40" }
+
+const known = Map<Text, Text>.of_pairs([("code", "10"), ("year", "2026")])
+
+test "a chain has the steps that led to a value, and no others" {
+  to_plot = Finding { pair: plot, source: "a", key: [code] }
+  to_name = Finding { pair: Pair { field: "name", value: "Kask" }, source: "a", key: [code] }
+  to_area = Finding { pair: area, source: "b", key: [plot, year] }
+  expect chain_to_last(known, [to_plot, to_name, to_area])
+    == Chain { given: [year, code], steps: [to_plot, to_area] }
+}
+
+test "a chain leaves out findings that only confirmed an identifier" {
+  to_plot = Finding { pair: plot, source: "a", key: [code] }
+  code_again = Finding { pair: code, source: "b", key: [plot] }
+  plot_again = Finding { pair: plot, source: "c", key: [code] }
+  to_area = Finding { pair: area, source: "d", key: [plot] }
+  expect chain_to_last(known, [to_plot, code_again, plot_again, to_area])
+    == Chain { given: [code], steps: [to_plot, to_area] }
+}
