@@ -5,9 +5,7 @@ import time
 // The name of a registry or a lookup. A lookup's name is a part of its URL.
 pub type Name = Text where is_name(it), "must be letters, digits, _ and -"
 
-pub type FieldName = Text where not it.is_empty(), "can't be empty"
-pub type Purpose = Text where not it.is_empty(), "can't be empty"
-pub type FieldNames = List<FieldName> where not it.is_empty(), "can't be empty"
+pub type FieldNames = List<Text> where not it.is_empty(), "can't be empty"
 pub type Count = Int where it >= 1
 
 // Positions in `Catalog.registries` and `Catalog.lookups`.
@@ -37,12 +35,7 @@ pub Limits is Json {
 }
 
 // One thing that a registry can be asked. `purposes` has no default, since it controls access.
-pub data Service is Json {
-  name: Name,
-  needs: FieldNames,
-  gives: FieldNames,
-  purposes: List<Purpose>,
-}
+pub data Service is Json { name: Name, needs: FieldNames, gives: FieldNames, purposes: List<Text> }
 
 pub data Registry { name: Name, limits: Limits, services: List<Service> }
 
@@ -52,9 +45,9 @@ pub data Lookup {
   registry: RegistryId,
   source: Text,  // how a report cites it, such as "business/company"
   name: Name,
-  needs: List<FieldName>,
-  gives: List<FieldName>,
-  purposes: List<Purpose>,
+  needs: List<Text>,
+  gives: List<Text>,
+  purposes: List<Text>,
   max_batch: Count,
 }
 

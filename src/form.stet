@@ -1,15 +1,15 @@
 // An application form, as it arrives.
 import json { Json }
 import time
-import ./catalog { FieldName, Purpose }
 
-pub type Value = Text where not it.is_empty(), "can't be empty"
+pub type Known = Map<Text, Text>
+  where it.all((_, value) => not value.is_empty()), "can't have an empty value"
 
 pub data Form {
   id: Text,
-  purpose: Purpose,
-  known: Map<FieldName, Value>,
-  wanted: List<FieldName>,
+  purpose: Text,
+  known: Known,
+  wanted: List<Text>,
   deadline: time.Milliseconds,  // counted from when the form is read
   cross_check: Bool = false,    // ask every permitted source, and not just one
 } where deadline >= 0s, "deadline_ms can't be negative"

@@ -1,0 +1,140 @@
+// One form, and all that has been learned for it. Only this module can add to a dossier, so the
+// rules about what may reach a form are here.
+import json { Json }
+import ./catalog { Lookup, LookupId }
+import ./facts { Chain, Finding, Key, Pair }
+import ./form { Form }
+
+// What a registry said about one key.
+pub type Answer = record(Map<Text, Text>) | no_record
+
+pub type Fault = timed_out | unavailable
+
+// What has become of a lookup. One that's `refused` reached a registry that gave no usable answer
+// for this key. Unlike a fault, that isn't tried again.
+pub table Outcome | is_answer: Bool | is_final: Bool | is_fault: Bool {
+  found           | true            | true           | false
+  no_record       | true            | true           | false
+  refused         | false           | true           | false
+  unanswered      | false           | false          | false
+  timed_out       | false           | false          | true
+  unavailable     | false           | false          | true
+}
+
+pub Outcome is Json
+
+pub type Dossier {
+  pub readonly form: Form,
+  pub readonly findings: List<Finding> = [],
+  pub readonly outcomes: Map<LookupId, Outcome> = Map(),
+}
+  // Everything that was found goes back, step by step, to what's on the form.
+  claim facts.is_grounded(@form.known, @findings)
+
+pub fn Dossier.new(take form: Form) -> Dossier {
+  claim result.findings.is_empty() and result.outcomes.is_empty()
+
+  Dossier { form }
+}
+
+// The value that's used for a field: the applicant's own, or else the first that was found. It
+// never changes, so each lookup has one key for as long as the form is open.
+pub fn Dossier.value(self, field: Str) -> Str? {
+  if @form.known.get(field) is some(stated) { return stated }
+  (try @findings.first_where(finding => finding.pair.field == field)).pair.value
+}
+
+pub spec fn Dossier.holds(self, pair: Pair) -> Bool {
+  facts.is_stated(@form.known, pair) or facts.is_found(@findings, pair)
+}
+
+// Returns none while one of the lookup's identifiers is missing.
+pub fn Dossier.key_for(self, lookup: Lookup) -> Key? {
+  claim if result is some(key) {
+    key.map(pair => pair.field) == lookup.needs and every pair in key { @holds(pair) }
+  }
+
+  var key = Key()
+  for field in lookup.needs { key.push(Pair { field, value: try @value(field) }) }
+  key
+}
+
+pub fn Dossier.is_answered(self, id: LookupId) -> Bool { @outcomes.get(id)?.is_answer else false }
+pub fn Dossier.is_settled(self, id: LookupId) -> Bool { @outcomes.get(id)?.is_final else false }
+pub fn Dossier.has_fault(self, id: LookupId) -> Bool { @outcomes.get(id)?.is_fault else false }
+
+// A second try keeps the fault of the first, until the registry answers.
+pub fn Dossier.note_sent(edit self, id: LookupId) {
+  claim every any_id: LookupId { @is_answered(any_id) == (old self).is_answered(any_id) }
+
+  if not @outcomes.has(id) { @outcomes[id] = :unanswered }
+}
+
+pub fn Dossier.note_fault(edit self, id: LookupId, fault: Fault) {
+  // A fault never passes for an answer.
+  claim not @is_answered(id)
+  claim every other: LookupId {
+    other == id or @outcomes.get(other) == (old @outcomes).get(other)
+  }
+
+  @outcomes[id] = match fault {
+    :timed_out => :timed_out
+    :unavailable => :unavailable
+  }
+}
+
+// Takes this form's part of the answers to a batch, which may be for many other forms too.
+pub fn Dossier.receive(edit self, lookup: Lookup, answers: Map<Key, Answer>) {
+  // All that's added is from the record for this form's own key, and is a field that the catalog
+  // lists.
+  claim @findings.size >= old @findings.size and @findings[..old @findings.size] == old @findings
+  claim every finding in @findings[old @findings.size..] {
+    (old self).key_for(lookup) == finding.key and is_from(finding, lookup, answers)
+  }
+
+  // The lookup counts as answered only if the registry spoke of this key.
+  claim @is_answered(lookup.id) == ((old self).key_for(lookup) is some(own) and answers.has(own))
+  claim every other: LookupId {
+    other == lookup.id or @outcomes.get(other) == (old @outcomes).get(other)
+  }
+
+  key = @key_for(lookup) else panic("a lookup is only made once its identifiers are known")
+  @outcomes[lookup.id] = match answers.get(key) {
+    none => :refused
+    some(:no_record) => :no_record
+    some(:record(record)) => {
+      for field in lookup.gives {
+        value = record.get(field) else continue
+        @findings.push(Finding { pair: Pair { field, value }, source: lookup.source, key })
+      }
+
+      :found
+    }
+  }
+}
+
+spec fn is_from(finding: Finding, lookup: Lookup, answers: Map<Key, Answer>) -> Bool {
+  finding.source == lookup.source
+    and lookup.gives.has(finding.pair.field)
+    and answers.get(finding.key) is some(:record(record))
+    and record.get(finding.pair.field) == finding.pair.value
+}
+
+// One source's word for a field.
+pub data Sourced { value: Text, chain: Chain }
+
+// Returns what each source says of a field, starting with the value that's in use.
+pub fn Dossier.sources(self, field: Str) -> List<Sourced> {
+  var sources = List<Sourced>()
+  if @form.known.get(field) is some(value) {
+    sources.push(Sourced { value, chain: Chain { given: [Pair { field, value }], steps: [] } })
+  }
+
+  for at, finding in @findings {
+    if finding.pair.field != field { continue }
+    chain = facts.chain_to_last(@form.known, @findings[..at + 1])
+    sources.push(Sourced { value: finding.pair.value, chain })
+  }
+
+  sources
+}

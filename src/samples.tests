@@ -1,0 +1,66 @@
+// A small catalog, and short ways to write forms and answers.
+import ./catalog { Catalog, Limits, Lookup, Registry, Service }
+import ./dossier { Answer, Dossier }
+import ./facts { Key, Pair }
+import ./form { Form }
+
+pub const roomy = Limits { max_batch: 100, max_concurrent: 10, max_calls: 1000 }
+
+// There are two routes from a code to an address, and the one through the tax board is longer.
+pub fn sample_catalog(limits: Limits = roomy) -> Catalog {
+  Catalog.new([
+    Registry {
+      name: "business",
+      limits,
+      services: [service("company", "code", "name address_id", "grant permit")],
+    },
+    Registry {
+      name: "tax",
+      limits,
+      services: [
+        service("vat", "code", "vat_number", "grant"),
+        service("payer", "vat_number", "name address_id", "grant"),
+        service("turnover", "code year", "turnover", "grant"),
+      ],
+    },
+    Registry {
+      name: "land",
+      limits,
+      services: [service("address", "address_id", "address", "grant permit")],
+    },
+  ]) catch e {
+    panic("{e}")
+  }
+}
+
+pub fn service(name: Str, needs: Str, gives: Str, purposes: Str) -> Service {
+  Service { name, needs: words(needs), gives: words(gives), purposes: words(purposes) }
+}
+
+pub fn lookup_named(name: Str) -> Lookup {
+  sample_catalog().lookups.first_where(lookup => lookup.name == name) else panic("no such lookup")
+}
+
+fn words(text: Str) -> List<Text> { text.words().map(word => Text(word)) }
+
+// Reads "code=10 year=2026".
+pub fn key(text: Str) -> Key {
+  text.words().map(word => {
+    (field, value) = word.cut('=')
+    Pair { field, value: value else panic("a pair has an =") }
+  })
+}
+
+pub fn fields(text: Str) -> Map<Text, Text> { Map.of(key(text), pair => (pair.field, pair.value)) }
+
+pub fn sample_form(known: Str, wanted: Str, purpose: Str = "grant") -> Form {
+  Form { id: known, purpose, known: fields(known), wanted: words(wanted), deadline: 10s }
+}
+
+// Gives the dossier a lookup's answer for its key. An empty text stands for "no record".
+pub fn answer(edit dossier: Dossier, name: Str, record: Str) {
+  lookup = lookup_named(name)
+  own = dossier.key_for(lookup) else panic("the form lacks an identifier")
+  reply: Answer = if record.is_empty() { :no_record } else { :record(fields(record)) }
+  dossier.receive(lookup, Map.of_pairs([(own, reply)]))
+}
