@@ -44,6 +44,8 @@ pub fn Dossier.value(self, field: Str) -> Str? {
   (try @findings.first_where(finding => finding.pair.field == field)).pair.value
 }
 
+pub fn Dossier.has(self, field: Str) -> Bool { @value(field) is not none }
+
 pub spec fn Dossier.holds(self, pair: Pair) -> Bool {
   facts.is_stated(@form.known, pair) or facts.is_found(@findings, pair)
 }

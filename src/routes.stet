@@ -1,0 +1,112 @@
+// Plans chains of lookups. A form's plan is made afresh whenever something is learned for it, so
+// only the next steps are returned.
+import ./catalog { Catalog, Lookup, LookupId }
+import ./dossier { Dossier }
+
+// For each field that a form lacks but could get, the last lookup of the shortest chain to it.
+pub type Reach = Map<Text, LookupId>
+
+pub fn can_get(dossier: Dossier, reach: Reach, field: Str) -> Bool {
+  reach.has(field) or dossier.has(field)
+}
+
+pub fn can_make(dossier: Dossier, reach: Reach, lookup: Lookup) -> Bool {
+  lookup.needs.all(field => can_get(dossier, reach, field))
+}
+
+// Finds what the usable lookups could add to a dossier, if each of them gave all of its fields.
+pub fn reach_of(catalog: Catalog, dossier: Dossier, is_usable: fn(Lookup) -> Bool) -> Reach {
+  // No chain is overlooked, however long it is.
+  claim every lookup in catalog.lookups {
+    if is_usable(lookup) and can_make(dossier, result, lookup) {
+      every field in lookup.gives { can_get(dossier, result, field) }
+    }
+  }
+
+  // Each round makes the chains one step longer. Within a round, the catalog's order decides.
+  var reach = Reach()
+  loop {
+    var useful = List<LookupId>()
+    for id, lookup in catalog.lookups {
+      if is_usable(lookup) and adds_to(dossier, reach, lookup) { useful.push(id) }
+    }
+
+    if useful.is_empty() { return reach }
+    for id in useful {
+      for field in catalog.lookups[id].gives {
+        if not can_get(dossier, reach, field) { reach[field] = id }
+      }
+    }
+  }
+}
+
+fn adds_to(dossier: Dossier, reach: Reach, lookup: Lookup) -> Bool {
+  can_make(dossier, reach, lookup) and not lookup.gives.all(field => can_get(dossier, reach, field))
+}
+
+// Returns the lookups that a form needs now, and has the identifiers for. If there are none,
+// nothing more can be found for it. `is_down` has an item for each registry.
+pub fn next_steps(catalog: Catalog, dossier: Dossier, is_down: [Bool]) -> Set<LookupId> {
+  healthy = reach_of(catalog, dossier, lookup => {
+    is_open(dossier, lookup) and not is_down[lookup.registry] and not dossier.has_fault(lookup.id)
+  })
+
+  var steps = Set<LookupId>()
+  for field in dossier.form.wanted {
+    if dossier.form.cross_check or not can_get(dossier, healthy, field) {
+      // With no healthy route, there's no telling which registry will be back first.
+      add_every_route(edit steps, catalog, dossier, field)
+    } else {
+      add_best_route(edit steps, catalog, dossier, healthy, field)
+    }
+  }
+
+  steps
+}
+
+fn is_open(dossier: Dossier, lookup: Lookup) -> Bool {
+  lookup.permits(dossier.form.purpose) and not dossier.is_settled(lookup.id)
+}
+
+fn is_ready(dossier: Dossier, lookup: Lookup) -> Bool {
+  lookup.needs.all(need => dossier.has(need))
+}
+
+fn add_best_route(
+  edit steps: Set<LookupId>,
+  catalog: Catalog,
+  dossier: Dossier,
+  reach: Reach,
+  target: Str,
+) {
+  var pending: List<Text> = [target], seen = Set<LookupId>()
+  while pending.pop() is some(field) {
+    id = reach.get(field) else continue  // The form has it already.
+    if not seen.add(id) { continue }
+    lookup = catalog.lookups[id]
+    if is_ready(dossier, lookup) { steps.add(id) } else { pending.extend(lookup.needs) }
+  }
+}
+
+fn add_every_route(edit steps: Set<LookupId>, catalog: Catalog, dossier: Dossier, target: Str) {
+  // A chain that starts from the target is no way to it.
+  reach =
+    reach_of(catalog, dossier, lookup => is_open(dossier, lookup) and not lookup.needs.has(target))
+
+  form = dossier.form
+  var pending: List<Text> = [target], seen = Set<LookupId>()
+  while pending.pop() is some(field) {
+    for id, lookup in catalog.lookups {
+      if not lookup.gives.has(field) or lookup.needs.has(target) { continue }
+      if not lookup.permits(form.purpose) or not can_make(dossier, reach, lookup) { continue }
+      if not seen.add(id) { continue }
+      if not dossier.is_settled(id) and is_ready(dossier, lookup) { steps.add(id) }
+
+      // A cross-check also covers the identifiers that were found on the way.
+      for need in lookup.needs {
+        is_sure = if form.cross_check { form.known.has(need) } else { dossier.has(need) }
+        if not is_sure { pending.push(need) }
+      }
+    }
+  }
+}

@@ -1,0 +1,77 @@
+import ./catalog { Registry }
+import ./form { Form }
+import ./samples { answer, lookup_named, roomy, sample_catalog, sample_form, service }
+
+// Names the next steps, while the registries in `down` are down.
+fn plan(dossier: Dossier, down: Str = "", catalog: Catalog = sample_catalog()) -> Text {
+  is_down = catalog.registries.map(registry => down.words().has(registry.name))
+  next_steps(catalog, dossier, is_down)
+    .keys()
+    .sorted()
+    .map(id => catalog.lookups[id].name)
+    .join(" ")
+}
+
+fn opened(known: Str, wanted: Str, purpose: Str = "grant") -> Dossier {
+  Dossier.new(sample_form(known, wanted, purpose))
+}
+
+test "the shortest chain is followed a step at a time" {
+  var dossier = opened("code=10", "address")
+  expect plan(dossier) == "company"
+  answer(edit dossier, "company", "address_id=A1")
+  expect plan(dossier) == "address"
+  answer(edit dossier, "address", "address=Pikk")
+  expect plan(dossier) == ""
+}
+
+test "separate chains run side by side, and nothing is asked without need" {
+  expect plan(opened("code=10 year=2026", "name turnover")) == "company turnover"
+  expect plan(opened("code=10", "turnover")) == ""
+  expect plan(opened("code=10 name=Kask", "name")) == ""
+  expect plan(opened("code=10", "shoe_size")) == ""
+}
+
+test "another route is taken when a registry is down, has failed or has no record" {
+  var dossier = opened("code=10", "address")
+  expect plan(dossier, down: "business") == "vat"
+  dossier.note_fault(lookup_named("company").id, :timed_out)
+  expect plan(dossier) == "vat"
+  answer(edit dossier, "company", "")
+  expect plan(dossier) == "vat"
+}
+
+test "when every route is down, all are tried" {
+  expect plan(opened("code=10", "name"), down: "business tax") == "company vat"
+}
+
+test "an outage is no reason to take a route that the purpose doesn't permit" {
+  expect plan(opened("code=10", "address", "permit"), down: "business") == "company"
+  expect plan(opened("code=10", "address", "marketing")) == ""
+}
+
+test "a cross-check asks every source, of the identifiers too" {
+  var dossier = Dossier.new(Form { ..sample_form("code=10", "address"), cross_check: true })
+  expect plan(dossier) == "company vat"
+  answer(edit dossier, "company", "address_id=A1")
+  answer(edit dossier, "address", "address=Pikk")
+  answer(edit dossier, "vat", "vat_number=EE10")
+  expect plan(dossier) == "payer"
+}
+
+test "a circle in the catalog is no route" {
+  catalog = Catalog.new([
+    Registry {
+      name: "r",
+      limits: roomy,
+      services: [
+        service("direct", "a", "goal", "grant"),
+        service("side", "a", "b", "grant"),
+        service("back", "goal", "c", "grant"),
+        service("circle", "b c", "goal", "grant"),
+      ],
+    },
+  ])
+  expect plan(opened("a=1", "goal"), "r", catalog) == "direct"
+  expect plan(opened("b=1", "goal"), "", catalog) == ""
+}
