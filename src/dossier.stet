@@ -125,8 +125,39 @@ spec fn is_from(finding: Finding, lookup: Lookup, answers: Map<Key, Answer>) -> 
 // One source's word for a field.
 pub data Sourced { value: Text, chain: Chain }
 
+// The chain has no gap, holds only what this form stated or found, and ends with the value.
+pub spec fn Dossier.backs(self, field: Str, source: Sourced) -> Bool {
+  chain = source.chain
+  end = chain.steps.last()?.pair else chain.given.last()
+  chain.is_complete()
+    and (every pair in chain.given { facts.is_stated(@form.known, pair) })
+    and (every step in chain.steps { @findings.has(step) })
+    and end is some(last)
+    and last.field == field
+    and last.value == source.value
+}
+
+// Whether the form or any registry has given another value for the pair's field.
+pub fn Dossier.contradicts(self, pair: Pair) -> Bool {
+  (@form.known.get(pair.field) is some(stated) and stated != pair.value)
+    or @findings.any(other => other.pair.field == pair.field and other.pair.value != pair.value)
+}
+
 // Returns what each source says of a field, starting with the value that's in use.
 pub fn Dossier.sources(self, field: Str) -> List<Sourced> {
+  claim every source in result { @backs(field, source) }
+
+  // No source is left out.
+  claim if @form.known.get(field) is some(stated) {
+    any source in result { source.value == stated }
+  }
+
+  claim every finding in @findings {
+    if finding.pair.field == field {
+      any source in result { source.value == finding.pair.value }
+    }
+  }
+
   var sources = List<Sourced>()
   if @form.known.get(field) is some(value) {
     sources.push(Sourced { value, chain: Chain { given: [Pair { field, value }], steps: [] } })

@@ -1,0 +1,52 @@
+import ./dossier { Fault }
+import ./samples { answer, lookup_named, sample_catalog, sample_form }
+
+fn opened(known: Str, wanted: Str, purpose: Str = "grant") -> Dossier {
+  Dossier.new(sample_form(known, wanted, purpose))
+}
+
+fn entry(dossier: Dossier, field: Str) -> Entry { entry_for(sample_catalog(), dossier, field) }
+
+test "a field that can't be asked for says why" {
+  expect entry(opened("code=10", "vat_number", "permit"), "vat_number") == :missing(:not_permitted)
+  expect entry(opened("code=10", "turnover"), "turnover") == :missing(:no_route)
+  expect entry(opened("", "name"), "name") == :missing(:no_route)
+}
+
+test "there's no record only once every route has said so" {
+  var dossier = opened("code=10", "address")
+  answer(edit dossier, "company", "")
+  expect entry(dossier, "address") == :missing(:timed_out)
+  answer(edit dossier, "vat", "")
+  expect entry(dossier, "address") == :missing(:no_record)
+}
+
+test "a fault early in one chain isn't hidden by another chain's lack of a record" {
+  (fault, gap) = each((Fault.timed_out, Gap.timed_out), (Fault.unavailable, Gap.unavailable))
+  var dossier = opened("code=10", "address")
+  answer(edit dossier, "company", "")
+  dossier.note_fault(lookup_named("vat").id, fault)
+  expect entry(dossier, "address") == :missing(gap)
+}
+
+test "a disputed identifier marks the fields that rest on it" {
+  var dossier = opened("code=10", "address vat_number")
+  answer(edit dossier, "company", "name=Kask address_id=A1")
+  answer(edit dossier, "address", "address=Pikk")
+  answer(edit dossier, "vat", "vat_number=EE10")
+  answer(edit dossier, "payer", "name=Tamm address_id=A2")
+
+  report = report_on(sample_catalog(), dossier)
+  expect report.fields["address"] is :disputed(source) and source.value == "Pikk"
+  expect report.fields["vat_number"] is :filled(_)
+  expect report.disagreements.keys() == ["address_id"]  // Nobody asked for the name.
+  expect report.disagreements["address_id"].map(other => other.value) == ["A1", "A2"]
+}
+
+test "a registry that contradicts the applicant is a disagreement" {
+  var dossier = opened("code=10 name=Kask", "address_id")
+  answer(edit dossier, "company", "name=Tamm address_id=A1")
+  report = report_on(sample_catalog(), dossier)
+  expect report.fields["address_id"] is :filled(_)
+  expect report.disagreements["name"].map(source => source.value) == ["Kask", "Tamm"]
+}
