@@ -5,6 +5,8 @@ pub data Pair { field: Text, value: Text }
 // The identifiers that a lookup is made with, in the order of its `needs`.
 pub type Key = List<Pair>
 
+pub fn by_field(key: Key) -> Map<Text, Text> { Map.of(key, pair => (pair.field, pair.value)) }
+
 // A value that a lookup returned for a key.
 pub data Finding { pair: Pair, source: Text, key: Key }
 

@@ -51,7 +51,7 @@ pub fn key(text: Str) -> Key {
   })
 }
 
-pub fn fields(text: Str) -> Map<Text, Text> { Map.of(key(text), pair => (pair.field, pair.value)) }
+pub fn fields(text: Str) -> Map<Text, Text> { facts.by_field(key(text)) }
 
 pub fn sample_form(known: Str, wanted: Str, purpose: Str = "grant") -> Form {
   Form { id: known, purpose, known: fields(known), wanted: words(wanted), deadline: 10s }
