@@ -1,0 +1,57 @@
+// Keeps the calls to one registry within its limits.
+//
+// A registry counts a call when it arrives, which is at some unknown time between when it's sent
+// and when it ends. So here a call counts from when it's sent until a whole period after it ends,
+// and no delay in the network can bunch calls up past the limit.
+import ./catalog { Limits }
+
+// `ended` has the times at which recent calls ended, oldest first.
+pub type Throttle {
+  pub readonly limits: Limits,
+  pub readonly in_flight: Size = 0,
+  pub readonly ended: Deque<MonotonicTime> = Deque(),
+}
+  claim @in_flight <= @limits.max_concurrent
+  claim @in_flight + @ended.size <= @limits.max_calls
+
+pub fn Throttle.new(limits: Limits) -> Throttle { Throttle { limits } }
+
+// When the next call may start. Returns none if a call has to end first.
+pub fn Throttle.opens_at(self) -> MonotonicTime? {
+  if @in_flight >= @limits.max_concurrent { return none }
+  if @in_flight + @ended.size < @limits.max_calls { return MonotonicTime.distant_past() }
+  (try @ended.first()) + @limits.period
+}
+
+// Counts a call, and returns true, if the limits allow one now.
+pub fn Throttle.try_start(edit self, now: MonotonicTime) -> Bool {
+  claim @in_flight == old @in_flight + if result { 1 } else { 0 }
+
+  // Only calls that ended at least a period ago are forgotten.
+  claim @ended.size <= old @ended.size
+  claim every at in 0..old @ended.size {
+    forgotten = old @ended.size - @ended.size
+    if at < forgotten {
+      (old @ended)[at] + @limits.period <= now
+    } else {
+      (old @ended)[at] == @ended[at - forgotten]
+    }
+  }
+
+  while @ended.first() is some(end) and end + @limits.period <= now { @ended.pop_front() }
+  if @in_flight >= @limits.max_concurrent or @in_flight + @ended.size >= @limits.max_calls {
+    return false
+  }
+
+  @in_flight += 1
+  true
+}
+
+pub fn Throttle.finish(edit self, now: MonotonicTime) {
+  require @in_flight > 0
+  claim @in_flight == old @in_flight - 1
+  claim @ended.size == old @ended.size + 1 and @ended.last() == now
+
+  @in_flight -= 1
+  @ended.push_back(now)
+}
