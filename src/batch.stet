@@ -1,0 +1,46 @@
+// One call's worth of questions, from any number of forms. A registry can only be sent a Batch, and
+// only this module can fill one, so no fault in planning can get a forbidden lookup out.
+import ./catalog { Lookup }
+import ./dossier { Answer, Dossier, Fault }
+import ./facts { Key }
+
+// `queries` has each key once, with the purposes of the forms that asked for it.
+pub type Batch { pub readonly lookup: Lookup, pub readonly queries: Map<Key, List<Text>> = Map() }
+  claim @queries.size <= @lookup.max_batch
+  claim every _, purposes in @queries {
+    purposes.size > 0 and every purpose in purposes { @lookup.purposes.has(purpose) }
+  }
+
+// How a call ended. `refused` blames something in the batch, and `failed` blames the registry,
+// which may have said how long to stay away.
+pub type Reply = answered(Map<Key, Answer>) | refused | failed(Fault, Duration?)
+
+pub fn Batch.new(take lookup: Lookup) -> Batch {
+  claim result.queries.is_empty()
+
+  Batch { lookup }
+}
+
+// Adds a form's question, unless that would take the batch past `room` keys or the registry's
+// limit.
+pub fn Batch.add(edit self, dossier: Dossier, room: Int) -> Bool {
+  claim if result { @lookup.purposes.has(dossier.form.purpose) } else { identical(self, old self) }
+
+  // All that it adds is this form's own key.
+  claim every key, _ in @queries { (old @queries).has(key) or dossier.key_for(@lookup) == key }
+
+  purpose = dossier.form.purpose
+  if not @lookup.permits(purpose) {
+    panic("a lookup was planned that the purpose doesn't permit")
+  }
+
+  key = dossier.key_for(@lookup) else panic("a lookup was planned without its identifiers")
+  if edit @queries.get(key) is some(purposes) {
+    purposes.push_unique(purpose)
+    return true
+  }
+
+  if @queries.size >= min(room, @lookup.max_batch) { return false }
+  @queries[key] = [purpose]
+  true
+}
