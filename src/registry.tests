@@ -1,0 +1,58 @@
+import ./dossier { Dossier }
+import ./samples { fields, key, lookup_named, sample_form }
+
+fn reply_to(status: u16, body: Str = "") -> Reply {
+  response = web.Response { status, body: copy body.bytes }
+  reply_from(lookup_named("company"), :response(response), Moment.epoch())
+}
+
+fn answered(answers: [Str]) -> Map<Key, Answer> {
+  :answered(by_key) =
+    reply_to(200, `{"answers":[` + answers.join(",") + "]\}") else panic("it failed")
+  by_key
+}
+
+const kask =
+  `{"key":{"code":"10"},"status":"found","fields":{"name":"Kask","address_id":null,"staff":7}}`
+
+const nobody = `{"key":{"code":"11"},"status":"no_record"}`
+
+test "a call carries the keys and their purposes, and nothing else from the forms" {
+  var batch = Batch.new(lookup_named("company"))
+  expect batch.add(Dossier.new(sample_form("code=11 year=2026", "name")), 9)
+  var http = web.FakeHttp { replies: [web.reply(200, `{"answers":[` + nobody + "]\}")] }
+  with Http = edit http {
+    reply = ask(web.site("https://business.example"), 1s, batch)
+    expect reply is :answered(answers) and answers.get(key("code=11")) == :no_record
+  }
+
+  expect http.sent[0].body == `{"queries":[{"key":{"code":"11"},"purposes":["grant"]}]}`.bytes
+}
+
+test "answers are matched by key" {
+  answers = answered([nobody, kask, kask])
+  expect answers.size == 2
+  expect answers[key("code=10")] == :record(fields("name=Kask"))
+  expect answers[key("code=11")] == :no_record
+}
+
+test "a doubtful answer is left out, and spares the others" {
+  doubtful = each(
+    `{"key":{"code":"11"},"status":"timeout"}`,
+    `{"key":{"code":"11"}}`,
+    `{"key":{"code":"11"},"status":"found"}`,
+    `{"key":{"code":"11"},"status":"found","fields":{"name":7}}`,
+    `{"key":{"code":"11","branch":"2"},"status":"no_record"}`,
+    `{"key":{"code":"11"},"status":"no_record"},{"key":{"code":"11"},"status":"found","fields":{}}`,
+    `{"status":"no_record"}`,
+    "7",
+  )
+  expect answered([doubtful, kask]).keys() == [key("code=10")]
+}
+
+test "an error is never taken for a lack of records" {
+  expect reply_to(each(204, 301, 401, 404, 429, 500, 503)) == :failed(:unavailable, none)
+  expect reply_to(200, each("", "\{\}", "<html>", `{"answers":[`)) == :failed(:unavailable, none)
+  expect reply_to(504) == :failed(:timed_out, none)
+  expect reply_to(400) == :refused
+}
