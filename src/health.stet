@@ -1,0 +1,41 @@
+// Tracks whether a registry is down. One that fails gets a rest, which grows while it keeps
+// failing.
+import ./dossier { Fault }
+
+const first_rest = 100ms
+const longest_rest = 2s
+
+pub type Health {
+  pub readonly fault: Fault? = none,  // how it last failed, if it hasn't worked since
+  pub readonly rests_until: MonotonicTime = MonotonicTime.distant_past(),
+  next_rest: Duration = first_rest,
+}
+
+pub fn Health.new() -> Health { Health {} }
+
+// After its rest, a registry counts as up until a call is on its way to find out. So it gets
+// another chance, but few forms are held up if it's still down.
+pub fn Health.outage(self, has_call: Bool, now: MonotonicTime) -> Fault? {
+  if now < @rests_until { @fault else :unavailable } else if has_call { @fault } else { none }
+}
+
+// `pause` is how long the registry asked to be left alone.
+pub fn Health.note_failure(edit self, fault: Fault, pause: Duration?, now: MonotonicTime) {
+  claim @rests_until >= old @rests_until
+  claim if pause is some(asked) { @rests_until >= now + asked }
+
+  // Calls that were made together and fail together count as one failure.
+  if now >= @rests_until {
+    @rests_until = now + @next_rest
+    @next_rest = min(@next_rest * 2, longest_rest)
+  }
+
+  if pause is some(asked) { @rests_until = max(@rests_until, now + asked) }
+  @fault = fault
+}
+
+// This doesn't end a rest, since the call may be older than the registry's request for one.
+pub fn Health.note_success(edit self) {
+  @fault = none
+  @next_rest = first_rest
+}
