@@ -1,0 +1,127 @@
+import ./catalog { Limits }
+import ./dossier { Answer }
+import ./facts { Key }
+import ./samples { fields, roomy, sample_catalog, sample_form }
+
+// Drives a worker by hand. It keeps the calls that are under way, and every report.
+type Bench {
+  worker: Worker,
+  now: MonotonicTime,
+  calls: List<Call> = [],
+  reports: List<Report> = [],
+}
+
+fn Bench.new(limits: Limits = roomy) -> Bench {
+  Bench { worker: Worker.new(sample_catalog(limits)), now: Clock.monotonic() }
+}
+
+fn Bench.submit(edit self, code: Str, wanted: Str, deadline: Duration = 10s) {
+  @worker.accept(Form { ..sample_form("code={code}", wanted), deadline }, @now)
+}
+
+// Lets time pass, and describes the calls that then start, as in "company 10 11".
+fn Bench.wait(edit self, time: Duration) -> List<Text> {
+  @now = @now + time
+  work = @worker.advance(@now)
+  @calls.extend(work.calls)
+  @reports.extend(work.reports)
+  work.calls.map(call => {
+    "{call.batch.lookup.name} {call.batch.queries.map((key, _) => key[0].value).join(" ")}"
+  })
+}
+
+// Ends the oldest call.
+fn Bench.reply(edit self, reply: Reply) { @worker.finish_call(@calls.remove(0), reply, @now) }
+
+// Answers the oldest call with a record for each of its keys, in order.
+fn Bench.answer(edit self, records: [Str]) {
+  var answers = Map<Key, Answer>()
+  for at, key in @calls[0].batch.queries.keys() { answers[key] = :record(fields(records[at])) }
+  @reply(:answered(answers))
+}
+
+// The value of each report's first field, or why it has none.
+fn Bench.results(self) -> List<Text> {
+  @reports.map(report => match report.fields.values()[0] {
+    :filled(source) | :disputed(source) => source.value
+    :missing(gap) => Text(gap.name)
+  })
+}
+
+test "each step of several forms goes in one call" {
+  var bench = Bench.new()
+  for code in ["10", "11", "10"] { bench.submit(code, "address") }
+  expect bench.wait(19ms) == [] and bench.worker.next_wake() == bench.now + 1ms
+  expect bench.wait(1ms) == ["company 10 11"]
+  bench.answer(["address_id=A1", "address_id=A2"])
+  expect bench.wait(20ms) == ["address A1 A2"]
+  bench.answer(["address=Pikk", "address=Lai"])
+  expect bench.wait(0s) == [] and bench.worker.is_idle()
+  expect bench.results() == ["Pikk", "Lai", "Pikk"]
+}
+
+test "a full batch goes at once, with the most urgent forms, and the rest wait for the limits" {
+  var bench = Bench.new(Limits { max_batch: 2, max_concurrent: 1, max_calls: 1 })
+  bench.submit("10", "name", 9s)
+  bench.submit("11", "name", 8s)
+  bench.submit("12", "name", 7s)
+  expect bench.wait(0s) == ["company 12 11"]
+  expect bench.wait(1s) == []
+  bench.answer(["name=Saar", "name=Tamm"])
+  expect bench.wait(999ms) == []
+  expect bench.wait(1ms) == ["company 10"]
+}
+
+test "a form is reported at its deadline, and a late answer still serves the others" {
+  var bench = Bench.new()
+  bench.submit("10", "name", 50ms)
+  bench.submit("10", "name")
+  expect bench.wait(5ms) == ["company 10"]
+  expect bench.worker.next_wake() == bench.now + 45ms
+  expect bench.wait(45ms) == [] and bench.results() == ["timed_out"]
+  bench.answer(["name=Kask"])
+  expect bench.wait(0s) == [] and bench.results() == ["timed_out", "Kask"]
+}
+
+test "a failure diverts the forms in the call, those in line and those that come next" {
+  var bench = Bench.new()
+  bench.submit("10", "name")
+  expect bench.wait(20ms) == ["company 10"]
+  bench.submit("11", "name")
+  bench.reply(:failed(:unavailable, none))
+  bench.submit("12", "name")
+  expect bench.wait(20ms) == ["vat 10 11 12"]
+
+  expect bench.wait(100ms) == []
+  bench.submit("13", "name")
+  expect bench.wait(20ms) == ["company 13"]
+}
+
+test "the only route is tried again, no sooner than the registry asks" {
+  var bench = Bench.new()
+  bench.submit("10", "vat_number")
+  expect bench.wait(20ms) == ["vat 10"]
+  bench.reply(:failed(:unavailable, 3s))
+  bench.submit("11", "vat_number", 1s)
+  expect bench.wait(2999ms) == [] and bench.results() == ["unavailable"]
+  expect bench.wait(1ms) == ["vat 10"]
+}
+
+test "a call that's under way is awaited, since it may disagree" {
+  var bench = Bench.new()
+  bench.submit("11", "name")
+  expect bench.wait(20ms) == ["company 11"]
+  bench.worker.accept(sample_form("code=10 year=2026 vat_number=EE10", "name turnover"), bench.now)
+  expect bench.wait(20ms) == ["company 10", "turnover 10"]
+
+  // The first form's call fails, so the second form takes another route at its next event.
+  bench.reply(:failed(:unavailable, none))
+  slow = bench.calls.remove(0)
+  bench.answer(["turnover=900"])
+  expect bench.wait(20ms) == ["vat 11", "payer EE10"]
+  bench.calls = [bench.calls[1], slow]
+  bench.answer(["name=Kask"])
+  expect bench.wait(0s) == [] and bench.reports.is_empty()
+  bench.answer(["name=Tamm"])
+  expect bench.wait(0s) == [] and bench.reports[0].disagreements.keys() == ["name"]
+}
