@@ -5,6 +5,11 @@ import cli
 import io
 import settings
 import ./config { CatalogFile, Config }
+import ./registry
+import ./service
+
+// A registry only ever hears from us through a Batch, which holds nothing that isn't permitted.
+claim never uses network except [registry.ask]
 
 // Fills the forms on standard input, one JSON object to a line, from the catalog's registries.
 data Options { catalog: cli.File }
@@ -18,6 +23,12 @@ fn load_config() -> Config {
 
 fn main() -> u8 {
   _ = cli.read<Options>("prefill") catch e { return cli.report(e) }
-  _ = load_config() catch e { return io.report(2, "prefill: bad catalog: {e}") }
+  config = load_config() catch e { return io.report(2, "prefill: bad catalog: {e}") }
+  summary = service.run(config) catch e { return io.report(3, "prefill: output was lost: {e}") }
+  if summary.input_error is some(e) { return io.report(2, "prefill: can't read the forms: {e}") }
+  if summary.rejected > 0 {
+    return io.report(1, "prefill: lines rejected: {summary.rejected}")
+  }
+
   0
 }

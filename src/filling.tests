@@ -1,0 +1,119 @@
+// These tests run the real main against fake registries, on a simulated network and clock.
+import server/scenarios { Peers, becomes_true, run_command, set_peer, start_command, wait }
+import ./fake_registries { Registries, form_line, reports_in, with_registries }
+import ./output { WrittenReport }
+
+with scenarios, Peers = Registries {}
+
+fn fill(input: Str) -> List<WrittenReport> {
+  run = run_command("catalog.json", input: input)
+  expect run.exit_code == 0
+  reports_in(run.stdout)
+}
+
+fn sources(report: WrittenReport, field: Str) -> List<Text> {
+  (report.fields[field].chain else []).map(link => link.source)
+}
+
+test "forms share the call for each step, and each gets its own fields" {
+  with_registries(() => {
+    reports = fill(form_line("a", "10", "address") + form_line("b", "11", "address", "permit"))
+    expect reports.map(report => report.id) == ["a", "b"]
+    expect reports[0].fields["address"].value == "street of id:10"
+    expect reports[1].fields["address"].value == "street of id:11"
+    expect sources(reports[0], "address") == ["form", "business/company", "land/address"]
+    expect Peers.heard.map(call => call.keys.size) == [2, 2]
+  })
+}
+
+test "when a registry fails, only the forms that may take another route do" {
+  with_registries(() => {
+    (trouble, status) = each(
+      (scenarios.PeerResponse.down, "unavailable"),
+      (scenarios.PeerResponse.status(404), "unavailable"),
+      (scenarios.PeerResponse.drop, "unavailable"),
+      (scenarios.PeerResponse.stall, "timed_out"),
+    )
+    set_peer("business", trouble)
+    reports = fill(form_line("a", "10", "address") + form_line("b", "11", "address", "permit"))
+    expect sources(reports[0], "address") == ["form", "tax/vat", "tax/payer", "land/address"]
+    expect reports[1].fields["address"].status == status
+    expect Peers.heard.all(call => call.keys.all(key => key.get("code") != "11"))
+  })
+}
+
+test "a registry that comes back in time is used" {
+  with_registries(() => {
+    set_peer("land", :down)
+    process = start_command("catalog.json", piped_input: form_line("a", "10", "address").bytes)
+    wait(2s)
+    set_peer("land", :ok)
+    expect process.wait_for_exit(3s) == 0
+    expect reports_in(process.stdout())[0].fields["address"].status == "filled"
+  })
+}
+
+test "forms are answered as they finish, and at the deadline with what there is" {
+  with_registries(() => {
+    set_peer("land", :stall)
+    process = start_command("catalog.json")
+    process.type_text(form_line("slow", "10", "name address", deadline_ms: 700))
+    process.type_text(form_line("quick", "11", "name"))
+    wait(650ms)
+    expect reports_in(process.stdout()).map(report => report.id) == ["quick"]
+    wait(100ms)
+    slow = reports_in(process.stdout())[1]
+    expect slow.fields["name"].value == "name:10" and slow.fields["address"].status == "timed_out"
+
+    process.close_input()
+    expect process.wait_for_exit(100ms) == 0
+  })
+}
+
+test "a cross-check finds a disagreement" {
+  with_registries(() => {
+    report = fill(form_line("a", "moved", "name", cross_check: true))[0]
+    expect report.fields["name"].status == "disputed"
+    expect report.disagreements["name"].map(source => source.value)
+      == ["name:moved", "old name:moved"]
+  })
+}
+
+test "a crowd is served within the limits" {
+  with_registries(() => {
+    var input = ""
+    for n in 0..40 { input.add(form_line("{n}", "{n}", "address turnover")) }
+    reports = fill(input)
+    expect reports.size == 40
+    expect reports.all(report => report.fields["address"].value == "street of id:{report.id}")
+    expect Peers.heard.count(call => call.office == :business) == 14
+  })
+}
+
+test "the shortest and the longest deadline" {
+  with_registries(() => {
+    now = form_line("now", "10", "name", deadline_ms: 0)
+    never_due = form_line("never", "11", "name", deadline_ms: 9_000_000_000_000)
+    expect fill(now + never_due).map(report => report.fields["name"].status)
+      == ["timed_out", "filled"]
+    expect Peers.heard.map(call => call.keys.size) == [1]
+  })
+}
+
+test "a bad line is rejected, and the rest are served" {
+  with_registries(() => {
+    run = run_command("catalog.json", input: `{"id":"x"}` + "\n\n" + form_line("a", "10", "name"))
+    expect run.exit_code == 1
+    expect run.stdout.lines()[0].starts_with(`{"line":1,"id":"x","error":`)
+    expect reports_in(run.stdout.lines()[1])[0].fields["name"].value == "name:10"
+  })
+}
+
+test "lost output ends the worker" {
+  with_registries(() => {
+    process = start_command("catalog.json")
+    process.close_output()
+    process.type_text(form_line("a", "10", "name"))
+    expect process.wait_for_exit(1s) == 3
+  })
+}

@@ -1,0 +1,102 @@
+// Runs the worker. One task owns it and handles events, while others read forms and make calls.
+import io
+import json
+import queue { Queue }
+import system
+import tasks
+import ./batch { Reply }
+import ./config { Config }
+import ./form { Form, Rejection }
+import ./output
+import ./registry
+import ./worker { Call, Worker }
+
+// Calls are started and deadlines are checked after at most this many events.
+const events_per_turn = 256
+
+type Event = arrived(Form) | rejected(Rejection) | input_ended(io.Error?) | replied(Call, Reply)
+
+shared port Events = Queue<Event> { handle }
+shared port Calls = Queue<Call> { handle }
+
+fn events(take request: queue.Request<Event>) -> queue.Response<Event> { Events.handle(request) }
+fn calls(take request: queue.Request<Call>) -> queue.Response<Call> { Calls.handle(request) }
+
+pub data Summary { rejected: Int = 0, input_error: io.Error? = none }
+
+// Returns once the input has ended and every form is answered. It fails if output is lost.
+pub fn run(config: Config) -> Summary {
+  // The throttles bound the calls, so that queue needs no bound of its own.
+  with Events = Queue<Event>.new(events_per_turn), Calls = Queue<Call>.new(system.no_limit) {
+    tasks.cancel_when(
+      () => handle_events(Worker.new(config.catalog)),
+      () => { _ = tasks.all(read_forms, () => make_calls(config)) },
+    )
+  }
+}
+
+fn handle_events(take worker: Worker) -> Summary {
+  var summary = Summary {}, is_reading = true
+  while is_reading or not worker.is_idle() {
+    var lines = ""
+    for event in take next_events(worker.next_wake()) {
+      match take event {
+        :arrived(form) => worker.accept(form, Clock.monotonic())
+        :replied(call, reply) => worker.finish_call(call, reply, Clock.monotonic())
+        :rejected(rejection) => {
+          summary.rejected += 1
+          lines.add("{json.encode(rejection)}\n")
+        }
+        :input_ended(error) => {
+          summary.input_error = error
+          is_reading = false
+        }
+      }
+    }
+
+    work = worker.advance(Clock.monotonic())
+    for call in take work.calls { _ = queue.put(calls, call) }
+    for report in work.reports { lines.add("{output.encode(report)}\n") }
+    if not lines.is_empty() { io.write_stdout(lines) }
+  }
+
+  summary
+}
+
+// Waits for events, and returns an empty list if `wake` comes first.
+fn next_events(wake: MonotonicTime?) -> List<Event> {
+  // With no time at all, the wait would take no events, and a run of deadlines could starve them.
+  wait = if wake is some(time) { max(time - Clock.monotonic(), 1ms) } else { forever }
+  match tasks.limit_waits(wait, () => queue.pop_many(events, events_per_turn)) {
+    :ok(waiting) => waiting
+    :not_yet | :done => []
+  }
+}
+
+fn read_forms() {
+  var line_number = 0
+  io.each_stdin_line(line => {
+    line_number += 1
+    if line.trim().is_empty() { return }
+    event = Event.arrived(form.parse(line, line_number)) catch rejection { :rejected(rejection) }
+    _ = queue.put(events, event)
+  }) catch e {
+    _ = queue.put(events, :input_ended(e))
+    return
+  }
+
+  _ = queue.put(events, :input_ended(none))
+}
+
+fn make_calls(config: Config) {
+  tasks.workers(
+    max_tasks: tasks.unlimited,
+    () => queue.pop(calls),
+    call => {
+      id = call.batch.lookup.registry
+      reply =
+        registry.ask(config.sites[id], config.catalog.registries[id].limits.timeout, call.batch)
+      _ = queue.put(events, :replied(call, reply))
+    },
+  )
+}
