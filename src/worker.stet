@@ -17,8 +17,9 @@ pub Ticket is Ordered
 
 type OpenForm {
   dossier: Dossier,
-  waiting: Set<LookupId> = Set(),  // the lines that it's in
-  sent: Set<LookupId> = Set(),     // the calls that it's in
+  waiting: Set<LookupId> = Set(),    // the lines that it's in
+  sent: Set<LookupId> = Set(),       // the calls that it's in
+  room: Map<LookupId, Int> = Map(),  // after a refusal, the largest batch that it may be in
 }
 
 // The forms that are waiting for one lookup. At `send_by` they stop waiting for a full batch.
@@ -76,11 +77,14 @@ pub fn Worker.finish_call(edit self, call: Call, reply: Reply, now: MonotonicTim
     registry.health.note_success()
   }
 
+  key_count = call.batch.queries.size
   for ticket in call.tickets {
     edit open = @forms.get(ticket) else continue  // It has been reported already.
     open.sent.swap_remove(lookup.id)
     match reply {
       :answered(answers) => open.dossier.receive(lookup, answers)
+      // One bad key mustn't spoil the others, so a refused batch is halved until that key is alone.
+      :refused if key_count > 1 => open.room[lookup.id] = key_count.ceil_div(2)
       :refused => open.dossier.receive(lookup, Map())
       :failed(fault, _) => open.dossier.note_fault(lookup.id, fault)
     }
@@ -188,9 +192,11 @@ fn Worker.start_call(edit self, id: LookupId, now: MonotonicTime) -> Call {
   }
 
   var batch = Batch.new(lookup), tickets = List<Ticket>()
+  var room: Int = lookup.max_batch
   while @lines[id].tickets.first() is some(ticket) {
     edit open = @forms.get(ticket) else panic("a form in a line is open")
-    if not batch.add(open.dossier, lookup.max_batch) { break }
+    if open.room.get(id) is some(smaller) { room = min(room, smaller) }
+    if not batch.add(open.dossier, room) { break }
     open.waiting.swap_remove(id)
     open.sent.add(id)
     open.dossier.note_sent(id)

@@ -125,3 +125,17 @@ test "a call that's under way is awaited, since it may disagree" {
   bench.answer(["name=Tamm"])
   expect bench.wait(0s) == [] and bench.reports[0].disagreements.keys() == ["name"]
 }
+
+test "a refused batch is halved until the bad key is alone" {
+  var bench = Bench.new()
+  for code in ["10", "bad", "12", "13"] { bench.submit(code, "vat_number") }
+  expect bench.wait(20ms) == ["vat 10 bad 12 13"]
+  bench.reply(:refused)
+  expect bench.wait(20ms) == ["vat 10 bad", "vat 12 13"]
+  bench.reply(:refused)
+  bench.answer(["vat_number=EE12", "vat_number=EE13"])
+  expect bench.wait(20ms) == ["vat 10", "vat bad"]
+  bench.answer(["vat_number=EE10"])
+  bench.reply(:refused)
+  expect bench.wait(0s) == [] and bench.results() == ["EE12", "EE13", "EE10", "unavailable"]
+}
