@@ -1,4 +1,5 @@
-// Runs the worker. One task owns it and handles events, while others read forms and make calls.
+// Runs the worker. One task owns it and handles events, while others read forms, make calls and
+// write answers.
 import io
 import json
 import queue { Queue }
@@ -7,6 +8,7 @@ import tasks
 import ./batch { Reply }
 import ./config { Config }
 import ./form { Form, Rejection }
+import ./outbox { Outbox }
 import ./output
 import ./registry
 import ./worker { Call, Worker }
@@ -26,6 +28,10 @@ pub data Summary { rejected: Int = 0, input_error: io.Error? = none }
 
 // Returns once the input has ended and every form is answered. It fails if output is lost.
 pub fn run(config: Config) -> Summary {
+  with Outbox = outbox.Pending.new() { tasks.all(() => fill_forms(config), outbox.write_all).0 }
+}
+
+fn fill_forms(config: Config) -> Summary {
   // The throttles bound the calls, so that queue needs no bound of its own.
   with Events = Queue<Event>.new(events_per_turn), Calls = Queue<Call>.new(system.no_limit) {
     tasks.cancel_when(
@@ -37,15 +43,14 @@ pub fn run(config: Config) -> Summary {
 
 fn handle_events(take worker: Worker) -> Summary {
   var summary = Summary {}, is_reading = true
-  while is_reading or not worker.is_idle() {
-    var lines = ""
+  while (is_reading or not worker.is_idle()) and not tasks.is_canceled() {
     for event in take next_events(worker.next_wake()) {
       match take event {
         :arrived(form) => worker.accept(form, Clock.monotonic())
         :replied(call, reply) => worker.finish_call(call, reply, Clock.monotonic())
         :rejected(rejection) => {
           summary.rejected += 1
-          lines.add("{json.encode(rejection)}\n")
+          Outbox.add(json.encode(rejection))
         }
         :input_ended(error) => {
           summary.input_error = error
@@ -56,10 +61,10 @@ fn handle_events(take worker: Worker) -> Summary {
 
     work = worker.advance(Clock.monotonic())
     for call in take work.calls { _ = queue.put(calls, call) }
-    for report in work.reports { lines.add("{output.encode(report)}\n") }
-    if not lines.is_empty() { io.write_stdout(lines) }
+    for report in work.reports { Outbox.add(output.encode(report)) }
   }
 
+  Outbox.close()
   summary
 }
 
@@ -79,9 +84,10 @@ fn read_forms() {
     line_number += 1
     if line.trim().is_empty() { return }
     event = Event.arrived(form.parse(line, line_number)) catch rejection { :rejected(rejection) }
-    _ = queue.put(events, event)
-  }) catch e {
-    _ = queue.put(events, :input_ended(e))
+    if not (outbox.wait_for_room() and queue.put(events, event)) { fail NoAnswer {} }
+  }) catch failure {
+    // Any other failure is a cancel, and then nobody is listening.
+    if failure is io.Error(e) { _ = queue.put(events, :input_ended(e)) }
     return
   }
 

@@ -1,0 +1,115 @@
+#!/usr/bin/env python3
+# Runs the built program, $PROGRAM, against registries on a real socket, $PORT.
+import collections
+import http.server
+import json
+import os
+import subprocess
+import threading
+import time
+
+LIMITS = {"max_batch": 200, "max_concurrent": 3, "max_calls": 20, "period_ms": 200, "timeout_ms": 30000}
+lock = threading.Lock()
+arrivals = collections.defaultdict(list)
+under_way = collections.Counter()
+violations = []
+
+
+class Registries(http.server.BaseHTTPRequestHandler):
+    protocol_version = "HTTP/1.1"
+    disable_nagle_algorithm = True
+
+    def do_POST(self):
+        _, registry, lookup = self.path.split("/")
+        queries = json.loads(self.rfile.read(int(self.headers["Content-Length"])))["queries"]
+        with lock:
+            now = time.monotonic()
+            arrivals[registry].append(now)
+            under_way[registry] += 1
+            recent = sum(now - at < LIMITS["period_ms"] / 1000 for at in arrivals[registry])
+            usage = {"max_batch": len(queries), "max_concurrent": under_way[registry], "max_calls": recent}
+            violations.extend((registry, name, used) for name, used in usage.items() if used > LIMITS[name])
+
+        time.sleep(0.005)
+        answers = [
+            {"key": query["key"], "status": "found", "fields": {lookup: f"{lookup} of {value}"}}
+            for query in reversed(queries)
+            for value in query["key"].values()
+        ]
+        body = json.dumps({"answers": answers}).encode()
+        with lock:
+            under_way[registry] -= 1
+        self.send_response(503 if registry == "broken" else 200)
+        self.send_header("Content-Length", str(len(body)))
+        self.end_headers()
+        self.wfile.write(body)
+
+    def log_message(self, *_):
+        pass
+
+
+def registry_entry(name, needs, gives):
+    lookup = {"name": gives, "needs": [needs], "gives": [gives], "purposes": ["grant"]}
+    return {"name": name, "url": f"{os.environ['URL']}/{name}", "limits": LIMITS, "lookups": [lookup]}
+
+
+def form_line(number, wanted="address"):
+    form = {"id": str(number), "purpose": "grant", "known": {"code": str(number)}, "wanted": [wanted]}
+    return json.dumps({**form, "deadline_ms": 120_000}) + "\n"
+
+
+def start():
+    pipe = subprocess.PIPE
+    return subprocess.Popen([os.environ["PROGRAM"], "catalog.json"], stdin=pipe, stdout=pipe, text=True)
+
+
+def check_filled(output, count):
+    reports = [json.loads(line) for line in output.splitlines()]
+    assert sorted(int(report["id"]) for report in reports) == list(range(count))
+    for report in reports:
+        address = report["fields"]["address"]
+        assert address["value"] == f"address of plot of {report['id']}", report
+        assert [link["source"] for link in address["chain"]] == ["form", "backup/plot", "land/address"]
+
+
+def test_a_crowd_while_a_registry_is_down():
+    count = 50_000
+    process = start()
+    output, _ = process.communicate("".join(form_line(number) for number in range(count)))
+    assert process.returncode == 0
+    check_filled(output, count)
+    assert len(arrivals["land"]) < count / 50, "the lookups weren't batched"
+
+
+def test_no_forms_are_taken_while_nobody_reads_the_output():
+    process = start()
+    time.sleep(LIMITS["period_ms"] / 1000)  # The last run's calls count against this one's too.
+
+    # The worker stops reading once its output is stuck, so the feeder can't get to the end.
+    count = 20_000
+    feeder = threading.Thread(target=lambda: feed(process, count))
+    feeder.start()
+    feeder.join(timeout=3)
+    assert feeder.is_alive(), "the worker kept taking forms"
+
+    check_filled(process.stdout.read(), count)
+    assert process.wait() == 0
+
+
+def feed(process, count):
+    for number in range(count):
+        process.stdin.write(form_line(number))
+        if number % 100 == 0:
+            time.sleep(0.01)
+    process.stdin.close()
+
+
+server = http.server.ThreadingHTTPServer(("127.0.0.1", int(os.environ["PORT"])), Registries)
+threading.Thread(target=server.serve_forever, daemon=True).start()
+with open("catalog.json", "w") as catalog:
+    entries = [("broken", "code", "plot"), ("backup", "code", "plot"), ("land", "plot", "address")]
+    json.dump({"registries": [registry_entry(*entry) for entry in entries]}, catalog)
+
+test_a_crowd_while_a_registry_is_down()
+test_no_forms_are_taken_while_nobody_reads_the_output()
+assert not violations, violations
