@@ -117,3 +117,16 @@ test "lost output ends the worker" {
     expect process.wait_for_exit(1s) == 3
   })
 }
+
+test "at SIGTERM, open forms are answered with what they have" {
+  with_registries(() => {
+    set_peer("land", :stall)
+    process = start_command("catalog.json")
+    process.type_text(form_line("a", "10", "name address"))
+    wait(200ms)
+    process.signal(:term)
+    expect process.wait_for_exit(100ms) == 143
+    statuses = reports_in(process.stdout())[0].fields.values().map(field => field.status)
+    expect statuses == ["filled", "timed_out"]
+  })
+}

@@ -4,6 +4,7 @@
 import cli
 import io
 import settings
+import sockets
 import ./config { CatalogFile, Config }
 import ./registry
 import ./service
@@ -21,14 +22,21 @@ fn load_config() -> Config {
   file.config()
 }
 
+fn serve(config: Config) -> u8 {
+  summary = service.run(config) catch e { return io.report(3, "prefill: output was lost: {e}") }
+  if summary.input_error is some(e) { return io.report(2, "prefill: can't read the forms: {e}") }
+  if summary.rejected == 0 {
+    0
+  } else {
+    io.report(1, "prefill: lines rejected: {summary.rejected}")
+  }
+}
+
 fn main() -> u8 {
   _ = cli.read<Options>("prefill") catch e { return cli.report(e) }
   config = load_config() catch e { return io.report(2, "prefill: bad catalog: {e}") }
-  summary = service.run(config) catch e { return io.report(3, "prefill: output was lost: {e}") }
-  if summary.input_error is some(e) { return io.report(2, "prefill: can't read the forms: {e}") }
-  if summary.rejected > 0 {
-    return io.report(1, "prefill: lines rejected: {summary.rejected}")
-  }
 
-  0
+  (exit_code, received) = sockets.until_signal([:int, :term], 5s, () => serve(config))
+  if received is some(signal) { Signals.exit_with_signal(signal) }
+  exit_code
 }

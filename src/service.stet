@@ -26,9 +26,12 @@ fn calls(take request: queue.Request<Call>) -> queue.Response<Call> { Calls.hand
 
 pub data Summary { rejected: Int = 0, input_error: io.Error? = none }
 
-// Returns once the input has ended and every form is answered. It fails if output is lost.
+// Returns once the input has ended and every form is answered. If it's canceled, it answers the
+// open forms at once, with what they have. It fails if output is lost.
 pub fn run(config: Config) -> Summary {
-  with Outbox = outbox.Pending.new() { tasks.all(() => fill_forms(config), outbox.write_all).0 }
+  with Outbox = outbox.Pending.new() {
+    tasks.all(() => fill_forms(config), () => tasks.uncanceled(forever, outbox.write_all)).0
+  }
 }
 
 fn fill_forms(config: Config) -> Summary {
@@ -64,6 +67,7 @@ fn handle_events(take worker: Worker) -> Summary {
     for report in work.reports { Outbox.add(output.encode(report)) }
   }
 
+  for report in worker.stop() { Outbox.add(output.encode(report)) }
   Outbox.close()
   summary
 }

@@ -103,6 +103,12 @@ pub fn Worker.advance(edit self, now: MonotonicTime) -> Work {
   Work { calls, reports: replace(edit @reports, []) }
 }
 
+// Reports every open form as if its deadline had come.
+pub fn Worker.stop(take self) -> List<Report> {
+  while @forms.first()?.key is some(ticket) { @close(ticket) }
+  @reports
+}
+
 // When `advance` will next have work, if no event comes first.
 pub fn Worker.next_wake(self) -> MonotonicTime? {
   deadline = (try @forms.first()).key.deadline
