@@ -139,3 +139,81 @@ test "a refused batch is halved until the bad key is alone" {
   bench.reply(:refused)
   expect bench.wait(0s) == [] and bench.results() == ["EE12", "EE13", "EE10", "unavailable"]
 }
+
+// ## Generated catalogs, against a plain model
+
+type Letter = a | b | c | d | e
+type Letters = List<Letter> where 1 <= it.size <= 2
+type Conduct = answers | has_no_record | times_out | refuses
+data Edge { needs: Letters, gives: Letters, is_permitted: Bool, conduct: Conduct }
+type Edges = List<Edge> where it.size <= 12
+
+fn names(letters: [Letter]) -> Text { Set.of(letters).keys().map(letter => letter.name).join(" ") }
+
+// The letters that can be had from `a` by the edges that count.
+fn closure(edges: [Edge], counts: fn(Edge) -> Bool) -> Set<Letter> {
+  var held = Set.of([Letter.a])
+  for _ in Letter.all {
+    for edge in edges {
+      if counts(edge) and edge.needs.all(need => held.has(need)) { held.extend(edge.gives) }
+    }
+  }
+
+  held
+}
+
+// Runs one form to its end. Each edge is a registry of its own, which always behaves the same way.
+fn play(edges: [Edge], take form: Form) -> Report {
+  var registries = List<catalog.Registry>()
+  for at, edge in edges {
+    purposes = if edge.is_permitted { "grant" } else { "permit" }
+    services = [samples.service("ask", names(edge.needs), names(edge.gives), purposes)]
+    registries.push(catalog.Registry { name: "r{at}", limits: roomy, services })
+  }
+
+  var bench = Bench { worker: Worker.new(Catalog.new(registries)), now: Clock.monotonic() }
+  bench.worker.accept(form, bench.now)
+  while bench.reports.is_empty() {
+    while bench.calls.first()?.batch is some(batch) {
+      edge = edges[batch.lookup.registry]
+      expect edge.is_permitted
+      match edge.conduct {
+        :answers => bench.answer(["a=1 b=1 c=1 d=1 e=1"])
+        :has_no_record =>
+          bench.reply(:answered(Map.of(batch.queries.keys(), key => (key, Answer.no_record))))
+        :times_out => bench.reply(:failed(:timed_out, none))
+        :refuses => bench.reply(:refused)
+      }
+    }
+
+    _ = bench.wait((bench.worker.next_wake() else bench.now) - bench.now)
+  }
+
+  bench.reports[0]
+}
+
+test "in any catalog, a field is filled if a permitted route works" (
+  edges: Edges,
+  wanted: Letters,
+  cross_check: Bool,
+) {
+  report = play(edges, Form { ..sample_form("a=1", names(wanted)), cross_check })
+  for letter in wanted {
+    entry = report.fields[letter.name]
+    if closure(edges, edge => edge.is_permitted and edge.conduct is :answers).has(letter) {
+      expect entry is :filled(_)
+    } else if not closure(edges, _ => true).has(letter) {
+      expect entry == :missing(:no_route)
+    } else if not closure(edges, edge => edge.is_permitted).has(letter) {
+      expect entry == :missing(:not_permitted)
+    } else if not closure(edges, edge => edge.is_permitted and edge.conduct is not :has_no_record)
+        .has(letter) {
+      // The worker needn't have made a lookup that it couldn't get the identifiers for.
+      is_all_heard = edges.all(edge => edge.conduct is :answers | :has_no_record)
+      expect entry == :missing(:no_record)
+        or (not is_all_heard and entry is :missing(:timed_out | :unavailable))
+    } else {
+      expect entry is :missing(:timed_out | :unavailable)
+    }
+  }
+}
