@@ -54,7 +54,11 @@ pub data Lookup {
 pub fn Lookup.permits(self, purpose: Str) -> Bool { @purposes.has(purpose) }
 
 // Lookups keep the order of the catalog file, which is the operator's order of preference.
-pub type Catalog { pub readonly registries: List<Registry>, pub readonly lookups: List<Lookup> }
+pub type Catalog {
+  pub readonly registries: List<Registry>,
+  pub readonly lookups: List<Lookup>,
+  givers: Map<Text, List<LookupId>>,
+}
 
 pub type Repeated { what: Text }
 
@@ -85,8 +89,16 @@ pub fn Catalog.new(take registries: List<Registry>) -> Catalog {
   }
 
   refuse_repeats("the lookup", lookups.map(lookup => lookup.source))
-  Catalog { registries, lookups }
+
+  var givers = Map<Text, List<LookupId>>()
+  for lookup in lookups {
+    for field in lookup.gives { givers.get_or_insert(field, []).push(lookup.id) }
+  }
+
+  Catalog { registries, lookups, givers }
 }
+
+pub fn Catalog.givers_of(self, field: Str) -> [LookupId] { @givers.get(field) else [] }
 
 fn refuse_repeats(kind: Str, names: [Text]) {
   var seen = Set<Text>()

@@ -1,7 +1,8 @@
 // Decides what a form is told about each field, from whatever its dossier holds.
 import ./catalog { Catalog, Lookup }
 import ./dossier { Dossier, Outcome, Sourced }
-import ./routes
+import ./facts { Chain }
+import ./routes { Reach }
 
 // A field is `disputed` if sources disagree about it, or about an identifier in its chain.
 pub type Entry = filled(Sourced) | disputed(Sourced) | missing(Gap)
@@ -18,12 +19,32 @@ pub data Report {
 pub fn report_on(catalog: Catalog, dossier: Dossier) -> Report {
   // The report has an entry for each wanted field, and for no other.
   claim every field in dossier.form.wanted { result.fields.has(field) }
+  claim every field, _ in result.fields { dossier.form.wanted.has(field) }
+
+  // Whatever is known is reported, with a complete chain of sources.
   claim every field, entry in result.fields {
-    dossier.form.wanted.has(field) and entry == entry_for(catalog, dossier, field)
+    if entry is :filled(source) | :disputed(source) {
+      dossier.backs(field, source)
+    } else {
+      not dossier.has(field)
+    }
+  }
+
+  // A field isn't passed off as settled if any source gave another value for it, or for a link in
+  // its chain.
+  claim every _, entry in result.fields {
+    if entry is :filled(source) { is_undisputed(dossier, source.chain) }
+  }
+
+  // "No record" means that the field would still be missing even if every permitted lookup that
+  // timed out, failed or was never made had succeeded.
+  claim every field, entry in result.fields {
+    if entry is :missing(:no_record) { is_out_of_reach(catalog, dossier, field) }
   }
 
   var fields = Map<Text, Entry>()
-  for field in dossier.form.wanted { fields[field] = entry_for(catalog, dossier, field) }
+  prospects = prospects_of(catalog, dossier)
+  for field in dossier.form.wanted { fields[field] = entry_for(dossier, prospects, field) }
 
   var lookups = Map<Text, Outcome>()
   for id, outcome in dossier.outcomes { lookups[catalog.lookups[id].source] = outcome }
@@ -31,26 +52,16 @@ pub fn report_on(catalog: Catalog, dossier: Dossier) -> Report {
   Report { id: dossier.form.id, fields, disagreements: disagreements(catalog, dossier), lookups }
 }
 
-fn entry_for(catalog: Catalog, dossier: Dossier, field: Str) -> Entry {
-  // Whatever is known is reported, with a complete chain of sources.
-  claim (result is :missing(_)) == not dossier.has(field)
-  claim if result is :filled(source) | :disputed(source) { dossier.backs(field, source) }
-
-  // A field isn't passed off as settled if any source gave another value for it, or for a link in
-  // its chain.
-  claim if result is :filled(source) {
-    (every pair in source.chain.given { is_unanimous(dossier, pair.field, pair.value) })
-      and (every step in source.chain.steps {
-        is_unanimous(dossier, step.pair.field, step.pair.value)
-      })
-  }
-
-  claim if result is :missing(gap) { gap == gap_for(catalog, dossier, field) }
-
-  source = dossier.sources(field).first() else return :missing(gap_for(catalog, dossier, field))
+fn entry_for(dossier: Dossier, prospects: Prospects, field: Str) -> Entry {
+  source = dossier.sources(field).first() else return :missing(prospects.gap_for(field))
   is_disputed = source.chain.given.any(pair => dossier.contradicts(pair))
     or source.chain.steps.any(step => dossier.contradicts(step.pair))
   if is_disputed { :disputed(source) } else { :filled(source) }
+}
+
+spec fn is_undisputed(dossier: Dossier, chain: Chain) -> Bool {
+  (every pair in chain.given { is_unanimous(dossier, pair.field, pair.value) })
+    and (every step in chain.steps { is_unanimous(dossier, step.pair.field, step.pair.value) })
 }
 
 spec fn is_unanimous(dossier: Dossier, field: Str, value: Str) -> Bool {
@@ -59,44 +70,54 @@ spec fn is_unanimous(dossier: Dossier, field: Str, value: Str) -> Bool {
   }
 }
 
-// Says why a field is missing, by asking which lookups could still have led to it.
-fn gap_for(catalog: Catalog, dossier: Dossier, field: Str) -> Gap {
-  // "No record" means that the field would still be missing even if every permitted lookup that
-  // timed out, failed or was never made had succeeded.
-  claim if result is :no_record {
-    any reach: routes.Reach {
-      not routes.can_get(dossier, reach, field) and supposes_success(catalog, dossier, reach)
-    }
-  }
+// What a form lacks but could have had, by ever wider sets of lookups.
+type Prospects {
+  slow: Reach,  // by permitted lookups that ran out of time
+  owed: Reach,  // by permitted lookups that weren't answered, for any reason
+  permitted: Reach,
+  possible: Reach,
+}
 
-  // In particular, no registry that could have been asked for it has yet to answer.
-  claim every lookup in catalog.lookups {
-    if is_owed(dossier, lookup)
-        and lookup.gives.has(field)
-        and lookup.needs.all(need => dossier.has(need)) {
-      result is :timed_out | :unavailable
-    }
-  }
+fn prospects_of(catalog: Catalog, dossier: Dossier) -> Prospects {
+  claim supposes_success(catalog, dossier, result.owed)
 
   purpose = dossier.form.purpose
-  owed = routes.reach_of(catalog, dossier, lookup => {
-    lookup.permits(purpose) and not dossier.is_answered(lookup.id)
-  })
-
-  if routes.can_get(dossier, owed, field) {
-    slow = routes.reach_of(catalog, dossier, lookup => {
+  Prospects {
+    slow: routes.reach_of(catalog, dossier, lookup => {
       lookup.permits(purpose)
         and dossier.outcomes.get(lookup.id) is none | some(:unanswered | :timed_out)
-    })
-
-    return if slow.has(field) { :timed_out } else { :unavailable }
+    }),
+    owed: routes.reach_of(catalog, dossier, lookup => {
+      lookup.permits(purpose) and not dossier.is_answered(lookup.id)
+    }),
+    permitted: routes.reach_of(catalog, dossier, lookup => lookup.permits(purpose)),
+    possible: routes.reach_of(catalog, dossier, _ => true),
   }
+}
 
-  if routes.reach_of(catalog, dossier, lookup => lookup.permits(purpose)).has(field) {
-    return :no_record
+fn Prospects.gap_for(self, field: Str) -> Gap {
+  if @slow.has(field) { return :timed_out }
+  if @owed.has(field) { return :unavailable }
+  if @permitted.has(field) { return :no_record }
+  if @possible.has(field) { :not_permitted } else { :no_route }
+}
+
+// No registry that could have been asked for a field has yet to answer when that's "no record".
+pub proof fn silence_is_not_absence(
+  catalog: Catalog,
+  dossier: Dossier,
+  lookup: Lookup,
+  field: Str,
+) {
+  require catalog.lookups.has(lookup) and is_owed(dossier, lookup) and lookup.gives.has(field)
+  require every need in lookup.needs { dossier.has(need) }
+  claim report_on(catalog, dossier).fields.get(field) is not some(:missing(:no_record))
+}
+
+spec fn is_out_of_reach(catalog: Catalog, dossier: Dossier, field: Str) -> Bool {
+  any reach: Reach {
+    not routes.can_get(dossier, reach, field) and supposes_success(catalog, dossier, reach)
   }
-
-  if routes.reach_of(catalog, dossier, _ => true).has(field) { :not_permitted } else { :no_route }
 }
 
 // The form may have this lookup, and the registry has given neither a record nor "no record".
@@ -106,7 +127,7 @@ spec fn is_owed(dossier: Dossier, lookup: Lookup) -> Bool {
 }
 
 // `reach` has all that the form would get if every lookup that it's owed were to succeed.
-spec fn supposes_success(catalog: Catalog, dossier: Dossier, reach: routes.Reach) -> Bool {
+spec fn supposes_success(catalog: Catalog, dossier: Dossier, reach: Reach) -> Bool {
   every lookup in catalog.lookups {
     if is_owed(dossier, lookup) and routes.can_make(dossier, reach, lookup) {
       every field in lookup.gives { routes.can_get(dossier, reach, field) }

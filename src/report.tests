@@ -5,7 +5,9 @@ fn opened(known: Str, wanted: Str, purpose: Str = "grant") -> Dossier {
   Dossier.new(sample_form(known, wanted, purpose))
 }
 
-fn entry(dossier: Dossier, field: Str) -> Entry { entry_for(sample_catalog(), dossier, field) }
+fn entry(dossier: Dossier, field: Str) -> Entry {
+  report_on(sample_catalog(), dossier).fields[field]
+}
 
 test "a field that can't be asked for says why" {
   expect entry(opened("code=10", "vat_number", "permit"), "vat_number") == :missing(:not_permitted)

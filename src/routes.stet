@@ -89,17 +89,15 @@ fn add_best_route(
 }
 
 fn add_every_route(edit steps: Set<LookupId>, catalog: Catalog, dossier: Dossier, target: Str) {
-  // A chain that starts from the target is no way to it.
-  reach =
-    reach_of(catalog, dossier, lookup => is_open(dossier, lookup) and not lookup.needs.has(target))
+  candidates = upstream_of(catalog, dossier.form.purpose, target)
+  reach = reach_of(catalog, dossier, lookup => candidates[lookup.id] and is_open(dossier, lookup))
 
   form = dossier.form
   var pending: List<Text> = [target], seen = Set<LookupId>()
   while pending.pop() is some(field) {
-    for id, lookup in catalog.lookups {
-      if not lookup.gives.has(field) or lookup.needs.has(target) { continue }
-      if not lookup.permits(form.purpose) or not can_make(dossier, reach, lookup) { continue }
-      if not seen.add(id) { continue }
+    for id in catalog.givers_of(field) {
+      lookup = catalog.lookups[id]
+      if not candidates[id] or not can_make(dossier, reach, lookup) or not seen.add(id) { continue }
       if not dossier.is_settled(id) and is_ready(dossier, lookup) { steps.add(id) }
 
       // A cross-check also covers the identifiers that were found on the way.
@@ -109,4 +107,20 @@ fn add_every_route(edit steps: Set<LookupId>, catalog: Catalog, dossier: Dossier
       }
     }
   }
+}
+
+// Says of each lookup whether it's permitted and could be in a chain to the target. A chain that
+// starts from the target is no way to it.
+fn upstream_of(catalog: Catalog, purpose: Str, target: Str) -> List<Bool> {
+  var is_upstream = List.filled(catalog.lookups.size, false), pending: List<Text> = [target]
+  while pending.pop() is some(field) {
+    for id in catalog.givers_of(field) {
+      lookup = catalog.lookups[id]
+      if is_upstream[id] or not lookup.permits(purpose) or lookup.needs.has(target) { continue }
+      is_upstream[id] = true
+      pending.extend(lookup.needs)
+    }
+  }
+
+  is_upstream
 }
