@@ -10,6 +10,7 @@ pub type Health {
   pub readonly rests_until: MonotonicTime = MonotonicTime.distant_past(),
   next_rest: Duration = first_rest,
 }
+  claim first_rest <= @next_rest <= longest_rest
 
 pub fn Health.new() -> Health { Health {} }
 

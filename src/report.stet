@@ -1,7 +1,7 @@
 // Decides what a form is told about each field, from whatever its dossier holds.
 import ./catalog { Catalog, Lookup }
 import ./dossier { Dossier, Outcome, Sourced }
-import ./facts { Chain }
+import ./facts { Chain, Pair }
 import ./routes { Reach }
 
 // A field is `disputed` if sources disagree about it, or about an identifier in its chain.
@@ -36,6 +36,13 @@ pub fn report_on(catalog: Catalog, dossier: Dossier) -> Report {
     if entry is :filled(source) { is_undisputed(dossier, source.chain) }
   }
 
+  // If sources differ about a wanted field, the report lists what each of them says.
+  claim every finding in dossier.findings {
+    if must_list(dossier, finding.pair) { result.disagreements.has(finding.pair.field) }
+  }
+
+  claim every field, sources in result.disagreements { sources == dossier.sources(field) }
+
   // "No record" means that the field would still be missing even if every permitted lookup that
   // timed out, failed or was never made had succeeded.
   claim every field, entry in result.fields {
@@ -57,6 +64,10 @@ fn entry_for(dossier: Dossier, prospects: Prospects, field: Str) -> Entry {
   is_disputed = source.chain.given.any(pair => dossier.contradicts(pair))
     or source.chain.steps.any(step => dossier.contradicts(step.pair))
   if is_disputed { :disputed(source) } else { :filled(source) }
+}
+
+spec fn must_list(dossier: Dossier, found: Pair) -> Bool {
+  dossier.form.wanted.has(found.field) and not is_unanimous(dossier, found.field, found.value)
 }
 
 spec fn is_undisputed(dossier: Dossier, chain: Chain) -> Bool {
@@ -137,8 +148,17 @@ spec fn supposes_success(catalog: Catalog, dossier: Dossier, reach: Reach) -> Bo
 
 // A lookup may also give fields that the form has no use for. Those aren't disclosed, even here.
 fn disagreements(catalog: Catalog, dossier: Dossier) -> Map<Text, List<Sourced>> {
+  claim every field, sources in result { sources == dossier.sources(field) }
+  claim every finding in dossier.findings {
+    if must_list(dossier, finding.pair) { result.has(finding.pair.field) }
+  }
+
   var disputed = Map<Text, List<Sourced>>()
-  for finding in dossier.findings {
+  for at, finding in dossier.findings {
+    invariant every earlier in dossier.findings[..at] {
+      if must_list(dossier, earlier.pair) { disputed.has(earlier.pair.field) }
+    }
+
     field = finding.pair.field
     if disputed.has(field) or not dossier.contradicts(finding.pair) { continue }
     is_identifier = dossier.outcomes.any((id, _) => catalog.lookups[id].needs.has(field))
