@@ -66,7 +66,7 @@ pub fn Dossier.is_settled(self, id: LookupId) -> Bool { @outcomes.get(id)?.is_fi
 pub fn Dossier.has_fault(self, id: LookupId) -> Bool { @outcomes.get(id)?.is_fault else false }
 
 // A second try keeps the fault of the first, until the registry answers.
-pub fn Dossier.note_sent(edit self, id: LookupId) {
+pub fn Dossier.note_unanswered(edit self, id: LookupId) {
   claim every any_id: LookupId { @is_answered(any_id) == (old self).is_answered(any_id) }
 
   if not @outcomes.has(id) { @outcomes[id] = :unanswered }

@@ -123,11 +123,11 @@ fn Worker.replan(edit self, ticket: Ticket, now: MonotonicTime) {
   edit open = @forms.get(ticket) else panic("the form is open")
   steps = routes.next_steps(@catalog, open.dossier, outages.map(outage => outage is not none))
 
-  // A call that's under way may yet show a disagreement, so it's awaited unless it's a retry.
-  if steps.is_empty() and open.sent.all(id => open.dossier.has_fault(id)) { return @close(ticket) }
-
   for id in open.waiting.difference(steps) { @lines[id].leave(ticket) }
   open.waiting.retain(id => steps.has(id))
+
+  // A call that's under way may yet show a disagreement, so it's awaited unless it's a retry.
+  if steps.is_empty() and open.sent.all(id => open.dossier.has_fault(id)) { return @close(ticket) }
 
   for id in steps {
     if open.sent.has(id) or not open.waiting.add(id) { continue }
@@ -153,8 +153,12 @@ fn Worker.divert_from(edit self, registry: RegistryId, fault: Fault, now: Monoto
 }
 
 fn Worker.close(edit self, ticket: Ticket) {
-  open = @forms.remove(ticket) else panic("a form is closed only once")
-  for id in open.waiting { @lines[id].leave(ticket) }
+  var open = @forms.remove(ticket) else panic("a form is closed only once")
+  for id in open.waiting {
+    @lines[id].leave(ticket)
+    open.dossier.note_unanswered(id)  // Otherwise an unfinished cross-check would look finished.
+  }
+
   @reports.push(report.report_on(@catalog, open.dossier))
 }
 
@@ -205,7 +209,7 @@ fn Worker.start_call(edit self, id: LookupId, now: MonotonicTime) -> Call {
     if not batch.add(open.dossier, room) { break }
     open.waiting.swap_remove(id)
     open.sent.add(id)
-    open.dossier.note_sent(id)
+    open.dossier.note_unanswered(id)
     tickets.push(ticket)
     @lines[id].leave(ticket)
   }

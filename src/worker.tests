@@ -140,6 +140,16 @@ test "a refused batch is halved until the bad key is alone" {
   expect bench.wait(0s) == [] and bench.results() == ["EE12", "EE13", "EE10", "unavailable"]
 }
 
+test "a cross-check that the limits held up doesn't look finished" {
+  var bench = Bench.new(Limits { ..roomy, max_calls: 1, period: 1m })
+  bench.worker.accept(Form { ..sample_form("code=10", "name"), cross_check: true }, bench.now)
+  expect bench.wait(20ms) == ["company 10", "vat 10"]
+  bench.answer(["name=Kask"])
+  bench.answer(["vat_number=EE10"])
+  expect bench.wait(10s) == [] and bench.results() == ["Kask"]
+  expect bench.reports[0].lookups["tax/payer"] == :unanswered
+}
+
 // ## Generated catalogs, against a plain model
 
 type Letter = a | b | c | d | e
