@@ -7,6 +7,8 @@
   purpose, list it under a lookup of its own.
 - **Who vouches for a form's purpose and identifiers?** They are taken as stated. Whatever feeds the
   worker has to check that the applicant may act for that business.
+- **Should a flood of forms be turned away?** The spec gives no limit, so each form is taken as it
+  comes and its deadline starts. Those that the registries' limits can't fit in end as `timed_out`.
 
 ## Rules that must always hold
 1. No registry is asked about me unless my form's purpose permits that lookup.
@@ -16,3 +18,27 @@
 5. When my sources disagree, I'm told, and see each value.
 6. No registry gets larger batches, more calls at once or more calls in a period than it allows.
 7. Every form gets exactly one answer, by its deadline, whatever the registries do.
+
+## Other rules that a user would notice
+- When sources disagree, the value shown, and the only one looked up further, is the applicant's
+  own, or else the first to arrive. So `no_record` speaks of that value of a disputed identifier.
+- Disagreements are listed for fields that are wanted, stated or used as identifiers, and no others.
+- A wanted field that the form already states is filled from the form. Only a cross-check looks it up.
+- A cross-check waits for every source until the deadline. What it has by then is reported as usual,
+  and `lookups` shows which sources weren't heard.
+- Values are compared exactly, so a difference in case or spacing is a disagreement.
+- A null or empty field in a registry's record counts as absent. An empty value on a form is
+  rejected, and so is a name that forms don't have, such as a misspelled option.
+- A purpose that the catalog doesn't mention permits nothing.
+- Forms with the same id are answered separately. Blank lines are skipped. Nothing is cached or saved.
+- A registry that fails rests for 0.1 s, doubling up to 2 s, or for as long as its Retry-After says.
+  A form with no other route keeps trying until its deadline, and its `lookups` shows the registry's
+  fault even if its own key was never sent.
+- A registry that's only busy isn't avoided. Forms wait for it, earliest deadline first.
+- A form waits for a fuller batch for at most a tenth of the time that it has left.
+- A batch that gets a 400, 413 or 422, or a response over 16 MB, is halved until the key at fault is
+  alone. That key is `refused` and isn't tried again, and nor is one that's missing from a response,
+  or has an unreadable answer or two that differ.
+- Limits are for one worker. A call counts toward the rate until a whole period after it ends, and
+  one that times out is taken to have ended then.
+- While nobody reads the reports, open forms go on, but no new ones are taken.
