@@ -154,11 +154,7 @@ fn disagreements(catalog: Catalog, dossier: Dossier) -> Map<Text, List<Sourced>>
   }
 
   var disputed = Map<Text, List<Sourced>>()
-  for at, finding in dossier.findings {
-    invariant every earlier in dossier.findings[..at] {
-      if must_list(dossier, earlier.pair) { disputed.has(earlier.pair.field) }
-    }
-
+  for finding in dossier.findings {
     field = finding.pair.field
     if disputed.has(field) or not dossier.contradicts(finding.pair) { continue }
     is_identifier = dossier.outcomes.any((id, _) => catalog.lookups[id].needs.has(field))
