@@ -30,8 +30,13 @@ pub type Dossier {
 }
   // Everything that was found goes back, step by step, to what's on the form.
   claim facts.is_grounded(@form.known, @findings)
+  // Nothing changes what the applicant wrote, or takes back what was found.
+  claim every method {
+    identical(@form, old @form) and (old @findings).is_prefix_of(@findings)
+  }
 
 pub fn Dossier.new(take form: Form) -> Dossier {
+  claim identical(result.form, old form)
   claim result.findings.is_empty() and result.outcomes.is_empty()
 
   Dossier { form }
@@ -44,7 +49,12 @@ pub fn Dossier.value(self, field: Str) -> Str? {
   (try @findings.first_where(finding => finding.pair.field == field)).pair.value
 }
 
-pub fn Dossier.has(self, field: Str) -> Bool { @value(field) is not none }
+pub fn Dossier.has(self, field: Str) -> Bool {
+  claim result
+    == (@form.known.has(field) or any finding in @findings { finding.pair.field == field })
+
+  @value(field) is not none
+}
 
 pub spec fn Dossier.holds(self, pair: Pair) -> Bool {
   facts.is_stated(@form.known, pair) or facts.is_found(@findings, pair)
@@ -52,8 +62,13 @@ pub spec fn Dossier.holds(self, pair: Pair) -> Bool {
 
 // Returns none while one of the lookup's identifiers is missing.
 pub fn Dossier.key_for(self, lookup: Lookup) -> Key? {
+  claim (result is not none) == every need in lookup.needs { @has(need) }
   claim if result is some(key) {
     key.map(pair => pair.field) == lookup.needs and every pair in key { @holds(pair) }
+  }
+
+  claim if result is some(key) {
+    every pair in key { @value(pair.field) == pair.value }
   }
 
   var key = Key()
@@ -68,13 +83,19 @@ pub fn Dossier.has_fault(self, id: LookupId) -> Bool { @outcomes.get(id)?.is_fau
 // A second try keeps the fault of the first, until the registry answers.
 pub fn Dossier.note_unanswered(edit self, id: LookupId) {
   claim every any_id: LookupId { @is_answered(any_id) == (old self).is_answered(any_id) }
+  claim @outcomes.get(id) == ((old @outcomes).get(id) else :unanswered)
+  claim @findings == old @findings
+  claim every other: LookupId {
+    other == id or @outcomes.get(other) == (old @outcomes).get(other)
+  }
 
   if not @outcomes.has(id) { @outcomes[id] = :unanswered }
 }
 
 pub fn Dossier.note_fault(edit self, id: LookupId, fault: Fault) {
   // A fault never passes for an answer.
-  claim not @is_answered(id)
+  claim not @is_answered(id) and @findings == old @findings
+  claim @outcomes.get(id) == if fault is :timed_out { Outcome.timed_out } else { :unavailable }
   claim every other: LookupId {
     other == id or @outcomes.get(other) == (old @outcomes).get(other)
   }
@@ -93,6 +114,10 @@ pub fn Dossier.receive(edit self, lookup: Lookup, answers: Map<Key, Answer>) {
   claim every finding in @findings[old @findings.size..] {
     (old self).key_for(lookup) == finding.key and is_from(finding, lookup, answers)
   }
+
+  // Each listed field of that record is added, whatever the form holds already. One that was
+  // dropped would become a false "no record", or hide a disagreement.
+  claim (old self).key_for(lookup) is some(own) and @has_taken(lookup, own, answers)
 
   // The lookup counts as answered only if the registry spoke of this key.
   claim @is_answered(lookup.id) == ((old self).key_for(lookup) is some(own) and answers.has(own))
@@ -115,7 +140,26 @@ pub fn Dossier.receive(edit self, lookup: Lookup, answers: Map<Key, Answer>) {
   }
 }
 
-spec fn is_from(finding: Finding, lookup: Lookup, answers: Map<Key, Answer>) -> Bool {
+// The dossier shows what the answers say of this key, and all of it.
+pub spec fn Dossier.has_taken(self, lookup: Lookup, key: Key, answers: Map<Key, Answer>) -> Bool {
+  outcome = @outcomes.get(lookup.id)
+  match answers.get(key) {
+    none => outcome == :refused
+    some(:no_record) => outcome == :no_record
+    some(:record(record)) => outcome == :found and every field in lookup.gives {
+      if record.get(field) is some(value) {
+        any finding in @findings {
+          finding.pair.field == field
+            and finding.pair.value == value
+            and finding.source == lookup.source
+            and finding.key == key
+        }
+      }
+    }
+  }
+}
+
+pub spec fn is_from(finding: Finding, lookup: Lookup, answers: Map<Key, Answer>) -> Bool {
   finding.source == lookup.source
     and lookup.gives.has(finding.pair.field)
     and answers.get(finding.key) is some(:record(record))
@@ -147,6 +191,8 @@ pub fn Dossier.contradicts(self, pair: Pair) -> Bool {
 pub fn Dossier.sources(self, field: Str) -> List<Sourced> {
   claim every source in result { @backs(field, source) }
 
+  claim result.first()?.value == @value(field)
+
   // No source is left out.
   claim if @form.known.get(field) is some(stated) {
     any source in result { source.value == stated }
@@ -154,7 +200,9 @@ pub fn Dossier.sources(self, field: Str) -> List<Sourced> {
 
   claim every finding in @findings {
     if finding.pair.field == field {
-      any source in result { source.value == finding.pair.value }
+      any source in result {
+        source.value == finding.pair.value and source.chain.steps.last() == finding
+      }
     }
   }
 

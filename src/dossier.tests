@@ -40,3 +40,16 @@ test "a lookup has no key until all of its identifiers are known" {
   expect Dossier.new(sample_form("year=2026 code=10", "")).key_for(turnover)
     == key("code=10 year=2026")
 }
+
+test "a form takes every listed field, however many it has already" {
+  names = List.filled_by(300, n => "field{n}")
+  wide = Lookup { ..lookup_named("company"), gives: names }
+  var dossier = Dossier.new(sample_form("code=10", "field299"))
+  for id, value in ["first", "second"] {
+    record = Map.of(names, name => (name, Text(value)))
+    dossier.receive(Lookup { ..wide, id }, Map.of_pairs([(key("code=10"), Answer.record(record))]))
+  }
+
+  expect dossier.findings.map(finding => finding.pair.field) == names + names
+  expect dossier.sources("field299").map(source => source.value) == ["first", "second"]
+}
