@@ -16,7 +16,7 @@ pub type Batch { pub readonly lookup: Lookup, pub readonly queries: Map<Key, Lis
 pub type Reply = answered(Map<Key, Answer>) | refused | failed(Fault, Duration?)
 
 pub fn Batch.new(take lookup: Lookup) -> Batch {
-  claim result.queries.is_empty()
+  claim result.lookup == old lookup and result.queries.is_empty()
 
   Batch { lookup }
 }

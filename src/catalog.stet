@@ -51,7 +51,21 @@ pub data Lookup {
   max_batch: Count,
 }
 
-pub fn Lookup.permits(self, purpose: Str) -> Bool { @purposes.has(purpose) }
+pub fn Lookup.permits(self, purpose: Str) -> Bool {
+  claim result == any listed in @purposes { listed == purpose }
+
+  @purposes.has(purpose)
+}
+
+// The lookup has just the purposes, the fields and the limit that are listed for this service.
+spec fn Lookup.stands_for(self, registry: Registry, service: Service) -> Bool {
+  @name == service.name
+    and @source == "{registry.name}/{service.name}"
+    and @needs == service.needs
+    and @gives == service.gives
+    and @purposes == service.purposes
+    and @max_batch == registry.limits.max_batch
+}
 
 // Lookups keep the order of the catalog file, which is the operator's order of preference.
 pub type Catalog {
@@ -59,6 +73,27 @@ pub type Catalog {
   pub readonly lookups: List<Lookup>,
   givers: Map<Text, List<LookupId>>,
 }
+  // Each lookup is a service of the registry that it's sent to.
+  claim every id, lookup in @lookups {
+    lookup.id == id
+      and @registries.get(lookup.registry) is some(registry)
+      and any service in registry.services { lookup.stands_for(registry, service) }
+  }
+  // No service is left out.
+  claim every id, registry in @registries {
+    every service in registry.services {
+      any lookup in @lookups {
+        lookup.registry == id and lookup.stands_for(registry, service)
+      }
+    }
+  }
+  // The index has just the lookups that give each field.
+  claim every field, ids in @givers {
+    every id in ids { @lookups.get(id) is some(lookup) and lookup.gives.has(field) }
+  }
+  claim every id, lookup in @lookups {
+    every field in lookup.gives { lists(@givers, field, id) }
+  }
 
 pub type Repeated { what: Text }
 
@@ -67,6 +102,8 @@ pub Repeated is Shown {
 }
 
 pub fn Catalog.new(take registries: List<Registry>) -> Catalog {
+  claim if succeeds { result.registries == old registries }
+
   refuse_repeats("the registry", registries.map(registry => registry.name))
 
   var lookups = List<Lookup>()
@@ -90,12 +127,41 @@ pub fn Catalog.new(take registries: List<Registry>) -> Catalog {
 
   refuse_repeats("the lookup", lookups.map(lookup => lookup.source))
 
-  var givers = Map<Text, List<LookupId>>()
-  for lookup in lookups {
-    for field in lookup.gives { givers.get_or_insert(field, []).push(lookup.id) }
+  givers = index_by_field(lookups)
+  Catalog { registries, lookups, givers }
+}
+
+fn index_by_field(lookups: [Lookup]) -> Map<Text, List<LookupId>> {
+  claim every field, ids in result {
+    every id in ids { lookups.get(id) is some(lookup) and lookup.gives.has(field) }
   }
 
-  Catalog { registries, lookups, givers }
+  claim every id, lookup in lookups {
+    every field in lookup.gives { lists(result, field, id) }
+  }
+
+  var givers = Map<Text, List<LookupId>>()
+  for id, lookup in lookups {
+    invariant every done in 0..id {
+      every field in lookups[done].gives { lists(givers, field, done) }
+    }
+
+    for at, field in lookup.gives {
+      invariant every done in 0..id {
+        every other in lookups[done].gives { lists(givers, other, done) }
+      }
+
+      invariant every other in lookup.gives[..at] { lists(givers, other, id) }
+
+      givers.get_or_insert(field, []).push(id)
+    }
+  }
+
+  givers
+}
+
+spec fn lists(givers: Map<Text, List<LookupId>>, field: Str, id: Int) -> Bool {
+  givers.get(field) is some(ids) and any listed in ids { listed == id }
 }
 
 pub fn Catalog.givers_of(self, field: Str) -> [LookupId] { @givers.get(field) else [] }

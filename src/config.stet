@@ -14,6 +14,18 @@ data RegistryEntry { name: Name, url: system.Setting, limits: Limits, lookups: L
 pub data Config { catalog: Catalog, sites: List<web.Site> }
 
 pub fn CatalogFile.config(self) -> Config {
+  // Each registry has the limits and the lookups that the file lists for it.
+  claim if succeeds {
+    result.catalog.registries.size == @registries.size
+      and result.sites.size == @registries.size
+      and every id, entry in @registries {
+        registry = result.catalog.registries[id]
+        registry.name == entry.name
+          and registry.limits == entry.limits
+          and registry.services == entry.lookups
+      }
+  }
+
   registries = @registries.map(entry => Registry {
     name: entry.name,
     limits: entry.limits,

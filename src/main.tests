@@ -30,6 +30,7 @@ test "a mistake in the catalog is named, and stops the worker from starting" {
     expect run_command("missing.json").exit_code == 2
     expect complaint(`"max_batch": 5`, `"max_batch": 0`).contains("max_batch")
     expect complaint(`10}`, `10, "period_ms": 0}`).contains("period_ms must be above 0")
+    expect complaint(`10}`, `10, "timeout_ms": 0}`).contains("timeout_ms must be above 0")
     expect complaint(`, "purposes": ["grant"]`, "").contains("purposes")
     expect complaint(`"max_calls"`, `"max_call"`).contains("max_call")
     expect complaint(`["code"]`, `[]`).contains("can't be empty")

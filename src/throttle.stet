@@ -13,8 +13,13 @@ pub type Throttle {
 }
   claim @in_flight <= @limits.max_concurrent
   claim @in_flight + @ended.size <= @limits.max_calls
+  claim every method { @limits == old @limits }
 
-pub fn Throttle.new(limits: Limits) -> Throttle { Throttle { limits } }
+pub fn Throttle.new(limits: Limits) -> Throttle {
+  claim result.limits == limits and result.in_flight == 0
+
+  Throttle { limits }
+}
 
 // When the next call may start. Returns none if a call has to end first.
 pub fn Throttle.opens_at(self) -> MonotonicTime? {
@@ -50,7 +55,7 @@ pub fn Throttle.try_start(edit self, now: MonotonicTime) -> Bool {
 pub fn Throttle.finish(edit self, now: MonotonicTime) {
   require @in_flight > 0
   claim @in_flight == old @in_flight - 1
-  claim @ended.size == old @ended.size + 1 and @ended.last() == now
+  claim @ended.items() == (old @ended).items() + [now]
 
   @in_flight -= 1
   @ended.push_back(now)
