@@ -10,6 +10,16 @@ pub type Batch { pub readonly lookup: Lookup, pub readonly queries: Map<Key, Lis
   claim every _, purposes in @queries {
     purposes.size > 0 and every purpose in purposes { @lookup.purposes.has(purpose) }
   }
+  claim every method { @lookup == old @lookup }
+
+// The batch asks about this key, for this purpose.
+pub spec fn Batch.asks(self, key: Key, purpose: Text) -> Bool {
+  @queries.get(key) is some(purposes) and purposes.has(purpose)
+}
+
+pub spec fn is_question_of(dossier: Dossier, lookup: Lookup, key: Key, purpose: Text) -> Bool {
+  dossier.key_for(lookup) == key and dossier.form.purpose == purpose
+}
 
 // How a call ended. `refused` blames something in the batch, and `failed` blames the registry,
 // which may have said how long to stay away.
@@ -28,6 +38,19 @@ pub fn Batch.add(edit self, dossier: Dossier, room: Int) -> Bool {
 
   // All that it adds is this form's own key.
   claim every key, _ in @queries { (old @queries).has(key) or dossier.key_for(@lookup) == key }
+
+  // This form's purpose goes with that key, and no other key's purposes change.
+  claim every key: Key {
+    every purpose: Text {
+      @asks(key, purpose)
+        == ((old self).asks(key, purpose)
+          or (result and is_question_of(dossier, @lookup, key, purpose)))
+    }
+  }
+
+  // A form is only turned away if its key is new, and there's no room for that.
+  claim dossier.key_for(@lookup) is some(own)
+    and result == ((old @queries).has(own) or old @queries.size < min(room, @lookup.max_batch))
 
   purpose = dossier.form.purpose
   if not @lookup.permits(purpose) {

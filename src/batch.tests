@@ -15,6 +15,7 @@ test "forms with the same key share a query, even in a full batch" {
   expect batch.add(opened("code=10", "permit"), 9)
   expect batch.queries.keys() == [key("code=10"), key("code=11")]
   expect batch.queries[key("code=10")] == ["grant", "permit"]
+  expect batch.queries[key("code=11")] == ["grant"]
 }
 
 test "a form can't join a lookup that its purpose doesn't permit" {

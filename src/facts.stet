@@ -5,7 +5,18 @@ pub data Pair { field: Text, value: Text }
 // The identifiers that a lookup is made with, in the order of its `needs`.
 pub type Key = List<Pair>
 
-pub fn by_field(key: Key) -> Map<Text, Text> { Map.of(key, pair => (pair.field, pair.value)) }
+pub fn by_field(key: Key) -> Map<Text, Text> {
+  claim is_written_as(key, result)
+
+  Map.of(key, pair => (pair.field, pair.value))
+}
+
+// The JSON object has each of the key's fields, and only the key's own values.
+pub spec fn is_written_as(key: Key, object: Map<Text, Text>) -> Bool {
+  (every pair in key { object.has(pair.field) }) and every field, value in object {
+    any pair in key { pair.field == field and pair.value == value }
+  }
+}
 
 // A value that a lookup returned for a key.
 pub data Finding { pair: Pair, source: Text, key: Key }

@@ -15,6 +15,15 @@ data Addressed is Json { key: Map<Text, Text> }
 data Verdict is Json { status: Text, fields: Map<Text, RawJson>? }
 
 pub fn ask(site: web.Site, timeout: Duration, batch: Batch) -> Reply {
+  // What's sent is the batch's keys, each with its own purposes, and nothing else. It's sent once.
+  claim before web.Client.send(_, _, call) {
+    call.body is :json(body)
+      and any request: Request { json.spells(body, request) and request.carries(batch) }
+  }
+
+  claim web.Client.send.calls.size <= 1
+  claim never uses network except [web.Client.send]
+
   queries = batch.queries.map((key, purposes) => Query { key: facts.by_field(key), purposes })
   body = json.encode(Request { queries })
 
@@ -22,6 +31,12 @@ pub fn ask(site: web.Site, timeout: Duration, batch: Batch) -> Reply {
   call = web.Request { method: "POST", body: :json(body), effect: :once }
   sent = web.Client { site, timeout }.send("/{batch.lookup.name}", call)
   reply_from(batch.lookup, sent, Clock.now())
+}
+
+spec fn Request.carries(self, batch: Batch) -> Bool {
+  @queries.size == batch.queries.size and every at, entry in batch.queries.entry_list() {
+    @queries[at].purposes == entry.value and facts.is_written_as(entry.key, @queries[at].key)
+  }
 }
 
 fn reply_from(lookup: Lookup, sent: web.SendResult, now: Moment) -> Reply {

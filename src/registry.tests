@@ -29,6 +29,30 @@ test "a call carries the keys and their purposes, and nothing else from the form
   expect http.sent[0].body == `{"queries":[{"key":{"code":"11"},"purposes":["grant"]}]}`.bytes
 }
 
+test "each key is sent with the purposes of just the forms that asked for it" {
+  var batch = Batch.new(lookup_named("company"))
+  for (known, purpose) in [
+    ("code=10", "grant"),
+    ("code=11", "permit"),
+    ("code=12", "permit"),
+    ("code=12", "grant"),
+    ("code=10", "grant"),
+  ] {
+    expect batch.add(Dossier.new(sample_form(known, "name", purpose)), 9)
+  }
+
+  var http = web.FakeHttp { replies: [web.reply(503, "")] }
+  with Http = edit http { _ = ask(web.site("https://business.example"), 1s, batch) }
+
+  queries: [Str] = [
+    `{"key":{"code":"10"},"purposes":["grant"]}`,
+    `{"key":{"code":"11"},"purposes":["permit"]}`,
+    `{"key":{"code":"12"},"purposes":["permit","grant"]}`,
+  ]
+  expect http.sent.map(sent => sent.body.utf8_lossy())
+    == [`{"queries":[` + queries.join(",") + "]\}"]
+}
+
 test "answers are matched by key" {
   answers = answered([nobody, kask, kask])
   expect answers.size == 2
