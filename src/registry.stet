@@ -11,7 +11,7 @@ data Query { key: Map<Text, Text>, purposes: List<Text> }
 
 // Answers are read one at a time, so that a bad one costs only the forms that asked for it.
 data Response is Json { answers: List<RawJson> }
-data Addressed is Json { key: Map<Text, Text> }
+data Addressed is Json { key: RawJson }
 data Verdict is Json { status: Text, fields: Map<Text, RawJson>? }
 
 pub fn ask(site: web.Site, timeout: Duration, batch: Batch) -> Reply {
@@ -62,7 +62,7 @@ fn reply_from(lookup: Lookup, sent: web.SendResult, now: Moment) -> Reply {
 // answer can't be read, or if it has two that differ.
 fn answers_in(lookup: Lookup, body: [u8]) -> Map<Key, Answer>? {
   var answers = Map<Key, Answer>(), doubtful = Set<Key>()
-  for raw in (try read<Response>(body)).answers {
+  for raw in try entries_in(body) {
     key = key_in(lookup, raw) else continue
     if answer_in(lookup, raw) is some(answer) and (answers.get(key) else answer) == answer {
       answers[key] = answer
@@ -75,8 +75,18 @@ fn answers_in(lookup: Lookup, body: [u8]) -> Map<Key, Answer>? {
   answers
 }
 
+// This isn't strict, since a repeated name inside one answer would then fail the whole batch.
+fn entries_in(body: [u8]) -> List<RawJson>? {
+  (json.decode<Response>(body) catch _ { return none }).answers
+}
+
+// Only the key is read strictly, so that an answer with a flaw elsewhere still counts against it.
+fn repeated_key(raw: RawJson) -> Map<Text, Text>? {
+  read<Map<Text, Text>>((try json.try_decode<Addressed>(raw.text())).key.text())
+}
+
 fn key_in(lookup: Lookup, raw: RawJson) -> Key? {
-  repeated = (try read<Addressed>(raw.text())).key
+  repeated = try repeated_key(raw)
   if repeated.size != lookup.needs.size { return none }
 
   var key = Key()
@@ -94,14 +104,15 @@ fn answer_in(lookup: Lookup, raw: RawJson) -> Answer? {
   for field in lookup.gives {
     written = fields.get(field) else continue
     if written.text() == "null" { continue }
-    value = try json.try_decode<Text>(written.text())
+    value = try read<Text>(written.text())
     if not value.is_empty() { record[field] = value }
   }
 
   :record(record)
 }
 
-// Strict reading refuses a repeated name, which could make an answer seem to be for another key.
+// Strict reading refuses a repeated name, which could make an answer seem to be for another key,
+// and half a surrogate pair, which could make two identifiers read alike.
 fn read<T: Json + Owned>(text: [u8]) -> T? {
   json.decode_strict<T>(text, ignores_unknown_names: true) catch _ { none }
 }

@@ -68,6 +68,15 @@ test "a doubtful answer is left out, and spares the others" {
     `{"key":{"code":"11"},"status":"found","fields":{"name":7}}`,
     `{"key":{"code":"11","branch":"2"},"status":"no_record"}`,
     `{"key":{"code":"11"},"status":"no_record"},{"key":{"code":"11"},"status":"found","fields":{}}`,
+    `{"key":{"code":"11"},"status":"found","fields":{"name":"Tamm","name":"Saar"}}`,
+    `{"key":{"code":"11"},"status":"found","status":"no_record"}`,
+    `{"key":{"code":"11"},"status":"found","fields":{"a":1,"a":2}},` + nobody,
+    `{"key":{"code":"11","code":"10"},"status":"no_record"}`,
+    `{"key":{"code":"11"},"key":{"code":"10"},"status":"no_record"}`,
+    `{"key":{"code":"11"},"status":"found","fields":{"name":"\ud800"}}`,
+    `{"key":{"code":"\ud800"},"status":"no_record"}`,
+    `{"key":{"code":11},"status":"no_record"}`,
+    `{"key":null,"status":"no_record"}`,
     `{"status":"no_record"}`,
     "7",
   )
@@ -77,6 +86,8 @@ test "a doubtful answer is left out, and spares the others" {
 test "an error is never taken for a lack of records" {
   expect reply_to(each(204, 301, 401, 404, 429, 500, 503)) == :failed(:unavailable, none)
   expect reply_to(200, each("", "\{\}", "<html>", `{"answers":[`)) == :failed(:unavailable, none)
+  expect reply_to(200, each(`{"answers":null}`, `{"answers":[],"answers":[]}`))
+    == :failed(:unavailable, none)
   expect reply_to(504) == :failed(:timed_out, none)
   expect reply_to(400) == :refused
 }
