@@ -14,6 +14,9 @@ data Response is Json { answers: List<RawJson> }
 data Addressed is Json { key: RawJson }
 data Verdict is Json { status: Text, fields: Map<Text, RawJson>? }
 
+// One item of a response. `answer` is none if only the key could be read.
+data Entry { key: Key, answer: Answer? }
+
 pub fn ask(site: web.Site, timeout: Duration, batch: Batch) -> Reply {
   // What's sent is the batch's keys, each with its own purposes, and nothing else. It's sent once.
   claim before web.Client.send(_, _, call) {
@@ -22,6 +25,13 @@ pub fn ask(site: web.Site, timeout: Duration, batch: Batch) -> Reply {
   }
 
   claim web.Client.send.calls.size <= 1
+  claim if result is :answered(answers) {
+    last web.Client.send returned sent
+      and sent is :response(response)
+      and entries_in(batch.lookup, response.body) is some(entries)
+      and are_answers_in(entries, answers)
+  }
+
   claim never uses network except [web.Client.send]
 
   queries = batch.queries.map((key, purposes) => Query { key: facts.by_field(key), purposes })
@@ -43,10 +53,20 @@ fn reply_from(lookup: Lookup, sent: web.SendResult, now: Moment) -> Reply {
   // Nothing but a 200 can say that there's a record or none. Not even a 404 does.
   claim if result is :answered(_) { sent is :response(response) and response.status == 200 }
   claim if sent is :timed_out { result is :failed(:timed_out, _) }
+  claim if sent is :response(response) and response.status == 200 {
+    if entries_in(lookup, response.body) is some(entries) {
+      result is :answered(answers) and are_answers_in(entries, answers)
+    } else {
+      result is :failed(:unavailable, _)
+    }
+  }
 
   match sent {
     :response(response) => match response.status {
-      200 => :answered(answers_in(lookup, response.body) else return :failed(:unavailable, none))
+      200 => {
+        entries = entries_in(lookup, response.body) else return :failed(:unavailable, none)
+        :answered(answers_in(entries))
+      }
       400 | 413 | 422 => :refused
       408 | 504 => :failed(:timed_out, response.retry_after(now))
       else => :failed(:unavailable, response.retry_after(now))
@@ -60,12 +80,26 @@ fn reply_from(lookup: Lookup, sent: web.SendResult, now: Moment) -> Reply {
 
 // Answers are matched by the key that they repeat, and never by position. A key is left out if its
 // answer can't be read, or if it has two that differ.
-fn answers_in(lookup: Lookup, body: [u8]) -> Map<Key, Answer>? {
+fn answers_in(take entries: List<Entry>) -> Map<Key, Answer> {
+  claim are_answers_in(old entries, result)
+
   var answers = Map<Key, Answer>(), doubtful = Set<Key>()
-  for raw in try entries_in(body) {
-    key = key_in(lookup, raw) else continue
-    if answer_in(lookup, raw) is some(answer) and (answers.get(key) else answer) == answer {
-      answers[key] = answer
+  for at, entry in take entries {
+    invariant every key, answer in answers {
+      any seen in (old entries)[..at] { seen.key == key and identical(seen.answer, some(answer)) }
+    }
+
+    invariant every seen in (old entries)[..at] {
+      doubtful.has(seen.key) or (answers.get(seen.key) is some(answer) and seen.answer == answer)
+    }
+
+    invariant every key in doubtful { is_in_doubt(old entries, key) }
+
+    Entry { key, answer } = take entry
+    if answers.get(key) is some(earlier) {
+      if answer != earlier { doubtful.add(key) }
+    } else if take answer is some(first) {
+      answers[key] = first
     } else {
       doubtful.add(key)
     }
@@ -75,8 +109,55 @@ fn answers_in(lookup: Lookup, body: [u8]) -> Map<Key, Answer>? {
   answers
 }
 
+spec fn are_answers_in(entries: [Entry], answers: Map<Key, Answer>) -> Bool {
+  // A key's answer comes from an entry that repeats that key, and no such entry says otherwise.
+  are_own = every key, answer in answers {
+    (any entry in entries { entry.key == key }) and every entry in entries {
+      if entry.key == key { entry.answer == answer }
+    }
+  }
+
+  // A key is only left out because of its own entries.
+  are_own and every entry in entries { answers.has(entry.key) or is_in_doubt(entries, entry.key) }
+}
+
+spec fn is_in_doubt(entries: [Entry], key: Key) -> Bool {
+  any one in entries {
+    one.key == key
+      and (one.answer is none
+        or any other in entries { other.key == key and other.answer != one.answer })
+  }
+}
+
+fn entries_in(lookup: Lookup, body: [u8]) -> List<Entry>? {
+  // Each entry has the key and the answer of one item in the response, and none is passed over.
+  claim (result is none) == (items_in(body) is none)
+  claim if result is some(entries) and items_in(body) is some(items) {
+    (every entry in entries {
+      any raw in items {
+        key_in(lookup, raw) == entry.key and identical(answer_in(lookup, raw), entry.answer)
+      }
+    })
+      and every raw in items {
+        if key_in(lookup, raw) is some(key) {
+          any entry in entries {
+            key == entry.key and identical(answer_in(lookup, raw), entry.answer)
+          }
+        }
+      }
+  }
+
+  var entries = List<Entry>()
+  for raw in try items_in(body) {
+    key = key_in(lookup, raw) else continue
+    entries.push(Entry { key, answer: answer_in(lookup, raw) })
+  }
+
+  entries
+}
+
 // This isn't strict, since a repeated name inside one answer would then fail the whole batch.
-fn entries_in(body: [u8]) -> List<RawJson>? {
+fn items_in(body: [u8]) -> List<RawJson>? {
   (json.decode<Response>(body) catch _ { return none }).answers
 }
 
@@ -86,8 +167,21 @@ fn repeated_key(raw: RawJson) -> Map<Text, Text>? {
 }
 
 fn key_in(lookup: Lookup, raw: RawJson) -> Key? {
+  // An entry is for a key only if it repeats each of that key's identifiers, and no others.
+  claim if result is some(key) {
+    key.map(pair => pair.field) == lookup.needs
+      and repeated_key(raw) is some(repeated)
+      and (every pair in key { repeated.get(pair.field) == pair.value })
+      and facts.is_written_as(key, repeated)
+  }
+
+  claim if repeated_key(raw) is some(repeated)
+      and every field: Text { repeated.has(field) == lookup.needs.has(field) } {
+    result is not none
+  }
+
   repeated = try repeated_key(raw)
-  if repeated.size != lookup.needs.size { return none }
+  if not repeated.all((field, _) => lookup.needs.has(field)) { return none }
 
   var key = Key()
   for field in lookup.needs { key.push(Pair { field, value: try repeated.get(field) }) }
@@ -95,6 +189,19 @@ fn key_in(lookup: Lookup, raw: RawJson) -> Key? {
 }
 
 fn answer_in(lookup: Lookup, raw: RawJson) -> Answer? {
+  // There's no record only if the entry says so.
+  claim (result is some(:no_record)) == (read<Verdict>(raw.text())?.status == "no_record")
+
+  // A record has each listed field that the entry has a value for, and nothing else.
+  claim if result is some(:record(record)) {
+    read<Verdict>(raw.text()) is some(verdict)
+      and verdict.status == "found"
+      and verdict.fields is some(fields)
+      and every field: Text {
+        record.get(field) == if lookup.gives.has(field) { value_in(fields, field) } else { none }
+      }
+  }
+
   verdict = try read<Verdict>(raw.text())
   if verdict.status == "no_record" { return :no_record }
   if verdict.status != "found" { return none }
@@ -109,6 +216,15 @@ fn answer_in(lookup: Lookup, raw: RawJson) -> Answer? {
   }
 
   :record(record)
+}
+
+spec fn value_in(fields: Map<Text, RawJson>, field: Str) -> Text? {
+  written = (try fields.get(field)).text()
+  if written != "null" and read<Text>(written) is some(value) and value != "" {
+    value
+  } else {
+    none
+  }
 }
 
 // Strict reading refuses a repeated name, which could make an answer seem to be for another key,

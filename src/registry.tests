@@ -91,3 +91,69 @@ test "an error is never taken for a lack of records" {
   expect reply_to(504) == :failed(:timed_out, none)
   expect reply_to(400) == :refused
 }
+
+test "a call that broke is never taken for a lack of records" {
+  company = lookup_named("company")
+  expect reply_from(company, :too_large(200, :body), Moment.epoch()) == :refused
+  expect reply_from(company, :too_large(503, :body), Moment.epoch()) == :failed(:unavailable, none)
+  expect reply_from(company, :timed_out, Moment.epoch()) == :failed(:timed_out, none)
+  expect reply_to(408) == :failed(:timed_out, none) and reply_to(each(413, 422)) == :refused
+}
+
+// ## Generated responses, against a plain model
+
+// Identifiers that careless reading would confuse, and how each is written in JSON.
+table Spelling | value: Str | written: Str {
+  one          | "1"        | `"1"`
+  escaped      | "1"        | `"\u0031"`
+  padded       | "01"       | `"01"`
+  spaced       | "1 "       | `"1 "`
+}
+
+// What an item says, and the turnover that it stands for. An empty one is a record without that.
+table Saying | written: Str                                     | turnover: Str? {
+  low        | `"status":"found","fields":{"turnover":"5","owner":"Mari"}` | "5"
+  high       | `"fields":{"turnover":"9"},"note":[],"status":"found"` | "9"
+  null       | `"status":"found","fields":{"turnover": null }`  | ""
+  blank      | `"status":"found","fields":{"turnover":""}`      | ""
+  nothing    | `"status":"no_record","fields":{"turnover":"5"}` | "no record"
+  garbled    | `"status":"found","fields":{"turnover":5}`       | none
+  late       | `"status":"timeout"`                             | none
+}
+
+data Item { code: Spelling, year: Spelling, is_year_first: Bool, saying: Saying }
+
+fn Item.json(self) -> Text {
+  (code, year) = (`"code":` + @code.written, `"year":` + @year.written)
+  identifiers = if @is_year_first { "{year},{code}" } else { "{code},{year}" }
+  `{"key":{` + identifiers + "\}," + @saying.written + "\}"
+}
+
+test "each key gets what the response says of that key, and nothing from another" (
+  items: List<Item>,
+) {
+  body = `{"answers":[` + items.map(item => item.json()).join(",") + "]\}"
+  sent = web.SendResult.response(web.Response { status: 200, body: copy body.bytes })
+  :answered(answers) =
+    reply_from(lookup_named("turnover"), sent, Moment.epoch()) else panic("it failed")
+
+  var expected = Map<Key, Answer>()
+  for item in items {
+    turnover = item.saying.turnover else continue
+    same_key = items.filter(
+      other => other.code.value == item.code.value and other.year.value == item.year.value
+    )
+    if same_key.any(other => other.saying.turnover != turnover) { continue }
+    own: Key = [
+      Pair { field: "code", value: item.code.value },
+      Pair { field: "year", value: item.year.value },
+    ]
+    expected[own] = match turnover {
+      "no record" => :no_record
+      "" => :record(Map())
+      else => :record(fields("turnover={turnover}"))
+    }
+  }
+
+  expect answers == expected
+}
