@@ -52,7 +52,7 @@ spec fn Request.carries(self, batch: Batch) -> Bool {
 fn reply_from(lookup: Lookup, sent: web.SendResult, now: Moment) -> Reply {
   // Nothing but a 200 can say that there's a record or none. Not even a 404 does.
   claim if result is :answered(_) { sent is :response(response) and response.status == 200 }
-  claim if sent is :timed_out { result is :failed(:timed_out, _) }
+  claim (result is :failed(:timed_out, _)) == is_too_slow(sent)
   claim if sent is :response(response) and response.status == 200 {
     if entries_in(lookup, response.body) is some(entries) {
       result is :answered(answers) and are_answers_in(entries, answers)
@@ -73,9 +73,17 @@ fn reply_from(lookup: Lookup, sent: web.SendResult, now: Moment) -> Reply {
     }
     :too_large(200, _) => :refused  // A smaller batch gets a smaller response.
     :timed_out | :not_sent(:timed_out) | :canceled(_) => :failed(:timed_out, none)
+    :truncated(200, :timed_out | :stalled | :out_of_time) => :failed(:timed_out, none)
     :too_large(_, _) | :truncated(_, _) | :not_sent(_) | :invalid(_) | :lost(_) =>
       :failed(:unavailable, none)
   }
+}
+
+// Time ran out before the call was sent, before a response began or partway through its answers.
+spec fn is_too_slow(sent: web.SendResult) -> Bool {
+  sent is :not_sent(:timed_out) | :timed_out | :canceled(_)
+    or sent is :truncated(200, :timed_out | :stalled | :out_of_time)
+    or (sent is :response(response) and response.status is 408 | 504)
 }
 
 // Answers are matched by the key that they repeat, and never by position. A key is left out if its

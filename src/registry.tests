@@ -97,6 +97,10 @@ test "a call that broke is never taken for a lack of records" {
   expect reply_from(company, :too_large(200, :body), Moment.epoch()) == :refused
   expect reply_from(company, :too_large(503, :body), Moment.epoch()) == :failed(:unavailable, none)
   expect reply_from(company, :timed_out, Moment.epoch()) == :failed(:timed_out, none)
+  expect reply_from(company, :truncated(200, :timed_out), Moment.epoch())
+    == :failed(:timed_out, none)
+  expect reply_from(company, :truncated(200, :ended_early), Moment.epoch())
+    == :failed(:unavailable, none)
   expect reply_to(408) == :failed(:timed_out, none) and reply_to(each(413, 422)) == :refused
 }
 

@@ -42,7 +42,12 @@ class Registries(http.server.BaseHTTPRequestHandler):
         self.send_response(503 if registry == "broken" else 200)
         self.send_header("Content-Length", str(len(body)))
         self.end_headers()
-        self.wfile.write(body)
+        if registry == "stalling":
+            self.close_connection = True
+            self.wfile.write(body[:10])
+            self.rfile.read()  # This returns when the worker hangs up.
+        else:
+            self.wfile.write(body)
 
     def log_message(self, *_):
         pass
@@ -53,14 +58,14 @@ def registry_entry(name, needs, gives):
     return {"name": name, "url": f"{os.environ['URL']}/{name}", "limits": LIMITS, "lookups": [lookup]}
 
 
-def form_line(number, wanted="address"):
+def form_line(number, wanted="address", deadline_ms=120_000):
     form = {"id": str(number), "purpose": "grant", "known": {"code": str(number)}, "wanted": [wanted]}
-    return json.dumps({**form, "deadline_ms": 120_000}) + "\n"
+    return json.dumps({**form, "deadline_ms": deadline_ms}) + "\n"
 
 
-def start():
+def start(catalog="catalog.json"):
     pipe = subprocess.PIPE
-    return subprocess.Popen([os.environ["PROGRAM"], "catalog.json"], stdin=pipe, stdout=pipe, text=True)
+    return subprocess.Popen([os.environ["PROGRAM"], catalog], stdin=pipe, stdout=pipe, text=True)
 
 
 def check_filled(output, count):
@@ -96,6 +101,15 @@ def test_no_forms_are_taken_while_nobody_reads_the_output():
     assert process.wait() == 0
 
 
+def test_a_response_that_stalls_partway_is_a_timeout():
+    entry = {**registry_entry("stalling", "code", "address"), "limits": {**LIMITS, "timeout_ms": 300}}
+    with open("stalling.json", "w") as file:
+        json.dump({"registries": [entry]}, file)
+
+    output, _ = start("stalling.json").communicate(form_line(1, deadline_ms=1500))
+    assert json.loads(output)["fields"] == {"address": {"status": "timed_out"}}, output
+
+
 def feed(process, count):
     for number in range(count):
         process.stdin.write(form_line(number))
@@ -112,4 +126,5 @@ with open("catalog.json", "w") as catalog:
 
 test_a_crowd_while_a_registry_is_down()
 test_no_forms_are_taken_while_nobody_reads_the_output()
+test_a_response_that_stalls_partway_is_a_timeout()
 assert not violations, violations
