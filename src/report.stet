@@ -43,10 +43,10 @@ pub fn report_on(catalog: Catalog, dossier: Dossier) -> Report {
 
   claim every field, sources in result.disagreements { sources == dossier.sources(field) }
 
-  // "No record" means that the field would still be missing even if every permitted lookup that
-  // timed out, failed or was never made had succeeded.
+  // Each gap has its true reason. "No record" means that the field would still be missing even if
+  // every permitted lookup that timed out, failed or was never made had succeeded.
   claim every field, entry in result.fields {
-    if entry is :missing(:no_record) { is_out_of_reach(catalog, dossier, field) }
+    if entry is :missing(gap) { explains(gap, catalog, dossier, field) }
   }
 
   var fields = Map<Text, Entry>()
@@ -90,7 +90,10 @@ type Prospects {
 }
 
 fn prospects_of(catalog: Catalog, dossier: Dossier) -> Prospects {
-  claim supposes_success(catalog, dossier, result.owed)
+  claim is_reach(catalog, dossier, :slow, result.slow)
+  claim is_reach(catalog, dossier, :owed, result.owed)
+  claim is_reach(catalog, dossier, :permitted, result.permitted)
+  claim is_reach(catalog, dossier, :possible, result.possible)
 
   purpose = dossier.form.purpose
   Prospects {
@@ -125,9 +128,31 @@ pub proof fn silence_is_not_absence(
   claim report_on(catalog, dossier).fields.get(field) is not some(:missing(:no_record))
 }
 
-spec fn is_out_of_reach(catalog: Catalog, dossier: Dossier, field: Str) -> Bool {
-  any reach: Reach {
-    not routes.can_get(dossier, reach, field) and supposes_success(catalog, dossier, reach)
+// A field that a slow registry could have given is called a timeout, and nothing else.
+pub proof fn a_timeout_is_called_one(
+  catalog: Catalog,
+  dossier: Dossier,
+  lookup: Lookup,
+  field: Str,
+) {
+  require catalog.lookups.has(lookup) and lookup.purposes.has(dossier.form.purpose)
+  require dossier.outcomes.get(lookup.id) == :timed_out and lookup.gives.has(field)
+  require every need in lookup.needs { dossier.has(need) }
+  claim if report_on(catalog, dossier).fields.get(field) is some(:missing(gap)) {
+    gap is :timed_out
+  }
+}
+
+// Each of these has all the lookups of the one before, so just one reason fits any gap.
+type Lookups = slow | owed | permitted | possible
+
+spec fn is_among(lookups: Lookups, dossier: Dossier, lookup: Lookup) -> Bool {
+  match lookups {
+    :slow => is_owed(dossier, lookup)
+      and dossier.outcomes.get(lookup.id) is not some(:unavailable | :refused)
+    :owed => is_owed(dossier, lookup)
+    :permitted => lookup.purposes.has(dossier.form.purpose)
+    :possible => true
   }
 }
 
@@ -137,13 +162,44 @@ spec fn is_owed(dossier: Dossier, lookup: Lookup) -> Bool {
     and dossier.outcomes.get(lookup.id) is not some(:found | :no_record)
 }
 
-// `reach` has all that the form would get if every lookup that it's owed were to succeed.
-spec fn supposes_success(catalog: Catalog, dossier: Dossier, reach: Reach) -> Bool {
+spec fn explains(gap: Gap, catalog: Catalog, dossier: Dossier, field: Str) -> Bool {
+  match gap {
+    :timed_out => leads_to(catalog, dossier, :slow, field)
+    :unavailable =>
+      leads_to(catalog, dossier, :owed, field) and not leads_to(catalog, dossier, :slow, field)
+    :no_record =>
+      leads_to(catalog, dossier, :permitted, field) and not leads_to(catalog, dossier, :owed, field)
+    :not_permitted => leads_to(catalog, dossier, :possible, field)
+      and not leads_to(catalog, dossier, :permitted, field)
+    :no_route => not leads_to(catalog, dossier, :possible, field)
+  }
+}
+
+// Some chain of these lookups leads to the field from what the form has.
+spec fn leads_to(catalog: Catalog, dossier: Dossier, lookups: Lookups, field: Str) -> Bool {
+  every reach: Reach {
+    if supposes_success(catalog, dossier, lookups, reach) { routes.can_get(dossier, reach, field) }
+  }
+}
+
+// `reach` has at least what the form would get if each of these lookups were to succeed.
+spec fn supposes_success(
+  catalog: Catalog,
+  dossier: Dossier,
+  lookups: Lookups,
+  reach: Reach,
+) -> Bool {
   every lookup in catalog.lookups {
-    if is_owed(dossier, lookup) and routes.can_make(dossier, reach, lookup) {
+    if is_among(lookups, dossier, lookup) and routes.can_make(dossier, reach, lookup) {
       every field in lookup.gives { routes.can_get(dossier, reach, field) }
     }
   }
+}
+
+// `reach` has just what these lookups lead to.
+spec fn is_reach(catalog: Catalog, dossier: Dossier, lookups: Lookups, reach: Reach) -> Bool {
+  supposes_success(catalog, dossier, lookups, reach)
+    and every field, _ in reach { leads_to(catalog, dossier, lookups, field) }
 }
 
 // A lookup may also give fields that the form has no use for. Those aren't disclosed, even here.

@@ -1,6 +1,7 @@
 import ./catalog { Limits }
 import ./dossier { Answer }
 import ./facts { Key }
+import ./report { Gap }
 import ./samples { fields, roomy, sample_catalog, sample_form }
 
 // Drives a worker by hand. It keeps the calls that are under way, and every report.
@@ -202,28 +203,38 @@ fn play(edges: [Edge], take form: Form) -> Report {
   bench.reports[0]
 }
 
-test "in any catalog, a field is filled if a permitted route works" (
+test "in any catalog, a field is filled if a permitted route works, or else says why not" (
   edges: Edges,
   wanted: Letters,
   cross_check: Bool,
 ) {
   report = play(edges, Form { ..sample_form("a=1", names(wanted)), cross_check })
+  held = closure(edges, edge => edge.is_permitted and edge.conduct is :answers)
   for letter in wanted {
     entry = report.fields[letter.name]
-    if closure(edges, edge => edge.is_permitted and edge.conduct is :answers).has(letter) {
+    if held.has(letter) {
       expect entry is :filled(_)
-    } else if not closure(edges, _ => true).has(letter) {
-      expect entry == :missing(:no_route)
-    } else if not closure(edges, edge => edge.is_permitted).has(letter) {
-      expect entry == :missing(:not_permitted)
-    } else if not closure(edges, edge => edge.is_permitted and edge.conduct is not :has_no_record)
-        .has(letter) {
-      // The worker needn't have made a lookup that it couldn't get the identifiers for.
-      is_all_heard = edges.all(edge => edge.conduct is :answers | :has_no_record)
-      expect entry == :missing(:no_record)
-        or (not is_all_heard and entry is :missing(:timed_out | :unavailable))
     } else {
-      expect entry is :missing(:timed_out | :unavailable)
+      expect entry == :missing(expected_gap(edges, held, letter))
     }
   }
+}
+
+// An edge's conduct only shows if the form got the identifiers to ask it.
+fn expected_gap(edges: [Edge], held: Set<Letter>, letter: Letter) -> Gap {
+  reasons: [(Gap, [Conduct])] = [
+    (:timed_out, [:answers, :times_out]),
+    (:unavailable, [:answers, :times_out, :refuses]),
+    (:no_record, Conduct.all),
+  ]
+  for (gap, conducts) in reasons {
+    supposed = closure(edges, edge => {
+      edge.is_permitted
+        and (conducts.has(edge.conduct) or not edge.needs.all(need => held.has(need)))
+    })
+
+    if supposed.has(letter) { return gap }
+  }
+
+  if closure(edges, _ => true).has(letter) { :not_permitted } else { :no_route }
 }
