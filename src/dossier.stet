@@ -1,7 +1,7 @@
 // One form, and all that has been learned for it. Only this module can add to a dossier, so the
 // rules about what may reach a form are here.
 import json { Json }
-import ./catalog { Lookup, LookupId }
+import ./catalog { Catalog, Lookup, LookupId }
 import ./facts { Chain, Finding, Key, Pair }
 import ./form { Form }
 
@@ -166,14 +166,35 @@ pub spec fn is_from(finding: Finding, lookup: Lookup, answers: Map<Key, Answer>)
     and record.get(finding.pair.field) == finding.pair.value
 }
 
+// Each lookup that was tried is in the catalog and permitted, and each finding is from one of them.
+pub spec fn Dossier.keeps_to(self, catalog: Catalog) -> Bool {
+  (every id, _ in @outcomes { @may_use(catalog, id) }) and every finding in @findings {
+    any id, _ in @outcomes {
+      catalog.lookups.get(id) is some(lookup) and could_give(lookup, finding)
+    }
+  }
+}
+
+pub spec fn Dossier.may_use(self, catalog: Catalog, id: LookupId) -> Bool {
+  catalog.lookups.get(id) is some(lookup) and lookup.purposes.has(@form.purpose)
+}
+
+spec fn could_give(lookup: Lookup, finding: Finding) -> Bool {
+  finding.source == lookup.source
+    and lookup.gives.has(finding.pair.field)
+    and every pair in finding.key { lookup.needs.has(pair.field) }
+}
+
 // One source's word for a field.
 pub data Sourced { value: Text, chain: Chain }
 
-// The chain has no gap, holds only what this form stated or found, and ends with the value.
+// The chain has no gap or detour, holds only what this form stated or found, and ends with the
+// value.
 pub spec fn Dossier.backs(self, field: Str, source: Sourced) -> Bool {
   chain = source.chain
   end = chain.steps.last()?.pair else chain.given.last()
   chain.is_complete()
+    and chain.is_lean()
     and (every pair in chain.given { facts.is_stated(@form.known, pair) })
     and (every step in chain.steps { @findings.has(step) })
     and end is some(last)

@@ -46,11 +46,27 @@ pub spec fn Chain.is_complete(self) -> Bool {
   }
 }
 
+// The chain shows nothing but the values that led to its end.
+pub spec fn Chain.is_lean(self) -> Bool {
+  (every at, step in @steps {
+    at == @steps.size - 1 or is_used(@steps[at + 1..], step.pair)
+  })
+    and if @steps.is_empty() {
+      @given.size == 1
+    } else {
+      every pair in @given { is_used(@steps, pair) }
+    }
+}
+
+pub spec fn is_used(findings: [Finding], pair: Pair) -> Bool {
+  any finding in findings { finding.key.has(pair) }
+}
+
 // Returns the chain that leads to the last of the findings.
 pub fn chain_to_last(known: Map<Text, Text>, findings: [Finding]) -> Chain {
   require findings.size > 0
   proved require is_grounded(known, findings)
-  claim result.is_complete()
+  claim result.is_complete() and result.is_lean()
   claim result.steps.last() == findings.last()
   claim every step in result.steps { findings.has(step) }
   claim every pair in result.given { is_stated(known, pair) }
@@ -60,6 +76,10 @@ pub fn chain_to_last(known: Map<Text, Text>, findings: [Finding]) -> Chain {
   var steps: List<Finding> = [findings[last]], needed = copy findings[last].key
   for at in reverse 0..last {
     invariant every pair in needed { is_stated(known, pair) or is_found(findings[..at], pair) }
+    invariant every pair in needed { is_used(steps, pair) }
+    invariant every place, step in steps {
+      place == steps.size - 1 or is_used(steps[place + 1..], step.pair)
+    }
 
     finding = findings[at]
     if needed.has(finding.pair) and is_first_source(known, findings[..at], finding.pair) {

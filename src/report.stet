@@ -1,7 +1,7 @@
 // Decides what a form is told about each field, from whatever its dossier holds.
 import ./catalog { Catalog, Lookup }
 import ./dossier { Dossier, Outcome, Sourced }
-import ./facts { Chain, Pair }
+import ./facts { Chain }
 import ./routes { Reach }
 
 // A field is `disputed` if sources disagree about it, or about an identifier in its chain.
@@ -17,6 +17,8 @@ pub data Report {
 }
 
 pub fn report_on(catalog: Catalog, dossier: Dossier) -> Report {
+  claim result.id == dossier.form.id
+
   // The report has an entry for each wanted field, and for no other.
   claim every field in dossier.form.wanted { result.fields.has(field) }
   claim every field, _ in result.fields { dossier.form.wanted.has(field) }
@@ -24,21 +26,30 @@ pub fn report_on(catalog: Catalog, dossier: Dossier) -> Report {
   // Whatever is known is reported, with a complete chain of sources.
   claim every field, entry in result.fields {
     if entry is :filled(source) | :disputed(source) {
-      dossier.backs(field, source)
+      dossier.backs(field, source) and dossier.value(field) == source.value
     } else {
       not dossier.has(field)
     }
   }
 
-  // A field isn't passed off as settled if any source gave another value for it, or for a link in
-  // its chain.
+  // A field is disputed if and only if some source gave another value for it, or for a link in its
+  // chain.
   claim every _, entry in result.fields {
-    if entry is :filled(source) { is_undisputed(dossier, source.chain) }
+    if entry is :filled(source) | :disputed(source) {
+      (entry is :filled(_)) == is_undisputed(dossier, source.chain)
+    }
   }
 
-  // If sources differ about a wanted field, the report lists what each of them says.
-  claim every finding in dossier.findings {
-    if must_list(dossier, finding.pair) { result.disagreements.has(finding.pair.field) }
+  // The report lists just the fields that sources differ about and that the form has a use for.
+  claim every field: Text {
+    result.disagreements.has(field) == must_list(catalog, dossier, field)
+  }
+
+  // Those include each link that makes a field disputed.
+  claim if dossier.keeps_to(catalog) {
+    every _, entry in result.fields {
+      if entry is :disputed(source) { shows_disputes(result.disagreements, dossier, source.chain) }
+    }
   }
 
   claim every field, sources in result.disagreements { sources == dossier.sources(field) }
@@ -56,7 +67,27 @@ pub fn report_on(catalog: Catalog, dossier: Dossier) -> Report {
   var lookups = Map<Text, Outcome>()
   for id, outcome in dossier.outcomes { lookups[catalog.lookups[id].source] = outcome }
 
-  Report { id: dossier.form.id, fields, disagreements: disagreements(catalog, dossier), lookups }
+  listed = disagreements(catalog, dossier)
+  proof links_are_listed(catalog, dossier, listed)
+  Report { id: dossier.form.id, fields, disagreements: listed, lookups }
+}
+
+// Each link of a wanted field's chain is that field, is on the form or was used as an identifier.
+proof fn links_are_listed(catalog: Catalog, dossier: Dossier, listed: Map<Text, List<Sourced>>) {
+  require every field: Text { listed.has(field) == must_list(catalog, dossier, field) }
+  claim every field in dossier.form.wanted {
+    every source: Sourced {
+      if dossier.keeps_to(catalog) and dossier.backs(field, source) {
+        shows_disputes(listed, dossier, source.chain)
+      }
+    }
+  } by {
+    prove every finding in dossier.findings {
+      every pair in finding.key {
+        if dossier.keeps_to(catalog) { has_use_for(catalog, dossier, pair.field) }
+      }
+    }
+  }
 }
 
 fn entry_for(dossier: Dossier, prospects: Prospects, field: Str) -> Entry {
@@ -66,8 +97,26 @@ fn entry_for(dossier: Dossier, prospects: Prospects, field: Str) -> Entry {
   if is_disputed { :disputed(source) } else { :filled(source) }
 }
 
-spec fn must_list(dossier: Dossier, found: Pair) -> Bool {
-  dossier.form.wanted.has(found.field) and not is_unanimous(dossier, found.field, found.value)
+spec fn must_list(catalog: Catalog, dossier: Dossier, field: Str) -> Bool {
+  has_use_for(catalog, dossier, field) and any finding in dossier.findings {
+    finding.pair.field == field and not is_unanimous(dossier, field, finding.pair.value)
+  }
+}
+
+// The field is wanted, is stated on the form, or is an identifier for a lookup that was tried.
+spec fn has_use_for(catalog: Catalog, dossier: Dossier, field: Str) -> Bool {
+  dossier.form.wanted.has(field) or dossier.form.known.has(field) or any id, _ in dossier.outcomes {
+    catalog.lookups.get(id) is some(lookup) and lookup.needs.has(field)
+  }
+}
+
+spec fn shows_disputes(listed: Map<Text, List<Sourced>>, dossier: Dossier, chain: Chain) -> Bool {
+  (every pair in chain.given {
+    is_unanimous(dossier, pair.field, pair.value) or listed.has(pair.field)
+  })
+    and every step in chain.steps {
+      is_unanimous(dossier, step.pair.field, step.pair.value) or listed.has(step.pair.field)
+    }
 }
 
 spec fn is_undisputed(dossier: Dossier, chain: Chain) -> Bool {
@@ -205,9 +254,7 @@ spec fn is_reach(catalog: Catalog, dossier: Dossier, lookups: Lookups, reach: Re
 // A lookup may also give fields that the form has no use for. Those aren't disclosed, even here.
 fn disagreements(catalog: Catalog, dossier: Dossier) -> Map<Text, List<Sourced>> {
   claim every field, sources in result { sources == dossier.sources(field) }
-  claim every finding in dossier.findings {
-    if must_list(dossier, finding.pair) { result.has(finding.pair.field) }
-  }
+  claim every field: Text { result.has(field) == must_list(catalog, dossier, field) }
 
   var disputed = Map<Text, List<Sourced>>()
   for finding in dossier.findings {

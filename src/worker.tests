@@ -155,9 +155,11 @@ test "a cross-check that the limits held up doesn't look finished" {
 
 type Letter = a | b | c | d | e
 type Letters = List<Letter> where 1 <= it.size <= 2
-type Conduct = answers | has_no_record | times_out | refuses
+type Conduct = answers | differs | has_no_record | times_out | refuses
 data Edge { needs: Letters, gives: Letters, is_permitted: Bool, conduct: Conduct }
 type Edges = List<Edge> where it.size <= 12
+
+fn Edge.works(self) -> Bool { @is_permitted and @conduct is :answers | :differs }
 
 fn names(letters: [Letter]) -> Text { Set.of(letters).keys().map(letter => letter.name).join(" ") }
 
@@ -190,6 +192,7 @@ fn play(edges: [Edge], take form: Form) -> Report {
       expect edge.is_permitted
       match edge.conduct {
         :answers => bench.answer(["a=1 b=1 c=1 d=1 e=1"])
+        :differs => bench.answer(["a=2 b=2 c=2 d=2 e=2"])
         :has_no_record =>
           bench.reply(:answered(Map.of(batch.queries.keys(), key => (key, Answer.no_record))))
         :times_out => bench.reply(:failed(:timed_out, none))
@@ -209,11 +212,12 @@ test "in any catalog, a field is filled if a permitted route works, or else says
   cross_check: Bool,
 ) {
   report = play(edges, Form { ..sample_form("a=1", names(wanted)), cross_check })
-  held = closure(edges, edge => edge.is_permitted and edge.conduct is :answers)
+  held = closure(edges, edge => edge.works())
   for letter in wanted {
     entry = report.fields[letter.name]
     if held.has(letter) {
-      expect entry is :filled(_)
+      is_quarrel = edges.any(edge => edge.works() and edge.conduct is :differs)
+      expect entry is :filled(_) or (is_quarrel and entry is :disputed(_))
     } else {
       expect entry == :missing(expected_gap(edges, held, letter))
     }
@@ -223,8 +227,8 @@ test "in any catalog, a field is filled if a permitted route works, or else says
 // An edge's conduct only shows if the form got the identifiers to ask it.
 fn expected_gap(edges: [Edge], held: Set<Letter>, letter: Letter) -> Gap {
   reasons: [(Gap, [Conduct])] = [
-    (:timed_out, [:answers, :times_out]),
-    (:unavailable, [:answers, :times_out, :refuses]),
+    (:timed_out, [:answers, :differs, :times_out]),
+    (:unavailable, [:answers, :differs, :times_out, :refuses]),
     (:no_record, Conduct.all),
   ]
   for (gap, conducts) in reasons {
@@ -237,4 +241,49 @@ fn expected_gap(edges: [Edge], held: Set<Letter>, letter: Letter) -> Gap {
   }
 
   if closure(edges, _ => true).has(letter) { :not_permitted } else { :no_route }
+}
+
+test "in any catalog, a report lists the disagreements that matter, and no others" (
+  edges: Edges,
+  wanted: Letters,
+  cross_check: Bool,
+) {
+  report = play(edges, Form { ..sample_form("a=1", names(wanted)), cross_check })
+  var useful = Set.of(wanted + [Letter.a]), heard = Set.of([(Letter.a, 1)])
+  for at, edge in edges {
+    outcome = report.lookups.get("r{at}/ask") else continue
+    useful.extend(edge.needs)
+    if outcome is :found {
+      heard.extend(edge.gives.map(letter => (letter, if edge.conduct is :differs { 2 } else { 1 })))
+    }
+  }
+
+  for letter in Letter.all {
+    is_listed = useful.has(letter) and heard.has((letter, 1)) and heard.has((letter, 2))
+    values = (report.disagreements.get(letter.name) else []).map(source => source.value)
+    expect Set.of(values).size == if is_listed { 2 } else { 0 }
+  }
+
+  for _, entry in report.fields {
+    (:filled(source) | :disputed(source)) = entry else continue
+    links = source.chain.given + source.chain.steps.map(step => step.pair)
+    expect (entry is :disputed(_)) == links.any(link => report.disagreements.has(link.field))
+  }
+}
+
+test "in any catalog, a cross-check hears every source of a wanted field" (
+  edges: Edges,
+  target: Letter,
+) {
+  report = play(edges, Form { ..sample_form("a=1", target.name), cross_check: true })
+
+  // A source that has to be told the field first is no check on it.
+  held = closure(edges, edge => edge.works() and not edge.needs.has(target))
+  for at, edge in edges {
+    if edge.works()
+        and edge.gives.has(target)
+        and edge.needs.all(need => need != target and held.has(need)) {
+      expect report.lookups.get("r{at}/ask") == :found
+    }
+  }
 }
