@@ -64,10 +64,10 @@ fn handle_events(take worker: Worker) -> Summary {
 
     work = worker.advance(Clock.monotonic())
     for call in take work.calls { _ = queue.put(calls, call) }
-    for report in work.reports { Outbox.add(output.encode(report)) }
+    for _, report in work.reports { Outbox.add(output.encode(report)) }
   }
 
-  for report in worker.stop() { Outbox.add(output.encode(report)) }
+  for _, report in worker.stop() { Outbox.add(output.encode(report)) }
   Outbox.close()
   summary
 }

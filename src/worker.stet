@@ -30,18 +30,57 @@ type RegistryState { throttle: Throttle, health: Health }
 // A batch to send, and the forms that its answers are for. Pass it to `finish_call` afterward.
 pub type Call { pub readonly batch: Batch, tickets: List<Ticket> }
 
-pub data Work { calls: List<Call>, reports: List<Report> }
+pub data Work { calls: List<Call>, reports: Map<Ticket, Report> }
 
 pub type Worker {
   catalog: Catalog,
   registries: List<RegistryState>,
   lines: List<Line>,  // one for each lookup
   forms: SortedMap<Ticket, OpenForm>,
-  reports: List<Report> = [],  // those that `advance` has yet to return
+  closed: Map<Ticket, Dossier> = Map(),  // those that `advance` has yet to report
   accepted: Int = 0,
+}
+  claim @forms.is_valid()
+  // A form is open or closed and not both, and its ticket is never given out again.
+  claim every ticket: Ticket {
+    if @forms.has(ticket) { ticket.serial < @accepted and not @closed.has(ticket) }
+  }
+  claim every ticket, _ in @closed { ticket.serial < @accepted }
+  claim every method {
+    identical(@catalog, old @catalog) and @accepted >= old @accepted
+  }
+
+// The dossier of a form that was accepted and is still owed its report.
+pub spec fn Worker.owes(self, ticket: Ticket) -> Dossier? {
+  @forms.get(ticket)?.dossier else @closed.get(ticket)
+}
+
+// The form is still owed its report if it was, and none is made up.
+spec fn Worker.keeps(self, earlier: Worker, ticket: Ticket) -> Bool {
+  if earlier.owes(ticket) is some(was) {
+    @owes(ticket) is some(dossier) and identical(dossier.form, was.form)
+  } else {
+    @owes(ticket) is none
+  }
+}
+
+// The form has either been given its report or is still owed it, and no report is made up.
+spec fn Worker.accounts_for(
+  self,
+  earlier: Worker,
+  reports: Map<Ticket, Report>,
+  ticket: Ticket,
+) -> Bool {
+  if reports.get(ticket) is some(report) {
+    earlier.owes(ticket)?.form.id == report.id and @owes(ticket) is none
+  } else {
+    @keeps(earlier, ticket)
+  }
 }
 
 pub fn Worker.new(take catalog: Catalog) -> Worker {
+  claim every ticket: Ticket { result.owes(ticket) is none }
+
   registries = catalog.registries.map(registry => RegistryState {
     throttle: Throttle.new(registry.limits),
     health: Health.new(),
@@ -60,6 +99,17 @@ pub fn Worker.is_idle(self) -> Bool { @forms.is_empty() }
 // ## Events
 
 pub fn Worker.accept(edit self, take form: Form, arrived: MonotonicTime) {
+  // The form is owed a report under a new ticket, which has its deadline.
+  claim every ticket: Ticket {
+    if ticket.serial == old @accepted and ticket.deadline == arrived + (old form).deadline {
+      (old self).owes(ticket) is none
+        and @owes(ticket) is some(dossier)
+        and identical(dossier.form, old form)
+    } else {
+      @keeps(old self, ticket)
+    }
+  }
+
   ticket = Ticket { deadline: arrived + form.deadline, serial: @accepted }
   @accepted += 1
   _ = @forms.put(ticket, OpenForm { dossier: Dossier.new(form) })
@@ -67,6 +117,8 @@ pub fn Worker.accept(edit self, take form: Form, arrived: MonotonicTime) {
 }
 
 pub fn Worker.finish_call(edit self, call: Call, reply: Reply, now: MonotonicTime) {
+  claim every ticket: Ticket { @keeps(old self, ticket) }
+
   lookup = call.batch.lookup
   edit registry = @registries[lookup.registry]
   registry.throttle.finish(now)
@@ -79,7 +131,7 @@ pub fn Worker.finish_call(edit self, call: Call, reply: Reply, now: MonotonicTim
 
   key_count = call.batch.queries.size
   for ticket in call.tickets {
-    edit open = @forms.get(ticket) else continue  // It has been reported already.
+    edit open = @forms.get(ticket) else continue  // It has been closed already.
     open.sent.swap_remove(lookup.id)
     match reply {
       :answered(answers) => open.dossier.receive(lookup, answers)
@@ -95,71 +147,127 @@ pub fn Worker.finish_call(edit self, call: Call, reply: Reply, now: MonotonicTim
 
 // Call this after events, and at the time that `next_wake` gives.
 pub fn Worker.advance(edit self, now: MonotonicTime) -> Work {
+  claim every ticket: Ticket { @accounts_for(old self, result.reports, ticket) }
+
+  // No form is kept waiting past its deadline.
+  claim every ticket: Ticket { @owes(ticket) is none or ticket.deadline > now }
+
   while @forms.first()?.key is some(ticket) and ticket.deadline <= now { @close(ticket) }
 
   var calls = List<Call>()
   while @most_urgent_line(now) is some(id) { calls.push(@start_call(id, now)) }
 
-  Work { calls, reports: replace(edit @reports, []) }
+  Work { calls, reports: reports_on(@catalog, replace(edit @closed, Map())) }
 }
 
 // Reports every open form as if its deadline had come.
-pub fn Worker.stop(take self) -> List<Report> {
+pub fn Worker.stop(edit self) -> Map<Ticket, Report> {
+  claim every ticket: Ticket {
+    @accounts_for(old self, result, ticket) and @owes(ticket) is none
+  }
+
   while @forms.first()?.key is some(ticket) { @close(ticket) }
-  @reports
+  reports_on(@catalog, replace(edit @closed, Map()))
+}
+
+fn reports_on(catalog: Catalog, closed: Map<Ticket, Dossier>) -> Map<Ticket, Report> {
+  claim every ticket, dossier in closed { result.get(ticket)?.id == dossier.form.id }
+  claim every ticket, _ in result { closed.has(ticket) }
+
+  var reports = Map<Ticket, Report>()
+  for ticket, dossier in closed { reports[ticket] = report.report_on(catalog, dossier) }
+  reports
 }
 
 // When `advance` will next have work, if no event comes first.
 pub fn Worker.next_wake(self) -> MonotonicTime? {
+  // The worker is woken by the deadline of each open form.
+  claim every ticket: Ticket {
+    if @forms.has(ticket) { result is some(wake) and wake <= ticket.deadline }
+  }
+
   deadline = (try @forms.first()).key.deadline
   min(deadline, @catalog.lookups.filter_map(lookup => @sends_at(lookup)).min() else deadline)
 }
 
 // ## Planning
 
-// Puts a form in the lines that it now needs and takes it out of the rest, or else reports it.
+// Puts a form in the lines that it now needs and takes it out of the rest, or else closes it.
 fn Worker.replan(edit self, ticket: Ticket, now: MonotonicTime) {
+  claim every any_ticket: Ticket { @keeps(old self, any_ticket) }
+
   outages = @registries.map(state => state.health.outage(state.throttle.in_flight > 0, now))
   edit open = @forms.get(ticket) else panic("the form is open")
   steps = routes.next_steps(@catalog, open.dossier, outages.map(outage => outage is not none))
 
-  for id in open.waiting.difference(steps) { @lines[id].leave(ticket) }
-  open.waiting.retain(id => steps.has(id))
+  open.leave_lines(ticket, steps, edit @lines)
 
   // A call that's under way may yet show a disagreement, so it's awaited unless it's a retry.
   if steps.is_empty() and open.sent.all(id => open.dossier.has_fault(id)) { return @close(ticket) }
 
+  open.join_lines(ticket, steps, edit @lines, @catalog, outages, now)
+}
+
+// Takes the form out of the lines that aren't among its steps.
+fn OpenForm.leave_lines(edit self, ticket: Ticket, steps: Set<LookupId>, edit lines: [Line]) {
+  for id in @waiting.difference(steps) { lines[id].leave(ticket) }
+  @waiting.retain(id => steps.has(id))
+}
+
+fn OpenForm.join_lines(
+  edit self,
+  ticket: Ticket,
+  steps: Set<LookupId>,
+  edit lines: [Line],
+  catalog: Catalog,
+  outages: [Fault?],
+  now: MonotonicTime,
+) {
+  claim identical(@dossier.form, old @dossier.form)
+
   for id in steps {
-    if open.sent.has(id) or not open.waiting.add(id) { continue }
-    registry = @catalog.lookups[id].registry
-    if outages[registry] is some(fault) { open.dossier.note_fault(id, fault) }
-    @lines[id].join(ticket, @catalog.registries[registry].limits.batch_wait, now)
+    if @sent.has(id) or not @waiting.add(id) { continue }
+    registry = catalog.lookups[id].registry
+    if outages[registry] is some(fault) { @dossier.note_fault(id, fault) }
+    lines[id].join(ticket, catalog.registries[registry].limits.batch_wait, now)
   }
 }
 
 // Has the forms that are waiting for a failed registry look for another route.
 fn Worker.divert_from(edit self, registry: RegistryId, fault: Fault, now: MonotonicTime) {
+  claim every ticket: Ticket { @keeps(old self, ticket) }
+
   var diverted = Set<Ticket>()
-  for id, line in @lines {
+  for id in 0..@lines.size {
     if @catalog.lookups[id].registry != registry { continue }
-    for ticket in line.tickets.iter() {
-      edit open = @forms.get(ticket) else panic("a form in a line is open")
-      if not open.dossier.has_fault(id) { diverted.add(ticket) }
-      open.dossier.note_fault(id, fault)
+    for ticket in @lines[id].tickets.keys() {
+      if @note_outage(ticket, id, fault) { diverted.add(ticket) }
     }
   }
 
   for ticket in diverted { @replan(ticket, now) }
 }
 
+// Returns true if the form didn't know of a fault in that lookup.
+fn Worker.note_outage(edit self, ticket: Ticket, id: LookupId, fault: Fault) -> Bool {
+  claim every any_ticket: Ticket { @keeps(old self, any_ticket) }
+
+  edit open = @forms.get(ticket) else panic("a form in a line is open")
+  is_news = not open.dossier.has_fault(id)
+  open.dossier.note_fault(id, fault)
+  is_news
+}
+
 fn Worker.close(edit self, ticket: Ticket) {
+  claim every any_ticket: Ticket { @keeps(old self, any_ticket) }
+
   var open = @forms.remove(ticket) else panic("a form is closed only once")
   for id in open.waiting {
     @lines[id].leave(ticket)
     open.dossier.note_unanswered(id)  // Otherwise an unfinished cross-check would look finished.
   }
 
-  @reports.push(report.report_on(@catalog, open.dossier))
+  @closed[ticket] = open.dossier
 }
 
 // ## Batching
@@ -196,6 +304,10 @@ fn Worker.most_urgent_line(self, now: MonotonicTime) -> LookupId? {
 }
 
 fn Worker.start_call(edit self, id: LookupId, now: MonotonicTime) -> Call {
+  claim every ticket: Ticket {
+    @keeps(old self, ticket) and @forms.has(ticket) == (old @forms).has(ticket)
+  }
+
   lookup = @catalog.lookups[id]
   if not @registries[lookup.registry].throttle.try_start(now) {
     panic("a call was scheduled beyond its registry's limits")

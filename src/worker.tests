@@ -25,7 +25,7 @@ fn Bench.wait(edit self, time: Duration) -> List<Text> {
   @now = @now + time
   work = @worker.advance(@now)
   @calls.extend(work.calls)
-  @reports.extend(work.reports)
+  @reports.extend(work.reports.values())
   work.calls.map(call => {
     "{call.batch.lookup.name} {call.batch.queries.map((key, _) => key[0].value).join(" ")}"
   })
