@@ -179,6 +179,13 @@ pub spec fn Dossier.may_use(self, catalog: Catalog, id: LookupId) -> Bool {
   catalog.lookups.get(id) is some(lookup) and lookup.purposes.has(@form.purpose)
 }
 
+// The lookup is permitted, the form has its identifiers, and it has had no final answer.
+pub spec fn Dossier.may_ask(self, catalog: Catalog, id: LookupId) -> Bool {
+  @may_use(catalog, id)
+    and not @is_settled(id)
+    and every need in catalog.lookups[id].needs { @has(need) }
+}
+
 spec fn could_give(lookup: Lookup, finding: Finding) -> Bool {
   finding.source == lookup.source
     and lookup.gives.has(finding.pair.field)

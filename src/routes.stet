@@ -19,6 +19,9 @@ pub fn reach_of(catalog: Catalog, dossier: Dossier, is_usable: fn(Lookup) -> Boo
   // No chain is overlooked, however long it is, and none is made up.
   claim is_closed(catalog, dossier, result, is_usable)
   claim is_least(catalog, dossier, result, is_usable)
+  claim every _, id in result {
+    catalog.lookups.get(id) is some(lookup) and is_usable(lookup)
+  }
 
   // Each round makes the chains one step longer. Within a round, the catalog's order decides.
   var reach = Reach()
@@ -94,6 +97,8 @@ fn adds_to(dossier: Dossier, reach: Reach, lookup: Lookup) -> Bool {
 // Returns the lookups that a form needs now, and has the identifiers for. If there are none,
 // nothing more can be found for it. `is_down` has an item for each registry.
 pub fn next_steps(catalog: Catalog, dossier: Dossier, is_down: [Bool]) -> Set<LookupId> {
+  claim every id in result { dossier.may_ask(catalog, id) }
+
   healthy = reach_of(catalog, dossier, lookup => {
     is_open(dossier, lookup) and not is_down[lookup.registry] and not dossier.has_fault(lookup.id)
   })
@@ -126,6 +131,12 @@ fn add_best_route(
   reach: Reach,
   target: Str,
 ) {
+  proved require every _, id in reach {
+    dossier.may_use(catalog, id) and not dossier.is_settled(id)
+  }
+
+  claim every id in steps { (old steps).has(id) or dossier.may_ask(catalog, id) }
+
   var pending: List<Text> = [target], seen = Set<LookupId>()
   while pending.pop() is some(field) {
     id = reach.get(field) else continue  // The form has it already.
@@ -136,6 +147,8 @@ fn add_best_route(
 }
 
 fn add_every_route(edit steps: Set<LookupId>, catalog: Catalog, dossier: Dossier, target: Str) {
+  claim every id in steps { (old steps).has(id) or dossier.may_ask(catalog, id) }
+
   candidates = upstream_of(catalog, dossier.form.purpose, target)
   reach = reach_of(catalog, dossier, lookup => candidates[lookup.id] and is_open(dossier, lookup))
 
@@ -159,6 +172,11 @@ fn add_every_route(edit steps: Set<LookupId>, catalog: Catalog, dossier: Dossier
 // Says of each lookup whether it's permitted and could be in a chain to the target. A chain that
 // starts from the target is no way to it.
 fn upstream_of(catalog: Catalog, purpose: Str, target: Str) -> List<Bool> {
+  claim result.size == catalog.lookups.size
+  claim every id, lookup in catalog.lookups {
+    if result[id] { lookup.purposes.has(purpose) }
+  }
+
   var is_upstream = List.filled(catalog.lookups.size, false), pending: List<Text> = [target]
   while pending.pop() is some(field) {
     for id in catalog.givers_of(field) {
