@@ -34,6 +34,8 @@ pub fn Batch.new(take lookup: Lookup) -> Batch {
 // Adds a form's question, unless that would take the batch past `room` keys or the registry's
 // limit.
 pub fn Batch.add(edit self, dossier: Dossier, room: Int) -> Bool {
+  proved require @lookup.purposes.has(dossier.form.purpose)
+  proved require every need in @lookup.needs { dossier.has(need) }
   claim if result { @lookup.purposes.has(dossier.form.purpose) } else { identical(self, old self) }
 
   // All that it adds is this form's own key.

@@ -38,6 +38,7 @@ pub type Dossier {
 pub fn Dossier.new(take form: Form) -> Dossier {
   claim identical(result.form, old form)
   claim result.findings.is_empty() and result.outcomes.is_empty()
+  claim every catalog: Catalog { result.keeps_to(catalog) }
 
   Dossier { form }
 }
@@ -89,6 +90,13 @@ pub fn Dossier.note_unanswered(edit self, id: LookupId) {
     other == id or @outcomes.get(other) == (old @outcomes).get(other)
   }
 
+  claim every catalog: Catalog {
+    if @may_use(catalog, id) {
+      @keeps_up_with(old self, catalog, id)
+        and @may_ask(catalog, id) == (old self).may_ask(catalog, id)
+    }
+  }
+
   if not @outcomes.has(id) { @outcomes[id] = :unanswered }
 }
 
@@ -98,6 +106,12 @@ pub fn Dossier.note_fault(edit self, id: LookupId, fault: Fault) {
   claim @outcomes.get(id) == if fault is :timed_out { Outcome.timed_out } else { :unavailable }
   claim every other: LookupId {
     other == id or @outcomes.get(other) == (old @outcomes).get(other)
+  }
+
+  claim every catalog: Catalog {
+    if (old self).may_ask(catalog, id) {
+      @keeps_up_with(old self, catalog, id) and @may_ask(catalog, id)
+    }
   }
 
   @outcomes[id] = match fault {
@@ -123,6 +137,12 @@ pub fn Dossier.receive(edit self, lookup: Lookup, answers: Map<Key, Answer>) {
   claim @is_answered(lookup.id) == ((old self).key_for(lookup) is some(own) and answers.has(own))
   claim every other: LookupId {
     other == lookup.id or @outcomes.get(other) == (old @outcomes).get(other)
+  }
+
+  claim every catalog: Catalog {
+    if catalog.lookups.get(lookup.id) == lookup and @may_use(catalog, lookup.id) {
+      @keeps_up_with(old self, catalog, lookup.id)
+    }
   }
 
   key = @key_for(lookup) else panic("a lookup is only made once its identifiers are known")
@@ -168,6 +188,7 @@ pub spec fn is_from(finding: Finding, lookup: Lookup, answers: Map<Key, Answer>)
 
 // Each lookup that was tried is in the catalog and permitted, and each finding is from one of them.
 pub spec fn Dossier.keeps_to(self, catalog: Catalog) -> Bool {
+  opaque
   (every id, _ in @outcomes { @may_use(catalog, id) }) and every finding in @findings {
     any id, _ in @outcomes {
       catalog.lookups.get(id) is some(lookup) and could_give(lookup, finding)
@@ -181,9 +202,20 @@ pub spec fn Dossier.may_use(self, catalog: Catalog, id: LookupId) -> Bool {
 
 // The lookup is permitted, the form has its identifiers, and it has had no final answer.
 pub spec fn Dossier.may_ask(self, catalog: Catalog, id: LookupId) -> Bool {
+  opaque
+
+  claim if result { @may_use(catalog, id) and not @is_settled(id) }
+
   @may_use(catalog, id)
     and not @is_settled(id)
     and every need in catalog.lookups[id].needs { @has(need) }
+}
+
+// News of one lookup keeps the dossier to the catalog, and takes no other lookup from the form.
+pub spec fn Dossier.keeps_up_with(self, earlier: Dossier, catalog: Catalog, id: LookupId) -> Bool {
+  (not earlier.keeps_to(catalog) or @keeps_to(catalog)) and every other: LookupId {
+    if other != id and earlier.may_ask(catalog, other) { @may_ask(catalog, other) }
+  }
 }
 
 spec fn could_give(lookup: Lookup, finding: Finding) -> Bool {

@@ -17,6 +17,7 @@ pub data Report {
 }
 
 pub fn report_on(catalog: Catalog, dossier: Dossier) -> Report {
+  proved require dossier.keeps_to(catalog)
   claim result.id == dossier.form.id
 
   // The report has an entry for each wanted field, and for no other.
@@ -46,10 +47,8 @@ pub fn report_on(catalog: Catalog, dossier: Dossier) -> Report {
   }
 
   // Those include each link that makes a field disputed.
-  claim if dossier.keeps_to(catalog) {
-    every _, entry in result.fields {
-      if entry is :disputed(source) { shows_disputes(result.disagreements, dossier, source.chain) }
-    }
+  claim every _, entry in result.fields {
+    if entry is :disputed(source) { shows_disputes(result.disagreements, dossier, source.chain) }
   }
 
   claim every field, sources in result.disagreements { sources == dossier.sources(field) }
@@ -74,18 +73,15 @@ pub fn report_on(catalog: Catalog, dossier: Dossier) -> Report {
 
 // Each link of a wanted field's chain is that field, is on the form or was used as an identifier.
 proof fn links_are_listed(catalog: Catalog, dossier: Dossier, listed: Map<Text, List<Sourced>>) {
+  require dossier.keeps_to(catalog)
   require every field: Text { listed.has(field) == must_list(catalog, dossier, field) }
   claim every field in dossier.form.wanted {
     every source: Sourced {
-      if dossier.keeps_to(catalog) and dossier.backs(field, source) {
-        shows_disputes(listed, dossier, source.chain)
-      }
+      if dossier.backs(field, source) { shows_disputes(listed, dossier, source.chain) }
     }
   } by {
     prove every finding in dossier.findings {
-      every pair in finding.key {
-        if dossier.keeps_to(catalog) { has_use_for(catalog, dossier, pair.field) }
-      }
+      every pair in finding.key { has_use_for(catalog, dossier, pair.field) }
     }
   }
 }
@@ -172,6 +168,7 @@ pub proof fn silence_is_not_absence(
   lookup: Lookup,
   field: Str,
 ) {
+  require dossier.keeps_to(catalog)
   require catalog.lookups.has(lookup) and is_owed(dossier, lookup) and lookup.gives.has(field)
   require every need in lookup.needs { dossier.has(need) }
   claim report_on(catalog, dossier).fields.get(field) is not some(:missing(:no_record))
@@ -184,6 +181,7 @@ pub proof fn a_timeout_is_called_one(
   lookup: Lookup,
   field: Str,
 ) {
+  require dossier.keeps_to(catalog)
   require catalog.lookups.has(lookup) and lookup.purposes.has(dossier.form.purpose)
   require dossier.outcomes.get(lookup.id) == :timed_out and lookup.gives.has(field)
   require every need in lookup.needs { dossier.has(need) }

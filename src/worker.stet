@@ -1,6 +1,6 @@
 // Schedules the lookups of all open forms. It's told what has happened and when, and says which
 // calls to make and which forms are done. It does no waiting of its own.
-import sorted { SortedMap, SortedSet }
+import sorted { SortedMap }
 import ./batch { Batch, Reply }
 import ./catalog { Catalog, Lookup, LookupId, RegistryId }
 import ./dossier { Dossier, Fault }
@@ -22,8 +22,16 @@ type OpenForm {
   room: Map<LookupId, Int> = Map(),  // after a refusal, the largest batch that it may be in
 }
 
+// The form is only in the lines and the calls of lookups that it may make, and never in both.
+spec fn OpenForm.is_sound(self, catalog: Catalog) -> Bool {
+  @dossier.keeps_to(catalog)
+    and (every id in @waiting { @dossier.may_ask(catalog, id) and not @sent.has(id) })
+    and every id in @sent { @dossier.may_ask(catalog, id) }
+}
+
 // The forms that are waiting for one lookup. At `send_by` they stop waiting for a full batch.
-type Line { tickets: SortedSet<Ticket>, send_by: MonotonicTime }
+type Line { tickets: SortedMap<Ticket, ()>, send_by: MonotonicTime }
+  claim @tickets.is_valid()
 
 type RegistryState { throttle: Throttle, health: Health }
 
@@ -46,6 +54,18 @@ pub type Worker {
     if @forms.has(ticket) { ticket.serial < @accepted and not @closed.has(ticket) }
   }
   claim every ticket, _ in @closed { ticket.serial < @accepted }
+  // No form ever waits for, is sent in or learns from a lookup that its purpose doesn't permit.
+  claim every ticket: Ticket {
+    if @forms.get(ticket) is some(open) { open.is_sound(@catalog) }
+  }
+  claim every _, dossier in @closed { dossier.keeps_to(@catalog) }
+  // A line has just the open forms that are waiting for its lookup.
+  claim @lines.size == @catalog.lookups.size
+  claim every id, line in @lines {
+    every ticket: Ticket {
+      line.tickets.has(ticket) == (@forms.get(ticket) is some(open) and open.waiting.has(id))
+    }
+  }
   claim every method {
     identical(@catalog, old @catalog) and @accepted >= old @accepted
   }
@@ -87,7 +107,7 @@ pub fn Worker.new(take catalog: Catalog) -> Worker {
   })
 
   lines = catalog.lookups.map(_ => Line {
-    tickets: SortedSet<Ticket>.new(),
+    tickets: SortedMap<Ticket, ()>.new(),
     send_by: MonotonicTime.distant_future(),
   })
 
@@ -119,7 +139,7 @@ pub fn Worker.accept(edit self, take form: Form, arrived: MonotonicTime) {
 pub fn Worker.finish_call(edit self, call: Call, reply: Reply, now: MonotonicTime) {
   claim every ticket: Ticket { @keeps(old self, ticket) }
 
-  lookup = call.batch.lookup
+  lookup = @catalog.lookups[call.batch.lookup.id]
   edit registry = @registries[lookup.registry]
   registry.throttle.finish(now)
   if reply is :failed(fault, pause) {
@@ -129,19 +149,35 @@ pub fn Worker.finish_call(edit self, call: Call, reply: Reply, now: MonotonicTim
     registry.health.note_success()
   }
 
-  key_count = call.batch.queries.size
   for ticket in call.tickets {
-    edit open = @forms.get(ticket) else continue  // It has been closed already.
-    open.sent.swap_remove(lookup.id)
-    match reply {
-      :answered(answers) => open.dossier.receive(lookup, answers)
-      // One bad key mustn't spoil the others, so a refused batch is halved until that key is alone.
-      :refused if key_count > 1 => open.room[lookup.id] = key_count.ceil_div(2)
-      :refused => open.dossier.receive(lookup, Map())
-      :failed(fault, _) => open.dossier.note_fault(lookup.id, fault)
-    }
-
+    if not @forms.has(ticket) { continue }  // It has been closed already.
+    @deliver(ticket, call.batch, reply)
     @replan(ticket, now)
+  }
+}
+
+fn Worker.deliver(edit self, ticket: Ticket, batch: Batch, reply: Reply) {
+  claim every any_ticket: Ticket { @keeps(old self, any_ticket) }
+
+  edit open = @forms.get(ticket) else panic("the form is open")
+  open.hear(@catalog, batch, reply)
+}
+
+fn OpenForm.hear(edit self, catalog: Catalog, batch: Batch, reply: Reply) {
+  proved require @is_sound(catalog)
+  claim @is_sound(catalog) and identical(@waiting, old @waiting)
+  claim identical(@dossier.form, old @dossier.form)
+
+  lookup = catalog.lookups[batch.lookup.id]
+  if not @sent.swap_remove(lookup.id) { panic("a reply is only for the forms in its call") }
+
+  key_count = batch.queries.size
+  match reply {
+    :answered(answers) => @dossier.receive(lookup, answers)
+    // One bad key mustn't spoil the others, so a refused batch is halved until that key is alone.
+    :refused if key_count > 1 => @room[lookup.id] = key_count.ceil_div(2)
+    :refused => @dossier.receive(lookup, Map())
+    :failed(fault, _) => @dossier.note_fault(lookup.id, fault)
   }
 }
 
@@ -171,6 +207,7 @@ pub fn Worker.stop(edit self) -> Map<Ticket, Report> {
 }
 
 fn reports_on(catalog: Catalog, closed: Map<Ticket, Dossier>) -> Map<Ticket, Report> {
+  proved require every _, dossier in closed { dossier.keeps_to(catalog) }
   claim every ticket, dossier in closed { result.get(ticket)?.id == dossier.form.id }
   claim every ticket, _ in result { closed.has(ticket) }
 
@@ -210,8 +247,16 @@ fn Worker.replan(edit self, ticket: Ticket, now: MonotonicTime) {
 
 // Takes the form out of the lines that aren't among its steps.
 fn OpenForm.leave_lines(edit self, ticket: Ticket, steps: Set<LookupId>, edit lines: [Line]) {
-  for id in @waiting.difference(steps) { lines[id].leave(ticket) }
-  @waiting.retain(id => steps.has(id))
+  proved require @is_in(lines, ticket)
+  claim @is_in(lines, ticket) and keep_others(lines, old lines, ticket)
+  claim every id in @waiting { (old @waiting).has(id) and steps.has(id) }
+
+  for id in @waiting.difference(steps) {
+    invariant @is_in(lines, ticket) and keep_others(lines, old lines, ticket)
+
+    lines[id].leave(ticket)
+    @waiting.swap_remove(id)
+  }
 }
 
 fn OpenForm.join_lines(
@@ -223,13 +268,32 @@ fn OpenForm.join_lines(
   outages: [Fault?],
   now: MonotonicTime,
 ) {
+  proved require @is_sound(catalog) and @is_in(lines, ticket)
+  proved require every id in steps { @dossier.may_ask(catalog, id) }
+  claim @is_sound(catalog) and @is_in(lines, ticket) and keep_others(lines, old lines, ticket)
   claim identical(@dossier.form, old @dossier.form)
 
   for id in steps {
+    invariant @is_sound(catalog) and every step in steps { @dossier.may_ask(catalog, step) }
+    invariant @is_in(lines, ticket) and keep_others(lines, old lines, ticket)
+    invariant identical(@dossier.form, old @dossier.form)
+
     if @sent.has(id) or not @waiting.add(id) { continue }
     registry = catalog.lookups[id].registry
     if outages[registry] is some(fault) { @dossier.note_fault(id, fault) }
     lines[id].join(ticket, catalog.registries[registry].limits.batch_wait, now)
+  }
+}
+
+spec fn OpenForm.is_in(self, lines: [Line], ticket: Ticket) -> Bool {
+  every id, line in lines { line.tickets.has(ticket) == @waiting.has(id) }
+}
+
+spec fn keep_others(lines: [Line], earlier: [Line], ticket: Ticket) -> Bool {
+  lines.size == earlier.size and every id, line in lines {
+    every other: Ticket {
+      other == ticket or line.tickets.has(other) == earlier[id].tickets.has(other)
+    }
   }
 }
 
@@ -250,6 +314,7 @@ fn Worker.divert_from(edit self, registry: RegistryId, fault: Fault, now: Monoto
 
 // Returns true if the form didn't know of a fault in that lookup.
 fn Worker.note_outage(edit self, ticket: Ticket, id: LookupId, fault: Fault) -> Bool {
+  proved require @lines.get(id) is some(line) and line.tickets.has(ticket)
   claim every any_ticket: Ticket { @keeps(old self, any_ticket) }
 
   edit open = @forms.get(ticket) else panic("a form in a line is open")
@@ -262,23 +327,37 @@ fn Worker.close(edit self, ticket: Ticket) {
   claim every any_ticket: Ticket { @keeps(old self, any_ticket) }
 
   var open = @forms.remove(ticket) else panic("a form is closed only once")
-  for id in open.waiting {
-    @lines[id].leave(ticket)
-    open.dossier.note_unanswered(id)  // Otherwise an unfinished cross-check would look finished.
-  }
-
+  open.give_up(proof_only(@catalog))
+  open.leave_lines(ticket, Set(), edit @lines)
   @closed[ticket] = open.dossier
+}
+
+// Notes the lookups that are still in line, or an unfinished cross-check would look finished.
+fn OpenForm.give_up(edit self, catalog: ProofOnly<Catalog>) {
+  proved require @is_sound(catalog)
+  claim @dossier.keeps_to(catalog) and identical(@dossier.form, old @dossier.form)
+  claim identical(@waiting, old @waiting)
+
+  for id in @waiting { @dossier.note_unanswered(id) }
 }
 
 // ## Batching
 
 // A form spends at most a tenth of its remaining time waiting for company.
 fn Line.join(edit self, ticket: Ticket, batch_wait: Duration, now: MonotonicTime) {
-  _ = @tickets.add(ticket)
+  claim every other: Ticket {
+    @tickets.has(other) == (other == ticket or (old @tickets).has(other))
+  }
+
+  _ = @tickets.put(ticket, ())
   @send_by = min(@send_by, now + min(batch_wait, (ticket.deadline - now) / 10))
 }
 
 fn Line.leave(edit self, ticket: Ticket) {
+  claim every other: Ticket {
+    @tickets.has(other) == (other != ticket and (old @tickets).has(other))
+  }
+
   _ = @tickets.remove(ticket)
   if @tickets.is_empty() { @send_by = MonotonicTime.distant_future() }
 }
@@ -290,14 +369,14 @@ fn Worker.sends_at(self, lookup: Lookup) -> MonotonicTime? {
 
   registry = @registries[lookup.registry]
   allowed = max(try registry.throttle.opens_at(), registry.health.rests_until)
-  if line.tickets.size() >= lookup.max_batch { allowed } else { max(allowed, line.send_by) }
+  if line.tickets.size >= lookup.max_batch { allowed } else { max(allowed, line.send_by) }
 }
 
 // Of the lines that can send now, finds the one with the earliest deadline.
 fn Worker.most_urgent_line(self, now: MonotonicTime) -> LookupId? {
   ready = @catalog.lookups.filter_map(lookup => {
     if (try @sends_at(lookup)) > now { return none }
-    (try @lines[lookup.id].tickets.first(), lookup.id)
+    ((try @lines[lookup.id].tickets.first()).key, lookup.id)
   })
 
   ready.min()?.1
@@ -315,16 +394,44 @@ fn Worker.start_call(edit self, id: LookupId, now: MonotonicTime) -> Call {
 
   var batch = Batch.new(lookup), tickets = List<Ticket>()
   var room: Int = lookup.max_batch
-  while @lines[id].tickets.first() is some(ticket) {
-    edit open = @forms.get(ticket) else panic("a form in a line is open")
-    if open.room.get(id) is some(smaller) { room = min(room, smaller) }
-    if not batch.add(open.dossier, room) { break }
-    open.waiting.swap_remove(id)
-    open.sent.add(id)
-    open.dossier.note_unanswered(id)
+  while @lines[id].tickets.first()?.key is some(ticket) {
+    if not @board(ticket, id, edit batch, edit room) { break }
     tickets.push(ticket)
-    @lines[id].leave(ticket)
   }
 
   Call { batch, tickets }
+}
+
+// Moves a form from its line into the batch, if there's room.
+fn Worker.board(
+  edit self,
+  ticket: Ticket,
+  id: LookupId,
+  edit batch: Batch,
+  edit room: Int,
+) -> Bool {
+  proved require @catalog.lookups.get(id) == batch.lookup and @lines[id].tickets.has(ticket)
+  claim batch.lookup == old batch.lookup
+  claim every any_ticket: Ticket {
+    @keeps(old self, any_ticket) and @forms.has(any_ticket) == (old @forms).has(any_ticket)
+  }
+
+  edit open = @forms.get(ticket) else panic("a form in a line is open")
+  if open.room.get(id) is some(smaller) { room = min(room, smaller) }
+  if not batch.add(open.dossier, room) { return false }
+  open.note_sent(id, proof_only(@catalog))
+  @lines[id].leave(ticket)
+  true
+}
+
+fn OpenForm.note_sent(edit self, id: LookupId, catalog: ProofOnly<Catalog>) {
+  proved require @is_sound(catalog) and @waiting.has(id)
+  claim @is_sound(catalog) and identical(@dossier.form, old @dossier.form)
+  claim every other: LookupId {
+    @waiting.has(other) == (other != id and (old @waiting).has(other))
+  }
+
+  @waiting.swap_remove(id)
+  @sent.add(id)
+  @dossier.note_unanswered(id)
 }
