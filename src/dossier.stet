@@ -161,7 +161,7 @@ pub fn Dossier.receive(edit self, lookup: Lookup, answers: Map<Key, Answer>) {
 }
 
 // The dossier shows what the answers say of this key, and all of it.
-pub spec fn Dossier.has_taken(self, lookup: Lookup, key: Key, answers: Map<Key, Answer>) -> Bool {
+spec fn Dossier.has_taken(self, lookup: Lookup, key: Key, answers: Map<Key, Answer>) -> Bool {
   outcome = @outcomes.get(lookup.id)
   match answers.get(key) {
     none => outcome == :refused
@@ -179,7 +179,39 @@ pub spec fn Dossier.has_taken(self, lookup: Lookup, key: Key, answers: Map<Key, 
   }
 }
 
-pub spec fn is_from(finding: Finding, lookup: Lookup, answers: Map<Key, Answer>) -> Bool {
+// Nothing has been learned since then, though lookups may have been tried or have failed.
+pub spec fn Dossier.knows_the_same_as(self, earlier: Dossier) -> Bool {
+  identical(@form, earlier.form) and @findings == earlier.findings and every id: LookupId {
+    if @is_settled(id) or earlier.is_settled(id) { @outcomes.get(id) == earlier.outcomes.get(id) }
+  }
+}
+
+// All that has been learned since then is what the answers say of this form's own key.
+pub spec fn Dossier.has_received(
+  self,
+  earlier: Dossier,
+  lookup: Lookup,
+  answers: Map<Key, Answer>,
+) -> Bool {
+  opaque
+
+  claim if result { identical(@form, earlier.form) }
+
+  identical(@form, earlier.form)
+    and earlier.key_for(lookup) is some(own)
+    and @has_taken(lookup, own, answers)
+    and earlier.findings.is_prefix_of(@findings)
+    and (every finding in @findings[earlier.findings.size..] {
+      finding.key == own and is_from(finding, lookup, answers)
+    })
+    and every id: LookupId {
+      if id != lookup.id and (@is_settled(id) or earlier.is_settled(id)) {
+        @outcomes.get(id) == earlier.outcomes.get(id)
+      }
+    }
+}
+
+spec fn is_from(finding: Finding, lookup: Lookup, answers: Map<Key, Answer>) -> Bool {
   finding.source == lookup.source
     and lookup.gives.has(finding.pair.field)
     and answers.get(finding.key) is some(:record(record))

@@ -37,6 +37,7 @@ type RegistryState { throttle: Throttle, health: Health }
 
 // A batch to send, and the forms that its answers are for. Pass it to `finish_call` afterward.
 pub type Call { pub readonly batch: Batch, tickets: List<Ticket> }
+  claim every at, ticket in @tickets { not @tickets[..at].has(ticket) }
 
 pub data Work { calls: List<Call>, reports: Map<Ticket, Report> }
 
@@ -75,10 +76,10 @@ pub spec fn Worker.owes(self, ticket: Ticket) -> Dossier? {
   @forms.get(ticket)?.dossier else @closed.get(ticket)
 }
 
-// The form is still owed its report if it was, and none is made up.
+// The form is still owed its report if it was, and has learned nothing. No form is made up.
 spec fn Worker.keeps(self, earlier: Worker, ticket: Ticket) -> Bool {
   if earlier.owes(ticket) is some(was) {
-    @owes(ticket) is some(dossier) and identical(dossier.form, was.form)
+    @owes(ticket) is some(dossier) and dossier.knows_the_same_as(was)
   } else {
     @owes(ticket) is none
   }
@@ -137,7 +138,14 @@ pub fn Worker.accept(edit self, take form: Form, arrived: MonotonicTime) {
 }
 
 pub fn Worker.finish_call(edit self, call: Call, reply: Reply, now: MonotonicTime) {
-  claim every ticket: Ticket { @keeps(old self, ticket) }
+  // The reply reaches each form of this call that's still open, and no other form.
+  claim every ticket: Ticket {
+    if call.tickets.has(ticket) and (old @forms).has(ticket) {
+      @has_passed_on(old self, ticket, call.batch, reply)
+    } else {
+      @keeps(old self, ticket)
+    }
+  }
 
   lookup = @catalog.lookups[call.batch.lookup.id]
   edit registry = @registries[lookup.registry]
@@ -149,15 +157,58 @@ pub fn Worker.finish_call(edit self, call: Call, reply: Reply, now: MonotonicTim
     registry.health.note_success()
   }
 
-  for ticket in call.tickets {
+  spec earlier = self
+  for at, ticket in call.tickets {
+    invariant every other: Ticket {
+      if call.tickets[..at].has(other) and earlier.forms.has(other) {
+        @has_passed_on(earlier, other, call.batch, reply)
+      } else {
+        @leaves_alone(earlier, other)
+      }
+    }
+
     if not @forms.has(ticket) { continue }  // It has been closed already.
     @deliver(ticket, call.batch, reply)
     @replan(ticket, now)
   }
 }
 
+spec fn Worker.has_passed_on(
+  self,
+  earlier: Worker,
+  ticket: Ticket,
+  batch: Batch,
+  reply: Reply,
+) -> Bool {
+  earlier.owes(ticket) is some(was)
+    and @owes(ticket) is some(dossier)
+    and has_heard(dossier, was, @catalog, batch, reply)
+}
+
+// A call that failed, or whose batch will be halved, teaches a form nothing.
+spec fn has_heard(
+  dossier: Dossier,
+  was: Dossier,
+  catalog: Catalog,
+  batch: Batch,
+  reply: Reply,
+) -> Bool {
+  catalog.lookups.get(batch.lookup.id) is some(lookup) and match reply {
+    :answered(answers) => dossier.has_received(was, lookup, answers)
+    :refused if batch.queries.size <= 1 => dossier.has_received(was, lookup, Map())
+    :refused | :failed(_, _) => dossier.knows_the_same_as(was)
+  }
+}
+
+spec fn Worker.leaves_alone(self, earlier: Worker, ticket: Ticket) -> Bool {
+  identical(@forms.get(ticket), earlier.forms.get(ticket))
+    and identical(@closed.get(ticket), earlier.closed.get(ticket))
+}
+
 fn Worker.deliver(edit self, ticket: Ticket, batch: Batch, reply: Reply) {
-  claim every any_ticket: Ticket { @keeps(old self, any_ticket) }
+  proved require @forms.has(ticket)
+  claim @forms.has(ticket) and @has_passed_on(old self, ticket, batch, reply)
+  claim every other: Ticket { other == ticket or @leaves_alone(old self, other) }
 
   edit open = @forms.get(ticket) else panic("the form is open")
   open.hear(@catalog, batch, reply)
@@ -166,7 +217,7 @@ fn Worker.deliver(edit self, ticket: Ticket, batch: Batch, reply: Reply) {
 fn OpenForm.hear(edit self, catalog: Catalog, batch: Batch, reply: Reply) {
   proved require @is_sound(catalog)
   claim @is_sound(catalog) and identical(@waiting, old @waiting)
-  claim identical(@dossier.form, old @dossier.form)
+  claim has_heard(@dossier, old @dossier, catalog, batch, reply)
 
   lookup = catalog.lookups[batch.lookup.id]
   if not @sent.swap_remove(lookup.id) { panic("a reply is only for the forms in its call") }
@@ -188,12 +239,9 @@ pub fn Worker.advance(edit self, now: MonotonicTime) -> Work {
   // No form is kept waiting past its deadline.
   claim every ticket: Ticket { @owes(ticket) is none or ticket.deadline > now }
 
-  while @forms.first()?.key is some(ticket) and ticket.deadline <= now { @close(ticket) }
-
-  var calls = List<Call>()
-  while @most_urgent_line(now) is some(id) { calls.push(@start_call(id, now)) }
-
-  Work { calls, reports: reports_on(@catalog, replace(edit @closed, Map())) }
+  @close_until(now)
+  calls = @start_calls(now)
+  Work { calls, reports: @take_reports() }
 }
 
 // Reports every open form as if its deadline had come.
@@ -202,17 +250,39 @@ pub fn Worker.stop(edit self) -> Map<Ticket, Report> {
     @accounts_for(old self, result, ticket) and @owes(ticket) is none
   }
 
-  while @forms.first()?.key is some(ticket) { @close(ticket) }
-  reports_on(@catalog, replace(edit @closed, Map()))
+  @close_until(none)
+  @take_reports()
 }
 
-fn reports_on(catalog: Catalog, closed: Map<Ticket, Dossier>) -> Map<Ticket, Report> {
-  proved require every _, dossier in closed { dossier.keeps_to(catalog) }
-  claim every ticket, dossier in closed { result.get(ticket)?.id == dossier.form.id }
-  claim every ticket, _ in result { closed.has(ticket) }
+// Closes the forms that are due by `end`, or all of them if that's none.
+fn Worker.close_until(edit self, end: MonotonicTime?) {
+  claim every ticket: Ticket { @keeps(old self, ticket) }
+  claim every ticket: Ticket {
+    @forms.has(ticket)
+      == ((old @forms).has(ticket) and end is some(time) and ticket.deadline > time)
+  }
+
+  while @forms.first()?.key is some(ticket) and ticket.deadline <= (end else ticket.deadline) {
+    invariant every other: Ticket { @keeps(old self, other) }
+
+    @close(ticket)
+  }
+}
+
+fn Worker.take_reports(edit self) -> Map<Ticket, Report> {
+  claim identical(@forms, old @forms) and @closed.is_empty()
+  claim every ticket, _ in result { (old @closed).has(ticket) }
+
+  // Each report is made from its own form's dossier.
+  claim every ticket, dossier in old @closed {
+    result.get(ticket) is some(made)
+      and identical(made, report.report_on(@catalog, dossier))
+      and made.id == dossier.form.id
+  }
 
   var reports = Map<Ticket, Report>()
-  for ticket, dossier in closed { reports[ticket] = report.report_on(catalog, dossier) }
+  for ticket, dossier in @closed { reports[ticket] = report.report_on(@catalog, dossier) }
+  @closed.clear()
   reports
 }
 
@@ -231,7 +301,9 @@ pub fn Worker.next_wake(self) -> MonotonicTime? {
 
 // Puts a form in the lines that it now needs and takes it out of the rest, or else closes it.
 fn Worker.replan(edit self, ticket: Ticket, now: MonotonicTime) {
-  claim every any_ticket: Ticket { @keeps(old self, any_ticket) }
+  proved require @forms.has(ticket)
+  claim @keeps(old self, ticket)
+  claim every other: Ticket { other == ticket or @leaves_alone(old self, other) }
 
   outages = @registries.map(state => state.health.outage(state.throttle.in_flight > 0, now))
   edit open = @forms.get(ticket) else panic("the form is open")
@@ -271,12 +343,12 @@ fn OpenForm.join_lines(
   proved require @is_sound(catalog) and @is_in(lines, ticket)
   proved require every id in steps { @dossier.may_ask(catalog, id) }
   claim @is_sound(catalog) and @is_in(lines, ticket) and keep_others(lines, old lines, ticket)
-  claim identical(@dossier.form, old @dossier.form)
+  claim @dossier.knows_the_same_as(old @dossier)
 
   for id in steps {
     invariant @is_sound(catalog) and every step in steps { @dossier.may_ask(catalog, step) }
     invariant @is_in(lines, ticket) and keep_others(lines, old lines, ticket)
-    invariant identical(@dossier.form, old @dossier.form)
+    invariant @dossier.knows_the_same_as(old @dossier)
 
     if @sent.has(id) or not @waiting.add(id) { continue }
     registry = catalog.lookups[id].registry
@@ -303,19 +375,35 @@ fn Worker.divert_from(edit self, registry: RegistryId, fault: Fault, now: Monoto
 
   var diverted = Set<Ticket>()
   for id in 0..@lines.size {
+    invariant every ticket: Ticket { @keeps(old self, ticket) }
+    invariant every ticket in diverted { @forms.has(ticket) }
+
     if @catalog.lookups[id].registry != registry { continue }
     for ticket in @lines[id].tickets.keys() {
+      invariant every other: Ticket { @keeps(old self, other) }
+      invariant every other in diverted { @forms.has(other) }
+
       if @note_outage(ticket, id, fault) { diverted.add(ticket) }
     }
   }
 
-  for ticket in diverted { @replan(ticket, now) }
+  for ticket in diverted {
+    invariant every other: Ticket { @keeps(old self, other) }
+    invariant every other: Ticket {
+      if _rest.has(other) { @forms.has(other) }
+    }
+
+    @replan(ticket, now)
+  }
 }
 
 // Returns true if the form didn't know of a fault in that lookup.
 fn Worker.note_outage(edit self, ticket: Ticket, id: LookupId, fault: Fault) -> Bool {
   proved require @lines.get(id) is some(line) and line.tickets.has(ticket)
-  claim every any_ticket: Ticket { @keeps(old self, any_ticket) }
+  claim identical(@lines, old @lines)
+  claim every any_ticket: Ticket {
+    @keeps(old self, any_ticket) and @forms.has(any_ticket) == (old @forms).has(any_ticket)
+  }
 
   edit open = @forms.get(ticket) else panic("a form in a line is open")
   is_news = not open.dossier.has_fault(id)
@@ -324,7 +412,9 @@ fn Worker.note_outage(edit self, ticket: Ticket, id: LookupId, fault: Fault) -> 
 }
 
 fn Worker.close(edit self, ticket: Ticket) {
-  claim every any_ticket: Ticket { @keeps(old self, any_ticket) }
+  proved require @forms.has(ticket)
+  claim @keeps(old self, ticket)
+  claim every other: Ticket { other == ticket or @leaves_alone(old self, other) }
 
   var open = @forms.remove(ticket) else panic("a form is closed only once")
   open.give_up(proof_only(@catalog))
@@ -335,7 +425,7 @@ fn Worker.close(edit self, ticket: Ticket) {
 // Notes the lookups that are still in line, or an unfinished cross-check would look finished.
 fn OpenForm.give_up(edit self, catalog: ProofOnly<Catalog>) {
   proved require @is_sound(catalog)
-  claim @dossier.keeps_to(catalog) and identical(@dossier.form, old @dossier.form)
+  claim @dossier.keeps_to(catalog) and @dossier.knows_the_same_as(old @dossier)
   claim identical(@waiting, old @waiting)
 
   for id in @waiting { @dossier.note_unanswered(id) }
@@ -382,6 +472,16 @@ fn Worker.most_urgent_line(self, now: MonotonicTime) -> LookupId? {
   ready.min()?.1
 }
 
+fn Worker.start_calls(edit self, now: MonotonicTime) -> List<Call> {
+  claim every ticket: Ticket {
+    @keeps(old self, ticket) and @forms.has(ticket) == (old @forms).has(ticket)
+  }
+
+  var calls = List<Call>()
+  while @most_urgent_line(now) is some(id) { calls.push(@start_call(id, now)) }
+  calls
+}
+
 fn Worker.start_call(edit self, id: LookupId, now: MonotonicTime) -> Call {
   claim every ticket: Ticket {
     @keeps(old self, ticket) and @forms.has(ticket) == (old @forms).has(ticket)
@@ -395,6 +495,8 @@ fn Worker.start_call(edit self, id: LookupId, now: MonotonicTime) -> Call {
   var batch = Batch.new(lookup), tickets = List<Ticket>()
   var room: Int = lookup.max_batch
   while @lines[id].tickets.first()?.key is some(ticket) {
+    invariant every boarded in tickets { not @lines[id].tickets.has(boarded) }
+
     if not @board(ticket, id, edit batch, edit room) { break }
     tickets.push(ticket)
   }
@@ -412,6 +514,11 @@ fn Worker.board(
 ) -> Bool {
   proved require @catalog.lookups.get(id) == batch.lookup and @lines[id].tickets.has(ticket)
   claim batch.lookup == old batch.lookup
+  claim every other: Ticket {
+    @lines[id].tickets.has(other)
+      == ((old @lines)[id].tickets.has(other) and not (result and other == ticket))
+  }
+
   claim every any_ticket: Ticket {
     @keeps(old self, any_ticket) and @forms.has(any_ticket) == (old @forms).has(any_ticket)
   }
@@ -426,7 +533,7 @@ fn Worker.board(
 
 fn OpenForm.note_sent(edit self, id: LookupId, catalog: ProofOnly<Catalog>) {
   proved require @is_sound(catalog) and @waiting.has(id)
-  claim @is_sound(catalog) and identical(@dossier.form, old @dossier.form)
+  claim @is_sound(catalog) and @dossier.knows_the_same_as(old @dossier)
   claim every other: LookupId {
     @waiting.has(other) == (other != id and (old @waiting).has(other))
   }

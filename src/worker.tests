@@ -287,3 +287,97 @@ test "in any catalog, a cross-check hears every source of a wanted field" (
     }
   }
 }
+
+// ## Generated crowds, whose calls end in any order
+
+type Code = Int where 0 <= it <= 2
+type Ending = answered | omits_a_key | refused | failed
+
+type Step =
+  | arrive(code: Code, is_grant: Bool, is_hurried: Bool, cross_check: Bool)
+  | end_call(place: u8, Ending)
+  | pause(is_long: Bool)
+
+type Steps = List<Step> where it.size <= 40
+
+// Every value is the code of the company that it belongs to, so a leak shows.
+fn reply_to(batch: Batch, ending: Ending) -> Reply {
+  var answers = Map.of(batch.queries.keys(), key => {
+    (key, Answer.record(Map.of(batch.lookup.gives, field => (field, key[0].value))))
+  })
+
+  if ending is :omits_a_key { _ = answers.swap_remove(batch.queries.keys()[0]) }
+  match ending {
+    :answered | :omits_a_key => :answered(answers)
+    :refused => :refused
+    :failed => :failed(:timed_out, none)
+  }
+}
+
+// Each key goes with the purposes of the forms in the call that have that key, and no others.
+fn check_call(call: Call, forms: [Form]) {
+  var asked = Map<Text, List<Text>>()
+  for ticket in call.tickets {
+    form = forms[ticket.serial]
+    asked.get_or_insert(form.known["code"], []).push_unique(form.purpose)
+  }
+
+  expect Map.of_pairs(call.batch.queries.map((key, purposes) => (key[0].value, purposes))) == asked
+}
+
+test "however calls overlap and end, each form gets one report, on time and all its own" (
+  steps: Steps,
+) {
+  var bench = Bench.new(Limits { max_batch: 2, max_concurrent: 2, max_calls: 3, period: 100ms })
+  var forms = List<Form>(), deadlines = List<MonotonicTime>()
+  for step in steps + List.filled(10, Step.pause(true)) {
+    var time = 0s
+    match step {
+      :arrive(code, is_grant, is_hurried, cross_check) => {
+        plain = sample_form("code={code}", "address", if is_grant { "grant" } else { "permit" })
+        form = Form {
+          ..plain,
+          id: "{forms.size}",
+          deadline: if is_hurried { 50ms } else { 1s },
+          cross_check,
+        }
+
+        forms.push(form)
+        deadlines.push(bench.now + form.deadline)
+        bench.worker.accept(form, bench.now)
+      }
+      :end_call(place, ending) => {
+        if not bench.calls.is_empty() {
+          call = bench.calls.remove(Int(place) % bench.calls.size)
+          bench.worker.finish_call(call, reply_to(call.batch, ending), bench.now)
+        }
+
+        time = 20ms
+      }
+      :pause(is_long) => time = if is_long { 100ms } else { 20ms }
+    }
+
+    _ = bench.wait(time)
+    for call in bench.calls { check_call(call, forms) }
+    for id in 0..3 {
+      expect bench.calls.count(call => call.batch.lookup.registry == id) <= 2
+    }
+
+    for at, form in forms {
+      count = bench.reports.count(report => report.id == form.id)
+      expect count == 1 or (count == 0 and bench.now < deadlines[at])
+    }
+  }
+
+  expect bench.worker.is_idle() and bench.reports.size == forms.size
+  for report in bench.reports {
+    form = forms.first_where(form => form.id == report.id) else panic("the report is for no form")
+    expect report.disagreements.is_empty()
+    match report.fields["address"] {
+      :filled(source) =>
+        expect source.value == form.known["code"] and report.lookups["land/address"] == :found
+      else => expect report.fields["address"] is :missing(:timed_out | :unavailable)
+        and report.lookups.get("land/address") != :found
+    }
+  }
+}
