@@ -1,9 +1,10 @@
 // Schedules the lookups of all open forms. It's told what has happened and when, and says which
 // calls to make and which forms are done. It does no waiting of its own.
 import sorted { SortedMap }
-import ./batch { Batch, Reply }
+import ./batch { Batch, Reply, is_question_of }
 import ./catalog { Catalog, Lookup, LookupId, RegistryId }
 import ./dossier { Dossier, Fault }
+import ./facts { Key }
 import ./form { Form }
 import ./health { Health }
 import ./report { Report }
@@ -60,6 +61,11 @@ pub type Worker {
     if @forms.get(ticket) is some(open) { open.is_sound(@catalog) }
   }
   claim every _, dossier in @closed { dossier.keeps_to(@catalog) }
+  // Each registry is throttled by its own limits.
+  claim @registries.size == @catalog.registries.size
+  claim every id, state in @registries {
+    @catalog.registries.get(id)?.limits == state.throttle.limits
+  }
   // A line has just the open forms that are waiting for its lookup.
   claim @lines.size == @catalog.lookups.size
   claim every id, line in @lines {
@@ -99,7 +105,68 @@ spec fn Worker.accounts_for(
   }
 }
 
+// This is the key that the form has for the lookup, and its purpose.
+spec fn Worker.asks(self, ticket: Ticket, lookup: Lookup, key: Key, purpose: Text) -> Bool {
+  opaque
+  @owes(ticket) is some(dossier) and is_question_of(dossier, lookup, key, purpose)
+}
+
+// The batch has each of these forms' questions, and no other.
+spec fn Worker.asks_for(self, tickets: [Ticket], batch: Batch) -> Bool {
+  every key: Key {
+    every purpose: Text {
+      batch.asks(key, purpose)
+        == any ticket in tickets { @asks(ticket, batch.lookup, key, purpose) }
+    }
+  }
+}
+
+spec fn Worker.is_behind(self, call: Call) -> Bool {
+  opaque
+  @catalog.lookups.get(call.batch.lookup.id) == call.batch.lookup
+    and @asks_for(call.tickets, call.batch)
+}
+
+spec fn Worker.has_counted(self, earlier: Worker, calls: [Call]) -> Bool {
+  @registries.size == earlier.registries.size and every id, state in @registries {
+    state.throttle.in_flight
+      == earlier.registries[id].throttle.in_flight
+        + calls.count(call => call.batch.lookup.registry == id)
+  }
+}
+
+spec fn Worker.awaits(self, ticket: Ticket, id: LookupId) -> Bool {
+  @forms.get(ticket) is some(open) and open.sent.has(id)
+}
+
+spec fn Worker.awaits_only(self, earlier: Worker, calls: [Call]) -> Bool {
+  every ticket: Ticket {
+    every id: LookupId {
+      if @awaits(ticket, id) and not earlier.awaits(ticket, id) {
+        any call in calls { call.batch.lookup.id == id and call.tickets.has(ticket) }
+      }
+    }
+  }
+}
+
+proof fn questions_are_the_same(earlier: Worker, later: Worker) {
+  require identical(later.catalog, earlier.catalog)
+    and every ticket: Ticket { later.keeps(earlier, ticket) }
+  claim every ticket: Ticket {
+    every lookup: Lookup {
+      every key: Key {
+        every purpose: Text {
+          later.asks(ticket, lookup, key, purpose) == earlier.asks(ticket, lookup, key, purpose)
+        }
+      }
+    }
+  }
+
+  claim every call: Call { later.is_behind(call) == earlier.is_behind(call) }
+}
+
 pub fn Worker.new(take catalog: Catalog) -> Worker {
+  claim identical(result.catalog, old catalog)
   claim every ticket: Ticket { result.owes(ticket) is none }
 
   registries = catalog.registries.map(registry => RegistryState {
@@ -131,6 +198,8 @@ pub fn Worker.accept(edit self, take form: Form, arrived: MonotonicTime) {
     }
   }
 
+  claim identical(@registries, old @registries)
+
   ticket = Ticket { deadline: arrived + form.deadline, serial: @accepted }
   @accepted += 1
   _ = @forms.put(ticket, OpenForm { dossier: Dossier.new(form) })
@@ -144,6 +213,17 @@ pub fn Worker.finish_call(edit self, call: Call, reply: Reply, now: MonotonicTim
       @has_passed_on(old self, ticket, call.batch, reply)
     } else {
       @keeps(old self, ticket)
+    }
+  }
+
+  // The throttle is told that one call has ended, at this call's registry.
+  claim every id, state in @registries {
+    was = (old @registries)[id].throttle
+    if @catalog.lookups.get(call.batch.lookup.id)?.registry == id {
+      state.throttle.in_flight == was.in_flight - 1
+        and state.throttle.ended.items() == was.ended.items() + [now]
+    } else {
+      identical(state.throttle, was)
     }
   }
 
@@ -168,8 +248,7 @@ pub fn Worker.finish_call(edit self, call: Call, reply: Reply, now: MonotonicTim
     }
 
     if not @forms.has(ticket) { continue }  // It has been closed already.
-    @deliver(ticket, call.batch, reply)
-    @replan(ticket, now)
+    @pass_on(ticket, call.batch, reply, now)
   }
 }
 
@@ -203,6 +282,15 @@ spec fn has_heard(
 spec fn Worker.leaves_alone(self, earlier: Worker, ticket: Ticket) -> Bool {
   identical(@forms.get(ticket), earlier.forms.get(ticket))
     and identical(@closed.get(ticket), earlier.closed.get(ticket))
+}
+
+fn Worker.pass_on(edit self, ticket: Ticket, batch: Batch, reply: Reply, now: MonotonicTime) {
+  proved require @forms.has(ticket)
+  claim @has_passed_on(old self, ticket, batch, reply)
+  claim every other: Ticket { other == ticket or @leaves_alone(old self, other) }
+
+  @deliver(ticket, batch, reply)
+  @replan(ticket, now)
 }
 
 fn Worker.deliver(edit self, ticket: Ticket, batch: Batch, reply: Reply) {
@@ -239,7 +327,16 @@ pub fn Worker.advance(edit self, now: MonotonicTime) -> Work {
   // No form is kept waiting past its deadline.
   claim every ticket: Ticket { @owes(ticket) is none or ticket.deadline > now }
 
+  // Each call has the questions of just its own forms, and its registry's throttle has counted it.
+  claim every call in result.calls { (old self).is_behind(call) }
+  claim @has_counted(old self, result.calls)
+
+  // A form only starts to wait for a reply if it's in one of those calls.
+  claim @awaits_only(old self, result.calls)
+
+  spec at_start = self
   @close_until(now)
+  proof questions_are_the_same(at_start, self)
   calls = @start_calls(now)
   Work { calls, reports: @take_reports() }
 }
@@ -260,6 +357,10 @@ fn Worker.close_until(edit self, end: MonotonicTime?) {
   claim every ticket: Ticket {
     @forms.has(ticket)
       == ((old @forms).has(ticket) and end is some(time) and ticket.deadline > time)
+  }
+
+  claim every ticket: Ticket {
+    if @forms.has(ticket) { @leaves_alone(old self, ticket) }
   }
 
   while @forms.first()?.key is some(ticket) and ticket.deadline <= (end else ticket.deadline) {
@@ -413,7 +514,7 @@ fn Worker.note_outage(edit self, ticket: Ticket, id: LookupId, fault: Fault) -> 
 
 fn Worker.close(edit self, ticket: Ticket) {
   proved require @forms.has(ticket)
-  claim @keeps(old self, ticket)
+  claim @keeps(old self, ticket) and not @forms.has(ticket)
   claim every other: Ticket { other == ticket or @leaves_alone(old self, other) }
 
   var open = @forms.remove(ticket) else panic("a form is closed only once")
@@ -477,8 +578,22 @@ fn Worker.start_calls(edit self, now: MonotonicTime) -> List<Call> {
     @keeps(old self, ticket) and @forms.has(ticket) == (old @forms).has(ticket)
   }
 
+  claim every call in result { (old self).is_behind(call) }
+  claim @has_counted(old self, result) and @awaits_only(old self, result)
+
   var calls = List<Call>()
-  while @most_urgent_line(now) is some(id) { calls.push(@start_call(id, now)) }
+  while @most_urgent_line(now) is some(id) {
+    invariant every ticket: Ticket {
+      @keeps(old self, ticket) and @forms.has(ticket) == (old @forms).has(ticket)
+    }
+
+    invariant every call in calls { (old self).is_behind(call) }
+    invariant @has_counted(old self, calls) and @awaits_only(old self, calls)
+
+    proof questions_are_the_same(old self, self)
+    calls.push(@start_call(id, now))
+  }
+
   calls
 }
 
@@ -486,6 +601,9 @@ fn Worker.start_call(edit self, id: LookupId, now: MonotonicTime) -> Call {
   claim every ticket: Ticket {
     @keeps(old self, ticket) and @forms.has(ticket) == (old @forms).has(ticket)
   }
+
+  claim (old self).is_behind(result)
+  claim @has_counted(old self, [result]) and @awaits_only(old self, [result])
 
   lookup = @catalog.lookups[id]
   if not @registries[lookup.registry].throttle.try_start(now) {
@@ -497,6 +615,20 @@ fn Worker.start_call(edit self, id: LookupId, now: MonotonicTime) -> Call {
   while @lines[id].tickets.first()?.key is some(ticket) {
     invariant every boarded in tickets { not @lines[id].tickets.has(boarded) }
 
+    invariant every other: Ticket {
+      @keeps(old self, other) and @forms.has(other) == (old @forms).has(other)
+    }
+
+    invariant (old self).asks_for(tickets, batch)
+    invariant every other: Ticket {
+      every step: LookupId {
+        if @awaits(other, step) {
+          (old self).awaits(other, step) or (step == id and tickets.has(other))
+        }
+      }
+    }
+
+    proof questions_are_the_same(old self, self)
     if not @board(ticket, id, edit batch, edit room) { break }
     tickets.push(ticket)
   }
@@ -514,6 +646,22 @@ fn Worker.board(
 ) -> Bool {
   proved require @catalog.lookups.get(id) == batch.lookup and @lines[id].tickets.has(ticket)
   claim batch.lookup == old batch.lookup
+  claim every key: Key {
+    every purpose: Text {
+      batch.asks(key, purpose)
+        == ((old batch).asks(key, purpose)
+          or (result and (old self).asks(ticket, batch.lookup, key, purpose)))
+    }
+  }
+
+  claim every other: Ticket {
+    every step: LookupId {
+      if @awaits(other, step) {
+        (old self).awaits(other, step) or (result and other == ticket and step == id)
+      }
+    }
+  }
+
   claim every other: Ticket {
     @lines[id].tickets.has(other)
       == ((old @lines)[id].tickets.has(other) and not (result and other == ticket))
@@ -537,6 +685,8 @@ fn OpenForm.note_sent(edit self, id: LookupId, catalog: ProofOnly<Catalog>) {
   claim every other: LookupId {
     @waiting.has(other) == (other != id and (old @waiting).has(other))
   }
+
+  claim every other in @sent { other == id or (old @sent).has(other) }
 
   @waiting.swap_remove(id)
   @sent.add(id)
