@@ -1,5 +1,7 @@
 // Schedules the lookups of all open forms. It's told what has happened and when, and says which
 // calls to make and which forms are done. It does no waiting of its own.
+part worker_batching, worker_terms
+
 import sorted { SortedMap }
 import ./batch { Batch, Reply, is_question_of }
 import ./catalog { Catalog, Lookup, LookupId, RegistryId }
@@ -21,13 +23,6 @@ type OpenForm {
   waiting: Set<LookupId> = Set(),    // the lines that it's in
   sent: Set<LookupId> = Set(),       // the calls that it's in
   room: Map<LookupId, Int> = Map(),  // after a refusal, the largest batch that it may be in
-}
-
-// The form is only in the lines and the calls of lookups that it may make, and never in both.
-spec fn OpenForm.is_sound(self, catalog: Catalog) -> Bool {
-  @dossier.keeps_to(catalog)
-    and (every id in @waiting { @dossier.may_ask(catalog, id) and not @sent.has(id) })
-    and every id in @sent { @dossier.may_ask(catalog, id) }
 }
 
 // The forms that are waiting for one lookup. At `send_by` they stop waiting for a full batch.
@@ -76,94 +71,6 @@ pub type Worker {
   claim every method {
     identical(@catalog, old @catalog) and @accepted >= old @accepted
   }
-
-// The dossier of a form that was accepted and is still owed its report.
-pub spec fn Worker.owes(self, ticket: Ticket) -> Dossier? {
-  @forms.get(ticket)?.dossier else @closed.get(ticket)
-}
-
-// The form is still owed its report if it was, and has learned nothing. No form is made up.
-spec fn Worker.keeps(self, earlier: Worker, ticket: Ticket) -> Bool {
-  if earlier.owes(ticket) is some(was) {
-    @owes(ticket) is some(dossier) and dossier.knows_the_same_as(was)
-  } else {
-    @owes(ticket) is none
-  }
-}
-
-// The form has either been given its report or is still owed it, and no report is made up.
-spec fn Worker.accounts_for(
-  self,
-  earlier: Worker,
-  reports: Map<Ticket, Report>,
-  ticket: Ticket,
-) -> Bool {
-  if reports.get(ticket) is some(report) {
-    earlier.owes(ticket)?.form.id == report.id and @owes(ticket) is none
-  } else {
-    @keeps(earlier, ticket)
-  }
-}
-
-// This is the key that the form has for the lookup, and its purpose.
-spec fn Worker.asks(self, ticket: Ticket, lookup: Lookup, key: Key, purpose: Text) -> Bool {
-  opaque
-  @owes(ticket) is some(dossier) and is_question_of(dossier, lookup, key, purpose)
-}
-
-// The batch has each of these forms' questions, and no other.
-spec fn Worker.asks_for(self, tickets: [Ticket], batch: Batch) -> Bool {
-  every key: Key {
-    every purpose: Text {
-      batch.asks(key, purpose)
-        == any ticket in tickets { @asks(ticket, batch.lookup, key, purpose) }
-    }
-  }
-}
-
-spec fn Worker.is_behind(self, call: Call) -> Bool {
-  opaque
-  @catalog.lookups.get(call.batch.lookup.id) == call.batch.lookup
-    and @asks_for(call.tickets, call.batch)
-}
-
-spec fn Worker.has_counted(self, earlier: Worker, calls: [Call]) -> Bool {
-  @registries.size == earlier.registries.size and every id, state in @registries {
-    state.throttle.in_flight
-      == earlier.registries[id].throttle.in_flight
-        + calls.count(call => call.batch.lookup.registry == id)
-  }
-}
-
-spec fn Worker.awaits(self, ticket: Ticket, id: LookupId) -> Bool {
-  @forms.get(ticket) is some(open) and open.sent.has(id)
-}
-
-spec fn Worker.awaits_only(self, earlier: Worker, calls: [Call]) -> Bool {
-  every ticket: Ticket {
-    every id: LookupId {
-      if @awaits(ticket, id) and not earlier.awaits(ticket, id) {
-        any call in calls { call.batch.lookup.id == id and call.tickets.has(ticket) }
-      }
-    }
-  }
-}
-
-proof fn questions_are_the_same(earlier: Worker, later: Worker) {
-  require identical(later.catalog, earlier.catalog)
-    and every ticket: Ticket { later.keeps(earlier, ticket) }
-  claim every ticket: Ticket {
-    every lookup: Lookup {
-      every key: Key {
-        every purpose: Text {
-          later.asks(ticket, lookup, key, purpose) == earlier.asks(ticket, lookup, key, purpose)
-        }
-      }
-    }
-  }
-
-  claim every call: Call { later.is_behind(call) == earlier.is_behind(call) }
-}
 
 pub fn Worker.new(take catalog: Catalog) -> Worker {
   claim identical(result.catalog, old catalog)
@@ -250,38 +157,6 @@ pub fn Worker.finish_call(edit self, call: Call, reply: Reply, now: MonotonicTim
     if not @forms.has(ticket) { continue }  // It has been closed already.
     @pass_on(ticket, call.batch, reply, now)
   }
-}
-
-spec fn Worker.has_passed_on(
-  self,
-  earlier: Worker,
-  ticket: Ticket,
-  batch: Batch,
-  reply: Reply,
-) -> Bool {
-  earlier.owes(ticket) is some(was)
-    and @owes(ticket) is some(dossier)
-    and has_heard(dossier, was, @catalog, batch, reply)
-}
-
-// A call that failed, or whose batch will be halved, teaches a form nothing.
-spec fn has_heard(
-  dossier: Dossier,
-  was: Dossier,
-  catalog: Catalog,
-  batch: Batch,
-  reply: Reply,
-) -> Bool {
-  catalog.lookups.get(batch.lookup.id) is some(lookup) and match reply {
-    :answered(answers) => dossier.has_received(was, lookup, answers)
-    :refused if batch.queries.size <= 1 => dossier.has_received(was, lookup, Map())
-    :refused | :failed(_, _) => dossier.knows_the_same_as(was)
-  }
-}
-
-spec fn Worker.leaves_alone(self, earlier: Worker, ticket: Ticket) -> Bool {
-  identical(@forms.get(ticket), earlier.forms.get(ticket))
-    and identical(@closed.get(ticket), earlier.closed.get(ticket))
 }
 
 fn Worker.pass_on(edit self, ticket: Ticket, batch: Batch, reply: Reply, now: MonotonicTime) {
@@ -458,18 +333,6 @@ fn OpenForm.join_lines(
   }
 }
 
-spec fn OpenForm.is_in(self, lines: [Line], ticket: Ticket) -> Bool {
-  every id, line in lines { line.tickets.has(ticket) == @waiting.has(id) }
-}
-
-spec fn keep_others(lines: [Line], earlier: [Line], ticket: Ticket) -> Bool {
-  lines.size == earlier.size and every id, line in lines {
-    every other: Ticket {
-      other == ticket or line.tickets.has(other) == earlier[id].tickets.has(other)
-    }
-  }
-}
-
 // Has the forms that are waiting for a failed registry look for another route.
 fn Worker.divert_from(edit self, registry: RegistryId, fault: Fault, now: MonotonicTime) {
   claim every ticket: Ticket { @keeps(old self, ticket) }
@@ -530,165 +393,4 @@ fn OpenForm.give_up(edit self, catalog: ProofOnly<Catalog>) {
   claim identical(@waiting, old @waiting)
 
   for id in @waiting { @dossier.note_unanswered(id) }
-}
-
-// ## Batching
-
-// A form spends at most a tenth of its remaining time waiting for company.
-fn Line.join(edit self, ticket: Ticket, batch_wait: Duration, now: MonotonicTime) {
-  claim every other: Ticket {
-    @tickets.has(other) == (other == ticket or (old @tickets).has(other))
-  }
-
-  _ = @tickets.put(ticket, ())
-  @send_by = min(@send_by, now + min(batch_wait, (ticket.deadline - now) / 10))
-}
-
-fn Line.leave(edit self, ticket: Ticket) {
-  claim every other: Ticket {
-    @tickets.has(other) == (other != ticket and (old @tickets).has(other))
-  }
-
-  _ = @tickets.remove(ticket)
-  if @tickets.is_empty() { @send_by = MonotonicTime.distant_future() }
-}
-
-// When a lookup's next batch can go. Returns none if that depends on an event.
-fn Worker.sends_at(self, lookup: Lookup) -> MonotonicTime? {
-  line = @lines[lookup.id]
-  if line.tickets.is_empty() { return none }
-
-  registry = @registries[lookup.registry]
-  allowed = max(try registry.throttle.opens_at(), registry.health.rests_until)
-  if line.tickets.size >= lookup.max_batch { allowed } else { max(allowed, line.send_by) }
-}
-
-// Of the lines that can send now, finds the one with the earliest deadline.
-fn Worker.most_urgent_line(self, now: MonotonicTime) -> LookupId? {
-  ready = @catalog.lookups.filter_map(lookup => {
-    if (try @sends_at(lookup)) > now { return none }
-    ((try @lines[lookup.id].tickets.first()).key, lookup.id)
-  })
-
-  ready.min()?.1
-}
-
-fn Worker.start_calls(edit self, now: MonotonicTime) -> List<Call> {
-  claim every ticket: Ticket {
-    @keeps(old self, ticket) and @forms.has(ticket) == (old @forms).has(ticket)
-  }
-
-  claim every call in result { (old self).is_behind(call) }
-  claim @has_counted(old self, result) and @awaits_only(old self, result)
-
-  var calls = List<Call>()
-  while @most_urgent_line(now) is some(id) {
-    invariant every ticket: Ticket {
-      @keeps(old self, ticket) and @forms.has(ticket) == (old @forms).has(ticket)
-    }
-
-    invariant every call in calls { (old self).is_behind(call) }
-    invariant @has_counted(old self, calls) and @awaits_only(old self, calls)
-
-    proof questions_are_the_same(old self, self)
-    calls.push(@start_call(id, now))
-  }
-
-  calls
-}
-
-fn Worker.start_call(edit self, id: LookupId, now: MonotonicTime) -> Call {
-  claim every ticket: Ticket {
-    @keeps(old self, ticket) and @forms.has(ticket) == (old @forms).has(ticket)
-  }
-
-  claim (old self).is_behind(result)
-  claim @has_counted(old self, [result]) and @awaits_only(old self, [result])
-
-  lookup = @catalog.lookups[id]
-  if not @registries[lookup.registry].throttle.try_start(now) {
-    panic("a call was scheduled beyond its registry's limits")
-  }
-
-  var batch = Batch.new(lookup), tickets = List<Ticket>()
-  var room: Int = lookup.max_batch
-  while @lines[id].tickets.first()?.key is some(ticket) {
-    invariant every boarded in tickets { not @lines[id].tickets.has(boarded) }
-
-    invariant every other: Ticket {
-      @keeps(old self, other) and @forms.has(other) == (old @forms).has(other)
-    }
-
-    invariant (old self).asks_for(tickets, batch)
-    invariant every other: Ticket {
-      every step: LookupId {
-        if @awaits(other, step) {
-          (old self).awaits(other, step) or (step == id and tickets.has(other))
-        }
-      }
-    }
-
-    proof questions_are_the_same(old self, self)
-    if not @board(ticket, id, edit batch, edit room) { break }
-    tickets.push(ticket)
-  }
-
-  Call { batch, tickets }
-}
-
-// Moves a form from its line into the batch, if there's room.
-fn Worker.board(
-  edit self,
-  ticket: Ticket,
-  id: LookupId,
-  edit batch: Batch,
-  edit room: Int,
-) -> Bool {
-  proved require @catalog.lookups.get(id) == batch.lookup and @lines[id].tickets.has(ticket)
-  claim batch.lookup == old batch.lookup
-  claim every key: Key {
-    every purpose: Text {
-      batch.asks(key, purpose)
-        == ((old batch).asks(key, purpose)
-          or (result and (old self).asks(ticket, batch.lookup, key, purpose)))
-    }
-  }
-
-  claim every other: Ticket {
-    every step: LookupId {
-      if @awaits(other, step) {
-        (old self).awaits(other, step) or (result and other == ticket and step == id)
-      }
-    }
-  }
-
-  claim every other: Ticket {
-    @lines[id].tickets.has(other)
-      == ((old @lines)[id].tickets.has(other) and not (result and other == ticket))
-  }
-
-  claim every any_ticket: Ticket {
-    @keeps(old self, any_ticket) and @forms.has(any_ticket) == (old @forms).has(any_ticket)
-  }
-
-  edit open = @forms.get(ticket) else panic("a form in a line is open")
-  if open.room.get(id) is some(smaller) { room = min(room, smaller) }
-  if not batch.add(open.dossier, room) { return false }
-  open.note_sent(id, proof_only(@catalog))
-  @lines[id].leave(ticket)
-  true
-}
-
-fn OpenForm.note_sent(edit self, id: LookupId, catalog: ProofOnly<Catalog>) {
-  proved require @is_sound(catalog) and @waiting.has(id)
-  claim @is_sound(catalog) and @dossier.knows_the_same_as(old @dossier)
-  claim every other: LookupId {
-    @waiting.has(other) == (other != id and (old @waiting).has(other))
-  }
-
-  claim every other in @sent { other == id or (old @sent).has(other) }
-
-  @waiting.swap_remove(id)
-  @sent.add(id)
-  @dossier.note_unanswered(id)
 }

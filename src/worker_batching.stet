@@ -1,0 +1,161 @@
+// How the worker gathers the forms in a line into a call.
+part of worker
+
+// A form spends at most a tenth of its remaining time waiting for company.
+fn Line.join(edit self, ticket: Ticket, batch_wait: Duration, now: MonotonicTime) {
+  claim every other: Ticket {
+    @tickets.has(other) == (other == ticket or (old @tickets).has(other))
+  }
+
+  _ = @tickets.put(ticket, ())
+  @send_by = min(@send_by, now + min(batch_wait, (ticket.deadline - now) / 10))
+}
+
+fn Line.leave(edit self, ticket: Ticket) {
+  claim every other: Ticket {
+    @tickets.has(other) == (other != ticket and (old @tickets).has(other))
+  }
+
+  _ = @tickets.remove(ticket)
+  if @tickets.is_empty() { @send_by = MonotonicTime.distant_future() }
+}
+
+// When a lookup's next batch can go. Returns none if that depends on an event.
+fn Worker.sends_at(self, lookup: Lookup) -> MonotonicTime? {
+  line = @lines[lookup.id]
+  if line.tickets.is_empty() { return none }
+
+  registry = @registries[lookup.registry]
+  allowed = max(try registry.throttle.opens_at(), registry.health.rests_until)
+  if line.tickets.size >= lookup.max_batch { allowed } else { max(allowed, line.send_by) }
+}
+
+// Of the lines that can send now, finds the one with the earliest deadline.
+fn Worker.most_urgent_line(self, now: MonotonicTime) -> LookupId? {
+  ready = @catalog.lookups.filter_map(lookup => {
+    if (try @sends_at(lookup)) > now { return none }
+    ((try @lines[lookup.id].tickets.first()).key, lookup.id)
+  })
+
+  ready.min()?.1
+}
+
+fn Worker.start_calls(edit self, now: MonotonicTime) -> List<Call> {
+  claim every ticket: Ticket {
+    @keeps(old self, ticket) and @forms.has(ticket) == (old @forms).has(ticket)
+  }
+
+  claim every call in result { (old self).is_behind(call) }
+  claim @has_counted(old self, result) and @awaits_only(old self, result)
+
+  var calls = List<Call>()
+  while @most_urgent_line(now) is some(id) {
+    invariant every ticket: Ticket {
+      @keeps(old self, ticket) and @forms.has(ticket) == (old @forms).has(ticket)
+    }
+
+    invariant every call in calls { (old self).is_behind(call) }
+    invariant @has_counted(old self, calls) and @awaits_only(old self, calls)
+
+    proof questions_are_the_same(old self, self)
+    calls.push(@start_call(id, now))
+  }
+
+  calls
+}
+
+fn Worker.start_call(edit self, id: LookupId, now: MonotonicTime) -> Call {
+  claim every ticket: Ticket {
+    @keeps(old self, ticket) and @forms.has(ticket) == (old @forms).has(ticket)
+  }
+
+  claim (old self).is_behind(result)
+  claim @has_counted(old self, [result]) and @awaits_only(old self, [result])
+
+  lookup = @catalog.lookups[id]
+  if not @registries[lookup.registry].throttle.try_start(now) {
+    panic("a call was scheduled beyond its registry's limits")
+  }
+
+  var batch = Batch.new(lookup), tickets = List<Ticket>()
+  var room: Int = lookup.max_batch
+  while @lines[id].tickets.first()?.key is some(ticket) {
+    invariant every boarded in tickets { not @lines[id].tickets.has(boarded) }
+
+    invariant every other: Ticket {
+      @keeps(old self, other) and @forms.has(other) == (old @forms).has(other)
+    }
+
+    invariant (old self).asks_for(tickets, batch)
+    invariant every other: Ticket {
+      every step: LookupId {
+        if @awaits(other, step) {
+          (old self).awaits(other, step) or (step == id and tickets.has(other))
+        }
+      }
+    }
+
+    proof questions_are_the_same(old self, self)
+    if not @board(ticket, id, edit batch, edit room) { break }
+    tickets.push(ticket)
+  }
+
+  Call { batch, tickets }
+}
+
+// Moves a form from its line into the batch, if there's room.
+fn Worker.board(
+  edit self,
+  ticket: Ticket,
+  id: LookupId,
+  edit batch: Batch,
+  edit room: Int,
+) -> Bool {
+  proved require @catalog.lookups.get(id) == batch.lookup and @lines[id].tickets.has(ticket)
+  claim batch.lookup == old batch.lookup
+  claim every key: Key {
+    every purpose: Text {
+      batch.asks(key, purpose)
+        == ((old batch).asks(key, purpose)
+          or (result and (old self).asks(ticket, batch.lookup, key, purpose)))
+    }
+  }
+
+  claim every other: Ticket {
+    every step: LookupId {
+      if @awaits(other, step) {
+        (old self).awaits(other, step) or (result and other == ticket and step == id)
+      }
+    }
+  }
+
+  claim every other: Ticket {
+    @lines[id].tickets.has(other)
+      == ((old @lines)[id].tickets.has(other) and not (result and other == ticket))
+  }
+
+  claim every any_ticket: Ticket {
+    @keeps(old self, any_ticket) and @forms.has(any_ticket) == (old @forms).has(any_ticket)
+  }
+
+  edit open = @forms.get(ticket) else panic("a form in a line is open")
+  if open.room.get(id) is some(smaller) { room = min(room, smaller) }
+  if not batch.add(open.dossier, room) { return false }
+  open.note_sent(id, proof_only(@catalog))
+  @lines[id].leave(ticket)
+  true
+}
+
+fn OpenForm.note_sent(edit self, id: LookupId, catalog: ProofOnly<Catalog>) {
+  proved require @is_sound(catalog) and @waiting.has(id)
+  claim @is_sound(catalog) and @dossier.knows_the_same_as(old @dossier)
+  claim every other: LookupId {
+    @waiting.has(other) == (other != id and (old @waiting).has(other))
+  }
+
+  claim every other in @sent { other == id or (old @sent).has(other) }
+
+  @waiting.swap_remove(id)
+  @sent.add(id)
+  @dossier.note_unanswered(id)
+}

@@ -1,0 +1,157 @@
+// The terms that the worker's claims are written in. None of this is built into the program.
+part of worker
+
+// ## Forms and their reports
+
+// The dossier of a form that was accepted and is still owed its report.
+pub spec fn Worker.owes(self, ticket: Ticket) -> Dossier? {
+  @forms.get(ticket)?.dossier else @closed.get(ticket)
+}
+
+// The form is still owed its report if it was, and has learned nothing. No form is made up.
+spec fn Worker.keeps(self, earlier: Worker, ticket: Ticket) -> Bool {
+  if earlier.owes(ticket) is some(was) {
+    @owes(ticket) is some(dossier) and dossier.knows_the_same_as(was)
+  } else {
+    @owes(ticket) is none
+  }
+}
+
+// Nothing at all has changed for the form.
+spec fn Worker.leaves_alone(self, earlier: Worker, ticket: Ticket) -> Bool {
+  identical(@forms.get(ticket), earlier.forms.get(ticket))
+    and identical(@closed.get(ticket), earlier.closed.get(ticket))
+}
+
+// The form has either been given its report or is still owed it, and no report is made up.
+spec fn Worker.accounts_for(
+  self,
+  earlier: Worker,
+  reports: Map<Ticket, Report>,
+  ticket: Ticket,
+) -> Bool {
+  if reports.get(ticket) is some(report) {
+    earlier.owes(ticket)?.form.id == report.id and @owes(ticket) is none
+  } else {
+    @keeps(earlier, ticket)
+  }
+}
+
+// ## Lines
+
+// The form is only in the lines and the calls of lookups that it may make, and never in both.
+spec fn OpenForm.is_sound(self, catalog: Catalog) -> Bool {
+  @dossier.keeps_to(catalog)
+    and (every id in @waiting { @dossier.may_ask(catalog, id) and not @sent.has(id) })
+    and every id in @sent { @dossier.may_ask(catalog, id) }
+}
+
+// The form is in just the lines that it's waiting in.
+spec fn OpenForm.is_in(self, lines: [Line], ticket: Ticket) -> Bool {
+  every id, line in lines { line.tickets.has(ticket) == @waiting.has(id) }
+}
+
+// No other form has joined or left a line.
+spec fn keep_others(lines: [Line], earlier: [Line], ticket: Ticket) -> Bool {
+  lines.size == earlier.size and every id, line in lines {
+    every other: Ticket {
+      other == ticket or line.tickets.has(other) == earlier[id].tickets.has(other)
+    }
+  }
+}
+
+// ## Calls
+
+// This is the key that the form has for the lookup, and its purpose.
+spec fn Worker.asks(self, ticket: Ticket, lookup: Lookup, key: Key, purpose: Text) -> Bool {
+  opaque
+  @owes(ticket) is some(dossier) and is_question_of(dossier, lookup, key, purpose)
+}
+
+// The batch has each of these forms' questions, and no other.
+spec fn Worker.asks_for(self, tickets: [Ticket], batch: Batch) -> Bool {
+  every key: Key {
+    every purpose: Text {
+      batch.asks(key, purpose)
+        == any ticket in tickets { @asks(ticket, batch.lookup, key, purpose) }
+    }
+  }
+}
+
+// The call is for one of the catalog's lookups, and asks just what its own forms ask.
+spec fn Worker.is_behind(self, call: Call) -> Bool {
+  opaque
+  @catalog.lookups.get(call.batch.lookup.id) == call.batch.lookup
+    and @asks_for(call.tickets, call.batch)
+}
+
+// Each registry's throttle has counted these calls, and no others.
+spec fn Worker.has_counted(self, earlier: Worker, calls: [Call]) -> Bool {
+  @registries.size == earlier.registries.size and every id, state in @registries {
+    state.throttle.in_flight
+      == earlier.registries[id].throttle.in_flight
+        + calls.count(call => call.batch.lookup.registry == id)
+  }
+}
+
+spec fn Worker.awaits(self, ticket: Ticket, id: LookupId) -> Bool {
+  @forms.get(ticket) is some(open) and open.sent.has(id)
+}
+
+// A form has only started to wait for a reply if it's in one of these calls.
+spec fn Worker.awaits_only(self, earlier: Worker, calls: [Call]) -> Bool {
+  every ticket: Ticket {
+    every id: LookupId {
+      if @awaits(ticket, id) and not earlier.awaits(ticket, id) {
+        any call in calls { call.batch.lookup.id == id and call.tickets.has(ticket) }
+      }
+    }
+  }
+}
+
+// While forms learn nothing, each has the same key for each lookup.
+proof fn questions_are_the_same(earlier: Worker, later: Worker) {
+  require identical(later.catalog, earlier.catalog)
+    and every ticket: Ticket { later.keeps(earlier, ticket) }
+  claim every ticket: Ticket {
+    every lookup: Lookup {
+      every key: Key {
+        every purpose: Text {
+          later.asks(ticket, lookup, key, purpose) == earlier.asks(ticket, lookup, key, purpose)
+        }
+      }
+    }
+  }
+
+  claim every call: Call { later.is_behind(call) == earlier.is_behind(call) }
+}
+
+// ## Replies
+
+// The form is still owed its report, and has taken its own part of the reply.
+spec fn Worker.has_passed_on(
+  self,
+  earlier: Worker,
+  ticket: Ticket,
+  batch: Batch,
+  reply: Reply,
+) -> Bool {
+  earlier.owes(ticket) is some(was)
+    and @owes(ticket) is some(dossier)
+    and has_heard(dossier, was, @catalog, batch, reply)
+}
+
+// A call that failed, or whose batch will be halved, teaches a form nothing.
+spec fn has_heard(
+  dossier: Dossier,
+  was: Dossier,
+  catalog: Catalog,
+  batch: Batch,
+  reply: Reply,
+) -> Bool {
+  catalog.lookups.get(batch.lookup.id) is some(lookup) and match reply {
+    :answered(answers) => dossier.has_received(was, lookup, answers)
+    :refused if batch.queries.size <= 1 => dossier.has_received(was, lookup, Map())
+    :refused | :failed(_, _) => dossier.knows_the_same_as(was)
+  }
+}
