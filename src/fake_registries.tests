@@ -41,7 +41,13 @@ data Query { key: Map<Text, Text>, purposes: List<Text> }
 data Answers is Json { answers: List<Answer> }
 data Answer { key: Map<Text, Text>, status: Text, fields: Map<Text, Text>? }
 
-pub data Heard { source: Text, office: Office, at: Moment, keys: List<Map<Text, Text>> }
+pub data Heard {
+  source: Text,
+  office: Office,
+  at: Moment,
+  keys: List<Map<Text, Text>>,
+  purposes: List<List<Text>>,
+}
 
 // Injected faults can have a registry act on a call long after the worker gave up on it, so tests
 // that use them turn `checks_pace` off.
@@ -71,7 +77,14 @@ pub Registries is Peers {
       expect under_way < office.max_concurrent
     }
 
-    @heard.push(Heard { source, office, at: request.at, keys: queries.map(query => query.key) })
+    @heard.push(Heard {
+      source,
+      office,
+      at: request.at,
+      keys: queries.map(query => query.key),
+      purposes: queries.map(query => query.purposes),
+    })
+
     answers = queries.reversed().map(query => {
       fields = record_of(source, query.key)
       Answer { key: query.key, status: if fields is none { "no_record" } else { "found" }, fields }

@@ -23,6 +23,9 @@ test "forms share the call for each step, and each gets its own fields" {
     expect reports[1].fields["address"].value == "street of id:11"
     expect sources(reports[0], "address") == ["form", "business/company", "land/address"]
     expect Peers.heard.map(call => call.keys.size) == [2, 2]
+    expect Peers.heard.all(
+      call => call.purposes.map(purposes => purposes.join(" ")) == ["grant", "permit"]
+    )
   })
 }
 
@@ -128,5 +131,29 @@ test "at SIGTERM, open forms are answered with what they have" {
     expect process.wait_for_exit(100ms) == 143
     statuses = reports_in(process.stdout())[0].fields.values().map(field => field.status)
     expect statuses == ["filled", "timed_out"]
+  })
+}
+
+test "forms with the same id, even exact copies, each get a report" {
+  with_registries(() => {
+    reports = fill(form_line("a", "10", "name").repeat(300) + form_line("a", "11", "name"))
+    expect reports.size == 301
+    expect reports.count(report => report.fields["name"].value == "name:10") == 300
+    expect reports.count(report => report.fields["name"].value == "name:11") == 1
+  })
+}
+
+test "at SIGTERM, forms in calls and forms in line each get one report" {
+  with_registries(() => {
+    set_peer("business", :stall)
+    process = start_command("catalog.json")
+    for n in 0..20 { process.type_text(form_line("{n}", "{n}", "name")) }
+    wait(200ms)
+    process.signal(:term)
+    expect process.wait_for_exit(100ms) == 143
+
+    reports = reports_in(process.stdout())
+    expect reports.map(report => report.id) == List.filled_by(20, n => "{n}")
+    expect reports.all(report => report.fields["name"].status == "timed_out")
   })
 }

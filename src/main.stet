@@ -11,6 +11,7 @@ import ./service
 
 // A registry only ever hears from us through a Batch, which holds nothing that isn't permitted.
 claim never uses network except [registry.ask]
+claim never uses registry.ask except [service.make_call]
 
 // Fills the forms on standard input, one JSON object to a line, from the catalog's registries.
 data Options { catalog: cli.File }

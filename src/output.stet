@@ -18,17 +18,28 @@ pub data WrittenSource { value: Text, chain: List<Link> }
 pub data Link { field: Text, value: Text, source: Text, key: Map<Text, Text>? = none }
 
 pub fn encode(report: Report) -> Text {
-  json.encode(WrittenReport {
+  // The line has the report's own statuses, values and chains, and nothing else.
+  claim any written: WrittenReport { json.spells(result, written) and written.shows(report) }
+
+  json.encode(written_report(report))
+}
+
+fn written_report(report: Report) -> WrittenReport {
+  claim result.shows(report)
+
+  WrittenReport {
     id: report.id,
     fields: Map.of_pairs(report.fields.map((field, entry) => (field, written_field(entry)))),
     disagreements: Map.of_pairs(report.disagreements.map((field, sources) => {
       (field, sources.map(source => written_source(source)))
     })),
     lookups: report.lookups,
-  })
+  }
 }
 
 fn written_field(entry: Entry) -> WrittenField {
+  claim result.shows(entry)
+
   match entry {
     :filled(source) => WrittenField {
       status: "filled",
@@ -49,6 +60,8 @@ fn written_source(source: Sourced) -> WrittenSource {
 }
 
 fn links(chain: Chain) -> List<Link> {
+  claim show_chain(result, chain)
+
   given = chain.given.map(pair => Link { field: pair.field, value: pair.value, source: "form" })
   given + chain.steps.map(step => Link {
     field: step.pair.field,
@@ -56,4 +69,55 @@ fn links(chain: Chain) -> List<Link> {
     source: step.source,
     key: facts.by_field(step.key),
   })
+}
+
+spec fn WrittenReport.shows(self, report: Report) -> Bool {
+  @id == report.id
+    and @lookups == report.lookups
+    and (every field, _ in @fields { report.fields.has(field) })
+    and (every field, entry in report.fields {
+      @fields.get(field) is some(written) and written.shows(entry)
+    })
+    and (every field, _ in @disagreements { report.disagreements.has(field) })
+    and every field, sources in report.disagreements {
+      @disagreements.get(field) is some(written) and show_sources(written, sources)
+    }
+}
+
+spec fn WrittenField.shows(self, entry: Entry) -> Bool {
+  opaque
+  match entry {
+    :filled(source) | :disputed(source) => @status
+        == (if entry is :filled(_) { "filled" } else { "disputed" })
+      and @value == source.value
+      and @chain is some(links)
+      and show_chain(links, source.chain)
+    :missing(gap) => @status == gap.name and @value is none and @chain is none
+  }
+}
+
+spec fn show_sources(written: [WrittenSource], sources: [Sourced]) -> Bool {
+  written.size == sources.size and every at, source in sources {
+    written[at].value == source.value and show_chain(written[at].chain, source.chain)
+  }
+}
+
+spec fn show_chain(links: [Link], chain: Chain) -> Bool {
+  opaque
+  links.size == chain.given.size + chain.steps.size
+    and (every at, pair in chain.given {
+      link = links[at]
+      link.field == pair.field
+        and link.value == pair.value
+        and link.source == "form"
+        and link.key is none
+    })
+    and every at, step in chain.steps {
+      link = links[chain.given.size + at]
+      link.field == step.pair.field
+        and link.value == step.pair.value
+        and link.source == step.source
+        and link.key is some(key)
+        and facts.is_written_as(step.key, key)
+    }
 }

@@ -11,7 +11,8 @@ import ./form { Form, Rejection }
 import ./outbox { Outbox }
 import ./output
 import ./registry
-import ./worker { Call, Worker }
+import ./report { Report }
+import ./worker { Call, Ticket, Worker }
 
 // Calls are started and deadlines are checked after at most this many events.
 const events_per_turn = 256
@@ -45,6 +46,16 @@ fn fill_forms(config: Config) -> Summary {
 }
 
 fn handle_events(take worker: Worker) -> Summary {
+  // Each report that the worker gives out is written, and so are those that it has at the end.
+  claim write_reports.calls.size == Worker.advance.calls.size + 1
+  claim after Worker.advance returned work {
+    any write_reports(reports) returned _ { identical(reports, work.reports) }
+  }
+
+  claim last Worker.stop returned rest
+    and last write_reports(reports) returned _
+    and identical(reports, rest)
+
   var summary = Summary {}, is_reading = true
   while (is_reading or not worker.is_idle()) and not tasks.is_canceled() {
     for event in take next_events(worker.next_wake()) {
@@ -64,12 +75,19 @@ fn handle_events(take worker: Worker) -> Summary {
 
     work = worker.advance(Clock.monotonic())
     for call in take work.calls { _ = queue.put(calls, call) }
-    for _, report in work.reports { Outbox.add(output.encode(report)) }
+    write_reports(work.reports)
   }
 
-  for _, report in worker.stop() { Outbox.add(output.encode(report)) }
+  write_reports(worker.stop())
   Outbox.close()
   summary
+}
+
+fn write_reports(reports: Map<Ticket, Report>) {
+  claim Outbox.add.calls.size == reports.size
+  claim every _, report in reports { Outbox.add(output.encode(report)) called }
+
+  for _, report in reports { Outbox.add(output.encode(report)) }
 }
 
 // Waits for events, and returns an empty list if `wake` comes first.
@@ -102,11 +120,24 @@ fn make_calls(config: Config) {
   tasks.workers(
     max_tasks: tasks.unlimited,
     () => queue.pop(calls),
-    call => {
-      id = call.batch.lookup.registry
-      reply =
-        registry.ask(config.sites[id], config.catalog.registries[id].limits.timeout, call.batch)
-      _ = queue.put(events, :replied(call, reply))
-    },
+    call => { _ = queue.put(events, make_call(config, call)) },
   )
+}
+
+fn make_call(config: Config, take call: Call) -> Event {
+  // The batch goes once to its own registry, and the reply comes back with that same call.
+  claim before registry.ask(site, _, batch) {
+    identical(batch, (old call).batch)
+      and identical(config.sites.get(batch.lookup.registry), some(site))
+  }
+
+  claim registry.ask.calls.size == 1
+  claim result is :replied(same, reply)
+    and identical(same, old call)
+    and last registry.ask returned given
+    and identical(reply, given)
+
+  id = call.batch.lookup.registry
+  reply = registry.ask(config.sites[id], config.catalog.registries[id].limits.timeout, call.batch)
+  :replied(call, reply)
 }
