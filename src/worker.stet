@@ -256,9 +256,9 @@ fn Worker.take_reports(edit self) -> Map<Ticket, Report> {
       and made.id == dossier.form.id
   }
 
-  var reports = Map<Ticket, Report>()
-  for ticket, dossier in @closed { reports[ticket] = report.report_on(@catalog, dossier) }
-  @closed.clear()
+  // Each dossier is freed as its report is made, since a flood of forms can close at once.
+  var reports = Map<Ticket, Report>(), closed = replace(edit @closed, Map())
+  for ticket, dossier in take closed { reports[ticket] = report.report_on(@catalog, dossier) }
   reports
 }
 
