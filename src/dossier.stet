@@ -46,6 +46,12 @@ pub fn Dossier.new(take form: Form) -> Dossier {
 // The value that's used for a field: the applicant's own, or else the first that was found. It
 // never changes, so each lookup has one key for as long as the form is open.
 pub fn Dossier.value(self, field: Str) -> Str? {
+  claim if @form.known.has(field) {
+    result == @form.known[field]
+  } else {
+    result == @findings.filter(finding => finding.pair.field == field).first()?.pair.value
+  }
+
   if @form.known.get(field) is some(stated) { return stated }
   (try @findings.first_where(finding => finding.pair.field == field)).pair.value
 }

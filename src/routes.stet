@@ -7,10 +7,14 @@ import ./dossier { Dossier }
 pub type Reach = Map<Text, LookupId>
 
 pub fn can_get(dossier: Dossier, reach: Reach, field: Str) -> Bool {
+  claim result == (dossier.has(field) or any reached, _ in reach { reached == field })
+
   reach.has(field) or dossier.has(field)
 }
 
 pub fn can_make(dossier: Dossier, reach: Reach, lookup: Lookup) -> Bool {
+  claim result == every need in lookup.needs { dossier.has(need) or reach.has(need) }
+
   lookup.needs.all(field => can_get(dossier, reach, field))
 }
 
