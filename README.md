@@ -73,25 +73,47 @@ A call is a POST to `URL/LOOKUP`. The registry responds with 200, and repeats ea
 
 ## What's proved and what's tested
 
+The proofs start from the catalog, the forms and the responses as they were decoded from JSON, and
+cover the calls that return.
+
 Proved:
-- **Purposes.** A form is only ever added to a batch whose lookup its purpose permits, and adds only
-  its own key. This is checked each time that a form joins a batch, and one function, which sends a
-  batch, is the only way to the network.
-- **No leaks.** From a batch's answers, a form takes only the record under its own key, and only the
-  fields that the catalog lists for that lookup.
-- **Sources.** A report has an entry for just the wanted fields. Each value has a chain with no gap,
-  made of what that form stated or found.
-- **Disagreements.** A field isn't `filled` if any source that was heard gave another value for it or
-  for a link in its chain. If sources differ about a wanted field, each one's value is listed.
-- **Timeouts.** A field is `no_record` only if it would still be missing had every unanswered,
-  permitted lookup succeeded. A failed call never counts as an answer, and only a 200 has answers.
-- **Limits.** No batch has too many keys. The throttle never counts more calls than the limits
-  allow, and forgets one only when a whole period has passed since it ended.
+- **The catalog.** Each lookup has just the purposes, fields and batch limit that are listed for it,
+  and none is left out. Each registry is throttled by its own limits.
+- **Purposes.** A form only waits for, is sent in or learns from a lookup that its purpose permits.
+  A call has just the keys of its own forms, each with just the purposes of the forms that asked for
+  it. Its request has nothing else, and the function that sends it is the only way to the network.
+- **No leaks.** A key's answer comes only from items of the response that repeat that very key, and
+  is only dropped if one of them is unreadable or two differ. A reply is paired with its own call.
+  The scheduler gives it to each form of that call that's still open, and to no other. A form takes
+  only the record under its own key, and from that, all the listed fields and no others.
+- **Sources.** A report has an entry for just the wanted fields, and a value for each that the form
+  stated or found. Its chain has no gap or detour, and is made of what that form stated or found.
+- **Disagreements.** A field is `disputed` if and only if a source that was heard gave another value
+  for it or for a link in its chain. Each such link is under `disagreements`, with each source's
+  value. That has just the fields in dispute that are wanted, stated or used as identifiers.
+- **Missing fields.** Each has the one status that fits, by which lookups could still have led to it.
+  So a field is `no_record` only if it would still be missing had every unanswered, permitted lookup
+  succeeded, and one that a timed-out lookup could have given is `timed_out`. A failed call never
+  counts as an answer, and only a 200 has answers.
+- **One report.** The scheduler keeps each form that it accepts until it gives out one report for
+  it, made from what that form learned. It asks to be woken by each deadline, and whenever it runs
+  it reports every form that's due. Each report that it gives out is queued for output, as JSON with
+  the same statuses, values and chains.
+- **Limits.** No batch has too many keys, and each call is counted by its registry's throttle. That
+  never counts more calls than the limits allow, and forgets one only when a whole period has passed
+  since it ended.
+
+Checked on every call, so that a bug would stop the worker: that the throttle has room for a call
+that was scheduled, and that a form is still waiting for the reply that it's given.
 
 Only tested:
-- Reading and writing JSON, including finding each key's answer in a response.
-- The scheduler, which ties those parts together: that each call goes through the throttle and its
-  reply to the right forms, that matching steps share a call, and that each form gets one report by
-  its deadline. The whole program runs against fake registries that stall, fail and lose replies.
-- That a field is filled whenever a permitted route works, against a model on generated catalogs.
+- Decoding JSON, including which answers count as unreadable. Responses are compared with a model.
+- The tasks and queues around the scheduler: that each line is accepted once, each call is made and
+  each reply is handed back once, the scheduler is woken on time, and what's queued gets printed. So
+  "one answer, by its deadline" is proved of the scheduler and tested of the whole program, which
+  runs against fake registries that stall, fail and lose replies.
+- That the worker tries hard enough, since one that gave up at once would meet every proof above. On
+  generated catalogs, a field is filled whenever a permitted route works, and a cross-check hears
+  every source. Examples cover sharing calls, resting a registry and halving a refused batch.
+- Reading each registry's `url`, and a report's `lookups`.
 - Real sockets, with 50,000 forms and a registry down.
