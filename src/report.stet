@@ -79,10 +79,6 @@ proof fn links_are_listed(catalog: Catalog, dossier: Dossier, listed: Map<Text, 
     every source: Sourced {
       if dossier.backs(field, source) { shows_disputes(listed, dossier, source.chain) }
     }
-  } by {
-    prove every finding in dossier.findings {
-      every pair in finding.key { has_use_for(catalog, dossier, pair.field) }
-    }
   }
 }
 
