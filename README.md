@@ -91,10 +91,10 @@ Proved:
 - **Disagreements.** A field is `disputed` if and only if a source that was heard gave another value
   for it or for a link in its chain. Each such link is under `disagreements`, with each source's
   value. That has just the fields in dispute that are wanted, stated or used as identifiers.
-- **Missing fields.** Each has the one status that fits, by which lookups could still have led to it.
-  So a field is `no_record` only if it would still be missing had every unanswered, permitted lookup
-  succeeded, and one that a timed-out lookup could have given is `timed_out`. A failed call never
-  counts as an answer, and only a 200 has answers.
+- **Missing fields.** Each has the one status that fits, by which lookups could still have led to
+  it. So it's `no_record` only if it would still be missing had every unanswered, permitted lookup
+  succeeded, and it's `timed_out` if a lookup that timed out could have given it. A failed call
+  never counts as an answer, and only a 200 has answers.
 - **One report.** The scheduler keeps each form that it accepts until it gives out one report for
   it, made from what that form learned. It asks to be woken by each deadline, and whenever it runs
   it reports every form that's due. Each report that it gives out is queued for output, as JSON with

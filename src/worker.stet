@@ -100,6 +100,8 @@ pub fn Worker.accept(edit self, take form: Form, arrived: MonotonicTime) {
       (old self).owes(ticket) is none
         and @owes(ticket) is some(dossier)
         and identical(dossier.form, old form)
+        and dossier.findings.is_empty()
+        and every id: LookupId { not dossier.is_settled(id) }
     } else {
       @keeps(old self, ticket)
     }
@@ -199,6 +201,14 @@ fn OpenForm.hear(edit self, catalog: Catalog, batch: Batch, reply: Reply) {
 pub fn Worker.advance(edit self, now: MonotonicTime) -> Work {
   claim every ticket: Ticket { @accounts_for(old self, result.reports, ticket) }
 
+  // Each report is made from all that its own form had learned, and nothing else.
+  claim every ticket, made in result.reports {
+    any dossier: Dossier {
+      (old self).may_report(ticket, dossier)
+        and identical(made, report.report_on(@catalog, dossier))
+    }
+  }
+
   // No form is kept waiting past its deadline.
   claim every ticket: Ticket { @owes(ticket) is none or ticket.deadline > now }
 
@@ -220,6 +230,13 @@ pub fn Worker.advance(edit self, now: MonotonicTime) -> Work {
 pub fn Worker.stop(edit self) -> Map<Ticket, Report> {
   claim every ticket: Ticket {
     @accounts_for(old self, result, ticket) and @owes(ticket) is none
+  }
+
+  claim every ticket, made in result {
+    any dossier: Dossier {
+      (old self).may_report(ticket, dossier)
+        and identical(made, report.report_on(@catalog, dossier))
+    }
   }
 
   @close_until(none)

@@ -37,6 +37,11 @@ spec fn Worker.accounts_for(
   }
 }
 
+// The dossier has just what the form has learned, all of it from lookups that it may use.
+spec fn Worker.may_report(self, ticket: Ticket, dossier: Dossier) -> Bool {
+  @owes(ticket) is some(own) and dossier.knows_the_same_as(own) and dossier.keeps_to(@catalog)
+}
+
 // ## Lines
 
 // The form is only in the lines and the calls of lookups that it may make, and never in both.
