@@ -1,8 +1,8 @@
 import ./dossier { Dossier }
 import ./samples { fields, key, lookup_named, sample_form }
 
-fn reply_to(status: u16, body: Str = "") -> Reply {
-  response = web.Response { status, body: copy body.bytes }
+fn reply_to(status: u16, body: [u8] = []) -> Reply {
+  response = web.Response { status, body: copy body }
   reply_from(lookup_named("company"), :response(response), Moment.epoch())
 }
 
@@ -81,6 +81,13 @@ test "a doubtful answer is left out, and spares the others" {
     "7",
   )
   expect answered([doubtful, kask]).keys() == [key("code=10")]
+}
+
+test "a record in Latin-1 costs only its own key" {
+  latin_1 =
+    concat([`{"key":{"code":"11"},"status":"found","fields":{"name":"Tamm O`, [0xDC], `"}}`])
+  expect reply_to(200, concat([`{"answers":[`, latin_1, ",", kask, "]\}"])) is :answered(answers)
+    and answers.keys() == [key("code=10")]
 }
 
 test "an error is never taken for a lack of records" {
