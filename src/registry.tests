@@ -168,3 +168,34 @@ test "each key gets what the response says of that key, and nothing from another
 
   expect answers == expected
 }
+
+// A place in an item that holds text, and what comes before and after that.
+table Place          | before: Str                                | after: Str {
+  identifier         | `{"key":{"code":"11`                       | `"},"status":"no_record"}`
+  status             | `{"key":{"code":"11"},"status":"no_record` | `"}`
+  listed             | `{"key":{"code":"11"},"status":"found","fields":{"name":"` | `"}}`
+  after_half_a_pair  | `{"key":{"code":"11"},"status":"found","fields":{"name":"\ud83d` | `"}}`
+  before_half_a_pair | `{"key":{"code":"11"},"status":"found","fields":{"name":"` | `\ude00"}}`
+  unlisted           | `{"key":{"code":"11"},"status":"found","fields":{"name":"Tamm","owner":"` | `"}}`
+}
+
+type OddBytes = List<u8> where not it.is_empty()
+
+test "whatever bytes an item's text has, no value is garbled and no other key suffers" (
+  drawn: OddBytes,
+) {
+  place = each(Place.all)
+  odd = drawn.map(byte => byte | 0x80)
+  neighbor = `{"key":{"code":"12"},"status":"found","fields":{"name":"Õun"}}`
+  body = concat([`{"answers":[`, place.before, odd, place.after, ",", neighbor, "]\}"])
+
+  var expected = Map.of_pairs([(key("code=12"), Answer.record(fields("name=Õun")))])
+  match (place, odd.utf8()) {
+    (:unlisted, _) => expected[key("code=11")] = :record(fields("name=Tamm"))
+    (:listed, some(text)) => expected[key("code=11")] = :record(fields("name={text}"))
+    (:identifier, some(text)) => expected[key("code=11{text}")] = :no_record
+    else => {}
+  }
+
+  expect reply_to(200, body) == :answered(expected)
+}
