@@ -166,7 +166,29 @@ fn entries_in(lookup: Lookup, body: [u8]) -> List<Entry>? {
 
 // This isn't strict, since a repeated name inside one answer would then fail the whole batch.
 fn items_in(body: [u8]) -> List<RawJson>? {
-  (json.decode<Response>(body) catch _ { return none }).answers
+  (json.decode<Response>(mark_stray_bytes(body)) catch _ { return none }).answers
+}
+
+// A byte that isn't UTF-8 would fail the whole batch too. So it becomes half a surrogate pair,
+// which `read` refuses in just the text that has it. The spaces keep that from joining another
+// escape.
+fn mark_stray_bytes(body: [u8]) -> List<u8> {
+  claim if body.utf8() is not none { result == body }
+
+  if body.utf8() is not none { return copy body }
+
+  var marked = List<u8>(), at = 0
+  while at < body.size {
+    if body.decode_char(at) is some((_, size)) {
+      marked.extend(body[at..at + size])
+      at += size
+    } else {
+      marked.extend(` \ud800 `)
+      at += 1
+    }
+  }
+
+  marked
 }
 
 // Only the key is read strictly, so that an answer with a flaw elsewhere still counts against it.
