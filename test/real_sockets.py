@@ -30,6 +30,9 @@ class Registries(http.server.BaseHTTPRequestHandler):
             usage = {"max_batch": len(queries), "max_concurrent": under_way[registry], "max_calls": recent}
             violations.extend((registry, name, used) for name, used in usage.items() if used > LIMITS[name])
 
+        if registry == "curt":
+            return self.refuse_curtly(int(lookup))
+
         time.sleep(0.005)
         answers = [
             {"key": query["key"], "status": "found", "fields": {lookup: f"{lookup} of {value}"}}
@@ -48,6 +51,14 @@ class Registries(http.server.BaseHTTPRequestHandler):
             self.rfile.read()  # This returns when the worker hangs up.
         else:
             self.wfile.write(body)
+
+    def refuse_curtly(self, status):
+        """Sends an error's headers, and hangs up before its body."""
+        self.send_response(status)
+        self.send_header("Retry-After", "60")
+        self.send_header("Content-Length", "100")
+        self.end_headers()
+        self.close_connection = True
 
     def log_message(self, *_):
         pass
@@ -110,6 +121,17 @@ def test_a_response_that_stalls_partway_is_a_timeout():
     assert json.loads(output)["fields"] == {"address": {"status": "timed_out"}}, output
 
 
+def test_an_error_counts_even_if_its_body_is_cut_off():
+    for status, outcome in [("429", "unavailable"), ("413", "refused"), ("504", "timed_out")]:
+        with open("curt.json", "w") as file:
+            json.dump({"registries": [registry_entry("curt", "code", status)]}, file)
+
+        arrivals["curt"].clear()
+        output, _ = start("curt.json").communicate(form_line(1, wanted=status, deadline_ms=1500))
+        assert len(arrivals["curt"]) == 1, f"it called again after a {status} with Retry-After"
+        assert json.loads(output)["lookups"] == {f"curt/{status}": outcome}, output
+
+
 def feed(process, count):
     for number in range(count):
         process.stdin.write(form_line(number))
@@ -127,4 +149,5 @@ with open("catalog.json", "w") as catalog:
 test_a_crowd_while_a_registry_is_down()
 test_no_forms_are_taken_while_nobody_reads_the_output()
 test_a_response_that_stalls_partway_is_a_timeout()
+test_an_error_counts_even_if_its_body_is_cut_off()
 assert not violations, violations
