@@ -37,8 +37,9 @@ pub fn ask(site: web.Site, timeout: Duration, batch: Batch) -> Reply {
   queries = batch.queries.map((key, purposes) => Query { key: facts.by_field(key), purposes })
   body = json.encode(Request { queries })
 
-  // The client mustn't repeat a call by itself, since the throttle wouldn't count that.
-  call = web.Request { method: "POST", body: :json(body), effect: :once }
+  // The client mustn't repeat a call by itself, since the throttle wouldn't count that. An error's
+  // status and Retry-After are wanted even if its body is cut off.
+  call = web.Request { method: "POST", body: :json(body), effect: :once, truncate_body: true }
   sent = web.Client { site, timeout }.send("/{batch.lookup.name}", call)
   reply_from(batch.lookup, sent, Clock.now())
 }
@@ -54,7 +55,9 @@ fn reply_from(lookup: Lookup, sent: web.SendResult, now: Moment) -> Reply {
   claim if result is :answered(_) { sent is :response(response) and response.status == 200 }
   claim (result is :failed(:timed_out, _)) == is_too_slow(sent)
   claim if sent is :response(response) and response.status == 200 {
-    if entries_in(lookup, response.body) is some(entries) {
+    if response.truncated {
+      result is :refused
+    } else if entries_in(lookup, response.body) is some(entries) {
       result is :answered(answers) and are_answers_in(entries, answers)
     } else {
       result is :failed(:unavailable, _)
@@ -63,6 +66,7 @@ fn reply_from(lookup: Lookup, sent: web.SendResult, now: Moment) -> Reply {
 
   match sent {
     :response(response) => match response.status {
+      200 if response.truncated => :refused  // A smaller batch gets a smaller response.
       200 => {
         entries = entries_in(lookup, response.body) else return :failed(:unavailable, none)
         :answered(answers_in(entries))
@@ -71,7 +75,7 @@ fn reply_from(lookup: Lookup, sent: web.SendResult, now: Moment) -> Reply {
       408 | 504 => :failed(:timed_out, response.retry_after(now))
       else => :failed(:unavailable, response.retry_after(now))
     }
-    :too_large(200, _) => :refused  // A smaller batch gets a smaller response.
+    :too_large(200, _) => :refused
     :timed_out | :not_sent(:timed_out) | :canceled(_) => :failed(:timed_out, none)
     :truncated(200, :timed_out | :stalled | :out_of_time) => :failed(:timed_out, none)
     :too_large(_, _) | :truncated(_, _) | :not_sent(_) | :invalid(_) | :lost(_) =>

@@ -111,6 +111,15 @@ test "a call that broke is never taken for a lack of records" {
   expect reply_to(408) == :failed(:timed_out, none) and reply_to(each(413, 422)) == :refused
 }
 
+test "a response over 16 MB is refused, even if its start can be read" {
+  var batch = Batch.new(lookup_named("company"))
+  expect batch.add(Dossier.new(sample_form("code=11", "name")), 9)
+  body = `{"answers":[` + nobody + "]\}" + " ".repeat(16 << 20)
+  with Http = web.FakeHttp { replies: [web.reply(200, body)] } {
+    expect ask(web.site("https://business.example"), 1s, batch) == :refused
+  }
+}
+
 // ## Generated responses, against a plain model
 
 // Identifiers that careless reading would confuse, and how each is written in JSON.
