@@ -85,6 +85,11 @@ pub Registries is Peers {
       purposes: queries.map(query => query.purposes),
     })
 
+    // The registries have a bug that one company's code sets off.
+    if queries.any(query => query.key.get("code") == "cursed") {
+      return FakeResponse { status: 500, delay_ms: latency_ms }
+    }
+
     answers = queries.reversed().map(query => {
       fields = record_of(source, query.key)
       Answer { key: query.key, status: if fields is none { "no_record" } else { "found" }, fields }

@@ -93,6 +93,15 @@ test "a crowd is served within the limits" {
   })
 }
 
+test "a key that its registry always fails on doesn't stop the other forms" {
+  with_registries(() => {
+    var input = form_line("cursed", "cursed", "turnover")
+    for n in 0..30 { input.add(form_line("{n}", "{n}", "turnover")) }
+    unfilled = fill(input).filter(report => report.fields["turnover"].status != "filled")
+    expect unfilled.map(report => report.id) == ["cursed"]
+  })
+}
+
 test "the shortest and the longest deadline" {
   with_registries(() => {
     now = form_line("now", "10", "name", deadline_ms: 0)
