@@ -381,3 +381,63 @@ test "however calls overlap and end, each form gets one report, on time and all 
     }
   }
 }
+
+// ## Generated crowds, with questions that a registry always fails on
+
+type Few = Int where 1 <= it <= 8
+type Trouble = harmless | fails_the_call | stalls_the_call | is_refused
+data Asker { trouble: Trouble, wants_vat: Bool, minutes_to_spare: Few, delay: Few }
+type Askers = List<Asker> where it.size <= 16
+
+// Ends each call as its keys decide. A key is an asker's position.
+fn Bench.serve(edit self, askers: [Asker], is_vat_broken: Bool) {
+  while @calls.first()?.batch is some(batch) {
+    troubles = batch.queries.map(
+      (key, _) => askers[key[0].value.to_int() else panic("it is a position")].trouble
+    )
+    @reply(
+      if troubles.has(:fails_the_call) or (is_vat_broken and batch.lookup.name == "vat") {
+        :failed(:unavailable, none)
+      } else if troubles.has(:stalls_the_call) {
+        :failed(:timed_out, none)
+      } else {
+        reply_to(batch, if troubles.has(:is_refused) { :refused } else { :answered })
+      }
+    )
+  }
+}
+
+test "a form that its registry would answer is filled, whatever the other forms ask" (
+  askers: Askers,
+  max_batch: Few,
+  max_calls: Few,
+  is_vat_broken: Bool,
+) {
+  var bench = Bench.new(Limits { max_batch, max_concurrent: each(1, 2), max_calls })
+  var harmless = Set<Text>()
+  for at, asker in askers {
+    wanted = if asker.wants_vat { "vat_number" } else { "turnover" }
+    deadline = 10m + 1m * asker.minutes_to_spare
+    form = Form { ..sample_form("code={at} year=2026", wanted), deadline }
+    if asker.trouble is :harmless and not (asker.wants_vat and is_vat_broken) {
+      harmless.add(form.id)
+    }
+
+    bench.worker.accept(form, bench.now)
+    _ = bench.wait(5ms * (asker.delay - 1))
+    bench.serve(askers, is_vat_broken)
+  }
+
+  // None of them has to wait for a troubled form's deadline.
+  give_up = bench.now + 5m
+  while bench.reports.count(report => harmless.has(report.id)) < harmless.size {
+    expect bench.now < give_up
+    _ = bench.wait(max((bench.worker.next_wake() else bench.now) - bench.now, 0s))
+    bench.serve(askers, is_vat_broken)
+    _ = bench.wait(0s)
+  }
+
+  for report in bench.reports {
+    expect (report.fields.values()[0] is :filled(_)) == harmless.has(report.id)
+  }
+}
