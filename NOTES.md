@@ -34,6 +34,10 @@
 - A registry that fails rests for 0.1 s, doubling up to 2 s, or for as long as its Retry-After says.
   A form with no other route keeps trying until its deadline, and its `lookups` shows the registry's
   fault even if its own key was never sent.
+- A call that fails may be the fault of one key, so its batch is halved for the next try, unless it
+  got a 429 or a 503 or was never sent. A success after five rests in a row undoes the halving.
+- While a registry's last call has failed, its lookups and their forms take turns, whatever their
+  deadlines. A form whose call failed goes after those that came during the rest.
 - A registry that's only busy isn't avoided. Forms wait for it, earliest deadline first.
 - A form waits for a fuller batch for at most a tenth of the time that it has left.
 - A batch that gets a 400, 413 or 422, or a response over 16 MB, is halved until the key at fault is

@@ -21,9 +21,17 @@ pub spec fn is_question_of(dossier: Dossier, lookup: Lookup, key: Key, purpose: 
   dossier.key_for(lookup) == key and dossier.form.purpose == purpose
 }
 
-// How a call ended. `refused` blames something in the batch, and `failed` blames the registry,
-// which may have said how long to stay away.
-pub type Reply = answered(Map<Key, Answer>) | refused | failed(Fault, Duration?)
+// How a call ended. `refused` blames something in the batch, `down` blames the registry, and
+// `failed` could be the fault of either. The registry may have said how long to stay away.
+pub type Reply = answered(Map<Key, Answer>) | refused | down(Duration?) | failed(Fault, Duration?)
+
+pub fn Reply.failure(self) -> (Fault, Duration?)? {
+  match self {
+    :answered(_) | :refused => none
+    :down(pause) => (Fault.unavailable, pause)
+    :failed(fault, pause) => (fault, pause)
+  }
+}
 
 pub fn Batch.new(take lookup: Lookup) -> Batch {
   claim result.lookup == old lookup and result.queries.is_empty()

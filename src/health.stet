@@ -8,6 +8,7 @@ const longest_rest = 2s
 pub type Health {
   pub readonly fault: Fault? = none,  // how it last failed, if it hasn't worked since
   pub readonly rests_until: MonotonicTime = MonotonicTime.distant_past(),
+  pub readonly comebacks: Int = 0,  // how often it has worked again after a long outage
   next_rest: Duration = first_rest,
 }
   claim first_rest <= @next_rest <= longest_rest
@@ -37,6 +38,7 @@ pub fn Health.note_failure(edit self, fault: Fault, pause: Duration?, now: Monot
 
 // This doesn't end a rest, since the call may be older than the registry's request for one.
 pub fn Health.note_success(edit self) {
+  if @next_rest == longest_rest { @comebacks += 1 }
   @fault = none
   @next_rest = first_rest
 }

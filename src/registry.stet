@@ -73,13 +73,14 @@ fn reply_from(lookup: Lookup, sent: web.SendResult, now: Moment) -> Reply {
       }
       400 | 413 | 422 => :refused
       408 | 504 => :failed(:timed_out, response.retry_after(now))
+      429 | 503 => :down(response.retry_after(now))
       else => :failed(:unavailable, response.retry_after(now))
     }
     :too_large(200, _) => :refused
     :timed_out | :not_sent(:timed_out) | :canceled(_) => :failed(:timed_out, none)
     :truncated(200, :timed_out | :stalled | :out_of_time) => :failed(:timed_out, none)
-    :too_large(_, _) | :truncated(_, _) | :not_sent(_) | :invalid(_) | :lost(_) =>
-      :failed(:unavailable, none)
+    :not_sent(_) => :down(none)
+    :too_large(_, _) | :truncated(_, _) | :invalid(_) | :lost(_) => :failed(:unavailable, none)
   }
 }
 

@@ -91,7 +91,8 @@ test "a record in Latin-1 costs only its own key" {
 }
 
 test "an error is never taken for a lack of records" {
-  expect reply_to(each(204, 301, 401, 404, 429, 500, 503)) == :failed(:unavailable, none)
+  expect reply_to(each(204, 301, 401, 404, 500)) == :failed(:unavailable, none)
+  expect reply_to(each(429, 503)) == :down(none)
   expect reply_to(200, each("", "\{\}", "<html>", `{"answers":[`)) == :failed(:unavailable, none)
   expect reply_to(200, each(`{"answers":null}`, `{"answers":[],"answers":[]}`))
     == :failed(:unavailable, none)
@@ -103,6 +104,7 @@ test "a call that broke is never taken for a lack of records" {
   company = lookup_named("company")
   expect reply_from(company, :too_large(200, :body), Moment.epoch()) == :refused
   expect reply_from(company, :too_large(503, :body), Moment.epoch()) == :failed(:unavailable, none)
+  expect reply_from(company, :not_sent(:peer_closed), Moment.epoch()) == :down(none)
   expect reply_from(company, :timed_out, Moment.epoch()) == :failed(:timed_out, none)
   expect reply_from(company, :truncated(200, :timed_out), Moment.epoch())
     == :failed(:timed_out, none)

@@ -20,16 +20,29 @@ pub Ticket is Ordered
 
 type OpenForm {
   dossier: Dossier,
-  waiting: Set<LookupId> = Set(),    // the lines that it's in
-  sent: Set<LookupId> = Set(),       // the calls that it's in
-  room: Map<LookupId, Int> = Map(),  // after a refusal, the largest batch that it may be in
+  waiting: Set<LookupId> = Set(),  // the lines that it's in
+  sent: Set<LookupId> = Set(),     // the calls that it's in
+  room: Map<LookupId, Room> = Map(),
 }
 
-// The forms that are waiting for one lookup. At `send_by` they stop waiting for a full batch.
-type Line { tickets: SortedMap<Ticket, ()>, send_by: MonotonicTime }
+// The largest batch that a form may be in, after one that was refused or failed. It lapses at the
+// registry's next comeback, or a long outage would leave each of its forms in a call of its own.
+data Room { keys: Int, comebacks: Int }
+
+// The forms that are waiting for one lookup, and since when. At `send_by` they stop waiting for a
+// full batch.
+type Line {
+  tickets: SortedMap<Ticket, MonotonicTime>,
+  send_by: MonotonicTime,
+  last_call: MonotonicTime = MonotonicTime.distant_past(),
+}
   claim @tickets.is_valid()
 
 type RegistryState { throttle: Throttle, health: Health }
+
+fn RegistryState.outage(self, now: MonotonicTime) -> Fault? {
+  @health.outage(@throttle.in_flight > 0, now)
+}
 
 // A batch to send, and the forms that its answers are for. Pass it to `finish_call` afterward.
 pub type Call { pub readonly batch: Batch, tickets: List<Ticket> }
@@ -82,7 +95,7 @@ pub fn Worker.new(take catalog: Catalog) -> Worker {
   })
 
   lines = catalog.lookups.map(_ => Line {
-    tickets: SortedMap<Ticket, ()>.new(),
+    tickets: SortedMap<Ticket, MonotonicTime>.new(),
     send_by: MonotonicTime.distant_future(),
   })
 
@@ -139,7 +152,7 @@ pub fn Worker.finish_call(edit self, call: Call, reply: Reply, now: MonotonicTim
   lookup = @catalog.lookups[call.batch.lookup.id]
   edit registry = @registries[lookup.registry]
   registry.throttle.finish(now)
-  if reply is :failed(fault, pause) {
+  if reply.failure() is some((fault, pause)) {
     registry.health.note_failure(fault, pause, now)
     @divert_from(lookup.registry, fault, now)
   } else {
@@ -177,6 +190,12 @@ fn Worker.deliver(edit self, ticket: Ticket, batch: Batch, reply: Reply) {
 
   edit open = @forms.get(ticket) else panic("the form is open")
   open.hear(@catalog, batch, reply)
+
+  // One bad key mustn't spoil the others, so a batch that may have one is halved until it's alone.
+  if reply is :refused | :failed(_, _) {
+    comebacks = @registries[batch.lookup.registry].health.comebacks
+    open.room[batch.lookup.id] = Room { keys: batch.queries.size.ceil_div(2), comebacks }
+  }
 }
 
 fn OpenForm.hear(edit self, catalog: Catalog, batch: Batch, reply: Reply) {
@@ -187,12 +206,10 @@ fn OpenForm.hear(edit self, catalog: Catalog, batch: Batch, reply: Reply) {
   lookup = catalog.lookups[batch.lookup.id]
   if not @sent.swap_remove(lookup.id) { panic("a reply is only for the forms in its call") }
 
-  key_count = batch.queries.size
   match reply {
     :answered(answers) => @dossier.receive(lookup, answers)
-    // One bad key mustn't spoil the others, so a refused batch is halved until that key is alone.
-    :refused if key_count > 1 => @room[lookup.id] = key_count.ceil_div(2)
-    :refused => @dossier.receive(lookup, Map())
+    :refused => if batch.queries.size <= 1 { @dossier.receive(lookup, Map()) }
+    :down(_) => @dossier.note_fault(lookup.id, :unavailable)
     :failed(fault, _) => @dossier.note_fault(lookup.id, fault)
   }
 }
@@ -298,16 +315,16 @@ fn Worker.replan(edit self, ticket: Ticket, now: MonotonicTime) {
   claim @keeps(old self, ticket)
   claim every other: Ticket { other == ticket or @leaves_alone(old self, other) }
 
-  outages = @registries.map(state => state.health.outage(state.throttle.in_flight > 0, now))
+  is_down = @registries.map(state => state.outage(now) is not none)
   edit open = @forms.get(ticket) else panic("the form is open")
-  steps = routes.next_steps(@catalog, open.dossier, outages.map(outage => outage is not none))
+  steps = routes.next_steps(@catalog, open.dossier, is_down)
 
   open.leave_lines(ticket, steps, edit @lines)
 
   // A call that's under way may yet show a disagreement, so it's awaited unless it's a retry.
   if steps.is_empty() and open.sent.all(id => open.dossier.has_fault(id)) { return @close(ticket) }
 
-  open.join_lines(ticket, steps, edit @lines, @catalog, outages, now)
+  open.join_lines(ticket, steps, edit @lines, @catalog, @registries, now)
 }
 
 // Takes the form out of the lines that aren't among its steps.
@@ -330,7 +347,7 @@ fn OpenForm.join_lines(
   steps: Set<LookupId>,
   edit lines: [Line],
   catalog: Catalog,
-  outages: [Fault?],
+  registries: [RegistryState],
   now: MonotonicTime,
 ) {
   proved require @is_sound(catalog) and @is_in(lines, ticket)
@@ -344,9 +361,12 @@ fn OpenForm.join_lines(
     invariant @dossier.knows_the_same_as(old @dossier)
 
     if @sent.has(id) or not @waiting.add(id) { continue }
-    registry = catalog.lookups[id].registry
-    if outages[registry] is some(fault) { @dossier.note_fault(id, fault) }
-    lines[id].join(ticket, catalog.registries[registry].limits.batch_wait, now)
+    registry = registries[catalog.lookups[id].registry]
+
+    // A second try gets its turn after the forms that come while the registry rests.
+    since = if @dossier.has_fault(id) { max(now, registry.health.rests_until) } else { now }
+    if registry.outage(now) is some(fault) { @dossier.note_fault(id, fault) }
+    lines[id].join(ticket, since, registry.throttle.limits.batch_wait, now)
   }
 }
 

@@ -141,6 +141,43 @@ test "a refused batch is halved until the bad key is alone" {
   expect bench.wait(0s) == [] and bench.results() == ["EE12", "EE13", "EE10", "unavailable"]
 }
 
+test "a batch that fails is halved, and those who came since go first" {
+  var bench = Bench.new(Limits { ..roomy, max_batch: 4, max_concurrent: 1 })
+  for code in ["bad", "11", "12", "13"] { bench.submit(code, "vat_number") }
+  expect bench.wait(0s) == ["vat bad 11 12 13"]
+  bench.reply(:failed(:unavailable, none))
+  for code in ["14", "15"] { bench.submit(code, "vat_number") }
+  expect bench.wait(100ms) == ["vat 14 15"]
+  bench.answer(["vat_number=EE14", "vat_number=EE15"])
+  expect bench.wait(0s) == ["vat bad 11"]
+  bench.reply(:failed(:unavailable, none))
+  expect bench.wait(100ms) == ["vat 12 13"]
+}
+
+test "a registry that says it's down keeps getting whole batches" {
+  var bench = Bench.new()
+  for code in ["10", "11"] { bench.submit(code, "vat_number") }
+  for _ in 0..3 {
+    expect bench.wait(2s) == ["vat 10 11"]
+    bench.reply(:down(none))
+  }
+}
+
+test "after a long outage, batches are full again" {
+  var bench = Bench.new(Limits { ..roomy, max_concurrent: 1 })
+  for code in 0..100 { bench.submit("{code}", "vat_number", 1h) }
+  for _ in 0..200 {
+    expect bench.wait(2s).size == 1
+    bench.reply(:failed(:timed_out, none))
+  }
+
+  for size in [1, 99] {
+    _ = bench.wait(2s)
+    expect bench.calls.map(call => call.batch.queries.size) == [size]
+    bench.reply(reply_to(bench.calls[0].batch, :answered))
+  }
+}
+
 test "a cross-check that the limits held up doesn't look finished" {
   var bench = Bench.new(Limits { ..roomy, max_calls: 1, period: 1m })
   bench.worker.accept(Form { ..sample_form("code=10", "name"), cross_check: true }, bench.now)
@@ -291,7 +328,7 @@ test "in any catalog, a cross-check hears every source of a wanted field" (
 // ## Generated crowds, whose calls end in any order
 
 type Code = Int where 0 <= it <= 2
-type Ending = answered | omits_a_key | refused | failed
+type Ending = answered | omits_a_key | refused | down | failed
 
 type Step =
   | arrive(code: Code, is_grant: Bool, is_hurried: Bool, cross_check: Bool)
@@ -310,6 +347,7 @@ fn reply_to(batch: Batch, ending: Ending) -> Reply {
   match ending {
     :answered | :omits_a_key => :answered(answers)
     :refused => :refused
+    :down => :down(none)
     :failed => :failed(:timed_out, none)
   }
 }
@@ -432,9 +470,11 @@ test "a form that its registry would answer is filled, whatever the other forms 
   give_up = bench.now + 5m
   while bench.reports.count(report => harmless.has(report.id)) < harmless.size {
     expect bench.now < give_up
-    _ = bench.wait(max((bench.worker.next_wake() else bench.now) - bench.now, 0s))
     bench.serve(askers, is_vat_broken)
     _ = bench.wait(0s)
+    if bench.calls.is_empty() and bench.worker.next_wake() is some(wake) {
+      _ = bench.wait(wake - bench.now)
+    }
   }
 
   for report in bench.reports {

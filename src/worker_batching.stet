@@ -1,13 +1,22 @@
 // How the worker gathers the forms in a line into a call.
+//
+// The earliest deadline goes first, unless the registry's last call failed. Then its lookups and
+// their forms take turns, since a question that it always fails on would otherwise get every call.
 part of worker
 
 // A form spends at most a tenth of its remaining time waiting for company.
-fn Line.join(edit self, ticket: Ticket, batch_wait: Duration, now: MonotonicTime) {
+fn Line.join(
+  edit self,
+  ticket: Ticket,
+  since: MonotonicTime,
+  batch_wait: Duration,
+  now: MonotonicTime,
+) {
   claim every other: Ticket {
     @tickets.has(other) == (other == ticket or (old @tickets).has(other))
   }
 
-  _ = @tickets.put(ticket, ())
+  _ = @tickets.put(ticket, since)
   @send_by = min(@send_by, now + min(batch_wait, (ticket.deadline - now) / 10))
 }
 
@@ -30,14 +39,35 @@ fn Worker.sends_at(self, lookup: Lookup) -> MonotonicTime? {
   if line.tickets.size >= lookup.max_batch { allowed } else { max(allowed, line.send_by) }
 }
 
-// Of the lines that can send now, finds the one with the earliest deadline.
-fn Worker.most_urgent_line(self, now: MonotonicTime) -> LookupId? {
+fn Worker.takes_turns(self, lookup: Lookup) -> Bool {
+  @registries[lookup.registry].health.fault is not none
+}
+
+// Of the lines that can send now, finds the one that goes first.
+fn Worker.next_line(self, now: MonotonicTime) -> LookupId? {
   ready = @catalog.lookups.filter_map(lookup => {
     if (try @sends_at(lookup)) > now { return none }
-    ((try @lines[lookup.id].tickets.first()).key, lookup.id)
+    line = @lines[lookup.id]
+    turn = if @takes_turns(lookup) { line.last_call } else { MonotonicTime.distant_past() }
+    (turn, (try line.tickets.first()).key, lookup.id)
   })
 
-  ready.min()?.1
+  ready.min()?.2
+}
+
+// The forms in line, with the one that has waited longest at the end.
+fn Line.by_turn(self) -> List<Ticket> {
+  waits = @tickets.iter().map((ticket, since) => (since, ticket))
+  waits.sorted().reversed().map(((_, ticket)) => ticket)
+}
+
+// The last form in `turns` if there is one, or else the one with the earliest deadline.
+fn Line.next_form(self, edit turns: List<Ticket>) -> Ticket? {
+  claim if result is some(ticket) { @tickets.has(ticket) }
+
+  ticket = turns.pop() else return @tickets.first()?.key
+  if not @tickets.has(ticket) { panic("a form stays in line until its turn") }
+  ticket
 }
 
 fn Worker.start_calls(edit self, now: MonotonicTime) -> List<Call> {
@@ -49,7 +79,7 @@ fn Worker.start_calls(edit self, now: MonotonicTime) -> List<Call> {
   claim @has_counted(old self, result) and @awaits_only(old self, result)
 
   var calls = List<Call>()
-  while @most_urgent_line(now) is some(id) {
+  while @next_line(now) is some(id) {
     invariant every ticket: Ticket {
       @keeps(old self, ticket) and @forms.has(ticket) == (old @forms).has(ticket)
     }
@@ -77,9 +107,11 @@ fn Worker.start_call(edit self, id: LookupId, now: MonotonicTime) -> Call {
     panic("a call was scheduled beyond its registry's limits")
   }
 
+  @lines[id].last_call = now
+  var turns: List<Ticket> = if @takes_turns(lookup) { @lines[id].by_turn() } else { [] }
   var batch = Batch.new(lookup), tickets = List<Ticket>()
   var room: Int = lookup.max_batch
-  while @lines[id].tickets.first()?.key is some(ticket) {
+  while @lines[id].next_form(edit turns) is some(ticket) {
     invariant every boarded in tickets { not @lines[id].tickets.has(boarded) }
 
     invariant every other: Ticket {
@@ -139,7 +171,8 @@ fn Worker.board(
   }
 
   edit open = @forms.get(ticket) else panic("a form in a line is open")
-  if open.room.get(id) is some(smaller) { room = min(room, smaller) }
+  comebacks = @registries[batch.lookup.registry].health.comebacks
+  if open.room.get(id) is some(own) and own.comebacks == comebacks { room = min(room, own.keys) }
   if not batch.add(open.dossier, room) { return false }
   open.note_sent(id, proof_only(@catalog))
   @lines[id].leave(ticket)

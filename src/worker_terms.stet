@@ -157,6 +157,6 @@ spec fn has_heard(
   catalog.lookups.get(batch.lookup.id) is some(lookup) and match reply {
     :answered(answers) => dossier.has_received(was, lookup, answers)
     :refused if batch.queries.size <= 1 => dossier.has_received(was, lookup, Map())
-    :refused | :failed(_, _) => dossier.knows_the_same_as(was)
+    :refused | :down(_) | :failed(_, _) => dossier.knows_the_same_as(was)
   }
 }
