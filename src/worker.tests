@@ -178,6 +178,17 @@ test "after a long outage, batches are full again" {
   }
 }
 
+test "a form that only the limits held up isn't told that the registry is down" {
+  var bench = Bench.new(Limits { max_batch: 1, max_concurrent: 1, max_calls: 2, period: 1m })
+  for code in ["10", "11"] { bench.submit(code, "vat_number") }
+  expect bench.wait(0s) == ["vat 10"]
+  bench.reply(:down(none))
+  expect bench.wait(100ms) == ["vat 11"]
+  bench.answer(["vat_number=EE11"])
+  bench.submit("12", "vat_number")
+  expect bench.wait(10s) == [] and bench.results() == ["EE11", "timed_out", "timed_out"]
+}
+
 test "a cross-check that the limits held up doesn't look finished" {
   var bench = Bench.new(Limits { ..roomy, max_calls: 1, period: 1m })
   bench.worker.accept(Form { ..sample_form("code=10", "name"), cross_check: true }, bench.now)
