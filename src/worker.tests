@@ -374,13 +374,23 @@ fn check_call(call: Call, forms: [Form]) {
   expect Map.of_pairs(call.batch.queries.map((key, purposes) => (key[0].value, purposes))) == asked
 }
 
+// A form is only told `unavailable` if a key was refused or a registry is still down.
+fn check_blame(report: Report, down: Set<Text>) {
+  if report.fields["address"] is not :missing(:unavailable) { return }
+  expect report.lookups.any((source, outcome) => {
+    outcome is :refused or (outcome is :unavailable and down.has(source.cut('/').0))
+  })
+}
+
 test "however calls overlap and end, each form gets one report, on time and all its own" (
   steps: Steps,
 ) {
   var bench = Bench.new(Limits { max_batch: 2, max_concurrent: 2, max_calls: 3, period: 100ms })
   var forms = List<Form>(), deadlines = List<MonotonicTime>()
+  var down = Set<Text>()  // the registries whose latest call failed
   for step in steps + List.filled(10, Step.pause(true)) {
     var time = 0s
+    reported = bench.reports.size
     match step {
       :arrive(code, is_grant, is_hurried, cross_check) => {
         plain = sample_form("code={code}", "address", if is_grant { "grant" } else { "permit" })
@@ -399,6 +409,8 @@ test "however calls overlap and end, each form gets one report, on time and all 
         if not bench.calls.is_empty() {
           call = bench.calls.remove(Int(place) % bench.calls.size)
           bench.worker.finish_call(call, reply_to(call.batch, ending), bench.now)
+          name = call.batch.lookup.source.cut('/').0
+          if ending is :down | :failed { down.add(name) } else { down.swap_remove(name) }
         }
 
         time = 20ms
@@ -407,6 +419,7 @@ test "however calls overlap and end, each form gets one report, on time and all 
     }
 
     _ = bench.wait(time)
+    for report in bench.reports[reported..] { check_blame(report, down) }
     for call in bench.calls { check_call(call, forms) }
     for id in 0..3 {
       expect bench.calls.count(call => call.batch.lookup.registry == id) <= 2
