@@ -33,7 +33,7 @@
 - Forms with the same id are answered separately. Blank lines are skipped. Nothing is cached or saved.
 - A registry that fails rests for 0.1 s, doubling up to 2 s, or for as long as its Retry-After says.
   A form with no other route keeps trying until its deadline, and its `lookups` shows the registry's
-  fault even if its own key was never sent.
+  latest fault even if its own key was never sent, or `unanswered` if the registry works again.
 - A call that fails may be the fault of one key, so its batch is halved for the next try, unless it
   got a 429 or a 503 or was never sent. A success after five rests in a row undoes the halving.
 - While a registry's last call has failed, its lookups and their forms take turns, whatever their

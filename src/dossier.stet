@@ -126,6 +126,16 @@ pub fn Dossier.note_fault(edit self, id: LookupId, fault: Fault) {
   }
 }
 
+// The lookup is still unanswered, but its registry is no longer to blame.
+pub fn Dossier.withdraw_fault(edit self, id: LookupId) {
+  claim not @has_fault(id) and @knows_the_same_as(old self)
+  claim every catalog: Catalog {
+    if (old self).keeps_to(catalog) { @keeps_to(catalog) }
+  }
+
+  if @has_fault(id) { @outcomes[id] = :unanswered }
+}
+
 // Takes this form's part of the answers to a batch, which may be for many other forms too.
 pub fn Dossier.receive(edit self, lookup: Lookup, answers: Map<Key, Answer>) {
   // All that's added is from the record for this form's own key, and is a field that the catalog

@@ -418,16 +418,21 @@ fn Worker.close(edit self, ticket: Ticket) {
   claim every other: Ticket { other == ticket or @leaves_alone(old self, other) }
 
   var open = @forms.remove(ticket) else panic("a form is closed only once")
-  open.give_up(proof_only(@catalog))
+  open.give_up(@catalog, @registries)
   open.leave_lines(ticket, Set(), edit @lines)
   @closed[ticket] = open.dossier
 }
 
 // Notes the lookups that are still in line, or an unfinished cross-check would look finished.
-fn OpenForm.give_up(edit self, catalog: ProofOnly<Catalog>) {
+fn OpenForm.give_up(edit self, catalog: Catalog, registries: [RegistryState]) {
   proved require @is_sound(catalog)
   claim @dossier.keeps_to(catalog) and @dossier.knows_the_same_as(old @dossier)
   claim identical(@waiting, old @waiting)
 
   for id in @waiting { @dossier.note_unanswered(id) }
+
+  // If a registry has answered since it failed, the form has only run out of time.
+  for id in @waiting.union(@sent) {
+    if registries[catalog.lookups[id].registry].health.fault is none { @dossier.withdraw_fault(id) }
+  }
 }
