@@ -24,6 +24,15 @@ pub fn ask(site: web.Site, timeout: Duration, batch: Batch) -> Reply {
       and any request: Request { json.spells(body, request) and request.carries(batch) }
   }
 
+  // It goes to the batch's own lookup, with no headers of ours, and isn't repeated or redirected.
+  claim before web.Client.send(client, path, call) {
+    identical(client, web.Client { site, timeout })
+      and identical(path, path_for_claim(batch.lookup))
+      and call.headers.is_empty()
+      and call.effect is :once
+      and call.max_redirects == 0
+  }
+
   claim web.Client.send.calls.size <= 1
   claim if result is :answered(answers) {
     last web.Client.send returned sent
@@ -43,6 +52,9 @@ pub fn ask(site: web.Site, timeout: Duration, batch: Batch) -> Reply {
   sent = web.Client { site, timeout }.send("/{batch.lookup.name}", call)
   reply_from(batch.lookup, sent, Clock.now())
 }
+
+// A claim can't write out a Url. The code has its own, so that one slip can't change both.
+fn path_for_claim(lookup: Lookup) -> Url { "/{lookup.name}" }
 
 spec fn Request.carries(self, batch: Batch) -> Bool {
   @queries.size == batch.queries.size and every at, entry in batch.queries.entry_list() {

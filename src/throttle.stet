@@ -28,11 +28,17 @@ pub fn Throttle.opens_at(self) -> MonotonicTime? {
   (try @ended.first()) + @limits.period
 }
 
+// How many calls ended less than a period ago.
+pub spec fn Throttle.recent(self, now: MonotonicTime) -> Int {
+  @ended.items().count(end => end + @limits.period > now)
+}
+
 // Counts a call, and returns true, if the limits allow one now.
 pub fn Throttle.try_start(edit self, now: MonotonicTime) -> Bool {
   claim @in_flight == old @in_flight + if result { 1 } else { 0 }
 
   // Only calls that ended at least a period ago are forgotten.
+  claim @recent(now) == (old self).recent(now)
   claim @ended.size <= old @ended.size
   claim every at in 0..old @ended.size {
     forgotten = old @ended.size - @ended.size

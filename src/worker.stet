@@ -5,7 +5,7 @@ part worker_batching, worker_terms
 import sorted { SortedMap }
 import ./batch { Batch, Reply, is_question_of }
 import ./catalog { Catalog, Lookup, LookupId, RegistryId }
-import ./dossier { Dossier, Fault }
+import ./dossier { Dossier, Fault, Outcome }
 import ./facts { Key }
 import ./form { Form }
 import ./health { Health }
@@ -203,6 +203,12 @@ fn OpenForm.hear(edit self, catalog: Catalog, batch: Batch, reply: Reply) {
   claim @is_sound(catalog) and identical(@waiting, old @waiting)
   claim has_heard(@dossier, old @dossier, catalog, batch, reply)
 
+  // A call is noted as timed out if it did, and as unavailable if it failed in any other way.
+  claim if reply is :down(_) | :failed(_, _) {
+    @dossier.outcomes.get(batch.lookup.id)
+      == if reply is :failed(:timed_out, _) { Outcome.timed_out } else { :unavailable }
+  }
+
   lookup = catalog.lookups[batch.lookup.id]
   if not @sent.swap_remove(lookup.id) { panic("a reply is only for the forms in its call") }
 
@@ -231,7 +237,7 @@ pub fn Worker.advance(edit self, now: MonotonicTime) -> Work {
 
   // Each call has the questions of just its own forms, and its registry's throttle has counted it.
   claim every call in result.calls { (old self).is_behind(call) }
-  claim @has_counted(old self, result.calls)
+  claim @has_counted(old self, result.calls, now)
 
   // A form only starts to wait for a reply if it's in one of those calls.
   claim @awaits_only(old self, result.calls)

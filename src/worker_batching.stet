@@ -76,7 +76,7 @@ fn Worker.start_calls(edit self, now: MonotonicTime) -> List<Call> {
   }
 
   claim every call in result { (old self).is_behind(call) }
-  claim @has_counted(old self, result) and @awaits_only(old self, result)
+  claim @has_counted(old self, result, now) and @awaits_only(old self, result)
 
   var calls = List<Call>()
   while @next_line(now) is some(id) {
@@ -85,7 +85,7 @@ fn Worker.start_calls(edit self, now: MonotonicTime) -> List<Call> {
     }
 
     invariant every call in calls { (old self).is_behind(call) }
-    invariant @has_counted(old self, calls) and @awaits_only(old self, calls)
+    invariant @has_counted(old self, calls, now) and @awaits_only(old self, calls)
 
     proof questions_are_the_same(old self, self)
     calls.push(@start_call(id, now))
@@ -100,7 +100,7 @@ fn Worker.start_call(edit self, id: LookupId, now: MonotonicTime) -> Call {
   }
 
   claim (old self).is_behind(result)
-  claim @has_counted(old self, [result]) and @awaits_only(old self, [result])
+  claim @has_counted(old self, [result], now) and @awaits_only(old self, [result])
 
   lookup = @catalog.lookups[id]
   if not @registries[lookup.registry].throttle.try_start(now) {

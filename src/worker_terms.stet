@@ -90,12 +90,13 @@ spec fn Worker.is_behind(self, call: Call) -> Bool {
     and @asks_for(call.tickets, call.batch)
 }
 
-// Each registry's throttle has counted these calls, and no others.
-spec fn Worker.has_counted(self, earlier: Worker, calls: [Call]) -> Bool {
+// Each registry's throttle has counted these calls, and no others, and has forgotten no recent one.
+spec fn Worker.has_counted(self, earlier: Worker, calls: [Call], now: MonotonicTime) -> Bool {
   @registries.size == earlier.registries.size and every id, state in @registries {
     state.throttle.in_flight
-      == earlier.registries[id].throttle.in_flight
-        + calls.count(call => call.batch.lookup.registry == id)
+        == earlier.registries[id].throttle.in_flight
+          + calls.count(call => call.batch.lookup.registry == id)
+      and state.throttle.recent(now) == earlier.registries[id].throttle.recent(now)
   }
 }
 
