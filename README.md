@@ -81,7 +81,8 @@ Proved:
   and none is left out. Each registry is throttled by its own limits.
 - **Purposes.** A form only waits for, is sent in or learns from a lookup that its purpose permits.
   A call has just the keys of its own forms, each with just the purposes of the forms that asked for
-  it. Its request has nothing else, and the function that sends it is the only way to the network.
+  it. Its request has nothing else, and goes once to that lookup's address. The function that sends
+  it is the only way to the network.
 - **No leaks.** A key's answer comes only from items of the response that repeat that very key, and
   is only dropped if one of them is unreadable or two differ. A reply is paired with its own call.
   The scheduler gives it to each form of that call that's still open, and to no other. A form takes
@@ -93,8 +94,8 @@ Proved:
   value. That has just the fields in dispute that are wanted, stated or used as identifiers.
 - **Missing fields.** Each has the one status that fits, by which lookups could still have led to
   it. So it's `no_record` only if it would still be missing had every unanswered, permitted lookup
-  succeeded, and it's `timed_out` if a lookup that timed out could have given it. A failed call
-  never counts as an answer, and only a 200 has answers.
+  succeeded, and it's `timed_out` if a lookup that's noted as timed out could have given it. A failed
+  call never counts as an answer, and only a 200 has answers.
 - **One report.** The scheduler keeps each form that it accepts until it gives out one report for
   it, made from what that form learned. It asks to be woken by each deadline, and whenever it runs
   it reports every form that's due. Each report that it gives out is queued for output, as JSON with
@@ -104,16 +105,21 @@ Proved:
   since it ended.
 
 Checked on every call, so that a bug would stop the worker: that the throttle has room for a call
-that was scheduled, and that a form is still waiting for the reply that it's given.
+that was scheduled, that a form is still in line when its turn comes, and that a form is still
+waiting for the reply that it's given.
 
 Only tested:
 - Decoding JSON, including which answers count as unreadable. Responses are compared with a model.
+- Whether a lookup that was never answered ends as `timed_out` or `unavailable`. That follows its
+  registry's latest call, so a timeout and then a 503 is `unavailable`.
 - The tasks and queues around the scheduler: that each line is accepted once, each call is made and
   each reply is handed back once, the scheduler is woken on time, and what's queued gets printed. So
   "one answer, by its deadline" is proved of the scheduler and tested of the whole program, which
-  runs against fake registries that stall, fail and lose replies.
+  runs against fake registries that stall, fail and lose replies. Neither counts the time that the
+  worker itself takes, so a flood of forms can make reports late.
 - That the worker tries hard enough, since one that gave up at once would meet every proof above. On
   generated catalogs, a field is filled whenever a permitted route works, and a cross-check hears
-  every source. Examples cover sharing calls, resting a registry and halving a refused batch.
+  every source. In generated crowds, keys that a registry always fails on don't stop the other
+  forms. Examples cover sharing calls, resting a registry and halving a batch.
 - Reading each registry's `url`, and a report's `lookups`.
 - Real sockets, with 50,000 forms and a registry down.
