@@ -61,7 +61,8 @@
   alone. That key is `refused` and isn't tried again, and nor is one that's missing from a response,
   or has an unreadable answer or two that differ.
 - An answer is unreadable if it repeats a name, or if a listed field isn't a string, isn't UTF-8 or
-  has half a surrogate pair. That costs only its own key. A response that isn't JSON is a failed call.
+  has half a surrogate pair. That costs only its own key. A response that isn't JSON is a failed
+  call.
 - Limits are for one worker. A call counts toward the rate until a whole period after it ends, and
   one that times out is taken to have ended then.
 - While nobody reads the reports, open forms go on, but no new ones are taken.
