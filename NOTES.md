@@ -1,31 +1,12 @@
 # Notes
 
 ## Open questions about the spec
-- **How hard should it look for disagreements?** Asking every registry finds the most, but discloses
-  the most. So a form takes one route to each field, unless it asks for a cross-check.
-- **Does a purpose permit lookups, or fields?** The spec says lookups. To keep one field from a
-  purpose, list it under a lookup of its own.
-- **Who vouches for a form's purpose and identifiers?** They are taken as stated. Whatever feeds the
-  worker has to check that the applicant may act for that business.
-- **Should a flood of forms be turned away?** The spec gives no limit, so each form is taken as it
-  comes and its deadline starts. Those that the registries' limits can't fit in end as `timed_out`.
-  A flood also makes reports late: by about 0.6 s, with 2,000 forms of 50 fields at once.
 - **Should a form that's waiting try a second route too?** It doesn't, since that discloses more. So
   it can time out at a busy registry while another is idle, or at one that stalls for a `timeout_ms`
   as long as its deadline. Nor does it go back: after one 503, 1,960 of 2,000 forms timed out at a
   slow backup, and with no backup all were filled.
-- **Is a call over when the worker hangs up?** It's taken to be. A registry that goes on working
-  after `timeout_ms` can have more than `max_concurrent` calls under way. Waiting longer would slow
-  each recovery. A restart also forgets the recent calls, since nothing is saved.
-- **Should a key that always fails be given up?** Only a 400, 413 or 422 does that, since a 500 may
-  be an outage. Other forms get their turn, but may wait out a rest of 2 s, and a registry with such
-  a key in every batch looks down for a long time.
-- **Should each value of a disputed identifier be looked up?** Only the first is, since the other
-  may be someone else's. So a field can be `no_record` though the other value has a record.
 - **Should an unfinished cross-check have a status of its own?** It's `filled` if one source was
   heard, and only `lookups` shows that another wasn't.
-- **Should a key be asked again if a 200 leaves it out or garbles it?** It isn't. So one empty list
-  of answers, or a number in a listed field that wasn't even wanted, leaves a form `unavailable`.
 
 ## Rules that must always hold
 1. No registry is asked about me unless my form's purpose permits that lookup.
@@ -37,8 +18,7 @@
 7. Every form gets exactly one answer, by its deadline, whatever the registries do.
 
 ## Other rules that a user would notice
-- When sources disagree, the value shown, and the only one looked up further, is the applicant's
-  own, or else the first to arrive.
+- When sources disagree, the value shown is the applicant's own, or else the first to arrive.
 - Disagreements are listed for fields that are wanted, stated or used as identifiers, and no others.
 - A wanted field that the form already states is filled from the form. Only a cross-check looks it up.
 - A cross-check waits for every source until the deadline. What it has by then is reported as usual,
@@ -63,7 +43,6 @@
 - An answer is unreadable if it repeats a name, or if a listed field isn't a string, isn't UTF-8 or
   has half a surrogate pair. That costs only its own key. A response that isn't JSON is a failed
   call.
-- Limits are for one worker. A call counts toward the rate until a whole period after it ends, and
-  one that times out is taken to have ended then.
+- A call counts toward the rate until a whole period after it ends.
 - While nobody reads the reports, open forms go on, but no new ones are taken.
 - SIGHUP ends the worker with no reports on the open forms.

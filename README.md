@@ -71,6 +71,28 @@ A call is a POST to `URL/LOOKUP`. The registry responds with 200, and repeats ea
     {"answers":[{"key":{"code":"2"},"status":"no_record"},
                 {"key":{"code":"1"},"status":"found","fields":{"name":"Kask OÜ"}}]}
 
+## Rules, and the limits that they set
+
+- **A purpose permits lookups, and not fields.** To keep one field from a purpose, list it under a
+  lookup of its own.
+- **A form's purpose and identifiers are taken as stated.** Whatever feeds the worker has to check
+  that the applicant may act for that business.
+- **A flood isn't turned away.** Each form is taken as it comes, and its deadline starts. Those that
+  the registries' limits can't fit in end as `timed_out`. A flood also makes reports late: by about
+  0.6 s, with 2,000 forms of 50 fields at once.
+- **A call is over when the worker hangs up.** So a registry that goes on working after `timeout_ms`
+  can have more than `max_concurrent` calls under way.
+- **A restart forgets the rate.** Limits are for one run of one worker, so a registry can get more
+  than `max_calls` in a period that has a restart in it.
+- **A key that draws a 500 is tried until its deadline,** since a 500 may be an outage. Other forms
+  get their turn, but may wait out a rest of 2 s, and a registry with such a key in every batch
+  looks down for a long time.
+- **A key that a 200 omits or garbles isn't asked again.** So one empty list of answers, or a number
+  in a listed field that wasn't even wanted, leaves a form with no other route `unavailable`.
+- **Only the first value of a disputed identifier is looked up,** since the other may be someone
+  else's. That's the applicant's own, or else the first to arrive. So a field can be `no_record`
+  though the other value has a record.
+
 ## What's proved and what's tested
 
 The proofs start from the catalog, the forms and the responses as they were decoded from JSON, and
