@@ -1,4 +1,5 @@
 // These tests run the real main against fake registries, on a simulated network and clock.
+import unix
 import server/scenarios { Peers, becomes_true, run_command, set_peer, start_command, wait }
 import ./fake_registries { Registries, form_line, reports_in, with_registries }
 import ./output { WrittenReport }
@@ -140,6 +141,20 @@ test "at SIGTERM, open forms are answered with what they have" {
     expect process.wait_for_exit(100ms) == 143
     statuses = reports_in(process.stdout())[0].fields.values().map(field => field.status)
     expect statuses == ["filled", "timed_out"]
+  })
+}
+
+test "at SIGHUP or Ctrl-C too, a form is reported at once, and the worker ends by that signal" {
+  with_registries(() => {
+    (signal, exit_code) = each((unix.SignalKind.hup, 129), (unix.SignalKind.int, 130))
+    set_peer("land", :down)
+    process = start_command("catalog.json")
+    process.type_text(form_line("a", "10", "address"))
+    wait(500ms)
+    process.signal(signal)
+    expect process.wait_for_exit(100ms) == exit_code
+    expect reports_in(process.stdout()).map(report => report.fields["address"].status)
+      == ["unavailable"]
   })
 }
 
