@@ -45,4 +45,3 @@
   call.
 - A call counts toward the rate until a whole period after it ends.
 - While nobody reads the reports, open forms go on, but no new ones are taken.
-- SIGHUP ends the worker with no reports on the open forms.

@@ -16,8 +16,9 @@ form's report as soon as it's done, or at its deadline with whatever it has.
 To see other routes taken, start `demo/registries.py business`, which has that registry down.
 
 The worker runs until its input ends and every form is answered. It exits with 1 if it rejected a
-line, 2 if it can't read the catalog or the input, and 3 if output was lost. At SIGTERM or Ctrl-C it
-reports on the open forms at once, and leaves the rest of the input unanswered.
+line, 2 if it can't read the catalog or the input, and 3 if output was lost. At SIGTERM, SIGHUP or
+Ctrl-C it reports on the open forms at once, leaves the rest of the input unanswered, and ends by
+that signal.
 
 ## Forms and reports
 

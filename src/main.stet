@@ -37,7 +37,7 @@ fn main() -> u8 {
   _ = cli.read<Options>("prefill") catch e { return cli.report(e) }
   config = load_config() catch e { return io.report(2, "prefill: bad catalog: {e}") }
 
-  (exit_code, received) = sockets.until_signal([:int, :term], 5s, () => serve(config))
+  (exit_code, received) = sockets.until_signal([:int, :term, :hup], 5s, () => serve(config))
   if received is some(signal) { Signals.exit_with_signal(signal) }
   exit_code
 }
