@@ -1,6 +1,8 @@
+import json { Json }
 import ./catalog { Limits }
 import ./dossier { Answer }
 import ./facts { Key }
+import ./output
 import ./report { Gap }
 import ./samples { fields, roomy, sample_catalog, sample_form }
 
@@ -333,6 +335,50 @@ test "in any catalog, a cross-check hears every source of a wanted field" (
         and edge.needs.all(need => need != target and held.has(need)) {
       expect report.lookups.get("r{at}/ask") == :found
     }
+  }
+}
+
+// What a caseworker reads of a report's fields.
+data Reading is Json { fields: Map<Text, FieldReading> }
+data FieldReading { status: Text, unheard: List<Text>? }
+
+fn read_fields(report: Report) -> Map<Text, FieldReading> {
+  (json.try_decode<Reading>(output.encode(report)) else panic("it isn't a report")).fields
+}
+
+fn Edge.is_silent(self) -> Bool { @conduct is :times_out | :refuses }
+
+// The same catalog, but the silent registries at these positions answer, and with other values.
+fn with_dissent(edges: [Edge], speaks: fn(Int) -> Bool) -> List<Edge> {
+  List.filled_by(edges.size, at => {
+    edge = edges[at]
+    if edge.is_silent() and speaks(at) { Edge { ..edge, conduct: :differs } } else { edge }
+  })
+}
+
+test "in any catalog, a cross-checked field names each silence that could hide a dispute" (
+  edges: Edges,
+  wanted: Letters,
+  stated: Letter,
+) {
+  form = Form { ..sample_form("a=1 {stated.name}=1", names(wanted)), cross_check: true }
+  report = play(edges, form)
+  silent = List.filled_by(edges.size, at => "r{at}/ask").filter(source => {
+    report.lookups.get(source) is some(outcome) and outcome is not :found | :no_record
+  })
+
+  for name, field in read_fields(report) {
+    unheard = field.unheard else []
+    expect unheard == silent.filter(source => unheard.has(source))
+    expect (field.unheard is not none) == not unheard.is_empty()
+    if field.status != "filled" {
+      expect field.status == "disputed" or unheard.is_empty()
+      continue
+    }
+
+    // The field stands, whatever the lookups that it doesn't name would have said.
+    rerun = play(with_dissent(edges, at => not unheard.has("r{at}/ask")), form)
+    expect rerun.fields[name] is :filled(_)
   }
 }
 
