@@ -5,8 +5,6 @@
   it can time out at a busy registry while another is idle, or at one that stalls for a `timeout_ms`
   as long as its deadline. Nor does it go back: after one 503, 1,960 of 2,000 forms timed out at a
   slow backup, and with no backup all were filled.
-- **Should an unfinished cross-check have a status of its own?** It's `filled` if one source was
-  heard, and only `lookups` shows that another wasn't.
 
 ## Rules that must always hold
 1. No registry is asked about me unless my form's purpose permits that lookup.
@@ -16,13 +14,17 @@
 5. When my sources disagree, I'm told, and see each value.
 6. No registry gets larger batches, more calls at once or more calls in a period than it allows.
 7. Every form gets exactly one answer, by its deadline, whatever the registries do.
+8. If a lookup that went unanswered could have put my cross-checked field in dispute, that field
+   says so.
 
 ## Other rules that a user would notice
 - When sources disagree, the value shown is the applicant's own, or else the first to arrive.
 - Disagreements are listed for fields that are wanted, stated or used as identifiers, and no others.
 - A wanted field that the form already states is filled from the form. Only a cross-check looks it up.
-- A cross-check waits for every source until the deadline. What it has by then is reported as usual,
-  and `lookups` shows which sources weren't heard.
+- A cross-check waits for every source until the deadline. What it has by then is reported as usual.
+- A lookup is `unheard` for a field even if another source gave the identifier that it would have,
+  since its value might have come first and been looked up. It isn't if the cross-check could have
+  gone no further from its answer, as when the next lookup needs something that has no record.
 - Values are compared exactly, so a difference in case or spacing is a disagreement.
 - A null or empty field in a registry's record counts as absent. An empty value on a form is
   rejected, and so is a name that forms don't have, such as a misspelled option.

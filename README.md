@@ -47,6 +47,11 @@ spread over several lines, is:
 | `not_permitted` | There's a route, but not for this purpose. |
 | `no_route` | Nothing in the catalog leads to it from what the form knows. |
 
+A cross-check that didn't finish keeps those statuses. But a `filled` or `disputed` field then has
+`unheard` after its `chain`, as in `"unheard":["business/company"]`. That lists, in the catalog's
+order, each lookup that was tried and is neither `found` nor `no_record`, and that could have led to
+another value for the field or for a link in its chain. It's left out if there are none.
+
 `lookups` says what became of each lookup that was tried: `found`, `no_record`, `refused`,
 `timed_out`, `unavailable` or `unanswered`. A line that isn't a form gets
 `{"line":3,"id":"f3","error":"…"}`.

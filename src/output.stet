@@ -11,14 +11,20 @@ pub data WrittenReport is Json {
   lookups: Map<Text, Outcome>,
 }
 
-pub data WrittenField { status: Text, value: Text? = none, chain: List<Link>? = none }
+pub data WrittenField {
+  status: Text,
+  value: Text? = none,
+  chain: List<Link>? = none,
+  unheard: List<Text>? = none,
+}
+
 pub data WrittenSource { value: Text, chain: List<Link> }
 
 // A value from the form has the source "form" and no key. A lookup's source has a slash in it.
 pub data Link { field: Text, value: Text, source: Text, key: Map<Text, Text>? = none }
 
 pub fn encode(report: Report) -> Text {
-  // The line has the report's own statuses, values and chains, and nothing else.
+  // The line has the report's own statuses, values, chains and unheard lookups, and nothing else.
   claim any written: WrittenReport { json.spells(result, written) and written.shows(report) }
 
   json.encode(written_report(report))
@@ -29,7 +35,9 @@ fn written_report(report: Report) -> WrittenReport {
 
   WrittenReport {
     id: report.id,
-    fields: Map.of_pairs(report.fields.map((field, entry) => (field, written_field(entry)))),
+    fields: Map.of_pairs(
+      report.fields.map((field, entry) => (field, written_field(entry, report.unheard.get(field))))
+    ),
     disagreements: Map.of_pairs(report.disagreements.map((field, sources) => {
       (field, sources.map(source => written_source(source)))
     })),
@@ -37,21 +45,23 @@ fn written_report(report: Report) -> WrittenReport {
   }
 }
 
-fn written_field(entry: Entry) -> WrittenField {
-  claim result.shows(entry)
+fn written_field(entry: Entry, unheard: read List<Text>?) -> WrittenField {
+  claim result.shows(entry) and result.unheard == unheard
 
   match entry {
     :filled(source) => WrittenField {
       status: "filled",
       value: source.value,
       chain: links(source.chain),
+      unheard,
     }
     :disputed(source) => WrittenField {
       status: "disputed",
       value: source.value,
       chain: links(source.chain),
+      unheard,
     }
-    :missing(gap) => WrittenField { status: gap.name }
+    :missing(gap) => WrittenField { status: gap.name, unheard }
   }
 }
 
@@ -76,7 +86,9 @@ spec fn WrittenReport.shows(self, report: Report) -> Bool {
     and @lookups == report.lookups
     and (every field, _ in @fields { report.fields.has(field) })
     and (every field, entry in report.fields {
-      @fields.get(field) is some(written) and written.shows(entry)
+      @fields.get(field) is some(written)
+        and written.shows(entry)
+        and written.unheard == report.unheard.get(field)
     })
     and (every field, _ in @disagreements { report.disagreements.has(field) })
     and every field, sources in report.disagreements {

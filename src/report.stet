@@ -3,6 +3,7 @@ import ./catalog { Catalog, Lookup }
 import ./dossier { Dossier, Outcome, Sourced }
 import ./facts { Chain }
 import ./routes { Reach }
+import ./unheard
 
 // A field is `disputed` if sources disagree about it, or about an identifier in its chain.
 pub type Entry = filled(Sourced) | disputed(Sourced) | missing(Gap)
@@ -12,6 +13,7 @@ pub type Gap = no_record | timed_out | unavailable | not_permitted | no_route
 pub data Report {
   id: Text,
   fields: Map<Text, Entry>,
+  unheard: Map<Text, List<Text>>,  // for a field, the lookups that might yet have disputed it
   disagreements: Map<Text, List<Sourced>>,
   lookups: Map<Text, Outcome>,
 }
@@ -53,6 +55,19 @@ pub fn report_on(catalog: Catalog, dossier: Dossier) -> Report {
 
   claim every field, sources in result.disagreements { sources == dossier.sources(field) }
 
+  // Only a cross-checked value is left in doubt, and only by lookups that weren't answered.
+  claim every field, sources in result.unheard {
+    dossier.form.cross_check
+      and result.fields.get(field) is some(:filled(_) | :disputed(_))
+      and sources.size > 0
+      and every source in sources { unheard.was_unheard(catalog, dossier, source) }
+  }
+
+  // It names each of those that gives that field, or a link in its chain.
+  claim if dossier.form.cross_check {
+    names_the_unheard(catalog, dossier, result.fields, result.unheard)
+  }
+
   // Each gap has its true reason. "No record" means that the field would still be missing even if
   // every permitted lookup that timed out, failed or was never made had succeeded.
   claim every field, entry in result.fields {
@@ -68,7 +83,53 @@ pub fn report_on(catalog: Catalog, dossier: Dossier) -> Report {
 
   listed = disagreements(catalog, dossier)
   proof links_are_listed(catalog, dossier, listed)
-  Report { id: dossier.form.id, fields, disagreements: listed, lookups }
+  doubts = unheard_by_field(catalog, dossier, prospects.owed, fields)
+  Report { id: dossier.form.id, fields, unheard: doubts, disagreements: listed, lookups }
+}
+
+fn unheard_by_field(
+  catalog: Catalog,
+  dossier: Dossier,
+  owed: Reach,
+  fields: Map<Text, Entry>,
+) -> Map<Text, List<Text>> {
+  var doubts = Map<Text, List<Text>>()
+  if not dossier.form.cross_check { return doubts }
+
+  silences = unheard.silences(catalog, dossier, owed)
+  for field, entry in fields {
+    (:filled(value) | :disputed(value)) = entry else continue
+    var sources = List<Text>()
+    for silence in silences {
+      if silence.bears_on(value.chain) { sources.push(silence.source) }
+    }
+
+    if not sources.is_empty() { doubts[field] = sources }
+  }
+
+  doubts
+}
+
+spec fn names_the_unheard(
+  catalog: Catalog,
+  dossier: Dossier,
+  fields: Map<Text, Entry>,
+  doubts: Map<Text, List<Text>>,
+) -> Bool {
+  every field, entry in fields {
+    every lookup in catalog.lookups {
+      if entry is :filled(value) | :disputed(value)
+          and unheard.is_unheard(dossier, lookup)
+          and gives_a_link(lookup, value.chain) {
+        doubts.get(field) is some(sources) and sources.has(lookup.source)
+      }
+    }
+  }
+}
+
+spec fn gives_a_link(lookup: Lookup, chain: Chain) -> Bool {
+  (any pair in chain.given { lookup.gives.has(pair.field) })
+    or any step in chain.steps { lookup.gives.has(step.pair.field) }
 }
 
 // Each link of a wanted field's chain is that field, is on the form or was used as an identifier.

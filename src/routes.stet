@@ -2,6 +2,7 @@
 // only the next steps are returned.
 import ./catalog { Catalog, Lookup, LookupId }
 import ./dossier { Dossier }
+import ./form { Form }
 
 // For each field that a form lacks but could get, the last lookup of the shortest chain to it.
 pub type Reach = Map<Text, LookupId>
@@ -153,7 +154,7 @@ fn add_best_route(
 fn add_every_route(edit steps: Set<LookupId>, catalog: Catalog, dossier: Dossier, target: Str) {
   claim every id in steps { (old steps).has(id) or dossier.may_ask(catalog, id) }
 
-  candidates = upstream_of(catalog, dossier.form.purpose, target)
+  candidates = upstream_of(catalog, dossier.form, target)
   reach = reach_of(catalog, dossier, lookup => candidates[lookup.id] and is_open(dossier, lookup))
 
   form = dossier.form
@@ -173,21 +174,38 @@ fn add_every_route(edit steps: Set<LookupId>, catalog: Catalog, dossier: Dossier
   }
 }
 
+// The lookups that a cross-check of this form makes, if it gets their identifiers.
+pub fn cross_checks(catalog: Catalog, form: Form) -> Set<LookupId> {
+  var checks = Set<LookupId>()
+  for field in form.wanted {
+    for id, is_upstream in upstream_of(catalog, form, field) {
+      if is_upstream { checks.add(id) }
+    }
+  }
+
+  checks
+}
+
 // Says of each lookup whether it's permitted and could be in a chain to the target. A chain that
-// starts from the target is no way to it.
-fn upstream_of(catalog: Catalog, purpose: Str, target: Str) -> List<Bool> {
+// starts from the target is no way to it, and none goes back past what the form states.
+fn upstream_of(catalog: Catalog, form: Form, target: Str) -> List<Bool> {
   claim result.size == catalog.lookups.size
   claim every id, lookup in catalog.lookups {
-    if result[id] { lookup.purposes.has(purpose) }
+    if result[id] { lookup.purposes.has(form.purpose) }
   }
 
   var is_upstream = List.filled(catalog.lookups.size, false), pending: List<Text> = [target]
   while pending.pop() is some(field) {
     for id in catalog.givers_of(field) {
       lookup = catalog.lookups[id]
-      if is_upstream[id] or not lookup.permits(purpose) or lookup.needs.has(target) { continue }
+      if is_upstream[id] or not lookup.permits(form.purpose) or lookup.needs.has(target) {
+        continue
+      }
+
       is_upstream[id] = true
-      pending.extend(lookup.needs)
+      for need in lookup.needs {
+        if not form.known.has(need) { pending.push(need) }
+      }
     }
   }
 

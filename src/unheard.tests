@@ -1,10 +1,16 @@
-// These tests run the real main on cross-checks that can't finish, since every registry is down.
-import server/scenarios { CommandResult, run_command }
+import server/scenarios { run_command }
+import ./catalog { Limits, Registry }
+import ./dossier { Answer }
+import ./form { Form }
 import ./main
+import ./report
+import ./samples { roomy, sample_form, service }
 
 with scenarios
 
-const catalog = """
+// ## The real main, while every registry is down
+
+const closed_registries = """
   \{"registries": [\{
     "name": "business", "url": "http://127.0.0.1:1/business",
     "limits": \{"max_batch": 10, "max_concurrent": 1, "max_calls": 10\},
@@ -38,7 +44,7 @@ fn check(purpose: Str, form: [Str], fields: [Str], lookups: Str) {
     + `},"disagreements":{},"lookups":{`
     + lookups
     + "}}\n"
-  scenarios.run(main.main, autostart: false, files: [("catalog.json", catalog)], () => {
+  scenarios.run(main.main, autostart: false, files: [("catalog.json", closed_registries)], () => {
     run = run_command("catalog.json", input: input)
     expect run.exit_code == 0 and run.stdout == stdout
   })
@@ -94,4 +100,48 @@ test "nothing is unheard without a cross-check, or for a field with no value" {
     [missing],
     business_is_down,
   )
+}
+
+// ## Which silences count
+
+// Each lookup is written as "needs > gives > what became of it", and is named by its position.
+// Returns the positions of those that are unheard for the first wanted field.
+fn doubts(known: Str, wanted: Str, lookups: [Str]) -> Text {
+  parts = lookups.map(line => line.split('>').map(part => Text(part.trim())))
+  services = List.filled_by(parts.size, at => service("{at}", parts[at][0], parts[at][1], "grant"))
+  catalog = Catalog.new([Registry { name: "r", limits: roomy, services }])
+  var dossier = Dossier.new(Form { ..sample_form(known, wanted), cross_check: true })
+  for lookup in catalog.lookups {
+    key = dossier.key_for(lookup) else continue
+    record = Answer.record(Map.of(lookup.gives, field => (field, Text("1"))))
+    match parts[lookup.id][2][..] {
+      "found" => dossier.receive(lookup, Map.of_pairs([(key, record)]))
+      "no_record" => dossier.receive(lookup, Map.of_pairs([(key, Answer.no_record)]))
+      "refused" => dossier.receive(lookup, Map())
+      "down" => dossier.note_fault(lookup.id, :unavailable)
+      else => {}
+    }
+  }
+
+  sources = report.report_on(catalog, dossier).unheard.get(dossier.form.wanted[0]) else []
+  sources.join(" ").replace("r/", "")
+}
+
+test "a silence about any link of the chain counts, even on a disputed field" {
+  expect doubts("a=1", "c", ["a > b > found", "b > c > found", "a > b > refused"]) == "2"
+  expect doubts("a=1", "b c", ["a > b > found", "a > c a > down"]) == "1"
+  expect doubts("a=1 b=2", "b", ["a > b > found", "a > b > down"]) == "1"
+}
+
+test "so does one about an identifier that was only used to check the field" {
+  expect doubts("a=1 c=1", "c", ["a > b > down", "a > b > found", "b > c > found"]) == "0"
+}
+
+test "a silence doesn't count if no lookup could have followed it" {
+  expect doubts("a=1 d=1", "d", ["a > b > down", "a > c > down", "b c > d > untried"]) == "0 1"
+  expect doubts("a=1 d=1", "d", ["a > b > down", "a > c > no_record", "b c > d > untried"]) == ""
+
+  // What the form states is what's looked up, and is only checked if it's wanted.
+  expect doubts("a=1 b=1 c=1", "c b", ["a > b > down", "b > c > found"]) == ""
+  expect doubts("a=1", "b c", ["a > b > found", "a > c > down", "c > a > untried"]) == ""
 }

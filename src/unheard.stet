@@ -1,0 +1,73 @@
+// Finds what a cross-check didn't hear, and which values that leaves in doubt.
+import ./catalog { Catalog, Lookup, LookupId }
+import ./dossier { Dossier }
+import ./facts { Chain }
+import ./routes { Reach }
+
+// A lookup that was tried and not answered, and the fields that it could have led to a value for.
+pub data Silence { source: Text, fields: Set<Text> }
+
+// These are in the catalog's order. `owed` has what the unanswered lookups could have added.
+pub fn silences(catalog: Catalog, dossier: Dossier, owed: Reach) -> List<Silence> {
+  claim every silence in result { was_unheard(catalog, dossier, silence.source) }
+  claim every lookup in catalog.lookups {
+    if is_unheard(dossier, lookup) {
+      any silence in result {
+        silence.source == lookup.source
+          and every field in lookup.gives { silence.fields.has(field) }
+      }
+    }
+  }
+
+  if dossier.outcomes.all((_, outcome) => outcome.is_answer) { return [] }
+
+  checks = routes.cross_checks(catalog, dossier.form)
+  var found = List<Silence>()
+  for lookup in catalog.lookups {
+    if not dossier.outcomes.has(lookup.id) or dossier.is_answered(lookup.id) { continue }
+    fields = fields_after(catalog, dossier, owed, checks, lookup)
+    found.push(Silence { source: lookup.source, fields })
+  }
+
+  found
+}
+
+// The fields that a lookup gives, and those that the `checks` could have gone on to from there. Had
+// it answered first, its value would be in use for any identifier that the form doesn't state.
+fn fields_after(
+  catalog: Catalog,
+  dossier: Dossier,
+  owed: Reach,
+  checks: Set<LookupId>,
+  silent: Lookup,
+) -> Set<Text> {
+  claim every field in silent.gives { result.has(field) }
+
+  var fields = Set.of(silent.gives)
+  loop {
+    size = fields.size
+    for id in checks {
+      next = catalog.lookups[id]
+      if next.needs.any(need => fields.has(need) and not dossier.form.known.has(need))
+          and next.needs.all(need => fields.has(need) or routes.can_get(dossier, owed, need)) {
+        fields.extend(next.gives)
+      }
+    }
+
+    if fields.size == size { return fields }
+  }
+}
+
+pub fn Silence.bears_on(self, chain: Chain) -> Bool {
+  chain.given.any(pair => @fields.has(pair.field))
+    or chain.steps.any(step => @fields.has(step.pair.field))
+}
+
+// The lookup was tried, and the registry has given neither a record nor "no record".
+pub spec fn is_unheard(dossier: Dossier, lookup: Lookup) -> Bool {
+  dossier.outcomes.get(lookup.id) is some(:refused | :unanswered | :timed_out | :unavailable)
+}
+
+pub spec fn was_unheard(catalog: Catalog, dossier: Dossier, source: Str) -> Bool {
+  any lookup in catalog.lookups { lookup.source == source and is_unheard(dossier, lookup) }
+}
