@@ -551,3 +551,105 @@ test "a form that its registry would answer is filled, whatever the other forms 
     expect (report.fields.values()[0] is :filled(_)) == harmless.has(report.id)
   }
 }
+
+// ## Several routes to one field
+
+const quick = Limits { max_batch: 100, max_concurrent: 1, max_calls: 100 }
+const busy = Limits { max_batch: 10, max_concurrent: 1, max_calls: 2 }
+
+// Each route leads from a code to a name, and has a registry for each step. The first route's
+// registries and lookups are "a0", "a1" and so on, and the next one's "b0".
+fn Bench.with_routes(chains: [List<Limits>]) -> Bench {
+  var registries = List<catalog.Registry>()
+  for at, chain in chains {
+    letter = Letter.all[at].name
+    for step, limits in chain {
+      name = "{letter}{step}"
+      needs = if step == 0 { "code" } else { "{letter}{step - 1}" }
+      gives = if step == chain.size - 1 { "name" } else { name }
+      services = [samples.service(name, needs, gives, "grant")]
+      registries.push(catalog.Registry { name, limits, services })
+    }
+  }
+
+  Bench { worker: Worker.new(Catalog.new(registries)), now: Clock.monotonic() }
+}
+
+fn Bench.submit_many(edit self, count: Int, deadline: Duration) {
+  for code in 0..count { @submit("{code}", "name", deadline) }
+}
+
+// Runs for that long, or until every form is reported, and returns the time that it took. A call
+// ends at once, unless `ending` gives none for its lookup's name, and then it hangs.
+fn Bench.run(edit self, time: Duration, ending: fn(Str) -> Ending?) -> Duration {
+  start = @now
+  loop {
+    hanging = @calls.size
+    if @wait(0s).is_empty() {
+      if @worker.is_idle() or @now == start + time { return @now - start }
+      @now = min(@worker.next_wake() else panic("an open form has a deadline"), start + time)
+    }
+
+    for call in take @calls.split_off(hanging) {
+      if ending(call.batch.lookup.name) is some(end) {
+        @worker.finish_call(call, reply_to(call.batch, end), @now)
+      } else {
+        @calls.push(call)
+      }
+    }
+  }
+}
+
+// Each form has its own company's name.
+fn Bench.has_filled(self, count: Int) -> Bool {
+  @reports.size == count and @reports.all(report => {
+    report.fields["name"] is :filled(source) and report.id == "code={source.value}"
+  })
+}
+
+test "at half time, forms overtake a silent registry, which isn't blamed" {
+  var bench = Bench.with_routes([[quick], [quick]])
+  bench.submit_many(5, 2s)
+  expect bench.run(2s, name => if name == "a0" { none } else { :answered }) == 1020ms
+  expect bench.has_filled(5)
+  expect bench.reports.all(report => report.lookups["a0/a0"] == :unanswered)
+
+  bench.reply(reply_to(bench.calls[0].batch, :answered))
+  bench.submit("5", "name")
+  expect bench.wait(20ms) == ["a0 5"] and bench.reports.size == 5
+}
+
+test "at half time, forms overtake a busy registry" {
+  var bench = Bench.with_routes([[busy], [quick]])
+  bench.submit_many(300, 2s)
+  expect bench.run(2s, _ => :answered) <= 1020ms and bench.has_filled(300)
+}
+
+test "a form keeps its first route open after half time" {
+  var bench = Bench.with_routes([[Limits { ..quick, max_calls: 1, period: 1500ms }], [quick]])
+  bench.submit("0", "name", 2s)
+  expect bench.run(2s, _ => :answered) == 20ms
+  bench.submit("1", "name", 2s)
+  expect bench.run(2s, name => if name == "b0" { none } else { :answered }) == 1500ms
+  expect bench.has_filled(2) and bench.calls.size == 1
+}
+
+test "half time adds routes only to what's lacking, and only those that are permitted" {
+  var bench = Bench.new()
+  bench.worker.accept(sample_form("code=10 address_id=A1", "address_id address"), bench.now)
+  bench.worker.accept(sample_form("code=11", "name", "permit"), bench.now)
+  bench.submit("12", "name")
+  expect bench.wait(20ms) == ["address A1", "company 11 12"]
+  expect bench.wait(4979ms) == [] and bench.wait(1ms) == [] and bench.wait(20ms) == ["vat 12"]
+}
+
+test "an overtaken call that answers before the report can still disagree" {
+  var bench = Bench.new()
+  bench.worker.accept(sample_form("code=10 year=2026 vat_number=EE10", "name turnover"), bench.now)
+  expect bench.wait(20ms) == ["company 10", "turnover 10"]
+  expect bench.wait(4980ms) == [] and bench.wait(20ms) == ["payer EE10"]
+  bench.calls.reverse()
+  bench.calls.swap(1, 2)
+  for record in ["name=Kask", "name=Tamm", "turnover=900"] { bench.answer([record]) }
+  expect bench.wait(0s) == [] and bench.reports[0].fields["name"] is :disputed(_)
+}
