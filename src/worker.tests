@@ -226,7 +226,8 @@ fn closure(edges: [Edge], counts: fn(Edge) -> Bool) -> Set<Letter> {
 }
 
 // Runs one form to its end. Each edge is a registry of its own, which always behaves the same way.
-fn play(edges: [Edge], take form: Form) -> Report {
+// With `hangs`, a call that times out only does so after the form's deadline.
+fn play(edges: [Edge], take form: Form, hangs: Bool = false) -> Report {
   var registries = List<catalog.Registry>()
   for at, edge in edges {
     purposes = if edge.is_permitted { "grant" } else { "permit" }
@@ -245,6 +246,7 @@ fn play(edges: [Edge], take form: Form) -> Report {
         :differs => bench.answer(["a=2 b=2 c=2 d=2 e=2"])
         :has_no_record =>
           bench.reply(:answered(Map.of(batch.queries.keys(), key => (key, Answer.no_record))))
+        :times_out if hangs => _ = bench.calls.remove(0)
         :times_out => bench.reply(:failed(:timed_out, none))
         :refuses => bench.reply(:refused)
       }
@@ -261,7 +263,8 @@ test "in any catalog, a field is filled if a permitted route works, or else says
   wanted: Letters,
   cross_check: Bool,
 ) {
-  report = play(edges, Form { ..sample_form("a=1", names(wanted)), cross_check })
+  form = Form { ..sample_form("a=1", names(wanted)), cross_check }
+  report = play(edges, form, hangs: each(false, true))
   held = closure(edges, edge => edge.works())
   for letter in wanted {
     entry = report.fields[letter.name]
@@ -652,4 +655,48 @@ test "an overtaken call that answers before the report can still disagree" {
   bench.calls.swap(1, 2)
   for record in ["name=Kask", "name=Tamm", "turnover=900"] { bench.answer([record]) }
   expect bench.wait(0s) == [] and bench.reports[0].fields["name"] is :disputed(_)
+}
+
+// ## Generated routes to one field
+
+data Pace { max_batch: Few, max_calls: Few, has_two_steps: Bool }
+data Rival { pace: Pace, ending: Ending? }
+type Rivals = List<Rival> where it.size <= 3
+type Headcount = Int where 1 <= it <= 60
+
+fn Pace.chain(self) -> List<Limits> {
+  limits = Limits { max_batch: @max_batch, max_concurrent: 1, max_calls: @max_calls }
+  List.filled(if @has_two_steps { 2 } else { 1 }, limits)
+}
+
+// The position of the route that a lookup is on.
+fn route_of(name: Str) -> Int { Int(name[0] - 'a') }
+
+test "no form times out beside a route that could fill it, whatever the other routes do" (
+  rivals: Rivals,
+  has_two_steps: Bool,
+  count: Headcount,
+) {
+  good = each(0..=rivals.size)
+  var chains = rivals.map(rival => rival.pace.chain()), endings = rivals.map(rival => rival.ending)
+  chains.insert(good, List.filled(if has_two_steps { 2 } else { 1 }, quick))
+  endings.insert(good, :answered)
+
+  var bench = Bench.with_routes(chains)
+  bench.submit_many(count, 2s)
+  expect bench.run(2s, name => endings[route_of(name)]) <= 1040ms and bench.has_filled(count)
+}
+
+test "until half time, forms keep to one route if no registry fails" (
+  rivals: Rivals,
+  count: Headcount,
+) {
+  var bench = Bench.with_routes(rivals.map(rival => rival.pace.chain())), taken = Set<Int>()
+  bench.submit_many(count, 10s)
+  _ = bench.run(5s - 1us, name => {
+    taken.add(route_of(name))
+    rivals[route_of(name)].ending.map(_ => Ending.answered)
+  })
+
+  expect taken.size == min(rivals.size, 1)
 }
