@@ -1,10 +1,9 @@
 # Notes
 
 ## Open questions about the spec
-- **Should a form that's waiting try a second route too?** It doesn't, since that discloses more. So
-  it can time out at a busy registry while another is idle, or at one that stalls for a `timeout_ms`
-  as long as its deadline. Nor does it go back: after one 503, 1,960 of 2,000 forms timed out at a
-  slow backup, and with no backup all were filled.
+- **Before half time, should a form that has all of its fields wait for a call that's under way?**
+  The rule that it doesn't wait was given for a form past half its time. So until then it waits as
+  it always has, unless the call is a retry, since the answer may disagree.
 
 ## Rules that must always hold
 1. No registry is asked about me unless my form's purpose permits that lookup.
@@ -16,6 +15,8 @@
 7. Every form gets exactly one answer, by its deadline, whatever the registries do.
 8. If a lookup that went unanswered could have put my cross-checked field in dispute, that field
    says so.
+9. Until half its time has passed, my form takes one route at a time to each field, unless it asks
+   for a cross-check or one of its registries has failed.
 
 ## Other rules that a user would notice
 - When sources disagree, the value shown is the applicant's own, or else the first to arrive.
@@ -37,7 +38,10 @@
   got a 429 or a 503 or was never sent. A success after five rests in a row undoes the halving.
 - While a registry's last call has failed, its lookups and their forms take turns, whatever their
   deadlines. A form whose call failed goes after those that came during the rest.
-- A registry that's only busy isn't avoided. Forms wait for it, earliest deadline first.
+- Forms wait for a busy registry, earliest deadline first.
+- After half time, a form is also reported at once if the fields that it lacks have no route left.
+- An overtaken call goes on, and only counts against its registry if it then fails or times out.
+  `lookups` shows it as `unanswered`, and leaves out one that was overtaken while still in line.
 - A form waits for a fuller batch for at most a tenth of the time that it has left.
 - A batch that gets a 400, 413 or 422, or a response over 16 MB, is halved until the key at fault is
   alone. That key is `refused` and isn't tried again, and nor is one that's missing from a response,

@@ -27,8 +27,10 @@ Each is one line of JSON. Reports come in the order that they finish.
     {"id":"f1","purpose":"grant","known":{"code":"10000001"},"wanted":["name"],"deadline_ms":2000}
 
 Values are strings, and the deadline counts from when the worker takes the form. A form follows one
-route to each field. With `"cross_check":true` it follows every permitted route. The report, here
-spread over several lines, is:
+route to each field. Once half its time has passed, it follows every permitted route to the fields
+that it still lacks, which discloses its identifiers to more registries, and it's reported as soon
+as it has them. With `"cross_check":true` it follows every permitted route from the start, and waits
+for them all. The report, here spread over several lines, is:
 
     {"id":"f1",
      "fields":{"name":{"status":"filled","value":"Kask OÜ","chain":[

@@ -100,8 +100,14 @@ fn adds_to(dossier: Dossier, reach: Reach, lookup: Lookup) -> Bool {
 }
 
 // Returns the lookups that a form needs now, and has the identifiers for. If there are none,
-// nothing more can be found for it. `is_down` has an item for each registry.
-pub fn next_steps(catalog: Catalog, dossier: Dossier, is_down: [Bool]) -> Set<LookupId> {
+// nothing more can be found for it. `is_down` has an item for each registry. A form that's in a
+// hurry follows every route to what it lacks.
+pub fn next_steps(
+  catalog: Catalog,
+  dossier: Dossier,
+  is_down: [Bool],
+  is_hurried: Bool,
+) -> Set<LookupId> {
   claim every id in result { dossier.may_ask(catalog, id) }
 
   healthy = reach_of(catalog, dossier, lookup => {
@@ -110,8 +116,10 @@ pub fn next_steps(catalog: Catalog, dossier: Dossier, is_down: [Bool]) -> Set<Lo
 
   var steps = Set<LookupId>()
   for field in dossier.form.wanted {
-    if dossier.form.cross_check or not can_get(dossier, healthy, field) {
-      // With no healthy route, there's no telling which registry will be back first.
+    if dossier.has(field) and not dossier.form.cross_check { continue }
+
+    // With no healthy route, there's no telling which registry will be back first.
+    if dossier.form.cross_check or is_hurried or not healthy.has(field) {
       add_every_route(edit steps, catalog, dossier, field)
     } else {
       add_best_route(edit steps, catalog, dossier, healthy, field)

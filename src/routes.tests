@@ -5,7 +5,7 @@ import ./samples { answer, lookup_named, roomy, sample_catalog, sample_form, ser
 // Names the next steps, while the registries in `down` are down.
 fn plan(dossier: Dossier, down: Str = "", catalog: Catalog = sample_catalog()) -> Text {
   is_down = catalog.registries.map(registry => down.words().has(registry.name))
-  next_steps(catalog, dossier, is_down)
+  next_steps(catalog, dossier, is_down, is_hurried: false)
     .keys()
     .sorted()
     .map(id => catalog.lookups[id].name)

@@ -2,7 +2,7 @@
 // calls to make and which forms are done. It does no waiting of its own.
 part worker_batching, worker_terms
 
-import sorted { SortedMap }
+import sorted { SortedMap, SortedSet }
 import ./batch { Batch, Reply, is_question_of }
 import ./catalog { Catalog, Lookup, LookupId, RegistryId }
 import ./dossier { Dossier, Fault, Outcome }
@@ -20,10 +20,14 @@ pub Ticket is Ordered
 
 type OpenForm {
   dossier: Dossier,
+  hurries_at: MonotonicTime?,      // half time, unless it follows every route from the start
+  alarm: MonotonicTime? = none,    // when its plan will change, if no event comes first
   waiting: Set<LookupId> = Set(),  // the lines that it's in
   sent: Set<LookupId> = Set(),     // the calls that it's in
   room: Map<LookupId, Room> = Map(),
 }
+
+type Alarms = SortedSet<(MonotonicTime, Ticket)>
 
 // The largest batch that a form may be in, after one that was refused or failed. It lapses at the
 // registry's next comeback, or a long outage would leave each of its forms in a call of its own.
@@ -55,6 +59,7 @@ pub type Worker {
   registries: List<RegistryState>,
   lines: List<Line>,  // one for each lookup
   forms: SortedMap<Ticket, OpenForm>,
+  alarms: Alarms = SortedSet.new(),      // those of the open forms
   closed: Map<Ticket, Dossier> = Map(),  // those that `advance` has yet to report
   accepted: Int = 0,
 }
@@ -124,7 +129,8 @@ pub fn Worker.accept(edit self, take form: Form, arrived: MonotonicTime) {
 
   ticket = Ticket { deadline: arrived + form.deadline, serial: @accepted }
   @accepted += 1
-  _ = @forms.put(ticket, OpenForm { dossier: Dossier.new(form) })
+  hurries_at = if form.cross_check { none } else { arrived + form.deadline / 2 }
+  _ = @forms.put(ticket, OpenForm { dossier: Dossier.new(form), hurries_at })
   @replan(ticket, arrived)
 }
 
@@ -244,6 +250,7 @@ pub fn Worker.advance(edit self, now: MonotonicTime) -> Work {
 
   spec at_start = self
   @close_until(now)
+  @ring_alarms(now)
   proof questions_are_the_same(at_start, self)
   calls = @start_calls(now)
   Work { calls, reports: @take_reports() }
@@ -310,10 +317,25 @@ pub fn Worker.next_wake(self) -> MonotonicTime? {
   }
 
   deadline = (try @forms.first()).key.deadline
-  min(deadline, @catalog.lookups.filter_map(lookup => @sends_at(lookup)).min() else deadline)
+  next_call = @catalog.lookups.filter_map(lookup => @sends_at(lookup)).min() else deadline
+  min(deadline, min(next_call, @alarms.first()?.0 else deadline))
 }
 
 // ## Planning
+
+fn Worker.ring_alarms(edit self, now: MonotonicTime) {
+  while @alarms.first() is some((time, ticket)) and time <= now {
+    if not @forms.has(ticket) { panic("a form with an alarm is open") }
+    @replan(ticket, now)
+  }
+}
+
+fn OpenForm.set_alarm(edit self, ticket: Ticket, time: MonotonicTime?, edit alarms: Alarms) {
+  if time == @alarm { return }
+  if @alarm is some(earlier) { _ = alarms.remove((earlier, ticket)) }
+  if time is some(later) { _ = alarms.add((later, ticket)) }
+  @alarm = time
+}
 
 // Puts a form in the lines that it now needs and takes it out of the rest, or else closes it.
 fn Worker.replan(edit self, ticket: Ticket, now: MonotonicTime) {
@@ -323,13 +345,18 @@ fn Worker.replan(edit self, ticket: Ticket, now: MonotonicTime) {
 
   is_down = @registries.map(state => state.outage(now) is not none)
   edit open = @forms.get(ticket) else panic("the form is open")
-  steps = routes.next_steps(@catalog, open.dossier, is_down)
+  is_hurried = open.hurries_at is some(time) and now >= time
+  steps = routes.next_steps(@catalog, open.dossier, is_down, is_hurried)
 
   open.leave_lines(ticket, steps, edit @lines)
 
-  // A call that's under way may yet show a disagreement, so it's awaited unless it's a retry.
-  if steps.is_empty() and open.sent.all(id => open.dossier.has_fault(id)) { return @close(ticket) }
+  // A call that's under way may yet show a disagreement, so it's awaited until half time, unless
+  // it's a retry.
+  if steps.is_empty() and (is_hurried or open.sent.all(id => open.dossier.has_fault(id))) {
+    return @close(ticket)
+  }
 
+  open.set_alarm(ticket, if is_hurried { none } else { open.hurries_at }, edit @alarms)
   open.join_lines(ticket, steps, edit @lines, @catalog, @registries, now)
 }
 
@@ -426,6 +453,7 @@ fn Worker.close(edit self, ticket: Ticket) {
   var open = @forms.remove(ticket) else panic("a form is closed only once")
   open.give_up(@catalog, @registries)
   open.leave_lines(ticket, Set(), edit @lines)
+  open.set_alarm(ticket, none, edit @alarms)
   @closed[ticket] = open.dossier
 }
 

@@ -80,8 +80,10 @@ test "a form is reported at its deadline, and a late answer still serves the oth
   bench.submit("10", "name", 50ms)
   bench.submit("10", "name")
   expect bench.wait(5ms) == ["company 10"]
-  expect bench.worker.next_wake() == bench.now + 45ms
-  expect bench.wait(45ms) == [] and bench.results() == ["timed_out"]
+  expect bench.worker.next_wake() == bench.now + 20ms
+  expect bench.wait(20ms) == [] and bench.wait(5ms) == ["vat 10"]
+  expect bench.worker.next_wake() == bench.now + 20ms
+  expect bench.wait(20ms) == [] and bench.results() == ["timed_out"]
   bench.answer(["name=Kask"])
   expect bench.wait(0s) == [] and bench.results() == ["timed_out", "Kask"]
 }
