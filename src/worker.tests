@@ -659,6 +659,64 @@ test "an overtaken call that answers before the report can still disagree" {
   expect bench.wait(0s) == [] and bench.reports[0].fields["name"] is :disputed(_)
 }
 
+test "forms go back to a registry that failed once, and don't time out at a slow backup" {
+  var bench = Bench.with_routes([[quick], [busy]])
+  early = each(100, 2000)  // The rest come while it rests.
+  bench.submit_many(early, 2s)
+  expect bench.wait(0s).size == 1
+  bench.reply(:down(none))
+  for code in early..2000 { bench.submit("{code}", "name", 2s) }
+  expect bench.run(2s, _ => :answered) <= 120ms and bench.has_filled(2000)
+}
+
+// A form has left a0, which is resting, and waits for b0, which can take it in a second.
+fn bench_with_detour(rest: Duration) -> Bench {
+  var bench = Bench.with_routes([[quick], [Limits { ..quick, max_calls: 1 }], [quick]])
+  bench.submit("0", "name")
+  expect bench.wait(20ms) == ["a0 0"]
+  bench.reply(:down(rest))
+  expect bench.wait(20ms) == ["b0 0"]
+  bench.answer(["name=0"])
+  bench.submit("1", "name")
+  bench
+}
+
+// Lets that much time pass, and names the lookups whose calls are then under way.
+fn Bench.leave_hanging(edit self, time: Duration) -> List<Text> {
+  _ = @run(time, _ => none)
+  @calls.map(call => Text(call.batch.lookup.name))
+}
+
+test "a form goes back once the rest is over, and no sooner" {
+  var bench = bench_with_detour(500ms)
+  expect bench.leave_hanging(479ms) == [] and bench.leave_hanging(21ms) == ["a0"]
+  bench.answer(["name=1"])
+  expect bench.leave_hanging(0s) == [] and bench.has_filled(2)
+}
+
+test "a form that the backup has taken doesn't go back" {
+  var bench = bench_with_detour(2s)
+  expect bench.leave_hanging(4s) == ["b0"]
+  bench.answer(["name=1"])
+  expect bench.leave_hanging(0s) == [] and bench.reports[1].lookups.keys() == ["b0/b0"]
+}
+
+test "a form keeps its place at the backup while its call finds out if the registry is back" {
+  var bench = bench_with_detour(500ms)
+  expect bench.leave_hanging(1s) == ["a0", "b0"]
+  bench.calls.reverse()
+  bench.answer(["name=1"])
+  expect bench.leave_hanging(0s) == ["a0"] and bench.has_filled(2)
+}
+
+test "a form that a working registry has taken back leaves the backup" {
+  var bench = bench_with_detour(500ms)
+  expect bench.leave_hanging(500ms) == ["a0"]
+  bench.submit("2", "name")
+  bench.answer(["name=1"])
+  expect bench.leave_hanging(4s) == ["a0"]
+}
+
 // ## Generated routes to one field
 
 data Pace { max_batch: Few, max_calls: Few, has_two_steps: Bool }
