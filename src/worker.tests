@@ -760,3 +760,52 @@ test "until half time, forms keep to one route if no registry fails" (
 
   expect taken.size == min(rivals.size, 1)
 }
+
+type Paces = List<Pace> where 1 <= it.size <= 3
+type Failures = Int where 1 <= it <= 3
+
+test "after a short outage, no backup holds forms up, whenever they came" (
+  backups: Paces,
+  failures: Failures,
+  count: Headcount,
+  gap: Few,
+) {
+  // The outage is at any step of the first route, which no backup is shorter than.
+  steps = if backups.all(backup => backup.has_two_steps) { each(1, 2) } else { 1 }
+  (failing, ending) = ("a{each(0..steps)}", each(Ending.down, Ending.failed))
+  var bench = Bench.with_routes([List.filled(steps, quick)] + backups.map(pace => pace.chain()))
+  var left: Int = failures
+  for code in 0..=count {
+    if code < count { bench.submit("{code}", "name", 1h) }
+
+    // The three rests add up to 0.7 s, and a few batches then wait for company.
+    _ = bench.run(if code < count { 5ms * (gap - 1) } else { 900ms }, name => {
+      if name != failing or left == 0 { return :answered }
+      left -= 1
+      ending
+    })
+  }
+
+  expect bench.has_filled(count)
+}
+
+test "a registry that stays down never keeps forms from the backup" (
+  backup: Pace,
+  count: Headcount,
+  retries_hang: Bool,
+) {
+  var alone = Bench.with_routes([backup.chain()])
+  alone.submit_many(count, 1h)
+  needed = alone.run(1h, _ => :answered)
+
+  var bench = Bench.with_routes([[quick], backup.chain()])
+  bench.submit_many(count, 1h)
+  expect bench.wait(20ms).size == 1
+  ending = each(Ending.down, Ending.failed)
+  bench.reply(reply_to(bench.calls[0].batch, ending))
+  taken = bench.run(1h, name => {
+    if name != "a0" { :answered } else if retries_hang { none } else { ending }
+  })
+
+  expect taken == needed and bench.has_filled(count)
+}
