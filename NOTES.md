@@ -38,6 +38,10 @@
   got a 429 or a 503 or was never sent. A success after five rests in a row undoes the halving.
 - While a registry's last call has failed, its lookups and their forms take turns, whatever their
   deadlines. A form whose call failed goes after those that came during the rest.
+- A form goes back only to a route that it left, or that it passed over because a registry on it was
+  down. It can do so between the steps of a longer backup route too.
+- A registry that hasn't answered since it failed isn't counted on. So a form that's sent there keeps
+  its place at the backup, and both may get its key. `lookups` shows that fault for the first.
 - Forms wait for a busy registry, earliest deadline first.
 - After half time, a form is also reported at once if the fields that it lacks have no route left.
 - An overtaken call goes on, and only counts against its registry if it then fails or times out.

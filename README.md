@@ -63,6 +63,8 @@ another value for the field or for a link in its chain. It's left out if there a
 [demo/catalog.json](demo/catalog.json) is an example. Each registry has a `name`, a `url`, `limits`
 and `lookups`. A lookup has a `name`, the identifiers that it `needs`, the fields that it `gives`
 and the `purposes` that permit it. The shortest route is preferred, and then the one listed first.
+A form leaves a route whose registry fails. If it's still waiting on another when that registry's
+rest is over, it goes with whichever can take it first.
 
 | Limit | Meaning | Default |
 |-|-|-|

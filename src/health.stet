@@ -21,6 +21,21 @@ pub fn Health.outage(self, has_call: Bool, now: MonotonicTime) -> Fault? {
   if now < @rests_until { @fault else :unavailable } else if has_call { @fault } else { none }
 }
 
+// After its rest, a registry is `rested` and then `on_trial`, until it answers or fails again.
+pub table Standing | is_down: Bool {
+  working          | false
+  resting          | true
+  rested           | false
+  on_trial         | true
+}
+
+pub fn Health.standing(self, has_call: Bool, now: MonotonicTime) -> Standing {
+  claim result.is_down == (@outage(has_call, now) is not none)
+
+  if now < @rests_until { return :resting }
+  if @fault is none { :working } else if has_call { :on_trial } else { :rested }
+}
+
 // `pause` is how long the registry asked to be left alone.
 pub fn Health.note_failure(edit self, fault: Fault, pause: Duration?, now: MonotonicTime) {
   claim @rests_until >= old @rests_until

@@ -3,6 +3,7 @@
 import ./catalog { Catalog, Lookup, LookupId }
 import ./dossier { Dossier }
 import ./form { Form }
+import ./health { Standing }
 
 // For each field that a form lacks but could get, the last lookup of the shortest chain to it.
 pub type Reach = Map<Text, LookupId>
@@ -100,33 +101,100 @@ fn adds_to(dossier: Dossier, reach: Reach, lookup: Lookup) -> Bool {
 }
 
 // Returns the lookups that a form needs now, and has the identifiers for. If there are none,
-// nothing more can be found for it. `is_down` has an item for each registry. A form that's in a
-// hurry follows every route to what it lacks.
+// nothing more can be found for it. `standings` has an item for each registry.
+//
+// `choices` is empty until the form has to avoid a failure. From then on it has the lookups of the
+// routes that the form has left or turned to, and the form goes by whichever takes it first.
 pub fn next_steps(
   catalog: Catalog,
   dossier: Dossier,
-  is_down: [Bool],
-  is_hurried: Bool,
+  standings: [Standing],
+  sent: Set<LookupId>,
+  edit choices: Set<LookupId>,
 ) -> Set<LookupId> {
   claim every id in result { dossier.may_ask(catalog, id) }
 
-  healthy = reach_of(catalog, dossier, lookup => {
-    is_open(dossier, lookup) and not is_down[lookup.registry] and not dossier.has_fault(lookup.id)
-  })
+  healthy = avoid_failures(catalog, dossier, standings, edit choices)
+  var rested = Reach(), under_way = Reach()
+  if not choices.is_empty() {
+    rested = reach_of(catalog, dossier, lookup => is_on_offer(dossier, standings, choices, lookup))
+
+    // A registry that hasn't answered since it failed may never do so, so it isn't counted on.
+    under_way = reach_of(catalog, dossier, lookup => {
+      is_on_offer(dossier, standings, choices, lookup)
+        and standings[lookup.registry] is :working
+        and (sent.has(lookup.id) or not is_ready(dossier, lookup))
+    })
+  }
 
   var steps = Set<LookupId>()
   for field in dossier.form.wanted {
-    if dossier.has(field) and not dossier.form.cross_check { continue }
-
-    // With no healthy route, there's no telling which registry will be back first.
-    if dossier.form.cross_check or is_hurried or not healthy.has(field) {
+    if dossier.has(field) { continue }
+    if under_way.has(field) {
+      add_best_route(edit steps, catalog, dossier, under_way, field)
+    } else if not healthy.has(field) {
+      // With no healthy route, there's no telling which registry will be back first.
       add_every_route(edit steps, catalog, dossier, field)
-    } else {
+    } else if choices.is_empty() {
       add_best_route(edit steps, catalog, dossier, healthy, field)
+    } else {
+      add_routes(edit steps, catalog, dossier, rested, field, lookup => {
+        is_on_offer(dossier, standings, choices, lookup)
+      })
     }
   }
 
   steps
+}
+
+// The same, for a form that follows every route: a cross-check, or one that's past half time.
+pub fn all_steps(catalog: Catalog, dossier: Dossier) -> Set<LookupId> {
+  claim every id in result { dossier.may_ask(catalog, id) }
+
+  var steps = Set<LookupId>()
+  for field in dossier.form.wanted {
+    if dossier.form.cross_check or not dossier.has(field) {
+      add_every_route(edit steps, catalog, dossier, field)
+    }
+  }
+
+  steps
+}
+
+// Finds the best routes to the wanted fields that have no failure on them. If there were better
+// ones, both those and these are added to `choices`.
+fn avoid_failures(
+  catalog: Catalog,
+  dossier: Dossier,
+  standings: [Standing],
+  edit choices: Set<LookupId>,
+) -> Reach {
+  claim every _, id in result { dossier.may_use(catalog, id) and not dossier.is_settled(id) }
+
+  var avoided = Set<LookupId>()
+  loop {
+    reach = reach_of(catalog, dossier, lookup => {
+      is_open(dossier, lookup) and not avoided.has(lookup.id)
+    })
+
+    best = lookups_to(catalog, reach, copy dossier.form.wanted)
+    failed = best.filter(id => {
+      standings[catalog.lookups[id].registry].is_down or dossier.has_fault(id)
+    })
+
+    if not failed.is_empty() or not choices.is_empty() { choices.add_all(best) }
+    if failed.is_empty() { return reach }
+    avoided.add_all(failed)
+  }
+}
+
+fn is_on_offer(
+  dossier: Dossier,
+  standings: [Standing],
+  choices: Set<LookupId>,
+  lookup: Lookup,
+) -> Bool {
+  choices.has(lookup.id) and is_open(dossier, lookup) and standings[lookup.registry] is not :resting
 }
 
 fn is_open(dossier: Dossier, lookup: Lookup) -> Bool {
@@ -150,13 +218,24 @@ fn add_best_route(
 
   claim every id in steps { (old steps).has(id) or dossier.may_ask(catalog, id) }
 
-  var pending: List<Text> = [target], seen = Set<LookupId>()
-  while pending.pop() is some(field) {
-    id = reach.get(field) else continue  // The form has it already.
-    if not seen.add(id) { continue }
-    lookup = catalog.lookups[id]
-    if is_ready(dossier, lookup) { steps.add(id) } else { pending.extend(lookup.needs) }
+  for id in lookups_to(catalog, reach, [target]) {
+    if is_ready(dossier, catalog.lookups[id]) { steps.add(id) }
   }
+}
+
+// All the lookups of the shortest chains to these fields.
+fn lookups_to(catalog: Catalog, reach: Reach, take pending: List<Text>) -> Set<LookupId> {
+  claim every id in result {
+    any _, last in reach { last == id }
+  }
+
+  var lookups = Set<LookupId>()
+  while pending.pop() is some(field) {
+    id = reach.get(field) else continue  // The form has it already, or can't get it.
+    if lookups.add(id) { pending.extend(catalog.lookups[id].needs) }
+  }
+
+  lookups
 }
 
 fn add_every_route(edit steps: Set<LookupId>, catalog: Catalog, dossier: Dossier, target: Str) {
@@ -164,13 +243,33 @@ fn add_every_route(edit steps: Set<LookupId>, catalog: Catalog, dossier: Dossier
 
   candidates = upstream_of(catalog, dossier.form, target)
   reach = reach_of(catalog, dossier, lookup => candidates[lookup.id] and is_open(dossier, lookup))
+  add_routes(edit steps, catalog, dossier, reach, target, lookup => candidates[lookup.id])
+}
+
+// Adds the next steps of each chain of usable lookups to the target. `reach` is what they lead to.
+fn add_routes(
+  edit steps: Set<LookupId>,
+  catalog: Catalog,
+  dossier: Dossier,
+  reach: Reach,
+  target: Str,
+  is_usable: fn(Lookup) -> Bool,
+) {
+  proved require every lookup in catalog.lookups {
+    if is_usable(lookup) { lookup.purposes.has(dossier.form.purpose) }
+  }
+
+  claim every id in steps { (old steps).has(id) or dossier.may_ask(catalog, id) }
 
   form = dossier.form
   var pending: List<Text> = [target], seen = Set<LookupId>()
   while pending.pop() is some(field) {
     for id in catalog.givers_of(field) {
       lookup = catalog.lookups[id]
-      if not candidates[id] or not can_make(dossier, reach, lookup) or not seen.add(id) { continue }
+      if not is_usable(lookup) or not can_make(dossier, reach, lookup) or not seen.add(id) {
+        continue
+      }
+
       if not dossier.is_settled(id) and is_ready(dossier, lookup) { steps.add(id) }
 
       // A cross-check also covers the identifiers that were found on the way.

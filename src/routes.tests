@@ -4,12 +4,18 @@ import ./samples { answer, lookup_named, roomy, sample_catalog, sample_form, ser
 
 // Names the next steps, while the registries in `down` are down.
 fn plan(dossier: Dossier, down: Str = "", catalog: Catalog = sample_catalog()) -> Text {
-  is_down = catalog.registries.map(registry => down.words().has(registry.name))
-  next_steps(catalog, dossier, is_down, is_hurried: false)
-    .keys()
-    .sorted()
-    .map(id => catalog.lookups[id].name)
-    .join(" ")
+  standings = catalog.registries.map(registry => {
+    if down.words().has(registry.name) { Standing.resting } else { :working }
+  })
+
+  var choices = Set<LookupId>()
+  steps = if dossier.form.cross_check {
+    all_steps(catalog, dossier)
+  } else {
+    next_steps(catalog, dossier, standings, Set(), edit choices)
+  }
+
+  steps.keys().sorted().map(id => catalog.lookups[id].name).join(" ")
 }
 
 fn opened(known: Str, wanted: Str, purpose: Str = "grant") -> Dossier {
@@ -36,7 +42,7 @@ test "another route is taken when a registry is down, has failed or has no recor
   var dossier = opened("code=10", "address")
   expect plan(dossier, down: "business") == "vat"
   dossier.note_fault(lookup_named("company").id, :timed_out)
-  expect plan(dossier) == "vat"
+  expect plan(dossier, down: "business") == "vat" and plan(dossier) == "company vat"
   answer(edit dossier, "company", "")
   expect plan(dossier) == "vat"
 }

@@ -8,7 +8,7 @@ import ./catalog { Catalog, Lookup, LookupId, RegistryId }
 import ./dossier { Dossier, Fault, Outcome }
 import ./facts { Key }
 import ./form { Form }
-import ./health { Health }
+import ./health { Health, Standing }
 import ./report { Report }
 import ./routes
 import ./throttle { Throttle }
@@ -24,6 +24,7 @@ type OpenForm {
   alarm: MonotonicTime? = none,    // when its plan will change, if no event comes first
   waiting: Set<LookupId> = Set(),  // the lines that it's in
   sent: Set<LookupId> = Set(),     // the calls that it's in
+  choices: Set<LookupId> = Set(),  // the routes that it has left or turned to, after a failure
   room: Map<LookupId, Room> = Map(),
 }
 
@@ -46,6 +47,10 @@ type RegistryState { throttle: Throttle, health: Health }
 
 fn RegistryState.outage(self, now: MonotonicTime) -> Fault? {
   @health.outage(@throttle.in_flight > 0, now)
+}
+
+fn RegistryState.standing(self, now: MonotonicTime) -> Standing {
+  @health.standing(@throttle.in_flight > 0, now)
 }
 
 // A batch to send, and the forms that its answers are for. Pass it to `finish_call` afterward.
@@ -343,21 +348,64 @@ fn Worker.replan(edit self, ticket: Ticket, now: MonotonicTime) {
   claim @keeps(old self, ticket)
   claim every other: Ticket { other == ticket or @leaves_alone(old self, other) }
 
-  is_down = @registries.map(state => state.outage(now) is not none)
+  if @reroute(ticket, now) { @close(ticket) }
+}
+
+// Returns true if the form has nothing left to wait for.
+fn Worker.reroute(edit self, ticket: Ticket, now: MonotonicTime) -> Bool {
+  proved require @forms.has(ticket)
+  claim @keeps(old self, ticket) and @forms.has(ticket)
+  claim every other: Ticket { other == ticket or @leaves_alone(old self, other) }
+
   edit open = @forms.get(ticket) else panic("the form is open")
   is_hurried = open.hurries_at is some(time) and now >= time
-  steps = routes.next_steps(@catalog, open.dossier, is_down, is_hurried)
+  steps = if is_hurried or open.dossier.form.cross_check {
+    open.choices.clear()
+    routes.all_steps(@catalog, open.dossier)
+  } else {
+    standings = @registries.map(state => state.standing(now))
+    routes.next_steps(@catalog, open.dossier, standings, open.sent, edit open.choices)
+  }
 
   open.leave_lines(ticket, steps, edit @lines)
+  open.join_lines(ticket, steps, edit @lines, @catalog, @registries, now)
+  open.set_alarm(ticket, open.next_change(@catalog, @registries, now), edit @alarms)
 
   // A call that's under way may yet show a disagreement, so it's awaited until half time, unless
   // it's a retry.
-  if steps.is_empty() and (is_hurried or open.sent.all(id => open.dossier.has_fault(id))) {
-    return @close(ticket)
+  steps.is_empty() and (is_hurried or open.sent.all(id => open.dossier.has_fault(id)))
+}
+
+// Its half time, or the end of a rest at one of its choices, whichever comes next.
+fn OpenForm.next_change(
+  self,
+  catalog: Catalog,
+  registries: [RegistryState],
+  now: MonotonicTime,
+) -> MonotonicTime? {
+  claim if result is some(time) { time > now }
+
+  var next = try @hurries_at
+  if next <= now { return none }
+  for id in @choices {
+    rest_ends = registries[catalog.lookups[id].registry].health.rests_until
+    if rest_ends > now { next = min(next, rest_ends) }
   }
 
-  open.set_alarm(ticket, if is_hurried { none } else { open.hurries_at }, edit @alarms)
-  open.join_lines(ticket, steps, edit @lines, @catalog, @registries, now)
+  next
+}
+
+// A form that was waiting on several routes has been sent on one, so it may now leave the others.
+fn Worker.choose(edit self, ticket: Ticket, lookup: Lookup, now: MonotonicTime) {
+  edit open = @forms.get(ticket) else panic("a form in a new call is open")
+  if open.choices.is_empty() or open.waiting.is_empty() { return }
+
+  // Until the registry answers, this counts as a retry, even if the form's key is new to it.
+  if @registries[lookup.registry].health.fault is some(fault) {
+    open.dossier.note_fault(lookup.id, fault)
+  }
+
+  _ = @reroute(ticket, now)
 }
 
 // Takes the form out of the lines that aren't among its steps.

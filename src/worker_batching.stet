@@ -88,7 +88,9 @@ fn Worker.start_calls(edit self, now: MonotonicTime) -> List<Call> {
     invariant @has_counted(old self, calls, now) and @awaits_only(old self, calls)
 
     proof questions_are_the_same(old self, self)
-    calls.push(@start_call(id, now))
+    call = @start_call(id, now)
+    for ticket in call.tickets { @choose(ticket, call.batch.lookup, now) }
+    calls.push(call)
   }
 
   calls
