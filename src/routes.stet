@@ -115,34 +115,35 @@ pub fn next_steps(
   claim every id in result { dossier.may_ask(catalog, id) }
 
   healthy = avoid_failures(catalog, dossier, standings, edit choices)
-  var rested = Reach(), under_way = Reach()
-  if not choices.is_empty() {
-    rested = reach_of(catalog, dossier, lookup => is_on_offer(dossier, standings, choices, lookup))
 
-    // A registry that hasn't answered since it failed may never do so, so it isn't counted on.
-    under_way = reach_of(catalog, dossier, lookup => {
-      is_on_offer(dossier, standings, choices, lookup)
-        and standings[lookup.registry] is :working
+  // A registry that hasn't answered since it failed may never do so, so it isn't counted on.
+  under_way = if choices.is_empty() or sent.is_empty() {
+    Reach()
+  } else {
+    reach_of(catalog, dossier, lookup => {
+      standings[lookup.registry] is :working
+        and is_on_offer(dossier, standings, choices, lookup)
         and (sent.has(lookup.id) or not is_ready(dossier, lookup))
     })
   }
 
-  var steps = Set<LookupId>()
+  var steps = Set<LookupId>(), undecided = List<Text>()
   for field in dossier.form.wanted {
-    if dossier.has(field) { continue }
     if under_way.has(field) {
       add_best_route(edit steps, catalog, dossier, under_way, field)
     } else if not healthy.has(field) {
       // With no healthy route, there's no telling which registry will be back first.
-      add_every_route(edit steps, catalog, dossier, field)
+      if not dossier.has(field) { add_every_route(edit steps, catalog, dossier, field) }
     } else if choices.is_empty() {
       add_best_route(edit steps, catalog, dossier, healthy, field)
     } else {
-      add_routes(edit steps, catalog, dossier, rested, field, lookup => {
-        is_on_offer(dossier, standings, choices, lookup)
-      })
+      undecided.push(field)
     }
   }
+
+  add_routes(edit steps, catalog, dossier, undecided, lookup => {
+    is_on_offer(dossier, standings, choices, lookup)
+  })
 
   steps
 }
@@ -171,21 +172,27 @@ fn avoid_failures(
 ) -> Reach {
   claim every _, id in result { dossier.may_use(catalog, id) and not dossier.is_settled(id) }
 
-  var avoided = Set<LookupId>()
+  var avoided = choices.filter(id => has_failed(dossier, standings, catalog.lookups[id]))
   loop {
     reach = reach_of(catalog, dossier, lookup => {
-      is_open(dossier, lookup) and not avoided.has(lookup.id)
+      not avoided.has(lookup.id) and is_open(dossier, lookup)
     })
+
+    if choices.is_empty()
+        and not catalog.lookups.any(lookup => has_failed(dossier, standings, lookup)) {
+      return reach
+    }
 
     best = lookups_to(catalog, reach, copy dossier.form.wanted)
-    failed = best.filter(id => {
-      standings[catalog.lookups[id].registry].is_down or dossier.has_fault(id)
-    })
-
+    failed = best.filter(id => has_failed(dossier, standings, catalog.lookups[id]))
     if not failed.is_empty() or not choices.is_empty() { choices.add_all(best) }
     if failed.is_empty() { return reach }
     avoided.add_all(failed)
   }
+}
+
+fn has_failed(dossier: Dossier, standings: [Standing], lookup: Lookup) -> Bool {
+  standings[lookup.registry].is_down or dossier.has_fault(lookup.id)
 }
 
 fn is_on_offer(
@@ -194,7 +201,7 @@ fn is_on_offer(
   choices: Set<LookupId>,
   lookup: Lookup,
 ) -> Bool {
-  choices.has(lookup.id) and is_open(dossier, lookup) and standings[lookup.registry] is not :resting
+  standings[lookup.registry] is not :resting and choices.has(lookup.id) and is_open(dossier, lookup)
 }
 
 fn is_open(dossier: Dossier, lookup: Lookup) -> Bool {
@@ -242,17 +249,15 @@ fn add_every_route(edit steps: Set<LookupId>, catalog: Catalog, dossier: Dossier
   claim every id in steps { (old steps).has(id) or dossier.may_ask(catalog, id) }
 
   candidates = upstream_of(catalog, dossier.form, target)
-  reach = reach_of(catalog, dossier, lookup => candidates[lookup.id] and is_open(dossier, lookup))
-  add_routes(edit steps, catalog, dossier, reach, target, lookup => candidates[lookup.id])
+  add_routes(edit steps, catalog, dossier, [target], lookup => candidates[lookup.id])
 }
 
-// Adds the next steps of each chain of usable lookups to the target. `reach` is what they lead to.
+// Adds the next steps of each chain of usable lookups to these fields.
 fn add_routes(
   edit steps: Set<LookupId>,
   catalog: Catalog,
   dossier: Dossier,
-  reach: Reach,
-  target: Str,
+  take pending: List<Text>,
   is_usable: fn(Lookup) -> Bool,
 ) {
   proved require every lookup in catalog.lookups {
@@ -262,15 +267,20 @@ fn add_routes(
   claim every id in steps { (old steps).has(id) or dossier.may_ask(catalog, id) }
 
   form = dossier.form
-  var pending: List<Text> = [target], seen = Set<LookupId>()
+  var seen = Set<LookupId>(), reach: Reach? = none  // This is slow to find, and often not needed.
   while pending.pop() is some(field) {
     for id in catalog.givers_of(field) {
       lookup = catalog.lookups[id]
-      if not is_usable(lookup) or not can_make(dossier, reach, lookup) or not seen.add(id) {
-        continue
-      }
+      if not is_usable(lookup) or not seen.add(id) { continue }
+      if is_ready(dossier, lookup) {
+        if not dossier.is_settled(id) { steps.add(id) }
+      } else {
+        if reach is none {
+          reach = reach_of(catalog, dossier, other => is_usable(other) and is_open(dossier, other))
+        }
 
-      if not dossier.is_settled(id) and is_ready(dossier, lookup) { steps.add(id) }
+        if reach is some(found) and not can_make(dossier, found, lookup) { continue }
+      }
 
       // A cross-check also covers the identifiers that were found on the way.
       for need in lookup.needs {
