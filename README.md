@@ -124,6 +124,9 @@ Proved:
 - **Disagreements.** A field is `disputed` if and only if a source that was heard gave another value
   for it or for a link in its chain. Each such link is under `disagreements`, with each source's
   value. That has just the fields in dispute that are wanted, stated or used as identifiers.
+- **Unheard lookups.** Only a cross-checked field with a value has `unheard`, which is never empty
+  and has only lookups that were tried and not answered. It has each of those that itself gives the
+  field or a link in its chain. Finding those that are further back on a route is only tested.
 - **Missing fields.** Each has the one status that fits, by which lookups could still have led to
   it. So it's `no_record` only if it would still be missing had every unanswered, permitted lookup
   succeeded, and it's `timed_out` if a lookup that's noted as timed out could have given it. A failed
@@ -131,14 +134,14 @@ Proved:
 - **One report.** The scheduler keeps each form that it accepts until it gives out one report for
   it, made from what that form learned. It asks to be woken by each deadline, and whenever it runs
   it reports every form that's due. Each report that it gives out is queued for output, as JSON with
-  the same statuses, values and chains.
+  the same statuses, values, chains and `unheard`.
 - **Limits.** No batch has too many keys, and each call is counted by its registry's throttle. That
   never counts more calls than the limits allow, and forgets one only when a whole period has passed
   since it ended.
 
 Checked on every call, so that a bug would stop the worker: that the throttle has room for a call
-that was scheduled, that a form is still in line when its turn comes, and that a form is still
-waiting for the reply that it's given.
+that was scheduled, that a form is still in line when its turn comes, that a form is still open when
+it's planned again, and that a form is waiting for the reply to each call that it's in.
 
 Only tested:
 - Decoding JSON, including which answers count as unreadable. Responses are compared with a model.
@@ -153,5 +156,10 @@ Only tested:
   generated catalogs, a field is filled whenever a permitted route works, and a cross-check hears
   every source. In generated crowds, keys that a registry always fails on don't stop the other
   forms. Examples cover sharing calls, resting a registry and halving a batch.
+- When a form takes more routes. On generated routes, forms keep to one until half time if no
+  registry fails, are filled just after it if any route works, go back after a short outage, and
+  lose no time at the backup to a registry that stays down.
+- The order of `unheard`, and that it covers whole routes. On generated catalogs, a `filled` field
+  stays so when the silent lookups that it doesn't name all give other values.
 - Reading each registry's `url`, and a report's `lookups`.
 - Real sockets, with 50,000 forms and a registry down.

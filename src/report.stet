@@ -56,12 +56,7 @@ pub fn report_on(catalog: Catalog, dossier: Dossier) -> Report {
   claim every field, sources in result.disagreements { sources == dossier.sources(field) }
 
   // Only a cross-checked value is left in doubt, and only by lookups that weren't answered.
-  claim every field, sources in result.unheard {
-    dossier.form.cross_check
-      and result.fields.get(field) is some(:filled(_) | :disputed(_))
-      and sources.size > 0
-      and every source in sources { unheard.was_unheard(catalog, dossier, source) }
-  }
+  claim has_only_unheard(catalog, dossier, result.fields, result.unheard)
 
   // It names each of those that gives that field, or a link in its chain.
   claim if dossier.form.cross_check {
@@ -93,21 +88,39 @@ fn unheard_by_field(
   owed: Reach,
   fields: Map<Text, Entry>,
 ) -> Map<Text, List<Text>> {
+  claim has_only_unheard(catalog, dossier, fields, result)
+  claim if dossier.form.cross_check { names_the_unheard(catalog, dossier, fields, result) }
+
   var doubts = Map<Text, List<Text>>()
   if not dossier.form.cross_check { return doubts }
 
   silences = unheard.silences(catalog, dossier, owed)
   for field, entry in fields {
-    (:filled(value) | :disputed(value)) = entry else continue
-    var sources = List<Text>()
-    for silence in silences {
-      if silence.bears_on(value.chain) { sources.push(silence.source) }
+    invariant every done, shown in fields {
+      _rest.has(done) or names_the_unheard_for(catalog, dossier, shown, doubts.get(done) else [])
     }
 
+    (:filled(value) | :disputed(value)) = entry else continue
+    sources = unheard.bearing_on(silences, value.chain)
+    prove names_the_unheard_for(catalog, dossier, entry, sources)
     if not sources.is_empty() { doubts[field] = sources }
   }
 
   doubts
+}
+
+spec fn has_only_unheard(
+  catalog: Catalog,
+  dossier: Dossier,
+  fields: Map<Text, Entry>,
+  doubts: Map<Text, List<Text>>,
+) -> Bool {
+  every field, sources in doubts {
+    dossier.form.cross_check
+      and fields.get(field) is some(:filled(_) | :disputed(_))
+      and sources.size > 0
+      and every source in sources { unheard.was_unheard(catalog, dossier, source) }
+  }
 }
 
 spec fn names_the_unheard(
@@ -117,11 +130,20 @@ spec fn names_the_unheard(
   doubts: Map<Text, List<Text>>,
 ) -> Bool {
   every field, entry in fields {
+    names_the_unheard_for(catalog, dossier, entry, doubts.get(field) else [])
+  }
+}
+
+spec fn names_the_unheard_for(
+  catalog: Catalog,
+  dossier: Dossier,
+  entry: Entry,
+  sources: [Text],
+) -> Bool {
+  if entry is :filled(value) | :disputed(value) {
     every lookup in catalog.lookups {
-      if entry is :filled(value) | :disputed(value)
-          and unheard.is_unheard(dossier, lookup)
-          and gives_a_link(lookup, value.chain) {
-        doubts.get(field) is some(sources) and sources.has(lookup.source)
+      if unheard.is_unheard(dossier, lookup) and gives_a_link(lookup, value.chain) {
+        sources.has(lookup.source)
       }
     }
   }

@@ -58,7 +58,25 @@ fn fields_after(
   }
 }
 
-pub fn Silence.bears_on(self, chain: Chain) -> Bool {
+// Names the silent lookups that could have led to another value for a link of the chain.
+pub fn bearing_on(silent: [Silence], chain: Chain) -> List<Text> {
+  claim every source in result {
+    any silence in silent { silence.source == source }
+  }
+
+  claim every silence in silent {
+    if silence.bears_on(chain) { result.has(silence.source) }
+  }
+
+  var sources = List<Text>()
+  for silence in silent {
+    if silence.bears_on(chain) { sources.push(silence.source) }
+  }
+
+  sources
+}
+
+fn Silence.bears_on(self, chain: Chain) -> Bool {
   chain.given.any(pair => @fields.has(pair.field))
     or chain.steps.any(step => @fields.has(step.pair.field))
 }

@@ -329,7 +329,11 @@ pub fn Worker.next_wake(self) -> MonotonicTime? {
 // ## Planning
 
 fn Worker.ring_alarms(edit self, now: MonotonicTime) {
+  claim @has_only_replanned(old self)
+
   while @alarms.first() is some((time, ticket)) and time <= now {
+    invariant @has_only_replanned(old self)
+
     if not @forms.has(ticket) { panic("a form with an alarm is open") }
     @replan(ticket, now)
   }
@@ -347,6 +351,7 @@ fn Worker.replan(edit self, ticket: Ticket, now: MonotonicTime) {
   proved require @forms.has(ticket)
   claim @keeps(old self, ticket)
   claim every other: Ticket { other == ticket or @leaves_alone(old self, other) }
+  claim every id: LookupId { not @awaits(ticket, id) or (old self).awaits(ticket, id) }
 
   if @reroute(ticket, now) { @close(ticket) }
 }
@@ -354,7 +359,7 @@ fn Worker.replan(edit self, ticket: Ticket, now: MonotonicTime) {
 // Returns true if the form has nothing left to wait for.
 fn Worker.reroute(edit self, ticket: Ticket, now: MonotonicTime) -> Bool {
   proved require @forms.has(ticket)
-  claim @keeps(old self, ticket) and @forms.has(ticket)
+  claim @has_only_replanned(old self) and @forms.has(ticket)
   claim every other: Ticket { other == ticket or @leaves_alone(old self, other) }
 
   edit open = @forms.get(ticket) else panic("the form is open")
@@ -395,17 +400,34 @@ fn OpenForm.next_change(
   next
 }
 
-// A form that was waiting on several routes has been sent on one, so it may now leave the others.
-fn Worker.choose(edit self, ticket: Ticket, lookup: Lookup, now: MonotonicTime) {
-  edit open = @forms.get(ticket) else panic("a form in a new call is open")
-  if open.choices.is_empty() or open.waiting.is_empty() { return }
+// The forms of a new call that were waiting on several routes may now leave the others.
+fn Worker.settle_choices(edit self, call: Call, now: MonotonicTime) {
+  claim @has_only_replanned(old self)
+  claim every other: Ticket { @forms.has(other) == (old @forms).has(other) }
 
-  // Until the registry answers, this counts as a retry, even if the form's key is new to it.
-  if @registries[lookup.registry].health.fault is some(fault) {
-    open.dossier.note_fault(lookup.id, fault)
+  lookup = call.batch.lookup
+  fault = @registries[lookup.registry].health.fault
+  for ticket in call.tickets {
+    invariant @has_only_replanned(old self)
+    invariant every other: Ticket { @forms.has(other) == (old @forms).has(other) }
+
+    open = @forms.get(ticket) else panic("a form in a new call is open")
+    if open.choices.is_empty() or open.waiting.is_empty() { continue }
+
+    // Until the registry answers, this counts as a retry, even if the form's key is new to it.
+    if fault is some(latest) { @note_retry(ticket, lookup.id, latest) }
+    prove @has_only_replanned(old self)
+    _ = @reroute(ticket, now)
   }
+}
 
-  _ = @reroute(ticket, now)
+fn Worker.note_retry(edit self, ticket: Ticket, id: LookupId, fault: Fault) {
+  claim @has_only_replanned(old self)
+  claim every other: Ticket { @forms.has(other) == (old @forms).has(other) }
+
+  edit open = @forms.get(ticket) else panic("a form in a new call is open")
+  if not open.sent.has(id) { panic("a form in a new call is waiting for its reply") }
+  open.dossier.note_fault(id, fault)
 }
 
 // Takes the form out of the lines that aren't among its steps.

@@ -89,7 +89,7 @@ fn Worker.start_calls(edit self, now: MonotonicTime) -> List<Call> {
 
     proof questions_are_the_same(old self, self)
     call = @start_call(id, now)
-    for ticket in call.tickets { @choose(ticket, call.batch.lookup, now) }
+    @settle_choices(call, now)
     calls.push(call)
   }
 

@@ -115,6 +115,15 @@ spec fn Worker.awaits_only(self, earlier: Worker, calls: [Call]) -> Bool {
   }
 }
 
+// No form has learned anything, been opened or been sent.
+spec fn Worker.has_only_replanned(self, earlier: Worker) -> Bool {
+  every ticket: Ticket {
+    @keeps(earlier, ticket)
+      and (earlier.forms.has(ticket) or not @forms.has(ticket))
+      and every id: LookupId { earlier.awaits(ticket, id) or not @awaits(ticket, id) }
+  }
+}
+
 // While forms learn nothing, each has the same key for each lookup.
 proof fn questions_are_the_same(earlier: Worker, later: Worker) {
   require identical(later.catalog, earlier.catalog)
