@@ -40,8 +40,9 @@
   deadlines. A form whose call failed goes after those that came during the rest.
 - A form goes back only to a route that it left, or that it passed over because a registry on it was
   down. It can do so between the steps of a longer backup route too.
-- A registry that hasn't answered since it failed isn't counted on. So a form that's sent there keeps
-  its place at the backup, and both may get its key. `lookups` shows that fault for the first.
+- A registry that hasn't answered since it failed isn't counted on. So a form that goes back to it
+  keeps its place at the backup, and both may get its key. Its `lookups` shows that registry's fault
+  until it answers, and may do so even if the backup took the form first.
 - Forms wait for a busy registry, earliest deadline first.
 - After half time, a form is also reported at once if the fields that it lacks have no route left.
 - An overtaken call goes on, and only counts against its registry if it then fails or times out.

@@ -88,8 +88,8 @@ A call is a POST to `URL/LOOKUP`. The registry responds with 200, and repeats ea
 - **A form's purpose and identifiers are taken as stated.** Whatever feeds the worker has to check
   that the applicant may act for that business.
 - **A flood isn't turned away.** Each form is taken as it comes, and its deadline starts. Those that
-  the registries' limits can't fit in end as `timed_out`. A flood also makes reports late: by about
-  0.6 s, with 2,000 forms of 50 fields at once.
+  the registries' limits can't fit in end as `timed_out`. A flood also makes reports late: by up to
+  about 0.6 s, with 2,000 forms of 50 fields at once.
 - **A call is over when the worker hangs up.** So a registry that goes on working after `timeout_ms`
   can have more than `max_concurrent` calls under way.
 - **A restart forgets the rate.** Limits are for one run of one worker, so a registry can get more

@@ -100,8 +100,9 @@ fn adds_to(dossier: Dossier, reach: Reach, lookup: Lookup) -> Bool {
   can_make(dossier, reach, lookup) and not lookup.gives.all(field => can_get(dossier, reach, field))
 }
 
-// Returns the lookups that a form needs now, and has the identifiers for. If there are none,
-// nothing more can be found for it. `standings` has an item for each registry.
+// Returns the lookups that a form needs now, and has the identifiers for, while it takes one route
+// to each field. If there are none, nothing more can be found for it. `standings` has an item for
+// each registry.
 //
 // `choices` is empty until the form has to avoid a failure. From then on it has the lookups of the
 // routes that the form has left or turned to, and the form goes by whichever takes it first.
@@ -178,6 +179,7 @@ fn avoid_failures(
       not avoided.has(lookup.id) and is_open(dossier, lookup)
     })
 
+    // This only saves time, when nothing has failed.
     if choices.is_empty()
         and not catalog.lookups.any(lookup => has_failed(dossier, standings, lookup)) {
       return reach
