@@ -363,22 +363,35 @@ fn Worker.reroute(edit self, ticket: Ticket, now: MonotonicTime) -> Bool {
   claim every other: Ticket { other == ticket or @leaves_alone(old self, other) }
 
   edit open = @forms.get(ticket) else panic("the form is open")
-  is_hurried = open.hurries_at is some(time) and now >= time
-  steps = if is_hurried or open.dossier.form.cross_check {
-    open.choices.clear()
-    routes.all_steps(@catalog, open.dossier)
-  } else {
-    standings = @registries.map(state => state.standing(now))
-    routes.next_steps(@catalog, open.dossier, standings, open.sent, edit open.choices)
-  }
-
+  steps = open.plan(@catalog, @registries, now)
   open.leave_lines(ticket, steps, edit @lines)
   open.join_lines(ticket, steps, edit @lines, @catalog, @registries, now)
   open.set_alarm(ticket, open.next_change(@catalog, @registries, now), edit @alarms)
 
   // A call that's under way may yet show a disagreement, so it's awaited until half time, unless
   // it's a retry.
-  steps.is_empty() and (is_hurried or open.sent.all(id => open.dossier.has_fault(id)))
+  steps.is_empty() and (open.is_hurried(now) or open.sent.all(id => open.dossier.has_fault(id)))
+}
+
+fn OpenForm.is_hurried(self, now: MonotonicTime) -> Bool {
+  @hurries_at is some(time) and now >= time
+}
+
+fn OpenForm.plan(
+  edit self,
+  catalog: Catalog,
+  registries: [RegistryState],
+  now: MonotonicTime,
+) -> Set<LookupId> {
+  claim every id in result { @dossier.may_ask(catalog, id) }
+
+  if @is_hurried(now) or @dossier.form.cross_check {
+    @choices.clear()
+    return routes.all_steps(catalog, @dossier)
+  }
+
+  standings = registries.map(state => state.standing(now))
+  routes.next_steps(catalog, @dossier, standings, @sent, edit @choices)
 }
 
 // Its half time, or the end of a rest at one of its choices, whichever comes next.
