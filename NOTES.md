@@ -1,9 +1,7 @@
 # Notes
 
 ## Open questions about the spec
-- **Before half time, should a form that has all of its fields wait for a call that's under way?**
-  The rule that it doesn't wait was given for a form past half its time. So until then it waits as
-  it always has, unless the call is a retry, since the answer may disagree.
+None.
 
 ## Rules that must always hold
 1. No registry is asked about me unless my form's purpose permits that lookup.
@@ -17,6 +15,10 @@
    says so.
 9. Until half its time has passed, my form takes one route at a time to each field, unless it asks
    for a cross-check or one of its registries has failed.
+10. Whatever is looked up for a row comes from that row's own item, and never fills another row or
+    my form's own fields.
+11. No item of my list vanishes: each has its row, or is counted in `rows_left_out`.
+12. Every rule that holds for my form's lookups and fields holds for its rows'.
 
 ## Other rules that a user would notice
 - When sources disagree, the value shown is the applicant's own, or else the first to arrive.
@@ -26,7 +28,8 @@
 - A lookup is `unheard` for a field even if another source gave the identifier that it would have,
   since its value might have come first and been looked up. It isn't if the cross-check could have
   gone no further from its answer, as when the next lookup needs something that has no record.
-- Values are compared exactly, so a difference in case or spacing is a disagreement.
+- Values are compared exactly, so a difference in case or spacing is a disagreement. So are a list's
+  items, but their order doesn't count, even between two answers for one key in a response.
 - A null or empty field in a registry's record counts as absent. An empty value on a form is
   rejected, and so is a name that forms don't have, such as a misspelled option.
 - A purpose that the catalog doesn't mention permits nothing.
@@ -43,7 +46,14 @@
 - A registry that hasn't answered since it failed isn't counted on. So a form that goes back to it
   keeps its place at the backup, and both may get its key. Its `lookups` shows that registry's fault
   until it answers, and may do so even if the backup took the form first.
-- Forms wait for a busy registry, earliest deadline first.
+- Forms wait for a busy registry, earliest deadline first. A row waits with its form's deadline.
+- Before half time, a form that has all of its fields waits for a call that's under way, unless it's
+  a retry, since the answer may disagree.
+- Until a form is reported, it and its rows still take the answers to their calls, even those that
+  are done and are only waiting for another row.
+- A `with` field that the form doesn't state isn't shared, so a row may find its own and look it up.
+- A row's field that's disputed only through a shared value has that value under the form's
+  `disagreements`. Its `unheard` has the form's lookups and the row's together, each once.
 - After half time, a form is also reported at once if the fields that it lacks have no route left.
 - An overtaken call goes on, and only counts against its registry if it then fails or times out.
   `lookups` shows it as `unanswered`, and leaves out one that was overtaken while still in line.
@@ -51,8 +61,8 @@
 - A batch that gets a 400, 413 or 422, or a response over 16 MB, is halved until the key at fault is
   alone. That key is `refused` and isn't tried again, and nor is one that's missing from a response,
   or has an unreadable answer or two that differ.
-- An answer is unreadable if it repeats a name, or if a listed field isn't a string, isn't UTF-8 or
-  has half a surrogate pair. That costs only its own key. A response that isn't JSON is a failed
-  call.
+- An answer is unreadable if it repeats a name, or if a listed field has the wrong shape, isn't
+  UTF-8 or has half a surrogate pair. That costs only its own key. A response that isn't JSON is a
+  failed call.
 - A call counts toward the rate until a whole period after it ends.
 - While nobody reads the reports, open forms go on, but no new ones are taken.
