@@ -39,6 +39,17 @@ pub data Service is Json { name: Name, needs: FieldNames, gives: FieldNames, pur
 
 pub data Registry { name: Name, limits: Limits, services: List<Service> }
 
+// A field whose value is a list. Each of its items is a value for the field `item`.
+pub data ListField {
+  item: Text,
+  shares: List<Text> = [],  // the fields that its rows are told, if the form states them
+  max_rows: Count = 100,
+}
+
+pub ListField is Json { shares as "with" }
+
+pub type Lists = Map<Text, ListField>
+
 // A service, with what the worker has to know about its registry.
 pub data Lookup {
   id: LookupId,
@@ -71,6 +82,7 @@ spec fn Lookup.stands_for(self, registry: Registry, service: Service) -> Bool {
 pub type Catalog {
   pub readonly registries: List<Registry>,
   pub readonly lookups: List<Lookup>,
+  pub readonly lists: Lists,
   givers: Map<Text, List<LookupId>>,
 }
   // Each lookup is a service of the registry that it's sent to.
@@ -92,7 +104,7 @@ pub type Catalog {
     every id in ids { @lookups.get(id) is some(lookup) and lookup.gives.has(field) }
   }
   claim every id, lookup in @lookups {
-    every field in lookup.gives { lists(@givers, field, id) }
+    every field in lookup.gives { is_indexed(@givers, field, id) }
   }
 
 pub type Repeated { what: Text }
@@ -101,8 +113,20 @@ pub Repeated is Shown {
   fn text(self) -> Text { "{@what} is listed twice" }
 }
 
-pub fn Catalog.new(take registries: List<Registry>) -> Catalog {
-  claim if succeeds { result.registries == old registries }
+pub type BadList { name: Text, reason: Text }
+
+pub BadList is Shown {
+  fn text(self) -> Text { "the list {@name} {@reason}" }
+}
+
+pub fn Catalog.new(take registries: List<Registry>, take lists: Lists = Map()) -> Catalog {
+  claim if succeeds {
+    result.registries == old registries and identical(result.lists, old lists)
+  }
+
+  claim if succeeds {
+    every name, list in result.lists { is_well_made(name, list, result.lists, result.lookups) }
+  }
 
   refuse_repeats("the registry", registries.map(registry => registry.name))
 
@@ -126,9 +150,39 @@ pub fn Catalog.new(take registries: List<Registry>) -> Catalog {
   }
 
   refuse_repeats("the lookup", lookups.map(lookup => lookup.source))
+  for name, list in lists { check_list(name, list, lists, lookups) }
 
   givers = index_by_field(lookups)
-  Catalog { registries, lookups, givers }
+  Catalog { registries, lookups, lists, givers }
+}
+
+fn check_list(name: Str, list: ListField, lists: Lists, lookups: [Lookup]) {
+  claim succeeds == is_well_made(name, list, lists, lookups)
+
+  if lookups.first_where(lookup => lookup.needs.has(name)) is some(lookup) {
+    fail BadList { name, reason: "can't be an identifier, but {lookup.source} needs it" }
+  }
+
+  if lists.has(list.item) {
+    fail BadList { name, reason: "can't have the list {list.item} as its item" }
+  }
+
+  for field in list.shares {
+    if field == list.item {
+      fail BadList { name, reason: "can't have its item {field} in with" }
+    }
+
+    if lists.has(field) {
+      fail BadList { name, reason: "can't have the list {field} in with" }
+    }
+  }
+}
+
+// No key can hold the list, and its rows start from single values, of which the item isn't shared.
+spec fn is_well_made(name: Str, list: ListField, lists: Lists, lookups: [Lookup]) -> Bool {
+  (every lookup in lookups { not lookup.needs.has(name) })
+    and not lists.has(list.item)
+    and every field in list.shares { field != list.item and not lists.has(field) }
 }
 
 fn index_by_field(lookups: [Lookup]) -> Map<Text, List<LookupId>> {
@@ -137,21 +191,21 @@ fn index_by_field(lookups: [Lookup]) -> Map<Text, List<LookupId>> {
   }
 
   claim every id, lookup in lookups {
-    every field in lookup.gives { lists(result, field, id) }
+    every field in lookup.gives { is_indexed(result, field, id) }
   }
 
   var givers = Map<Text, List<LookupId>>()
   for id, lookup in lookups {
     invariant every done in 0..id {
-      every field in lookups[done].gives { lists(givers, field, done) }
+      every field in lookups[done].gives { is_indexed(givers, field, done) }
     }
 
     for at, field in lookup.gives {
       invariant every done in 0..id {
-        every other in lookups[done].gives { lists(givers, other, done) }
+        every other in lookups[done].gives { is_indexed(givers, other, done) }
       }
 
-      invariant every other in lookup.gives[..at] { lists(givers, other, id) }
+      invariant every other in lookup.gives[..at] { is_indexed(givers, other, id) }
 
       givers.get_or_insert(field, []).push(id)
     }
@@ -160,7 +214,7 @@ fn index_by_field(lookups: [Lookup]) -> Map<Text, List<LookupId>> {
   givers
 }
 
-spec fn lists(givers: Map<Text, List<LookupId>>, field: Str, id: Int) -> Bool {
+spec fn is_indexed(givers: Map<Text, List<LookupId>>, field: Str, id: Int) -> Bool {
   givers.get(field) is some(ids) and any listed in ids { listed == id }
 }
 

@@ -39,3 +39,6 @@ test "a name that could stand for two things is refused" {
     Registry { ..tax, services: [service("vat", "code code", "vat", "")] },
   ]) fails Repeated { what: "in what tax/vat needs, code" }
 }
+
+expect json.decode_strict<ListField>(`{"item":"person"}`)
+  == ListField { item: "person", shares: [], max_rows: 100 }

@@ -4,9 +4,9 @@ import json { Json }
 import settings
 import system
 import web
-import ./catalog { Catalog, Limits, Name, Registry, Service }
+import ./catalog { Catalog, Limits, Lists, Name, Registry, Service }
 
-pub data CatalogFile is Json { registries: List<RegistryEntry> }
+pub data CatalogFile is Json { lists: Lists = Map(), registries: List<RegistryEntry> }
 
 data RegistryEntry { name: Name, url: system.Setting, limits: Limits, lookups: List<Service> }
 
@@ -26,13 +26,15 @@ pub fn CatalogFile.config(self) -> Config {
       }
   }
 
+  claim if succeeds { identical(result.catalog.lists, @lists) }
+
   registries = @registries.map(entry => Registry {
     name: entry.name,
     limits: entry.limits,
     services: entry.lookups,
   })
 
-  Config { catalog: Catalog.new(registries), sites: @registries.map(entry => entry.site()) }
+  Config { catalog: Catalog.new(registries, @lists), sites: @registries.map(entry => entry.site()) }
 }
 
 fn RegistryEntry.site(self) -> web.Site {

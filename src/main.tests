@@ -39,3 +39,32 @@ test "a mistake in the catalog is named, and stops the worker from starting" {
     expect complaint("http:", "ftp:").contains("isn't http or https")
   })
 }
+
+// Returns what the command says of the small catalog with these members in its `lists`.
+fn complaint_of_lists(lists: Str) -> Text {
+  complaint(`{"registries"`, `{"lists": {` + lists + `}, "registries"`)
+}
+
+test "a list that a lookup needs, or whose rows couldn't be told apart, is named" {
+  scenarios.run(main, autostart: false, () => {
+    (lists, said) = each(
+      (`"code": {"item": "part"}`, "the list code can't be an identifier"),
+      (`"board": {"item": "board"}`, "the list board can't have the list board as its item"),
+      (
+        `"board": {"item": "years"}, "years": {"item": "year"}`,
+        "the list board can't have the list years as its item",
+      ),
+      (
+        `"years": {"item": "year"}, "board": {"item": "person", "with": ["code", "years"]}`,
+        "the list board can't have the list years in with",
+      ),
+      (
+        `"board": {"item": "person", "with": ["code", "person"]}`,
+        "the list board can't have its item person in with",
+      ),
+      (`"board": {"item": "person", "max_rows": 0}`, "max_rows"),
+      (`"board": {"with": []}`, "item"),
+    )
+    expect complaint_of_lists(lists).contains(said)
+  })
+}
