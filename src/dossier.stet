@@ -2,11 +2,11 @@
 // rules about what may reach a form are here.
 import json { Json }
 import ./catalog { Catalog, Lookup, LookupId }
-import ./facts { Chain, Finding, Key, Pair }
+import ./facts { Chain, Finding, Key, Pair, Value }
 import ./form { Form }
 
 // What a registry said about one key.
-pub type Answer = record(Map<Text, Text>) | no_record
+pub type Answer = record(Map<Text, Value>) | no_record
 
 pub type Fault = timed_out | unavailable
 
@@ -45,7 +45,7 @@ pub fn Dossier.new(take form: Form) -> Dossier {
 
 // The value that's used for a field: the applicant's own, or else the first that was found. It
 // never changes, so each lookup has one key for as long as the form is open.
-pub fn Dossier.value(self, field: Str) -> Str? {
+pub fn Dossier.value(self, field: Str) -> read Value? {
   claim if @form.known.has(field) {
     result == @form.known[field]
   } else {
@@ -273,7 +273,7 @@ spec fn could_give(lookup: Lookup, finding: Finding) -> Bool {
 }
 
 // One source's word for a field.
-pub data Sourced { value: Text, chain: Chain }
+pub data Sourced { value: Value, chain: Chain }
 
 // The chain has no gap or detour, holds only what this form stated or found, and ends with the
 // value.
@@ -291,8 +291,10 @@ pub spec fn Dossier.backs(self, field: Str, source: Sourced) -> Bool {
 
 // Whether the form or any registry has given another value for the pair's field.
 pub fn Dossier.contradicts(self, pair: Pair) -> Bool {
-  (@form.known.get(pair.field) is some(stated) and stated != pair.value)
-    or @findings.any(other => other.pair.field == pair.field and other.pair.value != pair.value)
+  (@form.known.get(pair.field) is some(stated) and not stated.agrees_with(pair.value))
+    or @findings.any(
+      other => other.pair.field == pair.field and not other.pair.value.agrees_with(pair.value)
+    )
 }
 
 // Returns what each source says of a field, starting with the value that's in use.

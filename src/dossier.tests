@@ -1,4 +1,4 @@
-import ./samples { answer, fields, key, lookup_named, sample_form }
+import ./samples { answer, fields, key, lookup_named, sample_form, text_of }
 
 fn shared_answers() -> Map<Key, Answer> {
   var answers = Map<Key, Answer>()
@@ -25,10 +25,10 @@ test "the applicant's value stays in use, and each source has its own chain" {
   var dossier = Dossier.new(sample_form("code=10 name=Kask", "name"))
   answer(edit dossier, "vat", "vat_number=EE10")
   answer(edit dossier, "payer", "name=Tamm")
-  expect dossier.value("name") == "Kask"
+  expect dossier.value("name") == :text("Kask")
 
   sources = dossier.sources("name")
-  expect sources.map(source => source.value) == ["Kask", "Tamm"]
+  expect sources.map(source => text_of(source.value)) == ["Kask", "Tamm"]
   expect sources[0].chain == Chain { given: key("name=Kask"), steps: [] }
   expect sources[1].chain.given == key("code=10")
   expect sources[1].chain.steps.map(step => step.source) == ["tax/vat", "tax/payer"]
@@ -46,10 +46,10 @@ test "a form takes every listed field, however many it has already" {
   wide = Lookup { ..lookup_named("company"), gives: names }
   var dossier = Dossier.new(sample_form("code=10", "field299"))
   for id, value in ["first", "second"] {
-    record = Map.of(names, name => (name, Text(value)))
+    record = Map.of(names, name => (name, Value.text(value)))
     dossier.receive(Lookup { ..wide, id }, Map.of_pairs([(key("code=10"), Answer.record(record))]))
   }
 
   expect dossier.findings.map(finding => finding.pair.field) == names + names
-  expect dossier.sources("field299").map(source => source.value) == ["first", "second"]
+  expect dossier.sources("field299").map(source => text_of(source.value)) == ["first", "second"]
 }

@@ -1,18 +1,39 @@
 // Values, and the chains of sources behind them.
+import json { Json }
 
-pub data Pair { field: Text, value: Text }
+pub type Value = text(Text) | list(List<Text>)
+
+pub Value is Json { tag = :untagged }
+
+// Two lists agree if they have the same items, in any order.
+pub fn Value.agrees_with(self, other: Value) -> Bool {
+  claim result == agree(self, other)
+
+  self == other
+    or (self is :list(items) and other is :list(others) and Set.of(items) == Set.of(others))
+}
+
+pub spec fn agree(one: Value, other: Value) -> Bool {
+  if one is :list(items) and other is :list(others) {
+    (every item in items { others.has(item) }) and every item in others { items.has(item) }
+  } else {
+    one == other
+  }
+}
+
+pub data Pair { field: Text, value: Value }
 
 // The identifiers that a lookup is made with, in the order of its `needs`.
 pub type Key = List<Pair>
 
-pub fn by_field(key: Key) -> Map<Text, Text> {
+pub fn by_field(key: Key) -> Map<Text, Value> {
   claim is_written_as(key, result)
 
   Map.of(key, pair => (pair.field, pair.value))
 }
 
 // The JSON object has each of the key's fields, and only the key's own values.
-pub spec fn is_written_as(key: Key, object: Map<Text, Text>) -> Bool {
+pub spec fn is_written_as(key: Key, object: Map<Text, Value>) -> Bool {
   (every pair in key { object.has(pair.field) }) and every field, value in object {
     any pair in key { pair.field == field and pair.value == value }
   }
@@ -24,7 +45,7 @@ pub data Finding { pair: Pair, source: Text, key: Key }
 // Where one value came from. It starts with what the applicant wrote, and ends with that value.
 pub data Chain { given: List<Pair>, steps: List<Finding> }
 
-pub spec fn is_stated(known: Map<Text, Text>, pair: Pair) -> Bool {
+pub spec fn is_stated(known: Map<Text, Value>, pair: Pair) -> Bool {
   known.get(pair.field) == pair.value
 }
 
@@ -33,7 +54,7 @@ pub spec fn is_found(findings: [Finding], pair: Pair) -> Bool {
 }
 
 // Each finding was looked up by values that are on the form or were found before it.
-pub spec fn is_grounded(known: Map<Text, Text>, findings: [Finding]) -> Bool {
+pub spec fn is_grounded(known: Map<Text, Value>, findings: [Finding]) -> Bool {
   every at, finding in findings {
     every pair in finding.key { is_stated(known, pair) or is_found(findings[..at], pair) }
   }
@@ -63,7 +84,7 @@ pub spec fn is_used(findings: [Finding], pair: Pair) -> Bool {
 }
 
 // Returns the chain that leads to the last of the findings.
-pub fn chain_to_last(known: Map<Text, Text>, findings: [Finding]) -> Chain {
+pub fn chain_to_last(known: Map<Text, Value>, findings: [Finding]) -> Chain {
   require findings.size > 0
   proved require is_grounded(known, findings)
   claim result.is_complete() and result.is_lean()
@@ -93,6 +114,6 @@ pub fn chain_to_last(known: Map<Text, Text>, findings: [Finding]) -> Chain {
 }
 
 // A finding that only confirms a value is no part of the chains that use the value.
-fn is_first_source(known: Map<Text, Text>, earlier: [Finding], pair: Pair) -> Bool {
+fn is_first_source(known: Map<Text, Value>, earlier: [Finding], pair: Pair) -> Bool {
   known.get(pair.field) != pair.value and not earlier.any(finding => finding.pair == pair)
 }

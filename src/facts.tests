@@ -1,13 +1,13 @@
-const code = Pair { field: "code", value: "10" }
-const plot = Pair { field: "plot", value: "P1" }
-const year = Pair { field: "year", value: "2026" }
-const area = Pair { field: "area", value: "40" }
+const code = Pair { field: "code", value: :text("10") }
+const plot = Pair { field: "plot", value: :text("P1") }
+const year = Pair { field: "year", value: :text("2026") }
+const area = Pair { field: "area", value: :text("40") }
 
-const known = Map<Text, Text>.of_pairs([("code", "10"), ("year", "2026")])
+const known = by_field([code, year])
 
 test "a chain has the steps that led to a value, and no others" {
   to_plot = Finding { pair: plot, source: "a", key: [code] }
-  to_name = Finding { pair: Pair { field: "name", value: "Kask" }, source: "a", key: [code] }
+  to_name = Finding { pair: Pair { field: "name", value: :text("Kask") }, source: "a", key: [code] }
   to_area = Finding { pair: area, source: "b", key: [plot, year] }
   expect chain_to_last(known, [to_plot, to_name, to_area])
     == Chain { given: [year, code], steps: [to_plot, to_area] }

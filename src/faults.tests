@@ -1,8 +1,10 @@
 // These tests run the real main on generated crowds of forms, while registries fail, stall and lose
 // replies. Whatever happens, each report has to be true.
 import server/scenarios { Peers, run_command, set_peer }
+import ./facts { Value }
 import ./fake_registries { Office, Registries, form_line, record_of, reports_in, with_registries }
 import ./output { Link, WrittenReport }
+import ./samples { text_of }
 
 with scenarios, Peers = Registries { checks_pace: false }
 
@@ -22,16 +24,17 @@ fn Applicant.may_use(self, source: Str) -> Bool {
 }
 
 // Replays a chain against the registries' records, starting from the applicant's own form.
-fn check_chain(applicant: Applicant, field: Str, value: Str, chain: [Link]) {
-  var held = Set<(Text, Text)>()
+fn check_chain(applicant: Applicant, field: Str, value: Value, chain: [Link]) {
+  var held = Set<(Text, Value)>()
   for link in chain {
     if link.key is some(key) {
       expect applicant.may_use(link.source)
       expect key.all((name, identifier) => held.has((name, identifier)))
-      expect record_of(link.source, key)?.get(link.field) == link.value
+      texts = Map.of_pairs(key.map((name, identifier) => (name, text_of(identifier))))
+      expect record_of(link.source, texts)?.get(link.field) == text_of(link.value)
     } else {
       expect link.source == "form"
-      expect link.value == if link.field == "code" { applicant.code() } else { "2026" }
+      expect text_of(link.value) == if link.field == "code" { applicant.code() } else { "2026" }
     }
 
     held.add((link.field, link.value))
@@ -53,7 +56,7 @@ fn check_report(applicant: Applicant, report: WrittenReport) {
     expect (entry.status == "not_permitted") == not is_permitted
     match entry.status {
       "filled" | "disputed" => {
-        check_chain(applicant, field, entry.value else "", entry.chain else [])
+        check_chain(applicant, field, entry.value else panic("it has a value"), entry.chain else [])
         is_contested = (entry.chain else []).any(link => report.disagreements.has(link.field))
         expect (entry.status == "disputed") == is_contested
       }

@@ -3,6 +3,7 @@ import unix
 import server/scenarios { Peers, becomes_true, run_command, set_peer, start_command, wait }
 import ./fake_registries { Registries, form_line, reports_in, with_registries }
 import ./output { WrittenReport }
+import ./samples { text_of }
 
 with scenarios, Peers = Registries {}
 
@@ -20,8 +21,8 @@ test "forms share the call for each step, and each gets its own fields" {
   with_registries(() => {
     reports = fill(form_line("a", "10", "address") + form_line("b", "11", "address", "permit"))
     expect reports.map(report => report.id) == ["a", "b"]
-    expect reports[0].fields["address"].value == "street of id:10"
-    expect reports[1].fields["address"].value == "street of id:11"
+    expect reports[0].fields["address"].value == :text("street of id:10")
+    expect reports[1].fields["address"].value == :text("street of id:11")
     expect sources(reports[0], "address") == ["form", "business/company", "land/address"]
     expect Peers.heard.map(call => call.keys.size) == [2, 2]
     expect Peers.heard.all(
@@ -67,7 +68,8 @@ test "forms are answered as they finish, and at the deadline with what there is"
     expect reports_in(process.stdout()).map(report => report.id) == ["quick"]
     wait(100ms)
     slow = reports_in(process.stdout())[1]
-    expect slow.fields["name"].value == "name:10" and slow.fields["address"].status == "timed_out"
+    expect slow.fields["name"].value == :text("name:10")
+      and slow.fields["address"].status == "timed_out"
 
     process.close_input()
     expect process.wait_for_exit(100ms) == 0
@@ -78,7 +80,7 @@ test "a cross-check finds a disagreement" {
   with_registries(() => {
     report = fill(form_line("a", "moved", "name", cross_check: true))[0]
     expect report.fields["name"].status == "disputed"
-    expect report.disagreements["name"].map(source => source.value)
+    expect report.disagreements["name"].map(source => text_of(source.value))
       == ["name:moved", "old name:moved"]
   })
 }
@@ -89,7 +91,9 @@ test "a crowd is served within the limits" {
     for n in 0..40 { input.add(form_line("{n}", "{n}", "address turnover")) }
     reports = fill(input)
     expect reports.size == 40
-    expect reports.all(report => report.fields["address"].value == "street of id:{report.id}")
+    expect reports.all(
+      report => report.fields["address"].value == :text("street of id:{report.id}")
+    )
     expect Peers.heard.count(call => call.office == :business) == 14
   })
 }
@@ -118,7 +122,7 @@ test "a bad line is rejected, and the rest are served" {
     run = run_command("catalog.json", input: `{"id":"x"}` + "\n\n" + form_line("a", "10", "name"))
     expect run.exit_code == 1
     expect run.stdout.lines()[0].starts_with(`{"line":1,"id":"x","error":`)
-    expect reports_in(run.stdout.lines()[1])[0].fields["name"].value == "name:10"
+    expect reports_in(run.stdout.lines()[1])[0].fields["name"].value == :text("name:10")
   })
 }
 
@@ -162,8 +166,8 @@ test "forms with the same id, even exact copies, each get a report" {
   with_registries(() => {
     reports = fill(form_line("a", "10", "name").repeat(300) + form_line("a", "11", "name"))
     expect reports.size == 301
-    expect reports.count(report => report.fields["name"].value == "name:10") == 300
-    expect reports.count(report => report.fields["name"].value == "name:11") == 1
+    expect reports.count(report => report.fields["name"].value == :text("name:10")) == 300
+    expect reports.count(report => report.fields["name"].value == :text("name:11")) == 1
   })
 }
 

@@ -5,7 +5,7 @@ test "a form is read" {
   expect parse(sample, 1) == Form {
     id: "f1",
     purpose: "grant",
-    known: Map.of_pairs([("code", "10")]),
+    known: Map.of_pairs([("code", Value.text("10"))]),
     wanted: ["name"],
     deadline: 500ms,
   }

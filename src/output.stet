@@ -1,7 +1,7 @@
 // How a report is written as JSON.
 import json { Json }
 import ./dossier { Outcome, Sourced }
-import ./facts { Chain }
+import ./facts { Chain, Value }
 import ./report { Entry, Report }
 
 pub data WrittenReport is Json {
@@ -13,15 +13,15 @@ pub data WrittenReport is Json {
 
 pub data WrittenField {
   status: Text,
-  value: Text? = none,
+  value: Value? = none,
   chain: List<Link>? = none,
   unheard: List<Text>? = none,
 }
 
-pub data WrittenSource { value: Text, chain: List<Link> }
+pub data WrittenSource { value: Value, chain: List<Link> }
 
 // A value from the form has the source "form" and no key. A lookup's source has a slash in it.
-pub data Link { field: Text, value: Text, source: Text, key: Map<Text, Text>? = none }
+pub data Link { field: Text, value: Value, source: Text, key: Map<Text, Value>? = none }
 
 pub fn encode(report: Report) -> Text {
   // The line has the report's own statuses, values, chains and unheard lookups, and nothing else.

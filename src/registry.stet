@@ -4,10 +4,10 @@ import web
 import ./batch { Batch, Reply }
 import ./catalog { Lookup }
 import ./dossier { Answer }
-import ./facts { Key, Pair }
+import ./facts { Key, Pair, Value }
 
 data Request is Json { queries: List<Query> }
-data Query { key: Map<Text, Text>, purposes: List<Text> }
+data Query { key: Map<Text, Value>, purposes: List<Text> }
 
 // Answers are read one at a time, so that a bad one costs only the forms that asked for it.
 data Response is Json { answers: List<RawJson> }
@@ -209,8 +209,8 @@ fn mark_stray_bytes(body: [u8]) -> List<u8> {
 }
 
 // Only the key is read strictly, so that an answer with a flaw elsewhere still counts against it.
-fn repeated_key(raw: RawJson) -> Map<Text, Text>? {
-  read<Map<Text, Text>>((try json.try_decode<Addressed>(raw.text())).key.text())
+fn repeated_key(raw: RawJson) -> Map<Text, Value>? {
+  read<Map<Text, Value>>((try json.try_decode<Addressed>(raw.text())).key.text())
 }
 
 fn key_in(lookup: Lookup, raw: RawJson) -> Key? {
@@ -254,21 +254,21 @@ fn answer_in(lookup: Lookup, raw: RawJson) -> Answer? {
   if verdict.status != "found" { return none }
 
   fields = try verdict.fields
-  var record = Map<Text, Text>()
+  var record = Map<Text, Value>()
   for field in lookup.gives {
     written = fields.get(field) else continue
     if written.text() == "null" { continue }
     value = try read<Text>(written.text())
-    if not value.is_empty() { record[field] = value }
+    if not value.is_empty() { record[field] = :text(value) }
   }
 
   :record(record)
 }
 
-spec fn value_in(fields: Map<Text, RawJson>, field: Str) -> Text? {
+spec fn value_in(fields: Map<Text, RawJson>, field: Str) -> Value? {
   written = (try fields.get(field)).text()
   if written != "null" and read<Text>(written) is some(value) and value != "" {
-    value
+    :text(value)
   } else {
     none
   }

@@ -167,8 +167,8 @@ test "each key gets what the response says of that key, and nothing from another
     )
     if same_key.any(other => other.saying.turnover != turnover) { continue }
     own: Key = [
-      Pair { field: "code", value: item.code.value },
-      Pair { field: "year", value: item.year.value },
+      Pair { field: "code", value: :text(item.code.value) },
+      Pair { field: "year", value: :text(item.year.value) },
     ]
     expected[own] = match turnover {
       "no record" => :no_record

@@ -1,7 +1,7 @@
 // Decides what a form is told about each field, from whatever its dossier holds.
 import ./catalog { Catalog, Lookup }
 import ./dossier { Dossier, Outcome, Sourced }
-import ./facts { Chain }
+import ./facts { Chain, Value }
 import ./routes { Reach }
 import ./unheard
 
@@ -199,10 +199,11 @@ spec fn is_undisputed(dossier: Dossier, chain: Chain) -> Bool {
     and (every step in chain.steps { is_unanimous(dossier, step.pair.field, step.pair.value) })
 }
 
-spec fn is_unanimous(dossier: Dossier, field: Str, value: Str) -> Bool {
-  (dossier.form.known.get(field) else value) == value and every finding in dossier.findings {
-    finding.pair.field != field or finding.pair.value == value
-  }
+spec fn is_unanimous(dossier: Dossier, field: Str, value: Value) -> Bool {
+  facts.agree(dossier.form.known.get(field) else value, value)
+    and every finding in dossier.findings {
+      finding.pair.field != field or facts.agree(finding.pair.value, value)
+    }
 }
 
 // What a form lacks but could have had, by ever wider sets of lookups.

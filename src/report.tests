@@ -1,5 +1,5 @@
 import ./dossier { Fault }
-import ./samples { answer, lookup_named, sample_catalog, sample_form }
+import ./samples { answer, lookup_named, sample_catalog, sample_form, text_of }
 
 fn opened(known: Str, wanted: Str, purpose: Str = "grant") -> Dossier {
   Dossier.new(sample_form(known, wanted, purpose))
@@ -39,10 +39,10 @@ test "a disputed identifier marks the fields that rest on it" {
   answer(edit dossier, "payer", "name=Tamm address_id=A2")
 
   report = report_on(sample_catalog(), dossier)
-  expect report.fields["address"] is :disputed(source) and source.value == "Pikk"
+  expect report.fields["address"] is :disputed(source) and source.value == :text("Pikk")
   expect report.fields["vat_number"] is :filled(_)
   expect report.disagreements.keys() == ["address_id"]  // Nobody asked for the name.
-  expect report.disagreements["address_id"].map(other => other.value) == ["A1", "A2"]
+  expect report.disagreements["address_id"].map(other => text_of(other.value)) == ["A1", "A2"]
 }
 
 test "a registry that contradicts the applicant is a disagreement" {
@@ -50,5 +50,5 @@ test "a registry that contradicts the applicant is a disagreement" {
   answer(edit dossier, "company", "name=Tamm address_id=A1")
   report = report_on(sample_catalog(), dossier)
   expect report.fields["address_id"] is :filled(_)
-  expect report.disagreements["name"].map(source => source.value) == ["Kask", "Tamm"]
+  expect report.disagreements["name"].map(source => text_of(source.value)) == ["Kask", "Tamm"]
 }

@@ -1,7 +1,7 @@
 // A small catalog, and short ways to write forms and answers.
 import ./catalog { Catalog, Limits, Lookup, Registry, Service }
 import ./dossier { Answer, Dossier }
-import ./facts { Key, Pair }
+import ./facts { Key, Pair, Value }
 import ./form { Form }
 
 pub const roomy = Limits { max_batch: 100, max_concurrent: 10, max_calls: 1000 }
@@ -47,11 +47,11 @@ fn words(text: Str) -> List<Text> { text.words().map(word => Text(word)) }
 pub fn key(text: Str) -> Key {
   text.words().map(word => {
     (field, value) = word.cut('=')
-    Pair { field, value: value else panic("a pair has an =") }
+    Pair { field, value: :text(value else panic("a pair has an =")) }
   })
 }
 
-pub fn fields(text: Str) -> Map<Text, Text> { facts.by_field(key(text)) }
+pub fn fields(text: Str) -> Map<Text, Value> { facts.by_field(key(text)) }
 
 pub fn sample_form(known: Str, wanted: Str, purpose: Str = "grant") -> Form {
   Form { id: known, purpose, known: fields(known), wanted: words(wanted), deadline: 10s }
@@ -63,4 +63,9 @@ pub fn answer(edit dossier: Dossier, name: Str, record: Str) {
   own = dossier.key_for(lookup) else panic("the form lacks an identifier")
   reply: Answer = if record.is_empty() { :no_record } else { :record(fields(record)) }
   dossier.receive(lookup, Map.of_pairs([(own, reply)]))
+}
+
+pub fn text_of(value: Value) -> Text {
+  :text(text) = value else panic("it's a list")
+  text
 }

@@ -1,6 +1,7 @@
 import server/scenarios { run_command }
 import ./catalog { Limits, Registry }
 import ./dossier { Answer }
+import ./facts { Value }
 import ./form { Form }
 import ./main
 import ./report
@@ -113,7 +114,7 @@ fn doubts(known: Str, wanted: Str, lookups: [Str]) -> Text {
   var dossier = Dossier.new(Form { ..sample_form(known, wanted), cross_check: true })
   for lookup in catalog.lookups {
     key = dossier.key_for(lookup) else continue
-    record = Answer.record(Map.of(lookup.gives, field => (field, Text("1"))))
+    record = Answer.record(Map.of(lookup.gives, field => (field, Value.text("1"))))
     match parts[lookup.id][2][..] {
       "found" => dossier.receive(lookup, Map.of_pairs([(key, record)]))
       "no_record" => dossier.receive(lookup, Map.of_pairs([(key, Answer.no_record)]))

@@ -1,10 +1,10 @@
 import json { Json }
 import ./catalog { Limits }
 import ./dossier { Answer }
-import ./facts { Key }
+import ./facts { Key, Value }
 import ./output
 import ./report { Gap }
-import ./samples { fields, roomy, sample_catalog, sample_form }
+import ./samples { fields, roomy, sample_catalog, sample_form, text_of }
 
 // Drives a worker by hand. It keeps the calls that are under way, and every report.
 type Bench {
@@ -29,7 +29,7 @@ fn Bench.wait(edit self, time: Duration) -> List<Text> {
   @calls.extend(work.calls)
   @reports.extend(work.reports.values())
   work.calls.map(call => {
-    "{call.batch.lookup.name} {call.batch.queries.map((key, _) => key[0].value).join(" ")}"
+    "{call.batch.lookup.name} {call.batch.queries.map((key, _) => text_of(key[0].value)).join(" ")}"
   })
 }
 
@@ -46,7 +46,7 @@ fn Bench.answer(edit self, records: [Str]) {
 // The value of each report's first field, or why it has none.
 fn Bench.results(self) -> List<Text> {
   @reports.map(report => match report.fields.values()[0] {
-    :filled(source) | :disputed(source) => source.value
+    :filled(source) | :disputed(source) => text_of(source.value)
     :missing(gap) => Text(gap.name)
   })
 }
@@ -416,7 +416,7 @@ fn reply_to(batch: Batch, ending: Ending) -> Reply {
 
 // Each key goes with the purposes of the forms in the call that have that key, and no others.
 fn check_call(call: Call, forms: [Form]) {
-  var asked = Map<Text, List<Text>>()
+  var asked = Map<Value, List<Text>>()
   for ticket in call.tickets {
     form = forms[ticket.serial]
     asked.get_or_insert(form.known["code"], []).push_unique(form.purpose)
@@ -506,7 +506,7 @@ type Askers = List<Asker> where it.size <= 16
 fn Bench.serve(edit self, askers: [Asker], is_vat_broken: Bool) {
   while @calls.first()?.batch is some(batch) {
     troubles = batch.queries.map(
-      (key, _) => askers[key[0].value.to_int() else panic("it is a position")].trouble
+      (key, _) => askers[text_of(key[0].value).to_int() else panic("it is a position")].trouble
     )
     @reply(
       if troubles.has(:fails_the_call) or (is_vat_broken and batch.lookup.name == "vat") {
@@ -608,7 +608,7 @@ fn Bench.run(edit self, time: Duration, ending: fn(Str) -> Ending?) -> Duration 
 // Each form has its own company's name.
 fn Bench.has_filled(self, count: Int) -> Bool {
   @reports.size == count and @reports.all(report => {
-    report.fields["name"] is :filled(source) and report.id == "code={source.value}"
+    report.fields["name"] is :filled(source) and report.id == "code={text_of(source.value)}"
   })
 }
 
