@@ -5,6 +5,14 @@ pub type Value = text(Text) | list(List<Text>)
 
 pub Value is Json { tag = :untagged }
 
+// Returns the value without its repeats, or none if it has the wrong shape or an empty string.
+pub fn Value.checked(take self, is_list: Bool) -> Value? {
+  match take self {
+    :text(text) => if is_list or text.is_empty() { none } else { :text(text) }
+    :list(items) => if not is_list or items.has("") { none } else { :list(Set.of(items).keys()) }
+  }
+}
+
 // Two lists agree if they have the same items, in any order.
 pub fn Value.agrees_with(self, other: Value) -> Bool {
   claim result == agree(self, other)

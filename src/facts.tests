@@ -21,3 +21,12 @@ test "a chain leaves out findings that only confirmed an identifier" {
   expect chain_to_last(known, [to_plot, code_again, plot_again, to_area])
     == Chain { given: [code], steps: [to_plot, to_area] }
 }
+
+test "lists agree if they have the same items, in any order" {
+  board = Value.list(["P1", "P2"])
+  expect board.agrees_with(:list(["P2", "P1"])) and Value.list([]).agrees_with(:list([]))
+  expect not board.agrees_with(
+    each(Value.list(["P1"]), :list(["P1", "P2", "P3"]), :list(["P1", "p2"]))
+  )
+  expect not Value.list(["P1"]).agrees_with(:text("P1"))
+}

@@ -1,8 +1,12 @@
+import ./catalog { ListField }
+
+const lists = Map<Text, ListField>.of_pairs([("board", ListField { item: "person" })])
+
 const sample =
   `{"id":"f1","purpose":"grant","known":{"code":"10"},"wanted":["name"],"deadline_ms":500}`
 
 test "a form is read" {
-  expect parse(sample, 1) == Form {
+  expect parse(sample, 1, each(Lists(), lists)) == Form {
     id: "f1",
     purpose: "grant",
     known: Map.of_pairs([("code", Value.text("10"))]),
@@ -16,11 +20,34 @@ test "a faulty form is rejected under its id" {
     (`"purpose":"grant",`, ""),
     (`"10"`, `""`),
     (`"10"`, "10"),
+    (`"10"`, `["10"]`),
+    (`"10"`, "[]"),
     (`"code":"10"`, `"code":"10","code":"11"`),
     ("500", "-1"),
     ("500", `500,"crosscheck":true`),
   )
-  expect parse(sample.replace(before, after), 7) fails Rejection { line: 7, id: some("f1"), .. }
+  expect parse(sample.replace(before, after), 7, each(Lists(), lists)) fails Rejection {
+    line: 7,
+    id: some("f1"),
+    ..,
+  }
 }
 
-expect parse("not JSON", 2) fails Rejection { line: 2, id: none, .. }
+expect parse("not JSON", 2, lists) fails Rejection { line: 2, id: none, .. }
+
+fn with_board(board: Str) -> Text { sample.replace(`"10"`, `"10","board":` + board) }
+
+test "a list keeps the first of each item, and may be empty" {
+  expect parse(with_board(`["P2","P1","P2"]`), 1, lists).known["board"] == :list(["P2", "P1"])
+  expect parse(with_board("[]"), 1, lists).known["board"] == :list([])
+}
+
+test "a list of any other shape rejects the form" {
+  board = each(`"P1"`, `""`, "null", "7", "\{\}", `["P1",""]`, `["P1",null]`, "[7]", `[["P1"]]`)
+  expect parse(with_board(board), 7, lists) fails Rejection { line: 7, id: some("f1"), .. }
+}
+
+test "without lists, a value is only said to be a string" {
+  line = with_board(each("7", `["P1"]`))
+  expect parse(line, 7, Lists()) fails Rejection { error: `"known.*": must be a string`, .. }
+}

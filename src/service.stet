@@ -6,6 +6,7 @@ import queue { Queue }
 import system
 import tasks
 import ./batch { Reply }
+import ./catalog { Lists }
 import ./config { Config }
 import ./form { Form, Rejection }
 import ./outbox { Outbox }
@@ -40,7 +41,9 @@ fn fill_forms(config: Config) -> Summary {
   with Events = Queue<Event>.new(events_per_turn), Calls = Queue<Call>.new(system.no_limit) {
     tasks.cancel_when(
       () => handle_events(Worker.new(config.catalog)),
-      () => { _ = tasks.all(read_forms, () => make_calls(config)) },
+      () => {
+        _ = tasks.all(() => read_forms(config.catalog.lists), () => make_calls(config))
+      },
     )
   }
 }
@@ -100,12 +103,15 @@ fn next_events(wake: MonotonicTime?) -> List<Event> {
   }
 }
 
-fn read_forms() {
+fn read_forms(lists: Lists) {
   var line_number = 0
   io.each_stdin_line(line => {
     line_number += 1
     if line.trim().is_empty() { return }
-    event = Event.arrived(form.parse(line, line_number)) catch rejection { :rejected(rejection) }
+    event = Event.arrived(form.parse(line, line_number, lists)) catch rejection {
+      :rejected(rejection)
+    }
+
     if not (outbox.wait_for_room() and queue.put(events, event)) { fail NoAnswer {} }
   }) catch failure {
     // Any other failure is a cancel, and then nobody is listening.
