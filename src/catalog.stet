@@ -58,6 +58,7 @@ pub data Lookup {
   name: Name,
   needs: List<Text>,
   gives: List<Text>,
+  lists: List<Text>,  // those of `gives` that are lists
   purposes: List<Text>,
   max_batch: Count,
 }
@@ -128,6 +129,12 @@ pub fn Catalog.new(take registries: List<Registry>, take lists: Lists = Map()) -
     every name, list in result.lists { is_well_made(name, list, result.lists, result.lookups) }
   }
 
+  claim if succeeds {
+    every lookup in result.lookups {
+      every field in lookup.gives { lookup.lists.has(field) == result.lists.has(field) }
+    }
+  }
+
   refuse_repeats("the registry", registries.map(registry => registry.name))
 
   var lookups = List<Lookup>()
@@ -143,6 +150,7 @@ pub fn Catalog.new(take registries: List<Registry>, take lists: Lists = Map()) -
         name: service.name,
         needs: service.needs,
         gives: service.gives,
+        lists: service.gives.filter(field => lists.has(field)),
         purposes: service.purposes,
         max_batch: registry.limits.max_batch,
       })

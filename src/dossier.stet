@@ -8,6 +8,25 @@ import ./form { Form }
 // What a registry said about one key.
 pub type Answer = record(Map<Text, Value>) | no_record
 
+// Whether they're the same, but for the order of a list.
+pub fn Answer.agrees_with(self, other: Answer) -> Bool {
+  claim result == say_the_same(self, other)
+
+  (:record(record), :record(second)) = (self, other) else return self == other
+  second.all((field, _) => record.has(field))
+    and record.all((field, value) => second.get(field) is some(given) and value.agrees_with(given))
+}
+
+pub spec fn say_the_same(one: Answer, other: Answer) -> Bool {
+  if one is :record(record) and other is :record(second) {
+    (every field, _ in second { record.has(field) }) and every field, value in record {
+      second.get(field) is some(given) and facts.agree(value, given)
+    }
+  } else {
+    one is :no_record and other is :no_record
+  }
+}
+
 pub type Fault = timed_out | unavailable
 
 // What has become of a lookup. One that's `refused` reached a registry that gave no usable answer

@@ -115,14 +115,14 @@ fn answers_in(take entries: List<Entry>) -> Map<Key, Answer> {
     }
 
     invariant every seen in (old entries)[..at] {
-      doubtful.has(seen.key) or (answers.get(seen.key) is some(answer) and seen.answer == answer)
+      doubtful.has(seen.key) or (answers.get(seen.key) is some(answer) and seen.says(answer))
     }
 
     invariant every key in doubtful { is_in_doubt(old entries, key) }
 
     Entry { key, answer } = take entry
     if answers.get(key) is some(earlier) {
-      if answer != earlier { doubtful.add(key) }
+      if not (answer is some(later) and later.agrees_with(earlier)) { doubtful.add(key) }
     } else if take answer is some(first) {
       answers[key] = first
     } else {
@@ -137,9 +137,10 @@ fn answers_in(take entries: List<Entry>) -> Map<Key, Answer> {
 spec fn are_answers_in(entries: [Entry], answers: Map<Key, Answer>) -> Bool {
   // A key's answer comes from an entry that repeats that key, and no such entry says otherwise.
   are_own = every key, answer in answers {
-    (any entry in entries { entry.key == key }) and every entry in entries {
-      if entry.key == key { entry.answer == answer }
-    }
+    (any entry in entries { entry.key == key and entry.answer == answer })
+      and every entry in entries {
+        if entry.key == key { entry.says(answer) }
+      }
   }
 
   // A key is only left out because of its own entries.
@@ -149,9 +150,14 @@ spec fn are_answers_in(entries: [Entry], answers: Map<Key, Answer>) -> Bool {
 spec fn is_in_doubt(entries: [Entry], key: Key) -> Bool {
   any one in entries {
     one.key == key
-      and (one.answer is none
-        or any other in entries { other.key == key and other.answer != one.answer })
+      and if one.answer is some(answer) {
+        any other in entries { other.key == key and not other.says(answer) }
+      }
   }
+}
+
+spec fn Entry.says(self, answer: Answer) -> Bool {
+  @answer is some(own) and dossier.say_the_same(own, answer)
 }
 
 fn entries_in(lookup: Lookup, body: [u8]) -> List<Entry>? {
@@ -245,7 +251,8 @@ fn answer_in(lookup: Lookup, raw: RawJson) -> Answer? {
       and verdict.status == "found"
       and verdict.fields is some(fields)
       and every field: Text {
-        record.get(field) == if lookup.gives.has(field) { value_in(fields, field) } else { none }
+        record.get(field)
+          == if lookup.gives.has(field) { value_in(lookup, fields, field) } else { none }
       }
   }
 
@@ -258,17 +265,18 @@ fn answer_in(lookup: Lookup, raw: RawJson) -> Answer? {
   for field in lookup.gives {
     written = fields.get(field) else continue
     if written.text() == "null" { continue }
-    value = try read<Text>(written.text())
-    if not value.is_empty() { record[field] = :text(value) }
+    value = try read<Value>(written.text())
+    if value is :text("") { continue }
+    record[field] = try value.checked(lookup.lists.has(field))
   }
 
   :record(record)
 }
 
-spec fn value_in(fields: Map<Text, RawJson>, field: Str) -> Value? {
+spec fn value_in(lookup: Lookup, fields: Map<Text, RawJson>, field: Str) -> Value? {
   written = (try fields.get(field)).text()
-  if written != "null" and read<Text>(written) is some(value) and value != "" {
-    :text(value)
+  if written != "null" and read<Value>(written) is some(value) {
+    value.checked(lookup.lists.has(field))
   } else {
     none
   }

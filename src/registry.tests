@@ -66,6 +66,8 @@ test "a doubtful answer is left out, and spares the others" {
     `{"key":{"code":"11"}}`,
     `{"key":{"code":"11"},"status":"found"}`,
     `{"key":{"code":"11"},"status":"found","fields":{"name":7}}`,
+    `{"key":{"code":"11"},"status":"found","fields":{"name":["Tamm"]}}`,
+    `{"key":{"code":"11"},"status":"found","fields":{"name":[]}}`,
     `{"key":{"code":"11","branch":"2"},"status":"no_record"}`,
     `{"key":{"code":"11"},"status":"no_record"},{"key":{"code":"11"},"status":"found","fields":{}}`,
     `{"key":{"code":"11"},"status":"found","fields":{"name":"Tamm","name":"Saar"}}`,
@@ -120,6 +122,38 @@ test "a response over 16 MB is refused, even if its start can be read" {
   with Http = web.FakeHttp { replies: [web.reply(200, body)] } {
     expect ask(web.site("https://business.example"), 1s, batch) == :refused
   }
+}
+
+// ## Lists
+
+// The answer for a key that has an item in the response for each of these boards.
+fn answer_with(boards: [Str]) -> Answer? {
+  lookup = Lookup { ..lookup_named("company"), gives: ["name", "board"], lists: ["board"] }
+  items =
+    boards.map(board => `{"key":{"code":"11"},"status":"found","fields":{"board":` + board + "}}")
+  body = `{"answers":[` + items.join(",") + "," + kask + "]}"
+  answers = answers_in(entries_in(lookup, body) else panic("it isn't a response"))
+  expect answers[key("code=10")] == :record(fields("name=Kask"))
+  answers.get(key("code=11"))
+}
+
+fn board_of(items: [Text]) -> Answer { :record(Map.of_pairs([("board", Value.list(items))])) }
+
+test "a record's list loses its repeats, and an empty one is a value" {
+  expect answer_with([`["P2", "P1", "P2"]`]) == board_of(["P2", "P1"])
+  expect answer_with(["[]"]) == board_of([])
+  expect answer_with([each("null", `""`)]) == :record(Map())
+}
+
+test "a list of any other shape costs only its own key" {
+  board = each(`"P1"`, "7", "\{}", `["P1",""]`, `["P1",null]`, "[7]", `[["P1"]]`, `["\ud800"]`)
+  expect answer_with([board]) is none
+}
+
+test "two answers for a key only differ if their lists have different items" {
+  expect answer_with([`["P2","P1"]`, `["P1","P2"]`]) == board_of(["P2", "P1"])
+  expect answer_with([`["P2","P1"]`, each(`["P1"]`, "[]", "null")]) is none
+  expect answer_with(["null", "[]"]) is none
 }
 
 // ## Generated responses, against a plain model

@@ -52,3 +52,16 @@ test "a registry that contradicts the applicant is a disagreement" {
   expect report.fields["address_id"] is :filled(_)
   expect report.disagreements["name"].map(source => text_of(source.value)) == ["Kask", "Tamm"]
 }
+
+test "a list is only disputed by one with other items" {
+  catalog = samples.list_catalog()
+  (board, is_disputed) = each(("[P2,P1]", false), ("[P1]", true), ("[]", true))
+  var dossier = opened("code=10 board=[P1,P2]", "board")
+  answer(edit dossier, "company", "board={board}", catalog)
+
+  report = report_on(catalog, dossier)
+  expect report.fields["board"] is :filled(source) | :disputed(source)
+    and source.value == :list(["P1", "P2"])
+  expect (report.fields["board"] is :disputed(_)) == is_disputed
+  expect report.disagreements.has("board") == is_disputed
+}

@@ -1,5 +1,5 @@
 // A small catalog, and short ways to write forms and answers.
-import ./catalog { Catalog, Limits, Lookup, Registry, Service }
+import ./catalog { Catalog, Limits, ListField, Lookup, Registry, Service }
 import ./dossier { Answer, Dossier }
 import ./facts { Key, Pair, Value }
 import ./form { Form }
@@ -33,22 +33,61 @@ pub fn sample_catalog(limits: Limits = roomy) -> Catalog {
   }
 }
 
+// A board's members have names, as companies do, and a company has a board too.
+pub fn list_catalog(limits: Limits = roomy) -> Catalog {
+  registries: List<Registry> = [
+    Registry {
+      name: "business",
+      limits,
+      services: [
+        service("company", "code", "name board", "grant permit"),
+        service("role", "code person", "role", "grant"),
+      ],
+    },
+    Registry {
+      name: "tax",
+      limits,
+      services: [
+        service("payer", "vat_number", "code board", "grant"),
+        service("turnover", "code year", "turnover", "grant"),
+      ],
+    },
+    Registry { name: "people", limits, services: [service("person", "person", "name", "grant")] },
+    Registry {
+      name: "archive",
+      limits,
+      services: [service("card", "person", "name code", "grant")],
+    },
+  ]
+  lists = Map<Text, ListField>.of_pairs([
+    ("board", ListField { item: "person", shares: ["code"], max_rows: 3 }),
+    ("years", ListField { item: "year", shares: ["code"] }),
+    ("subsidiaries", ListField { item: "code" }),
+  ])
+  Catalog.new(registries, lists) catch e { panic("{e}") }
+}
+
 pub fn service(name: Str, needs: Str, gives: Str, purposes: Str) -> Service {
   Service { name, needs: words(needs), gives: words(gives), purposes: words(purposes) }
 }
 
-pub fn lookup_named(name: Str) -> Lookup {
-  sample_catalog().lookups.first_where(lookup => lookup.name == name) else panic("no such lookup")
+pub fn lookup_named(name: Str, catalog: Catalog = sample_catalog()) -> Lookup {
+  catalog.lookups.first_where(lookup => lookup.name == name) else panic("no such lookup")
 }
 
 fn words(text: Str) -> List<Text> { text.words().map(word => Text(word)) }
 
-// Reads "code=10 year=2026".
+// Reads "code=10 year=2026 board=[P1,P2]".
 pub fn key(text: Str) -> Key {
   text.words().map(word => {
     (field, value) = word.cut('=')
-    Pair { field, value: :text(value else panic("a pair has an =")) }
+    Pair { field, value: value_of(value else panic("a pair has an =")) }
   })
+}
+
+fn value_of(text: Str) -> Value {
+  items = text.strip_prefix("[")?.strip_suffix("]") else return :text(text)
+  :list(words(items.replace(",", " ")))
 }
 
 pub fn fields(text: Str) -> Map<Text, Value> { facts.by_field(key(text)) }
@@ -58,8 +97,8 @@ pub fn sample_form(known: Str, wanted: Str, purpose: Str = "grant") -> Form {
 }
 
 // Gives the dossier a lookup's answer for its key. An empty text stands for "no record".
-pub fn answer(edit dossier: Dossier, name: Str, record: Str) {
-  lookup = lookup_named(name)
+pub fn answer(edit dossier: Dossier, name: Str, record: Str, catalog: Catalog = sample_catalog()) {
+  lookup = lookup_named(name, catalog)
   own = dossier.key_for(lookup) else panic("the form lacks an identifier")
   reply: Answer = if record.is_empty() { :no_record } else { :record(fields(record)) }
   dossier.receive(lookup, Map.of_pairs([(own, reply)]))
