@@ -42,9 +42,9 @@ pub fn Batch.new(take lookup: Lookup) -> Batch {
 // Adds a form's question, unless that would take the batch past `room` keys or the registry's
 // limit.
 pub fn Batch.add(edit self, dossier: Dossier, room: Int) -> Bool {
-  proved require @lookup.purposes.has(dossier.form.purpose)
+  proved require dossier.form.is_allowed(@lookup)
   proved require every need in @lookup.needs { dossier.has(need) }
-  claim if result { @lookup.purposes.has(dossier.form.purpose) } else { identical(self, old self) }
+  claim if result { dossier.form.is_allowed(@lookup) } else { identical(self, old self) }
 
   // All that it adds is this form's own key.
   claim every key, _ in @queries { (old @queries).has(key) or dossier.key_for(@lookup) == key }
@@ -63,9 +63,7 @@ pub fn Batch.add(edit self, dossier: Dossier, room: Int) -> Bool {
     and result == ((old @queries).has(own) or old @queries.size < min(room, @lookup.max_batch))
 
   purpose = dossier.form.purpose
-  if not @lookup.permits(purpose) {
-    panic("a lookup was planned that the purpose doesn't permit")
-  }
+  if not dossier.form.may_make(@lookup) { panic("a lookup was planned that the form may not make") }
 
   key = dossier.key_for(@lookup) else panic("a lookup was planned without its identifiers")
   if edit @queries.get(key) is some(purposes) {

@@ -264,7 +264,7 @@ pub spec fn Dossier.keeps_to(self, catalog: Catalog) -> Bool {
 }
 
 pub spec fn Dossier.may_use(self, catalog: Catalog, id: LookupId) -> Bool {
-  catalog.lookups.get(id) is some(lookup) and lookup.purposes.has(@form.purpose)
+  catalog.lookups.get(id) is some(lookup) and @form.is_allowed(lookup)
 }
 
 // The lookup is permitted, the form has its identifiers, and it has had no final answer.

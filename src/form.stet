@@ -1,7 +1,7 @@
-// An application form, as it arrives.
+// An application form, as it arrives, and its rows, each of which is filled as a form of its own.
 import json { Json }
 import time
-import ./catalog { Lists }
+import ./catalog { ListField, Lists, Lookup }
 import ./facts { Value }
 
 pub data Form {
@@ -9,8 +9,76 @@ pub data Form {
   purpose: Text,
   known: Map<Text, Value>,
   wanted: List<Text>,
-  deadline: Duration,         // counted from when the form is read
-  cross_check: Bool = false,  // ask every permitted source, and not just one
+  deadline: Duration,                   // counted from when the form is read
+  cross_check: Bool = false,            // ask every permitted source, and not just one
+  each: Map<Text, List<Text>> = Map(),  // for a list, the fields that are wanted of each item
+  row: Row? = none,
+}
+
+// Makes a form the row of one item in a list. Its id is that item, which it knows as `item_field`.
+pub data Row { list: Text, item_field: Text }
+
+// The row for one item of the list that has this name.
+pub fn Form.row_for(self, name: Str, list: ListField, item: Str) -> Form {
+  require @each.has(name)
+  claim result.id == item and result.row == Row { list: name, item_field: list.item }
+  claim result.wanted == @each[name] and result.each.is_empty()
+  claim result.purpose == @purpose
+    and result.deadline == @deadline
+    and result.cross_check == @cross_check
+
+  // It knows its item and the `with` fields that this form states, and nothing else.
+  claim result.known.get(list.item) is some(:text(own)) and own == item
+  claim every field: Text {
+    if field != list.item {
+      result.known.get(field) == if list.shares.has(field) { @known.get(field) } else { none }
+    }
+  }
+
+  var known = Map<Text, Value>()
+  for field in list.shares {
+    if @known.get(field) is some(value) { known[field] = value }
+  }
+
+  known[list.item] = :text(item)
+  Form {
+    id: item,
+    purpose: @purpose,
+    known,
+    wanted: @each[name],
+    deadline: @deadline,
+    cross_check: @cross_check,
+    row: Row { list: name, item_field: list.item },
+  }
+}
+
+// Whether this is a row, and has that field from its form.
+pub fn Form.shares(self, field: Str) -> Bool {
+  @row is some(row) and field != row.item_field and @known.has(field)
+}
+
+// A key of only shared values says nothing of a row's item, so the row would get the form's facts.
+pub fn Form.counts_as_route(self, lookup: Lookup) -> Bool {
+  claim result == @is_subject_of(lookup)
+
+  @row is none or lookup.needs.any(need => not @shares(need))
+}
+
+pub fn Form.may_make(self, lookup: Lookup) -> Bool {
+  claim result == @is_allowed(lookup)
+
+  lookup.permits(@purpose) and @counts_as_route(lookup)
+}
+
+// A row's key has its item, or something that the row has to find.
+pub spec fn Form.is_subject_of(self, lookup: Lookup) -> Bool {
+  if @row is some(row) {
+    any need in lookup.needs { need == row.item_field or not @known.has(need) }
+  }
+}
+
+pub spec fn Form.is_allowed(self, lookup: Lookup) -> Bool {
+  lookup.purposes.has(@purpose) and @is_subject_of(lookup)
 }
 
 // A line of input, before it's checked against the catalog's lists.

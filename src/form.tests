@@ -1,4 +1,5 @@
 import ./catalog { ListField }
+import ./samples { fields, sample_form, sample_row }
 
 const lists = Map<Text, ListField>.of_pairs([("board", ListField { item: "person" })])
 
@@ -50,4 +51,13 @@ test "a list of any other shape rejects the form" {
 test "without lists, a value is only said to be a string" {
   line = with_board(each("7", `["P1"]`))
   expect parse(line, 7, Lists()) fails Rejection { error: `"known.*": must be a string`, .. }
+}
+
+test "a row knows its item and the shared values that its form states, and nothing else" {
+  form = sample_form("code=10 name=Kask person=P9 board=[P1]", "board")
+  expect sample_row(form, "board", "P1", "name").form.known == fields("code=10 person=P1")
+  expect sample_row(form, "subsidiaries", "11", "name").form.known == fields("code=11")
+
+  uncoded = sample_form("vat_number=EE10", "board")
+  expect sample_row(uncoded, "board", "P1", "name").form.known == fields("person=P1")
 }

@@ -220,17 +220,17 @@ fn prospects_of(catalog: Catalog, dossier: Dossier) -> Prospects {
   claim is_reach(catalog, dossier, :permitted, result.permitted)
   claim is_reach(catalog, dossier, :possible, result.possible)
 
-  purpose = dossier.form.purpose
+  form = dossier.form
   Prospects {
     slow: routes.reach_of(catalog, dossier, lookup => {
-      lookup.permits(purpose)
+      form.may_make(lookup)
         and dossier.outcomes.get(lookup.id) is none | some(:unanswered | :timed_out)
     }),
     owed: routes.reach_of(catalog, dossier, lookup => {
-      lookup.permits(purpose) and not dossier.is_answered(lookup.id)
+      form.may_make(lookup) and not dossier.is_answered(lookup.id)
     }),
-    permitted: routes.reach_of(catalog, dossier, lookup => lookup.permits(purpose)),
-    possible: routes.reach_of(catalog, dossier, _ => true),
+    permitted: routes.reach_of(catalog, dossier, lookup => form.may_make(lookup)),
+    possible: routes.reach_of(catalog, dossier, lookup => form.counts_as_route(lookup)),
   }
 }
 
@@ -262,7 +262,7 @@ pub proof fn a_timeout_is_called_one(
   field: Str,
 ) {
   require dossier.keeps_to(catalog)
-  require catalog.lookups.has(lookup) and lookup.purposes.has(dossier.form.purpose)
+  require catalog.lookups.has(lookup) and dossier.form.is_allowed(lookup)
   require dossier.outcomes.get(lookup.id) == :timed_out and lookup.gives.has(field)
   require every need in lookup.needs { dossier.has(need) }
   claim if report_on(catalog, dossier).fields.get(field) is some(:missing(gap)) {
@@ -278,14 +278,14 @@ spec fn is_among(lookups: Lookups, dossier: Dossier, lookup: Lookup) -> Bool {
     :slow => is_owed(dossier, lookup)
       and dossier.outcomes.get(lookup.id) is not some(:unavailable | :refused)
     :owed => is_owed(dossier, lookup)
-    :permitted => lookup.purposes.has(dossier.form.purpose)
-    :possible => true
+    :permitted => dossier.form.is_allowed(lookup)
+    :possible => dossier.form.is_subject_of(lookup)
   }
 }
 
 // The form may have this lookup, and the registry has given neither a record nor "no record".
 spec fn is_owed(dossier: Dossier, lookup: Lookup) -> Bool {
-  lookup.purposes.has(dossier.form.purpose)
+  dossier.form.is_allowed(lookup)
     and dossier.outcomes.get(lookup.id) is not some(:found | :no_record)
 }
 

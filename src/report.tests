@@ -65,3 +65,10 @@ test "a list is only disputed by one with other items" {
   expect (report.fields["board"] is :disputed(_)) == is_disputed
   expect report.disagreements.has("board") == is_disputed
 }
+
+test "a lookup by shared values alone is no route for a row" {
+  catalog = samples.list_catalog()
+  var row = samples.sample_row(sample_form("code=10", "board"), "board", "P1", "name board")
+  for lookup in ["person", "card"] { answer(edit row, lookup, "", catalog) }
+  expect report_on(catalog, row).fields.values() == [Entry.missing(:no_record), :missing(:no_route)]
+}

@@ -207,7 +207,7 @@ fn is_on_offer(
 }
 
 fn is_open(dossier: Dossier, lookup: Lookup) -> Bool {
-  lookup.permits(dossier.form.purpose) and not dossier.is_settled(lookup.id)
+  dossier.form.may_make(lookup) and not dossier.is_settled(lookup.id)
 }
 
 fn is_ready(dossier: Dossier, lookup: Lookup) -> Bool {
@@ -263,7 +263,7 @@ fn add_routes(
   is_usable: fn(Lookup) -> Bool,
 ) {
   proved require every lookup in catalog.lookups {
-    if is_usable(lookup) { lookup.purposes.has(dossier.form.purpose) }
+    if is_usable(lookup) { dossier.form.is_allowed(lookup) }
   }
 
   claim every id in steps { (old steps).has(id) or dossier.may_ask(catalog, id) }
@@ -310,16 +310,14 @@ pub fn cross_checks(catalog: Catalog, form: Form) -> Set<LookupId> {
 fn upstream_of(catalog: Catalog, form: Form, target: Str) -> List<Bool> {
   claim result.size == catalog.lookups.size
   claim every id, lookup in catalog.lookups {
-    if result[id] { lookup.purposes.has(form.purpose) }
+    if result[id] { form.is_allowed(lookup) }
   }
 
   var is_upstream = List.filled(catalog.lookups.size, false), pending: List<Text> = [target]
   while pending.pop() is some(field) {
     for id in catalog.givers_of(field) {
       lookup = catalog.lookups[id]
-      if is_upstream[id] or not lookup.permits(form.purpose) or lookup.needs.has(target) {
-        continue
-      }
+      if is_upstream[id] or not form.may_make(lookup) or lookup.needs.has(target) { continue }
 
       is_upstream[id] = true
       for need in lookup.needs {

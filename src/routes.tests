@@ -1,6 +1,8 @@
 import ./catalog { Registry }
 import ./form { Form }
-import ./samples { answer, lookup_named, roomy, sample_catalog, sample_form, service }
+import ./samples {
+  answer, list_catalog, lookup_named, roomy, sample_catalog, sample_form, sample_row, service,
+}
 
 // Names the next steps, while the registries in `down` are down.
 fn plan(dossier: Dossier, down: Str = "", catalog: Catalog = sample_catalog()) -> Text {
@@ -80,4 +82,25 @@ test "a circle in the catalog is no route" {
   ])
   expect plan(opened("a=1", "goal"), "r", catalog) == "direct"
   expect plan(opened("b=1", "goal"), "", catalog) == ""
+}
+
+test "a row never asks by its shared values alone, whatever else is down" {
+  catalog = list_catalog()
+  form = sample_form("code=10", "board")
+  row = sample_row(form, "board", "P1", "name role")
+  expect plan(row, "", catalog) == "role person"
+  expect plan(row, "people archive", catalog) == "role person card"
+
+  checked = sample_row(Form { ..form, cross_check: true }, "board", "P1", "name")
+  expect plan(checked, "", catalog) == "person card"
+}
+
+test "a row may ask by its item, or by a `with` field that it found for itself" {
+  catalog = list_catalog()
+  subsidiary = sample_row(sample_form("code=10", "subsidiaries"), "subsidiaries", "11", "name")
+  expect plan(subsidiary, "", catalog) == "company"
+
+  var member = sample_row(sample_form("vat_number=EE10", "board"), "board", "P1", "board")
+  answer(edit member, "card", "code=12", catalog)
+  expect plan(member, "", catalog) == "company"
 }

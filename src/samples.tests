@@ -108,3 +108,9 @@ pub fn text_of(value: Value) -> Text {
   :text(text) = value else panic("it's a list")
   text
 }
+
+// The row for one item of a list in `list_catalog`.
+pub fn sample_row(take form: Form, list: Str, item: Str, wanted: Str) -> Dossier {
+  form.each[list] = words(wanted)
+  Dossier.new(form.row_for(list, list_catalog().lists[list], item))
+}
