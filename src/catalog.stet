@@ -48,6 +48,8 @@ pub data ListField {
 
 pub ListField is Json { shares as "with" }
 
+pub fn ListField.items_with_rows(self, items: [Text]) -> [Text] { items.first_items(@max_rows) }
+
 pub type Lists = Map<Text, ListField>
 
 // A service, with what the worker has to know about its registry.

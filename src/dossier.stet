@@ -75,6 +75,12 @@ pub fn Dossier.value(self, field: Str) -> read Value? {
   (try @findings.first_where(finding => finding.pair.field == field)).pair.value
 }
 
+// The items of the value that's used for a list.
+pub fn Dossier.items(self, list: Str) -> [Text]? {
+  :list(items) = try @value(list) else panic("a list's value is checked as it's read")
+  items
+}
+
 pub fn Dossier.has(self, field: Str) -> Bool {
   claim result
     == (@form.known.has(field) or any finding in @findings { finding.pair.field == field })

@@ -2,10 +2,17 @@
 import json { Json }
 import ./dossier { Outcome, Sourced }
 import ./facts { Chain, Value }
-import ./report { Entry, Report }
+import ./report { Entry, FullReport, Report, Rows }
 
 pub data WrittenReport is Json {
   id: Text,
+  fields: Map<Text, WrittenField>,
+  disagreements: Map<Text, List<WrittenSource>>,
+  lookups: Map<Text, Outcome>,
+}
+
+pub data WrittenRow {
+  item: Text,
   fields: Map<Text, WrittenField>,
   disagreements: Map<Text, List<WrittenSource>>,
   lookups: Map<Text, Outcome>,
@@ -16,63 +23,108 @@ pub data WrittenField {
   value: Value? = none,
   chain: List<Link>? = none,
   unheard: List<Text>? = none,
+  rows: List<WrittenRow>? = none,
+  rows_left_out: Size? = none,
 }
 
 pub data WrittenSource { value: Value, chain: List<Link> }
 
-// A value from the form has the source "form" and no key. A lookup's source has a slash in it.
+// A value from the form has the source "form" and no key, and a row's item has the source "list". A
+// lookup's source has a slash in it.
 pub data Link { field: Text, value: Value, source: Text, key: Map<Text, Value>? = none }
 
-pub fn encode(report: Report) -> Text {
-  // The line has the report's own statuses, values, chains and unheard lookups, and nothing else.
+pub fn encode(report: FullReport) -> Text {
+  // The line has the report's own statuses, values, chains, unheard lookups and rows, and nothing
+  // else.
   claim any written: WrittenReport { json.spells(result, written) and written.shows(report) }
 
-  json.encode(written_report(report))
+  json.encode_deep(written_report(report)) catch _ { panic("a row has no rows of its own") }
 }
 
-fn written_report(report: Report) -> WrittenReport {
+fn written_report(report: FullReport) -> WrittenReport {
   claim result.shows(report)
 
+  own = report.own
   WrittenReport {
-    id: report.id,
-    fields: Map.of_pairs(
-      report.fields.map((field, entry) => (field, written_field(entry, report.unheard.get(field))))
-    ),
-    disagreements: Map.of_pairs(report.disagreements.map((field, sources) => {
-      (field, sources.map(source => written_source(source)))
+    id: own.id,
+    fields: Map.of_pairs(own.fields.map((field, entry) => {
+      (field, written_field(entry, own.unheard.get(field), none).with_rows(report.rows.get(field)))
     })),
-    lookups: report.lookups,
+    disagreements: written_disagreements(own, none),
+    lookups: own.lookups,
   }
 }
 
-fn written_field(entry: Entry, unheard: read List<Text>?) -> WrittenField {
-  claim result.shows(entry) and result.unheard == unheard
+fn WrittenField.with_rows(take self, rows: read Rows?) -> WrittenField {
+  claim identical(result, WrittenField {
+    ..old self,
+    rows: result.rows,
+    rows_left_out: result.rows_left_out,
+  })
+
+  claim result.shows_rows(rows)
+
+  WrittenField {
+    ..self,
+    rows: rows.map(all => all.reports.map(row => written_row(row, all.item_field))),
+    rows_left_out: if rows is some(all) and all.left_out > 0 { all.left_out } else { none },
+  }
+}
+
+fn written_row(row: Report, item_field: Str) -> WrittenRow {
+  claim result.shows(row, item_field)
+
+  WrittenRow {
+    item: row.id,
+    fields: Map.of_pairs(row.fields.map((field, entry) => {
+      (field, written_field(entry, row.unheard.get(field), item_field))
+    })),
+    disagreements: written_disagreements(row, item_field),
+    lookups: row.lookups,
+  }
+}
+
+fn written_field(entry: Entry, unheard: read List<Text>?, item_field: Str?) -> WrittenField {
+  claim result.shows(entry, item_field) and result.unheard == unheard and result.shows_rows(none)
 
   match entry {
     :filled(source) => WrittenField {
       status: "filled",
       value: source.value,
-      chain: links(source.chain),
+      chain: links(source.chain, item_field),
       unheard,
     }
     :disputed(source) => WrittenField {
       status: "disputed",
       value: source.value,
-      chain: links(source.chain),
+      chain: links(source.chain, item_field),
       unheard,
     }
     :missing(gap) => WrittenField { status: gap.name, unheard }
   }
 }
 
-fn written_source(source: Sourced) -> WrittenSource {
-  WrittenSource { value: source.value, chain: links(source.chain) }
+fn written_disagreements(report: Report, item_field: Str?) -> Map<Text, List<WrittenSource>> {
+  claim show_disagreements(result, report, item_field)
+
+  Map.of_pairs(report.disagreements.map((field, sources) => {
+    (field, sources.map(source => written_source(source, item_field)))
+  }))
 }
 
-fn links(chain: Chain) -> List<Link> {
-  claim show_chain(result, chain)
+fn written_source(source: Sourced, item_field: Str?) -> WrittenSource {
+  WrittenSource { value: source.value, chain: links(source.chain, item_field) }
+}
 
-  given = chain.given.map(pair => Link { field: pair.field, value: pair.value, source: "form" })
+fn links(chain: Chain, item_field: Str?) -> List<Link> {
+  claim show_chain(result, chain, item_field)
+
+  given = chain.given.map(pair => Link {
+    field: pair.field,
+    value: pair.value,
+    source: if item_field == pair.field { "list" } else { "form" },
+  })
+
   given + chain.steps.map(step => Link {
     field: step.pair.field,
     value: step.pair.value,
@@ -81,47 +133,81 @@ fn links(chain: Chain) -> List<Link> {
   })
 }
 
-spec fn WrittenReport.shows(self, report: Report) -> Bool {
-  @id == report.id
-    and @lookups == report.lookups
-    and (every field, _ in @fields { report.fields.has(field) })
-    and (every field, entry in report.fields {
-      @fields.get(field) is some(written)
-        and written.shows(entry)
-        and written.unheard == report.unheard.get(field)
-    })
-    and (every field, _ in @disagreements { report.disagreements.has(field) })
-    and every field, sources in report.disagreements {
-      @disagreements.get(field) is some(written) and show_sources(written, sources)
-    }
+spec fn WrittenReport.shows(self, report: FullReport) -> Bool {
+  own = report.own
+  @id == own.id
+    and @lookups == own.lookups
+    and show_fields(@fields, own, none)
+    and (every field, written in @fields { written.shows_rows(report.rows.get(field)) })
+    and show_disagreements(@disagreements, own, none)
 }
 
-spec fn WrittenField.shows(self, entry: Entry) -> Bool {
+spec fn WrittenField.shows_rows(self, rows: Rows?) -> Bool {
+  if rows is some(all) {
+    (@rows_left_out else 0) == all.left_out
+      and @rows_left_out != 0
+      and @rows is some(written)
+      and written.size == all.reports.size
+      and every at, row in all.reports { written[at].shows(row, all.item_field) }
+  } else {
+    @rows is none and @rows_left_out is none
+  }
+}
+
+spec fn WrittenRow.shows(self, row: Report, item_field: Str) -> Bool {
+  opaque
+  @item == row.id
+    and @lookups == row.lookups
+    and show_fields(@fields, row, item_field)
+    and (every _, written in @fields { written.rows is none and written.rows_left_out is none })
+    and show_disagreements(@disagreements, row, item_field)
+}
+
+spec fn show_fields(fields: Map<Text, WrittenField>, report: Report, item_field: Str?) -> Bool {
+  (every field, _ in fields { report.fields.has(field) }) and every field, entry in report.fields {
+    fields.get(field) is some(written)
+      and written.shows(entry, item_field)
+      and written.unheard == report.unheard.get(field)
+  }
+}
+
+spec fn WrittenField.shows(self, entry: Entry, item_field: Str?) -> Bool {
   opaque
   match entry {
     :filled(source) | :disputed(source) => @status
         == (if entry is :filled(_) { "filled" } else { "disputed" })
       and @value == source.value
       and @chain is some(links)
-      and show_chain(links, source.chain)
+      and show_chain(links, source.chain, item_field)
     :missing(gap) => @status == gap.name and @value is none and @chain is none
   }
 }
 
-spec fn show_sources(written: [WrittenSource], sources: [Sourced]) -> Bool {
+spec fn show_disagreements(
+  listed: Map<Text, List<WrittenSource>>,
+  report: Report,
+  item_field: Str?,
+) -> Bool {
+  (every field, _ in listed { report.disagreements.has(field) })
+    and every field, sources in report.disagreements {
+      listed.get(field) is some(written) and show_sources(written, sources, item_field)
+    }
+}
+
+spec fn show_sources(written: [WrittenSource], sources: [Sourced], item_field: Str?) -> Bool {
   written.size == sources.size and every at, source in sources {
-    written[at].value == source.value and show_chain(written[at].chain, source.chain)
+    written[at].value == source.value and show_chain(written[at].chain, source.chain, item_field)
   }
 }
 
-spec fn show_chain(links: [Link], chain: Chain) -> Bool {
+spec fn show_chain(links: [Link], chain: Chain, item_field: Str?) -> Bool {
   opaque
   links.size == chain.given.size + chain.steps.size
     and (every at, pair in chain.given {
       link = links[at]
       link.field == pair.field
         and link.value == pair.value
-        and link.source == "form"
+        and link.source == (if item_field == pair.field { "list" } else { "form" })
         and link.key is none
     })
     and every at, step in chain.steps {

@@ -1,4 +1,6 @@
 // Decides what a form is told about each field, from whatever its dossier holds.
+part report_rows
+
 import ./catalog { Catalog, Lookup }
 import ./dossier { Dossier, Outcome, Sourced }
 import ./facts { Chain, Value }

@@ -12,7 +12,7 @@ import ./form { Form, Rejection }
 import ./outbox { Outbox }
 import ./output
 import ./registry
-import ./report { Report }
+import ./report { FullReport, Report }
 import ./worker { Call, Ticket, Worker }
 
 // Calls are started and deadlines are checked after at most this many events.
@@ -88,9 +88,9 @@ fn handle_events(take worker: Worker) -> Summary {
 
 fn write_reports(reports: Map<Ticket, Report>) {
   claim Outbox.add.calls.size == reports.size
-  claim every _, report in reports { Outbox.add(output.encode(report)) called }
+  claim every _, report in reports { Outbox.add(output.encode(FullReport { own: report })) called }
 
-  for _, report in reports { Outbox.add(output.encode(report)) }
+  for _, report in reports { Outbox.add(output.encode(FullReport { own: report })) }
 }
 
 // Waits for events, and returns an empty list if `wake` comes first.

@@ -3,7 +3,7 @@ import ./catalog { Limits }
 import ./dossier { Answer }
 import ./facts { Key, Value }
 import ./output
-import ./report { Gap }
+import ./report { FullReport, Gap }
 import ./samples { fields, roomy, sample_catalog, sample_form, text_of }
 
 // Drives a worker by hand. It keeps the calls that are under way, and every report.
@@ -348,7 +348,8 @@ data Reading is Json { fields: Map<Text, FieldReading> }
 data FieldReading { status: Text, unheard: List<Text>? }
 
 fn read_fields(report: Report) -> Map<Text, FieldReading> {
-  (json.try_decode<Reading>(output.encode(report)) else panic("it isn't a report")).fields
+  (json.try_decode<Reading>(output.encode(FullReport { own: report }))
+    else panic("it isn't a report")).fields
 }
 
 fn Edge.is_silent(self) -> Bool { @conduct is :times_out | :refuses }
