@@ -87,6 +87,7 @@ data Written<Known> {
   purpose: Text,
   known: Known,
   wanted: List<Text>,
+  each: Map<Text, List<Text>> = Map(),
   deadline: time.Milliseconds,
   cross_check: Bool = false,
 } where deadline >= 0s, "deadline_ms can't be negative"
@@ -118,12 +119,12 @@ fn read_form(text: [u8], lists: Lists) -> Form {
   if lists.is_empty() {
     written = json.decode_strict<Written<Texts>>(text)
     known = Map.of_pairs(written.known.map((field, value) => (field, Value.text(value))))
-    return written.form(known)
+    return written.form(known, lists)
   }
 
   written = json.decode_strict<Written<Map<Text, Value>>>(text)
   known = Map.of_pairs(written.known.map((field, value) => (field, stated(field, value, lists))))
-  written.form(known)
+  written.form(known, lists)
 }
 
 fn stated(field: Str, value: Value, lists: Lists) -> Value {
@@ -134,7 +135,13 @@ fn stated(field: Str, value: Value, lists: Lists) -> Value {
   }
 }
 
-fn Written.form<Known>(take self, take known: Map<Text, Value>) -> Form {
+fn Written.form<Known>(take self, take known: Map<Text, Value>, lists: Lists) -> Form {
+  for name, _ in @each {
+    if not (lists.has(name) and @wanted.has(name)) {
+      fail Flaw { message: "each: {name} must be a wanted list" }
+    }
+  }
+
   Form {
     id: @id,
     purpose: @purpose,
@@ -142,6 +149,7 @@ fn Written.form<Known>(take self, take known: Map<Text, Value>) -> Form {
     wanted: @wanted,
     deadline: @deadline,
     cross_check: @cross_check,
+    each: @each,
   }
 }
 

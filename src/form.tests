@@ -61,3 +61,18 @@ test "a row knows its item and the shared values that its form states, and nothi
   uncoded = sample_form("vat_number=EE10", "board")
   expect sample_row(uncoded, "board", "P1", "name").form.known == fields("person=P1")
 }
+
+test "`each` may only name a list that's wanted" {
+  (name, declared) = each(("board", lists), ("name", lists), ("name", Lists()))
+  line = sample.replace("500", `500,"each":{"` + name + `":[]}`)
+  expect parse(line, 7, declared) fails Rejection {
+    error: "each: {name} must be a wanted list",
+    ..,
+  }
+}
+
+expect parse(
+  sample.replace("500", `500,"row":{"list":"board","item_field":"code"}`),
+  7,
+  lists,
+) fails Rejection { .. }

@@ -12,7 +12,7 @@ import ./form { Form, Rejection }
 import ./outbox { Outbox }
 import ./output
 import ./registry
-import ./report { FullReport, Report }
+import ./report { FullReport }
 import ./worker { Call, Ticket, Worker }
 
 // Calls are started and deadlines are checked after at most this many events.
@@ -86,11 +86,11 @@ fn handle_events(take worker: Worker) -> Summary {
   summary
 }
 
-fn write_reports(reports: Map<Ticket, Report>) {
+fn write_reports(reports: Map<Ticket, FullReport>) {
   claim Outbox.add.calls.size == reports.size
-  claim every _, report in reports { Outbox.add(output.encode(FullReport { own: report })) called }
+  claim every _, report in reports { Outbox.add(output.encode(report)) called }
 
-  for _, report in reports { Outbox.add(output.encode(FullReport { own: report })) }
+  for _, report in reports { Outbox.add(output.encode(report)) }
 }
 
 // Waits for events, and returns an empty list if `wake` comes first.

@@ -1,6 +1,6 @@
 // Schedules the lookups of all open forms. It's told what has happened and when, and says which
 // calls to make and which forms are done. It does no waiting of its own.
-part worker_batching, worker_terms
+part worker_batching, worker_rows, worker_terms
 
 import sorted { SortedMap, SortedSet }
 import ./batch { Batch, Reply, is_question_of }
@@ -9,14 +9,18 @@ import ./dossier { Dossier, Fault, Outcome }
 import ./facts { Key }
 import ./form { Form }
 import ./health { Health, Standing }
-import ./report { Report }
+import ./report { FullReport }
 import ./routes
 import ./throttle { Throttle }
 
-// Identifies an open form, whatever its id. Tickets sort by deadline, and then by arrival.
-pub data Ticket { deadline: MonotonicTime, serial: Int }
+// Identifies an open form or row, whatever its id. Tickets sort by deadline, and then by the form's
+// arrival, with each form ahead of its rows.
+pub data Ticket { deadline: MonotonicTime, form_serial: Int, serial: Int }
 
 pub Ticket is Ordered
+
+fn Ticket.is_row(self) -> Bool { @serial != @form_serial }
+fn Ticket.of_form(self) -> Ticket { Ticket { ..self, serial: @form_serial } }
 
 type OpenForm {
   dossier: Dossier,
@@ -57,16 +61,18 @@ fn RegistryState.standing(self, now: MonotonicTime) -> Standing {
 pub type Call { pub readonly batch: Batch, tickets: List<Ticket> }
   claim every at, ticket in @tickets { not @tickets[..at].has(ticket) }
 
-pub data Work { calls: List<Call>, reports: Map<Ticket, Report> }
+pub data Work { calls: List<Call>, reports: Map<Ticket, FullReport> }
 
 pub type Worker {
   catalog: Catalog,
   registries: List<RegistryState>,
   lines: List<Line>,  // one for each lookup
   forms: SortedMap<Ticket, OpenForm>,
-  alarms: Alarms = SortedSet.new(),      // those of the open forms
-  closed: Map<Ticket, Dossier> = Map(),  // those that `advance` has yet to report
-  accepted: Int = 0,
+  alarms: Alarms = SortedSet.new(),       // those of the open forms
+  closed: Map<Ticket, Dossier> = Map(),   // those that `advance` has yet to report
+  families: Map<Ticket, Family> = Map(),  // by the form's ticket
+  finishing: Set<Ticket> = Set(),         // the families that `close_families` has yet to look at
+  accepted: Int = 0,                      // forms and rows
 }
   claim @forms.is_valid()
   // A form is open or closed and not both, and its ticket is never given out again.
@@ -132,11 +138,26 @@ pub fn Worker.accept(edit self, take form: Form, arrived: MonotonicTime) {
 
   claim identical(@registries, old @registries)
 
-  ticket = Ticket { deadline: arrived + form.deadline, serial: @accepted }
-  @accepted += 1
+  ticket = Ticket { deadline: arrived + form.deadline, form_serial: @accepted, serial: @accepted }
   hurries_at = if form.cross_check { none } else { arrived + form.deadline / 2 }
+  if not form.each.is_empty() { @families[ticket] = Family {} }
+  @admit(ticket, form, hurries_at, arrived)
+  @open_rows(ticket, arrived)
+  @close_families()
+}
+
+fn Worker.admit(
+  edit self,
+  ticket: Ticket,
+  take form: Form,
+  hurries_at: MonotonicTime?,
+  now: MonotonicTime,
+) {
+  proved require ticket.serial == @accepted
+
+  @accepted += 1
   _ = @forms.put(ticket, OpenForm { dossier: Dossier.new(form), hurries_at })
-  @replan(ticket, arrived)
+  @replan(ticket, now)
 }
 
 pub fn Worker.finish_call(edit self, call: Call, reply: Reply, now: MonotonicTime) {
@@ -183,6 +204,9 @@ pub fn Worker.finish_call(edit self, call: Call, reply: Reply, now: MonotonicTim
     if not @forms.has(ticket) { continue }  // It has been closed already.
     @pass_on(ticket, call.batch, reply, now)
   }
+
+  for ticket in call.tickets { @open_rows(ticket, now) }
+  @close_families()
 }
 
 fn Worker.pass_on(edit self, ticket: Ticket, batch: Batch, reply: Reply, now: MonotonicTime) {
@@ -239,7 +263,7 @@ pub fn Worker.advance(edit self, now: MonotonicTime) -> Work {
   claim every ticket, made in result.reports {
     any dossier: Dossier {
       (old self).may_report(ticket, dossier)
-        and identical(made, report.report_on(@catalog, dossier))
+        and identical(made.own, report.report_on(@catalog, dossier))
     }
   }
 
@@ -256,13 +280,14 @@ pub fn Worker.advance(edit self, now: MonotonicTime) -> Work {
   spec at_start = self
   @close_until(now)
   @ring_alarms(now)
+  @close_families()
   proof questions_are_the_same(at_start, self)
   calls = @start_calls(now)
   Work { calls, reports: @take_reports() }
 }
 
 // Reports every open form as if its deadline had come.
-pub fn Worker.stop(edit self) -> Map<Ticket, Report> {
+pub fn Worker.stop(edit self) -> Map<Ticket, FullReport> {
   claim every ticket: Ticket {
     @accounts_for(old self, result, ticket) and @owes(ticket) is none
   }
@@ -270,7 +295,7 @@ pub fn Worker.stop(edit self) -> Map<Ticket, Report> {
   claim every ticket, made in result {
     any dossier: Dossier {
       (old self).may_report(ticket, dossier)
-        and identical(made, report.report_on(@catalog, dossier))
+        and identical(made.own, report.report_on(@catalog, dossier))
     }
   }
 
@@ -297,20 +322,26 @@ fn Worker.close_until(edit self, end: MonotonicTime?) {
   }
 }
 
-fn Worker.take_reports(edit self) -> Map<Ticket, Report> {
+fn Worker.take_reports(edit self) -> Map<Ticket, FullReport> {
   claim identical(@forms, old @forms) and @closed.is_empty()
   claim every ticket, _ in result { (old @closed).has(ticket) }
 
   // Each report is made from its own form's dossier.
   claim every ticket, dossier in old @closed {
     result.get(ticket) is some(made)
-      and identical(made, report.report_on(@catalog, dossier))
-      and made.id == dossier.form.id
+      and identical(made.own, report.report_on(@catalog, dossier))
+      and made.own.id == dossier.form.id
   }
 
   // Each dossier is freed as its report is made, since a flood of forms can close at once.
-  var reports = Map<Ticket, Report>(), closed = replace(edit @closed, Map())
-  for ticket, dossier in take closed { reports[ticket] = report.report_on(@catalog, dossier) }
+  var reports = Map<Ticket, FullReport>(), closed = replace(edit @closed, Map())
+  var rows = take_rows(edit closed)
+  for ticket, dossier in take closed {
+    own_rows = rows.swap_remove(ticket) else []
+    reports[ticket] = report.full_report(@catalog, dossier, own_rows)
+  }
+
+  if not rows.is_empty() { panic("a row is closed with its form") }
   reports
 }
 
@@ -346,14 +377,20 @@ fn OpenForm.set_alarm(edit self, ticket: Ticket, time: MonotonicTime?, edit alar
   @alarm = time
 }
 
-// Puts a form in the lines that it now needs and takes it out of the rest, or else closes it.
+// Puts a form in the lines that it now needs and takes it out of the rest. If it's done, it's
+// closed, or left to be closed with its family.
 fn Worker.replan(edit self, ticket: Ticket, now: MonotonicTime) {
   proved require @forms.has(ticket)
   claim @keeps(old self, ticket)
   claim every other: Ticket { other == ticket or @leaves_alone(old self, other) }
   claim every id: LookupId { not @awaits(ticket, id) or (old self).awaits(ticket, id) }
 
-  if @reroute(ticket, now) { @close(ticket) }
+  is_done = @reroute(ticket, now)
+  if edit @families.get(ticket.of_form()) is some(family) {
+    if family.note_progress(ticket, is_done) { @finishing.add(ticket.of_form()) }
+  } else if is_done {
+    @close(ticket)
+  }
 }
 
 // Returns true if the form has nothing left to wait for.
@@ -538,6 +575,7 @@ fn Worker.close(edit self, ticket: Ticket) {
   open.leave_lines(ticket, Set(), edit @lines)
   open.set_alarm(ticket, none, edit @alarms)
   @closed[ticket] = open.dossier
+  _ = @families.swap_remove(ticket)
 }
 
 // Notes the lookups that are still in line, or an unfinished cross-check would look finished.

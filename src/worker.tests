@@ -3,7 +3,7 @@ import ./catalog { Limits }
 import ./dossier { Answer }
 import ./facts { Key, Value }
 import ./output
-import ./report { FullReport, Gap }
+import ./report { Gap, Report }
 import ./samples { fields, roomy, sample_catalog, sample_form, text_of }
 
 // Drives a worker by hand. It keeps the calls that are under way, and every report.
@@ -27,7 +27,7 @@ fn Bench.wait(edit self, time: Duration) -> List<Text> {
   @now = @now + time
   work = @worker.advance(@now)
   @calls.extend(work.calls)
-  @reports.extend(work.reports.values())
+  @reports.extend(work.reports.map((_, report) => report.own))
   work.calls.map(call => {
     "{call.batch.lookup.name} {call.batch.queries.map((key, _) => text_of(key[0].value)).join(" ")}"
   })

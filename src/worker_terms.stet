@@ -27,11 +27,11 @@ spec fn Worker.leaves_alone(self, earlier: Worker, ticket: Ticket) -> Bool {
 spec fn Worker.accounts_for(
   self,
   earlier: Worker,
-  reports: Map<Ticket, Report>,
+  reports: Map<Ticket, FullReport>,
   ticket: Ticket,
 ) -> Bool {
   if reports.get(ticket) is some(report) {
-    earlier.owes(ticket)?.form.id == report.id and @owes(ticket) is none
+    earlier.owes(ticket)?.form.id == report.own.id and @owes(ticket) is none
   } else {
     @keeps(earlier, ticket)
   }
