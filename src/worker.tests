@@ -12,6 +12,7 @@ type Bench {
   now: MonotonicTime,
   calls: List<Call> = [],
   reports: List<Report> = [],
+  full_reports: List<FullReport> = [],  // the same, with their rows
 }
 
 fn Bench.new(limits: Limits = roomy) -> Bench {
@@ -28,6 +29,7 @@ fn Bench.wait(edit self, time: Duration) -> List<Text> {
   work = @worker.advance(@now)
   @calls.extend(work.calls)
   @reports.extend(work.reports.map((_, report) => report.own))
+  @full_reports.extend(work.reports.values())
   work.calls.map(call => {
     "{call.batch.lookup.name} {call.batch.queries.map((key, _) => text_of(key[0].value)).join(" ")}"
   })
@@ -44,11 +46,13 @@ fn Bench.answer(edit self, records: [Str]) {
 }
 
 // The value of each report's first field, or why it has none.
-fn Bench.results(self) -> List<Text> {
-  @reports.map(report => match report.fields.values()[0] {
+fn Bench.results(self) -> List<Text> { @reports.map(result_of) }
+
+fn result_of(report: Report) -> Text {
+  match report.fields.values()[0] {
     :filled(source) | :disputed(source) => text_of(source.value)
     :missing(gap) => Text(gap.name)
-  })
+  }
 }
 
 test "each step of several forms goes in one call" {
