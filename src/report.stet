@@ -5,7 +5,7 @@ import ./catalog { Catalog, Lookup }
 import ./dossier { Dossier, Outcome, Sourced }
 import ./facts { Chain, Value }
 import ./routes { Reach }
-import ./unheard
+import ./unheard { Silence }
 
 // A field is `disputed` if sources disagree about it, or about an identifier in its chain.
 pub type Entry = filled(Sourced) | disputed(Sourced) | missing(Gap)

@@ -26,6 +26,7 @@ fn rows_of(catalog: Catalog, dossier: Dossier, name: Str, items: [Text], rows: [
 
   list = catalog.lists[name]
   shown = list.items_with_rows(items)
+  silences = silences_of(catalog, dossier)
   var reports = List<Report>()
   for row in rows {
     if row.form.row?.list != name { continue }
@@ -33,9 +34,54 @@ fn rows_of(catalog: Catalog, dossier: Dossier, name: Str, items: [Text], rows: [
       panic("a row is for its own item")
     }
 
-    reports.push(report_on(catalog, row))
+    reports.push(row_report(catalog, dossier, silences, row))
   }
 
   if reports.size != shown.size { panic("each of the first items has a row") }
   Rows { item_field: list.item, reports, left_out: items.size - shown.size }
+}
+
+fn silences_of(catalog: Catalog, dossier: Dossier) -> List<Silence> {
+  if not dossier.form.cross_check { return [] }
+  unheard.silences(catalog, dossier, prospects_of(catalog, dossier).owed)
+}
+
+// A row is reported as a form of its own would be, except that its form's doubts about a shared
+// value mark the fields that rest on that value. `silences` are the form's.
+fn row_report(catalog: Catalog, dossier: Dossier, silences: [Silence], row: Dossier) -> Report {
+  proved require row.keeps_to(catalog)
+
+  Report { id, fields: own_fields, unheard: own_doubts, disagreements: listed, lookups } =
+    take report_on(catalog, row)
+  var fields = Map<Text, Entry>(), doubts = Map<Text, List<Text>>()
+  for field, entry in take own_fields {
+    links = shared_links(row, entry)
+    sources =
+      in_catalog_order(catalog, own_doubts.get(field) else [], unheard.bearing_on(silences, links))
+    if not sources.is_empty() { doubts[field] = sources }
+    fields[field] = entry.marked(links.given.any(pair => dossier.contradicts(pair)))
+  }
+
+  Report { id, fields, unheard: doubts, disagreements: listed, lookups }
+}
+
+// The part of an entry's chain that the row has from its form.
+fn shared_links(row: Dossier, entry: Entry) -> Chain {
+  (:filled(source) | :disputed(source)) = entry else return Chain { given: [], steps: [] }
+  Chain { given: source.chain.given.filter(pair => row.form.shares(pair.field)), steps: [] }
+}
+
+fn Entry.marked(take self, is_disputed: Bool) -> Entry {
+  match take self {
+    :filled(source) => if is_disputed { :disputed(source) } else { :filled(source) }
+    other => other
+  }
+}
+
+// Merges two lists of sources that are each in the catalog's order.
+fn in_catalog_order(catalog: Catalog, own: [Text], inherited: [Text]) -> List<Text> {
+  if inherited.is_empty() { return copy own }
+  catalog.lookups
+    .map(lookup => lookup.source)
+    .filter(source => own.has(source) or inherited.has(source))
 }
