@@ -1,5 +1,5 @@
 import json { Json }
-import ./catalog { Limits }
+import ./catalog { Limits, ListField, Lists }
 import ./dossier { Answer }
 import ./facts { Key, Value }
 import ./output
@@ -234,6 +234,12 @@ fn closure(edges: [Edge], counts: fn(Edge) -> Bool) -> Set<Letter> {
 // Runs one form to its end. Each edge is a registry of its own, which always behaves the same way.
 // With `hangs`, a call that times out only does so after the form's deadline.
 fn play(edges: [Edge], take form: Form, hangs: Bool = false) -> Report {
+  play_with_rows(edges, form, hangs).own
+}
+
+// The catalog also has a list of `b`s, whose rows share `a` and `c`.
+fn play_with_rows(edges: [Edge], take form: Form, hangs: Bool = false) -> FullReport {
+  lists = Lists.of_pairs([("list", ListField { item: "b", shares: ["a", "c"] })])
   var registries = List<catalog.Registry>()
   for at, edge in edges {
     purposes = if edge.is_permitted { "grant" } else { "permit" }
@@ -241,15 +247,15 @@ fn play(edges: [Edge], take form: Form, hangs: Bool = false) -> Report {
     registries.push(catalog.Registry { name: "r{at}", limits: roomy, services })
   }
 
-  var bench = Bench { worker: Worker.new(Catalog.new(registries)), now: Clock.monotonic() }
+  var bench = Bench { worker: Worker.new(Catalog.new(registries, lists)), now: Clock.monotonic() }
   bench.worker.accept(form, bench.now)
   while bench.reports.is_empty() {
     while bench.calls.first()?.batch is some(batch) {
       edge = edges[batch.lookup.registry]
       expect edge.is_permitted
       match edge.conduct {
-        :answers => bench.answer(["a=1 b=1 c=1 d=1 e=1"])
-        :differs => bench.answer(["a=2 b=2 c=2 d=2 e=2"])
+        :answers => bench.answer(List.filled(batch.queries.size, "a=1 b=1 c=1 d=1 e=1"))
+        :differs => bench.answer(List.filled(batch.queries.size, "a=2 b=2 c=2 d=2 e=2"))
         :has_no_record =>
           bench.reply(:answered(Map.of(batch.queries.keys(), key => (key, Answer.no_record))))
         :times_out if hangs => _ = bench.calls.remove(0)
@@ -261,7 +267,7 @@ fn play(edges: [Edge], take form: Form, hangs: Bool = false) -> Report {
     _ = bench.wait((bench.worker.next_wake() else bench.now) - bench.now)
   }
 
-  bench.reports[0]
+  bench.full_reports[0]
 }
 
 test "in any catalog, a field is filled if a permitted route works, or else says why not" (

@@ -1,5 +1,8 @@
 import ./catalog { Limits }
-import ./samples { list_catalog, roomy, sample_form }
+import ./dossier { Answer }
+import ./facts { Value }
+import ./report { Report }
+import ./samples { list_catalog, roomy, sample_form, text_of }
 
 fn Bench.with_lists(limits: Limits = roomy) -> Bench {
   Bench { worker: Worker.new(list_catalog(limits)), now: Clock.monotonic() }
@@ -120,4 +123,151 @@ test "a row may want a list, but gets no rows for it" {
   expect bench.wait(0s) == [] and bench.boards() == [""]
   row = bench.full_reports[0].rows["subsidiaries"].reports[0]
   expect row.fields["board"] is :filled(source) and source.value == :list(["P1"])
+}
+
+// ## Generated catalogs
+
+fn lettered_form(known: Str, wanted: Str, of_each: Letters, cross_check: Bool) -> Form {
+  wanted_of_each = sample_form("", names(of_each)).wanted
+  Form {
+    ..sample_form("{known} list=[1]", "{wanted} list"),
+    each: Map.of_pairs([("list", wanted_of_each)]),
+    cross_check,
+  }
+}
+
+test "in any catalog, a row is filled as its own form would be, had no lookup only shared values" (
+  edges: Edges,
+  wanted: Letters,
+  cross_check: Bool,
+) {
+  hangs = each(false, true)
+  form = lettered_form("a=1 b=2 d=1", "", wanted, cross_check)
+  row = play_with_rows(edges, form, hangs).rows["list"].reports[0]
+
+  // This edge leads nowhere, and keeps the names of those after it.
+  useless = Edge { needs: [:a], gives: [:a], is_permitted: false, conduct: :answers }
+  others = edges.map(edge => if edge.needs.all(need => need is :a) { useless } else { edge })
+  expect row
+    == play(others, Form { ..sample_form("a=1 b=1", names(wanted)), id: "1", cross_check }, hangs)
+}
+
+test "in any catalog, a row's field names each silence that could hide a dispute, its form's too" (
+  edges: Edges,
+  wanted: Letters,
+  of_each: Letters,
+) {
+  form = lettered_form("a=1 c=1", names(wanted), of_each, cross_check: true)
+  report = play_with_rows(edges, form)
+  row = report.rows["list"].reports[0]
+  silent = List.filled_by(edges.size, at => "r{at}/ask").filter(source => {
+    [row.lookups.get(source), report.own.lookups.get(source)].any(
+      outcome => outcome?.is_answer == false
+    )
+  })
+
+  for name, entry in row.fields {
+    unheard = row.unheard.get(name) else []
+    expect unheard == silent.filter(source => unheard.has(source))
+    if entry is not :filled(_) { continue }
+
+    rerun = play_with_rows(with_dissent(edges, at => not unheard.has("r{at}/ask")), form)
+    expect rerun.rows["list"].reports[0].fields[name] is :filled(_)
+  }
+}
+
+// ## Generated crowds, whose calls end in any order
+
+// The boards overlap, one is empty and one is too large for each member to have a row.
+fn board_of(code: Value) -> List<Text> {
+  if code == :text("0") {
+    []
+  } else if code == :text("1") {
+    ["P2", "P1"]
+  } else {
+    ["P1", "P3", "P2", "P4"]
+  }
+}
+
+// Each name is the identifier that it was looked up by, so a leak shows.
+fn reply_with_boards(batch: Batch, ending: Ending) -> Reply {
+  :answered(plain) = reply_to(batch, ending) else return reply_to(batch, ending)
+  :answered(Map.of(plain.keys(), key => {
+    (
+      key,
+      Answer.record(Map.of_pairs([
+        ("name", key[0].value),
+        ("board", Value.list(board_of(key[0].value))),
+      ])),
+    )
+  }))
+}
+
+fn check_rows(form: Form, report: FullReport) {
+  code = form.known["code"]
+  expect report.own.lookups.all((source, _) => source == "business/company")
+  expect report.own.disagreements.is_empty()
+  if report.own.fields["name"] is :filled(source) { expect source.value == code }
+  expect report.rows.has("board") == (report.own.fields["board"] is :filled(_))
+
+  rows = report.rows.get("board") else return
+  expect rows.reports.map(row => row.id) == board_of(code).first_items(3)
+  expect rows.reports.size + rows.left_out == board_of(code).size
+  for row in rows.reports {
+    expect row.disagreements.is_empty() and not row.lookups.has("business/company")
+    expect (row.fields["name"] is :filled(_)) == row.lookups.values().has(:found)
+    if form.purpose == "permit" {
+      expect row.lookups.is_empty() and result_of(row) == "not_permitted"
+    } else {
+      expect [row.id, "timed_out", "unavailable"].has(result_of(row))
+    }
+  }
+}
+
+test "however calls overlap and end, each item gets its own row, in one report that's on time" (
+  steps: Steps,
+) {
+  var bench =
+    Bench.with_lists(Limits { max_batch: 2, max_concurrent: 2, max_calls: 3, period: 100ms })
+  var forms = List<Form>(), deadlines = List<MonotonicTime>()
+  for step in steps + List.filled(10, Step.pause(true)) {
+    var time = 20ms
+    match step {
+      :arrive(code, is_grant, is_hurried, cross_check) => {
+        form = Form {
+          ..board_form("code={code}", "name board"),
+          id: "{forms.size}",
+          purpose: if is_grant { "grant" } else { "permit" },
+          deadline: if is_hurried { 90ms } else { 1s },
+          cross_check,
+        }
+
+        forms.push(form)
+        deadlines.push(bench.now + form.deadline)
+        bench.worker.accept(form, bench.now)
+      }
+      :end_call(place, ending) => if not bench.calls.is_empty() {
+        call = bench.calls.remove(Int(place) % bench.calls.size)
+        bench.worker.finish_call(call, reply_with_boards(call.batch, ending), bench.now)
+      }
+      :pause(is_long) => if is_long { time = 100ms }
+    }
+
+    _ = bench.wait(time)
+    for id in 0..4 {
+      expect bench.calls.count(call => call.batch.lookup.registry == id) <= 2
+    }
+
+    for at, form in forms {
+      count = bench.reports.count(report => report.id == form.id)
+      expect count == 1 or (count == 0 and bench.now < deadlines[at])
+    }
+  }
+
+  expect bench.worker.is_idle()
+    and bench.worker.families.is_empty()
+    and bench.reports.size == forms.size
+  for report in bench.full_reports {
+    check_rows(forms[report.own.id.to_int() else panic("it is a position")], report)
+  }
 }
