@@ -11,8 +11,8 @@ import threading
 # For each lookup, the records by their key's values, in the order of the key's field names.
 RECORDS = {
     "/business/company": {
-        ("10000001",): {"name": "Kask OÜ", "address_id": "A1"},
-        ("10000002",): {"name": "Tamm ja Pojad AS", "address_id": "A2"},
+        ("10000001",): {"name": "Kask OÜ", "address_id": "A1", "board": ["P1", "P2", "P3"]},
+        ("10000002",): {"name": "Tamm ja Pojad AS", "address_id": "A2", "board": ["P3"]},
     },
     "/tax/vat": {
         ("10000001",): {"vat_number": "EE100000001"},
@@ -22,7 +22,16 @@ RECORDS = {
         ("EE100000001",): {"name": "Kask OÜ", "address_id": "A1"},
         ("EE100000002",): {"name": "Tamm AS", "address_id": "A2"},
     },
-    "/tax/turnover": {("10000001", "2026"): {"turnover": "412000"}},
+    "/tax/turnover": {
+        ("10000001", "2024"): {"turnover": "298000"},
+        ("10000001", "2025"): {"turnover": "355000"},
+        ("10000001", "2026"): {"turnover": "412000"},
+    },
+    "/people/person": {
+        ("P1",): {"name": "Mari Kask"},
+        ("P2",): {"name": "Jaan Kask"},
+        ("P3",): {"name": "Liis Tamm"},
+    },
     "/land/address": {("A1",): {"address": "Pikk 1, Tallinn"}, ("A2",): {"address": "Lai 2, Tartu"}},
 }
 

@@ -2,6 +2,7 @@
 // against the catalog's permissions and limits, which are written out again here.
 import json { Json }
 import server/scenarios { FakeResponse, PeerRequest, Peers, peer_address }
+import ./facts { Value }
 import ./main
 import ./output { WrittenReport }
 
@@ -11,13 +12,14 @@ pub table Office | max_batch: Int | max_concurrent: Int | max_calls: Int {
   business       | 3              | 2                   | 5
   tax            | 10             | 1                   | 10
   land           | 5              | 2                   | 10
+  people         | 4              | 2                   | 10
 }
 
 const latency_ms = 30
 
 // Every value names the company that it belongs to, so a leak shows. The company "none" has no
 // records, and the tax board has another name and address for "moved".
-pub fn record_of(source: Str, key: Map<Text, Text>) -> Map<Text, Text>? {
+pub fn record_of(source: Str, key: Map<Text, Text>) -> Map<Text, Value>? {
   company = key.get("code") else key.values()[0].cut(':').1 else return none
   if company == "none" { return none }
 
@@ -30,16 +32,20 @@ pub fn record_of(source: Str, key: Map<Text, Text>) -> Map<Text, Text>? {
     "tax/vat" => [("vat_number", "vat:{company}")]
     "tax/turnover" => [("turnover", "turnover {key["year"]}:{company}")]
     "land/address" => [("address", "street of {key["address_id"]}")]
+    "people/person" => [("name", "name of {key["person"]}")]
     else => panic("there's no such lookup")
   }
 
-  Map.of_pairs(pairs + [("owner", "secret:{company}")])
+  var record = Map.of(pairs, ((field, value)) => (field, Value.text(value)))
+  record["owner"] = :text("secret:{company}")
+  record["board"] = :list(["chair:{company}", "clerk:{company}"])
+  record
 }
 
 data Queries is Json { queries: List<Query> }
 data Query { key: Map<Text, Text>, purposes: List<Text> }
 data Answers is Json { answers: List<Answer> }
-data Answer { key: Map<Text, Text>, status: Text, fields: Map<Text, Text>? }
+data Answer { key: Map<Text, Text>, status: Text, fields: Map<Text, Value>? }
 
 pub data Heard {
   source: Text,
@@ -109,7 +115,8 @@ pub fn with_registries(scene: fn()) {
   scenarios.run(main.main, autostart: false, files: [("catalog.json", catalog)], scene)
 }
 
-// A line of input, for a form that knows a company's code and the year.
+// A line of input, for a form that knows a company's code and the year. If it wants the board, it
+// asks for each member's name.
 pub fn form_line(
   id: Str,
   code: Str,
@@ -125,7 +132,8 @@ pub fn form_line(
     .put("wanted", wanted.words().map(word => Text(word)))
     .put("deadline_ms", deadline_ms)
     .put("cross_check", cross_check)
-  "{form.finish()}\n"
+  if not wanted.words().has("board") { return "{form.finish()}\n" }
+  "{form.object("each", json.object().put("board", ["name"])).finish()}\n"
 }
 
 pub fn reports_in(stdout: Str) -> List<WrittenReport> {

@@ -3,7 +3,7 @@
 import server/scenarios { Peers, run_command, set_peer }
 import ./facts { Value }
 import ./fake_registries { Office, Registries, form_line, record_of, reports_in, with_registries }
-import ./output { Link, WrittenReport }
+import ./output { Link, WrittenField, WrittenReport }
 import ./samples { text_of }
 
 with scenarios, Peers = Registries { checks_pace: false }
@@ -13,7 +13,7 @@ type Purpose = grant | permit | marketing
 data Applicant { company: Company, purpose: Purpose, is_hurried: Bool, cross_check: Bool }
 type Crowd = List<Applicant> where it.size <= 6
 
-const wanted = "name address turnover"
+const wanted = "name address turnover board"
 
 fn Applicant.code(self) -> Str {
   if @company is :unlisted { "none" } else { @company.name }
@@ -31,7 +31,7 @@ fn check_chain(applicant: Applicant, field: Str, value: Value, chain: [Link]) {
       expect applicant.may_use(link.source)
       expect key.all((name, identifier) => held.has((name, identifier)))
       texts = Map.of_pairs(key.map((name, identifier) => (name, text_of(identifier))))
-      expect record_of(link.source, texts)?.get(link.field) == text_of(link.value)
+      expect record_of(link.source, texts)?.get(link.field) == link.value
     } else {
       expect link.source == "form"
       expect text_of(link.value) == if link.field == "code" { applicant.code() } else { "2026" }
@@ -43,7 +43,24 @@ fn check_chain(applicant: Applicant, field: Str, value: Value, chain: [Link]) {
   expect chain.last() is some(last) and last.field == field and last.value == value
 }
 
+// Each member of the board has a row, with their own name or else a fault.
+fn check_rows(board: WrittenField) {
+  rows = board.rows else []
+  expect (board.value else :list([])) == :list(rows.map(row => row.item))
+  for row in rows {
+    name = row.fields["name"]
+    expect row.lookups.keys() == ["people/person"] and row.disagreements.is_empty()
+    if name.status == "filled" {
+      expect name.value == :text("name of {row.item}")
+      expect (name.chain else []).map(link => link.source) == ["list", "people/person"]
+    } else {
+      expect name.status is "timed_out" | "unavailable" and name.value is none
+    }
+  }
+}
+
 fn check_report(applicant: Applicant, report: WrittenReport) {
+  check_rows(report.fields["board"])
   expect report.fields.keys().join(" ") == wanted
   expect report.lookups.all((source, _) => applicant.may_use(source))
   expect applicant.company is :moved or report.disagreements.is_empty()
@@ -62,10 +79,10 @@ fn check_report(applicant: Applicant, report: WrittenReport) {
       }
       "no_record" => {
         expect applicant.company is :unlisted
-        routes: [Str] = if field == "turnover" {
-          ["tax/turnover"]
-        } else {
-          ["business/company", "tax/vat"]
+        routes: [Str] = match field[..] {
+          "turnover" => ["tax/turnover"]
+          "board" => ["business/company"]
+          else => ["business/company", "tax/vat"]
         }
 
         expect routes.all(

@@ -185,3 +185,41 @@ test "at SIGTERM, forms in calls and forms in line each get one report" {
     expect reports.all(report => report.fields["name"].status == "timed_out")
   })
 }
+
+const board_and_turnover = `{"id":"a","purpose":"grant","deadline_ms":2000,`
+  + `"known":{"code":"10","years":["2024","2025","2026"]},"wanted":["name","board","years"],`
+  + `"each":{"board":["name"],"years":["turnover"]}}`
+  + "\n"
+
+// The value of a field in each of a list's rows, or why it has none.
+fn column(report: WrittenReport, list: Str, field: Str) -> List<Text> {
+  rows = report.fields[list].rows else panic("the list has rows")
+  rows.map(row => row.fields[field].value.map(text_of) else row.fields[field].status)
+}
+
+test "a form gets each board member's name and three years' turnover, in one call for each" {
+  with_registries(() => {
+    [report] = fill(board_and_turnover) else panic("it gets one report")
+    expect report.fields["name"].value == :text("name:10")
+    expect column(report, "board", "name") == ["name of chair:10", "name of clerk:10"]
+    expect column(report, "years", "turnover")
+      == ["turnover 2024:10", "turnover 2025:10", "turnover 2026:10"]
+    expect report.lookups.keys() == ["business/company"]
+    expect Peers.heard.map(call => call.keys.size).sorted() == [1, 2, 3]
+  })
+}
+
+test "at SIGTERM, each row is reported with what it has" {
+  with_registries(() => {
+    set_peer("people", :stall)
+    process = start_command("catalog.json")
+    process.type_text(board_and_turnover)
+    wait(200ms)
+    process.signal(:term)
+    expect process.wait_for_exit(100ms) == 143
+
+    [report] = reports_in(process.stdout()) else panic("it gets one report")
+    expect column(report, "board", "name") == ["timed_out", "timed_out"]
+    expect column(report, "years", "turnover")[2] == "turnover 2026:10"
+  })
+}

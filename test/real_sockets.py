@@ -132,6 +132,27 @@ def test_an_error_counts_even_if_its_body_is_cut_off():
         assert json.loads(output)["lookups"] == {f"curt/{status}": outcome}, output
 
 
+def test_a_crowd_of_rows_and_one_very_long_list():
+    lists = {"plots": {"item": "plot", "with": ["code"], "max_rows": 20_000}}
+    with open("lists.json", "w") as file:
+        json.dump({"lists": lists, "registries": [registry_entry("cadastre", "plot", "address")]}, file)
+
+    plots = [[f"{number}.{at}" for at in range(size)] for number, size in enumerate([200_000] + [100] * 200)]
+    forms = [
+        {**json.loads(form_line(number, "plots")), "known": {"code": "1", "plots": own}, "each": {"plots": ["address"]}}
+        for number, own in enumerate(plots)
+    ]
+    output, _ = start("lists.json").communicate("".join(json.dumps(form) + "\n" for form in forms))
+    reports = sorted(map(json.loads, output.splitlines()), key=lambda report: int(report["id"]))
+    for own, report in zip(plots, reports, strict=True):
+        entry = report["fields"]["plots"]
+        addresses = [row["fields"]["address"]["value"] for row in entry["rows"]]
+        assert addresses == [f"address of {plot}" for plot in own[:20_000]]
+        assert entry["value"] == own and len(addresses) + entry.get("rows_left_out", 0) == len(own)
+
+    assert len(arrivals["cadastre"]) < 40_000 / 100, "the rows weren't batched"
+
+
 def feed(process, count):
     for number in range(count):
         process.stdin.write(form_line(number))
@@ -150,4 +171,5 @@ test_a_crowd_while_a_registry_is_down()
 test_no_forms_are_taken_while_nobody_reads_the_output()
 test_a_response_that_stalls_partway_is_a_timeout()
 test_an_error_counts_even_if_its_body_is_cut_off()
+test_a_crowd_of_rows_and_one_very_long_list()
 assert not violations, violations
