@@ -77,6 +77,12 @@ pub fn Dossier.value(self, field: Str) -> read Value? {
 
 // The items of the value that's used for a list.
 pub fn Dossier.items(self, list: Str) -> [Text]? {
+  claim if result is some(items) {
+    @value(list) is some(:list(own)) and own == items
+  } else {
+    not @has(list)
+  }
+
   :list(items) = try @value(list) else panic("a list's value is checked as it's read")
   items
 }
@@ -294,7 +300,10 @@ pub spec fn Dossier.keeps_up_with(self, earlier: Dossier, catalog: Catalog, id: 
 spec fn could_give(lookup: Lookup, finding: Finding) -> Bool {
   finding.source == lookup.source
     and lookup.gives.has(finding.pair.field)
-    and every pair in finding.key { lookup.needs.has(pair.field) }
+    and (every pair in finding.key { lookup.needs.has(pair.field) })
+    and every need in lookup.needs {
+      any pair in finding.key { pair.field == need }
+    }
 }
 
 // One source's word for a field.
@@ -312,6 +321,26 @@ pub spec fn Dossier.backs(self, field: Str, source: Sourced) -> Bool {
     and end is some(last)
     and last.field == field
     and last.value == source.value
+}
+
+// Whatever is looked up for a row comes from that row's own item.
+pub proof fn a_row_starts_from_its_item(
+  catalog: Catalog,
+  row: Dossier,
+  field: Str,
+  source: Sourced,
+) {
+  require row.keeps_to(catalog) and row.backs(field, source)
+  claim if row.form.row is some(own) and source.chain.steps.first() is some(step) {
+    any pair in step.key {
+      pair.field == own.item_field and facts.is_stated(row.form.known, pair)
+    }
+  }
+
+  first = source.chain.steps.first() else return
+  prove row.findings.has(first)
+  prove every pair in first.key { facts.is_stated(row.form.known, pair) }
+  prove any lookup in catalog.lookups { row.form.is_allowed(lookup) and could_give(lookup, first) }
 }
 
 // Whether the form or any registry has given another value for the pair's field.

@@ -7,6 +7,16 @@ pub Value is Json { tag = :untagged }
 
 // Returns the value without its repeats, or none if it has the wrong shape or an empty string.
 pub fn Value.checked(take self, is_list: Bool) -> Value? {
+  claim (result is not none) == match old self {
+    :text(text) => not is_list and text != ""
+    :list(items) => is_list and every item in items { item != "" }
+  }
+
+  claim if result is some(kept) { agree(kept, old self) }
+  claim if result is some(:list(items)) {
+    every at, item in items { not items[..at].has(item) }
+  }
+
   match take self {
     :text(text) => if is_list or text.is_empty() { none } else { :text(text) }
     :list(items) => if not is_list or items.has("") { none } else { :list(Set.of(items).keys()) }

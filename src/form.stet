@@ -21,19 +21,7 @@ pub data Row { list: Text, item_field: Text }
 // The row for one item of the list that has this name.
 pub fn Form.row_for(self, name: Str, list: ListField, item: Str) -> Form {
   require @each.has(name)
-  claim result.id == item and result.row == Row { list: name, item_field: list.item }
-  claim result.wanted == @each[name] and result.each.is_empty()
-  claim result.purpose == @purpose
-    and result.deadline == @deadline
-    and result.cross_check == @cross_check
-
-  // It knows its item and the `with` fields that this form states, and nothing else.
-  claim result.known.get(list.item) is some(:text(own)) and own == item
-  claim every field: Text {
-    if field != list.item {
-      result.known.get(field) == if list.shares.has(field) { @known.get(field) } else { none }
-    }
-  }
+  claim result.is_row_for(self, name, list, item)
 
   var known = Map<Text, Value>()
   for field in list.shares {
@@ -52,8 +40,32 @@ pub fn Form.row_for(self, name: Str, list: ListField, item: Str) -> Form {
   }
 }
 
+// The row has its form's terms. It knows its item and the `with` fields that the form states, and
+// nothing else.
+pub spec fn Form.is_row_for(self, form: Form, name: Str, list: ListField, item: Str) -> Bool {
+  opaque
+  @id == item
+    and @row is some(row)
+    and row.list == name
+    and row.item_field == list.item
+    and form.each.get(name) == @wanted
+    and @each.is_empty()
+    and @purpose == form.purpose
+    and @deadline == form.deadline
+    and @cross_check == form.cross_check
+    and @known.get(list.item) is some(:text(own))
+    and own == item
+    and every field: Text {
+      if field != list.item {
+        @known.get(field) == if list.shares.has(field) { form.known.get(field) } else { none }
+      }
+    }
+}
+
 // Whether this is a row, and has that field from its form.
 pub fn Form.shares(self, field: Str) -> Bool {
+  claim result == (@known.has(field) and @row?.item_field is some(own) and own != field)
+
   @row is some(row) and field != row.item_field and @known.has(field)
 }
 

@@ -12,6 +12,14 @@ pub fn full_report(catalog: Catalog, dossier: Dossier, rows: [Dossier]) -> FullR
   proved require dossier.keeps_to(catalog) and every row in rows { row.keeps_to(catalog) }
   claim identical(result.own, report_on(catalog, dossier))
 
+  // Just the lists that the form asked about, and has a value for, get rows.
+  claim every name: Text {
+    result.rows.has(name) == (dossier.form.each.has(name) and dossier.has(name))
+  }
+
+  claim every name, shown in result.rows { shown.accounts_for(catalog, dossier, name) }
+  claim result.draws_on(catalog, dossier, rows)
+
   var tables = Map<Text, Rows>()
   for name, _ in dossier.form.each {
     items = dossier.items(name) else continue
@@ -23,6 +31,9 @@ pub fn full_report(catalog: Catalog, dossier: Dossier, rows: [Dossier]) -> FullR
 
 fn rows_of(catalog: Catalog, dossier: Dossier, name: Str, items: [Text], rows: [Dossier]) -> Rows {
   proved require dossier.keeps_to(catalog) and every row in rows { row.keeps_to(catalog) }
+  proved require dossier.value(name) is some(:list(own)) and own == items
+  claim result.accounts_for(catalog, dossier, name)
+    and result.draws_on(catalog, dossier, name, rows)
 
   list = catalog.lists[name]
   shown = list.items_with_rows(items)
@@ -41,7 +52,130 @@ fn rows_of(catalog: Catalog, dossier: Dossier, name: Str, items: [Text], rows: [
   Rows { item_field: list.item, reports, left_out: items.size - shown.size }
 }
 
+// No item vanishes. Each of the first `max_rows` has its row, in order, and the rest are counted.
+spec fn Rows.accounts_for(self, catalog: Catalog, dossier: Dossier, name: Str) -> Bool {
+  catalog.lists.get(name) is some(list)
+    and dossier.value(name) is some(:list(items))
+    and @item_field == list.item
+    and @reports.size == min(items.size, list.max_rows)
+    and @reports.size + @left_out == items.size
+    and every at, report in @reports { report.id == items[at] }
+}
+
+pub spec fn FullReport.draws_on(self, catalog: Catalog, dossier: Dossier, rows: [Dossier]) -> Bool {
+  every name, shown in @rows { shown.draws_on(catalog, dossier, name, rows) }
+}
+
+// Each row's report is made from the dossier of that item's own row.
+spec fn Rows.draws_on(
+  self,
+  catalog: Catalog,
+  dossier: Dossier,
+  name: Str,
+  rows: [Dossier],
+) -> Bool {
+  every report in @reports {
+    any row in rows { report.is_on_row(catalog, dossier, name, row) }
+  }
+}
+
+// The report is the one that a form of its own would get, with the marks of its form's doubts.
+spec fn Report.is_on_row(
+  self,
+  catalog: Catalog,
+  dossier: Dossier,
+  name: Str,
+  row: Dossier,
+) -> Bool {
+  opaque
+  catalog.lists.get(name) is some(list)
+    and row.form.is_row_for(dossier.form, name, list, @id)
+    and row.keeps_to(catalog)
+    and @adds_doubts(report_on(catalog, row), catalog, dossier, row)
+}
+
+spec fn Report.adds_doubts(
+  self,
+  own: Report,
+  catalog: Catalog,
+  dossier: Dossier,
+  row: Dossier,
+) -> Bool {
+  opaque
+  @id == own.id
+    and identical(@disagreements, own.disagreements)
+    and identical(@lookups, own.lookups)
+    and (every field, _ in @fields { own.fields.has(field) })
+    and (every field, sources in @unheard { own.fields.has(field) and sources.size > 0 })
+    and every field, entry in own.fields {
+      @fields.get(field) is some(shown)
+        and is_marked(shown, entry, dossier, row)
+        and adds_unheard(
+          @unheard.get(field) else [],
+          own.unheard.get(field) else [],
+          entry,
+          catalog,
+          dossier,
+          row,
+        )
+    }
+}
+
+// A filled field is disputed if and only if the form's sources dispute a shared value in its chain.
+spec fn is_marked(shown: Entry, own: Entry, dossier: Dossier, row: Dossier) -> Bool {
+  opaque
+  if own is :filled(source) and any pair in source.chain.given {
+    row.form.shares(pair.field) and not is_unanimous(dossier, pair.field, pair.value)
+  } {
+    shown is :disputed(same) and same == source
+  } else {
+    shown == own
+  }
+}
+
+// A field keeps its own unheard lookups. If it rests on a shared value it may gain the form's, and
+// does gain each of those that gives that value.
+spec fn adds_unheard(
+  sources: [Text],
+  own: [Text],
+  entry: Entry,
+  catalog: Catalog,
+  dossier: Dossier,
+  row: Dossier,
+) -> Bool {
+  opaque
+  (every source in own { sources.has(source) })
+    and (every source in sources {
+      own.has(source)
+        or (dossier.form.cross_check
+          and unheard.was_unheard(catalog, dossier, source)
+          and entry is :filled(value) | :disputed(value)
+          and any pair in value.chain.given { row.form.shares(pair.field) })
+    })
+    and if dossier.form.cross_check and entry is :filled(value) | :disputed(value) {
+      every lookup in catalog.lookups {
+        every pair in value.chain.given {
+          if unheard.is_unheard(dossier, lookup)
+              and row.form.shares(pair.field)
+              and lookup.gives.has(pair.field) {
+            sources.has(lookup.source)
+          }
+        }
+      }
+    }
+}
+
+spec fn are_silences_of(silences: [Silence], catalog: Catalog, dossier: Dossier) -> Bool {
+  if dossier.form.cross_check {
+    unheard.are_silences(silences, catalog, dossier)
+  } else {
+    silences.is_empty()
+  }
+}
+
 fn silences_of(catalog: Catalog, dossier: Dossier) -> List<Silence> {
+  claim are_silences_of(result, catalog, dossier)
+
   if not dossier.form.cross_check { return [] }
   unheard.silences(catalog, dossier, prospects_of(catalog, dossier).owed)
 }
@@ -49,37 +183,87 @@ fn silences_of(catalog: Catalog, dossier: Dossier) -> List<Silence> {
 // A row is reported as a form of its own would be, except that its form's doubts about a shared
 // value mark the fields that rest on that value. `silences` are the form's.
 fn row_report(catalog: Catalog, dossier: Dossier, silences: [Silence], row: Dossier) -> Report {
-  proved require row.keeps_to(catalog)
+  proved require row.keeps_to(catalog) and are_silences_of(silences, catalog, dossier)
+  claim result.id == row.form.id
+    and result.adds_doubts(report_on(catalog, row), catalog, dossier, row)
 
-  Report { id, fields: own_fields, unheard: own_doubts, disagreements: listed, lookups } =
-    take report_on(catalog, row)
+  own = report_on(catalog, row)
   var fields = Map<Text, Entry>(), doubts = Map<Text, List<Text>>()
-  for field, entry in take own_fields {
-    links = shared_links(row, entry)
-    sources =
-      in_catalog_order(catalog, own_doubts.get(field) else [], unheard.bearing_on(silences, links))
+  for field, entry in own.fields {
+    invariant every done, _ in fields { own.fields.has(done) and not _rest.has(done) }
+    invariant every done, sources in doubts { fields.has(done) and sources.size > 0 }
+    invariant every done, plain in own.fields {
+      _rest.has(done) or (fields.get(done) is some(shown) and is_marked(shown, plain, dossier, row))
+    }
+
+    invariant every done, plain in own.fields {
+      _rest.has(done)
+        or adds_unheard(
+          doubts.get(done) else [],
+          own.unheard.get(done) else [],
+          plain,
+          catalog,
+          dossier,
+          row,
+        )
+    }
+
+    fields[field] = marked(entry, dossier, row)
+    sources = unheard_for(
+      own.unheard.get(field) else [],
+      entry,
+      catalog,
+      proof_only(dossier),
+      silences,
+      row,
+    )
     if not sources.is_empty() { doubts[field] = sources }
-    fields[field] = entry.marked(links.given.any(pair => dossier.contradicts(pair)))
   }
 
-  Report { id, fields, unheard: doubts, disagreements: listed, lookups }
+  Report { ..own, fields, unheard: doubts }
 }
 
-// The part of an entry's chain that the row has from its form.
-fn shared_links(row: Dossier, entry: Entry) -> Chain {
-  (:filled(source) | :disputed(source)) = entry else return Chain { given: [], steps: [] }
-  Chain { given: source.chain.given.filter(pair => row.form.shares(pair.field)), steps: [] }
+fn marked(entry: Entry, dossier: Dossier, row: Dossier) -> Entry {
+  claim is_marked(result, entry, dossier, row)
+
+  :filled(source) = entry else return entry
+  is_disputed =
+    source.chain.given.any(pair => row.form.shares(pair.field) and dossier.contradicts(pair))
+  if is_disputed { :disputed(source) } else { entry }
 }
 
-fn Entry.marked(take self, is_disputed: Bool) -> Entry {
-  match take self {
-    :filled(source) => if is_disputed { :disputed(source) } else { :filled(source) }
-    other => other
-  }
+// The row's `own` unheard lookups for an entry, and the form's for the shared values in its chain.
+fn unheard_for(
+  own: [Text],
+  entry: Entry,
+  catalog: Catalog,
+  dossier: ProofOnly<Dossier>,
+  silences: [Silence],
+  row: Dossier,
+) -> List<Text> {
+  proved require are_silences_of(silences, catalog, dossier)
+  proved require every source in own { unheard.was_unheard(catalog, row, source) }
+  claim adds_unheard(result, own, entry, catalog, dossier, row)
+
+  (:filled(value) | :disputed(value)) = entry else return copy own
+  links = Chain { given: value.chain.given.filter(pair => row.form.shares(pair.field)), steps: [] }
+  in_catalog_order(catalog, own, unheard.bearing_on(silences, links))
 }
 
 // Merges two lists of sources that are each in the catalog's order.
 fn in_catalog_order(catalog: Catalog, own: [Text], inherited: [Text]) -> List<Text> {
+  proved require every source in own {
+    any lookup in catalog.lookups { lookup.source == source }
+  }
+
+  proved require every source in inherited {
+    any lookup in catalog.lookups { lookup.source == source }
+  }
+
+  claim every source: Text {
+    result.has(source) == (own.has(source) or inherited.has(source))
+  }
+
   if inherited.is_empty() { return copy own }
   catalog.lookups
     .map(lookup => lookup.source)

@@ -9,15 +9,7 @@ pub data Silence { source: Text, fields: Set<Text> }
 
 // These are in the catalog's order. `owed` has what the unanswered lookups could have added.
 pub fn silences(catalog: Catalog, dossier: Dossier, owed: Reach) -> List<Silence> {
-  claim every silence in result { was_unheard(catalog, dossier, silence.source) }
-  claim every lookup in catalog.lookups {
-    if is_unheard(dossier, lookup) {
-      any silence in result {
-        silence.source == lookup.source
-          and every field in lookup.gives { silence.fields.has(field) }
-      }
-    }
-  }
+  claim are_silences(result, catalog, dossier)
 
   if dossier.outcomes.all((_, outcome) => outcome.is_answer) { return [] }
 
@@ -30,6 +22,18 @@ pub fn silences(catalog: Catalog, dossier: Dossier, owed: Reach) -> List<Silence
   }
 
   found
+}
+
+pub spec fn are_silences(found: [Silence], catalog: Catalog, dossier: Dossier) -> Bool {
+  (every silence in found { was_unheard(catalog, dossier, silence.source) })
+    and every lookup in catalog.lookups {
+      if is_unheard(dossier, lookup) {
+        any silence in found {
+          silence.source == lookup.source
+            and every field in lookup.gives { silence.fields.has(field) }
+        }
+      }
+    }
 }
 
 // The fields that a lookup gives, and those that the `checks` could have gone on to from there. Had
@@ -61,7 +65,7 @@ fn fields_after(
 // Names the silent lookups that could have led to another value for a link of the chain.
 pub fn bearing_on(silent: [Silence], chain: Chain) -> List<Text> {
   claim every source in result {
-    any silence in silent { silence.source == source }
+    any silence in silent { silence.source == source and silence.bears_on(chain) }
   }
 
   claim every silence in silent {

@@ -125,14 +125,14 @@ pub fn Worker.is_idle(self) -> Bool { @forms.is_empty() }
 pub fn Worker.accept(edit self, take form: Form, arrived: MonotonicTime) {
   // The form is owed a report under a new ticket, which has its deadline.
   claim every ticket: Ticket {
-    if ticket.serial == old @accepted and ticket.deadline == arrived + (old form).deadline {
-      (old self).owes(ticket) is none
+    if ticket.serial == old @accepted
+        and not ticket.is_row()
+        and ticket.deadline == arrived + (old form).deadline {
+      @has_opened(old self, ticket)
         and @owes(ticket) is some(dossier)
         and identical(dossier.form, old form)
-        and dossier.findings.is_empty()
-        and every id: LookupId { not dossier.is_settled(id) }
     } else {
-      @keeps(old self, ticket)
+      @keeps_or_opens_row(old self, ticket)
     }
   }
 
@@ -142,8 +142,7 @@ pub fn Worker.accept(edit self, take form: Form, arrived: MonotonicTime) {
   hurries_at = if form.cross_check { none } else { arrived + form.deadline / 2 }
   if not form.each.is_empty() { @families[ticket] = Family {} }
   @admit(ticket, form, hurries_at, arrived)
-  @open_rows(ticket, arrived)
-  @close_families()
+  @update_families([ticket], arrived)
 }
 
 fn Worker.admit(
@@ -154,6 +153,11 @@ fn Worker.admit(
   now: MonotonicTime,
 ) {
   proved require ticket.serial == @accepted
+  claim @has_opened(old self, ticket)
+    and @owes(ticket) is some(dossier)
+    and identical(dossier.form, old form)
+  claim every other: Ticket { other == ticket or @leaves_alone(old self, other) }
+  claim identical(@registries, old @registries)
 
   @accepted += 1
   _ = @forms.put(ticket, OpenForm { dossier: Dossier.new(form), hurries_at })
@@ -166,20 +170,26 @@ pub fn Worker.finish_call(edit self, call: Call, reply: Reply, now: MonotonicTim
     if call.tickets.has(ticket) and (old @forms).has(ticket) {
       @has_passed_on(old self, ticket, call.batch, reply)
     } else {
+      @keeps_or_opens_row(old self, ticket)
+    }
+  }
+
+  claim @has_ended(old self, call, now)
+
+  @take_reply(call, reply, now)
+  @update_families(call.tickets, now)
+}
+
+fn Worker.take_reply(edit self, call: Call, reply: Reply, now: MonotonicTime) {
+  claim every ticket: Ticket {
+    if call.tickets.has(ticket) and (old @forms).has(ticket) {
+      @has_passed_on(old self, ticket, call.batch, reply)
+    } else {
       @keeps(old self, ticket)
     }
   }
 
-  // The throttle is told that one call has ended, at this call's registry.
-  claim every id, state in @registries {
-    was = (old @registries)[id].throttle
-    if @catalog.lookups.get(call.batch.lookup.id)?.registry == id {
-      state.throttle.in_flight == was.in_flight - 1
-        and state.throttle.ended.items() == was.ended.items() + [now]
-    } else {
-      identical(state.throttle, was)
-    }
-  }
+  claim @has_ended(old self, call, now)
 
   lookup = @catalog.lookups[call.batch.lookup.id]
   edit registry = @registries[lookup.registry]
@@ -204,9 +214,6 @@ pub fn Worker.finish_call(edit self, call: Call, reply: Reply, now: MonotonicTim
     if not @forms.has(ticket) { continue }  // It has been closed already.
     @pass_on(ticket, call.batch, reply, now)
   }
-
-  for ticket in call.tickets { @open_rows(ticket, now) }
-  @close_families()
 }
 
 fn Worker.pass_on(edit self, ticket: Ticket, batch: Batch, reply: Reply, now: MonotonicTime) {
@@ -259,13 +266,8 @@ fn OpenForm.hear(edit self, catalog: Catalog, batch: Batch, reply: Reply) {
 pub fn Worker.advance(edit self, now: MonotonicTime) -> Work {
   claim every ticket: Ticket { @accounts_for(old self, result.reports, ticket) }
 
-  // Each report is made from all that its own form had learned, and nothing else.
-  claim every ticket, made in result.reports {
-    any dossier: Dossier {
-      (old self).may_report(ticket, dossier)
-        and identical(made.own, report.report_on(@catalog, dossier))
-    }
-  }
+  // Each report is made from all that its own form and rows had learned, and nothing else.
+  claim every ticket, made in result.reports { (old self).is_source_of(ticket, made) }
 
   // No form is kept waiting past its deadline.
   claim every ticket: Ticket { @owes(ticket) is none or ticket.deadline > now }
@@ -283,6 +285,7 @@ pub fn Worker.advance(edit self, now: MonotonicTime) -> Work {
   @close_families()
   proof questions_are_the_same(at_start, self)
   calls = @start_calls(now)
+  proof sources_are_the_same(at_start, self)
   Work { calls, reports: @take_reports() }
 }
 
@@ -292,14 +295,11 @@ pub fn Worker.stop(edit self) -> Map<Ticket, FullReport> {
     @accounts_for(old self, result, ticket) and @owes(ticket) is none
   }
 
-  claim every ticket, made in result {
-    any dossier: Dossier {
-      (old self).may_report(ticket, dossier)
-        and identical(made.own, report.report_on(@catalog, dossier))
-    }
-  }
+  claim every ticket, made in result { (old self).is_source_of(ticket, made) }
 
+  spec at_start = self
   @close_until(none)
+  proof sources_are_the_same(at_start, self)
   @take_reports()
 }
 
@@ -324,21 +324,26 @@ fn Worker.close_until(edit self, end: MonotonicTime?) {
 
 fn Worker.take_reports(edit self) -> Map<Ticket, FullReport> {
   claim identical(@forms, old @forms) and @closed.is_empty()
-  claim every ticket, _ in result { (old @closed).has(ticket) }
+  claim every ticket, _ in old @closed { result.has(ticket.of_form()) }
 
-  // Each report is made from its own form's dossier.
-  claim every ticket, dossier in old @closed {
-    result.get(ticket) is some(made)
-      and identical(made.own, report.report_on(@catalog, dossier))
-      and made.own.id == dossier.form.id
-  }
+  // Each report is made from the dossiers of its own form and rows.
+  claim every ticket, made in result { is_made_from(made, ticket, old @closed, @catalog) }
 
   // Each dossier is freed as its report is made, since a flood of forms can close at once.
   var reports = Map<Ticket, FullReport>(), closed = replace(edit @closed, Map())
   var rows = take_rows(edit closed)
+  spec forms = closed
+  spec all_rows = rows
   for ticket, dossier in take closed {
+    invariant every other, _ in all_rows { rows.has(other) or reports.has(other) }
+    invariant every other, own in rows { are_rows_of(other, own, old @closed) }
+    invariant every other, made in reports { is_made_from(made, other, old @closed, @catalog) }
+
     own_rows = rows.swap_remove(ticket) else []
-    reports[ticket] = report.full_report(@catalog, dossier, own_rows)
+    full = report.full_report(@catalog, dossier, own_rows)
+    prove are_rows_of(ticket, own_rows, old @closed)
+    prove is_made_from(full, ticket, old @closed, @catalog)
+    reports[ticket] = full
   }
 
   if not rows.is_empty() { panic("a row is closed with its form") }

@@ -17,13 +17,39 @@ spec fn Worker.keeps(self, earlier: Worker, ticket: Ticket) -> Bool {
   }
 }
 
+// The ticket is new, and its form or row has learned nothing yet.
+spec fn Worker.has_opened(self, earlier: Worker, ticket: Ticket) -> Bool {
+  earlier.owes(ticket) is none
+    and @owes(ticket) is some(dossier)
+    and dossier.findings.is_empty()
+    and every id: LookupId { not dossier.is_settled(id) }
+}
+
+// As `keeps`, unless the ticket is for a new row, which has the terms of its own form.
+spec fn Worker.keeps_or_opens_row(self, earlier: Worker, ticket: Ticket) -> Bool {
+  @keeps(earlier, ticket)
+    or (ticket.is_row()
+      and @has_opened(earlier, ticket)
+      and @owes(ticket) is some(row)
+      and @owes(ticket.of_form()) is some(own)
+      and is_row_of(row.form, own.form, @catalog))
+}
+
+spec fn is_row_of(row: Form, form: Form, catalog: Catalog) -> Bool {
+  opaque
+  row.row?.list is some(name)
+    and catalog.lists.get(name) is some(list)
+    and row.is_row_for(form, name, list, row.id)
+}
+
 // Nothing at all has changed for the form.
 spec fn Worker.leaves_alone(self, earlier: Worker, ticket: Ticket) -> Bool {
   identical(@forms.get(ticket), earlier.forms.get(ticket))
     and identical(@closed.get(ticket), earlier.closed.get(ticket))
 }
 
-// The form has either been given its report or is still owed it, and no report is made up.
+// The form has either been given its report or is still owed it, and no report is made up. A row is
+// only let go with its form's report.
 spec fn Worker.accounts_for(
   self,
   earlier: Worker,
@@ -31,15 +57,70 @@ spec fn Worker.accounts_for(
   ticket: Ticket,
 ) -> Bool {
   if reports.get(ticket) is some(report) {
-    earlier.owes(ticket)?.form.id == report.own.id and @owes(ticket) is none
+    not ticket.is_row() and earlier.owes(ticket)?.form.id == report.own.id and @owes(ticket) is none
   } else {
     @keeps(earlier, ticket)
+      or (ticket.is_row() and reports.has(ticket.of_form()) and @owes(ticket) is none)
   }
 }
 
 // The dossier has just what the form has learned, all of it from lookups that it may use.
 spec fn Worker.may_report(self, ticket: Ticket, dossier: Dossier) -> Bool {
   @owes(ticket) is some(own) and dossier.knows_the_same_as(own) and dossier.keeps_to(@catalog)
+}
+
+// The report is made from the dossier of this form, and from those of rows of its own.
+spec fn Worker.is_source_of(self, ticket: Ticket, made: FullReport) -> Bool {
+  opaque
+  any dossier: Dossier {
+    @may_report(ticket, dossier) and any rows: List<Dossier> {
+      @may_report_rows(ticket, rows)
+        and identical(made, report.full_report(@catalog, dossier, rows))
+    }
+  }
+}
+
+spec fn Worker.may_report_rows(self, ticket: Ticket, rows: [Dossier]) -> Bool {
+  every row in rows {
+    any own: Ticket {
+      own.is_row() and own.of_form() == ticket and @may_report(own, row)
+    }
+  }
+}
+
+spec fn is_made_from(
+  made: FullReport,
+  ticket: Ticket,
+  closed: Map<Ticket, Dossier>,
+  catalog: Catalog,
+) -> Bool {
+  not ticket.is_row()
+    and closed.get(ticket) is some(dossier)
+    and made.own.id == dossier.form.id
+    and any rows: List<Dossier> {
+      are_rows_of(ticket, rows, closed)
+        and identical(made, report.full_report(catalog, dossier, rows))
+    }
+}
+
+spec fn are_rows_of(ticket: Ticket, rows: [Dossier], closed: Map<Ticket, Dossier>) -> Bool {
+  every row in rows {
+    any own, dossier in closed {
+      own.is_row() and own.of_form() == ticket and identical(dossier, row)
+    }
+  }
+}
+
+// While forms and rows learn nothing, the same reports can be made of them.
+proof fn sources_are_the_same(earlier: Worker, later: Worker) {
+  require identical(later.catalog, earlier.catalog)
+    and every ticket: Ticket { later.keeps(earlier, ticket) }
+  claim every ticket, dossier in later.closed { earlier.may_report(ticket, dossier) }
+  claim every ticket: Ticket {
+    every rows: List<Dossier> {
+      if are_rows_of(ticket, rows, later.closed) { earlier.may_report_rows(ticket, rows) }
+    }
+  }
 }
 
 // ## Lines
@@ -97,6 +178,19 @@ spec fn Worker.has_counted(self, earlier: Worker, calls: [Call], now: MonotonicT
         == earlier.registries[id].throttle.in_flight
           + calls.count(call => call.batch.lookup.registry == id)
       and state.throttle.recent(now) == earlier.registries[id].throttle.recent(now)
+  }
+}
+
+// The throttle is told that one call has ended, at this call's registry.
+spec fn Worker.has_ended(self, earlier: Worker, call: Call, now: MonotonicTime) -> Bool {
+  every id, state in @registries {
+    earlier.registries.get(id)?.throttle is some(was)
+      and if @catalog.lookups.get(call.batch.lookup.id)?.registry == id {
+        state.throttle.in_flight == was.in_flight - 1
+          and state.throttle.ended.items() == was.ended.items() + [now]
+      } else {
+        identical(state.throttle, was)
+      }
   }
 }
 
