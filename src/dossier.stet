@@ -339,7 +339,6 @@ pub proof fn a_row_starts_from_its_item(
 
   first = source.chain.steps.first() else return
   prove row.findings.has(first)
-  prove every pair in first.key { facts.is_stated(row.form.known, pair) }
   prove any lookup in catalog.lookups { row.form.is_allowed(lookup) and could_give(lookup, first) }
 }
 

@@ -340,10 +340,7 @@ fn Worker.take_reports(edit self) -> Map<Ticket, FullReport> {
     invariant every other, made in reports { is_made_from(made, other, old @closed, @catalog) }
 
     own_rows = rows.swap_remove(ticket) else []
-    full = report.full_report(@catalog, dossier, own_rows)
-    prove are_rows_of(ticket, own_rows, old @closed)
-    prove is_made_from(full, ticket, old @closed, @catalog)
-    reports[ticket] = full
+    reports[ticket] = report.full_report(@catalog, dossier, own_rows)
   }
 
   if not rows.is_empty() { panic("a row is closed with its form") }
