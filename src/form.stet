@@ -4,16 +4,18 @@ import time
 import ./catalog { ListField, Lists, Lookup }
 import ./facts { Value }
 
+pub type Known = Map<Text, Value> where it.all((_, value) => value is not :text(""))
+
 pub data Form {
   id: Text,
   purpose: Text,
-  known: Map<Text, Value>,
+  known: Known,
   wanted: List<Text>,
   deadline: Duration,                   // counted from when the form is read
   cross_check: Bool = false,            // ask every permitted source, and not just one
   each: Map<Text, List<Text>> = Map(),  // for a list, the fields that are wanted of each item
   row: Row? = none,
-}
+} where deadline >= 0s
 
 // Makes a form the row of one item in a list. Its id is that item, which it knows as `item_field`.
 pub data Row { list: Text, item_field: Text }
@@ -94,17 +96,17 @@ pub spec fn Form.is_allowed(self, lookup: Lookup) -> Bool {
 }
 
 // A line of input, before it's checked against the catalog's lists.
-data Written<Known> {
+data Written<Stated> {
   id: Text,
   purpose: Text,
-  known: Known,
+  known: Stated,
   wanted: List<Text>,
   each: Map<Text, List<Text>> = Map(),
   deadline: time.Milliseconds,
   cross_check: Bool = false,
 } where deadline >= 0s, "deadline_ms can't be negative"
 
-Written<Known: Json> is Json { deadline as "deadline_ms" }
+Written<Stated: Json> is Json { deadline as "deadline_ms" }
 
 type Texts = Map<Text, Text>
   where it.all((_, value) => not value.is_empty()), "can't have an empty value"
@@ -147,7 +149,7 @@ fn stated(field: Str, value: Value, lists: Lists) -> Value {
   }
 }
 
-fn Written.form<Known>(take self, take known: Map<Text, Value>, lists: Lists) -> Form {
+fn Written.form<Stated>(take self, take known: Map<Text, Value>, lists: Lists) -> Form {
   for name, _ in @each {
     if not (lists.has(name) and @wanted.has(name)) {
       fail Flaw { message: "each: {name} must be a wanted list" }
