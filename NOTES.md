@@ -1,7 +1,10 @@
 # Notes
 
 ## Open questions about the spec
-None.
+- **Should a row go on from an identifier that it finds, when that's the company's and not the
+  item's?** Only a key of just shared values is barred, so today it does. If a lookup by `person`
+  gives a `code`, and the form states none, a member with no `name` on record gets that company's.
+  The chain shows it. The catalog can't yet say which lookups a list's rows may use.
 
 ## Rules that must always hold
 1. No registry is asked about me unless my form's purpose permits that lookup.
@@ -23,7 +26,8 @@ None.
 ## Other rules that a user would notice
 - When sources disagree, the value shown is the applicant's own, or else the first to arrive.
 - Disagreements are listed for fields that are wanted, stated or used as identifiers, and no others.
-- A wanted field that the form already states is filled from the form. Only a cross-check looks it up.
+- A wanted field that the form already states is filled from the form. Only a cross-check looks it
+  up.
 - A cross-check waits for every source until the deadline. What it has by then is reported as usual.
 - A lookup is `unheard` for a field even if another source gave the identifier that it would have,
   since its value might have come first and been looked up. It isn't if the cross-check could have
@@ -33,7 +37,8 @@ None.
 - A null or empty field in a registry's record counts as absent. An empty value on a form is
   rejected, and so is a name that forms don't have, such as a misspelled option.
 - A purpose that the catalog doesn't mention permits nothing.
-- Forms with the same id are answered separately. Blank lines are skipped. Nothing is cached or saved.
+- Forms with the same id are answered separately. Blank lines are skipped. Nothing is cached or
+  saved.
 - A registry that fails rests for 0.1 s, doubling up to 2 s, or for as long as its Retry-After says.
   A form with no other route keeps trying until its deadline, and its `lookups` shows the registry's
   latest fault even if its own key was never sent, or `unanswered` if the registry works again.

@@ -13,6 +13,7 @@ form's report as soon as it's done, or at its deadline with whatever it has.
     tmp/main demo/catalog.json < demo/forms.jsonl
     kill $!
 
+The demo's last two forms ask for each board member's name, and for three years' turnover.
 To see other routes taken, start `demo/registries.py business`, which has that registry down.
 
 The worker runs until its input ends and every form is answered. It exits with 1 if it rejected a
@@ -26,11 +27,12 @@ Each is one line of JSON. Reports come in the order that they finish.
 
     {"id":"f1","purpose":"grant","known":{"code":"10000001"},"wanted":["name"],"deadline_ms":2000}
 
-Values are strings, and the deadline counts from when the worker takes the form. A form follows one
-route to each field. Once half its time has passed, it follows every permitted route to the fields
-that it still lacks, which discloses its identifiers to more registries, and it's reported as soon
-as it has them. With `"cross_check":true` it follows every permitted route from the start, and waits
-for them all. The report, here spread over several lines, is:
+Values are strings or [lists](#lists-and-rows), and the deadline counts from when the worker takes
+the form. A form follows one route to each field. Once half its time has passed, it follows every
+permitted route to the fields that it still lacks, which discloses its identifiers to more
+registries, and it's reported as soon as it has them. With `"cross_check":true` it follows every
+permitted route from the start, and waits for them all. The report, here spread over several lines,
+is:
 
     {"id":"f1",
      "fields":{"name":{"status":"filled","value":"Kask OÜ","chain":[
@@ -74,12 +76,59 @@ rest is over, it goes with whichever can take it first.
 | `timeout_ms` | How long a call may take before another route is tried | 2000 |
 | `batch_wait_ms` | How long a lookup waits for others to share its call | 20 |
 
-A call is a POST to `URL/LOOKUP`. The registry responds with 200, and repeats each key, in any order.
+A call is a POST to `URL/LOOKUP`. The registry responds with 200, and repeats each key, in any
+order.
 
     {"queries":[{"key":{"code":"1"},"purposes":["grant"]},{"key":{"code":"2"},"purposes":["permit"]}]}
 
     {"answers":[{"key":{"code":"2"},"status":"no_record"},
                 {"key":{"code":"1"},"status":"found","fields":{"name":"Kask OÜ"}}]}
+
+## Lists and rows
+
+The catalog may declare list fields. Here each item of `board` is a `person`:
+
+    "lists":{"board":{"item":"person","with":["code"],"max_rows":100}}
+
+`with` defaults to none, and `max_rows`, at least 1, to 100. Lookups may give a list. The catalog is
+refused if a lookup needs one, if an `item` or a `with` field is one, or if `with` has the item.
+
+A list's value is an array of non-empty strings, and repeats after the first are dropped. An empty
+array means that there are none. Any other shape, or an array for an ordinary field, rejects the
+form or makes that key's answer unreadable, though a registry's null or empty string is just absent.
+Two lists agree if they have the same items, in any order.
+
+A form may ask for fields of each item of a list that it wants:
+
+    "wanted":["board"],"each":{"board":["name"]}
+
+Once the list has a value, each of its first `max_rows` items gets a row. Only the value that's
+shown gets rows, even if it's disputed.
+
+- A row is filled as a form of its own would be, with the form's purpose, `cross_check`, deadline
+  and half time. Rows share calls with other rows and forms.
+- It knows its item and its shared values, which are the `with` fields that the form states, and
+  nothing else that the form states or finds.
+- It makes no lookup whose key would hold only shared values, and counts none as a route. So a board
+  member's `name` isn't the company's.
+- It may want a list, but gets no rows for it.
+
+The form gets one report, when its fields and all its rows are done, or at its deadline or a signal.
+The list's entry then has `rows`, after `chain` and any `unheard`, and then `"rows_left_out":N` if
+items were beyond `max_rows`. Its `value` is always whole. A row is written like a report:
+
+    {"item":"P1",
+     "fields":{"name":{"status":"filled","value":"Mari Kask","chain":[
+       {"field":"person","value":"P1","source":"list"},
+       {"field":"name","value":"Mari Kask","source":"people/person","key":{"person":"P1"}}]}},
+     "disagreements":{},
+     "lookups":{"people/person":"found"}}
+
+The item has the source `list`, and the list's own chain goes on from there. A shared value has the
+source `form`. The form and each row have just their own `disagreements` and `lookups`. Rows don't
+change the list's status, and doubt about the list is shown on the list alone. But a shared value
+that the form's sources dispute, or that its unheard lookups could have, makes each row's field that
+rests on it `disputed`, or adds to its `unheard`.
 
 ## Rules, and the limits that they set
 
@@ -89,7 +138,8 @@ A call is a POST to `URL/LOOKUP`. The registry responds with 200, and repeats ea
   that the applicant may act for that business.
 - **A flood isn't turned away.** Each form is taken as it comes, and its deadline starts. Those that
   the registries' limits can't fit in end as `timed_out`. A flood also makes reports late: by up to
-  about 0.6 s, with 2,000 forms of 50 fields at once.
+  about 0.6 s, with 2,000 forms of 50 fields at once. A row costs about as much as a form, so 2,000
+  forms of 100 rows are as late, and take about 300 MB.
 - **A call is over when the worker hangs up.** So a registry that goes on working after `timeout_ms`
   can have more than `max_concurrent` calls under way.
 - **A restart forgets the rate.** Limits are for one run of one worker, so a registry can get more
@@ -102,6 +152,8 @@ A call is a POST to `URL/LOOKUP`. The registry responds with 200, and repeats ea
 - **Only the first value of a disputed identifier is looked up,** since the other may be someone
   else's. That's the applicant's own, or else the first to arrive. So a field can be `no_record`
   though the other value has a record.
+- **A row goes on from whatever is found for its item.** So if a lookup by `person` gives a
+  company's identifier that isn't a shared value, the row has a route to that company's `name`.
 
 ## What's proved and what's tested
 
@@ -110,7 +162,8 @@ cover the calls that return.
 
 Proved:
 - **The catalog.** Each lookup has just the purposes, fields and batch limit that are listed for it,
-  and none is left out. Each registry is throttled by its own limits.
+  and none is left out. Each registry is throttled by its own limits. No lookup needs a list, no
+  item or `with` field is one, and no `with` has its item.
 - **Purposes.** A form only waits for, is sent in or learns from a lookup that its purpose permits.
   A call has just the keys of its own forms, each with just the purposes of the forms that asked for
   it. Its request has nothing else, and goes once to that lookup's address. The function that sends
@@ -127,24 +180,37 @@ Proved:
 - **Unheard lookups.** Only a cross-checked field with a value has `unheard`, which is never empty
   and has only lookups that were tried and not answered. It has each of those that itself gives the
   field or a link in its chain. Finding those that are further back on a route is only tested.
+- **Lists.** Two lists count as different values only if they have different items.
 - **Missing fields.** Each has the one status that fits, by which lookups could still have led to
   it. So it's `no_record` only if it would still be missing had every unanswered, permitted lookup
-  succeeded, and it's `timed_out` if a lookup that's noted as timed out could have given it. A failed
-  call never counts as an answer, and only a 200 has answers.
+  succeeded, and it's `timed_out` if a lookup that's noted as timed out could have given it. A
+  failed call never counts as an answer, and only a 200 has answers.
 - **One report.** The scheduler keeps each form that it accepts until it gives out one report for
   it, made from what that form learned. It asks to be woken by each deadline, and whenever it runs
   it reports every form that's due. Each report that it gives out is queued for output, as JSON with
-  the same statuses, values, chains and `unheard`.
+  the same statuses, values, chains, `unheard` and rows.
 - **Limits.** No batch has too many keys, and each call is counted by its registry's throttle. That
   never counts more calls than the limits allow, and forgets one only when a whole period has passed
   since it ended.
+- **Rows.** A row has its form's purpose, `cross_check` and deadline, and starts with just its item
+  and shared values. It's never in a lookup by shared values alone, and each chain that has a lookup
+  starts with one by its item. What's proved above of a form's lookups and fields holds for each
+  row, with one addition: a field is also `disputed` if the form's sources dispute a shared value in
+  its chain, and if it has a shared value there it may gain the form's unheard lookups, and does
+  gain each that itself gives that value. The form's own fields are worked out without its rows.
 
 Checked on every call, so that a bug would stop the worker: that the throttle has room for a call
 that was scheduled, that a form is still in line when its turn comes, that a form is still open when
-it's planned again, and that a form is waiting for the reply to each call that it's in.
+it's planned again, and that a form is waiting for the reply to each call that it's in. Also that a
+form and its rows are closed together, and that each of the first `max_rows` items has its own row,
+in order. Given that, it's proved that `rows_left_out` counts all the others.
 
 Only tested:
-- Decoding JSON, including which answers count as unreadable. Responses are compared with a model.
+- Decoding JSON, including which answers count as unreadable, the order of a list's items and what
+  `each` may name. Responses are compared with a model.
+- When rows start and end, and their half time. On generated catalogs, a row's report is that of a
+  form of its own, and its `unheard` covers whole routes, its form's too. In generated crowds, each
+  item gets its own row, on time.
 - Whether a lookup that was never answered ends as `timed_out` or `unavailable`. That follows its
   registry's latest call, so a timeout and then a 503 is `unavailable`.
 - The tasks and queues around the scheduler: that each line is accepted once, each call is made and
@@ -162,4 +228,5 @@ Only tested:
 - The order of `unheard`, and that it covers whole routes. On generated catalogs, a `filled` field
   stays so when the silent lookups that it doesn't name all give other values.
 - Reading each registry's `url`, and a report's `lookups`.
-- Real sockets, with 50,000 forms and a registry down.
+- Real sockets, with 50,000 forms and a registry down, and with 40,000 rows and a list of 200,000
+  items.
