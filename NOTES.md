@@ -1,15 +1,19 @@
 # Notes
 
 ## Open questions about the spec
-- **Should a row go on from an identifier that it finds, when that's the company's and not the
-  item's?** Only a key of just shared values is barred, so today it does. If a lookup by `person`
-  gives a `code`, and the form states none, a member with no `name` on record gets that company's.
-  The chain shows it. The catalog can't yet say which lookups a list's rows may use.
+- **What should a sum say when a row has no value, and no registry said "no record"?** The ticket
+  has it `no_record` if no row has a value, and otherwise counts that row like a year with no
+  return. Either passes off a slow or down registry as having no record, against rule 4, and the
+  second could understate a business's aid. So the sum has no value, and takes that row's status:
+  `timed_out`, `unavailable`, `not_permitted` or `no_route`, the first that any row has.
+- **Should a cross-checked sum have `unheard`?** The ticket shows none. But an unanswered lookup
+  could have made a `filled` sum `disputed`, so by rule 8 it names those of its list and its values.
 
 ## Rules that must always hold
 1. No registry is asked about me unless my form's purpose permits that lookup.
 2. My form never gets a field that was looked up for someone else's identifiers.
-3. Every filled field shows where it came from, step by step, back to what I wrote on the form.
+3. Every filled field shows where it came from, step by step, back to what I wrote on the form. A
+   sum leaves that to its rows.
 4. I'm told "no record" only when the registries said so, and never because one was slow or down.
 5. When my sources disagree, I'm told, and see each value.
 6. No registry gets larger batches, more calls at once or more calls in a period than it allows.
@@ -22,6 +26,8 @@
     my form's own fields.
 11. No item of my list vanishes: each has its row, or is counted in `rows_left_out`.
 12. Every rule that holds for my form's lookups and fields holds for its rows'.
+13. A sum is exact to the cent, and counts each of its own list's rows once.
+14. Asking for a sum changes no lookup, and nothing else in my report.
 
 ## Other rules that a user would notice
 - When sources disagree, the value shown is the applicant's own, or else the first to arrive.
@@ -56,9 +62,12 @@
   a retry, since the answer may disagree.
 - Until a form is reported, it and its rows still take the answers to their calls, even those that
   are done and are only waiting for another row.
-- A `with` field that the form doesn't state isn't shared, so a row may find its own and look it up.
+- A `with` field that the form doesn't state isn't shared, so a row may find its own. It can only
+  look that up together with an identifier that isn't in `with`.
 - A row's field that's disputed only through a shared value has that value under the form's
   `disagreements`. Its `unheard` has the form's lookups and the row's together, each once.
+- A row's value that's a list isn't an amount. A `sum` that names a list and no fields gets
+  `"sums":{}`. A line with mistakes in both `each` and `sum` gets the error for `each`.
 - After half time, a form is also reported at once if the fields that it lacks have no route left.
 - An overtaken call goes on, and only counts against its registry if it then fails or times out.
   `lookups` shows it as `unanswered`, and leaves out one that was overtaken while still in line.
