@@ -109,8 +109,9 @@ shown gets rows, even if it's disputed.
   and half time. Rows share calls with other rows and forms.
 - It knows its item and its shared values, which are the `with` fields that the form states, and
   nothing else that the form states or finds.
-- It makes no lookup whose key would hold only shared values, and counts none as a route. So a board
-  member's `name` isn't the company's.
+- It makes no lookup whose key would hold only its list's `with` fields, whether the form states
+  them or the row finds them, and counts none as a route. So a board member's `name` isn't the
+  company's.
 - It may want a list, but gets no rows for it.
 
 The form gets one report, when its fields and all its rows are done, or at its deadline or a signal.
@@ -152,8 +153,9 @@ rests on it `disputed`, or adds to its `unheard`.
 - **Only the first value of a disputed identifier is looked up,** since the other may be someone
   else's. That's the applicant's own, or else the first to arrive. So a field can be `no_record`
   though the other value has a record.
-- **A row goes on from whatever is found for its item.** So if a lookup by `person` gives a
-  company's identifier that isn't a shared value, the row has a route to that company's `name`.
+- **A row still goes on from identifiers that it finds, if they aren't in `with`.** So if a lookup
+  by `person` gives a company's `vat_number`, a member with no `name` on record can get that
+  company's. The chain shows it. To prevent that, add `vat_number` to the list's `with`.
 
 ## What's proved and what's tested
 
@@ -193,7 +195,7 @@ Proved:
   never counts more calls than the limits allow, and forgets one only when a whole period has passed
   since it ended.
 - **Rows.** A row has its form's purpose, `cross_check` and deadline, and starts with just its item
-  and shared values. It's never in a lookup by shared values alone, and each chain that has a lookup
+  and shared values. It's never in a lookup by `with` fields alone, and each chain that has a lookup
   starts with one by its item. What's proved above of a form's lookups and fields holds for each
   row, with one addition: a field is also `disputed` if the form's sources dispute a shared value in
   its chain, and if it has a shared value there it may gain the form's unheard lookups, and does

@@ -1,7 +1,7 @@
 // One form, and all that has been learned for it. Only this module can add to a dossier, so the
 // rules about what may reach a form are here.
 import json { Json }
-import ./catalog { Catalog, Lookup, LookupId }
+import ./catalog { Catalog, ListField, Lookup, LookupId }
 import ./facts { Chain, Finding, Key, Pair, Value }
 import ./form { Form }
 
@@ -326,10 +326,14 @@ pub spec fn Dossier.backs(self, field: Str, source: Sourced) -> Bool {
 // Whatever is looked up for a row comes from that row's own item.
 pub proof fn a_row_starts_from_its_item(
   catalog: Catalog,
+  form: Form,
+  name: Str,
+  list: ListField,
   row: Dossier,
   field: Str,
   source: Sourced,
 ) {
+  require row.form.is_row_for(form, name, list, row.form.id)
   require row.keeps_to(catalog) and row.backs(field, source)
   claim if row.form.row is some(own) and source.chain.steps.first() is some(step) {
     any pair in step.key {

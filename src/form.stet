@@ -18,7 +18,11 @@ pub data Form {
 } where deadline >= 0s
 
 // Makes a form the row of one item in a list. Its id is that item, which it knows as `item_field`.
-pub data Row { list: Text, item_field: Text }
+pub data Row {
+  list: Text,
+  item_field: Text,
+  with_fields: List<Text>,  // all of its list's, whether or not the form states them
+}
 
 // The row for one item of the list that has this name.
 pub fn Form.row_for(self, name: Str, list: ListField, item: Str) -> Form {
@@ -38,7 +42,7 @@ pub fn Form.row_for(self, name: Str, list: ListField, item: Str) -> Form {
     wanted: @each[name],
     deadline: @deadline,
     cross_check: @cross_check,
-    row: Row { list: name, item_field: list.item },
+    row: Row { list: name, item_field: list.item, with_fields: list.shares },
   }
 }
 
@@ -50,6 +54,7 @@ pub spec fn Form.is_row_for(self, form: Form, name: Str, list: ListField, item: 
     and @row is some(row)
     and row.list == name
     and row.item_field == list.item
+    and row.with_fields == list.shares
     and form.each.get(name) == @wanted
     and @each.is_empty()
     and @purpose == form.purpose
@@ -71,11 +76,12 @@ pub fn Form.shares(self, field: Str) -> Bool {
   @row is some(row) and field != row.item_field and @known.has(field)
 }
 
-// A key of only shared values says nothing of a row's item, so the row would get the form's facts.
+// A key of only `with` fields says nothing of a row's item, even if the row found them itself.
 pub fn Form.counts_as_route(self, lookup: Lookup) -> Bool {
   claim result == @is_subject_of(lookup)
 
-  @row is none or lookup.needs.any(need => not @shares(need))
+  row = @row else return true
+  lookup.needs.any(need => not row.with_fields.has(need))
 }
 
 pub fn Form.may_make(self, lookup: Lookup) -> Bool {
@@ -84,10 +90,12 @@ pub fn Form.may_make(self, lookup: Lookup) -> Bool {
   lookup.permits(@purpose) and @counts_as_route(lookup)
 }
 
-// A row's key has its item, or something that the row has to find.
+// A row's key has something other than its list's `with` fields.
 pub spec fn Form.is_subject_of(self, lookup: Lookup) -> Bool {
   if @row is some(row) {
-    any need in lookup.needs { need == row.item_field or not @known.has(need) }
+    any need in lookup.needs {
+      every field in row.with_fields { field != need }
+    }
   }
 }
 

@@ -1,4 +1,4 @@
-import ./catalog { Registry }
+import ./catalog { ListField, Registry }
 import ./form { Form }
 import ./samples {
   answer, list_catalog, lookup_named, roomy, sample_catalog, sample_form, sample_row, service,
@@ -95,12 +95,20 @@ test "a row never asks by its shared values alone, whatever else is down" {
   expect plan(checked, "", catalog) == "person card"
 }
 
-test "a row may ask by its item, or by a `with` field that it found for itself" {
+test "a row may ask by its item, but not by a `with` field that it found for itself" {
   catalog = list_catalog()
   subsidiary = sample_row(sample_form("code=10", "subsidiaries"), "subsidiaries", "11", "name")
   expect plan(subsidiary, "", catalog) == "company"
 
   var member = sample_row(sample_form("vat_number=EE10", "board"), "board", "P1", "board")
+  answer(edit member, "card", "code=12", catalog)
+  expect plan(member, "", catalog) == ""
+}
+
+test "a row goes on from an identifier that it found, if that isn't in `with`" {
+  catalog = list_catalog()
+  form = Form { ..sample_form("", "board"), each: Map.of_pairs([("board", ["board"])]) }
+  var member = Dossier.new(form.row_for("board", ListField { item: "person" }, "P1"))
   answer(edit member, "card", "code=12", catalog)
   expect plan(member, "", catalog) == "company"
 }

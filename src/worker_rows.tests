@@ -125,6 +125,22 @@ test "a row may want a list, but gets no rows for it" {
   expect row.fields["board"] is :filled(source) and source.value == :list(["P1"])
 }
 
+test "a row doesn't look up a `with` field that it found, except along with its item" {
+  var bench = Bench.with_lists()
+  var form = Form { ..board_form("board=[P1]"), cross_check: each(false, true) }
+  form.each["board"] = ["name", "role", "board"]
+  bench.worker.accept(form, bench.now)
+  expect bench.wait(20ms).sorted() == ["card P1", "person P1"]
+  for _ in 0..2 { bench.answer(["code=10"]) }
+  expect bench.wait(20ms) == ["role 10"]
+  bench.answer(["role=chair"])
+  expect bench.wait(0s) == [] and bench.worker.is_idle()
+
+  member = bench.full_reports[0].rows["board"].reports[0]
+  expect member.fields["name"] == :missing(:no_record) and member.fields["role"] is :filled(_)
+  expect member.fields["board"] == :missing(:no_route)
+}
+
 // ## Generated catalogs
 
 fn lettered_form(known: Str, wanted: Str, of_each: Letters, cross_check: Bool) -> Form {
@@ -136,7 +152,7 @@ fn lettered_form(known: Str, wanted: Str, of_each: Letters, cross_check: Bool) -
   }
 }
 
-test "in any catalog, a row is filled as its own form would be, had no lookup only shared values" (
+test "in any catalog, a row is filled as its own form would be, had no lookup only `with` fields" (
   edges: Edges,
   wanted: Letters,
   cross_check: Bool,
@@ -147,7 +163,7 @@ test "in any catalog, a row is filled as its own form would be, had no lookup on
 
   // This edge leads nowhere, and keeps the names of those after it.
   useless = Edge { needs: [:a], gives: [:a], is_permitted: false, conduct: :answers }
-  others = edges.map(edge => if edge.needs.all(need => need is :a) { useless } else { edge })
+  others = edges.map(edge => if edge.needs.all(need => need is :a | :c) { useless } else { edge })
   expect row
     == play(others, Form { ..sample_form("a=1 b=1", names(wanted)), id: "1", cross_check }, hangs)
 }
