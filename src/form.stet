@@ -14,6 +14,7 @@ pub data Form {
   deadline: Duration,                   // counted from when the form is read
   cross_check: Bool = false,            // ask every permitted source, and not just one
   each: Map<Text, List<Text>> = Map(),  // for a list, the fields that are wanted of each item
+  sum: Map<Text, List<Text>> = Map(),   // for a list, those of them that are added up
   row: Row? = none,
 } where deadline >= 0s
 
@@ -110,6 +111,7 @@ data Written<Stated> {
   known: Stated,
   wanted: List<Text>,
   each: Map<Text, List<Text>> = Map(),
+  sum: Map<Text, List<Text>> = Map(),
   deadline: time.Milliseconds,
   cross_check: Bool = false,
 } where deadline >= 0s, "deadline_ms can't be negative"
@@ -164,6 +166,12 @@ fn Written.form<Stated>(take self, take known: Map<Text, Value>, lists: Lists) -
     }
   }
 
+  for name, fields in @sum {
+    if not (@each.get(name) is some(wanted) and Set.of(wanted).has_all(Set.of(fields))) {
+      fail Flaw { message: "sum: {name} must be covered by each" }
+    }
+  }
+
   Form {
     id: @id,
     purpose: @purpose,
@@ -172,6 +180,7 @@ fn Written.form<Stated>(take self, take known: Map<Text, Value>, lists: Lists) -
     deadline: @deadline,
     cross_check: @cross_check,
     each: @each,
+    sum: @sum,
   }
 }
 

@@ -76,3 +76,29 @@ expect parse(
   7,
   lists,
 ) fails Rejection { .. }
+
+fn with_sum(sum: Str) -> Text {
+  sample.replace(`["name"]`, `["board"],"each":{"board":["fee","age"]},"sum":` + sum)
+}
+
+expect parse(with_sum(`{"board":["age","fee"]}`), 1, lists).sum["board"] == ["age", "fee"]
+
+test "`sum` may only name the lists and fields that `each` does" {
+  (sum, name) = each(
+    (`{"board":["fee","name"]}`, "board"),
+    (`{"board":["fee"],"years":["fee"]}`, "years"),
+    (`{"years":[]}`, "years"),
+  )
+  expect parse(with_sum(sum), 7, lists) fails Rejection {
+    error: "sum: {name} must be covered by each",
+    ..,
+  }
+}
+
+test "without `each`, nothing can be added up" {
+  line = sample.replace("500", `500,"sum":{"board":["fee"]}`)
+  expect parse(line, 7, each(Lists(), lists)) fails Rejection {
+    error: "sum: board must be covered by each",
+    ..,
+  }
+}
