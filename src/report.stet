@@ -1,6 +1,7 @@
 // Decides what a form is told about each field, from whatever its dossier holds.
-part report_rows
+part report_rows, report_sums
 
+import ./amounts
 import ./catalog { Catalog, Lookup }
 import ./dossier { Dossier, Outcome, Sourced }
 import ./facts { Chain, Value }

@@ -5,7 +5,12 @@ part of report
 pub data FullReport { own: Report, rows: Map<Text, Rows> = Map() }
 
 // A row's report has its item as its id.
-pub data Rows { item_field: Text, reports: List<Report>, left_out: Size }
+pub data Rows {
+  item_field: Text,
+  reports: List<Report>,
+  left_out: Size,
+  sums: Map<Text, Sum>? = none,  // if the form asked for any of this list
+}
 
 // `rows` has the dossiers of the form's rows, with those of each list in that list's order.
 pub fn full_report(catalog: Catalog, dossier: Dossier, rows: [Dossier]) -> FullReport {
@@ -20,13 +25,16 @@ pub fn full_report(catalog: Catalog, dossier: Dossier, rows: [Dossier]) -> FullR
   claim every name, shown in result.rows { shown.accounts_for(catalog, dossier, name) }
   claim result.draws_on(catalog, dossier, rows)
 
+  own = report_on(catalog, dossier)
   var tables = Map<Text, Rows>()
   for name, _ in dossier.form.each {
     items = dossier.items(name) else continue
-    tables[name] = rows_of(catalog, dossier, name, items, rows)
+    var shown = rows_of(catalog, dossier, name, items, rows)
+    shown.sums = dossier.form.sum.get(name).map(fields => sums_of(own, name, shown, fields))
+    tables[name] = shown
   }
 
-  FullReport { own: report_on(catalog, dossier), rows: tables }
+  FullReport { own, rows: tables }
 }
 
 fn rows_of(catalog: Catalog, dossier: Dossier, name: Str, items: [Text], rows: [Dossier]) -> Rows {

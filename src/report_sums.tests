@@ -1,0 +1,92 @@
+import ./form { Form }
+import ./samples { answer, list_catalog, lookup_named, sample_form, sample_row }
+
+// A form that sums its years' turnover. Each year is named for what becomes of its lookup, or else
+// for its turnover.
+fn with_years(years: [Str], take form: Form = company()) -> (Dossier, List<Dossier>) {
+  catalog = list_catalog()
+  form.known["years"] = :list(years.map(year => Text(year)))
+  form.each["years"] = ["turnover"]
+  form.sum["years"] = ["turnover"]
+
+  id = lookup_named("turnover", catalog).id
+  var rows = List<Dossier>()
+  for year in years.first_items(catalog.lists["years"].max_rows) {
+    var row = sample_row(form, "years", year, "turnover")
+    match year {
+      "unasked" => {}
+      "slow" => row.note_fault(id, :timed_out)
+      "down" => row.note_fault(id, :unavailable)
+      "unfiled" | "dormant" => answer(edit row, "turnover", "", catalog)
+      else => answer(edit row, "turnover", "turnover={year}", catalog)
+    }
+
+    rows.push(row)
+  }
+
+  (Dossier.new(form), rows)
+}
+
+fn company() -> Form { sample_form("code=10 vat_number=EE10", "years") }
+
+fn turnover_of(dossier: Dossier, rows: [Dossier]) -> Sum {
+  sums = full_report(list_catalog(), dossier, rows).rows["years"].sums else panic("it was asked")
+  sums["turnover"]
+}
+
+fn turnover(years: [Str], form: Form = company()) -> Sum {
+  (dossier, rows) = with_years(years, form)
+  turnover_of(dossier, rows)
+}
+
+fn total(cents: i128, is_disputed: Bool = false) -> Sum { :total(Total { cents, is_disputed }) }
+
+test "a year with no return adds nothing, unless no year has one" {
+  expect turnover(["1000", "unfiled", "250.5"]) == total(125_050)
+  expect turnover(["0", "unfiled"]) == total(0) and turnover([]) == total(0)
+  expect turnover(["unfiled", "dormant"]) == :missing(:no_record)
+}
+
+test "a year whose registry was slow or down never passes for one with no return" {
+  other = each("1000", "unfiled")
+  expect turnover([other, each("slow", "unasked")]) == :missing(:timed_out)
+  expect turnover(["down", other]) == :missing(:unavailable)
+  expect turnover(["down", other, "slow"]) == :missing(:timed_out)
+}
+
+test "a sum that no registry could be asked for says why" {
+  expect turnover(["unasked"], Form { ..company(), purpose: "permit" }) == :missing(:not_permitted)
+  expect turnover(["unasked"], sample_form("", "years")) == :missing(:no_route)
+}
+
+test "a value that isn't an amount outranks a missing one, wherever it comes" {
+  (other, odd) = (each("1000", "unfiled", "slow"), each("1,5", "[5]"))
+  expect turnover([other, odd]) == :not_an_amount and turnover([odd, other]) == :not_an_amount
+}
+
+test "a full list of the largest amounts is exact, and one more item is too many" {
+  years = List.filled_by(100, at => "999999999999999.{at.zero_pad(2)}")
+  largest = years.map(year => year[..])
+  expect turnover(largest) == total(i128(99_999_999_999_999_900) * 100 + 4950)
+  expect turnover(["1,5"] + largest) == :too_many_rows
+}
+
+test "a sum is disputed if its list is, even an empty one" {
+  catalog = list_catalog()
+  (board, cents) = each(("[5]", 500), ("[]", 0))
+  var form = sample_form("code=10 board={board}", "board")
+  form.each["board"] = ["person"]
+  form.sum["board"] = ["person"]
+  rows: List<Dossier> = if cents == 0 { [] } else { [sample_row(form, "board", "5", "person")] }
+  var dossier = Dossier.new(form)
+  answer(edit dossier, "company", "board=[6]", catalog)
+
+  sums = full_report(catalog, dossier, rows).rows["board"].sums else panic("it was asked")
+  expect sums["person"] == total(cents, is_disputed: true)
+}
+
+test "a sum is disputed if a value that it adds is, even through a shared value" {
+  var (dossier, rows) = with_years(["1000", "unfiled"])
+  answer(edit dossier, "payer", "code=11", list_catalog())
+  expect turnover_of(dossier, rows) == total(100_000, is_disputed: true)
+}
