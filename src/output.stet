@@ -1,8 +1,9 @@
 // How a report is written as JSON.
 import json { Json }
+import ./amounts
 import ./dossier { Outcome, Sourced }
 import ./facts { Chain, Value }
-import ./report { Entry, FullReport, Report, Rows }
+import ./report { Entry, FullReport, Report, Rows, Sum }
 
 pub data WrittenReport is Json {
   id: Text,
@@ -25,7 +26,10 @@ pub data WrittenField {
   unheard: List<Text>? = none,
   rows: List<WrittenRow>? = none,
   rows_left_out: Size? = none,
+  sums: Map<Text, WrittenSum>? = none,
 }
+
+pub data WrittenSum { status: Text, value: Text? = none }
 
 pub data WrittenSource { value: Value, chain: List<Link> }
 
@@ -34,8 +38,8 @@ pub data WrittenSource { value: Value, chain: List<Link> }
 pub data Link { field: Text, value: Value, source: Text, key: Map<Text, Value>? = none }
 
 pub fn encode(report: FullReport) -> Text {
-  // The line has the report's own statuses, values, chains, unheard lookups and rows, and nothing
-  // else.
+  // The line has the report's own statuses, values, chains, unheard lookups, rows and sums, and
+  // nothing else.
   claim any written: WrittenReport { json.spells(result, written) and written.shows(report) }
 
   json.encode_deep(written_report(report)) catch _ { panic("a row has no rows of its own") }
@@ -60,6 +64,7 @@ fn WrittenField.with_rows(take self, rows: read Rows?) -> WrittenField {
     ..old self,
     rows: result.rows,
     rows_left_out: result.rows_left_out,
+    sums: result.sums,
   })
 
   claim result.shows_rows(rows)
@@ -68,6 +73,23 @@ fn WrittenField.with_rows(take self, rows: read Rows?) -> WrittenField {
     ..self,
     rows: rows.map(all => all.reports.map(row => written_row(row, all.item_field))),
     rows_left_out: if rows is some(all) and all.left_out > 0 { all.left_out } else { none },
+    sums: rows?.sums.map(written_sums),
+  }
+}
+
+fn written_sums(sums: Map<Text, Sum>) -> Map<Text, WrittenSum> {
+  Map.of_pairs(sums.map((field, sum) => (field, written_sum(sum))))
+}
+
+fn written_sum(sum: Sum) -> WrittenSum {
+  match sum {
+    :total(total) => WrittenSum {
+      status: if total.is_disputed { "disputed" } else { "filled" },
+      value: amounts.written(total.cents),
+    }
+    :too_many_rows => WrittenSum { status: "too_many_rows" }
+    :not_an_amount => WrittenSum { status: "not_an_amount" }
+    :missing(gap) => WrittenSum { status: gap.name }
   }
 }
 

@@ -61,3 +61,6 @@ test "items beyond the limit are counted, and the value stays whole" {
   expect written.value == form.known["board"] and written.rows_left_out == 2
   expect (written.rows else []).map(row => row.item) == ["P1", "P2", "P3"]
 }
+
+expect written_sum(:total(report.Total { cents: -50, is_disputed: true }))
+  == WrittenSum { status: "disputed", value: "-0.50" }
