@@ -29,7 +29,7 @@ pub data WrittenField {
   sums: Map<Text, WrittenSum>? = none,
 }
 
-pub data WrittenSum { status: Text, value: Text? = none }
+pub data WrittenSum { status: Text, value: Text? = none, unheard: List<Text>? = none }
 
 pub data WrittenSource { value: Value, chain: List<Link> }
 
@@ -86,6 +86,7 @@ fn written_sum(sum: Sum) -> WrittenSum {
     :total(total) => WrittenSum {
       status: if total.is_disputed { "disputed" } else { "filled" },
       value: amounts.written(total.cents),
+      unheard: if total.unheard.is_empty() { none } else { total.unheard },
     }
     :too_many_rows => WrittenSum { status: "too_many_rows" }
     :not_an_amount => WrittenSum { status: "not_an_amount" }

@@ -30,7 +30,8 @@ pub fn full_report(catalog: Catalog, dossier: Dossier, rows: [Dossier]) -> FullR
   for name, _ in dossier.form.each {
     items = dossier.items(name) else continue
     var shown = rows_of(catalog, dossier, name, items, rows)
-    shown.sums = dossier.form.sum.get(name).map(fields => sums_of(own, name, shown, fields))
+    shown.sums =
+      dossier.form.sum.get(name).map(fields => sums_of(catalog, own, name, shown, fields))
     tables[name] = shown
   }
 

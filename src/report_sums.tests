@@ -90,3 +90,21 @@ test "a sum is disputed if a value that it adds is, even through a shared value"
   answer(edit dossier, "payer", "code=11", list_catalog())
   expect turnover_of(dossier, rows) == total(100_000, is_disputed: true)
 }
+
+test "a cross-checked sum names the unheard lookups of its list and its values, each once" {
+  catalog = list_catalog()
+  var form = Form { ..sample_form("code=10 board=[P1,P2,P3]", "board"), cross_check: true }
+  form.each["board"] = ["name"]
+  form.sum["board"] = ["name"]
+  var dossier = Dossier.new(form)
+  dossier.note_fault(lookup_named("company", catalog).id, :unavailable)
+  var rows = ["P1", "P2", "P3"].map(person => sample_row(form, "board", person, "name"))
+  for at, (heard, silent) in [("person", "card"), ("card", "person"), ("person", "card")] {
+    answer(edit rows[at], heard, "name=5", catalog)
+    rows[at].note_fault(lookup_named(silent, catalog).id, :timed_out)
+  }
+
+  sums = full_report(catalog, dossier, rows).rows["board"].sums else panic("it was asked")
+  unheard: List<Text> = ["business/company", "people/person", "archive/card"]
+  expect sums["name"] == :total(Total { cents: 1500, is_disputed: false, unheard })
+}

@@ -184,3 +184,18 @@ test "a sum of no fields is empty" {
     report([given("loans", "[]", "form", `,"rows":[],"sums":{}`)]),
   )
 }
+
+test "a cross-checked sum says that its list wasn't confirmed" {
+  unheard = `"unheard":["business/company"]`
+  rest = ",{unheard},\"rows\":[{row("person", "5")}],"
+    + `"sums":{"person":{"status":"filled","value":"5.00",`
+    + unheard
+    + "}}"
+  check(
+    [
+      `"known":{"code":"10000001","board":["5"]},"wanted":["board"],"cross_check":true`,
+      `"each":{"board":["person"]},"sum":{"board":["person"]}`,
+    ],
+    report([given("board", `["5"]`, "form", rest)], `"business/company":"unavailable"`),
+  )
+}
