@@ -287,3 +287,81 @@ test "however calls overlap and end, each item gets its own row, in one report t
     check_rows(forms[report.own.id.to_int() else panic("it is a position")], report)
   }
 }
+
+// ## Sums in generated crowds
+
+// Each amount is made of its key's code and item, so one from another form or list shows. The item
+// 00 has no record, and nor has the company, which a cross-check asks for its board.
+fn reply_with_amounts(batch: Batch, ending: Ending) -> Reply {
+  :answered(plain) = reply_to(batch, ending) else return reply_to(batch, ending)
+  :answered(Map.of(plain.keys(), key => {
+    [code, item] = key.map(pair => text_of(pair.value)) else return (key, Answer.no_record)
+    record = samples.fields("{batch.lookup.gives[0]}={code}.{item}")
+    (key, if item == "00" { Answer.no_record } else { :record(record) })
+  }))
+}
+
+// Returns the calls that start after each step, and the reports.
+fn play_crowd(steps: [Step], asks_sums: Bool) -> (List<List<Text>>, List<FullReport>) {
+  var bench = Bench.with_lists(Limits { max_batch: 4, max_concurrent: 2, max_calls: 1000 })
+  asked = Map<Text, List<Text>>.of_pairs([("years", ["turnover"]), ("board", ["role"])])
+  var calls = List<List<Text>>()
+  for step in steps + List.filled(10, Step.pause(true)) {
+    match step {
+      :arrive(code, is_grant, is_hurried, cross_check) => {
+        form = Form {
+          ..sample_form("code={code} years=[01,00,02] board=[40,00]", "years board"),
+          id: "{code}",
+          purpose: if is_grant { "grant" } else { "permit" },
+          deadline: if is_hurried { 90ms } else { 1s },
+          cross_check,
+          each: asked,
+          sum: if asks_sums { asked } else { Map() },
+        }
+
+        bench.worker.accept(form, bench.now)
+      }
+      :end_call(place, ending) => if not bench.calls.is_empty() {
+        call = bench.calls.remove(Int(place) % bench.calls.size)
+        bench.worker.finish_call(call, reply_with_amounts(call.batch, ending), bench.now)
+      }
+      :pause(_) => {}
+    }
+
+    calls.push(bench.wait(if step is :pause(true) { 100ms } else { 20ms }))
+  }
+
+  (calls, bench.full_reports)
+}
+
+test "however calls overlap and end, asking for sums changes no call and no other answer" (
+  steps: Steps,
+) {
+  var (calls, reports) = play_crowd(steps, asks_sums: true)
+  for edit report in reports {
+    for list in ["years", "board"] { report.rows[list].sums = none }
+  }
+
+  expect (calls, reports) == play_crowd(steps, asks_sums: false)
+}
+
+test "however calls overlap and end, a sum has a value only if it's whole, and then it's its own" (
+  steps: Steps,
+) {
+  for report in play_crowd(steps, asks_sums: true).1 {
+    code = report.own.id.to_int() else panic("it is a code")
+    expected: [(Str, Str, Int)] = [
+      ("years", "turnover", 200 * code + 3),
+      ("board", "role", 100 * code + 40),
+    ]
+    for (list, field, cents) in expected {
+      rows = report.rows[list]
+      sum = (rows.sums else panic("it was asked"))[field]
+      if rows.reports.all(row => row.lookups.values().any(outcome => outcome.is_answer)) {
+        expect sum is :total(total) and total.cents == cents and not total.is_disputed
+      } else {
+        expect sum is :missing(:timed_out | :unavailable | :not_permitted)
+      }
+    }
+  }
+}
