@@ -13,8 +13,8 @@ form's report as soon as it's done, or at its deadline with whatever it has.
     tmp/main demo/catalog.json < demo/forms.jsonl
     kill $!
 
-The demo's last two forms ask for each board member's name, and for three years' turnover.
-To see other routes taken, start `demo/registries.py business`, which has that registry down.
+The demo's last two forms ask for each board member's name, and for three years' turnover and its
+sum. To see other routes taken, start `demo/registries.py business`, which has that registry down.
 
 The worker runs until its input ends and every form is answered. It exits with 1 if it rejected a
 line, 2 if it can't read the catalog or the input, and 3 if output was lost. At SIGTERM, SIGHUP or

@@ -34,8 +34,9 @@ class Registries(http.server.BaseHTTPRequestHandler):
             return self.refuse_curtly(int(lookup))
 
         time.sleep(0.005)
+        prefix = "" if lookup == "amount" else f"{lookup} of "
         answers = [
-            {"key": query["key"], "status": "found", "fields": {lookup: f"{lookup} of {value}"}}
+            {"key": query["key"], "status": "found", "fields": {lookup: prefix + value}}
             for query in reversed(queries)
             for value in query["key"].values()
         ]
@@ -153,6 +154,23 @@ def test_a_crowd_of_rows_and_one_very_long_list():
     assert len(arrivals["cadastre"]) < 40_000 / 100, "the rows weren't batched"
 
 
+def test_a_sum_of_many_of_the_largest_amounts():
+    lists = {"grants": {"item": "grant", "max_rows": 20_000}}
+    with open("sums.json", "w") as file:
+        json.dump({"lists": lists, "registries": [registry_entry("aid", "grant", "amount")]}, file)
+
+    def written(cents):
+        return f"{cents // 100}.{cents % 100:02}"
+
+    amounts = [10**17 - 1 - at for at in range(20_000)]
+    asked = {"grants": ["amount"]}
+    known = {"grants": [written(cents) for cents in amounts]}
+    form = {**json.loads(form_line(1, "grants")), "known": known, "each": asked, "sum": asked}
+    output, _ = start("sums.json").communicate(json.dumps(form) + "\n")
+    sums = json.loads(output)["fields"]["grants"]["sums"]
+    assert sums == {"amount": {"status": "filled", "value": written(sum(amounts))}}, sums
+
+
 def feed(process, count):
     for number in range(count):
         process.stdin.write(form_line(number))
@@ -172,4 +190,5 @@ test_no_forms_are_taken_while_nobody_reads_the_output()
 test_a_response_that_stalls_partway_is_a_timeout()
 test_an_error_counts_even_if_its_body_is_cut_off()
 test_a_crowd_of_rows_and_one_very_long_list()
+test_a_sum_of_many_of_the_largest_amounts()
 assert not violations, violations
