@@ -78,10 +78,14 @@ fn WrittenField.with_rows(take self, rows: read Rows?) -> WrittenField {
 }
 
 fn written_sums(sums: Map<Text, Sum>) -> Map<Text, WrittenSum> {
+  claim show_sums(result, sums)
+
   Map.of_pairs(sums.map((field, sum) => (field, written_sum(sum))))
 }
 
 fn written_sum(sum: Sum) -> WrittenSum {
+  claim result.shows(sum)
+
   match sum {
     :total(total) => WrittenSum {
       status: if total.is_disputed { "disputed" } else { "filled" },
@@ -172,8 +176,31 @@ spec fn WrittenField.shows_rows(self, rows: Rows?) -> Bool {
       and @rows is some(written)
       and written.size == all.reports.size
       and every at, row in all.reports { written[at].shows(row, all.item_field) }
+      and if all.sums is some(sums) {
+        @sums is some(shown) and show_sums(shown, sums)
+      } else {
+        @sums is none
+      }
   } else {
-    @rows is none and @rows_left_out is none
+    @rows is none and @rows_left_out is none and @sums is none
+  }
+}
+
+spec fn show_sums(written: Map<Text, WrittenSum>, sums: Map<Text, Sum>) -> Bool {
+  opaque
+  (every field, _ in written { sums.has(field) })
+    and every field, sum in sums { written.get(field) is some(shown) and shown.shows(sum) }
+}
+
+spec fn WrittenSum.shows(self, sum: Sum) -> Bool {
+  opaque
+  (@value is not none) == (sum is :total(_)) and @unheard != [] and match sum {
+    :total(total) => @status == (if total.is_disputed { "disputed" } else { "filled" })
+      and @value == fixed_point_text(total.cents, 2)
+      and (@unheard else []) == total.unheard
+    :too_many_rows => @status == "too_many_rows" and @unheard is none
+    :not_an_amount => @status == "not_an_amount" and @unheard is none
+    :missing(gap) => @status == gap.name and @unheard is none
   }
 }
 
@@ -182,7 +209,9 @@ spec fn WrittenRow.shows(self, row: Report, item_field: Str) -> Bool {
   @item == row.id
     and @lookups == row.lookups
     and show_fields(@fields, row, item_field)
-    and (every _, written in @fields { written.rows is none and written.rows_left_out is none })
+    and (every _, written in @fields {
+      written.rows is none and written.rows_left_out is none and written.sums is none
+    })
     and show_disagreements(@disagreements, row, item_field)
 }
 

@@ -25,6 +25,9 @@ pub fn full_report(catalog: Catalog, dossier: Dossier, rows: [Dossier]) -> FullR
   claim every name, shown in result.rows { shown.accounts_for(catalog, dossier, name) }
   claim result.draws_on(catalog, dossier, rows)
 
+  // Each list has the sums that were asked of it, over just its own rows.
+  claim every name, shown in result.rows { shown.adds_up(catalog, dossier.form, result.own, name) }
+
   own = report_on(catalog, dossier)
   var tables = Map<Text, Rows>()
   for name, _ in dossier.form.each {
@@ -69,6 +72,14 @@ spec fn Rows.accounts_for(self, catalog: Catalog, dossier: Dossier, name: Str) -
     and @reports.size == min(items.size, list.max_rows)
     and @reports.size + @left_out == items.size
     and every at, report in @reports { report.id == items[at] }
+}
+
+spec fn Rows.adds_up(self, catalog: Catalog, form: Form, own: Report, name: Str) -> Bool {
+  if form.sum.get(name) is some(fields) {
+    @sums is some(sums) and are_sums(sums, catalog, own, name, @reports, @left_out, fields)
+  } else {
+    @sums is none
+  }
 }
 
 pub spec fn FullReport.draws_on(self, catalog: Catalog, dossier: Dossier, rows: [Dossier]) -> Bool {

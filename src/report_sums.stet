@@ -14,6 +14,8 @@ const unknowns: List<Gap> = [:timed_out, :unavailable, :not_permitted, :no_route
 
 // Has each field once, in the order asked. `own` is the report on the form that has the list.
 fn sums_of(catalog: Catalog, own: Report, list: Str, rows: Rows, fields: [Text]) -> Map<Text, Sum> {
+  claim are_sums(result, catalog, own, list, rows.reports, rows.left_out, fields)
+
   var sums = Map<Text, Sum>()
   for field in fields {
     if not sums.has(field) { sums[field] = sum_of(catalog, own, list, rows, field) }
@@ -23,10 +25,27 @@ fn sums_of(catalog: Catalog, own: Report, list: Str, rows: Rows, fields: [Text])
 }
 
 fn sum_of(catalog: Catalog, own: Report, list: Str, rows: Rows, field: Str) -> Sum {
+  claim is_sum(result, catalog, own, list, rows.reports, rows.left_out, field)
+
+  // No total is short of a row, and no sum is "no record", because a registry was slow or down.
+  claim if result is :total(_) | :missing(:no_record) {
+    rows.left_out == 0 and every row in rows.reports {
+      row.fields.get(field) is some(:filled(_) | :disputed(_) | :missing(:no_record))
+    }
+  }
+
   if rows.left_out > 0 { return :too_many_rows }
 
   var cents = i128(0), is_disputed = own.fields[list] is :disputed(_)
-  for row in rows.reports {
+  for at, row in rows.reports {
+    invariant cents == rows.reports[..at].sum(done => cents_of(done, field))
+    invariant is_disputed
+      == (own.disputes(list) or any done in rows.reports[..at] { done.disputes(field) })
+    invariant every done in rows.reports[..at] {
+      done.fields.has(field)
+        and if done.value_of(field) is some(value) { amounts.is_an_amount(value) }
+    }
+
     entry = row.fields[field]
     (:filled(source) | :disputed(source)) = entry else continue
     cents += amounts.cents_in(source.value) else return :not_an_amount
@@ -47,7 +66,100 @@ fn sum_of(catalog: Catalog, own: Report, list: Str, rows: Rows, field: Str) -> S
 
 // Those of the list and of the values that are added, in the catalog's order.
 fn unheard_in_sum(catalog: Catalog, own: Report, list: Str, rows: Rows, field: Str) -> List<Text> {
+  claim is_unheard_in_sum(result, catalog, own, list, rows.reports, field)
+
   var sources = Set.of(own.unheard.get(list) else [])
-  for row in rows.reports { sources.extend(row.unheard.get(field) else []) }
+  for at, row in rows.reports {
+    invariant every source: Text {
+      sources.has(source)
+        == (own.names_unheard(list, source)
+          or any done in rows.reports[..at] { done.names_unheard(field, source) })
+    }
+
+    sources.extend(row.unheard.get(field) else [])
+  }
+
   catalog.lookups.map(lookup => lookup.source).filter(source => sources.has(source))
+}
+
+// There's a sum for each of the fields, and for no other.
+spec fn are_sums(
+  sums: Map<Text, Sum>,
+  catalog: Catalog,
+  own: Report,
+  list: Str,
+  rows: [Report],
+  left_out: Size,
+  fields: [Text],
+) -> Bool {
+  (every field in fields { sums.has(field) }) and every field, sum in sums {
+    fields.has(field) and is_sum(sum, catalog, own, list, rows, left_out, field)
+  }
+}
+
+// The first case that fits applies.
+spec fn is_sum(
+  sum: Sum,
+  catalog: Catalog,
+  own: Report,
+  list: Str,
+  rows: [Report],
+  left_out: Size,
+  field: Str,
+) -> Bool {
+  opaque
+  if left_out > 0 { return sum is :too_many_rows }
+  if any row in rows {
+    row.value_of(field) is some(value) and not amounts.is_an_amount(value)
+  } {
+    return sum is :not_an_amount
+  }
+
+  if has_gap(rows, field, :timed_out) { return sum is :missing(:timed_out) }
+  if has_gap(rows, field, :unavailable) { return sum is :missing(:unavailable) }
+  if has_gap(rows, field, :not_permitted) { return sum is :missing(:not_permitted) }
+  if has_gap(rows, field, :no_route) { return sum is :missing(:no_route) }
+  if rows.size > 0 and every row in rows { row.value_of(field) is none } {
+    return sum is :missing(:no_record)
+  }
+
+  sum is :total(total)
+    and total.cents == rows.sum(row => cents_of(row, field))
+    and total.is_disputed == (own.disputes(list) or any row in rows { row.disputes(field) })
+    and is_unheard_in_sum(total.unheard, catalog, own, list, rows, field)
+}
+
+spec fn Report.value_of(self, field: Str) -> Value? {
+  if @fields.get(field) is some(:filled(source) | :disputed(source)) { source.value } else { none }
+}
+
+spec fn Report.disputes(self, field: Str) -> Bool { @fields.get(field) is some(:disputed(_)) }
+
+spec fn cents_of(row: Report, field: Str) -> Int {
+  if row.value_of(field) is some(value) { amounts.exact_cents(value) } else { 0 }
+}
+
+spec fn has_gap(rows: [Report], field: Str, gap: Gap) -> Bool {
+  any row in rows { row.fields.get(field) is some(:missing(own)) and own == gap }
+}
+
+spec fn is_unheard_in_sum(
+  sources: [Text],
+  catalog: Catalog,
+  own: Report,
+  list: Str,
+  rows: [Report],
+  field: Str,
+) -> Bool {
+  opaque
+  every source: Text {
+    sources.has(source)
+      == ((any lookup in catalog.lookups { lookup.source == source })
+        and (own.names_unheard(list, source)
+          or any row in rows { row.names_unheard(field, source) }))
+  }
+}
+
+spec fn Report.names_unheard(self, field: Str, source: Str) -> Bool {
+  @unheard.get(field) is some(sources) and sources.has(source)
 }
