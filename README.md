@@ -131,6 +131,34 @@ change the list's status, and doubt about the list is shown on the list alone. B
 that the form's sources dispute, or that its unheard lookups could have, makes each row's field that
 rests on it `disputed`, or adds to its `unheard`.
 
+## Sums
+
+A form may have fields added up over a list's rows:
+
+    "each":{"years":["turnover"]},"sum":{"years":["turnover"]}
+
+If `sum` names a list or a field that `each` doesn't, the line's error is
+`sum: LIST must be covered by each`. If the list's entry has `rows`, it ends with `sums`, which has
+each field once, in the order asked. A sum has no chain, since its rows have theirs, and asking for
+one changes no lookup and nothing else in the report.
+
+    "sums":{"turnover":{"status":"filled","value":"1250.50"}}
+
+An amount is an optional minus, one to 15 digits (0 to 9), and optionally a point and one or two
+digits. A sum may be longer. It's written with two decimals, and zero has no minus. The first of
+these that fits applies, and only the last has a `value`:
+
+| A sum's status | When |
+|-|-|
+| `too_many_rows` | Items were left out. |
+| `not_an_amount` | A row's value isn't an amount. |
+| `timed_out`, `unavailable`, `not_permitted` or `no_route`, in that order | A row's field has that status, so the total isn't known. |
+| `no_record` | There are rows, and each is `no_record`. |
+| `filled` or `disputed` | The value is the total. A row that's `no_record` adds nothing, and an empty list makes `"0.00"`. It's `disputed` if the list or a value that it adds is. |
+
+In a cross-check that didn't finish, a total is followed by `unheard`, if the list or a value that
+it adds has any. That has each of their lookups once, in the catalog's order.
+
 ## Rules, and the limits that they set
 
 - **A purpose permits lookups, and not fields.** To keep one field from a purpose, list it under a
@@ -156,6 +184,8 @@ rests on it `disputed`, or adds to its `unheard`.
 - **A row still goes on from identifiers that it finds, if they aren't in `with`.** So if a lookup
   by `person` gives a company's `vat_number`, a member with no `name` on record can get that
   company's. The chain shows it. To prevent that, add `vat_number` to the list's `with`.
+- **A list's repeats are dropped before it's summed.** So if the items are themselves amounts, two
+  payments of `"100"` count once. Give each payment an identifier, and look up its amount.
 
 ## What's proved and what's tested
 
@@ -190,7 +220,7 @@ Proved:
 - **One report.** The scheduler keeps each form that it accepts until it gives out one report for
   it, made from what that form learned. It asks to be woken by each deadline, and whenever it runs
   it reports every form that's due. Each report that it gives out is queued for output, as JSON with
-  the same statuses, values, chains, `unheard` and rows.
+  the same statuses, values, chains, `unheard`, rows and sums.
 - **Limits.** No batch has too many keys, and each call is counted by its registry's throttle. That
   never counts more calls than the limits allow, and forgets one only when a whole period has passed
   since it ended.
@@ -200,6 +230,11 @@ Proved:
   row, with one addition: a field is also `disputed` if the form's sources dispute a shared value in
   its chain, and if it has a shared value there it may gain the form's unheard lookups, and does
   gain each that itself gives that value. The form's own fields are worked out without its rows.
+- **Sums.** A list's rows have just the sums that were asked of it, each with the status that the
+  table gives. A value counts as an amount if and only if it has that shape. A total is the exact
+  sum of what Stet's `decimal.read` makes of each of its own rows' values, once each, and is written
+  to the cent. It has just the catalog's lookups that are `unheard` for its list or those values. No
+  sum is a total or `no_record` unless every item has a row, with a value or `no_record`.
 
 Checked on every call, so that a bug would stop the worker: that the throttle has room for a call
 that was scheduled, that a form is still in line when its turn comes, that a form is still open when
@@ -209,7 +244,9 @@ in order. Given that, it's proved that `rows_left_out` counts all the others.
 
 Only tested:
 - Decoding JSON, including which answers count as unreadable, the order of a list's items and what
-  `each` may name. Responses are compared with a model.
+  `each` and `sum` may name. Responses are compared with a model.
+- The order of `sums`, and that asking for one changes nothing else. Generated crowds make the same
+  calls and get the same answers with and without sums.
 - When rows start and end, and their half time. On generated catalogs, a row's report is that of a
   form of its own, and its `unheard` covers whole routes, its form's too. In generated crowds, each
   item gets its own row, on time.
@@ -230,5 +267,5 @@ Only tested:
 - The order of `unheard`, and that it covers whole routes. On generated catalogs, a `filled` field
   stays so when the silent lookups that it doesn't name all give other values.
 - Reading each registry's `url`, and a report's `lookups`.
-- Real sockets, with 50,000 forms and a registry down, and with 40,000 rows and a list of 200,000
-  items.
+- Real sockets, with 50,000 forms and a registry down, with 40,000 rows and a list of 200,000 items,
+  and with a sum of 20,000 of the largest amounts.
