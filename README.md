@@ -189,8 +189,12 @@ it adds has any. That has each of their lookups once, in the catalog's order.
 
 ## What's proved and what's tested
 
-The proofs start from the catalog, the forms and the responses as they were decoded from JSON, and
-cover the calls that return.
+The proofs start from the catalog, the forms and the responses as they were decoded from JSON. They
+don't say how long the worker takes, or that it can't stop on an error.
+
+Only an identifier's first value is looked up. So the proofs allow a field to be `no_record` though
+another source, even one that was slow or down, had an identifier that leads to a record. A row like
+that adds nothing to a sum, and doesn't make the sum `disputed` or give it `unheard`.
 
 Proved:
 - **The catalog.** Each lookup has just the purposes, fields and batch limit that are listed for it,
@@ -206,17 +210,18 @@ Proved:
   only the record under its own key, and from that, all the listed fields and no others.
 - **Sources.** A report has an entry for just the wanted fields, and a value for each that the form
   stated or found. Its chain has no gap or detour, and is made of what that form stated or found.
-- **Disagreements.** A field is `disputed` if and only if a source that was heard gave another value
-  for it or for a link in its chain. Each such link is under `disagreements`, with each source's
-  value. That has just the fields in dispute that are wanted, stated or used as identifiers.
+- **Disagreements.** A field with a value is `disputed` if and only if a source that was heard gave
+  another value for it or for a link in its chain. Each such link is under `disagreements`, with
+  each source's value. That has just the fields in dispute that are wanted, stated or used as
+  identifiers.
 - **Unheard lookups.** Only a cross-checked field with a value has `unheard`, which is never empty
   and has only lookups that were tried and not answered. It has each of those that itself gives the
   field or a link in its chain. Finding those that are further back on a route is only tested.
 - **Lists.** Two lists count as different values only if they have different items.
 - **Missing fields.** Each has the one status that fits, by which lookups could still have led to
-  it. So it's `no_record` only if it would still be missing had every unanswered, permitted lookup
-  succeeded, and it's `timed_out` if a lookup that's noted as timed out could have given it. A
-  failed call never counts as an answer, and only a 200 has answers.
+  it. So it's `no_record` only if no permitted chain of lookups that are still unanswered leads to
+  it, and it's `timed_out` if a lookup that's noted as timed out could have given it. A failed call
+  never counts as an answer, and only a 200 has answers.
 - **One report.** The scheduler keeps each form that it accepts until it gives out one report for
   it, made from what that form learned. It asks to be woken by each deadline, and whenever it runs
   it reports every form that's due. Each report that it gives out is queued for output, as JSON with
@@ -225,26 +230,31 @@ Proved:
   never counts more calls than the limits allow, and forgets one only when a whole period has passed
   since it ended.
 - **Rows.** A row has its form's purpose, `cross_check` and deadline, and starts with just its item
-  and shared values. It's never in a lookup by `with` fields alone, and each chain that has a lookup
-  starts with one by its item. What's proved above of a form's lookups and fields holds for each
-  row, with one addition: a field is also `disputed` if the form's sources dispute a shared value in
-  its chain, and if it has a shared value there it may gain the form's unheard lookups, and does
-  gain each that itself gives that value. The form's own fields are worked out without its rows.
-- **Sums.** A list's rows have just the sums that were asked of it, each with the status that the
-  table gives. A value counts as an amount if and only if it has that shape. A total is the exact
-  sum of what Stet's `decimal.read` makes of each of its own rows' values, once each, and is written
-  to the cent. It has just the catalog's lookups that are `unheard` for its list or those values. No
-  sum is a total or `no_record` unless every item has a row, with a value or `no_record`.
+  and shared values. It's never in a lookup by `with` fields alone, and the first lookup in each of
+  its chains is by its item. What's proved above of a form's lookups and fields holds for each row.
+  The form's own fields are worked out without its rows.
+- **Shared values.** A row's field is also `disputed` if the form's sources dispute a shared value
+  in its chain. In a cross-check, its `unheard` also has each of the form's unheard lookups that
+  itself gives that value. A field with no shared value in its chain gets neither from the form.
+- **Sums.** A list has just the sums that were asked of it, each with the status that the table
+  gives. A value counts as an amount if and only if it has that shape. A total counts each of its
+  own list's rows once, and is exact to the cent, trusting Stet's library to turn an amount's digits
+  into a number. Its `unheard` has just the lookups that are `unheard` for its list or for a value
+  that it adds. No sum is a total or `no_record` unless every item has a row, with a value or
+  `no_record`.
 
-Checked on every call, so that a bug would stop the worker: that the throttle has room for a call
-that was scheduled, that a form is still in line when its turn comes, that a form is still open when
-it's planned again, and that a form is waiting for the reply to each call that it's in. Also that a
-form and its rows are closed together, and that each of the first `max_rows` items has its own row,
-in order. Given that, it's proved that `rows_left_out` counts all the others.
+Checked on every call while the worker runs, so that a bug would stop it:
+- A registry's limits have room for each call that's scheduled.
+- A form is still in line when its turn comes, is still open when it's planned again, and is waiting
+  for the reply to each call that it's in.
+- A form and its rows are closed together, and each of the first `max_rows` items has its own row,
+  in order. Given that, it's proved that `rows_left_out` counts all the others.
+- Each amount can be turned into cents.
 
 Only tested:
-- Decoding JSON, including which answers count as unreadable, the order of a list's items and what
-  `each` and `sum` may name. Responses are compared with a model.
+- Decoding JSON, including which answers count as unreadable, the order of a list's items, that a
+  list on a form loses its repeats, and what `each` and `sum` may name. Responses are compared with
+  a model.
 - The order of `sums`, and that asking for one changes nothing else. Generated crowds make the same
   calls and get the same answers with and without sums.
 - When rows start and end, and their half time. On generated catalogs, a row's report is that of a
