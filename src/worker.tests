@@ -820,3 +820,78 @@ test "a registry that stays down never keeps forms from the backup" (
 
   expect taken == needed and bench.has_filled(count)
 }
+
+// ## Registries that take their time
+
+// A bench whose calls are each answered after their lookup's own delay.
+type Timed {
+  bench: Bench,
+  delays: List<Duration>,          // one for each lookup
+  ends: List<MonotonicTime> = [],  // one for each of the bench's calls
+}
+
+// Each lookup is its name, what it needs, what it gives and its delay, at a registry of its own.
+fn Timed.new(lookups: [(Text, Text, Text, Duration)]) -> Timed {
+  registries = lookups.map(((name, needs, gives, _)) => catalog.Registry {
+    name,
+    limits: roomy,
+    services: [samples.service(name, needs, gives, "grant")],
+  })
+
+  Timed {
+    bench: Bench { worker: Worker.new(Catalog.new(registries)), now: Clock.monotonic() },
+    delays: lookups.map(lookup => lookup.3),
+  }
+}
+
+fn Timed.run(edit self, time: Duration, reply: fn(Batch) -> Reply) {
+  end = @bench.now + time
+  loop {
+    _ = @bench.wait(0s)
+    for call in @bench.calls[@ends.size..] {
+      @ends.push(@bench.now + @delays[call.batch.lookup.id])
+    }
+
+    next = min(@bench.worker.next_wake() else end + 1s, @ends.min() else end + 1s)
+    @bench.now = min(next, end)
+    if next > end { return }
+    while @ends.find(next) is some(at) {
+      _ = @ends.remove(at)
+      call = @bench.calls.remove(at)
+      @bench.worker.finish_call(call, reply(call.batch), next)
+    }
+  }
+}
+
+// ## Keeping to a route
+
+// The answer for the name opens a shorter way to the turnover than the one that the form has begun.
+fn with_shortcut(vat: Duration, payer: Duration, report: Duration) -> Timed {
+  var timed = Timed.new([
+    ("vat", "code", "vat", vat),
+    ("payer", "vat", "turnover", payer),
+    ("company", "code", "name report_id", 0s),
+    ("report", "report_id", "turnover", report),
+  ])
+  timed.bench.submit("1", "turnover name")
+  timed
+}
+
+// The report has another turnover than the tax board.
+fn rival_turnovers(batch: Batch) -> Reply {
+  turnover = if batch.lookup.name == "report" { 90 } else { 100 }
+  record = Answer.record(fields("vat=EE1 name=Kask report_id=R1 turnover={turnover}"))
+  :answered(Map.of(batch.queries.keys(), key => (key, record)))
+}
+
+fn asked_in(report: Report) -> List<Text> {
+  report.lookups.keys().map(source => Text(source.cut('/').0)).sorted()
+}
+
+test "a form keeps to the route that it began, though another answer opens a shorter one" {
+  var timed = with_shortcut(200ms, each(0s, 1s), each(400ms, 0s))
+  timed.run(2s, rival_turnovers)
+  [report] = timed.bench.reports else panic("it gets one report")
+  expect asked_in(report) == ["company", "payer", "vat"]
+  expect report.fields["turnover"] is :filled(_) and result_of(report) == "100"
+}
