@@ -895,3 +895,32 @@ test "a form keeps to the route that it began, though another answer opens a sho
   expect asked_in(report) == ["company", "payer", "vat"]
   expect report.fields["turnover"] is :filled(_) and result_of(report) == "100"
 }
+
+// A route to the turnover has a delay for each step, and an identifier between each two. The lookup
+// for the name may give any of those identifiers too.
+data Leg { delay: Few, is_given_with_name: Bool }
+type Legs = List<Leg> where 1 <= it.size <= 4
+type Ways = List<Legs> where 1 <= it.size <= 3
+
+test "however long each answer takes, and whatever else it gives, a form takes one route" (
+  ways: Ways,
+  name_delay: Few,
+) {
+  var lookups = List<(Text, Text, Text, Duration)>(), extras = "name"
+  for at, legs in ways {
+    letter = Letter.all[at].name
+    for step, leg in legs {
+      needs = if step == 0 { "code" } else { "{letter}{step - 1}" }
+      gives = if step == legs.size - 1 { "turnover" } else { "{letter}{step}" }
+      lookups.push(("{letter}{step}", needs, gives, 50ms * (leg.delay - 1)))
+      if leg.is_given_with_name and step > 0 { extras.add(" {needs}") }
+    }
+  }
+
+  var timed = Timed.new(lookups + [("z", "code", extras, 50ms * (name_delay - 1))])
+  timed.bench.submit("1", "turnover name")
+  timed.run(2s, batch => reply_to(batch, :answered))
+  [report] = timed.bench.reports else panic("it gets one report")
+  expect report.fields.all((_, entry) => entry is :filled(_))
+  expect Set.of(asked_in(report).filter(name => name != "z").map(name => route_of(name))).size <= 1
+}
