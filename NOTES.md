@@ -52,6 +52,9 @@
   got a 429 or a 503 or was never sent. A success after five rests in a row undoes the halving.
 - While a registry's last call has failed, its lookups and their forms take turns, whatever their
   deadlines. A form whose call failed goes after those that came during the rest.
+- A route is begun once one of its lookups has been sent, or has an identifier that was found. A
+  form that's only in line for the first step may still take a shorter one.
+- A lookup that's made for one field may give another too, which doesn't count as a second route.
 - A form goes back only to a route that it left, or that it passed over because a registry on it was
   down. It can do so between the steps of a longer backup route too.
 - A registry that hasn't answered since it failed isn't counted on. So a form that goes back to it

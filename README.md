@@ -65,8 +65,9 @@ another value for the field or for a link in its chain. It's left out if there a
 [demo/catalog.json](demo/catalog.json) is an example. Each registry has a `name`, a `url`, `limits`
 and `lookups`. A lookup has a `name`, the identifiers that it `needs`, the fields that it `gives`
 and the `purposes` that permit it. The shortest route is preferred, and then the one listed first.
-A form leaves a route whose registry fails. If it's still waiting on another when that registry's
-rest is over, it goes with whichever can take it first.
+A form keeps to a route that it has begun, even if an answer for another field opens a shorter one.
+It leaves a route at a dead end, or if its registry fails. If it's still waiting on another when
+that registry's rest is over, it goes with whichever can take it first.
 
 | Limit | Meaning | Default |
 |-|-|-|

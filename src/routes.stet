@@ -1,5 +1,5 @@
-// Plans chains of lookups. A form's plan is made afresh whenever something is learned for it, so
-// only the next steps are returned.
+// Plans chains of lookups. A form is planned again whenever something is learned for it, so only
+// the next steps are returned.
 import ./catalog { Catalog, Lookup, LookupId }
 import ./dossier { Dossier }
 import ./form { Form }
@@ -104,6 +104,9 @@ fn adds_to(dossier: Dossier, reach: Reach, lookup: Lookup) -> Bool {
 // to each field. If there are none, nothing more can be found for it. `standings` has an item for
 // each registry.
 //
+// `planned` has the routes that the form is on. It keeps to those that it has begun, even if an
+// answer for another field has opened a shorter one.
+//
 // `choices` is empty until the form has to avoid a failure. From then on it has the lookups of the
 // routes that the form has left or turned to, and the form goes by whichever takes it first.
 pub fn next_steps(
@@ -111,11 +114,15 @@ pub fn next_steps(
   dossier: Dossier,
   standings: [Standing],
   sent: Set<LookupId>,
+  edit planned: Reach,
   edit choices: Set<LookupId>,
 ) -> Set<LookupId> {
   claim every id in result { dossier.may_ask(catalog, id) }
 
-  healthy = avoid_failures(catalog, dossier, standings, edit choices)
+  var kept = if choices.is_empty() { begun(catalog, dossier, standings, planned) } else { Reach() }
+  healthy = avoid_failures(catalog, dossier, standings, kept, edit choices)
+  add_chains(edit kept, catalog, dossier, healthy, copy dossier.form.wanted)
+  planned = kept
 
   // A registry that hasn't answered since it failed may never do so, so it isn't counted on.
   under_way = if choices.is_empty() or sent.is_empty() {
@@ -163,21 +170,66 @@ pub fn all_steps(catalog: Catalog, dossier: Dossier) -> Set<LookupId> {
   steps
 }
 
-// Finds the best routes to the wanted fields that have no failure on them. If there were better
-// ones, both those and these are added to `choices`.
+// The planned chains that the form has begun, and that have met no dead end or failure.
+fn begun(catalog: Catalog, dossier: Dossier, standings: [Standing], planned: Reach) -> Reach {
+  claim every _, id in result { dossier.may_use(catalog, id) and not dossier.is_settled(id) }
+
+  var kept = Reach()
+  for target, _ in planned {
+    var chain = Reach()
+    add_chains(edit chain, catalog, dossier, planned, [target])
+    if chain.any((_, id) => has_begun(dossier, catalog.lookups[id])) and chain.all((_, id) => {
+      lookup = catalog.lookups[id]
+      is_open(dossier, lookup) and not has_failed(dossier, standings, lookup)
+    }) {
+      for field, id in chain { kept[field] = id }
+    }
+  }
+
+  kept
+}
+
+// The lookup has been tried, or an earlier step has found one of its identifiers.
+fn has_begun(dossier: Dossier, lookup: Lookup) -> Bool {
+  dossier.outcomes.has(lookup.id)
+    or lookup.needs.any(need => dossier.has(need) and not dossier.form.known.has(need))
+}
+
+// Adds what's left of the chains that `reach` has to these fields.
+fn add_chains(
+  edit chains: Reach,
+  catalog: Catalog,
+  dossier: Dossier,
+  reach: Reach,
+  take pending: List<Text>,
+) {
+  while pending.pop() is some(field) {
+    if can_get(dossier, chains, field) { continue }
+    id = reach.get(field) else continue
+    chains[field] = id
+    pending.extend(catalog.lookups[id].needs)
+  }
+}
+
+// Finds the best routes to the wanted fields that have no failure on them, where those in `kept`
+// count as the best. If there were better ones, both those and these are added to `choices`.
 fn avoid_failures(
   catalog: Catalog,
   dossier: Dossier,
   standings: [Standing],
+  kept: Reach,
   edit choices: Set<LookupId>,
 ) -> Reach {
+  proved require every _, id in kept { dossier.may_use(catalog, id) and not dossier.is_settled(id) }
   claim every _, id in result { dossier.may_use(catalog, id) and not dossier.is_settled(id) }
 
   var avoided = choices.filter(id => has_failed(dossier, standings, catalog.lookups[id]))
   loop {
-    reach = reach_of(catalog, dossier, lookup => {
+    var reach = reach_of(catalog, dossier, lookup => {
       not avoided.has(lookup.id) and is_open(dossier, lookup)
     })
+
+    for field, id in kept { reach[field] = id }
 
     // This only saves time, when nothing has failed.
     if choices.is_empty()

@@ -10,7 +10,7 @@ import ./facts { Key }
 import ./form { Form }
 import ./health { Health, Standing }
 import ./report { FullReport }
-import ./routes
+import ./routes { Reach }
 import ./throttle { Throttle }
 
 // Identifies an open form or row, whatever its id. Tickets sort by deadline, and then by the form's
@@ -28,6 +28,7 @@ type OpenForm {
   alarm: MonotonicTime? = none,    // when its plan will change, if no event comes first
   waiting: Set<LookupId> = Set(),  // the lines that it's in
   sent: Set<LookupId> = Set(),     // the calls that it's in
+  planned: Reach = Map(),          // the routes that it's on
   choices: Set<LookupId> = Set(),  // the routes that it has left or turned to, after a failure
   room: Map<LookupId, Room> = Map(),
 }
@@ -430,7 +431,7 @@ fn OpenForm.plan(
   }
 
   standings = registries.map(state => state.standing(now))
-  routes.next_steps(catalog, @dossier, standings, @sent, edit @choices)
+  routes.next_steps(catalog, @dossier, standings, @sent, edit @planned, edit @choices)
 }
 
 // Its half time, or the end of a rest at one of its choices, whichever comes next.

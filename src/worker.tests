@@ -867,18 +867,16 @@ fn Timed.run(edit self, time: Duration, reply: fn(Batch) -> Reply) {
 
 // The answer for the name opens a shorter way to the turnover than the one that the form has begun.
 fn with_shortcut(vat: Duration, payer: Duration, report: Duration) -> Timed {
-  var timed = Timed.new([
+  Timed.new([
     ("vat", "code", "vat", vat),
     ("payer", "vat", "turnover", payer),
     ("company", "code", "name report_id", 0s),
     ("report", "report_id", "turnover", report),
   ])
-  timed.bench.submit("1", "turnover name")
-  timed
 }
 
 // The report has another turnover than the tax board.
-fn rival_turnovers(batch: Batch) -> Reply {
+fn turnovers(batch: Batch) -> Reply {
   turnover = if batch.lookup.name == "report" { 90 } else { 100 }
   record = Answer.record(fields("vat=EE1 name=Kask report_id=R1 turnover={turnover}"))
   :answered(Map.of(batch.queries.keys(), key => (key, record)))
@@ -890,10 +888,38 @@ fn asked_in(report: Report) -> List<Text> {
 
 test "a form keeps to the route that it began, though another answer opens a shorter one" {
   var timed = with_shortcut(200ms, each(0s, 1s), each(400ms, 0s))
-  timed.run(2s, rival_turnovers)
+  timed.bench.submit("1", "turnover name")
+  timed.run(2s, turnovers)
   [report] = timed.bench.reports else panic("it gets one report")
   expect asked_in(report) == ["company", "payer", "vat"]
   expect report.fields["turnover"] is :filled(_) and result_of(report) == "100"
+}
+
+test "a dead end, a failure or half time still opens the shorter route" {
+  (ending, delay) = each(
+    (Reply.answered(Map.of_pairs([(samples.key("code=1"), Answer.no_record)])), 200ms),
+    (Reply.down(1m), 200ms),
+    (Reply.refused, 1m),
+  )
+  var timed = with_shortcut(delay, 0s, 0s)
+  timed.bench.submit("1", "turnover name")
+  for (time, results) in [(min(delay, 5s) - 1ms, ""), (50ms, "90")] {
+    timed.run(time, batch => if batch.lookup.name == "vat" { ending } else { turnovers(batch) })
+    expect timed.bench.results().join(" ") == results
+  }
+}
+
+test "a form that's still in line for its first step takes the shorter route" {
+  var timed = with_shortcut(1m, 0s, 0s)
+  for code in 0..roomy.max_concurrent {
+    timed.bench.submit("{code}", "vat")
+    timed.run(20ms, turnovers)
+  }
+
+  timed.bench.submit("10", "turnover name")
+  timed.run(40ms, turnovers)
+  expect timed.bench.results() == ["90"]
+    and asked_in(timed.bench.reports[0]) == ["company", "report"]
 }
 
 // A route to the turnover has a delay for each step, and an identifier between each two. The lookup
