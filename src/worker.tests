@@ -831,7 +831,7 @@ type Timed {
 }
 
 // Each lookup is its name, what it needs, what it gives and its delay, at a registry of its own.
-fn Timed.new(lookups: [(Text, Text, Text, Duration)]) -> Timed {
+fn Timed.new(lookups: [(Text, Text, Text, Duration)], lists: Lists = Map()) -> Timed {
   registries = lookups.map(((name, needs, gives, _)) => catalog.Registry {
     name,
     limits: roomy,
@@ -839,7 +839,7 @@ fn Timed.new(lookups: [(Text, Text, Text, Duration)]) -> Timed {
   })
 
   Timed {
-    bench: Bench { worker: Worker.new(Catalog.new(registries)), now: Clock.monotonic() },
+    bench: Bench { worker: Worker.new(Catalog.new(registries, lists)), now: Clock.monotonic() },
     delays: lookups.map(lookup => lookup.3),
   }
 }

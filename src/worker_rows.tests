@@ -1,6 +1,7 @@
-import ./catalog { Limits }
+import ./catalog { Limits, ListField, Lists }
 import ./dossier { Answer }
-import ./facts { Value }
+import ./facts { Key, Value }
+import ./output
 import ./report { Report }
 import ./samples { list_catalog, roomy, sample_form, text_of }
 
@@ -364,4 +365,50 @@ test "however calls overlap and end, a sum has a value only if it's whole, and t
       }
     }
   }
+}
+
+// ## Rows that add nothing to a sum
+
+// The tax board has returns worth 100 and 500, but the archive names one for 2025 that has no
+// record. `trouble` is how a call to the tax board ends if it has 2025.
+fn filings(batch: Batch, trouble: Ending) -> Reply {
+  var answers = Map<Key, Answer>()
+  for key, _ in batch.queries {
+    record = match (batch.lookup.name[..], text_of(key[key.size - 1].value)[..]) {
+      ("tax", "2025") if trouble is :omits_a_key => continue
+      ("tax", "2025") if trouble is not :answered => return reply_to(batch, trouble)
+      ("archive", "2025") => "return_id=OLD"
+      (_, "R2024") => "turnover=100"
+      (_, "R2025") => "turnover=500"
+      (_, "OLD") => ""
+      (_, year) => "return_id=R{year}"
+    }
+
+    answers[key] = if record.is_empty() { :no_record } else { :record(samples.fields(record)) }
+  }
+
+  :answered(answers)
+}
+
+test "a sum that's short of a year doesn't look confirmed" {
+  (trouble, delay, sum) = each(
+    (Ending.failed, 0s, `{"status":"filled","value":"100.00","unheard":["tax/tax"]}`),
+    (Ending.omits_a_key, 0s, `{"status":"filled","value":"100.00","unheard":["tax/tax"]}`),
+    (Ending.answered, 300ms, `{"status":"disputed","value":"100.00"}`),
+    (Ending.answered, 0s, `{"status":"disputed","value":"600.00"}`),
+  )
+  var timed = Timed.new(
+    [
+      ("tax", "code year", "return_id", delay),
+      ("archive", "code year", "return_id", 150ms),
+      ("returns", "return_id", "turnover", 0s),
+    ],
+    Lists.of_pairs([("years", ListField { item: "year", shares: ["code"] })]),
+  )
+  asked = Map<Text, List<Text>>.of_pairs([("years", ["turnover"])])
+  plain = sample_form("code=1 years=[2024,2025]", "years")
+  form = Form { ..plain, each: asked, sum: asked, cross_check: true, deadline: 2s }
+  timed.bench.worker.accept(form, timed.bench.now)
+  timed.run(2s, batch => filings(batch, trouble))
+  expect output.encode(timed.bench.full_reports[0]).contains(`"sums":{"turnover":` + sum + "}")
 }
