@@ -412,3 +412,71 @@ test "a sum that's short of a year doesn't look confirmed" {
   timed.run(2s, batch => filings(batch, trouble))
   expect output.encode(timed.bench.full_reports[0]).contains(`"sums":{"turnover":` + sum + "}")
 }
+
+type Word = truth | falsehood | silence
+data Witness { word: Word, delay: Few }
+type Witnesses = List<Witness> where 1 <= it.size <= 3
+
+// A lookup is named for its word. Only 2025 has returns, only true identifiers have records, and
+// 2024's turnover is known in advance.
+fn testimony(batch: Batch) -> Reply {
+  var answers = Map<Key, Answer>()
+  for key, _ in batch.queries {
+    name = batch.lookup.name
+    is_on_file = key.all(pair => {
+      pair.value == :text("1")
+        or pair.value == :text(if name == "advance" { "2024" } else { "2025" })
+    })
+
+    if is_on_file and name.ends_with("silence") { continue }
+    value = if name.ends_with("falsehood") { 2 } else { 1 }
+    record = samples.fields("{batch.lookup.gives[0]}={value}")
+    answers[key] = if is_on_file { :record(record) } else { :no_record }
+  }
+
+  :answered(answers)
+}
+
+test "a total shows every doubt on the way to its field and no other, whatever a row adds" (
+  of_code: Witness,
+  of_filing: Witnesses,
+  of_return: Witnesses,
+  of_site: Witnesses,
+  cross_check: Bool,
+) {
+  var lookups: List<(Text, Text, Text, Duration)> = [
+    ("advance", "year", "turnover", 0s),
+    ("amount", "return", "turnover", 0s),
+    ("staff", "site", "staff", 0s),
+  ]
+  steps: [(Str, Str, [Witness])] = [
+    ("vat", "code", [of_code]),
+    ("code year", "filing", of_filing),
+    ("filing", "return", of_return),
+    ("filing", "site", of_site),
+  ]
+  for (needs, gives, witnesses) in steps {
+    for at, witness in witnesses {
+      lookups.push(("{gives}-{at}-{witness.word.name}", needs, gives, 10ms * witness.delay))
+    }
+  }
+
+  lists = Lists.of_pairs([("years", ListField { item: "year", shares: ["code"] })])
+  var timed = Timed.new(lookups, lists)
+  var form = Form { ..sample_form("code=1 vat=1 years=[2024,2025]", "code years"), cross_check }
+  form.each["years"] = ["turnover", "staff"]
+  form.sum["years"] = ["turnover"]
+  timed.bench.worker.accept(form, timed.bench.now)
+  timed.run(10s, testimony)
+
+  report = timed.bench.full_reports[0]
+  rows = report.rows["years"]
+  :total(total) = (rows.sums else panic("it was asked"))["turnover"] else return
+  shown = [report.own] + rows.reports
+  expect total.is_disputed == shown.any(one => one.disagreements.any((field, _) => field != "site"))
+  expect total.unheard == lookups.map(lookup => "{lookup.0}/{lookup.0}").filter(source => {
+    cross_check
+      and not source.starts_with("site")
+      and shown.any(one => one.lookups.get(source) == :refused)
+  })
+}
