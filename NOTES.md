@@ -1,13 +1,7 @@
 # Notes
 
 ## Open questions about the spec
-- **What should a sum say when a row has no value, and no registry said "no record"?** The ticket
-  has it `no_record` if no row has a value, and otherwise counts that row like a year with no
-  return. Either passes off a slow or down registry as having no record, against rule 4, and the
-  second could understate a business's aid. So the sum has no value, and takes that row's status:
-  `timed_out`, `unavailable`, `not_permitted` or `no_route`, the first that any row has.
-- **Should a cross-checked sum have `unheard`?** The ticket shows none. But an unanswered lookup
-  could have made a `filled` sum `disputed`, so by rule 8 it names those of its list and its values.
+None.
 
 ## Rules that must always hold
 1. No registry is asked about me unless my form's purpose permits that lookup.
@@ -28,6 +22,7 @@
 12. Every rule that holds for my form's lookups and fields holds for its rows'.
 13. A sum is exact to the cent, and counts each of its own list's rows once.
 14. Asking for a sum changes no lookup, and nothing else in my report.
+15. A cross-checked total shows doubts even about rows that add nothing.
 
 ## Other rules that a user would notice
 - When sources disagree, the value shown is the applicant's own, or else the first to arrive.

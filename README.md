@@ -157,8 +157,13 @@ these that fits applies, and only the last has a `value`:
 | `no_record` | There are rows, and each is `no_record`. |
 | `filled` or `disputed` | The value is the total. A row that's `no_record` adds nothing, and an empty list makes `"0.00"`. It's `disputed` if the list or a value that it adds is. |
 
-In a cross-check that didn't finish, a total is followed by `unheard`, if the list or a value that
-it adds has any. That has each of their lookups once, in the catalog's order.
+A `no_record` row might have had a record under another identifier. So the total is also `disputed`
+if sources disagree about an identifier that such a row looked up on a route to that field, even a
+shared one.
+
+In a cross-check that didn't finish, a total may be followed by `unheard`. That has the lookups that
+are `unheard` for the list or a value that it adds, and the unanswered ones that could have led to
+another value for such an identifier, each once, in the catalog's order.
 
 ## Rules, and the limits that they set
 

@@ -5,7 +5,6 @@ import ./amounts
 import ./catalog { Catalog, Lookup }
 import ./dossier { Dossier, Outcome, Sourced }
 import ./facts { Chain, Value }
-import ./form { Form }
 import ./routes { Reach }
 import ./unheard { Silence }
 

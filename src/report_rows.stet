@@ -26,15 +26,15 @@ pub fn full_report(catalog: Catalog, dossier: Dossier, rows: [Dossier]) -> FullR
   claim result.draws_on(catalog, dossier, rows)
 
   // Each list has the sums that were asked of it, over just its own rows.
-  claim every name, shown in result.rows { shown.adds_up(catalog, dossier.form, result.own, name) }
+  claim every name, shown in result.rows { shown.adds_up(catalog, dossier, rows, result.own, name) }
 
   own = report_on(catalog, dossier)
   var tables = Map<Text, Rows>()
   for name, _ in dossier.form.each {
     items = dossier.items(name) else continue
     var shown = rows_of(catalog, dossier, name, items, rows)
-    shown.sums =
-      dossier.form.sum.get(name).map(fields => sums_of(catalog, own, name, shown, fields))
+    shown.sums = dossier.form.sum.get(name)
+      .map(fields => sums_of(catalog, dossier, rows, own, name, shown, fields))
     tables[name] = shown
   }
 
@@ -74,9 +74,17 @@ spec fn Rows.accounts_for(self, catalog: Catalog, dossier: Dossier, name: Str) -
     and every at, report in @reports { report.id == items[at] }
 }
 
-spec fn Rows.adds_up(self, catalog: Catalog, form: Form, own: Report, name: Str) -> Bool {
-  if form.sum.get(name) is some(fields) {
-    @sums is some(sums) and are_sums(sums, catalog, own, name, @reports, @left_out, fields)
+spec fn Rows.adds_up(
+  self,
+  catalog: Catalog,
+  dossier: Dossier,
+  rows: [Dossier],
+  own: Report,
+  name: Str,
+) -> Bool {
+  if dossier.form.sum.get(name) is some(fields) {
+    @sums is some(sums)
+      and are_sums(sums, catalog, dossier, rows, own, name, @reports, @left_out, fields)
   } else {
     @sums is none
   }

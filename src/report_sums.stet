@@ -1,4 +1,4 @@
-// Adds up a field over a list's rows. It reads just their reports, so it can't affect a lookup.
+// Adds up a field over a list's rows. It runs once they're closed, so it can't affect a lookup.
 part of report
 
 pub type Sum = total(Total) | too_many_rows | not_an_amount | missing(Gap)
@@ -12,20 +12,39 @@ pub data Total {
 // In each of these, no registry has said that there's no record. The first that a row has is shown.
 const unknowns: List<Gap> = [:timed_out, :unavailable, :not_permitted, :no_route]
 
-// Has each field once, in the order asked. `own` is the report on the form that has the list.
-fn sums_of(catalog: Catalog, own: Report, list: Str, rows: Rows, fields: [Text]) -> Map<Text, Sum> {
-  claim are_sums(result, catalog, own, list, rows.reports, rows.left_out, fields)
+// Has each field once, in the order asked. `dossier` and `own` are those of the form that has the
+// list, and `dossiers` are those of all its rows.
+fn sums_of(
+  catalog: Catalog,
+  dossier: Dossier,
+  dossiers: [Dossier],
+  own: Report,
+  list: Str,
+  rows: Rows,
+  fields: [Text],
+) -> Map<Text, Sum> {
+  claim are_sums(result, catalog, dossier, dossiers, own, list, rows.reports, rows.left_out, fields)
 
   var sums = Map<Text, Sum>()
   for field in fields {
-    if not sums.has(field) { sums[field] = sum_of(catalog, own, list, rows, field) }
+    if not sums.has(field) {
+      sums[field] = sum_of(catalog, dossier, dossiers, own, list, rows, field)
+    }
   }
 
   sums
 }
 
-fn sum_of(catalog: Catalog, own: Report, list: Str, rows: Rows, field: Str) -> Sum {
-  claim is_sum(result, catalog, own, list, rows.reports, rows.left_out, field)
+fn sum_of(
+  catalog: Catalog,
+  dossier: Dossier,
+  dossiers: [Dossier],
+  own: Report,
+  list: Str,
+  rows: Rows,
+  field: Str,
+) -> Sum {
+  claim is_sum(result, catalog, dossier, dossiers, own, list, rows.reports, rows.left_out, field)
 
   // No total is short of a row, and no sum is "no record", because a registry was slow or down.
   claim if result is :total(_) | :missing(:no_record) {
@@ -61,12 +80,57 @@ fn sum_of(catalog: Catalog, own: Report, list: Str, rows: Rows, field: Str) -> S
     return :missing(:no_record)
   }
 
-  :total(Total { cents, is_disputed, unheard: unheard_in_sum(catalog, own, list, rows, field) })
+  gaps = doubts_in_gaps(catalog, dossier, dossiers, list, field)
+  :total(Total {
+    cents,
+    is_disputed: is_disputed or gaps.is_disputed,
+    unheard: unheard_in_sum(catalog, own, list, rows, gaps, field),
+  })
 }
 
-// Those of the list and of the values that are added, in the catalog's order.
-fn unheard_in_sum(catalog: Catalog, own: Report, list: Str, rows: Rows, field: Str) -> List<Text> {
-  claim is_unheard_in_sum(result, catalog, own, list, rows.reports, field)
+data Doubts { is_disputed: Bool = false, unheard: Set<Text> = Set() }
+
+// A row that adds nothing might have had a record under another identifier. These are the doubts
+// about the identifiers that such rows looked up on the way to the field.
+fn doubts_in_gaps(
+  catalog: Catalog,
+  dossier: Dossier,
+  rows: [Dossier],
+  list: Str,
+  field: Str,
+) -> Doubts {
+  var doubts = Doubts {}
+  silences = silences_of(catalog, dossier)
+  for row in rows {
+    if row.form.row?.list != list or row.has(field) { continue }
+
+    used = routes.identifiers_toward(catalog, row, field)
+    shared = used.filter(pair => row.form.shares(pair.field))
+    if used.any(pair => row.contradicts(pair)) or shared.any(pair => dossier.contradicts(pair)) {
+      doubts.is_disputed = true
+    }
+
+    doubts.unheard.extend(unheard.bearing_on(silences_of(catalog, row), Chain {
+      given: used,
+      steps: [],
+    }))
+
+    doubts.unheard.extend(unheard.bearing_on(silences, Chain { given: shared, steps: [] }))
+  }
+
+  doubts
+}
+
+// Those of the list, of the values that are added and of the gaps, in the catalog's order.
+fn unheard_in_sum(
+  catalog: Catalog,
+  own: Report,
+  list: Str,
+  rows: Rows,
+  gaps: Doubts,
+  field: Str,
+) -> List<Text> {
+  claim is_unheard_in_sum(result, catalog, own, list, rows.reports, gaps, field)
 
   var sources = Set.of(own.unheard.get(list) else [])
   for at, row in rows.reports {
@@ -79,13 +143,17 @@ fn unheard_in_sum(catalog: Catalog, own: Report, list: Str, rows: Rows, field: S
     sources.extend(row.unheard.get(field) else [])
   }
 
-  catalog.lookups.map(lookup => lookup.source).filter(source => sources.has(source))
+  catalog.lookups
+    .map(lookup => lookup.source)
+    .filter(source => sources.has(source) or gaps.unheard.has(source))
 }
 
 // There's a sum for each of the fields, and for no other.
 spec fn are_sums(
   sums: Map<Text, Sum>,
   catalog: Catalog,
+  dossier: Dossier,
+  dossiers: [Dossier],
   own: Report,
   list: Str,
   rows: [Report],
@@ -93,7 +161,7 @@ spec fn are_sums(
   fields: [Text],
 ) -> Bool {
   (every field in fields { sums.has(field) }) and every field, sum in sums {
-    fields.has(field) and is_sum(sum, catalog, own, list, rows, left_out, field)
+    fields.has(field) and is_sum(sum, catalog, dossier, dossiers, own, list, rows, left_out, field)
   }
 }
 
@@ -101,6 +169,8 @@ spec fn are_sums(
 spec fn is_sum(
   sum: Sum,
   catalog: Catalog,
+  dossier: Dossier,
+  dossiers: [Dossier],
   own: Report,
   list: Str,
   rows: [Report],
@@ -123,10 +193,12 @@ spec fn is_sum(
     return sum is :missing(:no_record)
   }
 
+  gaps = doubts_in_gaps(catalog, dossier, dossiers, list, field)
   sum is :total(total)
     and total.cents == rows.sum(row => cents_of(row, field))
-    and total.is_disputed == (own.disputes(list) or any row in rows { row.disputes(field) })
-    and is_unheard_in_sum(total.unheard, catalog, own, list, rows, field)
+    and total.is_disputed
+      == (own.disputes(list) or gaps.is_disputed or any row in rows { row.disputes(field) })
+    and is_unheard_in_sum(total.unheard, catalog, own, list, rows, gaps, field)
 }
 
 spec fn Report.value_of(self, field: Str) -> Value? {
@@ -149,6 +221,7 @@ spec fn is_unheard_in_sum(
   own: Report,
   list: Str,
   rows: [Report],
+  gaps: Doubts,
   field: Str,
 ) -> Bool {
   opaque
@@ -156,6 +229,7 @@ spec fn is_unheard_in_sum(
     sources.has(source)
       == ((any lookup in catalog.lookups { lookup.source == source })
         and (own.names_unheard(list, source)
+          or gaps.unheard.has(source)
           or any row in rows { row.names_unheard(field, source) }))
   }
 }

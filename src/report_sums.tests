@@ -1,5 +1,6 @@
+import ./catalog { ListField, Lists, Registry }
 import ./form { Form }
-import ./samples { answer, list_catalog, lookup_named, sample_form, sample_row }
+import ./samples { answer, list_catalog, lookup_named, roomy, sample_form, sample_row, service }
 
 // A form that sums its years' turnover. Each year is named for what becomes of its lookup, or else
 // for its turnover.
@@ -107,4 +108,34 @@ test "a cross-checked sum names the unheard lookups of its list and its values, 
   sums = full_report(catalog, dossier, rows).rows["board"].sums else panic("it was asked")
   unheard: List<Text> = ["business/company", "people/person", "archive/card"]
   expect sums["name"] == :total(Total { cents: 1500, is_disputed: false, unheard })
+}
+
+test "a lookup that's only on a route that the row could never finish leaves the total alone" {
+  services = [
+    service("advance", "year", "turnover", "grant"),
+    service("filing", "year", "filing", "grant"),
+    service("archive", "year", "filing", "grant"),
+    service("auditor", "filing", "auditor", "grant"),
+    service("audit", "auditor permit", "turnover", "grant"),
+  ]
+  lists = Lists.of_pairs([("years", ListField { item: "year", shares: ["permit"] })])
+  catalog = Catalog.new([Registry { name: "r", limits: roomy, services }], lists)
+  has_permit = each(false, true)
+  var form = sample_form("years=[1,2] {if has_permit { "permit=1" } else { "" }}", "years")
+  form.each["years"] = ["turnover", "auditor"]
+  form.sum["years"] = ["turnover"]
+
+  var rows = ["1", "2"].map(year => Dossier.new(form.row_for("years", lists["years"], year)))
+  answer(edit rows[0], "advance", "turnover=1", catalog)
+  for (name, record) in [
+    ("advance", ""),
+    ("filing", "filing=A"),
+    ("archive", "filing=B"),
+    ("auditor", ""),
+  ] {
+    answer(edit rows[1], name, record, catalog)
+  }
+
+  sums = full_report(catalog, Dossier.new(form), rows).rows["years"].sums else panic("it was asked")
+  expect sums["turnover"] == total(100, is_disputed: has_permit)
 }

@@ -2,6 +2,7 @@
 // the next steps are returned.
 import ./catalog { Catalog, Lookup, LookupId }
 import ./dossier { Dossier }
+import ./facts { Pair }
 import ./form { Form }
 import ./health { Standing }
 
@@ -302,7 +303,7 @@ fn lookups_to(catalog: Catalog, reach: Reach, take pending: List<Text>) -> Set<L
 fn add_every_route(edit steps: Set<LookupId>, catalog: Catalog, dossier: Dossier, target: Str) {
   claim every id in steps { (old steps).has(id) or dossier.may_ask(catalog, id) }
 
-  candidates = upstream_of(catalog, dossier.form, target)
+  candidates = upstream_of(catalog, dossier.form, target, _ => true)
   add_routes(edit steps, catalog, dossier, [target], lookup => candidates[lookup.id])
 }
 
@@ -349,7 +350,7 @@ fn add_routes(
 pub fn cross_checks(catalog: Catalog, form: Form) -> Set<LookupId> {
   var checks = Set<LookupId>()
   for field in form.wanted {
-    for id, is_upstream in upstream_of(catalog, form, field) {
+    for id, is_upstream in upstream_of(catalog, form, field, _ => true) {
       if is_upstream { checks.add(id) }
     }
   }
@@ -357,9 +358,30 @@ pub fn cross_checks(catalog: Catalog, form: Form) -> Set<LookupId> {
   checks
 }
 
-// Says of each lookup whether it's permitted and could be in a chain to the target. A chain that
-// starts from the target is no way to it, and none goes back past what the form states.
-fn upstream_of(catalog: Catalog, form: Form, target: Str) -> List<Bool> {
+// The identifiers that a form has looked up on its routes to the target.
+pub fn identifiers_toward(catalog: Catalog, dossier: Dossier, target: Str) -> List<Pair> {
+  form = dossier.form
+  reach = reach_of(catalog, dossier, lookup => form.may_make(lookup))
+  is_on_route = upstream_of(catalog, form, target, lookup => can_make(dossier, reach, lookup))
+
+  var identifiers = List<Pair>()
+  for id, _ in dossier.outcomes {
+    if not is_on_route[id] { continue }
+    key = dossier.key_for(catalog.lookups[id]) else panic("a lookup that was tried has its key")
+    identifiers.extend(key)
+  }
+
+  identifiers
+}
+
+// Says of each lookup whether it's permitted and could be in a chain of usable ones to the target.
+// A chain that starts from the target is no way to it, and none goes back past what's stated.
+fn upstream_of(
+  catalog: Catalog,
+  form: Form,
+  target: Str,
+  is_usable: fn(Lookup) -> Bool,
+) -> List<Bool> {
   claim result.size == catalog.lookups.size
   claim every id, lookup in catalog.lookups {
     if result[id] { form.is_allowed(lookup) }
@@ -370,6 +392,7 @@ fn upstream_of(catalog: Catalog, form: Form, target: Str) -> List<Bool> {
     for id in catalog.givers_of(field) {
       lookup = catalog.lookups[id]
       if is_upstream[id] or not form.may_make(lookup) or lookup.needs.has(target) { continue }
+      if not is_usable(lookup) { continue }
 
       is_upstream[id] = true
       for need in lookup.needs {
