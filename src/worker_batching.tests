@@ -1,0 +1,36 @@
+import ./catalog { Limits, ListField, Lists }
+import ./samples { roomy, sample_form, text_of }
+
+// ## Forms with the same key
+
+fn Bench.with_board_members(limits: Limits) -> Bench {
+  services = [samples.service("person", "person", "name", "grant")]
+  lists = Lists.of_pairs([("board", ListField { item: "person" })])
+  people = Catalog.new([catalog.Registry { name: "people", limits, services }], lists)
+  Bench { worker: Worker.new(people), now: Clock.monotonic() }
+}
+
+test "thirty forms with the same board of twelve take two calls" {
+  var bench = Bench.with_board_members(Limits { max_batch: 10, max_concurrent: 1, max_calls: 5 })
+  members = List.filled_by(12, at => "P{at}")
+  var form = Form { ..sample_form("board=[{members.join(",")}]", "board"), deadline: 2s }
+  form.each["board"] = ["name"]
+  for _ in 0..30 { bench.worker.accept(form, bench.now) }
+
+  var calls = 0
+  _ = bench.run(2s, _ => {
+    calls += 1
+    :answered
+  })
+
+  expect calls == 2 and bench.full_reports.size == 30
+  for report in bench.full_reports {
+    expect report.rows["board"].reports.map(result_of) == members
+  }
+}
+
+test "forms that take three codes in turn are all filled" {
+  var bench = Bench.with_routes([[Limits { max_batch: 2, max_concurrent: 1, max_calls: 10 }]])
+  for at in 0..300 { bench.submit("{at % 3}", "name", 2s) }
+  expect bench.run(2s, _ => :answered) == 0s and bench.has_filled(300)
+}
