@@ -34,3 +34,40 @@ test "forms that take three codes in turn are all filled" {
   for at in 0..300 { bench.submit("{at % 3}", "name", 2s) }
   expect bench.run(2s, _ => :answered) == 0s and bench.has_filled(300)
 }
+
+// No form is still in line for a key that one of these calls carries.
+fn Bench.check_nobody_is_left(self, calls: [Call]) {
+  for call in calls {
+    lookup = call.batch.lookup
+    for open in @worker.forms.values() {
+      key = open.dossier.key_for(lookup) else continue
+      expect not (open.waiting.has(lookup.id) and call.batch.queries.has(key))
+    }
+  }
+}
+
+test "however calls overlap and end, each takes everyone who's in line for its keys" (
+  steps: Steps,
+) {
+  limits = Limits { max_batch: each(1, 2), max_concurrent: 1, max_calls: 3, period: 100ms }
+  var bench = Bench.new(limits)
+  for step in steps {
+    match step {
+      :arrive(code, is_grant, is_hurried, cross_check) => {
+        plain = sample_form("code={code}", "address", if is_grant { "grant" } else { "permit" })
+        deadline = if is_hurried { 90ms } else { 1s }
+        bench.worker.accept(Form { ..plain, deadline, cross_check }, bench.now)
+        continue
+      }
+      :end_call(place, ending) => if not bench.calls.is_empty() {
+        call = bench.calls.remove(Int(place) % bench.calls.size)
+        bench.worker.finish_call(call, reply_to(call.batch, ending), bench.now)
+      }
+      :pause(_) => {}
+    }
+
+    under_way = bench.calls.size
+    _ = bench.wait(if step is :pause(true) { 100ms } else { 20ms })
+    bench.check_nobody_is_left(bench.calls[under_way..])
+  }
+}
