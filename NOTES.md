@@ -69,6 +69,8 @@ None.
 - After half time, a form is also reported at once if the fields that it lacks have no route left.
 - An overtaken call goes on, and only counts against its registry if it then fails or times out.
   `lookups` shows it as `unanswered`, and leaves out one that was overtaken while still in line.
+- Each form or row that's in line for a key goes with that lookup's next call that carries it, but
+  not with one that's already under way. That call is no larger than any of them may be in.
 - A form waits for a fuller batch for at most a tenth of the time that it has left.
 - A batch that gets a 400, 413 or 422, or a response over 16 MB, is halved until the key at fault is
   alone. That key is `refused` and isn't tried again, and nor is one that's missing from a response,

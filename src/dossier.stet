@@ -1,5 +1,6 @@
 // One form, and all that has been learned for it. Only this module can add to a dossier, so the
 // rules about what may reach a form are here.
+import fnv
 import json { Json }
 import ./catalog { Catalog, ListField, Lookup, LookupId }
 import ./facts { Chain, Finding, Key, Pair, Value }
@@ -112,6 +113,18 @@ pub fn Dossier.key_for(self, lookup: Lookup) -> Key? {
   var key = Key()
   for field in lookup.needs { key.push(Pair { field, value: try @value(field) }) }
   key
+}
+
+// Forms that have the same key for a lookup have the same digest, and others seldom do.
+pub fn Dossier.digest_for(self, lookup: Lookup) -> u64 {
+  var digest = fnv.hash_64("")
+  for field in lookup.needs {
+    some(:text(value)) =
+      @value(field) else panic("the form has each identifier, and none is a list")
+    digest = fnv.hash_64([0xff], fnv.hash_64(value, digest))  // No text has that byte.
+  }
+
+  digest
 }
 
 pub fn Dossier.is_answered(self, id: LookupId) -> Bool { @outcomes.get(id)?.is_answer else false }

@@ -39,10 +39,13 @@ type Alarms = SortedSet<(MonotonicTime, Ticket)>
 // registry's next comeback, or a long outage would leave each of its forms in a call of its own.
 data Room { keys: Int, comebacks: Int }
 
-// The forms that are waiting for one lookup, and since when. At `send_by` they stop waiting for a
-// full batch.
+// Since when a form has been in line, and the digest of the key that it's waiting to send.
+data Place { since: MonotonicTime, digest: u64 }
+
+// The forms that are waiting for one lookup. At `send_by` they stop waiting for a full batch.
 type Line {
-  tickets: SortedMap<Ticket, MonotonicTime>,
+  tickets: SortedMap<Ticket, Place>,
+  by_digest: SortedSet<(u64, Ticket)> = SortedSet.new(),
   send_by: MonotonicTime,
   last_call: MonotonicTime = MonotonicTime.distant_past(),
 }
@@ -112,7 +115,7 @@ pub fn Worker.new(take catalog: Catalog) -> Worker {
   })
 
   lines = catalog.lookups.map(_ => Line {
-    tickets: SortedMap<Ticket, MonotonicTime>.new(),
+    tickets: SortedMap<Ticket, Place>.new(),
     send_by: MonotonicTime.distant_future(),
   })
 
@@ -522,7 +525,8 @@ fn OpenForm.join_lines(
     // A second try gets its turn after the forms that come while the registry rests.
     since = if @dossier.has_fault(id) { max(now, registry.health.rests_until) } else { now }
     if registry.outage(now) is some(fault) { @dossier.note_fault(id, fault) }
-    lines[id].join(ticket, since, registry.throttle.limits.batch_wait, now)
+    place = Place { since, digest: @dossier.digest_for(catalog.lookups[id]) }
+    lines[id].join(ticket, place, registry.throttle.limits.batch_wait, now)
   }
 }
 

@@ -2,21 +2,17 @@
 //
 // The earliest deadline goes first, unless the registry's last call failed. Then its lookups and
 // their forms take turns, since a question that it always fails on would otherwise get every call.
+// Either way, a key takes with it every form that's in line for it.
 part of worker
 
 // A form spends at most a tenth of its remaining time waiting for company.
-fn Line.join(
-  edit self,
-  ticket: Ticket,
-  since: MonotonicTime,
-  batch_wait: Duration,
-  now: MonotonicTime,
-) {
+fn Line.join(edit self, ticket: Ticket, place: Place, batch_wait: Duration, now: MonotonicTime) {
   claim every other: Ticket {
     @tickets.has(other) == (other == ticket or (old @tickets).has(other))
   }
 
-  _ = @tickets.put(ticket, since)
+  _ = @tickets.put(ticket, place)
+  _ = @by_digest.add((place.digest, ticket))
   @send_by = min(@send_by, now + min(batch_wait, (ticket.deadline - now) / 10))
 }
 
@@ -25,8 +21,21 @@ fn Line.leave(edit self, ticket: Ticket) {
     @tickets.has(other) == (other != ticket and (old @tickets).has(other))
   }
 
-  _ = @tickets.remove(ticket)
+  place = @tickets.remove(ticket) else return
+  _ = @by_digest.remove((place.digest, ticket))
   if @tickets.is_empty() { @send_by = MonotonicTime.distant_future() }
+}
+
+// The forms in line whose keys have this digest.
+fn Line.askers(self, digest: u64) -> List<Ticket> {
+  least = Ticket { deadline: MonotonicTime.distant_past(), form_serial: 0, serial: 0 }
+  var askers = List<Ticket>()
+  for (own, ticket) in @by_digest.iter().at_least((digest, least)) {
+    if own != digest { break }
+    askers.push(ticket)
+  }
+
+  askers
 }
 
 // When a lookup's next batch can go. Returns none if that depends on an event.
@@ -57,7 +66,7 @@ fn Worker.next_line(self, now: MonotonicTime) -> LookupId? {
 
 // The forms in line, with the one that has waited longest at the end.
 fn Line.by_turn(self) -> List<Ticket> {
-  waits = @tickets.iter().map((ticket, since) => (since, ticket))
+  waits = @tickets.iter().map((ticket, place) => (place.since, ticket))
   waits.sorted().reversed().map(((_, ticket)) => ticket)
 }
 
@@ -112,39 +121,47 @@ fn Worker.start_call(edit self, id: LookupId, now: MonotonicTime) -> Call {
   @lines[id].last_call = now
   var turns: List<Ticket> = if @takes_turns(lookup) { @lines[id].by_turn() } else { [] }
   var batch = Batch.new(lookup), tickets = List<Ticket>()
-  var room: Int = lookup.max_batch
+  var room: Int = lookup.max_batch, digests = Set<u64>()
   while @lines[id].next_form(edit turns) is some(ticket) {
-    invariant every boarded in tickets { not @lines[id].tickets.has(boarded) }
+    invariant @is_boarding(old self, id, tickets, batch)
 
-    invariant every other: Ticket {
-      @keeps(old self, other) and @forms.has(other) == (old @forms).has(other)
-    }
-
-    invariant (old self).asks_for(tickets, batch)
-    invariant every other: Ticket {
-      every step: LookupId {
-        if @awaits(other, step) {
-          (old self).awaits(other, step) or (step == id and tickets.has(other))
-        }
-      }
-    }
+    digest = (@lines[id].tickets.get(ticket) else panic("the form is in line")).digest
+    if not digests.has(digest) { room = min(room, @room_for(lookup, digest)) }
 
     proof questions_are_the_same(old self, self)
-    if not @board(ticket, id, edit batch, edit room) { break }
+    if not @board(ticket, id, edit batch, room) { break }
     tickets.push(ticket)
+    digests.add(digest)
+  }
+
+  // The batch takes no more keys, but there may be forms further back that ask for those it has.
+  for ticket in digests.keys().flat_map(digest => @lines[id].askers(digest)) {
+    invariant @is_boarding(old self, id, tickets, batch)
+
+    if not @lines[id].tickets.has(ticket) { panic("a form stays in line until its turn") }
+    proof questions_are_the_same(old self, self)
+    if @board(ticket, id, edit batch, 0) { tickets.push(ticket) }
   }
 
   Call { batch, tickets }
 }
 
-// Moves a form from its line into the batch, if there's room.
-fn Worker.board(
-  edit self,
-  ticket: Ticket,
-  id: LookupId,
-  edit batch: Batch,
-  edit room: Int,
-) -> Bool {
+// The largest batch that all the forms with one key may be in.
+fn Worker.room_for(self, lookup: Lookup, digest: u64) -> Int {
+  comebacks = @registries[lookup.registry].health.comebacks
+  var room: Int = lookup.max_batch
+  for ticket in @lines[lookup.id].askers(digest) {
+    open = @forms.get(ticket) else panic("a form in a line is open")
+    if open.room.get(lookup.id) is some(own) and own.comebacks == comebacks {
+      room = min(room, own.keys)
+    }
+  }
+
+  room
+}
+
+// Moves a form from its line into the batch, if that has its key or fewer keys than `room`.
+fn Worker.board(edit self, ticket: Ticket, id: LookupId, edit batch: Batch, room: Int) -> Bool {
   proved require @catalog.lookups.get(id) == batch.lookup and @lines[id].tickets.has(ticket)
   claim batch.lookup == old batch.lookup
   claim every key: Key {
@@ -173,8 +190,6 @@ fn Worker.board(
   }
 
   edit open = @forms.get(ticket) else panic("a form in a line is open")
-  comebacks = @registries[batch.lookup.registry].health.comebacks
-  if open.room.get(id) is some(own) and own.comebacks == comebacks { room = min(room, own.keys) }
   if not batch.add(open.dossier, room) { return false }
   open.note_sent(id, proof_only(@catalog))
   @lines[id].leave(ticket)

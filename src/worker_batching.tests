@@ -35,6 +35,17 @@ test "forms that take three codes in turn are all filled" {
   expect bench.run(2s, _ => :answered) == 0s and bench.has_filled(300)
 }
 
+test "a newcomer doesn't bring a suspect key back into a large batch" {
+  var bench = Bench.new(Limits { ..roomy, max_concurrent: 1 })
+  for code in ["bad", "11"] { bench.submit(code, "vat_number") }
+  expect bench.wait(20ms) == ["vat bad 11"]
+  bench.reply(:refused)
+  for code in ["bad", "12", "13"] { bench.submit(code, "vat_number", 5s) }
+  expect bench.wait(20ms) == ["vat bad"]
+  bench.reply(:refused)
+  expect bench.wait(0s) == ["vat 12 13"] and bench.results() == ["unavailable", "unavailable"]
+}
+
 // No form is still in line for a key that one of these calls carries.
 fn Bench.check_nobody_is_left(self, calls: [Call]) {
   for call in calls {

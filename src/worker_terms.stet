@@ -164,6 +164,27 @@ spec fn Worker.asks_for(self, tickets: [Ticket], batch: Batch) -> Bool {
   }
 }
 
+// These forms have left the lookup's line for the batch, and nothing else has happened to any form.
+spec fn Worker.is_boarding(
+  self,
+  earlier: Worker,
+  id: LookupId,
+  tickets: [Ticket],
+  batch: Batch,
+) -> Bool {
+  earlier.asks_for(tickets, batch)
+    and (every boarded in tickets { not @lines[id].tickets.has(boarded) })
+    and every ticket: Ticket {
+      @keeps(earlier, ticket)
+        and @forms.has(ticket) == earlier.forms.has(ticket)
+        and every step: LookupId {
+          if @awaits(ticket, step) {
+            earlier.awaits(ticket, step) or (step == id and tickets.has(ticket))
+          }
+        }
+    }
+}
+
 // The call is for one of the catalog's lookups, and asks just what its own forms ask.
 spec fn Worker.is_behind(self, call: Call) -> Bool {
   opaque
