@@ -1,4 +1,5 @@
 import ./catalog { Limits, ListField, Lists }
+import ./dossier { Answer }
 import ./samples { roomy, sample_form, text_of }
 
 // ## Forms with the same key
@@ -81,4 +82,102 @@ test "however calls overlap and end, each takes everyone who's in line for its k
     _ = bench.wait(if step is :pause(true) { 100ms } else { 20ms })
     bench.check_nobody_is_left(bench.calls[under_way..])
   }
+}
+
+// ## More forms than a registry can take
+
+// What a form needs besides the busy registry's first lookup.
+table Errand          | keys_at_busy: Int {
+  nothing_more        | 1
+  a_second_step       | 1
+  two_more_steps      | 1
+  a_step_before       | 1
+  a_second_step_there | 2
+  rows_after          | 1
+  three_rows_there    | 3
+  twelve_rows_there   | 12
+}
+
+const idle = Limits { max_batch: 100, max_concurrent: 100, max_calls: 10_000 }
+
+// The busy registry has these limits and this delay, and the idle one takes 200 ms.
+fn Timed.with_busy_registry(limits: Limits, delay: Duration) -> Timed {
+  at_busy = [("first", "code", "name vat board"), ("again", "vat", "turnover")]
+  at_idle = [
+    ("second", "vat", "address_id"),
+    ("third", "address_id", "address"),
+    ("before", "phone", "code"),
+    ("member", "person", "role"),
+  ]
+  registries = [("busy", limits, at_busy[..]), ("idle", idle, at_idle[..])].map(
+    ((name, own, lookups)) => {
+      services =
+        lookups.map(((lookup, needs, gives)) => samples.service(lookup, needs, gives, "grant"))
+      catalog.Registry { name, limits: own, services }
+    }
+  )
+
+  lists =
+    Lists.of_pairs([("board", ListField { item: "person" }), ("group", ListField { item: "code" })])
+  Timed {
+    bench: Bench { worker: Worker.new(Catalog.new(registries, lists)), now: Clock.monotonic() },
+    delays: List.filled(at_busy.size, delay) + List.filled(at_idle.size, 200ms),
+  }
+}
+
+fn Errand.form(self, id: Int) -> Form {
+  group = List.filled_by(@keys_at_busy, at => "{id}.{at}").join(",")
+  var form = match self {
+    :nothing_more => sample_form("code={id}", "name")
+    :a_second_step => sample_form("code={id}", "address_id")
+    :two_more_steps => sample_form("code={id}", "address")
+    :a_step_before => sample_form("phone={id}", "name")
+    :a_second_step_there => sample_form("code={id}", "turnover")
+    :rows_after => sample_form("code={id}", "board")
+    :three_rows_there | :twelve_rows_there => sample_form("group=[{group}]", "group")
+  }
+
+  if form.wanted.has("board") { form.each["board"] = ["role"] }
+  if form.wanted.has("group") { form.each["group"] = ["name"] }
+  Form { ..form, id: "{id}", deadline: 2s }
+}
+
+// Every value is its key's own, and a board has that one member.
+fn own_values(batch: Batch) -> Reply {
+  :answered(Map.of(batch.queries.keys(), key => {
+    own = key[0].value
+    record = Map.of(batch.lookup.gives, field => {
+      (field, if field == "board" { :list([text_of(own)]) } else { own })
+    })
+
+    (key, Answer.record(record))
+  }))
+}
+
+// Sends forms evenly, and returns how many of each second's were filled, rows and all.
+fn Timed.load(edit self, errand: Errand, per_second: Int, seconds: Int) -> List<Int> {
+  for id in 0..per_second * seconds {
+    @bench.worker.accept(errand.form(id), @bench.now)
+    @run(1s / per_second, own_values)
+  }
+
+  @run(2s, own_values)
+  expect @bench.full_reports.size == per_second * seconds
+  var filled = List.filled(seconds, 0)
+  for report in @bench.full_reports {
+    entries = ([report.own] + report.rows.values().flat_map(rows => rows.reports)).flat_map(
+      one => one.fields.values()
+    )
+    expect entries.all(entry => entry is :filled(_) | :missing(:timed_out))
+    id = report.own.id.to_int() else panic("it is a position")
+    if entries.all(entry => entry is :filled(_)) { filled[id / per_second] += 1 }
+  }
+
+  filled
+}
+
+test "a registry that takes 100 keys a second goes on filling 80 forms, however many come" {
+  var timed = Timed.with_busy_registry(Limits { ..idle, max_batch: 10, max_concurrent: 2 }, 200ms)
+  filled = timed.load(each(Errand.nothing_more, Errand.a_second_step), each(110, 200), 40)
+  expect filled.filter(count => count < 80) == []
 }
