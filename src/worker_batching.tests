@@ -181,3 +181,39 @@ test "a registry that takes 100 keys a second goes on filling 80 forms, however 
   filled = timed.load(each(Errand.nothing_more, Errand.a_second_step), each(110, 200), 40)
   expect filled.filter(count => count < 80) == []
 }
+
+// What holds a registry to about 60 keys a second.
+type Bottleneck = calls_at_once | calls_a_second | calls_a_quarter_second
+type Handful = Int where 1 <= it <= 4
+type Percent = Int where 110 <= it <= 250
+
+test "whatever the forms need next, most of an overloaded registry's answers fill one" (
+  errand: Errand,
+  bottleneck: Bottleneck,
+  max_concurrent: Handful,
+  slowness: Handful,
+  load: Percent,
+) {
+  set_time_limit(120s)
+  delay = 50ms * slowness
+  plain = Limits { ..idle, max_concurrent }
+  limits = match bottleneck {
+    :calls_at_once => Limits { ..plain, max_batch: (3 * slowness).ceil_div(max_concurrent) }
+    :calls_a_second => Limits { ..plain, max_batch: 18, max_calls: 4 }
+    :calls_a_quarter_second => Limits { ..plain, max_batch: 12, max_calls: 2, period: 250ms }
+  }
+
+  // It would fill `most` forms a minute if every call were full, and every answer were used.
+  calls = min(
+    max_concurrent * 60_000 / delay.ms(),
+    limits.max_calls * 60_000 / (limits.period + delay).ms(),
+  )
+  most = calls * limits.max_batch / errand.keys_at_busy
+
+  // The first and the last forms have it easier, so they don't count.
+  var timed = Timed.with_busy_registry(limits, delay)
+  filled = timed.load(errand, (most * load).ceil_div(6000), 15)[3..13].sum()
+
+  // A form with several keys there may get some of them just before the rate shuts the rest out.
+  expect filled * 600 >= most * if errand.keys_at_busy == 1 { 80 } else { 50 }
+}
