@@ -23,6 +23,7 @@ None.
 13. A sum is exact to the cent, and counts each of its own list's rows once.
 14. Asking for a sum changes no lookup, and nothing else in my report.
 15. A cross-checked total shows doubts even about rows that add nothing.
+16. A busy registry's answers go on filling forms, within its limits.
 
 ## Other rules that a user would notice
 - When sources disagree, the value shown is the applicant's own, or else the first to arrive.
@@ -56,6 +57,11 @@ None.
   keeps its place at the backup, and both may get its key. Its `lookups` shows that registry's fault
   until it answers, and may do so even if the backup took the form first.
 - Forms wait for a busy registry, earliest deadline first. A row waits with its form's deadline.
+- A form is too late if, at its turn, it has less than 1.25 times the time that this lookup, its
+  rows in that line and the steps after them would take. For that lookup it then goes behind all
+  that aren't, latest deadline first. Once one of its rows has gone, the rest need no such margin.
+- A lookup is expected to take as long as the second slowest of its last eight answers, or no time
+  if it has had none for 10 s.
 - Before half time, a form that has all of its fields waits for a call that's under way, unless it's
   a retry, since the answer may disagree.
 - Until a form is reported, it and its rows still take the answers to their calls, even those that

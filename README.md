@@ -171,10 +171,11 @@ another value for such an identifier, each once, in the catalog's order.
   lookup of its own.
 - **A form's purpose and identifiers are taken as stated.** Whatever feeds the worker has to check
   that the applicant may act for that business.
-- **A flood isn't turned away.** Each form is taken as it comes, and its deadline starts. Those that
-  the registries' limits can't fit in end as `timed_out`. A flood also makes reports late: by up to
-  about 0.6 s, with 2,000 forms of 50 fields at once. A row costs about as much as a form, so 2,000
-  forms of 100 rows are as late, and take about 300 MB.
+- **A flood isn't turned away.** Each form is taken as it comes, and its deadline starts. At a busy
+  registry, a form that's too late to finish loses its turn to those that can, and gets only the
+  room that's left over. Those that the limits can't fit in end as `timed_out`. A flood also makes
+  reports late: by up to about 0.6 s, with 2,000 forms of 50 fields at once. A row costs about as
+  much as a form, so 2,000 forms of 100 rows are as late, and take about 300 MB.
 - **A call is over when the worker hangs up.** So a registry that goes on working after `timeout_ms`
   can have more than `max_concurrent` calls under way.
 - **A restart forgets the rate.** Limits are for one run of one worker, so a registry can get more

@@ -28,6 +28,14 @@ pub fn Throttle.opens_at(self) -> MonotonicTime? {
   (try @ended.first()) + @limits.period
 }
 
+// The least time until the rate has let that many more calls start.
+pub fn Throttle.wait_for_rate(self, calls: Int, now: MonotonicTime) -> Duration {
+  excess = @in_flight + @ended.size + calls - @limits.max_calls
+  if excess <= 0 { return 0s }
+  if @ended.get(excess - 1) is some(end) { return max(end + @limits.period - now, 0s) }
+  @limits.period * (excess - @ended.size).ceil_div(@limits.max_calls)
+}
+
 // How many calls ended less than a period ago.
 pub spec fn Throttle.recent(self, now: MonotonicTime) -> Int {
   @ended.items().count(end => end + @limits.period > now)

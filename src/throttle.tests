@@ -32,3 +32,13 @@ test "a call counts until a whole period after it ends" {
   expect not throttle.try_start(start + 1299ms)
   expect throttle.try_start(start + 1300ms)
 }
+
+test "the rate says how long several more calls would have to wait" {
+  var throttle = Throttle.new(Limits { max_batch: 1, max_concurrent: 5, max_calls: 3 })
+  start = Clock.monotonic()
+  expect throttle.try_start(start) and throttle.try_start(start)
+  throttle.finish(start + 300ms)
+  waits = [1, 2, 3, 5, 6].map(calls => throttle.wait_for_rate(calls, start + 500ms))
+  expect waits == [0s, 800ms, 1s, 1s, 2s]
+  expect throttle.wait_for_rate(2, start + 1m) == 0s
+}

@@ -1,6 +1,6 @@
 // Schedules the lookups of all open forms. It's told what has happened and when, and says which
 // calls to make and which forms are done. It does no waiting of its own.
-part worker_batching, worker_rows, worker_terms
+part worker_batching, worker_overload, worker_rows, worker_terms
 
 import sorted { SortedMap, SortedSet }
 import ./batch { Batch, Reply, is_question_of }
@@ -9,6 +9,7 @@ import ./dossier { Dossier, Fault, Outcome }
 import ./facts { Key }
 import ./form { Form }
 import ./health { Health, Standing }
+import ./latency { Latency }
 import ./report { FullReport }
 import ./routes { Reach }
 import ./throttle { Throttle }
@@ -46,7 +47,9 @@ data Place { since: MonotonicTime, digest: u64 }
 type Line {
   tickets: SortedMap<Ticket, Place>,
   by_digest: SortedSet<(u64, Ticket)> = SortedSet.new(),
+  hopeful: SortedSet<Ticket> = SortedSet.new(),  // those that haven't been found to be too late
   send_by: MonotonicTime,
+  last_form: Ticket? = none,  // the one that last had its turn, or whose row did
   last_call: MonotonicTime = MonotonicTime.distant_past(),
 }
   claim @tickets.is_valid()
@@ -62,7 +65,7 @@ fn RegistryState.standing(self, now: MonotonicTime) -> Standing {
 }
 
 // A batch to send, and the forms that its answers are for. Pass it to `finish_call` afterward.
-pub type Call { pub readonly batch: Batch, tickets: List<Ticket> }
+pub type Call { pub readonly batch: Batch, tickets: List<Ticket>, started: MonotonicTime }
   claim every at, ticket in @tickets { not @tickets[..at].has(ticket) }
 
 pub data Work { calls: List<Call>, reports: Map<Ticket, FullReport> }
@@ -70,7 +73,8 @@ pub data Work { calls: List<Call>, reports: Map<Ticket, FullReport> }
 pub type Worker {
   catalog: Catalog,
   registries: List<RegistryState>,
-  lines: List<Line>,  // one for each lookup
+  lines: List<Line>,         // one for each lookup
+  latencies: List<Latency>,  // the same
   forms: SortedMap<Ticket, OpenForm>,
   alarms: Alarms = SortedSet.new(),       // those of the open forms
   closed: Map<Ticket, Dossier> = Map(),   // those that `advance` has yet to report
@@ -119,7 +123,8 @@ pub fn Worker.new(take catalog: Catalog) -> Worker {
     send_by: MonotonicTime.distant_future(),
   })
 
-  Worker { catalog, registries, lines, forms: SortedMap<Ticket, OpenForm>.new() }
+  latencies = catalog.lookups.map(_ => Latency.new())
+  Worker { catalog, registries, lines, latencies, forms: SortedMap<Ticket, OpenForm>.new() }
 }
 
 pub fn Worker.is_idle(self) -> Bool { @forms.is_empty() }
@@ -204,6 +209,8 @@ fn Worker.take_reply(edit self, call: Call, reply: Reply, now: MonotonicTime) {
   } else {
     registry.health.note_success()
   }
+
+  if reply is :answered(_) { @latencies[lookup.id].note_answer(call.started, now) }
 
   spec earlier = self
   for at, ticket in call.tickets {

@@ -1,8 +1,8 @@
 // How the worker gathers the forms in a line into a call.
 //
-// The earliest deadline goes first, unless the registry's last call failed. Then its lookups and
-// their forms take turns, since a question that it always fails on would otherwise get every call.
-// Either way, a key takes with it every form that's in line for it.
+// Of the forms that can still finish, the earliest deadline goes first. But if the registry's last
+// call failed, its lookups and their forms take turns, since a question that it always fails on
+// would otherwise get every call. Either way, a key takes with it every form that's in line for it.
 part of worker
 
 // A form spends at most a tenth of its remaining time waiting for company.
@@ -13,6 +13,7 @@ fn Line.join(edit self, ticket: Ticket, place: Place, batch_wait: Duration, now:
 
   _ = @tickets.put(ticket, place)
   _ = @by_digest.add((place.digest, ticket))
+  _ = @hopeful.add(ticket)
   @send_by = min(@send_by, now + min(batch_wait, (ticket.deadline - now) / 10))
 }
 
@@ -23,6 +24,7 @@ fn Line.leave(edit self, ticket: Ticket) {
 
   place = @tickets.remove(ticket) else return
   _ = @by_digest.remove((place.digest, ticket))
+  _ = @hopeful.remove(ticket)
   if @tickets.is_empty() { @send_by = MonotonicTime.distant_future() }
 }
 
@@ -53,15 +55,33 @@ fn Worker.takes_turns(self, lookup: Lookup) -> Bool {
 }
 
 // Of the lines that can send now, finds the one that goes first.
-fn Worker.next_line(self, now: MonotonicTime) -> LookupId? {
-  ready = @catalog.lookups.filter_map(lookup => {
-    if (try @sends_at(lookup)) > now { return none }
-    line = @lines[lookup.id]
-    turn = if @takes_turns(lookup) { line.last_call } else { MonotonicTime.distant_past() }
-    (turn, (try line.tickets.first()).key, lookup.id)
-  })
+fn Worker.next_line(edit self, now: MonotonicTime) -> LookupId? {
+  claim @has_only_reordered(old self)
 
-  ready.min()?.2
+  var ready = List<(MonotonicTime, Bool, Ticket, LookupId)>()
+  for id in 0..@lines.size {
+    invariant @has_only_reordered(old self)
+
+    if not (@sends_at(@catalog.lookups[id]) is some(time) and time <= now) { continue }
+    @pass_over_late(id, now)
+    line = @lines[id]
+    turn = if @takes_turns(@catalog.lookups[id]) {
+      line.last_call
+    } else {
+      MonotonicTime.distant_past()
+    }
+
+    ready.push((turn, line.hopeful.is_empty(), line.front() else continue, id))
+  }
+
+  ready.min()?.3
+}
+
+// The earliest deadline that can still be met. Failing that, the latest has the best chance.
+fn Line.front(self) -> Ticket? {
+  if @hopeful.first() is some(ticket) { return ticket }
+  latest = (try @tickets.last()).key.of_form()
+  @tickets.iter().at_least(latest).first()?.key
 }
 
 // The forms in line, with the one that has waited longest at the end.
@@ -70,11 +90,11 @@ fn Line.by_turn(self) -> List<Ticket> {
   waits.sorted().reversed().map(((_, ticket)) => ticket)
 }
 
-// The last form in `turns` if there is one, or else the one with the earliest deadline.
+// The last form in `turns` if there is one, or else the one at the front.
 fn Line.next_form(self, edit turns: List<Ticket>) -> Ticket? {
   claim if result is some(ticket) { @tickets.has(ticket) }
 
-  ticket = turns.pop() else return @tickets.first()?.key
+  ticket = try (turns.pop() else @front())
   if not @tickets.has(ticket) { panic("a form stays in line until its turn") }
   ticket
 }
@@ -114,10 +134,6 @@ fn Worker.start_call(edit self, id: LookupId, now: MonotonicTime) -> Call {
   claim @has_counted(old self, [result], now) and @awaits_only(old self, [result])
 
   lookup = @catalog.lookups[id]
-  if not @registries[lookup.registry].throttle.try_start(now) {
-    panic("a call was scheduled beyond its registry's limits")
-  }
-
   @lines[id].last_call = now
   var turns: List<Ticket> = if @takes_turns(lookup) { @lines[id].by_turn() } else { [] }
   var batch = Batch.new(lookup), tickets = List<Ticket>()
@@ -132,6 +148,8 @@ fn Worker.start_call(edit self, id: LookupId, now: MonotonicTime) -> Call {
     if not @board(ticket, id, edit batch, room) { break }
     tickets.push(ticket)
     digests.add(digest)
+    @lines[id].last_form = ticket.of_form()
+    @pass_over_late(id, now)
   }
 
   // The batch takes no more keys, but there may be forms further back that ask for those it has.
@@ -143,7 +161,11 @@ fn Worker.start_call(edit self, id: LookupId, now: MonotonicTime) -> Call {
     if @board(ticket, id, edit batch, 0) { tickets.push(ticket) }
   }
 
-  Call { batch, tickets }
+  if not @registries[lookup.registry].throttle.try_start(now) {
+    panic("a call was scheduled beyond its registry's limits")
+  }
+
+  Call { batch, tickets, started: now }
 }
 
 // The largest batch that all the forms with one key may be in.

@@ -217,3 +217,58 @@ test "whatever the forms need next, most of an overloaded registry's answers fil
   // A form with several keys there may get some of them just before the rate shuts the rest out.
   expect filled * 600 >= most * if errand.keys_at_busy == 1 { 80 } else { 50 }
 }
+
+// A registry that takes one call at a time, and has been seen to take 200 ms.
+fn warmed_up(max_batch: Int = 1) -> Bench {
+  var bench = Bench.with_routes([[Limits { ..idle, max_batch, max_concurrent: 1, batch_wait: 0s }]])
+  bench.submit("0", "name")
+  expect bench.wait(0s) == ["a0 0"] and bench.wait(200ms) == []
+  bench.answer(["name=0"])
+  bench
+}
+
+test "a form that's too late loses its turn, but one that can just finish keeps it" {
+  var bench = warmed_up()
+  for (code, deadline) in [("late", 199ms), ("urgent", 250ms), ("patient", 1m)] {
+    bench.submit(code, "name", deadline)
+  }
+
+  expect bench.wait(0s) == ["a0 urgent"]
+  bench.answer(["name=1"])
+  expect bench.wait(0s) == ["a0 patient"]
+  bench.answer(["name=2"])
+  expect bench.wait(0s) == ["a0 late"]
+}
+
+test "forms that seem too late get the room that's left in a batch, the latest deadline first" {
+  var bench = warmed_up(max_batch: 3)
+  for (code, deadline) in [("1", 50ms), ("2", 100ms), ("3", 150ms), ("4", 1m)] {
+    bench.submit(code, "name", deadline)
+  }
+
+  expect bench.wait(0s) == ["a0 4 3 2"]
+}
+
+test "a form that's too late also loses its turn to another lookup's at the same registry" {
+  var bench = Bench.new(Limits { ..roomy, max_batch: 1, max_concurrent: 1 })
+  bench.submit("10", "vat_number")
+  expect bench.wait(0s) == ["vat 10"] and bench.wait(200ms) == []
+  bench.answer(["vat_number=EE10"])
+  bench.submit("11", "vat_number", 100ms)
+  bench.worker.accept(sample_form("code=12 year=2026", "turnover"), bench.now)
+  expect bench.wait(0s) == ["turnover 12"]
+}
+
+test "however late its forms seem, a registry with room never leaves one in line" (
+  errand: Errand,
+  slowness: Few,
+  per_second: Headcount,
+) {
+  limits = Limits { ..idle, max_concurrent: 1000, batch_wait: 0s }
+  var timed = Timed.with_busy_registry(limits, 300ms * slowness)
+  for id in 0..per_second * 3 {
+    timed.bench.worker.accept(errand.form(id), timed.bench.now)
+    timed.run(1s / per_second, own_values)
+    expect timed.bench.worker.lines[..2].all(line => line.tickets.is_empty())
+  }
+}

@@ -146,6 +146,13 @@ spec fn keep_others(lines: [Line], earlier: [Line], ticket: Ticket) -> Bool {
   }
 }
 
+// Nothing has changed but the order of the lines.
+spec fn Worker.has_only_reordered(self, earlier: Worker) -> Bool {
+  identical(@forms, earlier.forms)
+    and identical(@closed, earlier.closed)
+    and identical(@registries, earlier.registries)
+}
+
 // ## Calls
 
 // This is the key that the form has for the lookup, and its purpose.
