@@ -9,11 +9,11 @@ import time
 YEARS = [str(1900 + at) for at in range(100)]
 
 
-def write_catalog(unused_lookups):
-    """Nothing listens at these registries' address, so they're down."""
+def write_catalog(unused_lookups, max_concurrent=100):
+    """Unless something listens at $URL, these registries are down."""
 
     def registry(name, lookups):
-        limits = {"max_batch": 50, "max_concurrent": 100, "max_calls": 10_000}
+        limits = {"max_batch": 50, "max_concurrent": max_concurrent, "max_calls": 10_000}
         return {"name": name, "url": f"{os.environ['URL']}/{name}", "limits": limits, "lookups": lookups}
 
     def lookup(name, gives):
@@ -35,7 +35,7 @@ def plain_form(number):
     return {"known": {"code": str(number), "year": "2026"}, "wanted": ["turnover"]}
 
 
-def reports_after_sigterm(count, form_of, bytes_a_second=None):
+def reports_after_sigterm(count, form_of, bytes_a_second=None, pause=0):
     """Yields the reports, and checks that there's one for each form, and that they start in time."""
     with open("forms.jsonl", "w") as file:
         for number in range(count):
@@ -47,6 +47,7 @@ def reports_after_sigterm(count, form_of, bytes_a_second=None):
     try:
         # The last line is rejected once all the forms before it have been taken.
         assert json.loads(process.stdout.readline())["line"] == count + 1
+        time.sleep(pause)
         process.send_signal(signal.SIGTERM)
         signaled = time.monotonic()
         lines = [process.stdout.readline()]
@@ -82,6 +83,7 @@ def test_a_slow_reader():
         assert report["fields"] == {"turnover": {"status": "unavailable"}}
 
 
-test_forms_with_rows(2_000, unused_lookups=50)
-test_forms_with_rows(20_000, unused_lookups=0)
-test_a_slow_reader()
+if __name__ == "__main__":
+    test_forms_with_rows(2_000, unused_lookups=50)
+    test_forms_with_rows(20_000, unused_lookups=0)
+    test_a_slow_reader()
