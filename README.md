@@ -18,8 +18,9 @@ sum. To see other routes taken, start `demo/registries.py business`, which has t
 
 The worker runs until its input ends and every form is answered. It exits with 1 if it rejected a
 line, 2 if it can't read the catalog or the input, and 3 if output was lost. At SIGTERM, SIGHUP or
-Ctrl-C it reports on the open forms at once, leaves the rest of the input unanswered, and ends by
-that signal.
+Ctrl-C it starts at once to report on the open forms, leaves the rest of the input unanswered, and
+ends by that signal. It may take up to 60 s to finish. Reports that haven't been read by then are
+lost, as they are at a second Ctrl-C.
 
 ## Forms and reports
 

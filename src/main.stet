@@ -13,6 +13,9 @@ import ./service
 claim never uses network except [registry.ask]
 claim never uses registry.ask except [service.make_call]
 
+// How long the open forms' reports may take to be made and read, after a signal.
+const grace_period = 60s
+
 // Fills the forms on standard input, one JSON object to a line, from the catalog's registries.
 data Options { catalog: cli.File }
 
@@ -37,7 +40,8 @@ fn main() -> u8 {
   _ = cli.read<Options>("prefill") catch e { return cli.report(e) }
   config = load_config() catch e { return io.report(2, "prefill: bad catalog: {e}") }
 
-  (exit_code, received) = sockets.until_signal([:int, :term, :hup], 5s, () => serve(config))
+  (exit_code, received) =
+    sockets.until_signal([:int, :term, :hup], grace_period, () => serve(config))
   if received is some(signal) { Signals.exit_with_signal(signal) }
   exit_code
 }

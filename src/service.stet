@@ -50,14 +50,16 @@ fn fill_forms(config: Config) -> Summary {
 
 fn handle_events(take worker: Worker) -> Summary {
   // Each report that the worker gives out is written, and so are those that it has at the end.
-  claim write_reports.calls.size == Worker.advance.calls.size + 1
+  claim write_reports.calls.size == Worker.advance.calls.size + Worker.cut_short.calls.size
   claim after Worker.advance returned work {
     any write_reports(reports) returned _ { identical(reports, work.reports) }
   }
 
-  claim last Worker.stop returned rest
-    and last write_reports(reports) returned _
-    and identical(reports, rest)
+  claim after Worker.cut_short returned rest {
+    any write_reports(reports) returned _ { identical(reports, rest) }
+  }
+
+  claim Worker.cut_short called and last Worker.is_idle returned true
 
   var summary = Summary {}, is_reading = true
   while (is_reading or not worker.is_idle()) and not tasks.is_canceled() {
@@ -81,7 +83,16 @@ fn handle_events(take worker: Worker) -> Summary {
     write_reports(work.reports)
   }
 
-  write_reports(worker.stop())
+  // The outbox is emptied between reports, so the first is printed long before the last is made.
+  tasks.uncanceled(
+    forever,
+    () => loop {
+      write_reports(worker.cut_short())
+      if worker.is_idle() { break }
+      _ = tasks.yield_now()
+    },
+  )
+
   Outbox.close()
   summary
 }

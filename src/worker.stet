@@ -22,6 +22,7 @@ pub Ticket is Ordered
 
 fn Ticket.is_row(self) -> Bool { @serial != @form_serial }
 fn Ticket.of_form(self) -> Ticket { Ticket { ..self, serial: @form_serial } }
+fn Ticket.after_rows(self) -> Ticket { Ticket { ..self, serial: Int.max_value() } }
 
 type OpenForm {
   dossier: Dossier,
@@ -291,7 +292,7 @@ pub fn Worker.advance(edit self, now: MonotonicTime) -> Work {
   claim @awaits_only(old self, result.calls)
 
   spec at_start = self
-  @close_until(now)
+  @close_until(Ticket { deadline: now, form_serial: Int.max_value(), serial: Int.max_value() })
   @ring_alarms(now)
   @close_families()
   proof questions_are_the_same(at_start, self)
@@ -300,33 +301,37 @@ pub fn Worker.advance(edit self, now: MonotonicTime) -> Work {
   Work { calls, reports: @take_reports() }
 }
 
-// Reports every open form as if its deadline had come.
-pub fn Worker.stop(edit self) -> Map<Ticket, FullReport> {
-  claim every ticket: Ticket {
-    @accounts_for(old self, result, ticket) and @owes(ticket) is none
-  }
-
+// Reports the first open form as if its deadline had come. To stop, call this until the worker is
+// idle. It does one at a time, since a flood's reports can take longer to make than anyone would
+// wait for the first.
+pub fn Worker.cut_short(edit self) -> Map<Ticket, FullReport> {
+  claim every ticket: Ticket { @accounts_for(old self, result, ticket) }
   claim every ticket, made in result { (old self).is_source_of(ticket, made) }
 
+  // That form is let go, and once the worker is idle, no report is owed.
+  claim if (old @forms).first()?.key is some(first) { @owes(first) is none }
+  claim if @is_idle() {
+    every ticket: Ticket { @owes(ticket) is none }
+  }
+
   spec at_start = self
-  @close_until(none)
+  if @forms.first()?.key is some(first) { @close_until(first.after_rows()) }
   proof sources_are_the_same(at_start, self)
   @take_reports()
 }
 
-// Closes the forms that are due by `end`, or all of them if that's none.
-fn Worker.close_until(edit self, end: MonotonicTime?) {
+// Closes the forms and rows whose tickets are no later than `last`.
+fn Worker.close_until(edit self, last: Ticket) {
   claim every ticket: Ticket { @keeps(old self, ticket) }
   claim every ticket: Ticket {
-    @forms.has(ticket)
-      == ((old @forms).has(ticket) and end is some(time) and ticket.deadline > time)
+    @forms.has(ticket) == ((old @forms).has(ticket) and ticket > last)
   }
 
   claim every ticket: Ticket {
     if @forms.has(ticket) { @leaves_alone(old self, ticket) }
   }
 
-  while @forms.first()?.key is some(ticket) and ticket.deadline <= (end else ticket.deadline) {
+  while @forms.first()?.key is some(ticket) and ticket <= last {
     invariant every other: Ticket { @keeps(old self, other) }
 
     @close(ticket)

@@ -33,7 +33,7 @@ fn Worker.is_late(self, ticket: Ticket, lookup: Lookup, now: MonotonicTime) -> B
 // How many of this row's family are in line from it on.
 fn Line.count_family(self, ticket: Ticket) -> Int {
   if not ticket.is_row() { return 1 }
-  @tickets.iter().at_least(ticket).at_most(Ticket { ..ticket, serial: Int.max_value() }).count()
+  @tickets.iter().at_least(ticket).at_most(ticket.after_rows()).count()
 }
 
 // How long a busy registry would take to start that many calls for this lookup.

@@ -82,8 +82,25 @@ test "a list that comes just before a signal or the deadline still gets its rows
   is_signal = each(true, false)
   if not is_signal { bench.now = bench.now + 10s }
   bench.answer(["board=[P1,P2]"])
-  if is_signal { bench.full_reports = bench.worker.stop().values() } else { _ = bench.wait(0s) }
+  if is_signal {
+    bench.full_reports = bench.worker.cut_short().values()
+  } else {
+    _ = bench.wait(0s)
+  }
+
   expect bench.boards() == ["timed_out timed_out"] and bench.worker.is_idle()
+}
+
+test "at a signal, forms are reported one at a time, each with all its rows" {
+  var bench = Bench.with_lists()
+  for board in ["P1,P2", "P3"] { bench.submit_board("board=[{board}]") }
+  for boards in ["timed_out timed_out", "timed_out"] {
+    expect not bench.worker.is_idle()
+    bench.full_reports = bench.worker.cut_short().values()
+    expect bench.boards() == [boards]
+  }
+
+  expect bench.worker.is_idle() and bench.worker.cut_short().is_empty()
 }
 
 test "a row that's done still hears a disagreement that comes before the report" {
