@@ -20,6 +20,10 @@ pub data Ticket { deadline: MonotonicTime, form_serial: Int, serial: Int }
 
 pub Ticket is Ordered
 
+fn Ticket.least() -> Ticket {
+  Ticket { deadline: MonotonicTime.distant_past(), form_serial: 0, serial: 0 }
+}
+
 fn Ticket.is_row(self) -> Bool { @serial != @form_serial }
 fn Ticket.of_form(self) -> Ticket { Ticket { ..self, serial: @form_serial } }
 fn Ticket.after_rows(self) -> Ticket { Ticket { ..self, serial: Int.max_value() } }
@@ -48,10 +52,12 @@ data Place { since: MonotonicTime, digest: u64 }
 type Line {
   tickets: SortedMap<Ticket, Place>,
   by_digest: SortedSet<(u64, Ticket)> = SortedSet.new(),
+  by_turn: SortedSet<(MonotonicTime, Ticket)> = SortedSet.new(),
   hopeful: SortedSet<Ticket> = SortedSet.new(),  // those that haven't been found to be too late
   send_by: MonotonicTime,
   last_form: Ticket? = none,  // the one that last had its turn, or whose row did
   last_call: MonotonicTime = MonotonicTime.distant_past(),
+  last_failure: MonotonicTime = MonotonicTime.distant_past(),  // those already in line were told
 }
   claim @tickets.is_valid()
 
@@ -552,10 +558,11 @@ fn Worker.divert_from(edit self, registry: RegistryId, fault: Fault, now: Monoto
     invariant every ticket in diverted { @forms.has(ticket) }
 
     if @catalog.lookups[id].registry != registry { continue }
-    for ticket in @lines[id].tickets.keys() {
+    for ticket in @lines[id].note_failure(now) {
       invariant every other: Ticket { @keeps(old self, other) }
       invariant every other in diverted { @forms.has(other) }
 
+      if not @lines[id].tickets.has(ticket) { panic("a form stays in line until its turn") }
       if @note_outage(ticket, id, fault) { diverted.add(ticket) }
     }
   }
@@ -605,8 +612,13 @@ fn OpenForm.give_up(edit self, catalog: Catalog, registries: [RegistryState]) {
 
   for id in @waiting { @dossier.note_unanswered(id) }
 
-  // If a registry has answered since it failed, the form has only run out of time.
+  // A registry's latest fault is shown. If it has answered since, the form has only run out of
+  // time.
   for id in @waiting.union(@sent) {
-    if registries[catalog.lookups[id].registry].health.fault is none { @dossier.withdraw_fault(id) }
+    if not @dossier.has_fault(id) { continue }
+    match registries[catalog.lookups[id].registry].health.fault {
+      some(latest) => @dossier.note_fault(id, latest)
+      none => @dossier.withdraw_fault(id)
+    }
   }
 }

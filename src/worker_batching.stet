@@ -13,6 +13,7 @@ fn Line.join(edit self, ticket: Ticket, place: Place, batch_wait: Duration, now:
 
   _ = @tickets.put(ticket, place)
   _ = @by_digest.add((place.digest, ticket))
+  _ = @by_turn.add((place.since, ticket))
   _ = @hopeful.add(ticket)
   @send_by = min(@send_by, now + min(batch_wait, (ticket.deadline - now) / 10))
 }
@@ -24,20 +25,29 @@ fn Line.leave(edit self, ticket: Ticket) {
 
   place = @tickets.remove(ticket) else return
   _ = @by_digest.remove((place.digest, ticket))
+  _ = @by_turn.remove((place.since, ticket))
   _ = @hopeful.remove(ticket)
   if @tickets.is_empty() { @send_by = MonotonicTime.distant_future() }
 }
 
 // The forms in line whose keys have this digest.
 fn Line.askers(self, digest: u64) -> List<Ticket> {
-  least = Ticket { deadline: MonotonicTime.distant_past(), form_serial: 0, serial: 0 }
   var askers = List<Ticket>()
-  for (own, ticket) in @by_digest.iter().at_least((digest, least)) {
+  for (own, ticket) in @by_digest.iter().at_least((digest, Ticket.least())) {
     if own != digest { break }
     askers.push(ticket)
   }
 
   askers
+}
+
+// Returns the forms that may not have been told of an earlier failure. An outage can have millions
+// in line, which is too many to go through for each call that fails.
+fn Line.note_failure(edit self, now: MonotonicTime) -> List<Ticket> {
+  claim identical(@tickets, old @tickets)
+
+  earlier = replace(edit @last_failure, now)
+  @by_turn.iter().at_least((earlier, Ticket.least())).map(((_, ticket)) => ticket)
 }
 
 // When a lookup's next batch can go. Returns none if that depends on an event.
@@ -84,17 +94,11 @@ fn Line.front(self) -> Ticket? {
   @tickets.iter().at_least(latest).first()?.key
 }
 
-// The forms in line, with the one that has waited longest at the end.
-fn Line.by_turn(self) -> List<Ticket> {
-  waits = @tickets.iter().map((ticket, place) => (place.since, ticket))
-  waits.sorted().reversed().map(((_, ticket)) => ticket)
-}
-
-// The last form in `turns` if there is one, or else the one at the front.
-fn Line.next_form(self, edit turns: List<Ticket>) -> Ticket? {
+// The form that has waited longest if they take turns, or else the one at the front.
+fn Line.next_form(self, takes_turns: Bool) -> Ticket? {
   claim if result is some(ticket) { @tickets.has(ticket) }
 
-  ticket = try (turns.pop() else @front())
+  ticket = try if takes_turns { @by_turn.first()?.1 } else { @front() }
   if not @tickets.has(ticket) { panic("a form stays in line until its turn") }
   ticket
 }
@@ -135,10 +139,9 @@ fn Worker.start_call(edit self, id: LookupId, now: MonotonicTime) -> Call {
 
   lookup = @catalog.lookups[id]
   @lines[id].last_call = now
-  var turns: List<Ticket> = if @takes_turns(lookup) { @lines[id].by_turn() } else { [] }
   var batch = Batch.new(lookup), tickets = List<Ticket>()
   var room: Int = lookup.max_batch, digests = Set<u64>()
-  while @lines[id].next_form(edit turns) is some(ticket) {
+  while @lines[id].next_form(@takes_turns(lookup)) is some(ticket) {
     invariant @is_boarding(old self, id, tickets, batch)
 
     digest = (@lines[id].tickets.get(ticket) else panic("the form is in line")).digest

@@ -84,6 +84,21 @@ test "however calls overlap and end, each takes everyone who's in line for its k
   }
 }
 
+// ## Forms in line at a registry that's down
+
+test "a form that stays in line through an outage is told of the latest fault" {
+  var bench = Bench.new(Limits { ..roomy, max_batch: 1, max_concurrent: 1 })
+  for code in ["10", "11", "12", "13"] { bench.submit(code, "vat_number") }
+  (earlier, latest) =
+    each((Fault.unavailable, Fault.timed_out), (Fault.timed_out, Fault.unavailable))
+  for fault in [earlier, earlier, latest] {
+    expect bench.wait(1s).size == 1
+    bench.reply(:failed(fault, none))
+  }
+
+  expect bench.wait(10s) == [] and bench.results() == List.filled(4, Text(latest.name))
+}
+
 // ## More forms than a registry can take
 
 // What a form needs besides the busy registry's first lookup.
