@@ -224,10 +224,12 @@ fn avoid_failures(
   proved require every _, id in kept { dossier.may_use(catalog, id) and not dossier.is_settled(id) }
   claim every _, id in result { dossier.may_use(catalog, id) and not dossier.is_settled(id) }
 
+  // A large catalog is slow to search, and most of it leads to nothing that this form wants.
+  useful = on_routes(catalog, dossier.form)
   var avoided = choices.filter(id => has_failed(dossier, standings, catalog.lookups[id]))
   loop {
     var reach = reach_of(catalog, dossier, lookup => {
-      not avoided.has(lookup.id) and is_open(dossier, lookup)
+      useful.has(lookup.id) and not avoided.has(lookup.id) and is_open(dossier, lookup)
     })
 
     for field, id in kept { reach[field] = id }
@@ -346,16 +348,17 @@ fn add_routes(
   }
 }
 
-// The lookups that a cross-check of this form makes, if it gets their identifiers.
-pub fn cross_checks(catalog: Catalog, form: Form) -> Set<LookupId> {
-  var checks = Set<LookupId>()
+// The lookups that could be on a route to a wanted field. A cross-check makes each of them, if it
+// gets the identifiers.
+pub fn on_routes(catalog: Catalog, form: Form) -> Set<LookupId> {
+  var lookups = Set<LookupId>()
   for field in form.wanted {
     for id, is_upstream in upstream_of(catalog, form, field, _ => true) {
-      if is_upstream { checks.add(id) }
+      if is_upstream { lookups.add(id) }
     }
   }
 
-  checks
+  lookups
 }
 
 // How long it would take, once a lookup has given these fields, to get the wanted fields and the
