@@ -4,7 +4,7 @@ part report_rows, report_sums
 import ./amounts
 import ./catalog { Catalog, Lookup }
 import ./dossier { Dossier, Outcome, Sourced }
-import ./facts { Chain, Value }
+import ./facts { Chain, Pair, Value }
 import ./routes { Reach }
 import ./unheard { Silence }
 

@@ -99,26 +99,124 @@ fn doubts_in_gaps(
   list: Str,
   field: Str,
 ) -> Doubts {
+  claim result.is_disputed == any row in rows {
+    is_gap(row, list, field) and used_a_disputed_key(catalog, dossier, row, field)
+  }
+
+  // Only a lookup that a cross-check left unanswered is named.
+  claim every source in result.unheard {
+    any row in rows {
+      is_gap(row, list, field)
+        and (left_unheard(catalog, row, source) or left_unheard(catalog, dossier, source))
+    }
+  }
+
+  // Each of those that itself gives such an identifier is named.
+  claim every row in rows {
+    every source: Text {
+      if is_gap(row, list, field) and could_change_a_key(catalog, dossier, row, field, source) {
+        result.unheard.has(source)
+      }
+    }
+  }
+
   var doubts = Doubts {}
   silences = silences_of(catalog, dossier)
   for row in rows {
     if row.form.row?.list != list or row.has(field) { continue }
-
-    used = routes.identifiers_toward(catalog, row, field)
-    shared = used.filter(pair => row.form.shares(pair.field))
-    if used.any(pair => row.contradicts(pair)) or shared.any(pair => dossier.contradicts(pair)) {
-      doubts.is_disputed = true
-    }
-
-    doubts.unheard.extend(unheard.bearing_on(silences_of(catalog, row), Chain {
-      given: used,
-      steps: [],
-    }))
-
-    doubts.unheard.extend(unheard.bearing_on(silences, Chain { given: shared, steps: [] }))
+    own = doubts_in_gap(catalog, dossier, silences, row, field)
+    if own.is_disputed { doubts.is_disputed = true }
+    doubts.unheard.add_all(own.unheard)
   }
 
   doubts
+}
+
+// `silences` are the form's, which only count for a shared value.
+fn doubts_in_gap(
+  catalog: Catalog,
+  dossier: Dossier,
+  silences: [Silence],
+  row: Dossier,
+  field: Str,
+) -> Doubts {
+  proved require are_silences_of(silences, catalog, dossier)
+  claim result.is_disputed == used_a_disputed_key(catalog, dossier, row, field)
+  claim every source in result.unheard {
+    left_unheard(catalog, row, source) or left_unheard(catalog, dossier, source)
+  }
+
+  claim every source: Text {
+    if could_change_a_key(catalog, dossier, row, field, source) { result.unheard.has(source) }
+  }
+
+  used = routes.identifiers_toward(catalog, row, field)
+  shared = used.filter(pair => row.form.shares(pair.field))
+  own = unheard_about(proof_only(catalog), proof_only(row), silences_of(catalog, row), used)
+  Doubts {
+    is_disputed: used.any(pair => row.contradicts(pair))
+      or shared.any(pair => dossier.contradicts(pair)),
+    unheard: Set.of(
+      own + unheard_about(proof_only(catalog), proof_only(dossier), silences, shared)
+    ),
+  }
+}
+
+fn unheard_about(
+  catalog: ProofOnly<Catalog>,
+  dossier: ProofOnly<Dossier>,
+  silences: [Silence],
+  pairs: [Pair],
+) -> List<Text> {
+  proved require are_silences_of(silences, catalog, dossier)
+  claim every source in result { left_unheard(catalog, dossier, source) }
+  claim every lookup in catalog.lookups {
+    every pair in pairs {
+      if dossier.form.cross_check
+          and unheard.is_unheard(dossier, lookup)
+          and lookup.gives.has(pair.field) {
+        result.has(lookup.source)
+      }
+    }
+  }
+
+  unheard.bearing_on(silences, Chain { given: pairs, steps: [] })
+}
+
+spec fn used_a_disputed_key(catalog: Catalog, dossier: Dossier, row: Dossier, field: Str) -> Bool {
+  opaque
+  any pair in routes.identifiers_toward(catalog, row, field) {
+    not is_unanimous(row, pair.field, pair.value)
+      or (row.form.shares(pair.field) and not is_unanimous(dossier, pair.field, pair.value))
+  }
+}
+
+// The row's cross-check didn't hear this source of an identifier, or the form's of a shared one.
+spec fn could_change_a_key(
+  catalog: Catalog,
+  dossier: Dossier,
+  row: Dossier,
+  field: Str,
+  source: Str,
+) -> Bool {
+  opaque
+  any lookup in catalog.lookups {
+    lookup.source == source and any pair in routes.identifiers_toward(catalog, row, field) {
+      lookup.gives.has(pair.field)
+        and ((row.form.cross_check and unheard.is_unheard(row, lookup))
+          or (row.form.shares(pair.field)
+            and dossier.form.cross_check
+            and unheard.is_unheard(dossier, lookup)))
+    }
+  }
+}
+
+spec fn is_gap(row: Dossier, list: Str, field: Str) -> Bool {
+  row.form.row is some(own) and own.list == list and not row.has(field)
+}
+
+spec fn left_unheard(catalog: Catalog, dossier: Dossier, source: Str) -> Bool {
+  dossier.form.cross_check and unheard.was_unheard(catalog, dossier, source)
 }
 
 // Those of the list, of the values that are added and of the gaps, in the catalog's order.
