@@ -376,7 +376,7 @@ pub fn time_after(
     var time = times.get(field) else continue
     if form.each.has(field) and not dossier.has(field) {
       list = catalog.lists[field]
-      row = Dossier.new(form.row_for(field, list, list.item))  // Any item will do.
+      row = Dossier.new(form.row_for(field, list, "any item"))
       own = times_from(catalog, row, [list.item], time_of)
       time = time + (row.form.wanted.filter_map(wanted => own.get(wanted)).max() else 0s)
     }

@@ -287,3 +287,27 @@ test "however late its forms seem, a registry with room never leaves one in line
     expect timed.bench.worker.lines[..2].all(line => line.tickets.is_empty())
   }
 }
+
+test "the largest limits and a nameless item don't upset the forecast" {
+  most = Int.max_value()
+  services = [
+    samples.service("first", "code", "vat board", "grant"),
+    samples.service("again", "vat", "name", "grant"),
+  ]
+  limits = Limits { max_batch: most, max_concurrent: most, max_calls: most }
+  lists = Lists.of_pairs([("board", ListField { item: "" })])
+  only = Catalog.new([catalog.Registry { name: "r", limits, services }], lists)
+  var timed = Timed {
+    bench: Bench { worker: Worker.new(only), now: Clock.monotonic() },
+    delays: [200ms, 200ms],
+  }
+
+  var form = sample_form("code=1", "name board")
+  form.each["board"] = ["name"]
+  for _ in 0..2 {
+    timed.bench.worker.accept(form, timed.bench.now)
+    timed.run(1s, own_values)
+  }
+
+  expect timed.bench.results() == ["1", "1"]
+}

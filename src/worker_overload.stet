@@ -51,8 +51,9 @@ fn Worker.time_after(self, dossier: Dossier, first: Lookup, now: MonotonicTime) 
 
     // At the same registry, it has to wait out the calls that start along with the first.
     limits = registry.throttle.limits
+    batches = @lines[first.id].tickets.size.ceil_div(first.max_batch)
     ahead = if next.registry == first.registry {
-      min(limits.max_concurrent, limits.max_calls)
+      min(batches, min(limits.max_concurrent, limits.max_calls))
     } else {
       0
     }
