@@ -177,6 +177,8 @@ fn begun(catalog: Catalog, dossier: Dossier, standings: [Standing], planned: Rea
 
   var kept = Reach()
   for target, _ in planned {
+    if can_get(dossier, kept, target) { continue }
+
     var chain = Reach()
     add_chains(edit chain, catalog, dossier, planned, [target])
     if chain.any((_, id) => has_begun(dossier, catalog.lookups[id])) and chain.all((_, id) => {
@@ -225,11 +227,11 @@ fn avoid_failures(
   claim every _, id in result { dossier.may_use(catalog, id) and not dossier.is_settled(id) }
 
   // A large catalog is slow to search, and most of it leads to nothing that this form wants.
-  useful = on_routes(catalog, dossier.form)
+  is_useful = leads_to_lacking(catalog, dossier)
   var avoided = choices.filter(id => has_failed(dossier, standings, catalog.lookups[id]))
   loop {
     var reach = reach_of(catalog, dossier, lookup => {
-      useful.has(lookup.id) and not avoided.has(lookup.id) and is_open(dossier, lookup)
+      is_useful[lookup.id] and not avoided.has(lookup.id) and is_open(dossier, lookup)
     })
 
     for field, id in kept { reach[field] = id }
@@ -246,6 +248,20 @@ fn avoid_failures(
     if failed.is_empty() { return reach }
     avoided.add_all(failed)
   }
+}
+
+// Says of each lookup whether it gives something on the way to a wanted field that the form lacks.
+fn leads_to_lacking(catalog: Catalog, dossier: Dossier) -> List<Bool> {
+  var is_useful = List.filled(catalog.lookups.size, false)
+  var pending = dossier.form.wanted.filter(field => not dossier.has(field))
+  while pending.pop() is some(field) {
+    for id in catalog.givers_of(field) {
+      if replace(edit is_useful[id], true) { continue }
+      pending.append(catalog.lookups[id].needs.filter(need => not dossier.has(need)))
+    }
+  }
+
+  is_useful
 }
 
 fn has_failed(dossier: Dossier, standings: [Standing], lookup: Lookup) -> Bool {
@@ -348,17 +364,16 @@ fn add_routes(
   }
 }
 
-// The lookups that could be on a route to a wanted field. A cross-check makes each of them, if it
-// gets the identifiers.
-pub fn on_routes(catalog: Catalog, form: Form) -> Set<LookupId> {
-  var lookups = Set<LookupId>()
+// The lookups that a cross-check of this form makes, if it gets their identifiers.
+pub fn cross_checks(catalog: Catalog, form: Form) -> Set<LookupId> {
+  var checks = Set<LookupId>()
   for field in form.wanted {
     for id, is_upstream in upstream_of(catalog, form, field, _ => true) {
-      if is_upstream { lookups.add(id) }
+      if is_upstream { checks.add(id) }
     }
   }
 
-  lookups
+  checks
 }
 
 // How long it would take, once a lookup has given these fields, to get the wanted fields and the

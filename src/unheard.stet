@@ -13,7 +13,7 @@ pub fn silences(catalog: Catalog, dossier: Dossier, owed: Reach) -> List<Silence
 
   if dossier.outcomes.all((_, outcome) => outcome.is_answer) { return [] }
 
-  checks = routes.on_routes(catalog, dossier.form)
+  checks = routes.cross_checks(catalog, dossier.form)
   var found = List<Silence>()
   for lookup in catalog.lookups {
     if not dossier.outcomes.has(lookup.id) or dossier.is_answered(lookup.id) { continue }
