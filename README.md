@@ -156,7 +156,7 @@ these that fits applies, and only the last has a `value`:
 | `not_an_amount` | A row's value isn't an amount. |
 | `timed_out`, `unavailable`, `not_permitted` or `no_route`, in that order | A row's field has that status, so the total isn't known. |
 | `no_record` | There are rows, and each is `no_record`. |
-| `filled` or `disputed` | The value is the total. A row that's `no_record` adds nothing, and an empty list makes `"0.00"`. It's `disputed` if the list or a value that it adds is. |
+| `filled` or `disputed` | The value is the total. A row that's `no_record` adds nothing, and an empty list makes `"0.00"`. It's `disputed` if the list or a value that it adds is, or as below. |
 
 A `no_record` row might have had a record under another identifier. So the total is also `disputed`
 if sources disagree about an identifier that such a row looked up on a route to that field, even a
@@ -177,6 +177,10 @@ another value for such an identifier, each once, in the catalog's order.
   room that's left over. Those that the limits can't fit in end as `timed_out`. A flood also makes
   reports late: by up to about 0.6 s, with 2,000 forms of 50 fields at once. A row costs about as
   much as a form, so 2,000 forms of 100 rows are as late, and take about 300 MB.
+- **A large catalog slows each report.** With 50 lookups that nothing wants, the reports for those
+  2,000 forms of 100 rows take about 12 s to make, at their deadline or after a signal.
+- **A signal waits for the step in hand.** That can take seconds if a registry that was working goes
+  down with millions of rows in line, since each of them then looks for another route.
 - **A call is over when the worker hangs up.** So a registry that goes on working after `timeout_ms`
   can have more than `max_concurrent` calls under way.
 - **A restart forgets the rate.** Limits are for one run of one worker, so a registry can get more
@@ -202,7 +206,7 @@ don't say how long the worker takes, or that it can't stop on an error.
 
 Only an identifier's first value is looked up. So the proofs allow a field to be `no_record` though
 another source, even one that was slow or down, had an identifier that leads to a record. A row like
-that adds nothing to a sum, and doesn't make the sum `disputed` or give it `unheard`.
+that adds nothing to a sum, but its doubts about the identifier reach the total.
 
 Proved:
 - **The catalog.** Each lookup has just the purposes, fields and batch limit that are listed for it,
@@ -247,9 +251,14 @@ Proved:
 - **Sums.** A list has just the sums that were asked of it, each with the status that the table
   gives. A value counts as an amount if and only if it has that shape. A total counts each of its
   own list's rows once, and is exact to the cent, trusting Stet's library to turn an amount's digits
-  into a number. Its `unheard` has just the lookups that are `unheard` for its list or for a value
-  that it adds. No sum is a total or `no_record` unless every item has a row, with a value or
+  into a number. No sum is a total or `no_record` unless every item has a row, with a value or
   `no_record`.
+- **A total's doubts.** It's `disputed` if and only if its list is, a value that it adds is, or
+  sources disagree about an identifier that a `no_record` row looked up on a route to the field. Its
+  `unheard` has those of its list and its values, and each unanswered lookup of a cross-check that
+  itself gives such an identifier. Any others in it were unanswered for the form or such a row.
+  Those identifiers were all looked up by the row, and include the keys of the lookups that give the
+  field itself. Finding the identifiers and the lookups that are further back is only tested.
 
 Checked on every call while the worker runs, so that a bug would stop it:
 - A registry's limits have room for each call that's scheduled.
@@ -258,6 +267,7 @@ Checked on every call while the worker runs, so that a bug would stop it:
 - A form and its rows are closed together, and each of the first `max_rows` items has its own row,
   in order. Given that, it's proved that `rows_left_out` counts all the others.
 - Each amount can be turned into cents.
+- A form has each identifier of a lookup that it waits for or has tried, and none is a list.
 
 Only tested:
 - Decoding JSON, including which answers count as unreadable, the order of a list's items, that a
@@ -279,11 +289,16 @@ Only tested:
   generated catalogs, a field is filled whenever a permitted route works, and a cross-check hears
   every source. In generated crowds, keys that a registry always fails on don't stop the other
   forms. Examples cover sharing calls, resting a registry and halving a batch.
+- Who goes in a call. In generated crowds, a call takes everyone who's in line for its keys. Under
+  generated overloads, a registry fills at least 80% of the forms that its limits allow, or 50% if
+  each needs several keys there, and one with room leaves no form in line.
 - When a form takes more routes. On generated routes, forms keep to one until half time if no
-  registry fails, are filled just after it if any route works, go back after a short outage, and
-  lose no time at the backup to a registry that stays down.
+  registry fails, whatever else the answers give. They're filled just after it if any route works,
+  go back after a short outage, and lose no time at the backup to a registry that stays down.
 - The order of `unheard`, and that it covers whole routes. On generated catalogs, a `filled` field
   stays so when the silent lookups that it doesn't name all give other values.
 - Reading each registry's `url`, and a report's `lookups`.
 - Real sockets, with 50,000 forms and a registry down, with 40,000 rows and a list of 200,000 items,
   and with a sum of 20,000 of the largest amounts.
+- That reports start within 3 s of SIGTERM and are all written, with 20,000 forms of 100 rows, with
+  50 unused lookups and with a slow reader. `slow/floods.py` tries floods of other shapes.
