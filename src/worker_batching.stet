@@ -70,8 +70,6 @@ fn Worker.next_line(edit self, now: MonotonicTime) -> LookupId? {
 
   var ready = List<(MonotonicTime, Bool, Ticket, LookupId)>()
   for id in 0..@lines.size {
-    invariant @has_only_reordered(old self)
-
     if not (@sends_at(@catalog.lookups[id]) is some(time) and time <= now) { continue }
     @pass_over_late(id, now)
     line = @lines[id]

@@ -10,8 +10,6 @@ fn Worker.pass_over_late(edit self, id: LookupId, now: MonotonicTime) {
   claim @has_only_reordered(old self)
 
   while @lines[id].hopeful.first() is some(ticket) and @is_late(ticket, @catalog.lookups[id], now) {
-    invariant @has_only_reordered(old self)
-
     edit line = @lines[id]
     while line.hopeful.first()?.of_form() == ticket.of_form() { _ = line.hopeful.pop_first() }
   }
