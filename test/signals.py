@@ -69,18 +69,25 @@ def reports_after_sigterm(count, form_of, bytes_a_second=None, pause=0):
         yield report
 
 
+def check_turnover(report):
+    """If the signal comes before a call's failure does, that call has only run out of time."""
+    status = {"unavailable": "unavailable", "unanswered": "timed_out"}[report["lookups"]["tax/turnover"]]
+    assert report["fields"] == {"turnover": {"status": status}}, report
+
+
 def test_forms_with_rows(count, unused_lookups):
     write_catalog(unused_lookups)
     for report in reports_after_sigterm(count, form_with_rows):
         rows = report["fields"]["years"]["rows"]
         assert [row["item"] for row in rows] == YEARS
-        assert all(row["fields"] == {"turnover": {"status": "unavailable"}} for row in rows)
+        for row in rows:
+            check_turnover(row)
 
 
 def test_a_slow_reader():
     write_catalog(0)
     for report in reports_after_sigterm(30_000, plain_form, bytes_a_second=200_000):
-        assert report["fields"] == {"turnover": {"status": "unavailable"}}
+        check_turnover(report)
 
 
 if __name__ == "__main__":
