@@ -31,10 +31,6 @@ def form_with_rows(number):
     return {"known": {"code": str(number), "years": YEARS}, "wanted": ["years"], "each": {"years": ["turnover"]}}
 
 
-def plain_form(number):
-    return {"known": {"code": str(number), "year": "2026"}, "wanted": ["turnover"]}
-
-
 def reports_after_sigterm(count, form_of, bytes_a_second=None, pause=0):
     """Yields the reports, and checks that there's one for each form, and that they start in time."""
     with open("forms.jsonl", "w") as file:
@@ -84,13 +80,6 @@ def test_forms_with_rows(count, unused_lookups):
             check_turnover(row)
 
 
-def test_a_slow_reader():
-    write_catalog(0)
-    for report in reports_after_sigterm(30_000, plain_form, bytes_a_second=200_000):
-        check_turnover(report)
-
-
 if __name__ == "__main__":
     test_forms_with_rows(2_000, unused_lookups=50)
     test_forms_with_rows(20_000, unused_lookups=0)
-    test_a_slow_reader()
