@@ -178,7 +178,9 @@ another value for such an identifier, each once, in the catalog's order.
   reports late: by up to about 0.6 s, with 2,000 forms of 50 fields at once. A row costs about as
   much as a form, so 2,000 forms of 100 rows are as late, and take about 300 MB.
 - **A large catalog slows each report.** With 50 lookups that nothing wants, the reports for those
-  2,000 forms of 100 rows take about 12 s to make, at their deadline or after a signal.
+  2,000 forms of 100 rows take about 12 s to make, at their deadline or after a signal. That holds
+  up other forms too. Beside such a flood, a small form with a deadline of 0.5 s took up to 2.6 s
+  with 10 unused lookups, and 8.8 s with 50.
 - **A signal waits for the step in hand.** That can take seconds if a registry that was working goes
   down with millions of rows in line, since each of them then looks for another route.
 - **A call is over when the worker hangs up.** So a registry that goes on working after `timeout_ms`
@@ -190,9 +192,16 @@ another value for such an identifier, each once, in the catalog's order.
   looks down for a long time.
 - **A key that a 200 omits or garbles isn't asked again.** So one empty list of answers, or a number
   in a listed field that wasn't even wanted, leaves a form with no other route `unavailable`.
+- **A field's name that isn't UTF-8 refuses its key,** even if the catalog doesn't list that field.
+- **A 422 refuses a key for every form that shares it in that call,** even if the purpose of just
+  one of those forms caused it.
+- **A registry that closes each connection without `Connection: close` looks down,** and many of its
+  forms go unfilled.
 - **Only the first value of a disputed identifier is looked up,** since the other may be someone
   else's. That's the applicant's own, or else the first to arrive. So a field can be `no_record`
   though the other value has a record.
+- **If a form doesn't state a `with` field, a row may find another business's,** and a sum then
+  takes that business's figures. To prevent that, state the field on the form.
 - **A row still goes on from identifiers that it finds, if they aren't in `with`.** So if a lookup
   by `person` gives a company's `vat_number`, a member with no `name` on record can get that
   company's. The chain shows it. To prevent that, add `vat_number` to the list's `with`.
