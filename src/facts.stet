@@ -63,6 +63,11 @@ pub data Finding { pair: Pair, source: Text, key: Key }
 // Where one value came from. It starts with what the applicant wrote, and ends with that value.
 pub data Chain { given: List<Pair>, steps: List<Finding> }
 
+// The field of each link.
+pub fn Chain.fields(self) -> List<Str> {
+  @given.map(pair => pair.field[..]) + @steps.map(step => step.pair.field[..])
+}
+
 pub spec fn is_stated(known: Map<Text, Value>, pair: Pair) -> Bool {
   known.get(pair.field) == pair.value
 }

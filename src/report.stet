@@ -1,10 +1,11 @@
 // Decides what a form is told about each field, from whatever its dossier holds.
-part report_rows, report_sums
+part report_doubts, report_rows, report_sums
 
 import ./amounts
 import ./catalog { Catalog, Lookup }
 import ./dossier { Dossier, Outcome, Sourced }
 import ./facts { Chain, Pair, Value }
+import ./form { Form }
 import ./routes { Reach }
 import ./unheard { Silence }
 
@@ -104,7 +105,7 @@ fn unheard_by_field(
     }
 
     (:filled(value) | :disputed(value)) = entry else continue
-    sources = unheard.bearing_on(silences, value.chain)
+    sources = unheard.bearing_on(silences, value.chain.fields())
     prove names_the_unheard_for(catalog, dossier, entry, sources)
     if not sources.is_empty() { doubts[field] = sources }
   }

@@ -49,7 +49,7 @@ fn rows_of(catalog: Catalog, dossier: Dossier, name: Str, items: [Text], rows: [
 
   list = catalog.lists[name]
   shown = list.items_with_rows(items)
-  silences = silences_of(catalog, dossier)
+  form = Hearing.new(catalog, dossier)
   var reports = List<Report>()
   for row in rows {
     if row.form.row?.list != name { continue }
@@ -57,7 +57,7 @@ fn rows_of(catalog: Catalog, dossier: Dossier, name: Str, items: [Text], rows: [
       panic("a row is for its own item")
     }
 
-    reports.push(row_report(catalog, dossier, silences, row))
+    reports.push(row_report(form, row))
   }
 
   if reports.size != shown.size { panic("each of the first items has a row") }
@@ -193,107 +193,59 @@ spec fn adds_unheard(
     }
 }
 
-spec fn are_silences_of(silences: [Silence], catalog: Catalog, dossier: Dossier) -> Bool {
-  if dossier.form.cross_check {
-    unheard.are_silences(silences, catalog, dossier)
-  } else {
-    silences.is_empty()
-  }
-}
-
-fn silences_of(catalog: Catalog, dossier: Dossier) -> List<Silence> {
-  claim are_silences_of(result, catalog, dossier)
-
-  if not dossier.form.cross_check { return [] }
-  unheard.silences(catalog, dossier, prospects_of(catalog, dossier).owed)
-}
-
 // A row is reported as a form of its own would be, except that its form's doubts about a shared
-// value mark the fields that rest on that value. `silences` are the form's.
-fn row_report(catalog: Catalog, dossier: Dossier, silences: [Silence], row: Dossier) -> Report {
-  proved require row.keeps_to(catalog) and are_silences_of(silences, catalog, dossier)
+// value mark the fields that rest on that value.
+fn row_report(form: Hearing, row: Dossier) -> Report {
+  proved require row.keeps_to(form.catalog)
   claim result.id == row.form.id
-    and result.adds_doubts(report_on(catalog, row), catalog, dossier, row)
+    and result.adds_doubts(report_on(form.catalog, row), form.catalog, form.dossier, row)
 
-  own = report_on(catalog, row)
-  var fields = Map<Text, Entry>(), doubts = Map<Text, List<Text>>()
+  own = report_on(form.catalog, row)
+  var fields = Map<Text, Entry>(), unheard_of = Map<Text, List<Text>>()
   for field, entry in own.fields {
     invariant every done, _ in fields { own.fields.has(done) and not _rest.has(done) }
-    invariant every done, sources in doubts { fields.has(done) and sources.size > 0 }
+    invariant every done, sources in unheard_of { fields.has(done) and sources.size > 0 }
     invariant every done, plain in own.fields {
-      _rest.has(done) or (fields.get(done) is some(shown) and is_marked(shown, plain, dossier, row))
+      _rest.has(done)
+        or (fields.get(done) is some(shown) and is_marked(shown, plain, form.dossier, row))
     }
 
     invariant every done, plain in own.fields {
       _rest.has(done)
         or adds_unheard(
-          doubts.get(done) else [],
+          unheard_of.get(done) else [],
           own.unheard.get(done) else [],
           plain,
-          catalog,
-          dossier,
+          form.catalog,
+          form.dossier,
           row,
         )
     }
 
-    fields[field] = marked(entry, dossier, row)
-    sources = unheard_for(
-      own.unheard.get(field) else [],
-      entry,
-      catalog,
-      proof_only(dossier),
-      silences,
-      row,
-    )
-    if not sources.is_empty() { doubts[field] = sources }
+    (marked, sources) = with_shared_doubts(entry, own.unheard.get(field) else [], form, row)
+    fields[field] = marked
+    if not sources.is_empty() { unheard_of[field] = sources }
   }
 
-  Report { ..own, fields, unheard: doubts }
+  Report { ..own, fields, unheard: unheard_of }
 }
 
-fn marked(entry: Entry, dossier: Dossier, row: Dossier) -> Entry {
-  claim is_marked(result, entry, dossier, row)
-
-  :filled(source) = entry else return entry
-  is_disputed =
-    source.chain.given.any(pair => row.form.shares(pair.field) and dossier.contradicts(pair))
-  if is_disputed { :disputed(source) } else { entry }
-}
-
-// The row's `own` unheard lookups for an entry, and the form's for the shared values in its chain.
-fn unheard_for(
-  own: [Text],
+// Returns a row's entry and its unheard lookups, with the form's doubts added to the row's own.
+fn with_shared_doubts(
   entry: Entry,
-  catalog: Catalog,
-  dossier: ProofOnly<Dossier>,
-  silences: [Silence],
+  own_unheard: [Text],
+  form: Hearing,
   row: Dossier,
-) -> List<Text> {
-  proved require are_silences_of(silences, catalog, dossier)
-  proved require every source in own { unheard.was_unheard(catalog, row, source) }
-  claim adds_unheard(result, own, entry, catalog, dossier, row)
+) -> (Entry, List<Text>) {
+  proved require every source in own_unheard { unheard.was_unheard(form.catalog, row, source) }
+  claim is_marked(result.0, entry, form.dossier, row)
+  claim adds_unheard(result.1, own_unheard, entry, form.catalog, form.dossier, row)
 
-  (:filled(value) | :disputed(value)) = entry else return copy own
-  links = Chain { given: value.chain.given.filter(pair => row.form.shares(pair.field)), steps: [] }
-  in_catalog_order(catalog, own, unheard.bearing_on(silences, links))
-}
+  (:filled(source) | :disputed(source)) = entry else return (entry, copy own_unheard)
+  var doubts = form.doubts_about_shared(row.form, source.chain.given)
+  marked = if doubts.is_disputed { Entry.disputed(source) } else { entry }
+  if doubts.unheard.is_empty() { return (marked, copy own_unheard) }
 
-// Merges two lists of sources that are each in the catalog's order.
-fn in_catalog_order(catalog: Catalog, own: [Text], inherited: [Text]) -> List<Text> {
-  proved require every source in own {
-    any lookup in catalog.lookups { lookup.source == source }
-  }
-
-  proved require every source in inherited {
-    any lookup in catalog.lookups { lookup.source == source }
-  }
-
-  claim every source: Text {
-    result.has(source) == (own.has(source) or inherited.has(source))
-  }
-
-  if inherited.is_empty() { return copy own }
-  catalog.lookups
-    .map(lookup => lookup.source)
-    .filter(source => own.has(source) or inherited.has(source))
+  doubts.unheard.extend(own_unheard)
+  (marked, in_catalog_order(form.catalog, doubts.unheard))
 }

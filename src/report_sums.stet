@@ -88,8 +88,6 @@ fn sum_of(
   })
 }
 
-data Doubts { is_disputed: Bool = false, unheard: Set<Text> = Set() }
-
 // A row that adds nothing might have had a record under another identifier. These are the doubts
 // about the identifiers that such rows looked up on the way to the field.
 fn doubts_in_gaps(
@@ -121,66 +119,32 @@ fn doubts_in_gaps(
   }
 
   var doubts = Doubts {}
-  silences = silences_of(catalog, dossier)
+  form = Hearing.new(catalog, dossier)
   for row in rows {
     if row.form.row?.list != list or row.has(field) { continue }
-    own = doubts_in_gap(catalog, dossier, silences, row, field)
-    if own.is_disputed { doubts.is_disputed = true }
-    doubts.unheard.add_all(own.unheard)
+    doubts.add(doubts_about_keys(form, row, field))
   }
 
   doubts
 }
 
-// `silences` are the form's, which only count for a shared value.
-fn doubts_in_gap(
-  catalog: Catalog,
-  dossier: Dossier,
-  silences: [Silence],
-  row: Dossier,
-  field: Str,
-) -> Doubts {
-  proved require are_silences_of(silences, catalog, dossier)
-  claim result.is_disputed == used_a_disputed_key(catalog, dossier, row, field)
+// The doubts about the identifiers that a row looked up on the way to a field.
+fn doubts_about_keys(form: Hearing, row: Dossier, field: Str) -> Doubts {
+  claim result.is_disputed == used_a_disputed_key(form.catalog, form.dossier, row, field)
   claim every source in result.unheard {
-    left_unheard(catalog, row, source) or left_unheard(catalog, dossier, source)
+    left_unheard(form.catalog, row, source) or left_unheard(form.catalog, form.dossier, source)
   }
 
   claim every source: Text {
-    if could_change_a_key(catalog, dossier, row, field, source) { result.unheard.has(source) }
-  }
-
-  used = routes.identifiers_toward(catalog, row, field)
-  shared = used.filter(pair => row.form.shares(pair.field))
-  own = unheard_about(proof_only(catalog), proof_only(row), silences_of(catalog, row), used)
-  Doubts {
-    is_disputed: used.any(pair => row.contradicts(pair))
-      or shared.any(pair => dossier.contradicts(pair)),
-    unheard: Set.of(
-      own + unheard_about(proof_only(catalog), proof_only(dossier), silences, shared)
-    ),
-  }
-}
-
-fn unheard_about(
-  catalog: ProofOnly<Catalog>,
-  dossier: ProofOnly<Dossier>,
-  silences: [Silence],
-  pairs: [Pair],
-) -> List<Text> {
-  proved require are_silences_of(silences, catalog, dossier)
-  claim every source in result { left_unheard(catalog, dossier, source) }
-  claim every lookup in catalog.lookups {
-    every pair in pairs {
-      if dossier.form.cross_check
-          and unheard.is_unheard(dossier, lookup)
-          and lookup.gives.has(pair.field) {
-        result.has(lookup.source)
-      }
+    if could_change_a_key(form.catalog, form.dossier, row, field, source) {
+      result.unheard.has(source)
     }
   }
 
-  unheard.bearing_on(silences, Chain { given: pairs, steps: [] })
+  used = routes.identifiers_toward(form.catalog, row, field)
+  var doubts = Hearing.new(form.catalog, row).doubts_about(used)
+  doubts.add(form.doubts_about_shared(row.form, used))
+  doubts
 }
 
 spec fn used_a_disputed_key(catalog: Catalog, dossier: Dossier, row: Dossier, field: Str) -> Bool {
@@ -215,10 +179,6 @@ spec fn is_gap(row: Dossier, list: Str, field: Str) -> Bool {
   row.form.row is some(own) and own.list == list and not row.has(field)
 }
 
-spec fn left_unheard(catalog: Catalog, dossier: Dossier, source: Str) -> Bool {
-  dossier.form.cross_check and unheard.was_unheard(catalog, dossier, source)
-}
-
 // Those of the list, of the values that are added and of the gaps, in the catalog's order.
 fn unheard_in_sum(
   catalog: Catalog,
@@ -241,9 +201,8 @@ fn unheard_in_sum(
     sources.extend(row.unheard.get(field) else [])
   }
 
-  catalog.lookups
-    .map(lookup => lookup.source)
-    .filter(source => sources.has(source) or gaps.unheard.has(source))
+  sources.add_all(gaps.unheard)
+  in_catalog_order(catalog, sources)
 }
 
 // There's a sum for each of the fields, and for no other.

@@ -1,7 +1,6 @@
 // Finds what a cross-check didn't hear, and which values that leaves in doubt.
 import ./catalog { Catalog, Lookup, LookupId }
 import ./dossier { Dossier }
-import ./facts { Chain }
 import ./routes { Reach }
 
 // A lookup that was tried and not answered, and the fields that it could have led to a value for.
@@ -62,28 +61,25 @@ fn fields_after(
   }
 }
 
-// Names the silent lookups that could have led to another value for a link of the chain.
-pub fn bearing_on(silent: [Silence], chain: Chain) -> List<Text> {
+// Names the silent lookups that could have led to another value for one of these fields.
+pub fn bearing_on(silent: [Silence], fields: [Str]) -> List<Text> {
   claim every source in result {
-    any silence in silent { silence.source == source and silence.bears_on(chain) }
+    any silence in silent { silence.source == source and silence.bears_on(fields) }
   }
 
   claim every silence in silent {
-    if silence.bears_on(chain) { result.has(silence.source) }
+    if silence.bears_on(fields) { result.has(silence.source) }
   }
 
   var sources = List<Text>()
   for silence in silent {
-    if silence.bears_on(chain) { sources.push(silence.source) }
+    if silence.bears_on(fields) { sources.push(silence.source) }
   }
 
   sources
 }
 
-fn Silence.bears_on(self, chain: Chain) -> Bool {
-  chain.given.any(pair => @fields.has(pair.field))
-    or chain.steps.any(step => @fields.has(step.pair.field))
-}
+fn Silence.bears_on(self, fields: [Str]) -> Bool { fields.any(field => @fields.has(field)) }
 
 // The lookup was tried, and the registry has given neither a record nor "no record".
 pub spec fn is_unheard(dossier: Dossier, lookup: Lookup) -> Bool {

@@ -1,0 +1,82 @@
+// Finds the doubts that pass from a form to its rows, and from a row to a total.
+part of report
+
+// Why some values can't be taken as confirmed.
+data Doubts {
+  is_disputed: Bool = false,
+  unheard: Set<Text> = Set(),  // the lookups that might yet have disputed one of them
+}
+
+fn Doubts.add(edit self, other: Doubts) {
+  if other.is_disputed { @is_disputed = true }
+  @unheard.add_all(other.unheard)
+}
+
+// What a form or a row heard, and what its cross-check didn't. The silences are slow to find, so a
+// form's are kept here for all of its rows.
+type Hearing { catalog: read Catalog, dossier: read Dossier, silences: List<Silence> }
+  claim if @dossier.form.cross_check {
+    unheard.are_silences(@silences, @catalog, @dossier)
+  } else {
+    @silences.is_empty()
+  }
+
+fn Hearing.new(catalog: Catalog, dossier: Dossier) -> Hearing {
+  claim identical(result.catalog, catalog) and identical(result.dossier, dossier)
+
+  if not dossier.form.cross_check { return Hearing { catalog, dossier, silences: [] } }
+  silences = unheard.silences(catalog, dossier, prospects_of(catalog, dossier).owed)
+  Hearing { catalog, dossier, silences }
+}
+
+fn Hearing.doubts_about(self, pairs: [Pair]) -> Doubts {
+  claim result.is_disputed
+    == any pair in pairs { not is_unanimous(@dossier, pair.field, pair.value) }
+
+  // Only a lookup that a cross-check left unanswered is named.
+  claim every source in result.unheard {
+    pairs.size > 0 and left_unheard(@catalog, @dossier, source)
+  }
+
+  // Each of those that itself gives one of the fields is named.
+  claim every lookup in @catalog.lookups {
+    every pair in pairs {
+      if @dossier.form.cross_check
+          and unheard.is_unheard(@dossier, lookup)
+          and lookup.gives.has(pair.field) {
+        result.unheard.has(lookup.source)
+      }
+    }
+  }
+
+  Doubts {
+    is_disputed: pairs.any(pair => @dossier.contradicts(pair)),
+    unheard: Set.of(unheard.bearing_on(@silences, pairs.map(pair => pair.field[..]))),
+  }
+}
+
+// A form's doubts about those of a row's pairs that the row has from the form.
+fn Hearing.doubts_about_shared(self, row: Form, pairs: [Pair]) -> Doubts {
+  claim every _ in result.unheard {
+    any pair in pairs { row.shares(pair.field) }
+  }
+
+  @doubts_about(pairs.filter(pair => row.shares(pair.field)))
+}
+
+spec fn left_unheard(catalog: Catalog, dossier: Dossier, source: Str) -> Bool {
+  dossier.form.cross_check and unheard.was_unheard(catalog, dossier, source)
+}
+
+fn in_catalog_order(catalog: Catalog, sources: Set<Text>) -> List<Text> {
+  claim every source: Text {
+    result.has(source)
+      == (sources.has(source) and any lookup in catalog.lookups { lookup.source == source })
+  }
+
+  catalog.lookups.filter_map(lookup => if sources.has(lookup.source) {
+    lookup.source
+  } else {
+    none
+  })
+}
