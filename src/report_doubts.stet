@@ -12,6 +12,12 @@ fn Doubts.add(edit self, other: Doubts) {
   @unheard.add_all(other.unheard)
 }
 
+// Adds those that a report shows about one of its fields.
+fn Doubts.add_shown(edit self, report: Report, field: Str) {
+  if report.fields[field] is :disputed(_) { @is_disputed = true }
+  @unheard.extend(report.unheard.get(field) else [])
+}
+
 // What a form or a row heard, and what its cross-check didn't. The silences are slow to find, so a
 // form's are kept here for all of its rows.
 type Hearing { catalog: read Catalog, dossier: read Dossier, silences: List<Silence> }
@@ -62,6 +68,53 @@ fn Hearing.doubts_about_shared(self, row: Form, pairs: [Pair]) -> Doubts {
   }
 
   @doubts_about(pairs.filter(pair => row.shares(pair.field)))
+}
+
+// The doubts about the identifiers that a row looked up on the way to a field.
+fn doubts_about_keys(form: Hearing, row: Dossier, field: Str) -> Doubts {
+  claim result.is_disputed == used_a_disputed_key(form.catalog, form.dossier, row, field)
+  claim every source in result.unheard {
+    left_unheard(form.catalog, row, source) or left_unheard(form.catalog, form.dossier, source)
+  }
+
+  claim every source: Text {
+    if could_change_a_key(form.catalog, form.dossier, row, field, source) {
+      result.unheard.has(source)
+    }
+  }
+
+  used = routes.identifiers_toward(form.catalog, row, field)
+  var doubts = Hearing.new(form.catalog, row).doubts_about(used)
+  doubts.add(form.doubts_about_shared(row.form, used))
+  doubts
+}
+
+spec fn used_a_disputed_key(catalog: Catalog, dossier: Dossier, row: Dossier, field: Str) -> Bool {
+  opaque
+  any pair in routes.identifiers_toward(catalog, row, field) {
+    not is_unanimous(row, pair.field, pair.value)
+      or (row.form.shares(pair.field) and not is_unanimous(dossier, pair.field, pair.value))
+  }
+}
+
+// The row's cross-check didn't hear this source of an identifier, or the form's of a shared one.
+spec fn could_change_a_key(
+  catalog: Catalog,
+  dossier: Dossier,
+  row: Dossier,
+  field: Str,
+  source: Str,
+) -> Bool {
+  opaque
+  any lookup in catalog.lookups {
+    lookup.source == source and any pair in routes.identifiers_toward(catalog, row, field) {
+      lookup.gives.has(pair.field)
+        and ((row.form.cross_check and unheard.is_unheard(row, lookup))
+          or (row.form.shares(pair.field)
+            and dossier.form.cross_check
+            and unheard.is_unheard(dossier, lookup)))
+    }
+  }
 }
 
 spec fn left_unheard(catalog: Catalog, dossier: Dossier, source: Str) -> Bool {

@@ -12,9 +12,9 @@ pub data Rows {
   sums: Map<Text, Sum>? = none,  // if the form asked for any of this list
 }
 
-// `rows` has the dossiers of the form's rows, with those of each list in that list's order.
-pub fn full_report(catalog: Catalog, dossier: Dossier, rows: [Dossier]) -> FullReport {
-  proved require dossier.keeps_to(catalog) and every row in rows { row.keeps_to(catalog) }
+// `row_dossiers` has those of each list in that list's order.
+pub fn full_report(catalog: Catalog, dossier: Dossier, row_dossiers: [Dossier]) -> FullReport {
+  proved require dossier.keeps_to(catalog) and every row in row_dossiers { row.keeps_to(catalog) }
   claim identical(result.own, report_on(catalog, dossier))
 
   // Just the lists that the form asked about, and has a value for, get rows.
@@ -22,36 +22,56 @@ pub fn full_report(catalog: Catalog, dossier: Dossier, rows: [Dossier]) -> FullR
     result.rows.has(name) == (dossier.form.each.has(name) and dossier.has(name))
   }
 
-  claim every name, shown in result.rows { shown.accounts_for(catalog, dossier, name) }
-  claim result.draws_on(catalog, dossier, rows)
+  claim every name, rows in result.rows { rows.accounts_for(catalog, dossier, name) }
+  claim result.draws_on(catalog, dossier, row_dossiers)
 
   // Each list has the sums that were asked of it, over just its own rows.
-  claim every name, shown in result.rows { shown.adds_up(catalog, dossier, rows, result.own, name) }
+  claim every name, rows in result.rows {
+    rows.adds_up(catalog, dossier, row_dossiers, result.own, name)
+  }
 
   own = report_on(catalog, dossier)
   var tables = Map<Text, Rows>()
   for name, _ in dossier.form.each {
     items = dossier.items(name) else continue
-    var shown = rows_of(catalog, dossier, name, items, rows)
-    shown.sums = dossier.form.sum.get(name)
-      .map(fields => sums_of(catalog, dossier, rows, own, name, shown, fields))
-    tables[name] = shown
+    var rows = rows_of(catalog, dossier, name, items, row_dossiers)
+    rows.sums = dossier.form.sum.get(name).map(fields => {
+      ledger = Ledger {
+        catalog,
+        list: name,
+        form_dossier: dossier,
+        form_report: own,
+        row_dossiers,
+        row_reports: rows.reports,
+        left_out: rows.left_out,
+      }
+
+      ledger.sums_of(fields)
+    })
+
+    tables[name] = rows
   }
 
   FullReport { own, rows: tables }
 }
 
-fn rows_of(catalog: Catalog, dossier: Dossier, name: Str, items: [Text], rows: [Dossier]) -> Rows {
-  proved require dossier.keeps_to(catalog) and every row in rows { row.keeps_to(catalog) }
+fn rows_of(
+  catalog: Catalog,
+  dossier: Dossier,
+  name: Str,
+  items: [Text],
+  row_dossiers: [Dossier],
+) -> Rows {
+  proved require dossier.keeps_to(catalog) and every row in row_dossiers { row.keeps_to(catalog) }
   proved require dossier.value(name) is some(:list(own)) and own == items
   claim result.accounts_for(catalog, dossier, name)
-    and result.draws_on(catalog, dossier, name, rows)
+    and result.draws_on(catalog, dossier, name, row_dossiers)
 
   list = catalog.lists[name]
   shown = list.items_with_rows(items)
   form = Hearing.new(catalog, dossier)
   var reports = List<Report>()
-  for row in rows {
+  for row in row_dossiers {
     if row.form.row?.list != name { continue }
     if row.form != dossier.form.row_for(name, list, shown[reports.size]) {
       panic("a row is for its own item")
@@ -77,21 +97,32 @@ spec fn Rows.accounts_for(self, catalog: Catalog, dossier: Dossier, name: Str) -
 spec fn Rows.adds_up(
   self,
   catalog: Catalog,
-  dossier: Dossier,
-  rows: [Dossier],
-  own: Report,
-  name: Str,
+  form_dossier: Dossier,
+  row_dossiers: [Dossier],
+  form_report: Report,
+  list: Str,
 ) -> Bool {
-  if dossier.form.sum.get(name) is some(fields) {
-    @sums is some(sums)
-      and are_sums(sums, catalog, dossier, rows, own, name, @reports, @left_out, fields)
-  } else {
-    @sums is none
+  fields = form_dossier.form.sum.get(list) else return @sums is none
+  ledger = Ledger {
+    catalog,
+    list,
+    form_dossier,
+    form_report,
+    row_dossiers,
+    row_reports: @reports,
+    left_out: @left_out,
   }
+
+  @sums is some(sums) and ledger.are_sums(sums, fields)
 }
 
-pub spec fn FullReport.draws_on(self, catalog: Catalog, dossier: Dossier, rows: [Dossier]) -> Bool {
-  every name, shown in @rows { shown.draws_on(catalog, dossier, name, rows) }
+pub spec fn FullReport.draws_on(
+  self,
+  catalog: Catalog,
+  dossier: Dossier,
+  row_dossiers: [Dossier],
+) -> Bool {
+  every name, rows in @rows { rows.draws_on(catalog, dossier, name, row_dossiers) }
 }
 
 // Each row's report is made from the dossier of that item's own row.
@@ -100,10 +131,10 @@ spec fn Rows.draws_on(
   catalog: Catalog,
   dossier: Dossier,
   name: Str,
-  rows: [Dossier],
+  row_dossiers: [Dossier],
 ) -> Bool {
   every report in @reports {
-    any row in rows { report.is_on_row(catalog, dossier, name, row) }
+    any row in row_dossiers { report.is_on_row(catalog, dossier, name, row) }
   }
 }
 
