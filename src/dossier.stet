@@ -131,6 +131,11 @@ pub fn Dossier.is_answered(self, id: LookupId) -> Bool { @outcomes.get(id)?.is_a
 pub fn Dossier.is_settled(self, id: LookupId) -> Bool { @outcomes.get(id)?.is_final else false }
 pub fn Dossier.has_fault(self, id: LookupId) -> Bool { @outcomes.get(id)?.is_fault else false }
 
+// Whether the form may make this lookup, and has had no final answer to it.
+pub fn Dossier.is_open_to(self, lookup: Lookup) -> Bool {
+  @form.may_make(lookup) and not @is_settled(lookup.id)
+}
+
 // A second try keeps the fault of the first, until the registry answers.
 pub fn Dossier.note_unanswered(edit self, id: LookupId) {
   claim every any_id: LookupId { @is_answered(any_id) == (old self).is_answered(any_id) }

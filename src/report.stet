@@ -6,8 +6,9 @@ import ./catalog { Catalog, Lookup }
 import ./dossier { Dossier, Outcome, Sourced }
 import ./facts { Chain, Pair, Value }
 import ./form { Form }
-import ./routes { Reach }
+import ./reach { Reach, can_get, can_make, reach_of }
 import ./unheard { Silence }
+import ./upstream
 
 // A field is `disputed` if sources disagree about it, or about an identifier in its chain.
 pub type Entry = filled(Sourced) | disputed(Sourced) | missing(Gap)
@@ -226,15 +227,15 @@ fn prospects_of(catalog: Catalog, dossier: Dossier) -> Prospects {
 
   form = dossier.form
   Prospects {
-    slow: routes.reach_of(catalog, dossier, lookup => {
+    slow: reach_of(catalog, dossier, lookup => {
       form.may_make(lookup)
         and dossier.outcomes.get(lookup.id) is none | some(:unanswered | :timed_out)
     }),
-    owed: routes.reach_of(catalog, dossier, lookup => {
+    owed: reach_of(catalog, dossier, lookup => {
       form.may_make(lookup) and not dossier.is_answered(lookup.id)
     }),
-    permitted: routes.reach_of(catalog, dossier, lookup => form.may_make(lookup)),
-    possible: routes.reach_of(catalog, dossier, lookup => form.counts_as_route(lookup)),
+    permitted: reach_of(catalog, dossier, lookup => form.may_make(lookup)),
+    possible: reach_of(catalog, dossier, lookup => form.counts_as_route(lookup)),
   }
 }
 
@@ -309,7 +310,7 @@ spec fn explains(gap: Gap, catalog: Catalog, dossier: Dossier, field: Str) -> Bo
 // Some chain of these lookups leads to the field from what the form has.
 spec fn leads_to(catalog: Catalog, dossier: Dossier, lookups: Lookups, field: Str) -> Bool {
   every reach: Reach {
-    if supposes_success(catalog, dossier, lookups, reach) { routes.can_get(dossier, reach, field) }
+    if supposes_success(catalog, dossier, lookups, reach) { can_get(dossier, reach, field) }
   }
 }
 
@@ -321,8 +322,8 @@ spec fn supposes_success(
   reach: Reach,
 ) -> Bool {
   every lookup in catalog.lookups {
-    if is_among(lookups, dossier, lookup) and routes.can_make(dossier, reach, lookup) {
-      every field in lookup.gives { routes.can_get(dossier, reach, field) }
+    if is_among(lookups, dossier, lookup) and can_make(dossier, reach, lookup) {
+      every field in lookup.gives { can_get(dossier, reach, field) }
     }
   }
 }

@@ -83,7 +83,7 @@ fn doubts_about_keys(form: Hearing, row: Dossier, field: Str) -> Doubts {
     }
   }
 
-  used = routes.identifiers_toward(form.catalog, row, field)
+  used = upstream.identifiers_toward(form.catalog, row, field)
   var doubts = Hearing.new(form.catalog, row).doubts_about(used)
   doubts.add(form.doubts_about_shared(row.form, used))
   doubts
@@ -91,7 +91,7 @@ fn doubts_about_keys(form: Hearing, row: Dossier, field: Str) -> Doubts {
 
 spec fn used_a_disputed_key(catalog: Catalog, dossier: Dossier, row: Dossier, field: Str) -> Bool {
   opaque
-  any pair in routes.identifiers_toward(catalog, row, field) {
+  any pair in upstream.identifiers_toward(catalog, row, field) {
     not is_unanimous(row, pair.field, pair.value)
       or (row.form.shares(pair.field) and not is_unanimous(dossier, pair.field, pair.value))
   }
@@ -107,7 +107,7 @@ spec fn could_change_a_key(
 ) -> Bool {
   opaque
   any lookup in catalog.lookups {
-    lookup.source == source and any pair in routes.identifiers_toward(catalog, row, field) {
+    lookup.source == source and any pair in upstream.identifiers_toward(catalog, row, field) {
       lookup.gives.has(pair.field)
         and ((row.form.cross_check and unheard.is_unheard(row, lookup))
           or (row.form.shares(pair.field)

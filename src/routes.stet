@@ -2,104 +2,9 @@
 // the next steps are returned.
 import ./catalog { Catalog, Lookup, LookupId }
 import ./dossier { Dossier }
-import ./facts { Pair }
-import ./form { Form }
 import ./health { Standing }
-
-// For each field that a form lacks but could get, the last lookup of the shortest chain to it.
-pub type Reach = Map<Text, LookupId>
-
-pub fn can_get(dossier: Dossier, reach: Reach, field: Str) -> Bool {
-  claim result == (dossier.has(field) or any reached, _ in reach { reached == field })
-
-  reach.has(field) or dossier.has(field)
-}
-
-pub fn can_make(dossier: Dossier, reach: Reach, lookup: Lookup) -> Bool {
-  claim result == every need in lookup.needs { dossier.has(need) or reach.has(need) }
-
-  lookup.needs.all(field => can_get(dossier, reach, field))
-}
-
-// Finds what the usable lookups could add to a dossier, if each of them gave all of its fields.
-pub fn reach_of(catalog: Catalog, dossier: Dossier, is_usable: fn(Lookup) -> Bool) -> Reach {
-  // No chain is overlooked, however long it is, and none is made up.
-  claim is_closed(catalog, dossier, result, is_usable)
-  claim is_least(catalog, dossier, result, is_usable)
-  claim every _, id in result {
-    catalog.lookups.get(id) is some(lookup) and is_usable(lookup)
-  }
-
-  // Each round makes the chains one step longer. Within a round, the catalog's order decides.
-  var reach = Reach()
-  loop {
-    invariant is_least(catalog, dossier, reach, is_usable)
-
-    var useful = List<LookupId>()
-    for id, lookup in catalog.lookups {
-      invariant every earlier in useful {
-        earlier < catalog.lookups.size
-          and is_usable(catalog.lookups[earlier])
-          and can_make(dossier, reach, catalog.lookups[earlier])
-      }
-
-      if is_usable(lookup) and adds_to(dossier, reach, lookup) { useful.push(id) }
-    }
-
-    if useful.is_empty() { return reach }
-    prove every id in useful {
-      every field in catalog.lookups[id].gives { is_due(catalog, dossier, field, is_usable) }
-    }
-
-    for id in useful {
-      invariant is_least(catalog, dossier, reach, is_usable)
-
-      for field in catalog.lookups[id].gives {
-        invariant is_least(catalog, dossier, reach, is_usable)
-
-        if not can_get(dossier, reach, field) { reach[field] = id }
-      }
-    }
-  }
-}
-
-spec fn is_least(
-  catalog: Catalog,
-  dossier: Dossier,
-  reach: Reach,
-  is_usable: fn(Lookup) -> Bool,
-) -> Bool {
-  every field, _ in reach { is_due(catalog, dossier, field, is_usable) }
-}
-
-// Every set of fields that overlooks no chain has this one.
-spec fn is_due(
-  catalog: Catalog,
-  dossier: Dossier,
-  field: Str,
-  is_usable: fn(Lookup) -> Bool,
-) -> Bool {
-  every other: Reach {
-    if is_closed(catalog, dossier, other, is_usable) { can_get(dossier, other, field) }
-  }
-}
-
-spec fn is_closed(
-  catalog: Catalog,
-  dossier: Dossier,
-  reach: Reach,
-  is_usable: fn(Lookup) -> Bool,
-) -> Bool {
-  every lookup in catalog.lookups {
-    if is_usable(lookup) and can_make(dossier, reach, lookup) {
-      every field in lookup.gives { can_get(dossier, reach, field) }
-    }
-  }
-}
-
-fn adds_to(dossier: Dossier, reach: Reach, lookup: Lookup) -> Bool {
-  can_make(dossier, reach, lookup) and not lookup.gives.all(field => can_get(dossier, reach, field))
-}
+import ./reach { Reach, can_get, can_make, reach_of }
+import ./upstream { upstream_of }
 
 // Returns the lookups that a form needs now, and has the identifiers for, while it takes one route
 // to each field. If there are none, nothing more can be found for it. `standings` has an item for
@@ -183,7 +88,7 @@ fn begun(catalog: Catalog, dossier: Dossier, standings: [Standing], planned: Rea
     add_chains(edit chain, catalog, dossier, planned, [target])
     if chain.any((_, id) => has_begun(dossier, catalog.lookups[id])) and chain.all((_, id) => {
       lookup = catalog.lookups[id]
-      is_open(dossier, lookup) and not has_failed(dossier, standings, lookup)
+      dossier.is_open_to(lookup) and not has_failed(dossier, standings, lookup)
     }) {
       for field, id in chain { kept[field] = id }
     }
@@ -231,7 +136,7 @@ fn avoid_failures(
   var avoided = choices.filter(id => has_failed(dossier, standings, catalog.lookups[id]))
   loop {
     var reach = reach_of(catalog, dossier, lookup => {
-      is_useful[lookup.id] and not avoided.has(lookup.id) and is_open(dossier, lookup)
+      is_useful[lookup.id] and not avoided.has(lookup.id) and dossier.is_open_to(lookup)
     })
 
     for field, id in kept { reach[field] = id }
@@ -274,11 +179,9 @@ fn is_on_offer(
   choices: Set<LookupId>,
   lookup: Lookup,
 ) -> Bool {
-  standings[lookup.registry] is not :resting and choices.has(lookup.id) and is_open(dossier, lookup)
-}
-
-fn is_open(dossier: Dossier, lookup: Lookup) -> Bool {
-  dossier.form.may_make(lookup) and not dossier.is_settled(lookup.id)
+  standings[lookup.registry] is not :resting
+    and choices.has(lookup.id)
+    and dossier.is_open_to(lookup)
 }
 
 fn is_ready(dossier: Dossier, lookup: Lookup) -> Bool {
@@ -349,7 +252,8 @@ fn add_routes(
         if not dossier.is_settled(id) { steps.add(id) }
       } else {
         if reach is none {
-          reach = reach_of(catalog, dossier, other => is_usable(other) and is_open(dossier, other))
+          reach =
+            reach_of(catalog, dossier, other => is_usable(other) and dossier.is_open_to(other))
         }
 
         if reach is some(found) and not can_make(dossier, found, lookup) { continue }
@@ -362,158 +266,4 @@ fn add_routes(
       }
     }
   }
-}
-
-// The lookups that a cross-check of this form makes, if it gets their identifiers.
-pub fn cross_checks(catalog: Catalog, form: Form) -> Set<LookupId> {
-  var checks = Set<LookupId>()
-  for field in form.wanted {
-    for id, is_upstream in upstream_of(catalog, form, field, _ => true) {
-      if is_upstream { checks.add(id) }
-    }
-  }
-
-  checks
-}
-
-// How long it would take, once a lookup has given these fields, to get the wanted fields and the
-// rows that follow from them. `time_of` is none for a lookup that can't be counted on.
-pub fn time_after(
-  catalog: Catalog,
-  dossier: Dossier,
-  given: [Text],
-  time_of: fn(Lookup) -> Duration?,
-) -> Duration {
-  form = dossier.form
-  times = times_from(catalog, dossier, given.filter(field => is_sought(dossier, field)), time_of)
-  var longest = 0s
-  for field in form.wanted {
-    var time = times.get(field) else continue
-    if form.each.has(field) and not dossier.has(field) {
-      list = catalog.lists[field]
-      row = Dossier.new(form.row_for(field, list, "any item"))
-      own = times_from(catalog, row, [list.item], time_of)
-      time = time + (row.form.wanted.filter_map(wanted => own.get(wanted)).max() else 0s)
-    }
-
-    longest = max(longest, time)
-  }
-
-  longest
-}
-
-// How long it would take to get each field that follows from `start`, by the fewest steps.
-fn times_from(
-  catalog: Catalog,
-  dossier: Dossier,
-  start: [Text],
-  time_of: fn(Lookup) -> Duration?,
-) -> Map<Text, Duration> {
-  var times = Map.of(start, field => (field, 0s))
-  while dossier.form.wanted.any(field => is_sought(dossier, field) and not times.has(field)) {
-    round = catalog.lookups.filter_map(lookup => {
-      ready_at = try lookup.needs.filter_map(need => times.get(need)).max()
-      if is_open(dossier, lookup) { (lookup.id, ready_at + try time_of(lookup)) } else { none }
-    })
-
-    size = times.size
-    for (id, time) in round {
-      for field in catalog.lookups[id].gives {
-        if is_sought(dossier, field) and not times.has(field) { times[field] = time }
-      }
-    }
-
-    if times.size == size { break }
-  }
-
-  times
-}
-
-fn is_sought(dossier: Dossier, field: Str) -> Bool {
-  not dossier.has(field) or (dossier.form.cross_check and dossier.form.wanted.has(field))
-}
-
-// The identifiers that a form has looked up on its routes to the target.
-pub fn identifiers_toward(catalog: Catalog, dossier: Dossier, target: Str) -> List<Pair> {
-  // Each was in the key of a lookup that was tried.
-  claim every pair in result {
-    any id, _ in dossier.outcomes { has_in_key(catalog, dossier, id, pair) }
-  }
-
-  // That has the whole key of each one that itself gives the target.
-  claim every id, _ in dossier.outcomes {
-    if gives_directly(catalog, dossier.form, id, target) {
-      every pair: Pair {
-        if has_in_key(catalog, dossier, id, pair) { result.has(pair) }
-      }
-    }
-  }
-
-  form = dossier.form
-  reach = reach_of(catalog, dossier, lookup => form.may_make(lookup))
-  is_on_route = upstream_of(catalog, form, target, lookup => can_make(dossier, reach, lookup))
-
-  var identifiers = List<Pair>()
-  for id, _ in dossier.outcomes {
-    if not is_on_route[id] { continue }
-    key = dossier.key_for(catalog.lookups[id]) else panic("a lookup that was tried has its key")
-    identifiers.extend(key)
-  }
-
-  identifiers
-}
-
-spec fn has_in_key(catalog: Catalog, dossier: Dossier, id: LookupId, pair: Pair) -> Bool {
-  catalog.lookups.get(id) is some(lookup) and dossier.key_for(lookup) is some(key) and key.has(pair)
-}
-
-spec fn gives_directly(catalog: Catalog, form: Form, id: LookupId, target: Str) -> Bool {
-  catalog.lookups.get(id) is some(lookup)
-    and form.is_allowed(lookup)
-    and lookup.gives.has(target)
-    and not lookup.needs.has(target)
-}
-
-// Says of each lookup whether it's permitted and could be in a chain of usable ones to the target.
-// A chain that starts from the target is no way to it, and none goes back past what's stated.
-fn upstream_of(
-  catalog: Catalog,
-  form: Form,
-  target: Str,
-  is_usable: fn(Lookup) -> Bool,
-) -> List<Bool> {
-  claim result.size == catalog.lookups.size
-  claim every id, lookup in catalog.lookups {
-    if result[id] { form.is_allowed(lookup) }
-  }
-
-  claim every id, lookup in catalog.lookups {
-    if gives_directly(catalog, form, id, target) and is_usable(lookup) { result[id] }
-  }
-
-  var is_upstream = List.filled(catalog.lookups.size, false), pending: List<Text> = [target]
-  while pending.pop() is some(field) {
-    invariant pending.has(target) or every id, lookup in catalog.lookups {
-      if gives_directly(catalog, form, id, target) and is_usable(lookup) { is_upstream[id] }
-    }
-
-    for at, id in catalog.givers_of(field) {
-      invariant pending.has(target) or every other, giver in catalog.lookups {
-        if gives_directly(catalog, form, other, target) and is_usable(giver) {
-          is_upstream[other] or (field == target and catalog.givers_of(field)[at..].has(other))
-        }
-      }
-
-      lookup = catalog.lookups[id]
-      if is_upstream[id] or not form.may_make(lookup) or lookup.needs.has(target) { continue }
-      if not is_usable(lookup) { continue }
-
-      is_upstream[id] = true
-      for need in lookup.needs {
-        if not form.known.has(need) { pending.push(need) }
-      }
-    }
-  }
-
-  is_upstream
 }

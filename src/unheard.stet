@@ -1,7 +1,8 @@
 // Finds what a cross-check didn't hear, and which values that leaves in doubt.
 import ./catalog { Catalog, Lookup, LookupId }
 import ./dossier { Dossier }
-import ./routes { Reach }
+import ./reach { Reach, can_get }
+import ./upstream
 
 // A lookup that was tried and not answered, and the fields that it could have led to a value for.
 pub data Silence { source: Text, fields: Set<Text> }
@@ -12,7 +13,7 @@ pub fn silences(catalog: Catalog, dossier: Dossier, owed: Reach) -> List<Silence
 
   if dossier.outcomes.all((_, outcome) => outcome.is_answer) { return [] }
 
-  checks = routes.cross_checks(catalog, dossier.form)
+  checks = upstream.cross_checks(catalog, dossier.form)
   var found = List<Silence>()
   for lookup in catalog.lookups {
     if not dossier.outcomes.has(lookup.id) or dossier.is_answered(lookup.id) { continue }
@@ -52,7 +53,7 @@ fn fields_after(
     for id in checks {
       next = catalog.lookups[id]
       if next.needs.any(need => fields.has(need) and not dossier.form.known.has(need))
-          and next.needs.all(need => fields.has(need) or routes.can_get(dossier, owed, need)) {
+          and next.needs.all(need => fields.has(need) or can_get(dossier, owed, need)) {
         fields.extend(next.gives)
       }
     }

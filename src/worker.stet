@@ -7,11 +7,13 @@ import ./batch { Batch, Reply, is_question_of }
 import ./catalog { Catalog, Lookup, LookupId, RegistryId }
 import ./dossier { Dossier, Fault, Outcome }
 import ./facts { Key }
+import ./forecast
 import ./form { Form }
 import ./health { Health, Standing }
 import ./latency { Latency }
+import ./reach { Reach }
 import ./report { FullReport }
-import ./routes { Reach }
+import ./routes
 import ./throttle { Throttle }
 
 // Identifies an open form or row, whatever its id. Tickets sort by deadline, and then by the form's

@@ -43,7 +43,7 @@ fn Worker.wait_for(self, calls: Int, lookup: Lookup, now: MonotonicTime) -> Dura
 
 // How long the lookups would take that have to follow this one's answer, for a form and its rows.
 fn Worker.time_after(self, dossier: Dossier, first: Lookup, now: MonotonicTime) -> Duration {
-  routes.time_after(@catalog, dossier, first.gives, next => {
+  forecast.time_after(@catalog, dossier, first.gives, next => {
     registry = @registries[next.registry]
     if registry.health.fault is not none { return none }
 
