@@ -96,3 +96,20 @@ spec fn is_closed(
 fn adds_to(dossier: Dossier, reach: Reach, lookup: Lookup) -> Bool {
   can_make(dossier, reach, lookup) and not lookup.gives.all(field => can_get(dossier, reach, field))
 }
+
+// Keeps of `reach` just what's left of its chains to these fields. They're in the targets' order,
+// and each runs back from its target.
+pub fn chains_to(catalog: Catalog, dossier: Dossier, reach: Reach, targets: [Text]) -> Reach {
+  claim every field, id in result { reach.get(field) == id }
+
+  var chains = Reach(), pending = targets.map(target => target[..])
+  pending.reverse()
+  while pending.pop() is some(field) {
+    id = reach.get(field) else continue
+    if can_get(dossier, chains, field) { continue }
+    chains[field] = id
+    for need in catalog.lookups[id].needs { pending.push(need) }
+  }
+
+  chains
+}

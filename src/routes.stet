@@ -1,158 +1,59 @@
 // Plans chains of lookups. A form is planned again whenever something is learned for it, so only
-// the next steps are returned.
+// the next steps are returned. If there are none, nothing more can be found for it.
 import ./catalog { Catalog, Lookup, LookupId }
 import ./dossier { Dossier }
 import ./health { Standing }
-import ./reach { Reach, can_get, can_make, reach_of }
+import ./reach { Reach, can_make, chains_to, reach_of }
 import ./upstream { upstream_of }
 
-// Returns the lookups that a form needs now, and has the identifiers for, while it takes one route
-// to each field. If there are none, nothing more can be found for it. `standings` has an item for
-// each registry.
-//
-// `planned` has the routes that the form is on. It keeps to those that it has begun, even if an
-// answer for another field has opened a shorter one.
-//
-// `choices` is empty until the form has to avoid a failure. From then on it has the lookups of the
-// routes that the form has left or turned to, and the form goes by whichever takes it first.
-pub fn next_steps(
+// ## One route to each field
+
+// A form's course is `direct` until it has to avoid a failure, and has the chains that it's on.
+// From then on it's a `detour`, whose choices are the lookups of the routes that it has left or
+// turned to.
+pub type Course = direct(planned: Reach) | detour(choices: Set<LookupId>)
+
+pub fn Course.start() -> Course { :direct(Reach()) }
+
+// Returns the lookups that a form needs now, and has the identifiers for. `standings` has an item
+// for each registry, and `sent` has the lookups whose calls the form is in.
+pub fn Course.next_steps(
+  edit self,
   catalog: Catalog,
   dossier: Dossier,
   standings: [Standing],
   sent: Set<LookupId>,
-  edit planned: Reach,
-  edit choices: Set<LookupId>,
 ) -> Set<LookupId> {
   claim every id in result { dossier.may_ask(catalog, id) }
 
-  var kept = if choices.is_empty() { begun(catalog, dossier, standings, planned) } else { Reach() }
-  healthy = avoid_failures(catalog, dossier, standings, kept, edit choices)
-  add_chains(edit kept, catalog, dossier, healthy, copy dossier.form.wanted)
-  planned = kept
+  planner = Planner { catalog, dossier, standings, is_useful: leads_to_lacking(catalog, dossier) }
+  match edit self {
+    :detour(choices) => planner.detour_steps(Reach(), sent, edit choices)
+    :direct(planned) => {
+      // It keeps to the chains that it has begun, even if another answer has opened a shorter one.
+      begun = planner.begun(planned)
+      var best = planner.best_chains(begun, avoided: Set())
+      if best.any((_, id) => planner.has_failed(id)) {
+        var choices = Set.of(best.values())
+        steps = planner.detour_steps(begun, sent, edit choices)
+        self = :detour(choices)
+        return steps
+      }
 
-  // A registry that hasn't answered since it failed may never do so, so it isn't counted on.
-  under_way = if choices.is_empty() or sent.is_empty() {
-    Reach()
-  } else {
-    reach_of(catalog, dossier, lookup => {
-      standings[lookup.registry] is :working
-        and is_on_offer(dossier, standings, choices, lookup)
-        and (sent.has(lookup.id) or not is_ready(dossier, lookup))
-    })
-  }
-
-  var steps = Set<LookupId>(), undecided = List<Text>()
-  for field in dossier.form.wanted {
-    if under_way.has(field) {
-      add_best_route(edit steps, catalog, dossier, under_way, field)
-    } else if not healthy.has(field) {
-      // With no healthy route, there's no telling which registry will be back first.
-      if not dossier.has(field) { add_every_route(edit steps, catalog, dossier, field) }
-    } else if choices.is_empty() {
-      add_best_route(edit steps, catalog, dossier, healthy, field)
-    } else {
-      undecided.push(field)
+      steps = planner.first_steps(best)
+      for field, id in begun { best[field] = id }
+      planned = best
+      steps
     }
   }
-
-  add_routes(edit steps, catalog, dossier, undecided, lookup => {
-    is_on_offer(dossier, standings, choices, lookup)
-  })
-
-  steps
 }
 
-// The same, for a form that follows every route: a cross-check, or one that's past half time.
-pub fn all_steps(catalog: Catalog, dossier: Dossier) -> Set<LookupId> {
-  claim every id in result { dossier.may_ask(catalog, id) }
-
-  var steps = Set<LookupId>()
-  for field in dossier.form.wanted {
-    if dossier.form.cross_check or not dossier.has(field) {
-      add_every_route(edit steps, catalog, dossier, field)
-    }
-  }
-
-  steps
-}
-
-// The planned chains that the form has begun, and that have met no dead end or failure.
-fn begun(catalog: Catalog, dossier: Dossier, standings: [Standing], planned: Reach) -> Reach {
-  claim every _, id in result { dossier.may_use(catalog, id) and not dossier.is_settled(id) }
-
-  var kept = Reach()
-  for target, _ in planned {
-    if can_get(dossier, kept, target) { continue }
-
-    var chain = Reach()
-    add_chains(edit chain, catalog, dossier, planned, [target])
-    if chain.any((_, id) => has_begun(dossier, catalog.lookups[id])) and chain.all((_, id) => {
-      lookup = catalog.lookups[id]
-      dossier.is_open_to(lookup) and not has_failed(dossier, standings, lookup)
-    }) {
-      for field, id in chain { kept[field] = id }
-    }
-  }
-
-  kept
-}
-
-// The lookup has been tried, or an earlier step has found one of its identifiers.
-fn has_begun(dossier: Dossier, lookup: Lookup) -> Bool {
-  dossier.outcomes.has(lookup.id)
-    or lookup.needs.any(need => dossier.has(need) and not dossier.form.known.has(need))
-}
-
-// Adds what's left of the chains that `reach` has to these fields.
-fn add_chains(
-  edit chains: Reach,
-  catalog: Catalog,
-  dossier: Dossier,
-  reach: Reach,
-  take pending: List<Text>,
-) {
-  while pending.pop() is some(field) {
-    if can_get(dossier, chains, field) { continue }
-    id = reach.get(field) else continue
-    chains[field] = id
-    pending.extend(catalog.lookups[id].needs)
-  }
-}
-
-// Finds the best routes to the wanted fields that have no failure on them, where those in `kept`
-// count as the best. If there were better ones, both those and these are added to `choices`.
-fn avoid_failures(
-  catalog: Catalog,
-  dossier: Dossier,
+// What a form's routes are chosen from.
+type Planner {
+  catalog: read Catalog,
+  dossier: read Dossier,
   standings: [Standing],
-  kept: Reach,
-  edit choices: Set<LookupId>,
-) -> Reach {
-  proved require every _, id in kept { dossier.may_use(catalog, id) and not dossier.is_settled(id) }
-  claim every _, id in result { dossier.may_use(catalog, id) and not dossier.is_settled(id) }
-
-  // A large catalog is slow to search, and most of it leads to nothing that this form wants.
-  is_useful = leads_to_lacking(catalog, dossier)
-  var avoided = choices.filter(id => has_failed(dossier, standings, catalog.lookups[id]))
-  loop {
-    var reach = reach_of(catalog, dossier, lookup => {
-      is_useful[lookup.id] and not avoided.has(lookup.id) and dossier.is_open_to(lookup)
-    })
-
-    for field, id in kept { reach[field] = id }
-
-    // This only saves time, when nothing has failed.
-    if choices.is_empty()
-        and not catalog.lookups.any(lookup => has_failed(dossier, standings, lookup)) {
-      return reach
-    }
-
-    best = lookups_to(catalog, reach, copy dossier.form.wanted)
-    failed = best.filter(id => has_failed(dossier, standings, catalog.lookups[id]))
-    if not failed.is_empty() or not choices.is_empty() { choices.add_all(best) }
-    if failed.is_empty() { return reach }
-    avoided.add_all(failed)
-  }
+  is_useful: List<Bool>,  // for each lookup, since a large catalog is slow to search in full
 }
 
 // Says of each lookup whether it gives something on the way to a wanted field that the form lacks.
@@ -169,56 +70,154 @@ fn leads_to_lacking(catalog: Catalog, dossier: Dossier) -> List<Bool> {
   is_useful
 }
 
-fn has_failed(dossier: Dossier, standings: [Standing], lookup: Lookup) -> Bool {
-  standings[lookup.registry].is_down or dossier.has_fault(lookup.id)
+fn Planner.has_failed(self, id: LookupId) -> Bool {
+  @standings[@catalog.lookups[id].registry].is_down or @dossier.has_fault(id)
 }
 
-fn is_on_offer(
-  dossier: Dossier,
-  standings: [Standing],
-  choices: Set<LookupId>,
-  lookup: Lookup,
-) -> Bool {
-  standings[lookup.registry] is not :resting
-    and choices.has(lookup.id)
-    and dossier.is_open_to(lookup)
+// The form may make each lookup of these chains, and has had no final answer to any.
+spec fn Planner.may_follow(self, chains: Reach) -> Bool {
+  every _, id in chains {
+    @dossier.may_use(@catalog, id) and not @dossier.is_settled(id)
+  }
+}
+
+// The planned chains that the form has begun, and that have met no dead end or failure.
+fn Planner.begun(self, planned: Reach) -> Reach {
+  claim @may_follow(result)
+
+  var begun = Reach()
+  for target, _ in planned {
+    if begun.has(target) or @dossier.has(target) { continue }
+
+    chain = chains_to(@catalog, @dossier, planned, [target])
+    if chain.any((_, id) => has_begun(@dossier, @catalog.lookups[id]))
+        and chain.all(
+          (_, id) => @dossier.is_open_to(@catalog.lookups[id]) and not @has_failed(id)
+        ) {
+      for field, id in chain { begun[field] = id }
+    }
+  }
+
+  begun
+}
+
+// The lookup has been tried, or an earlier step has found one of its identifiers.
+fn has_begun(dossier: Dossier, lookup: Lookup) -> Bool {
+  dossier.outcomes.has(lookup.id)
+    or lookup.needs.any(need => dossier.has(need) and not dossier.form.known.has(need))
+}
+
+// The shortest chains to the wanted fields that have no avoided lookup, where those that are begun
+// count as the shortest.
+fn Planner.best_chains(self, begun: Reach, avoided: Set<LookupId>) -> Reach {
+  proved require @may_follow(begun)
+  claim @may_follow(result)
+
+  var reach = reach_of(@catalog, @dossier, lookup => {
+    @is_useful[lookup.id] and not avoided.has(lookup.id) and @dossier.is_open_to(lookup)
+  })
+
+  for field, id in begun { reach[field] = id }
+  chains_to(@catalog, @dossier, reach, @dossier.form.wanted)
+}
+
+// The lookups of these chains that the form has the identifiers for.
+fn Planner.first_steps(self, chains: Reach) -> Set<LookupId> {
+  proved require @may_follow(chains)
+  claim every id in result { @dossier.may_ask(@catalog, id) }
+
+  var steps = Set<LookupId>()
+  for _, id in chains {
+    if is_ready(@dossier, @catalog.lookups[id]) { steps.add(id) }
+  }
+
+  steps
 }
 
 fn is_ready(dossier: Dossier, lookup: Lookup) -> Bool {
   lookup.needs.all(need => dossier.has(need))
 }
 
-fn add_best_route(
-  edit steps: Set<LookupId>,
-  catalog: Catalog,
-  dossier: Dossier,
-  reach: Reach,
-  target: Str,
-) {
-  proved require every _, id in reach {
-    dossier.may_use(catalog, id) and not dossier.is_settled(id)
+// ## Detours
+
+// A form on a detour waits for all of its choices, and goes with whichever takes it first.
+fn Planner.detour_steps(
+  self,
+  begun: Reach,
+  sent: Set<LookupId>,
+  edit choices: Set<LookupId>,
+) -> Set<LookupId> {
+  proved require @may_follow(begun)
+  claim every id in result { @dossier.may_ask(@catalog, id) }
+
+  healthy = @avoid_failures(begun, edit choices)
+  under_way = @under_way(choices, sent)
+  var steps = Set<LookupId>(), undecided = List<Text>()
+  for field in @dossier.form.wanted {
+    if under_way.has(field) {
+      steps.add_all(@first_steps(chains_to(@catalog, @dossier, under_way, [field])))
+    } else if healthy.has(field) {
+      undecided.push(field)
+    } else if not @dossier.has(field) {
+      // With no healthy route, there's no telling which registry will be back first.
+      add_every_route(edit steps, @catalog, @dossier, field)
+    }
   }
 
-  claim every id in steps { (old steps).has(id) or dossier.may_ask(catalog, id) }
+  add_routes(edit steps, @catalog, @dossier, undecided, lookup => @is_on_offer(choices, lookup))
+  steps
+}
 
-  for id in lookups_to(catalog, reach, [target]) {
-    if is_ready(dossier, catalog.lookups[id]) { steps.add(id) }
+// Returns the best chains that have no failure on them. Their lookups become choices, and so do
+// those of any better chains that had to be passed over.
+fn Planner.avoid_failures(self, begun: Reach, edit choices: Set<LookupId>) -> Reach {
+  proved require @may_follow(begun)
+  claim @may_follow(result)
+
+  var avoided = choices.filter(id => @has_failed(id))
+  loop {
+    best = @best_chains(begun, avoided)
+    for _, id in best { choices.add(id) }
+    failed = best.filter_map((_, id) => if @has_failed(id) { id } else { none })
+    if failed.is_empty() { return best }
+    avoided.extend(failed)
   }
 }
 
-// All the lookups of the shortest chains to these fields.
-fn lookups_to(catalog: Catalog, reach: Reach, take pending: List<Text>) -> Set<LookupId> {
-  claim every id in result {
-    any _, last in reach { last == id }
+// The fields that the form can expect from the choices that have taken it. A registry that hasn't
+// answered since it failed may never do so, so it isn't counted on.
+fn Planner.under_way(self, choices: Set<LookupId>, sent: Set<LookupId>) -> Reach {
+  claim @may_follow(result)
+
+  if sent.is_empty() { return Reach() }
+  reach_of(@catalog, @dossier, lookup => {
+    @standings[lookup.registry] is :working
+      and @is_on_offer(choices, lookup)
+      and (sent.has(lookup.id) or not is_ready(@dossier, lookup))
+  })
+}
+
+fn Planner.is_on_offer(self, choices: Set<LookupId>, lookup: Lookup) -> Bool {
+  @standings[lookup.registry] is not :resting
+    and choices.has(lookup.id)
+    and @dossier.is_open_to(lookup)
+}
+
+// ## Every route
+
+// Returns the lookups that a form needs now, and has the identifiers for, while it follows every
+// route. A cross-check does that, and so does a form that's past half time.
+pub fn all_steps(catalog: Catalog, dossier: Dossier) -> Set<LookupId> {
+  claim every id in result { dossier.may_ask(catalog, id) }
+
+  var steps = Set<LookupId>()
+  for field in dossier.form.wanted {
+    if dossier.form.cross_check or not dossier.has(field) {
+      add_every_route(edit steps, catalog, dossier, field)
+    }
   }
 
-  var lookups = Set<LookupId>()
-  while pending.pop() is some(field) {
-    id = reach.get(field) else continue  // The form has it already, or can't get it.
-    if lookups.add(id) { pending.extend(catalog.lookups[id].needs) }
-  }
-
-  lookups
+  steps
 }
 
 fn add_every_route(edit steps: Set<LookupId>, catalog: Catalog, dossier: Dossier, target: Str) {

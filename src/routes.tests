@@ -10,11 +10,11 @@ fn plan(dossier: Dossier, down: Str = "", catalog: Catalog = sample_catalog()) -
     if down.words().has(registry.name) { Standing.resting } else { :working }
   })
 
-  var planned = Reach(), choices = Set<LookupId>()
+  var course = Course.start()
   steps = if dossier.form.cross_check {
     all_steps(catalog, dossier)
   } else {
-    next_steps(catalog, dossier, standings, Set(), edit planned, edit choices)
+    course.next_steps(catalog, dossier, standings, Set())
   }
 
   steps.keys().sorted().map(id => catalog.lookups[id].name).join(" ")

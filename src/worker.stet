@@ -11,9 +11,8 @@ import ./forecast
 import ./form { Form }
 import ./health { Health, Standing }
 import ./latency { Latency }
-import ./reach { Reach }
 import ./report { FullReport }
-import ./routes
+import ./routes { Course }
 import ./throttle { Throttle }
 
 // Identifies an open form or row, whatever its id. Tickets sort by deadline, and then by the form's
@@ -32,12 +31,11 @@ fn Ticket.after_rows(self) -> Ticket { Ticket { ..self, serial: Int.max_value() 
 
 type OpenForm {
   dossier: Dossier,
-  hurries_at: MonotonicTime?,      // half time, unless it follows every route from the start
-  alarm: MonotonicTime? = none,    // when its plan will change, if no event comes first
-  waiting: Set<LookupId> = Set(),  // the lines that it's in
-  sent: Set<LookupId> = Set(),     // the calls that it's in
-  planned: Reach = Map(),          // the routes that it's on
-  choices: Set<LookupId> = Set(),  // the routes that it has left or turned to, after a failure
+  hurries_at: MonotonicTime?,        // half time, unless it follows every route from the start
+  alarm: MonotonicTime? = none,      // when its plan will change, if no event comes first
+  waiting: Set<LookupId> = Set(),    // the lines that it's in
+  sent: Set<LookupId> = Set(),       // the calls that it's in
+  course: Course? = Course.start(),  // none once it follows every route
   room: Map<LookupId, Room> = Map(),
 }
 
@@ -448,13 +446,9 @@ fn OpenForm.plan(
 ) -> Set<LookupId> {
   claim every id in result { @dossier.may_ask(catalog, id) }
 
-  if @is_hurried(now) or @dossier.form.cross_check {
-    @choices.clear()
-    return routes.all_steps(catalog, @dossier)
-  }
-
-  standings = registries.map(state => state.standing(now))
-  routes.next_steps(catalog, @dossier, standings, @sent, edit @planned, edit @choices)
+  if @is_hurried(now) or @dossier.form.cross_check { @course = none }
+  edit course = @course else return routes.all_steps(catalog, @dossier)
+  course.next_steps(catalog, @dossier, registries.map(state => state.standing(now)), @sent)
 }
 
 // Its half time, or the end of a rest at one of its choices, whichever comes next.
@@ -468,7 +462,8 @@ fn OpenForm.next_change(
 
   var next = try @hurries_at
   if next <= now { return none }
-  for id in @choices {
+  some(:detour(choices)) = @course else return next
+  for id in choices {
     rest_ends = registries[catalog.lookups[id].registry].health.rests_until
     if rest_ends > now { next = min(next, rest_ends) }
   }
@@ -488,7 +483,7 @@ fn Worker.settle_choices(edit self, call: Call, now: MonotonicTime) {
     invariant every other: Ticket { @forms.has(other) == (old @forms).has(other) }
 
     open = @forms.get(ticket) else panic("a form in a new call is open")
-    if open.choices.is_empty() or open.waiting.is_empty() { continue }
+    if open.course is not some(:detour(_)) or open.waiting.is_empty() { continue }
 
     // Until the registry answers, this counts as a retry, even if the form's key is new to it.
     if fault is some(latest) { @note_retry(ticket, lookup.id, latest) }
