@@ -5,51 +5,6 @@
 // would otherwise get every call. Either way, a key takes with it every form that's in line for it.
 part of worker
 
-// A form spends at most a tenth of its remaining time waiting for company.
-fn Line.join(edit self, ticket: Ticket, place: Place, batch_wait: Duration, now: MonotonicTime) {
-  claim every other: Ticket {
-    @tickets.has(other) == (other == ticket or (old @tickets).has(other))
-  }
-
-  _ = @tickets.put(ticket, place)
-  _ = @by_digest.add((place.digest, ticket))
-  _ = @by_turn.add((place.since, ticket))
-  _ = @hopeful.add(ticket)
-  @send_by = min(@send_by, now + min(batch_wait, (ticket.deadline - now) / 10))
-}
-
-fn Line.leave(edit self, ticket: Ticket) {
-  claim every other: Ticket {
-    @tickets.has(other) == (other != ticket and (old @tickets).has(other))
-  }
-
-  place = @tickets.remove(ticket) else return
-  _ = @by_digest.remove((place.digest, ticket))
-  _ = @by_turn.remove((place.since, ticket))
-  _ = @hopeful.remove(ticket)
-  if @tickets.is_empty() { @send_by = MonotonicTime.distant_future() }
-}
-
-// The forms in line whose keys have this digest.
-fn Line.askers(self, digest: u64) -> List<Ticket> {
-  var askers = List<Ticket>()
-  for (own, ticket) in @by_digest.iter().at_least((digest, Ticket.least())) {
-    if own != digest { break }
-    askers.push(ticket)
-  }
-
-  askers
-}
-
-// Returns the forms that may not have been told of an earlier failure. An outage can have millions
-// in line, which is too many to go through for each call that fails.
-fn Line.note_failure(edit self, now: MonotonicTime) -> List<Ticket> {
-  claim identical(@tickets, old @tickets)
-
-  earlier = replace(edit @last_failure, now)
-  @by_turn.iter().at_least((earlier, Ticket.least())).map(((_, ticket)) => ticket)
-}
-
 // When a lookup's next batch can go. Returns none if that depends on an event.
 fn Worker.sends_at(self, lookup: Lookup) -> MonotonicTime? {
   line = @lines[lookup.id]
@@ -83,22 +38,6 @@ fn Worker.next_line(edit self, now: MonotonicTime) -> LookupId? {
   }
 
   ready.min()?.3
-}
-
-// The earliest deadline that can still be met. Failing that, the latest has the best chance.
-fn Line.front(self) -> Ticket? {
-  if @hopeful.first() is some(ticket) { return ticket }
-  latest = (try @tickets.last()).key.of_form()
-  @tickets.iter().at_least(latest).first()?.key
-}
-
-// The form that has waited longest if they take turns, or else the one at the front.
-fn Line.next_form(self, takes_turns: Bool) -> Ticket? {
-  claim if result is some(ticket) { @tickets.has(ticket) }
-
-  ticket = try if takes_turns { @by_turn.first()?.1 } else { @front() }
-  if not @tickets.has(ticket) { panic("a form stays in line until its turn") }
-  ticket
 }
 
 fn Worker.start_calls(edit self, now: MonotonicTime) -> List<Call> {

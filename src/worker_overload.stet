@@ -10,8 +10,7 @@ fn Worker.pass_over_late(edit self, id: LookupId, now: MonotonicTime) {
   claim @has_only_reordered(old self)
 
   while @lines[id].hopeful.first() is some(ticket) and @is_late(ticket, @catalog.lookups[id], now) {
-    edit line = @lines[id]
-    while line.hopeful.first()?.of_form() == ticket.of_form() { _ = line.hopeful.pop_first() }
+    @lines[id].pass_over(ticket.of_form())
   }
 }
 
@@ -26,12 +25,6 @@ fn Worker.is_late(self, ticket: Ticket, lookup: Lookup, now: MonotonicTime) -> B
   // The forms that go first have the least time, so without a margin any delay would lose them all.
   needed = @wait_for(line.count_family(ticket).ceil_div(lookup.max_batch), lookup, now) + steps
   ticket.deadline - now < needed + needed / 4
-}
-
-// How many of this row's family are in line from it on.
-fn Line.count_family(self, ticket: Ticket) -> Int {
-  if not ticket.is_row() { return 1 }
-  @tickets.iter().at_least(ticket).at_most(ticket.after_rows()).count()
 }
 
 // How long a busy registry would take to start that many calls for this lookup.
