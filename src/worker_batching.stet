@@ -19,25 +19,31 @@ fn Worker.takes_turns(self, lookup: Lookup) -> Bool {
   @registries[lookup.registry].health.fault is not none
 }
 
-// Of the lines that can send now, finds the one that goes first.
-fn Worker.next_line(edit self, now: MonotonicTime) -> LookupId? {
-  claim @has_only_reordered(old self)
+fn Worker.ready_lines(self, now: MonotonicTime) -> List<LookupId> {
+  @catalog.lookups.filter_map(lookup => {
+    if @sends_at(lookup) is some(time) and time <= now { lookup.id } else { none }
+  })
+}
 
-  var ready = List<(MonotonicTime, Bool, Ticket, LookupId)>()
-  for id in 0..@lines.size {
-    if not (@sends_at(@catalog.lookups[id]) is some(time) and time <= now) { continue }
-    @pass_over_late(id, now)
-    line = @lines[id]
-    turn = if @takes_turns(@catalog.lookups[id]) {
-      line.last_call
-    } else {
-      MonotonicTime.distant_past()
-    }
+// Of the lines that are ready, the one with the least rank sends first. The fields count in order.
+data Rank {
+  last_turn: MonotonicTime,  // its last call if it takes turns, so that the longest wait wins
+  is_all_late: Bool,         // a line with a form that can still finish beats one with none
+  front: Ticket,             // and then the earliest deadline wins
+  lookup: LookupId,          // and the catalog's order, for a form that's at the front of both
+}
 
-    ready.push((turn, line.hopeful.is_empty(), line.front() else continue, id))
+Rank is Ordered
+
+fn Worker.rank_of(self, id: LookupId) -> Rank {
+  line = @lines[id]
+  takes_turns = @takes_turns(@catalog.lookups[id])
+  Rank {
+    last_turn: if takes_turns { line.last_call } else { MonotonicTime.distant_past() },
+    is_all_late: line.hopeful.is_empty(),
+    front: line.front() else panic("a line that's ready has a form in it"),
+    lookup: id,
   }
-
-  ready.min()?.3
 }
 
 fn Worker.start_calls(edit self, now: MonotonicTime) -> List<Call> {
@@ -49,7 +55,7 @@ fn Worker.start_calls(edit self, now: MonotonicTime) -> List<Call> {
   claim @has_counted(old self, result, now) and @awaits_only(old self, result)
 
   var calls = List<Call>()
-  while @next_line(now) is some(id) {
+  loop {
     invariant every ticket: Ticket {
       @keeps(old self, ticket) and @forms.has(ticket) == (old @forms).has(ticket)
     }
@@ -57,13 +63,15 @@ fn Worker.start_calls(edit self, now: MonotonicTime) -> List<Call> {
     invariant every call in calls { (old self).is_behind(call) }
     invariant @has_counted(old self, calls, now) and @awaits_only(old self, calls)
 
+    ready = @ready_lines(now)
+    @pass_over_late(ready, now)
+    first = ready.map(id => @rank_of(id)).min() else return calls
+
     proof questions_are_the_same(old self, self)
-    call = @start_call(id, now)
+    call = @start_call(first.lookup, now)
     @settle_choices(call, now)
     calls.push(call)
   }
-
-  calls
 }
 
 fn Worker.start_call(edit self, id: LookupId, now: MonotonicTime) -> Call {
@@ -85,20 +93,22 @@ fn Worker.start_call(edit self, id: LookupId, now: MonotonicTime) -> Call {
     if not digests.has(digest) { room = min(room, @room_for(lookup, digest)) }
 
     proof questions_are_the_same(old self, self)
-    if not @board(ticket, id, edit batch, room) { break }
+    if not @board(ticket, id, edit batch, max_keys: room) { break }
     tickets.push(ticket)
     digests.add(digest)
     @lines[id].last_form = ticket.of_form()
-    @pass_over_late(id, now)
+    @pass_over_late([id], now)
   }
 
-  // The batch takes no more keys, but there may be forms further back that ask for those it has.
+  // The batch has all its keys, but there may be forms further back that ask for the same ones.
+  // Another key can have the same digest, and then its form stays in line.
+  final_size = batch.queries.size
   for ticket in digests.keys().flat_map(digest => @lines[id].askers(digest)) {
     invariant @is_boarding(old self, id, tickets, batch)
 
     if not @lines[id].tickets.has(ticket) { panic("a form stays in line until its turn") }
     proof questions_are_the_same(old self, self)
-    if @board(ticket, id, edit batch, 0) { tickets.push(ticket) }
+    if @board(ticket, id, edit batch, max_keys: final_size) { tickets.push(ticket) }
   }
 
   if not @registries[lookup.registry].throttle.try_start(now) {
@@ -122,8 +132,8 @@ fn Worker.room_for(self, lookup: Lookup, digest: u64) -> Int {
   room
 }
 
-// Moves a form from its line into the batch, if that has its key or fewer keys than `room`.
-fn Worker.board(edit self, ticket: Ticket, id: LookupId, edit batch: Batch, room: Int) -> Bool {
+// Moves a form from its line into the batch, if that has its key or fewer keys than `max_keys`.
+fn Worker.board(edit self, ticket: Ticket, id: LookupId, edit batch: Batch, max_keys: Int) -> Bool {
   proved require @catalog.lookups.get(id) == batch.lookup and @lines[id].tickets.has(ticket)
   claim batch.lookup == old batch.lookup
   claim every key: Key {
@@ -152,7 +162,7 @@ fn Worker.board(edit self, ticket: Ticket, id: LookupId, edit batch: Batch, room
   }
 
   edit open = @forms.get(ticket) else panic("a form in a line is open")
-  if not batch.add(open.dossier, room) { return false }
+  if not batch.add(open.dossier, max_keys) { return false }
   open.note_sent(id, proof_only(@catalog))
   @lines[id].leave(ticket)
   true

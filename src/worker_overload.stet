@@ -5,12 +5,15 @@
 // over.
 part of worker
 
-// Takes the forms that can't finish off the front of a line's `hopeful`, each with all its rows.
-fn Worker.pass_over_late(edit self, id: LookupId, now: MonotonicTime) {
+// Sends the forms that can't finish from the front of these lines to the back, each with its rows.
+fn Worker.pass_over_late(edit self, lines: [LookupId], now: MonotonicTime) {
   claim @has_only_reordered(old self)
 
-  while @lines[id].hopeful.first() is some(ticket) and @is_late(ticket, @catalog.lookups[id], now) {
-    @lines[id].pass_over(ticket.of_form())
+  for id in lines {
+    while @lines[id].hopeful.first() is some(ticket)
+        and @is_late(ticket, @catalog.lookups[id], now) {
+      @lines[id].pass_over(ticket.of_form())
+    }
   }
 }
 
