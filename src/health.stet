@@ -15,25 +15,26 @@ pub type Health {
 
 pub fn Health.new() -> Health { Health {} }
 
-// After its rest, a registry counts as up until a call is on its way to find out. So it gets
-// another chance, but few forms are held up if it's still down.
-pub fn Health.outage(self, has_call: Bool, now: MonotonicTime) -> Fault? {
-  if now < @rests_until { @fault else :unavailable } else if has_call { @fault } else { none }
-}
+// After its rest, a registry is `rested`, and counts as up until a call puts it `on_trial`. So it
+// gets another chance, but few forms are held up if it's still down.
+pub type Standing = working | resting(Fault) | rested | on_trial(Fault)
 
-// After its rest, a registry is `rested` and then `on_trial`, until it answers or fails again.
-pub table Standing | is_down: Bool {
-  working          | false
-  resting          | true
-  rested           | false
-  on_trial         | true
+// Why the registry counts as down, if it does.
+pub fn Standing.outage(self) -> Fault? {
+  match self {
+    :resting(fault) | :on_trial(fault) => fault
+    :working | :rested => none
+  }
 }
 
 pub fn Health.standing(self, has_call: Bool, now: MonotonicTime) -> Standing {
-  claim result.is_down == (@outage(has_call, now) is not none)
+  // It's down just while it rests, and while a call is finding out whether it's back.
+  claim (result.outage() is not none) == (now < @rests_until or (has_call and @fault is not none))
 
-  if now < @rests_until { return :resting }
-  if @fault is none { :working } else if has_call { :on_trial } else { :rested }
+  // A success clears the fault, but doesn't end a rest.
+  if now < @rests_until { return :resting(@fault else :unavailable) }
+  fault = @fault else return :working
+  if has_call { :on_trial(fault) } else { :rested }
 }
 
 // `pause` is how long the registry asked to be left alone.

@@ -15,13 +15,13 @@ test "rests double up to a limit, and start over after a success" {
 test "a registry is down while it rests, and while a call is testing it" {
   var health = Health.new()
   now = Clock.monotonic()
-  expect health.outage(true, now) is none
+  expect health.standing(true, now).outage() is none
   health.note_failure(:timed_out, 30s, now)
-  expect health.outage(false, now + 29s) == :timed_out
-  expect health.outage(false, now + 30s) is none
-  expect health.outage(true, now + 30s) == :timed_out
+  expect health.standing(false, now + 29s).outage() == :timed_out
+  expect health.standing(false, now + 30s).outage() is none
+  expect health.standing(true, now + 30s).outage() == :timed_out
 
   health.note_success()
-  expect health.outage(false, now + 29s) is not none
-  expect health.outage(true, now + 30s) is none
+  expect health.standing(false, now + 29s).outage() is not none
+  expect health.standing(true, now + 30s).outage() is none
 }

@@ -71,7 +71,7 @@ fn leads_to_lacking(catalog: Catalog, dossier: Dossier) -> List<Bool> {
 }
 
 fn Planner.has_failed(self, id: LookupId) -> Bool {
-  @standings[@catalog.lookups[id].registry].is_down or @dossier.has_fault(id)
+  @standings[@catalog.lookups[id].registry].outage() is not none or @dossier.has_fault(id)
 }
 
 // The form may make each lookup of these chains, and has had no final answer to any.
@@ -198,7 +198,7 @@ fn Planner.under_way(self, choices: Set<LookupId>, sent: Set<LookupId>) -> Reach
 }
 
 fn Planner.is_on_offer(self, choices: Set<LookupId>, lookup: Lookup) -> Bool {
-  @standings[lookup.registry] is not :resting
+  @standings[lookup.registry] is not :resting(_)
     and choices.has(lookup.id)
     and @dossier.is_open_to(lookup)
 }

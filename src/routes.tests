@@ -7,7 +7,7 @@ import ./samples {
 // Names the next steps, while the registries in `down` are down.
 fn plan(dossier: Dossier, down: Str = "", catalog: Catalog = sample_catalog()) -> Text {
   standings = catalog.registries.map(registry => {
-    if down.words().has(registry.name) { Standing.resting } else { :working }
+    if down.words().has(registry.name) { Standing.resting(:unavailable) } else { :working }
   })
 
   var course = Course.start()

@@ -48,10 +48,6 @@ data Room { keys: Int, comebacks: Int }
 
 type RegistryState { throttle: Throttle, health: Health }
 
-fn RegistryState.outage(self, now: MonotonicTime) -> Fault? {
-  @health.outage(@throttle.in_flight > 0, now)
-}
-
 fn RegistryState.standing(self, now: MonotonicTime) -> Standing {
   @health.standing(@throttle.in_flight > 0, now)
 }

@@ -157,7 +157,7 @@ fn OpenForm.join_lines(
 
     // A second try gets its turn after the forms that come while the registry rests.
     since = if @dossier.has_fault(id) { max(now, registry.health.rests_until) } else { now }
-    if registry.outage(now) is some(fault) { @dossier.note_fault(id, fault) }
+    if registry.standing(now).outage() is some(fault) { @dossier.note_fault(id, fault) }
     place = Place { since, digest: @dossier.digest_for(catalog.lookups[id]) }
     lines[id].join(ticket, place, registry.throttle.limits.batch_wait, now)
   }
