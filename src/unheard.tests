@@ -1,9 +1,11 @@
-import server/scenarios { run_command }
+import server/scenarios
+import ./all_down {
+  catalog_json, check, form_json, missing, registry_json, report_json, stated, with_unheard,
+}
 import ./catalog { Limits, Registry }
 import ./dossier { Answer }
 import ./facts { Value }
 import ./form { Form }
-import ./main
 import ./report
 import ./samples { roomy, sample_form, service }
 
@@ -11,96 +13,58 @@ with scenarios
 
 // ## The real main, while every registry is down
 
-const closed_registries = """
-  \{"registries": [\{
-    "name": "business", "url": "http://127.0.0.1:1/business",
-    "limits": \{"max_batch": 10, "max_concurrent": 1, "max_calls": 10\},
-    "lookups": [
-      \{"name": "company", "needs": ["code"], "gives": ["name"], "purposes": ["grant", "permit"]\}
-    ]
-  \}, \{
-    "name": "tax", "url": "http://127.0.0.1:1/tax",
-    "limits": \{"max_batch": 10, "max_concurrent": 1, "max_calls": 10\},
-    "lookups": [
-      \{"name": "vat", "needs": ["code"], "gives": ["vat_number"], "purposes": ["grant"]\},
-      \{"name": "payer", "needs": ["vat_number"], "gives": ["name"], "purposes": ["grant"]\}
-    ]
-  \}]\}
-  """
-
-const states_name = `"known":{"code":"10000001","name":"Kask AS"},"wanted":["name"]`
-const checked = `"deadline_ms":600,"cross_check":true`
-
-const stated_name = `"name":{"status":"filled","value":"Kask AS","chain":[`
-  + `{"field":"name","value":"Kask AS","source":"form"}]`
-
-const unconfirmed_name = stated_name + `,"unheard":["business/company"]}`
-const business_is_down = `"business/company":"unavailable"`
-
-// Each argument has the members of a JSON object.
-fn check(purpose: Str, form: [Str], fields: [Str], lookups: Str) {
-  input = `{"id":"f1",` + "\"purpose\":\"{purpose}\",{form.join(",")}" + "}\n"
-  stdout = `{"id":"f1","fields":{`
-    + fields.join(",")
-    + `},"disagreements":{},"lookups":{`
-    + lookups
-    + "}}\n"
-  scenarios.run(main.main, autostart: false, files: [("catalog.json", closed_registries)], () => {
-    run = run_command("catalog.json", input: input)
-    expect run.exit_code == 0 and run.stdout == stdout
-  })
+fn two_routes_to_a_name() -> Text {
+  catalog_json([
+    registry_json("business", ["company > code > name > grant permit"]),
+    registry_json("tax", ["vat > code > vat_number > grant", "payer > vat_number > name > grant"]),
+  ])
 }
 
+const states_name = `"known":{"code":"10000001","name":"Kask AS"},"wanted":["name"]`
+const checked = `"cross_check":true`
+const business: [Str] = ["business/company"]
+
+fn unconfirmed_name(sources: [Str]) -> Text { stated("name", "Kask AS", [with_unheard(sources)]) }
+
 test "a field whose cross-check didn't finish names the lookup that wasn't heard" {
-  check("permit", [states_name, checked], [unconfirmed_name], business_is_down)
+  form = form_json([states_name, checked], purpose: "permit")
+  check(two_routes_to_a_name(), [form], [report_json([unconfirmed_name(business)], business)])
 }
 
 test "so does one whose cross-check had no time to start" {
-  check(
-    "permit",
-    [states_name, `"deadline_ms":0,"cross_check":true`],
-    [unconfirmed_name],
-    `"business/company":"unanswered"`,
-  )
+  form = form_json([states_name, checked], purpose: "permit", deadline_ms: 0)
+  answer = report_json([unconfirmed_name(business)], business, outcome: "unanswered")
+  check(two_routes_to_a_name(), [form], [answer])
 }
 
 test "the first step of a longer route is unheard too" {
-  check(
-    "grant",
-    [states_name, checked],
-    [stated_name + `,"unheard":["business/company","tax/vat"]}`],
-    business_is_down + `,"tax/vat":"unavailable"`,
-  )
+  form = form_json([states_name, checked])
+  both: [Str] = ["business/company", "tax/vat"]
+  check(two_routes_to_a_name(), [form], [report_json([unconfirmed_name(both)], both)])
 }
 
 test "only the fields that the lookup bears on name it" {
   known = `"known":{"code":"10000001","name":"Kask AS","phone":"5550100"}`
-  phone = `"phone":{"status":"filled","value":"5550100","chain":[`
-    + `{"field":"phone","value":"5550100","source":"form"}]}`
-  check(
-    "permit",
-    [known, `"wanted":["name","phone","vat_number"]`, checked],
-    [unconfirmed_name, phone, `"vat_number":{"status":"not_permitted"}`],
-    business_is_down,
-  )
+  form = form_json([known, `"wanted":["name","phone","vat_number"]`, checked], purpose: "permit")
+  fields = [
+    unconfirmed_name(business),
+    stated("phone", "5550100"),
+    missing("vat_number", "not_permitted"),
+  ]
+  check(two_routes_to_a_name(), [form], [report_json(fields, business)])
 }
 
 test "nothing is unheard without a cross-check, or for a field with no value" {
-  check("permit", [states_name, `"deadline_ms":600`], [stated_name + "}"], "")
+  unchecked = form_json([states_name], purpose: "permit")
+  check(two_routes_to_a_name(), [unchecked], [report_json([stated("name", "Kask AS")])])
 
-  missing = `"name":{"status":"unavailable"}`
-  check(
-    "permit",
-    [`"known":{"code":"10000001"},"wanted":["name"]`, checked],
-    [missing],
-    business_is_down,
-  )
-  check(
-    "permit",
-    [`"known":{"code":"10000001","vat_number":"EE100000001"},"wanted":["name"],"deadline_ms":600`],
-    [missing],
-    business_is_down,
-  )
+  for asked in [
+    `"known":{"code":"10000001"},"wanted":["name"],"cross_check":true`,
+    `"known":{"code":"10000001","vat_number":"EE100000001"},"wanted":["name"]`,
+  ] {
+    form = form_json([asked], purpose: "permit")
+    check(two_routes_to_a_name(), [form], [report_json([missing("name")], business)])
+  }
 }
 
 // ## Which silences count
