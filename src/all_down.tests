@@ -74,6 +74,18 @@ pub fn form_json(
   object(start + members + [member("deadline_ms", "{deadline_ms}")])
 }
 
+// ## Catalogs that several subjects share
+
+// There are two routes from a code to a turnover, and the second also gives the name.
+pub fn shortcut_catalog() -> Text {
+  registries = [
+    registry_json("tax", ["vat > code > vat > grant", "payer > vat > turnover > grant"]),
+    registry_json("business", ["company > code > name report_id > grant"]),
+    registry_json("reports", ["report > report_id > turnover > grant"]),
+  ]
+  catalog_json(registries, lists: [])
+}
+
 // ## Answers
 
 // Each lookup in `tried` has that outcome.

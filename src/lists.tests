@@ -80,6 +80,19 @@ test "doubt about a list is shown on the list alone" {
   check(list_catalog(), [form], [report_json([board], ["business/company"])])
 }
 
+test "forms with the same board each get their own rows" {
+  people = registry_json("people", ["person > person > name > grant"], max_batch: 2)
+  asked = `"known":{"board":["P1","P2","P3"]},"wanted":["board"],"each":{"board":["name"]}`
+  members: [Str] = ["P1", "P2", "P3"]
+  rows = members.map(person => row_json(person, [missing("name")], ["people/person"]))
+  board = stated_list("board", members, [with_rows(rows)])
+  check(
+    catalog_json([people], [`"board":{"item":"person"}`]),
+    [form_json([asked], "f1", deadline_ms: 400), form_json([asked], "f2", deadline_ms: 1200)],
+    ["f1", "f2"].map(id => report_json([board], id: id)),
+  )
+}
+
 test "rows can't be asked of a list that isn't wanted" {
   form = form_json([`"known":{"code":"10000001"},"wanted":["name"],"each":{"board":["name"]}`])
   check(list_catalog(), [form], [rejection_json("each: board must be a wanted list")], exit_code: 1)

@@ -1,3 +1,5 @@
+import server/scenarios
+import ./all_down { check, form_json, member, missing, report_json, shortcut_catalog, strings }
 import ./catalog { ListField, Registry }
 import ./form { Form }
 import ./samples {
@@ -111,4 +113,13 @@ test "a row goes on from an identifier that it found, if that isn't in `with`" {
   var member = Dossier.new(form.row_for("board", ListField { item: "person" }, "P1"))
   answer(edit member, "card", "code=12", catalog)
   expect plan(member, "", catalog) == "company"
+}
+
+// ## The real main, while every registry is down
+
+test "a form whose route fails tries the other one" with scenarios {
+  wanted = each(["turnover"][..], ["name", "turnover"][..])
+  form = form_json([`"known":{"code":"1"}`, member("wanted", strings(wanted))])
+  report = report_json(wanted.map(field => missing(field)), ["tax/vat", "business/company"])
+  check(shortcut_catalog(), [form], [report])
 }

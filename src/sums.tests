@@ -1,201 +1,198 @@
 // These tests run the real main on forms that ask for sums, while every registry is down.
-import server/scenarios { run_command }
-import ./main
+import server/scenarios
+import ./all_down {
+  catalog_json, check, form_json, listed, member, missing, object, registry_json, rejection_json,
+  report_json, row_json, stated, stated_list, strings, total, with_rows, with_sums, with_unheard,
+}
 
 with scenarios
 
-const closed_registries = """
-  \{"lists": \{
-    "payments": \{"item": "amount"}, "refunds": \{"item": "amount"},
-    "transfers": \{"item": "amount"}, "loans": \{"item": "amount"},
-    "sites": \{"item": "site", "with": ["fee"], "max_rows": 3},
-    "board": \{"item": "person", "with": ["code"]}
-  }, "registries": [\{
-    "name": "business", "url": "http://127.0.0.1:1/business",
-    "limits": \{"max_batch": 10, "max_concurrent": 1, "max_calls": 10},
-    "lookups": [
-      \{"name": "company", "needs": ["code"], "gives": ["name", "board"], "purposes": ["grant"]}
-    ]
-  }, \{
-    "name": "jobs", "url": "http://127.0.0.1:1/jobs",
-    "limits": \{"max_batch": 10, "max_concurrent": 1, "max_calls": 10},
-    "lookups": [\{"name": "employer", "needs": ["person"], "gives": ["code"], "purposes": ["grant"]}]
-  }]}
-  """
-
-// `form` has the members that follow the purpose, and `output` is one line.
-fn check(form: [Str], output: Str, exit_code: Int = 0) {
-  input = `{"id":"f1","purpose":"grant",` + form.join(",") + `,"deadline_ms":600}` + "\n"
-  scenarios.run(main.main, autostart: false, files: [("catalog.json", closed_registries)], () => {
-    run = run_command("catalog.json", input: input)
-    expect run.exit_code == exit_code and run.stdout == "{output}\n"
-  })
+fn sum_catalog() -> Text {
+  registries = [
+    registry_json("business", ["company > code > name board > grant"]),
+    registry_json("jobs", ["employer > person > code > grant"]),
+  ]
+  catalog_json(registries, [
+    `"payments":{"item":"amount"},"refunds":{"item":"amount"}`,
+    `"transfers":{"item":"amount"},"loans":{"item":"amount"}`,
+    `"sites":{"item":"site","with":["fee"],"max_rows":3}`,
+    `"board":{"item":"person","with":["code"]}`,
+  ])
 }
 
-// The end of a report or a row.
-fn body(fields: [Text], lookups: Str = "") -> Text {
-  `"fields":{` + fields.join(",") + `},"disagreements":{},"lookups":{` + lookups + "}}"
+fn amount_rows(items: [Str]) -> Text {
+  with_rows(items.map(item => row_json(item, [listed("amount", item)])))
 }
 
-fn report(fields: [Text], lookups: Str = "") -> Text { `{"id":"f1",` + body(fields, lookups) }
+// The entry of a stated list of amounts. If it has no total, one of them isn't an amount.
+fn summed(list: Str, items: [Str], amount: Str?) -> Text {
+  sum = if amount is some(value) {
+    total("amount", value)
+  } else {
+    missing("amount", "not_an_amount")
+  }
 
-// The entry of a field that's known from the start. `value` is JSON, and `rest` follows the chain.
-fn given(field: Str, value: Str, source: Str, rest: Str = "") -> Text {
-  link = "\{\"field\":\"{field}\",\"value\":{value},\"source\":\"{source}\"}"
-  "\"{field}\":\{\"status\":\"filled\",\"value\":{value},\"chain\":[{link}]{rest}}"
+  stated_list(list, items, [amount_rows(items), with_sums([sum])])
 }
-
-fn row(item_field: Str, item: Str, others: List<Text> = []) -> Text {
-  "\{\"item\":\"{item}\",{body([given(item_field, "\"{item}\"", "list")] + others)}"
-}
-
-fn array(items: [Str]) -> Text { "[{items.map(item => "\"{item}\"").join(",")}]" }
-
-// The entry of a stated list of amounts, with their sum if that isn't empty.
-fn amounts(list: Str, items: [Str], sum: Str) -> Text {
-  rows = `,"rows":[` + items.map(item => row("amount", item)).join(",") + "]"
-  sums = if sum.is_empty() { "" } else { `,"sums":{"amount":` + sum + "}" }
-  given(list, array(items), "form", rows + sums)
-}
-
-fn filled(value: Str) -> Text { `{"status":"filled","value":"` + value + `"}` }
-
-const not_an_amount = `{"status":"not_an_amount"}`
 
 test "only a list that `sum` names gets sums" {
-  check(
-    [
-      `"known":{"payments":["100","20.5","0.10","0.20"],"refunds":["7"]}`,
-      `"wanted":["payments","refunds"],"each":{"payments":["amount"],"refunds":["amount"]}`,
-      `"sum":{"payments":["amount"]}`,
-    ],
-    report([
-      amounts("payments", ["100", "20.5", "0.10", "0.20"], filled("120.80")),
-      amounts("refunds", ["7"], ""),
-    ]),
-  )
+  form = form_json([
+    `"known":{"payments":["100","20.5","0.10","0.20"],"refunds":["7"]}`,
+    `"wanted":["payments","refunds"],"each":{"payments":["amount"],"refunds":["amount"]}`,
+    `"sum":{"payments":["amount"]}`,
+  ])
+  report = report_json([
+    summed("payments", ["100", "20.5", "0.10", "0.20"], "120.80"),
+    stated_list("refunds", ["7"], [amount_rows(["7"])]),
+  ])
+  check(sum_catalog(), [form], [report])
 }
 
-// Each of the four lists has these items, and is expected to have this sum.
-fn check_amounts(cases: [([Str], Str)]) {
+// Each of the four lists has these items, and is expected to have this total.
+fn check_amounts(cases: [([Str], Str?)]) {
   lists: [Str] = ["payments", "refunds", "transfers", "loans"]
-  known = List.filled_by(4, at => "\"{lists[at]}\":{array(cases[at].0)}").join(",")
-  asked = lists.map(list => "\"{list}\":[\"amount\"]").join(",")
-  check(
-    ["\"known\":\{{known}},\"wanted\":{array(lists)},\"each\":\{{asked}},\"sum\":\{{asked}}"],
-    report(List.filled_by(4, at => amounts(lists[at], cases[at].0, cases[at].1))),
-  )
+  asked = object(lists.map(list => member(list, `["amount"]`)))
+  form = form_json([
+    member("known", object(List.filled_by(4, at => member(lists[at], strings(cases[at].0))))),
+    member("wanted", strings(lists)),
+    member("each", asked),
+    member("sum", asked),
+  ])
+  report = report_json(List.filled_by(4, at => summed(lists[at], cases[at].0, cases[at].1)))
+  check(sum_catalog(), [form], [report])
 }
 
 test "each list has its own sum, which may be long, negative or zero" {
   check_amounts([
-    (["999999999999999.99", "999999999999999.98"], filled("1999999999999999.97")),
-    (["0.25", "-0.75"], filled("-0.50")),
-    (["-5", "5.00", "-0"], filled("0.00")),
-    (["007", "7.0"], filled("14.00")),
+    (["999999999999999.99", "999999999999999.98"], "1999999999999999.97"),
+    (["0.25", "-0.75"], "-0.50"),
+    (["-5", "5.00", "-0"], "0.00"),
+    (["007", "7.0"], "14.00"),
   ])
 }
 
 test "one value that isn't an amount leaves no sum" {
   check_amounts([
-    (["5", "1 200,50"], not_an_amount),
-    (["1.234"], not_an_amount),
-    (["5."], not_an_amount),
-    (["1000000000000000"], not_an_amount),
+    (["5", "1 200,50"], none),
+    (["1.234"], none),
+    (["5."], none),
+    (["1000000000000000"], none),
   ])
 }
 
-// The entry of these sites, of which the first three have rows. `rest` follows the rows.
-fn sites(items: [Str], rest: Str) -> Text {
-  rows = items[..3].map(site => row("site", site, [given("fee", `"12.5"`, "form")]))
-  given("sites", array(items), "form", `,"rows":[` + rows.join(",") + "]" + rest)
+fn site_rows() -> Text {
+  with_rows(["S1", "S2", "S3"].map(site => row_json(site, [
+    listed("site", site),
+    stated("fee", "12.5"),
+  ])))
 }
 
 test "a shared value counts for each row, and each field is summed once, in the order asked" {
-  sums = `,"sums":{"fee":` + filled("37.50") + `,"site":` + not_an_amount + "}"
-  check(
-    [
-      `"known":{"fee":"12.5","sites":["S1","S2","S3"]},"wanted":["sites"]`,
-      `"each":{"sites":["site","fee"]},"sum":{"sites":["fee","site","fee"]}`,
-    ],
-    report([sites(["S1", "S2", "S3"], sums)]),
-  )
+  form = form_json([
+    `"known":{"fee":"12.5","sites":["S1","S2","S3"]},"wanted":["sites"]`,
+    `"each":{"sites":["site","fee"]},"sum":{"sites":["fee","site","fee"]}`,
+  ])
+  sums = with_sums([total("fee", "37.50"), missing("site", "not_an_amount")])
+  sites = stated_list("sites", ["S1", "S2", "S3"], [site_rows(), sums])
+  check(sum_catalog(), [form], [report_json([sites])])
 }
 
 test "a list with items left out has no total" {
-  sums = `,"sums":{"site":{"status":"too_many_rows"},"fee":{"status":"too_many_rows"}}`
-  check(
-    [
-      `"known":{"fee":"12.5","sites":["S1","S2","S3","S4"]},"wanted":["sites"]`,
-      `"each":{"sites":["site","fee"]},"sum":{"sites":["site","fee"]}`,
-    ],
-    report([sites(["S1", "S2", "S3", "S4"], `,"rows_left_out":1` + sums)]),
-  )
+  form = form_json([
+    `"known":{"fee":"12.5","sites":["S1","S2","S3","S4"]},"wanted":["sites"]`,
+    `"each":{"sites":["site","fee"]},"sum":{"sites":["site","fee"]}`,
+  ])
+  sums = with_sums([missing("site", "too_many_rows"), missing("fee", "too_many_rows")])
+  sites = stated_list("sites", ["S1", "S2", "S3", "S4"], [site_rows(), `"rows_left_out":1`, sums])
+  check(sum_catalog(), [form], [report_json([sites])])
 }
 
 test "an empty list adds up to zero, and one with no value has no sums" {
-  check(
-    [
-      `"known":{"code":"10000001","payments":[]},"wanted":["payments","board"]`,
-      `"each":{"payments":["amount"],"board":["person"]}`,
-      `"sum":{"payments":["amount"],"board":["person"]}`,
-    ],
-    report(
-      [amounts("payments", [], filled("0.00")), `"board":{"status":"unavailable"}`],
-      `"business/company":"unavailable"`,
-    ),
-  )
+  form = form_json([
+    `"known":{"code":"10000001","payments":[]},"wanted":["payments","board"]`,
+    `"each":{"payments":["amount"],"board":["person"]}`,
+    `"sum":{"payments":["amount"],"board":["person"]}`,
+  ])
+  report = report_json([summed("payments", [], "0.00"), missing("board")], ["business/company"])
+  check(sum_catalog(), [form], [report])
 }
 
 test "a sum of a field that the rows don't have is rejected" {
-  check(
-    [
-      `"known":{"fee":"12.5","sites":["S1"]},"wanted":["sites"]`,
-      `"each":{"sites":["site"]},"sum":{"sites":["fee"]}`,
-    ],
-    `{"line":1,"id":"f1","error":"sum: sites must be covered by each"}`,
-    exit_code: 1,
-  )
+  form = form_json([
+    `"known":{"fee":"12.5","sites":["S1"]},"wanted":["sites"]`,
+    `"each":{"sites":["site"]},"sum":{"sites":["fee"]}`,
+  ])
+  check(sum_catalog(), [form], [rejection_json("sum: sites must be covered by each")], exit_code: 1)
 }
 
 test "a member's employer is no route to the member's name" {
-  member = row("person", "P1", [`"name":{"status":"no_route"}`])
-  check([`"known":{"board":["P1"]},"wanted":["board"],"each":{"board":["person","name"]}`], report([
-    given("board", `["P1"]`, "form", ",\"rows\":[{member}]"),
-  ]))
+  form =
+    form_json([`"known":{"board":["P1"]},"wanted":["board"],"each":{"board":["person","name"]}`])
+  rows = with_rows([row_json("P1", [listed("person", "P1"), missing("name", "no_route")])])
+  check(sum_catalog(), [form], [report_json([stated_list("board", ["P1"], [rows])])])
 }
 
 test "a sum over rows whose registry is down isn't called no record" {
-  member =
-    `{"item":"P1",` + body([`"code":{"status":"unavailable"}`], `"jobs/employer":"unavailable"`)
-  rest = `,"rows":[` + member + `],"sums":{"code":{"status":"unavailable"}}`
-  check(
-    [
-      `"known":{"board":["P1"]},"wanted":["board"]`,
-      `"each":{"board":["code"]},"sum":{"board":["code"]}`,
-    ],
-    report([given("board", `["P1"]`, "form", rest)]),
-  )
+  form = form_json([
+    `"known":{"board":["P1"]},"wanted":["board"]`,
+    `"each":{"board":["code"]},"sum":{"board":["code"]}`,
+  ])
+  rows = with_rows([row_json("P1", [missing("code")], ["jobs/employer"])])
+  board = stated_list("board", ["P1"], [rows, with_sums([missing("code")])])
+  check(sum_catalog(), [form], [report_json([board])])
 }
 
 test "a sum of no fields is empty" {
-  check(
-    [`"known":{"loans":[]},"wanted":["loans"],"each":{"loans":["amount"]},"sum":{"loans":[]}`],
-    report([given("loans", "[]", "form", `,"rows":[],"sums":{}`)]),
-  )
+  form = form_json([
+    `"known":{"loans":[]},"wanted":["loans"],"each":{"loans":["amount"]},"sum":{"loans":[]}`,
+  ])
+  loans = stated_list("loans", [], [with_rows([]), with_sums([])])
+  check(sum_catalog(), [form], [report_json([loans])])
 }
 
+// ## Cross-checked sums
+
 test "a cross-checked sum says that its list wasn't confirmed" {
-  unheard = `"unheard":["business/company"]`
-  rest = ",{unheard},\"rows\":[{row("person", "5")}],"
-    + `"sums":{"person":{"status":"filled","value":"5.00",`
-    + unheard
-    + "}}"
-  check(
-    [
-      `"known":{"code":"10000001","board":["5"]},"wanted":["board"],"cross_check":true`,
-      `"each":{"board":["person"]},"sum":{"board":["person"]}`,
-    ],
-    report([given("board", `["5"]`, "form", rest)], `"business/company":"unavailable"`),
-  )
+  form = form_json([
+    `"known":{"code":"10000001","board":["5"]},"wanted":["board"],"cross_check":true`,
+    `"each":{"board":["person"]},"sum":{"board":["person"]}`,
+  ])
+  unheard = with_unheard(["business/company"])
+  rows = with_rows([row_json("5", [listed("person", "5")])])
+  board =
+    stated_list("board", ["5"], [unheard, rows, with_sums([total("person", "5.00", [unheard])])])
+  check(sum_catalog(), [form], [report_json([board], ["business/company"])])
+}
+
+fn filing_catalog() -> Text {
+  registries = [
+    registry_json("tax", ["filing > code year > return_id > grant"]),
+    registry_json("archive", ["filing > code year > return_id > grant"]),
+    registry_json("returns", ["amount > return_id > turnover > grant"]),
+    registry_json("aid", ["paid > code > payments > grant"]),
+  ]
+  catalog_json(registries, [`"years":{"item":"year","with":["code"]},"payments":{"item":"amount"}`])
+}
+
+test "a cross-checked sum with no total has no doubts" {
+  form = form_json([
+    `"known":{"code":"1","years":["2024","2025"]},"wanted":["years"],"cross_check":true`,
+    `"each":{"years":["turnover"]},"sum":{"years":["turnover"]}`,
+  ])
+  items: [Str] = ["2024", "2025"]
+  rows = items.map(year => row_json(year, [missing("turnover")], ["tax/filing", "archive/filing"]))
+  years = stated_list("years", items, [with_rows(rows), with_sums([missing("turnover")])])
+  check(filing_catalog(), [form], [report_json([years])])
+}
+
+test "a cross-checked total has its list's doubts" {
+  form = form_json([
+    `"known":{"code":"1","payments":["100","20.5"]},"wanted":["payments"],"cross_check":true`,
+    `"each":{"payments":["amount"]},"sum":{"payments":["amount"]}`,
+  ])
+  items: [Str] = ["100", "20.5"]
+  unheard = with_unheard(["aid/paid"])
+  sums = with_sums([total("amount", "120.50", [unheard])])
+  payments = stated_list("payments", items, [unheard, amount_rows(items), sums])
+  check(filing_catalog(), [form], [report_json([payments], ["aid/paid"])])
 }
