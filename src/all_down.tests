@@ -86,6 +86,15 @@ pub fn shortcut_catalog() -> Text {
   catalog_json(registries, lists: [])
 }
 
+// A company has a turnover for each of its years, and the tax board can dispute its code.
+pub fn years_catalog() -> Text {
+  registries = [
+    registry_json("business", ["company > code > name > grant permit"]),
+    registry_json("tax", ["payer > vat > code > grant", "turnover > code year > turnover > grant"]),
+  ]
+  catalog_json(registries, [`"years":{"item":"year","with":["code"]}`])
+}
+
 // ## Answers
 
 // Each lookup in `tried` has that outcome.

@@ -1,5 +1,6 @@
 // These tests run the real main on a simulated machine.
 import server/scenarios { CommandResult, run_command, write_file }
+import ./all_down { catalog_json, check_refused, form_json, registry_json }
 
 with scenarios
 
@@ -38,6 +39,12 @@ test "a mistake in the catalog is named, and stops the worker from starting" {
     expect complaint(`"company"`, `".."`).contains("must be letters")
     expect complaint("http:", "ftp:").contains("isn't http or https")
   })
+}
+
+test "a catalog that lists a registry twice is refused" {
+  business = registry_json("business", ["company > code > name > grant permit"])
+  form = form_json([`"known":{"code":"1"},"wanted":["code"]`])
+  check_refused(catalog_json([business, business]), form, "twice")
 }
 
 // Returns what the command says of the small catalog with these members in its `lists`.

@@ -3,6 +3,7 @@ import server/scenarios
 import ./all_down {
   catalog_json, check, form_json, listed, member, missing, object, registry_json, rejection_json,
   report_json, row_json, stated, stated_list, strings, total, with_rows, with_sums, with_unheard,
+  years_catalog,
 }
 
 with scenarios
@@ -150,6 +151,26 @@ test "a sum of no fields is empty" {
   check(sum_catalog(), [form], [report_json([loans])])
 }
 
+test "a sum that isn't permitted or has no route says so, as its rows do" {
+  known = `"known":{"code":"1","years":["2024"]},"wanted":["years"]`
+  asked = `"each":{"years":["turnover","staff"]},"sum":{"years":["turnover","staff"]}`
+  form = form_json([known, asked], purpose: "permit")
+  gaps = [missing("turnover", "not_permitted"), missing("staff", "no_route")]
+  years = stated_list("years", ["2024"], [with_rows([row_json("2024", gaps)]), with_sums(gaps)])
+  check(years_catalog(), [form], [report_json([years])])
+}
+
+test "a mistake in `each` is named before one in `sum`, and both may ask for no fields" {
+  known = `"known":{"years":["2024"]},"wanted":["years"]`
+  lines = [
+    form_json([known, `"each":{"board":["name"]},"sum":{"years":["year"]}`], "f1"),
+    form_json([known, `"each":{"years":[]},"sum":{"years":[]}`], "f2"),
+  ]
+  years = stated_list("years", ["2024"], [with_rows([row_json("2024", [])]), with_sums([])])
+  answers = [rejection_json("each: board must be a wanted list"), report_json([years], id: "f2")]
+  check(years_catalog(), lines, answers, exit_code: 1)
+}
+
 // ## Cross-checked sums
 
 test "a cross-checked sum says that its list wasn't confirmed" {
@@ -162,6 +183,20 @@ test "a cross-checked sum says that its list wasn't confirmed" {
   board =
     stated_list("board", ["5"], [unheard, rows, with_sums([total("person", "5.00", [unheard])])])
   check(sum_catalog(), [form], [report_json([board], ["business/company"])])
+}
+
+test "a total of a shared value has the form's doubts about it, and a total of the items has none" {
+  form = form_json([
+    `"known":{"code":"7","vat":"EE7","years":["2024","2025"]},"wanted":["code","years"]`,
+    `"each":{"years":["code","year"]},"sum":{"years":["code","year"]},"cross_check":true`,
+  ])
+  items: [Str] = ["2024", "2025"]
+  unheard = with_unheard(["tax/payer"])
+  code = stated("code", "7", [unheard])
+  rows = with_rows(items.map(year => row_json(year, [code, listed("year", year)])))
+  sums = with_sums([total("code", "14.00", [unheard]), total("year", "4049.00")])
+  report = report_json([code, stated_list("years", items, [rows, sums])], ["tax/payer"])
+  check(years_catalog(), [form], [report])
 }
 
 fn filing_catalog() -> Text {
