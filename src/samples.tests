@@ -67,6 +67,27 @@ pub fn list_catalog(limits: Limits = roomy) -> Catalog {
   Catalog.new(registries, lists) catch e { panic("{e}") }
 }
 
+// Each route leads from a code to a name, and has a registry for each step. The first route's
+// registries and lookups are "a0", "a1" and so on, and the next one's "b0".
+pub fn route_catalog(routes: [List<Limits>]) -> Catalog {
+  var registries = List<Registry>()
+  for at, route in routes {
+    for step, limits in route {
+      name = step_name(at, step)
+      needs = if step == 0 { "code" } else { step_name(at, step - 1) }
+      gives = if step == route.size - 1 { "name" } else { name }
+      registries.push(Registry { name, limits, services: [service(name, needs, gives, "grant")] })
+    }
+  }
+
+  Catalog.new(registries) catch e { panic("{e}") }
+}
+
+pub fn step_name(route: Int, step: Int) -> Text { "{Char('a' + u8(route))}{step}" }
+
+// The position of the route that a step is on.
+pub fn route_of(step_name: Str) -> Int { Int(step_name[0] - 'a') }
+
 pub fn service(name: Str, needs: Str, gives: Str, purposes: Str) -> Service {
   Service { name, needs: words(needs), gives: words(gives), purposes: words(purposes) }
 }

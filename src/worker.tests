@@ -1,58 +1,12 @@
 import json { Json }
+import ./bench { Bench, Ending, Timed, reply_to, result_of }
 import ./catalog { Limits, ListField, Lists }
 import ./dossier { Answer }
 import ./facts { Key, Value }
 import ./output
 import ./report { Gap, Report }
-import ./samples { fields, roomy, sample_catalog, sample_form, text_of }
-
-// Drives a worker by hand. It keeps the calls that are under way, and every report.
-type Bench {
-  worker: Worker,
-  now: MonotonicTime,
-  calls: List<Call> = [],
-  reports: List<Report> = [],
-  full_reports: List<FullReport> = [],  // the same, with their rows
-}
-
-fn Bench.new(limits: Limits = roomy) -> Bench {
-  Bench { worker: Worker.new(sample_catalog(limits)), now: Clock.monotonic() }
-}
-
-fn Bench.submit(edit self, code: Str, wanted: Str, deadline: Duration = 10s) {
-  @worker.accept(Form { ..sample_form("code={code}", wanted), deadline }, @now)
-}
-
-// Lets time pass, and describes the calls that then start, as in "company 10 11".
-fn Bench.wait(edit self, time: Duration) -> List<Text> {
-  @now = @now + time
-  work = @worker.advance(@now)
-  @calls.extend(work.calls)
-  @reports.extend(work.reports.map((_, report) => report.own))
-  @full_reports.extend(work.reports.values())
-  work.calls.map(call => {
-    "{call.batch.lookup.name} {call.batch.queries.map((key, _) => text_of(key[0].value)).join(" ")}"
-  })
-}
-
-// Ends the oldest call.
-fn Bench.reply(edit self, reply: Reply) { @worker.finish_call(@calls.remove(0), reply, @now) }
-
-// Answers the oldest call with a record for each of its keys, in order.
-fn Bench.answer(edit self, records: [Str]) {
-  var answers = Map<Key, Answer>()
-  for at, key in @calls[0].batch.queries.keys() { answers[key] = :record(fields(records[at])) }
-  @reply(:answered(answers))
-}
-
-// The value of each report's first field, or why it has none.
-fn Bench.results(self) -> List<Text> { @reports.map(result_of) }
-
-fn result_of(report: Report) -> Text {
-  match report.fields.values()[0] {
-    :filled(source) | :disputed(source) => text_of(source.value)
-    :missing(gap) => Text(gap.name)
-  }
+import ./samples {
+  fields, roomy, route_catalog, route_of, sample_catalog, sample_form, step_name, text_of,
 }
 
 test "each step of several forms goes in one call" {
@@ -68,7 +22,7 @@ test "each step of several forms goes in one call" {
 }
 
 test "a full batch goes at once, with the most urgent forms, and the rest wait for the limits" {
-  var bench = Bench.new(Limits { max_batch: 2, max_concurrent: 1, max_calls: 1 })
+  var bench = Bench.new(sample_catalog(Limits { max_batch: 2, max_concurrent: 1, max_calls: 1 }))
   bench.submit("10", "name", 9s)
   bench.submit("11", "name", 8s)
   bench.submit("12", "name", 7s)
@@ -120,7 +74,7 @@ test "a call that's under way is awaited, since it may disagree" {
   var bench = Bench.new()
   bench.submit("11", "name")
   expect bench.wait(20ms) == ["company 11"]
-  bench.worker.accept(sample_form("code=10 year=2026 vat_number=EE10", "name turnover"), bench.now)
+  bench.accept(sample_form("code=10 year=2026 vat_number=EE10", "name turnover"))
   expect bench.wait(20ms) == ["company 10", "turnover 10"]
 
   // The first form's call fails, so the second form takes another route at its next event.
@@ -132,7 +86,7 @@ test "a call that's under way is awaited, since it may disagree" {
   bench.answer(["name=Kask"])
   expect bench.wait(0s) == [] and bench.reports.is_empty()
   bench.answer(["name=Tamm"])
-  expect bench.wait(0s) == [] and bench.reports[0].disagreements.keys() == ["name"]
+  expect bench.wait(0s) == [] and bench.reports[0].own.disagreements.keys() == ["name"]
 }
 
 test "a refused batch is halved until the bad key is alone" {
@@ -150,7 +104,7 @@ test "a refused batch is halved until the bad key is alone" {
 }
 
 test "a batch that fails is halved, and those who came since go first" {
-  var bench = Bench.new(Limits { ..roomy, max_batch: 4, max_concurrent: 1 })
+  var bench = Bench.new(sample_catalog(Limits { ..roomy, max_batch: 4, max_concurrent: 1 }))
   for code in ["bad", "11", "12", "13"] { bench.submit(code, "vat_number") }
   expect bench.wait(0s) == ["vat bad 11 12 13"]
   bench.reply(:failed(:unavailable, none))
@@ -172,7 +126,7 @@ test "a registry that says it's down keeps getting whole batches" {
 }
 
 test "after a long outage, batches are full again" {
-  var bench = Bench.new(Limits { ..roomy, max_concurrent: 1 })
+  var bench = Bench.new(sample_catalog(Limits { ..roomy, max_concurrent: 1 }))
   for code in 0..100 { bench.submit("{code}", "vat_number", 1h) }
   for _ in 0..200 {
     expect bench.wait(2s).size == 1
@@ -187,7 +141,8 @@ test "after a long outage, batches are full again" {
 }
 
 test "a form that only the limits held up isn't told that the registry is down" {
-  var bench = Bench.new(Limits { max_batch: 1, max_concurrent: 1, max_calls: 2, period: 1m })
+  var bench =
+    Bench.new(sample_catalog(Limits { max_batch: 1, max_concurrent: 1, max_calls: 2, period: 1m }))
   for code in ["10", "11"] { bench.submit(code, "vat_number") }
   expect bench.wait(0s) == ["vat 10"]
   bench.reply(:down(none))
@@ -198,13 +153,13 @@ test "a form that only the limits held up isn't told that the registry is down" 
 }
 
 test "a cross-check that the limits held up doesn't look finished" {
-  var bench = Bench.new(Limits { ..roomy, max_calls: 1, period: 1m })
-  bench.worker.accept(Form { ..sample_form("code=10", "name"), cross_check: true }, bench.now)
+  var bench = Bench.new(sample_catalog(Limits { ..roomy, max_calls: 1, period: 1m }))
+  bench.accept(Form { ..sample_form("code=10", "name"), cross_check: true })
   expect bench.wait(20ms) == ["company 10", "vat 10"]
   bench.answer(["name=Kask"])
   bench.answer(["vat_number=EE10"])
   expect bench.wait(10s) == [] and bench.results() == ["Kask"]
-  expect bench.reports[0].lookups["tax/payer"] == :unanswered
+  expect bench.reports[0].own.lookups["tax/payer"] == :unanswered
 }
 
 // ## Generated catalogs, against a plain model
@@ -247,8 +202,8 @@ fn play_with_rows(edges: [Edge], take form: Form, hangs: Bool = false) -> FullRe
     registries.push(catalog.Registry { name: "r{at}", limits: roomy, services })
   }
 
-  var bench = Bench { worker: Worker.new(Catalog.new(registries, lists)), now: Clock.monotonic() }
-  bench.worker.accept(form, bench.now)
+  var bench = Bench.new(Catalog.new(registries, lists))
+  bench.accept(form)
   while bench.reports.is_empty() {
     while bench.calls.first()?.batch is some(batch) {
       edge = edges[batch.lookup.registry]
@@ -267,7 +222,7 @@ fn play_with_rows(edges: [Edge], take form: Form, hangs: Bool = false) -> FullRe
     _ = bench.wait((bench.worker.next_wake() else bench.now) - bench.now)
   }
 
-  bench.full_reports[0]
+  bench.reports[0]
 }
 
 test "in any catalog, a field is filled if a permitted route works, or else says why not" (
@@ -401,7 +356,6 @@ test "in any catalog, a cross-checked field names each silence that could hide a
 // ## Generated crowds, whose calls end in any order
 
 type Code = Int where 0 <= it <= 2
-type Ending = answered | omits_a_key | refused | down | failed
 
 type Step =
   | arrive(code: Code, is_grant: Bool, is_hurried: Bool, cross_check: Bool)
@@ -409,21 +363,6 @@ type Step =
   | pause(is_long: Bool)
 
 type Steps = List<Step> where it.size <= 40
-
-// Every value is the code of the company that it belongs to, so a leak shows.
-fn reply_to(batch: Batch, ending: Ending) -> Reply {
-  var answers = Map.of(batch.queries.keys(), key => {
-    (key, Answer.record(Map.of(batch.lookup.gives, field => (field, key[0].value))))
-  })
-
-  if ending is :omits_a_key { _ = answers.swap_remove(batch.queries.keys()[0]) }
-  match ending {
-    :answered | :omits_a_key => :answered(answers)
-    :refused => :refused
-    :down => :down(none)
-    :failed => :failed(:timed_out, none)
-  }
-}
 
 // Each key goes with the purposes of the forms in the call that have that key, and no others.
 fn check_call(call: Call, forms: [Form]) {
@@ -447,7 +386,13 @@ fn check_blame(report: Report, down: Set<Text>) {
 test "however calls overlap and end, each form gets one report, on time and all its own" (
   steps: Steps,
 ) {
-  var bench = Bench.new(Limits { max_batch: 2, max_concurrent: 2, max_calls: 3, period: 100ms })
+  var bench = Bench.new(sample_catalog(Limits {
+    max_batch: 2,
+    max_concurrent: 2,
+    max_calls: 3,
+    period: 100ms,
+  }))
+
   var forms = List<Form>(), deadlines = List<MonotonicTime>()
   var down = Set<Text>()  // the registries whose latest call failed
   for step in steps + List.filled(10, Step.pause(true)) {
@@ -465,7 +410,7 @@ test "however calls overlap and end, each form gets one report, on time and all 
 
         forms.push(form)
         deadlines.push(bench.now + form.deadline)
-        bench.worker.accept(form, bench.now)
+        bench.accept(form)
       }
       :end_call(place, ending) => {
         if not bench.calls.is_empty() {
@@ -481,20 +426,20 @@ test "however calls overlap and end, each form gets one report, on time and all 
     }
 
     _ = bench.wait(time)
-    for report in bench.reports[reported..] { check_blame(report, down) }
+    for report in bench.reports[reported..] { check_blame(report.own, down) }
     for call in bench.calls { check_call(call, forms) }
     for id in 0..3 {
       expect bench.calls.count(call => call.batch.lookup.registry == id) <= 2
     }
 
     for at, form in forms {
-      count = bench.reports.count(report => report.id == form.id)
+      count = bench.reports.count(report => report.own.id == form.id)
       expect count == 1 or (count == 0 and bench.now < deadlines[at])
     }
   }
 
   expect bench.worker.is_idle() and bench.reports.size == forms.size
-  for report in bench.reports {
+  for report in bench.reports.map(full => full.own) {
     form = forms.first_where(form => form.id == report.id) else panic("the report is for no form")
     expect report.disagreements.is_empty()
     match report.fields["address"] {
@@ -537,7 +482,7 @@ test "a form that its registry would answer is filled, whatever the other forms 
   max_calls: Few,
   is_vat_broken: Bool,
 ) {
-  var bench = Bench.new(Limits { max_batch, max_concurrent: each(1, 2), max_calls })
+  var bench = Bench.new(sample_catalog(Limits { max_batch, max_concurrent: each(1, 2), max_calls }))
   var harmless = Set<Text>()
   for at, asker in askers {
     wanted = if asker.wants_vat { "vat_number" } else { "turnover" }
@@ -547,14 +492,14 @@ test "a form that its registry would answer is filled, whatever the other forms 
       harmless.add(form.id)
     }
 
-    bench.worker.accept(form, bench.now)
+    bench.accept(form)
     _ = bench.wait(5ms * (asker.delay - 1))
     bench.serve(askers, is_vat_broken)
   }
 
   // None of them has to wait for a troubled form's deadline.
   give_up = bench.now + 5m
-  while bench.reports.count(report => harmless.has(report.id)) < harmless.size {
+  while bench.reports.count(report => harmless.has(report.own.id)) < harmless.size {
     expect bench.now < give_up
     bench.serve(askers, is_vat_broken)
     _ = bench.wait(0s)
@@ -564,7 +509,7 @@ test "a form that its registry would answer is filled, whatever the other forms 
   }
 
   for report in bench.reports {
-    expect (report.fields.values()[0] is :filled(_)) == harmless.has(report.id)
+    expect (report.own.fields.values()[0] is :filled(_)) == harmless.has(report.own.id)
   }
 }
 
@@ -573,62 +518,12 @@ test "a form that its registry would answer is filled, whatever the other forms 
 const quick = Limits { max_batch: 100, max_concurrent: 1, max_calls: 100 }
 const busy = Limits { max_batch: 10, max_concurrent: 1, max_calls: 2 }
 
-// Each route leads from a code to a name, and has a registry for each step. The first route's
-// registries and lookups are "a0", "a1" and so on, and the next one's "b0".
-fn Bench.with_routes(chains: [List<Limits>]) -> Bench {
-  var registries = List<catalog.Registry>()
-  for at, chain in chains {
-    letter = Letter.all[at].name
-    for step, limits in chain {
-      name = "{letter}{step}"
-      needs = if step == 0 { "code" } else { "{letter}{step - 1}" }
-      gives = if step == chain.size - 1 { "name" } else { name }
-      services = [samples.service(name, needs, gives, "grant")]
-      registries.push(catalog.Registry { name, limits, services })
-    }
-  }
-
-  Bench { worker: Worker.new(Catalog.new(registries)), now: Clock.monotonic() }
-}
-
-fn Bench.submit_many(edit self, count: Int, deadline: Duration) {
-  for code in 0..count { @submit("{code}", "name", deadline) }
-}
-
-// Runs for that long, or until every form is reported, and returns the time that it took. A call
-// ends at once, unless `ending` gives none for its lookup's name, and then it hangs.
-fn Bench.run(edit self, time: Duration, ending: fn(Str) -> Ending?) -> Duration {
-  start = @now
-  loop {
-    hanging = @calls.size
-    if @wait(0s).is_empty() {
-      if @worker.is_idle() or @now == start + time { return @now - start }
-      @now = min(@worker.next_wake() else panic("an open form has a deadline"), start + time)
-    }
-
-    for call in take @calls.split_off(hanging) {
-      if ending(call.batch.lookup.name) is some(end) {
-        @worker.finish_call(call, reply_to(call.batch, end), @now)
-      } else {
-        @calls.push(call)
-      }
-    }
-  }
-}
-
-// Each form has its own company's name.
-fn Bench.has_filled(self, count: Int) -> Bool {
-  @reports.size == count and @reports.all(report => {
-    report.fields["name"] is :filled(source) and report.id == "code={text_of(source.value)}"
-  })
-}
-
 test "at half time, forms overtake a silent registry, which isn't blamed" {
-  var bench = Bench.with_routes([[quick], [quick]])
+  var bench = Bench.new(route_catalog([[quick], [quick]]))
   bench.submit_many(5, 2s)
   expect bench.run(2s, name => if name == "a0" { none } else { :answered }) == 1020ms
   expect bench.has_filled(5)
-  expect bench.reports.all(report => report.lookups["a0/a0"] == :unanswered)
+  expect bench.reports.all(report => report.own.lookups["a0/a0"] == :unanswered)
 
   bench.reply(reply_to(bench.calls[0].batch, :answered))
   bench.submit("5", "name")
@@ -636,13 +531,14 @@ test "at half time, forms overtake a silent registry, which isn't blamed" {
 }
 
 test "at half time, forms overtake a busy registry" {
-  var bench = Bench.with_routes([[busy], [quick]])
+  var bench = Bench.new(route_catalog([[busy], [quick]]))
   bench.submit_many(300, 2s)
   expect bench.run(2s, _ => :answered) <= 1020ms and bench.has_filled(300)
 }
 
 test "a form keeps its first route open after half time" {
-  var bench = Bench.with_routes([[Limits { ..quick, max_calls: 1, period: 1500ms }], [quick]])
+  var bench =
+    Bench.new(route_catalog([[Limits { ..quick, max_calls: 1, period: 1500ms }], [quick]]))
   bench.submit("0", "name", 2s)
   expect bench.run(2s, _ => :answered) == 20ms
   bench.submit("1", "name", 2s)
@@ -652,8 +548,8 @@ test "a form keeps its first route open after half time" {
 
 test "half time adds routes only to what's lacking, and only those that are permitted" {
   var bench = Bench.new()
-  bench.worker.accept(sample_form("code=10 address_id=A1", "address_id address"), bench.now)
-  bench.worker.accept(sample_form("code=11", "name", "permit"), bench.now)
+  bench.accept(sample_form("code=10 address_id=A1", "address_id address"))
+  bench.accept(sample_form("code=11", "name", "permit"))
   bench.submit("12", "name")
   expect bench.wait(20ms) == ["address A1", "company 11 12"]
   expect bench.wait(4979ms) == [] and bench.wait(1ms) == [] and bench.wait(20ms) == ["vat 12"]
@@ -661,17 +557,17 @@ test "half time adds routes only to what's lacking, and only those that are perm
 
 test "an overtaken call that answers before the report can still disagree" {
   var bench = Bench.new()
-  bench.worker.accept(sample_form("code=10 year=2026 vat_number=EE10", "name turnover"), bench.now)
+  bench.accept(sample_form("code=10 year=2026 vat_number=EE10", "name turnover"))
   expect bench.wait(20ms) == ["company 10", "turnover 10"]
   expect bench.wait(4980ms) == [] and bench.wait(20ms) == ["payer EE10"]
   bench.calls.reverse()
   bench.calls.swap(1, 2)
   for record in ["name=Kask", "name=Tamm", "turnover=900"] { bench.answer([record]) }
-  expect bench.wait(0s) == [] and bench.reports[0].fields["name"] is :disputed(_)
+  expect bench.wait(0s) == [] and bench.reports[0].own.fields["name"] is :disputed(_)
 }
 
 test "forms go back to a registry that failed once, and don't time out at a slow backup" {
-  var bench = Bench.with_routes([[quick], [busy]])
+  var bench = Bench.new(route_catalog([[quick], [busy]]))
   early = each(100, 2000)  // The rest come while it rests.
   bench.submit_many(early, 2s)
   expect bench.wait(0s).size == 1
@@ -682,7 +578,7 @@ test "forms go back to a registry that failed once, and don't time out at a slow
 
 // A form has left a0, which is resting, and waits for b0, which can take it in a second.
 fn bench_with_detour(rest: Duration) -> Bench {
-  var bench = Bench.with_routes([[quick], [Limits { ..quick, max_calls: 1 }], [quick]])
+  var bench = Bench.new(route_catalog([[quick], [Limits { ..quick, max_calls: 1 }], [quick]]))
   bench.submit("0", "name")
   expect bench.wait(20ms) == ["a0 0"]
   bench.reply(:down(rest))
@@ -709,7 +605,7 @@ test "a form that the backup has taken doesn't go back" {
   var bench = bench_with_detour(2s)
   expect bench.leave_hanging(4s) == ["b0"]
   bench.answer(["name=1"])
-  expect bench.leave_hanging(0s) == [] and bench.reports[1].lookups.keys() == ["b0/b0"]
+  expect bench.leave_hanging(0s) == [] and bench.reports[1].own.lookups.keys() == ["b0/b0"]
 }
 
 test "a form keeps its place at the backup while its call finds out if the registry is back" {
@@ -740,9 +636,6 @@ fn Pace.chain(self) -> List<Limits> {
   List.filled(if @has_two_steps { 2 } else { 1 }, limits)
 }
 
-// The position of the route that a lookup is on.
-fn route_of(name: Str) -> Int { Int(name[0] - 'a') }
-
 test "no form times out beside a route that could fill it, whatever the other routes do" (
   rivals: Rivals,
   has_two_steps: Bool,
@@ -753,7 +646,7 @@ test "no form times out beside a route that could fill it, whatever the other ro
   chains.insert(good, List.filled(if has_two_steps { 2 } else { 1 }, quick))
   endings.insert(good, :answered)
 
-  var bench = Bench.with_routes(chains)
+  var bench = Bench.new(route_catalog(chains))
   bench.submit_many(count, 2s)
   expect bench.run(2s, name => endings[route_of(name)]) <= 1040ms and bench.has_filled(count)
 }
@@ -762,7 +655,7 @@ test "until half time, forms keep to one route if no registry fails" (
   rivals: Rivals,
   count: Headcount,
 ) {
-  var bench = Bench.with_routes(rivals.map(rival => rival.pace.chain())), taken = Set<Int>()
+  var bench = Bench.new(route_catalog(rivals.map(rival => rival.pace.chain()))), taken = Set<Int>()
   bench.submit_many(count, 10s)
   _ = bench.run(5s - 1us, name => {
     taken.add(route_of(name))
@@ -784,7 +677,8 @@ test "after a short outage, no backup holds forms up, whenever they came" (
   // The outage is at any step of the first route, which no backup is shorter than.
   steps = if backups.all(backup => backup.has_two_steps) { each(1, 2) } else { 1 }
   (failing, ending) = ("a{each(0..steps)}", each(Ending.down, Ending.failed))
-  var bench = Bench.with_routes([List.filled(steps, quick)] + backups.map(pace => pace.chain()))
+  var bench =
+    Bench.new(route_catalog([List.filled(steps, quick)] + backups.map(pace => pace.chain())))
   var left: Int = failures
   for code in 0..=count {
     if code < count { bench.submit("{code}", "name", 1h) }
@@ -805,11 +699,11 @@ test "a registry that stays down never keeps forms from the backup" (
   count: Headcount,
   retries_hang: Bool,
 ) {
-  var alone = Bench.with_routes([backup.chain()])
+  var alone = Bench.new(route_catalog([backup.chain()]))
   alone.submit_many(count, 1h)
   needed = alone.run(1h, _ => :answered)
 
-  var bench = Bench.with_routes([[quick], backup.chain()])
+  var bench = Bench.new(route_catalog([[quick], backup.chain()]))
   bench.submit_many(count, 1h)
   expect bench.wait(20ms).size == 1
   ending = each(Ending.down, Ending.failed)
@@ -821,53 +715,11 @@ test "a registry that stays down never keeps forms from the backup" (
   expect taken == needed and bench.has_filled(count)
 }
 
-// ## Registries that take their time
-
-// A bench whose calls are each answered after their lookup's own delay.
-type Timed {
-  bench: Bench,
-  delays: List<Duration>,          // one for each lookup
-  ends: List<MonotonicTime> = [],  // one for each of the bench's calls
-}
-
-// Each lookup is its name, what it needs, what it gives and its delay, at a registry of its own.
-fn Timed.new(lookups: [(Text, Text, Text, Duration)], lists: Lists = Map()) -> Timed {
-  registries = lookups.map(((name, needs, gives, _)) => catalog.Registry {
-    name,
-    limits: roomy,
-    services: [samples.service(name, needs, gives, "grant")],
-  })
-
-  Timed {
-    bench: Bench { worker: Worker.new(Catalog.new(registries, lists)), now: Clock.monotonic() },
-    delays: lookups.map(lookup => lookup.3),
-  }
-}
-
-fn Timed.run(edit self, time: Duration, reply: fn(Batch) -> Reply) {
-  end = @bench.now + time
-  loop {
-    _ = @bench.wait(0s)
-    for call in @bench.calls[@ends.size..] {
-      @ends.push(@bench.now + @delays[call.batch.lookup.id])
-    }
-
-    next = min(@bench.worker.next_wake() else end + 1s, @ends.min() else end + 1s)
-    @bench.now = min(next, end)
-    if next > end { return }
-    while @ends.find(next) is some(at) {
-      _ = @ends.remove(at)
-      call = @bench.calls.remove(at)
-      @bench.worker.finish_call(call, reply(call.batch), next)
-    }
-  }
-}
-
 // ## Keeping to a route
 
 // The answer for the name opens a shorter way to the turnover than the one that the form has begun.
 fn with_shortcut(vat: Duration, payer: Duration, report: Duration) -> Timed {
-  Timed.new([
+  Timed.of_lookups([
     ("vat", "code", "vat", vat),
     ("payer", "vat", "turnover", payer),
     ("company", "code", "name report_id", 0s),
@@ -890,7 +742,7 @@ test "a form keeps to the route that it began, though another answer opens a sho
   var timed = with_shortcut(200ms, each(0s, 1s), each(400ms, 0s))
   timed.bench.submit("1", "turnover name")
   timed.run(2s, turnovers)
-  [report] = timed.bench.reports else panic("it gets one report")
+  report = timed.bench.only_report()
   expect asked_in(report) == ["company", "payer", "vat"]
   expect report.fields["turnover"] is :filled(_) and result_of(report) == "100"
 }
@@ -919,7 +771,7 @@ test "a form that's still in line for its first step takes the shorter route" {
   timed.bench.submit("10", "turnover name")
   timed.run(40ms, turnovers)
   expect timed.bench.results() == ["90"]
-    and asked_in(timed.bench.reports[0]) == ["company", "report"]
+    and asked_in(timed.bench.reports[0].own) == ["company", "report"]
 }
 
 // A route to the turnover has a delay for each step, and an identifier between each two. The lookup
@@ -934,19 +786,18 @@ test "however long each answer takes, and whatever else it gives, a form takes o
 ) {
   var lookups = List<(Text, Text, Text, Duration)>(), extras = "name"
   for at, legs in ways {
-    letter = Letter.all[at].name
     for step, leg in legs {
-      needs = if step == 0 { "code" } else { "{letter}{step - 1}" }
-      gives = if step == legs.size - 1 { "turnover" } else { "{letter}{step}" }
-      lookups.push(("{letter}{step}", needs, gives, 50ms * (leg.delay - 1)))
+      needs = if step == 0 { "code" } else { step_name(at, step - 1) }
+      gives = if step == legs.size - 1 { "turnover" } else { step_name(at, step) }
+      lookups.push((step_name(at, step), needs, gives, 50ms * (leg.delay - 1)))
       if leg.is_given_with_name and step > 0 { extras.add(" {needs}") }
     }
   }
 
-  var timed = Timed.new(lookups + [("z", "code", extras, 50ms * (name_delay - 1))])
+  var timed = Timed.of_lookups(lookups + [("z", "code", extras, 50ms * (name_delay - 1))])
   timed.bench.submit("1", "turnover name")
   timed.run(2s, batch => reply_to(batch, :answered))
-  [report] = timed.bench.reports else panic("it gets one report")
+  report = timed.bench.only_report()
   expect report.fields.all((_, entry) => entry is :filled(_))
   expect Set.of(asked_in(report).filter(name => name != "z").map(name => route_of(name))).size <= 1
 }

@@ -1,22 +1,22 @@
+import ./bench { Bench, Timed, reply_to, result_of }
 import ./catalog { Limits, ListField, Lists }
 import ./dossier { Answer }
-import ./samples { roomy, sample_form, text_of }
+import ./samples { roomy, route_catalog, sample_catalog, sample_form, text_of }
 
 // ## Forms with the same key
 
-fn Bench.with_board_members(limits: Limits) -> Bench {
+fn people_catalog(limits: Limits) -> Catalog {
   services = [samples.service("person", "person", "name", "grant")]
   lists = Lists.of_pairs([("board", ListField { item: "person" })])
-  people = Catalog.new([catalog.Registry { name: "people", limits, services }], lists)
-  Bench { worker: Worker.new(people), now: Clock.monotonic() }
+  Catalog.new([catalog.Registry { name: "people", limits, services }], lists)
 }
 
 test "thirty forms with the same board of twelve take two calls" {
-  var bench = Bench.with_board_members(Limits { max_batch: 10, max_concurrent: 1, max_calls: 5 })
+  var bench = Bench.new(people_catalog(Limits { max_batch: 10, max_concurrent: 1, max_calls: 5 }))
   members = List.filled_by(12, at => "P{at}")
   var form = Form { ..sample_form("board=[{members.join(",")}]", "board"), deadline: 2s }
   form.each["board"] = ["name"]
-  for _ in 0..30 { bench.worker.accept(form, bench.now) }
+  for _ in 0..30 { bench.accept(form) }
 
   var calls = 0
   _ = bench.run(2s, _ => {
@@ -24,20 +24,21 @@ test "thirty forms with the same board of twelve take two calls" {
     :answered
   })
 
-  expect calls == 2 and bench.full_reports.size == 30
-  for report in bench.full_reports {
+  expect calls == 2 and bench.reports.size == 30
+  for report in bench.reports {
     expect report.rows["board"].reports.map(result_of) == members
   }
 }
 
 test "forms that take three codes in turn are all filled" {
-  var bench = Bench.with_routes([[Limits { max_batch: 2, max_concurrent: 1, max_calls: 10 }]])
+  var bench =
+    Bench.new(route_catalog([[Limits { max_batch: 2, max_concurrent: 1, max_calls: 10 }]]))
   for at in 0..300 { bench.submit("{at % 3}", "name", 2s) }
   expect bench.run(2s, _ => :answered) == 0s and bench.has_filled(300)
 }
 
 test "a newcomer doesn't bring a suspect key back into a large batch" {
-  var bench = Bench.new(Limits { ..roomy, max_concurrent: 1 })
+  var bench = Bench.new(sample_catalog(Limits { ..roomy, max_concurrent: 1 }))
   for code in ["bad", "11"] { bench.submit(code, "vat_number") }
   expect bench.wait(20ms) == ["vat bad 11"]
   bench.reply(:refused)
@@ -62,13 +63,13 @@ test "however calls overlap and end, each takes everyone who's in line for its k
   steps: Steps,
 ) {
   limits = Limits { max_batch: each(1, 2), max_concurrent: 1, max_calls: 3, period: 100ms }
-  var bench = Bench.new(limits)
+  var bench = Bench.new(sample_catalog(limits))
   for step in steps {
     match step {
       :arrive(code, is_grant, is_hurried, cross_check) => {
         plain = sample_form("code={code}", "address", if is_grant { "grant" } else { "permit" })
         deadline = if is_hurried { 90ms } else { 1s }
-        bench.worker.accept(Form { ..plain, deadline, cross_check }, bench.now)
+        bench.accept(Form { ..plain, deadline, cross_check })
         continue
       }
       :end_call(place, ending) => if not bench.calls.is_empty() {
@@ -87,7 +88,7 @@ test "however calls overlap and end, each takes everyone who's in line for its k
 // ## Forms in line at a registry that's down
 
 test "a form that stays in line through an outage is told of the latest fault" {
-  var bench = Bench.new(Limits { ..roomy, max_batch: 1, max_concurrent: 1 })
+  var bench = Bench.new(sample_catalog(Limits { ..roomy, max_batch: 1, max_concurrent: 1 }))
   for code in ["10", "11", "12", "13"] { bench.submit(code, "vat_number") }
   (earlier, latest) =
     each((Fault.unavailable, Fault.timed_out), (Fault.timed_out, Fault.unavailable))
@@ -134,10 +135,8 @@ fn Timed.with_busy_registry(limits: Limits, delay: Duration) -> Timed {
 
   lists =
     Lists.of_pairs([("board", ListField { item: "person" }), ("group", ListField { item: "code" })])
-  Timed {
-    bench: Bench { worker: Worker.new(Catalog.new(registries, lists)), now: Clock.monotonic() },
-    delays: List.filled(at_busy.size, delay) + List.filled(at_idle.size, 200ms),
-  }
+  delays = List.filled(at_busy.size, delay) + List.filled(at_idle.size, 200ms)
+  Timed.new(Catalog.new(registries, lists), delays)
 }
 
 fn Errand.form(self, id: Int) -> Form {
@@ -172,14 +171,14 @@ fn own_values(batch: Batch) -> Reply {
 // Sends forms evenly, and returns how many of each second's were filled, rows and all.
 fn Timed.load(edit self, errand: Errand, per_second: Int, seconds: Int) -> List<Int> {
   for id in 0..per_second * seconds {
-    @bench.worker.accept(errand.form(id), @bench.now)
+    @bench.accept(errand.form(id))
     @run(1s / per_second, own_values)
   }
 
   @run(2s, own_values)
-  expect @bench.full_reports.size == per_second * seconds
+  expect @bench.reports.size == per_second * seconds
   var filled = List.filled(seconds, 0)
-  for report in @bench.full_reports {
+  for report in @bench.reports {
     entries = ([report.own] + report.rows.values().flat_map(rows => rows.reports)).flat_map(
       one => one.fields.values()
     )
@@ -235,7 +234,8 @@ test "whatever the forms need next, most of an overloaded registry's answers fil
 
 // A registry that takes one call at a time, and has been seen to take 200 ms.
 fn warmed_up(max_batch: Int = 1) -> Bench {
-  var bench = Bench.with_routes([[Limits { ..idle, max_batch, max_concurrent: 1, batch_wait: 0s }]])
+  var bench =
+    Bench.new(route_catalog([[Limits { ..idle, max_batch, max_concurrent: 1, batch_wait: 0s }]]))
   bench.submit("0", "name")
   expect bench.wait(0s) == ["a0 0"] and bench.wait(200ms) == []
   bench.answer(["name=0"])
@@ -265,12 +265,12 @@ test "forms that seem too late get the room that's left in a batch, the latest d
 }
 
 test "a form that's too late also loses its turn to another lookup's at the same registry" {
-  var bench = Bench.new(Limits { ..roomy, max_batch: 1, max_concurrent: 1 })
+  var bench = Bench.new(sample_catalog(Limits { ..roomy, max_batch: 1, max_concurrent: 1 }))
   bench.submit("10", "vat_number")
   expect bench.wait(0s) == ["vat 10"] and bench.wait(200ms) == []
   bench.answer(["vat_number=EE10"])
   bench.submit("11", "vat_number", 100ms)
-  bench.worker.accept(sample_form("code=12 year=2026", "turnover"), bench.now)
+  bench.accept(sample_form("code=12 year=2026", "turnover"))
   expect bench.wait(0s) == ["turnover 12"]
 }
 
@@ -282,7 +282,7 @@ test "however late its forms seem, a registry with room never leaves one in line
   limits = Limits { ..idle, max_concurrent: 1000, batch_wait: 0s }
   var timed = Timed.with_busy_registry(limits, 300ms * slowness)
   for id in 0..per_second * 3 {
-    timed.bench.worker.accept(errand.form(id), timed.bench.now)
+    timed.bench.accept(errand.form(id))
     timed.run(1s / per_second, own_values)
     expect timed.bench.worker.lines[..2].all(line => line.tickets.is_empty())
   }
@@ -297,15 +297,12 @@ test "the largest limits and a nameless item don't upset the forecast" {
   limits = Limits { max_batch: most, max_concurrent: most, max_calls: most }
   lists = Lists.of_pairs([("board", ListField { item: "" })])
   only = Catalog.new([catalog.Registry { name: "r", limits, services }], lists)
-  var timed = Timed {
-    bench: Bench { worker: Worker.new(only), now: Clock.monotonic() },
-    delays: [200ms, 200ms],
-  }
+  var timed = Timed.new(only, [200ms, 200ms])
 
   var form = sample_form("code=1", "name board")
   form.each["board"] = ["name"]
   for _ in 0..2 {
-    timed.bench.worker.accept(form, timed.bench.now)
+    timed.bench.accept(form)
     timed.run(1s, own_values)
   }
 

@@ -1,3 +1,4 @@
+import ./bench { Bench, Ending, Timed, reply_to, result_of }
 import ./catalog { Limits, ListField, Lists }
 import ./dossier { Answer }
 import ./facts { Key, Value }
@@ -5,44 +6,40 @@ import ./output
 import ./report { Report }
 import ./samples { list_catalog, roomy, sample_form, text_of }
 
-fn Bench.with_lists(limits: Limits = roomy) -> Bench {
-  Bench { worker: Worker.new(list_catalog(limits)), now: Clock.monotonic() }
-}
-
 // A form that wants these fields, and the name of each board member.
 fn board_form(known: Str, wanted: Str = "board") -> Form {
   Form { ..sample_form(known, wanted), each: Map.of_pairs([("board", ["name"])]) }
 }
 
 fn Bench.submit_board(edit self, known: Str, wanted: Str = "board") {
-  @worker.accept(board_form(known, wanted), @now)
+  @accept(board_form(known, wanted))
 }
 
 // The names in each report's rows, or why there are none.
 fn Bench.boards(self) -> List<Text> {
-  @full_reports.map(report => report.rows["board"].reports.map(result_of).join(" "))
+  @reports.map(report => report.rows["board"].reports.map(result_of).join(" "))
 }
 
 test "rows share calls with other rows and forms, and equal keys go once" {
-  var bench = Bench.with_lists(Limits { ..roomy, max_batch: 3 })
+  var bench = Bench.new(list_catalog(Limits { ..roomy, max_batch: 3 }))
   bench.submit_board("code=10")
   bench.submit_board("code=11")
   expect bench.wait(20ms) == ["company 10 11"]
   bench.answer(["name=Kask board=[P2,P1]", "name=Tamm board=[P1,P3,P4,P5]"])
-  bench.worker.accept(sample_form("person=P4", "name"), bench.now)
+  bench.accept(sample_form("person=P4", "name"))
   expect bench.wait(20ms) == ["person P2 P1 P3", "person P4"]
   bench.answer(["name=Mari", "name=Jaan", "name=Liis"])
   expect bench.wait(0s) == [] and bench.boards() == ["Mari Jaan"]
   bench.answer(["name=Peeter"])
   expect bench.wait(0s) == [] and bench.worker.is_idle()
 
-  expect result_of(bench.reports[1]) == "Peeter"
-  rows = bench.full_reports[2].rows["board"]
+  expect result_of(bench.reports[1].own) == "Peeter"
+  rows = bench.reports[2].rows["board"]
   expect rows.reports.map(result_of) == ["Jaan", "Liis", "Peeter"] and rows.left_out == 1
 }
 
 test "rows start as soon as their list has a value, and the report waits for the form too" {
-  var bench = Bench.with_lists()
+  var bench = Bench.new(list_catalog())
   bench.submit_board("code=10 board=[P1]", "name board")
   expect bench.wait(20ms) == ["company 10", "person P1"]
   bench.calls.reverse()
@@ -53,7 +50,7 @@ test "rows start as soon as their list has a value, and the report waits for the
 }
 
 test "a row has its form's half time and deadline, however late it's opened" {
-  var bench = Bench.with_lists()
+  var bench = Bench.new(list_catalog())
   bench.submit_board("code=10")
   expect bench.wait(20ms) == ["company 10"] and bench.wait(3980ms) == []
   bench.answer(["board=[P1,P2]"])
@@ -66,7 +63,7 @@ test "a row has its form's half time and deadline, however late it's opened" {
 }
 
 test "a row that's opened after half time follows every route at once" {
-  var bench = Bench.with_lists()
+  var bench = Bench.new(list_catalog())
   bench.submit_board("code=10")
   expect bench.wait(20ms) == ["company 10"] and bench.wait(6s) == []
   bench.answer(["board=[P1]"])
@@ -76,27 +73,23 @@ test "a row that's opened after half time follows every route at once" {
 }
 
 test "a list that comes just before a signal or the deadline still gets its rows" {
-  var bench = Bench.with_lists()
+  var bench = Bench.new(list_catalog())
   bench.submit_board("code=10")
   expect bench.wait(20ms) == ["company 10"]
   is_signal = each(true, false)
   if not is_signal { bench.now = bench.now + 10s }
   bench.answer(["board=[P1,P2]"])
-  if is_signal {
-    bench.full_reports = bench.worker.cut_short().values()
-  } else {
-    _ = bench.wait(0s)
-  }
+  if is_signal { bench.reports = bench.worker.cut_short().values() } else { _ = bench.wait(0s) }
 
   expect bench.boards() == ["timed_out timed_out"] and bench.worker.is_idle()
 }
 
 test "at a signal, forms are reported one at a time, each with all its rows" {
-  var bench = Bench.with_lists()
+  var bench = Bench.new(list_catalog())
   for board in ["P1,P2", "P3"] { bench.submit_board("board=[{board}]") }
   for boards in ["timed_out timed_out", "timed_out"] {
     expect not bench.worker.is_idle()
-    bench.full_reports = bench.worker.cut_short().values()
+    bench.reports = bench.worker.cut_short().values()
     expect bench.boards() == [boards]
   }
 
@@ -104,57 +97,54 @@ test "at a signal, forms are reported one at a time, each with all its rows" {
 }
 
 test "a row that's done still hears a disagreement that comes before the report" {
-  var bench = Bench.with_lists(Limits { ..roomy, max_batch: 1 })
+  var bench = Bench.new(list_catalog(Limits { ..roomy, max_batch: 1 }))
   bench.submit_board("board=[P1,P2]")
   expect bench.wait(0s) == ["person P1", "person P2"] and bench.wait(5s) == ["card P1", "card P2"]
   bench.calls.swap(1, 2)
   for record in ["name=Mari", "name=Maria", "name=Jaan"] { bench.answer([record]) }
   expect bench.wait(0s) == [] and bench.boards() == ["Mari Jaan"]
-  expect bench.full_reports[0].rows["board"].reports.map(row => row.disagreements.size) == [1, 0]
-  expect bench.reports[0].disagreements.is_empty()
-    and bench.reports[0].fields["board"] is :filled(_)
+  expect bench.reports[0].rows["board"].reports.map(row => row.disagreements.size) == [1, 0]
+  expect bench.reports[0].own.disagreements.is_empty()
+    and bench.reports[0].own.fields["board"] is :filled(_)
 }
 
 test "only the value that's shown of a disputed list gets rows" {
-  var bench = Bench.with_lists()
-  bench.worker.accept(
-    Form { ..board_form("code=10 vat_number=EE10"), cross_check: true },
-    bench.now,
-  )
+  var bench = Bench.new(list_catalog())
+  bench.accept(Form { ..board_form("code=10 vat_number=EE10"), cross_check: true })
   expect bench.wait(20ms) == ["company 10", "payer EE10"]
   bench.answer(["board=[P1]"])
   bench.answer(["board=[P2,P1]"])
   expect bench.wait(20ms) == ["person P1", "card P1"]
   for _ in 0..2 { bench.answer(["name=Mari"]) }
-  expect bench.wait(0s) == [] and bench.reports[0].fields["board"] is :disputed(_)
-  expect bench.full_reports[0].rows["board"].reports.map(row => row.fields["name"] is :filled(_))
+  expect bench.wait(0s) == [] and bench.reports[0].own.fields["board"] is :disputed(_)
+  expect bench.reports[0].rows["board"].reports.map(row => row.fields["name"] is :filled(_))
     == [true]
 }
 
 test "a row may want a list, but gets no rows for it" {
-  var bench = Bench.with_lists()
+  var bench = Bench.new(list_catalog())
   var form = board_form("board=[] subsidiaries=[11]", "board subsidiaries")
   form.each["subsidiaries"] = ["board"]
-  bench.worker.accept(form, bench.now)
+  bench.accept(form)
   expect bench.wait(20ms) == ["company 11"]
   bench.answer(["board=[P1]"])
   expect bench.wait(0s) == [] and bench.boards() == [""]
-  row = bench.full_reports[0].rows["subsidiaries"].reports[0]
+  row = bench.reports[0].rows["subsidiaries"].reports[0]
   expect row.fields["board"] is :filled(source) and source.value == :list(["P1"])
 }
 
 test "a row doesn't look up a `with` field that it found, except along with its item" {
-  var bench = Bench.with_lists()
+  var bench = Bench.new(list_catalog())
   var form = Form { ..board_form("board=[P1]"), cross_check: each(false, true) }
   form.each["board"] = ["name", "role", "board"]
-  bench.worker.accept(form, bench.now)
+  bench.accept(form)
   expect bench.wait(20ms).sorted() == ["card P1", "person P1"]
   for _ in 0..2 { bench.answer(["code=10"]) }
   expect bench.wait(20ms) == ["role 10"]
   bench.answer(["role=chair"])
   expect bench.wait(0s) == [] and bench.worker.is_idle()
 
-  member = bench.full_reports[0].rows["board"].reports[0]
+  member = bench.reports[0].rows["board"].reports[0]
   expect member.fields["name"] == :missing(:no_record) and member.fields["role"] is :filled(_)
   expect member.fields["board"] == :missing(:no_route)
 }
@@ -262,7 +252,7 @@ test "however calls overlap and end, each item gets its own row, in one report t
   steps: Steps,
 ) {
   var bench =
-    Bench.with_lists(Limits { max_batch: 2, max_concurrent: 2, max_calls: 3, period: 100ms })
+    Bench.new(list_catalog(Limits { max_batch: 2, max_concurrent: 2, max_calls: 3, period: 100ms }))
   var forms = List<Form>(), deadlines = List<MonotonicTime>()
   for step in steps + List.filled(10, Step.pause(true)) {
     var time = 20ms
@@ -278,7 +268,7 @@ test "however calls overlap and end, each item gets its own row, in one report t
 
         forms.push(form)
         deadlines.push(bench.now + form.deadline)
-        bench.worker.accept(form, bench.now)
+        bench.accept(form)
       }
       :end_call(place, ending) => if not bench.calls.is_empty() {
         call = bench.calls.remove(Int(place) % bench.calls.size)
@@ -293,7 +283,7 @@ test "however calls overlap and end, each item gets its own row, in one report t
     }
 
     for at, form in forms {
-      count = bench.reports.count(report => report.id == form.id)
+      count = bench.reports.count(report => report.own.id == form.id)
       expect count == 1 or (count == 0 and bench.now < deadlines[at])
     }
   }
@@ -301,7 +291,7 @@ test "however calls overlap and end, each item gets its own row, in one report t
   expect bench.worker.is_idle()
     and bench.worker.families.is_empty()
     and bench.reports.size == forms.size
-  for report in bench.full_reports {
+  for report in bench.reports {
     check_rows(forms[report.own.id.to_int() else panic("it is a position")], report)
   }
 }
@@ -321,7 +311,7 @@ fn reply_with_amounts(batch: Batch, ending: Ending) -> Reply {
 
 // Returns the calls that start after each step, and the reports.
 fn play_crowd(steps: [Step], asks_sums: Bool) -> (List<List<Text>>, List<FullReport>) {
-  var bench = Bench.with_lists(Limits { max_batch: 4, max_concurrent: 2, max_calls: 1000 })
+  var bench = Bench.new(list_catalog(Limits { max_batch: 4, max_concurrent: 2, max_calls: 1000 }))
   asked = Map<Text, List<Text>>.of_pairs([("years", ["turnover"]), ("board", ["role"])])
   var calls = List<List<Text>>()
   for step in steps + List.filled(10, Step.pause(true)) {
@@ -337,7 +327,7 @@ fn play_crowd(steps: [Step], asks_sums: Bool) -> (List<List<Text>>, List<FullRep
           sum: if asks_sums { asked } else { Map() },
         }
 
-        bench.worker.accept(form, bench.now)
+        bench.accept(form)
       }
       :end_call(place, ending) => if not bench.calls.is_empty() {
         call = bench.calls.remove(Int(place) % bench.calls.size)
@@ -349,7 +339,7 @@ fn play_crowd(steps: [Step], asks_sums: Bool) -> (List<List<Text>>, List<FullRep
     calls.push(bench.wait(if step is :pause(true) { 100ms } else { 20ms }))
   }
 
-  (calls, bench.full_reports)
+  (calls, bench.reports)
 }
 
 test "however calls overlap and end, asking for sums changes no call and no other answer" (
@@ -414,7 +404,7 @@ test "a sum that's short of a year doesn't look confirmed" {
     (Ending.answered, 300ms, `{"status":"disputed","value":"100.00"}`),
     (Ending.answered, 0s, `{"status":"disputed","value":"600.00"}`),
   )
-  var timed = Timed.new(
+  var timed = Timed.of_lookups(
     [
       ("tax", "code year", "return_id", delay),
       ("archive", "code year", "return_id", 150ms),
@@ -425,9 +415,9 @@ test "a sum that's short of a year doesn't look confirmed" {
   asked = Map<Text, List<Text>>.of_pairs([("years", ["turnover"])])
   plain = sample_form("code=1 years=[2024,2025]", "years")
   form = Form { ..plain, each: asked, sum: asked, cross_check: true, deadline: 2s }
-  timed.bench.worker.accept(form, timed.bench.now)
+  timed.bench.accept(form)
   timed.run(2s, batch => filings(batch, trouble))
-  expect output.encode(timed.bench.full_reports[0]).contains(`"sums":{"turnover":` + sum + "}")
+  expect output.encode(timed.bench.reports[0]).contains(`"sums":{"turnover":` + sum + "}")
 }
 
 type Word = truth | falsehood | silence
@@ -479,14 +469,14 @@ test "a total shows every doubt on the way to its field and no other, whatever a
   }
 
   lists = Lists.of_pairs([("years", ListField { item: "year", shares: ["code"] })])
-  var timed = Timed.new(lookups, lists)
+  var timed = Timed.of_lookups(lookups, lists)
   var form = Form { ..sample_form("code=1 vat=1 years=[2024,2025]", "code years"), cross_check }
   form.each["years"] = ["turnover", "staff"]
   form.sum["years"] = ["turnover"]
-  timed.bench.worker.accept(form, timed.bench.now)
+  timed.bench.accept(form)
   timed.run(10s, testimony)
 
-  report = timed.bench.full_reports[0]
+  report = timed.bench.reports[0]
   rows = report.rows["years"]
   :total(total) = (rows.sums else panic("it was asked"))["turnover"] else return
   shown = [report.own] + rows.reports
