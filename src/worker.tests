@@ -1,6 +1,7 @@
 import json { Json }
 import ./bench { Bench, Ending, Timed, reply_to, result_of }
 import ./catalog { Limits, ListField, Lists }
+import ./crowds { Crowd, Steps }
 import ./dossier { Answer }
 import ./facts { Key, Value }
 import ./output
@@ -355,15 +356,6 @@ test "in any catalog, a cross-checked field names each silence that could hide a
 
 // ## Generated crowds, whose calls end in any order
 
-type Code = Int where 0 <= it <= 2
-
-type Step =
-  | arrive(code: Code, is_grant: Bool, is_hurried: Bool, cross_check: Bool)
-  | end_call(place: u8, Ending)
-  | pause(is_long: Bool)
-
-type Steps = List<Step> where it.size <= 40
-
 // Each key goes with the purposes of the forms in the call that have that key, and no others.
 fn check_call(call: Call, forms: [Form]) {
   var asked = Map<Value, List<Text>>()
@@ -386,61 +378,15 @@ fn check_blame(report: Report, down: Set<Text>) {
 test "however calls overlap and end, each form gets one report, on time and all its own" (
   steps: Steps,
 ) {
-  var bench = Bench.new(sample_catalog(Limits {
-    max_batch: 2,
-    max_concurrent: 2,
-    max_calls: 3,
-    period: 100ms,
-  }))
+  limits = Limits { max_batch: 2, max_concurrent: 2, max_calls: 3, period: 100ms }
+  var crowd = Crowd.new(sample_catalog(limits), hurried_deadline: 50ms, arrival_gap: 0s)
+  crowd.play(steps, code => sample_form("code={code}", "address"), reply_to, (so_far, news) => {
+    for report in news.reports { check_blame(report.own, so_far.down) }
+    for call in so_far.bench.calls { check_call(call, so_far.forms) }
+  })
 
-  var forms = List<Form>(), deadlines = List<MonotonicTime>()
-  var down = Set<Text>()  // the registries whose latest call failed
-  for step in steps + List.filled(10, Step.pause(true)) {
-    var time = 0s
-    reported = bench.reports.size
-    match step {
-      :arrive(code, is_grant, is_hurried, cross_check) => {
-        plain = sample_form("code={code}", "address", if is_grant { "grant" } else { "permit" })
-        form = Form {
-          ..plain,
-          id: "{forms.size}",
-          deadline: if is_hurried { 50ms } else { 1s },
-          cross_check,
-        }
-
-        forms.push(form)
-        deadlines.push(bench.now + form.deadline)
-        bench.accept(form)
-      }
-      :end_call(place, ending) => {
-        if not bench.calls.is_empty() {
-          call = bench.calls.remove(Int(place) % bench.calls.size)
-          bench.worker.finish_call(call, reply_to(call.batch, ending), bench.now)
-          name = call.batch.lookup.source.cut('/').0
-          if ending is :down | :failed { down.add(name) } else { down.swap_remove(name) }
-        }
-
-        time = 20ms
-      }
-      :pause(is_long) => time = if is_long { 100ms } else { 20ms }
-    }
-
-    _ = bench.wait(time)
-    for report in bench.reports[reported..] { check_blame(report.own, down) }
-    for call in bench.calls { check_call(call, forms) }
-    for id in 0..3 {
-      expect bench.calls.count(call => call.batch.lookup.registry == id) <= 2
-    }
-
-    for at, form in forms {
-      count = bench.reports.count(report => report.own.id == form.id)
-      expect count == 1 or (count == 0 and bench.now < deadlines[at])
-    }
-  }
-
-  expect bench.worker.is_idle() and bench.reports.size == forms.size
-  for report in bench.reports.map(full => full.own) {
-    form = forms.first_where(form => form.id == report.id) else panic("the report is for no form")
+  for full in crowd.bench.reports {
+    (form, report) = (crowd.form_of(full), full.own)
     expect report.disagreements.is_empty()
     match report.fields["address"] {
       :filled(source) =>

@@ -1,5 +1,6 @@
 import ./bench { Bench, Timed, reply_to, result_of }
 import ./catalog { Limits, ListField, Lists }
+import ./crowds { Crowd, Steps }
 import ./dossier { Answer }
 import ./samples { roomy, route_catalog, sample_catalog, sample_form, text_of }
 
@@ -63,26 +64,10 @@ test "however calls overlap and end, each takes everyone who's in line for its k
   steps: Steps,
 ) {
   limits = Limits { max_batch: each(1, 2), max_concurrent: 1, max_calls: 3, period: 100ms }
-  var bench = Bench.new(sample_catalog(limits))
-  for step in steps {
-    match step {
-      :arrive(code, is_grant, is_hurried, cross_check) => {
-        plain = sample_form("code={code}", "address", if is_grant { "grant" } else { "permit" })
-        deadline = if is_hurried { 90ms } else { 1s }
-        bench.accept(Form { ..plain, deadline, cross_check })
-        continue
-      }
-      :end_call(place, ending) => if not bench.calls.is_empty() {
-        call = bench.calls.remove(Int(place) % bench.calls.size)
-        bench.worker.finish_call(call, reply_to(call.batch, ending), bench.now)
-      }
-      :pause(_) => {}
-    }
-
-    under_way = bench.calls.size
-    _ = bench.wait(if step is :pause(true) { 100ms } else { 20ms })
-    bench.check_nobody_is_left(bench.calls[under_way..])
-  }
+  var crowd = Crowd.new(sample_catalog(limits), arrival_gap: none)
+  crowd.play(steps, code => sample_form("code={code}", "address"), reply_to, (so_far, news) => {
+    so_far.bench.check_nobody_is_left(news.calls)
+  })
 }
 
 // ## Forms in line at a registry that's down

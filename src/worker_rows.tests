@@ -1,5 +1,6 @@
 import ./bench { Bench, Ending, Timed, reply_to, result_of }
 import ./catalog { Limits, ListField, Lists }
+import ./crowds { Crowd, Steps }
 import ./dossier { Answer }
 import ./facts { Key, Value }
 import ./output
@@ -251,49 +252,16 @@ fn check_rows(form: Form, report: FullReport) {
 test "however calls overlap and end, each item gets its own row, in one report that's on time" (
   steps: Steps,
 ) {
-  var bench =
-    Bench.new(list_catalog(Limits { max_batch: 2, max_concurrent: 2, max_calls: 3, period: 100ms }))
-  var forms = List<Form>(), deadlines = List<MonotonicTime>()
-  for step in steps + List.filled(10, Step.pause(true)) {
-    var time = 20ms
-    match step {
-      :arrive(code, is_grant, is_hurried, cross_check) => {
-        form = Form {
-          ..board_form("code={code}", "name board"),
-          id: "{forms.size}",
-          purpose: if is_grant { "grant" } else { "permit" },
-          deadline: if is_hurried { 90ms } else { 1s },
-          cross_check,
-        }
-
-        forms.push(form)
-        deadlines.push(bench.now + form.deadline)
-        bench.accept(form)
-      }
-      :end_call(place, ending) => if not bench.calls.is_empty() {
-        call = bench.calls.remove(Int(place) % bench.calls.size)
-        bench.worker.finish_call(call, reply_with_boards(call.batch, ending), bench.now)
-      }
-      :pause(is_long) => if is_long { time = 100ms }
-    }
-
-    _ = bench.wait(time)
-    for id in 0..4 {
-      expect bench.calls.count(call => call.batch.lookup.registry == id) <= 2
-    }
-
-    for at, form in forms {
-      count = bench.reports.count(report => report.own.id == form.id)
-      expect count == 1 or (count == 0 and bench.now < deadlines[at])
-    }
-  }
-
-  expect bench.worker.is_idle()
-    and bench.worker.families.is_empty()
-    and bench.reports.size == forms.size
-  for report in bench.reports {
-    check_rows(forms[report.own.id.to_int() else panic("it is a position")], report)
-  }
+  limits = Limits { max_batch: 2, max_concurrent: 2, max_calls: 3, period: 100ms }
+  var crowd = Crowd.new(list_catalog(limits))
+  crowd.play(
+    steps,
+    code => board_form("code={code}", "name board"),
+    reply_with_boards,
+    (_, _) => {},
+  )
+  expect crowd.bench.worker.families.is_empty()
+  for report in crowd.bench.reports { check_rows(crowd.form_of(report), report) }
 }
 
 // ## Sums in generated crowds
@@ -309,55 +277,40 @@ fn reply_with_amounts(batch: Batch, ending: Ending) -> Reply {
   }))
 }
 
-// Returns the calls that start after each step, and the reports.
-fn play_crowd(steps: [Step], asks_sums: Bool) -> (List<List<Text>>, List<FullReport>) {
-  var bench = Bench.new(list_catalog(Limits { max_batch: 4, max_concurrent: 2, max_calls: 1000 }))
+fn crowd_with_amounts(steps: Steps, asks_sums: Bool) -> Crowd {
+  var crowd = Crowd.new(list_catalog(Limits { max_batch: 4, max_concurrent: 2, max_calls: 1000 }))
+  crowd.play(steps, code => form_with_lists(code, asks_sums), reply_with_amounts, (_, _) => {})
+  crowd
+}
+
+fn form_with_lists(code: Int, asks_sums: Bool) -> Form {
   asked = Map<Text, List<Text>>.of_pairs([("years", ["turnover"]), ("board", ["role"])])
-  var calls = List<List<Text>>()
-  for step in steps + List.filled(10, Step.pause(true)) {
-    match step {
-      :arrive(code, is_grant, is_hurried, cross_check) => {
-        form = Form {
-          ..sample_form("code={code} years=[01,00,02] board=[40,00]", "years board"),
-          id: "{code}",
-          purpose: if is_grant { "grant" } else { "permit" },
-          deadline: if is_hurried { 90ms } else { 1s },
-          cross_check,
-          each: asked,
-          sum: if asks_sums { asked } else { Map() },
-        }
-
-        bench.accept(form)
-      }
-      :end_call(place, ending) => if not bench.calls.is_empty() {
-        call = bench.calls.remove(Int(place) % bench.calls.size)
-        bench.worker.finish_call(call, reply_with_amounts(call.batch, ending), bench.now)
-      }
-      :pause(_) => {}
-    }
-
-    calls.push(bench.wait(if step is :pause(true) { 100ms } else { 20ms }))
+  Form {
+    ..sample_form("code={code} years=[01,00,02] board=[40,00]", "years board"),
+    each: asked,
+    sum: if asks_sums { asked } else { Map() },
   }
-
-  (calls, bench.reports)
 }
 
 test "however calls overlap and end, asking for sums changes no call and no other answer" (
   steps: Steps,
 ) {
-  var (calls, reports) = play_crowd(steps, asks_sums: true)
+  summed = crowd_with_amounts(steps, asks_sums: true)
+  var reports = copy summed.bench.reports
   for edit report in reports {
     for list in ["years", "board"] { report.rows[list].sums = none }
   }
 
-  expect (calls, reports) == play_crowd(steps, asks_sums: false)
+  plain = crowd_with_amounts(steps, asks_sums: false)
+  expect summed.started == plain.started and reports == plain.bench.reports
 }
 
 test "however calls overlap and end, a sum has a value only if it's whole, and then it's its own" (
   steps: Steps,
 ) {
-  for report in play_crowd(steps, asks_sums: true).1 {
-    code = report.own.id.to_int() else panic("it is a code")
+  crowd = crowd_with_amounts(steps, asks_sums: true)
+  for report in crowd.bench.reports {
+    code = text_of(crowd.form_of(report).known["code"]).to_int() else panic("it is a number")
     expected: [(Str, Str, Int)] = [
       ("years", "turnover", 200 * code + 3),
       ("board", "role", 100 * code + 40),
