@@ -6,6 +6,8 @@ import ./form { Form }
 import ./report { FullReport }
 import ./worker { Call }
 
+pub type Few = Int where 1 <= it <= 8
+pub type Headcount = Int where 1 <= it <= 60
 pub type Code = Int where 0 <= it <= 2
 
 pub type Step =

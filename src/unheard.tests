@@ -2,7 +2,7 @@ import server/scenarios
 import ./all_down {
   catalog_json, check, form_json, missing, registry_json, report_json, stated, with_unheard,
 }
-import ./catalog { Limits, Registry }
+import ./catalog { Registry }
 import ./dossier { Answer }
 import ./facts { Value }
 import ./form { Form }

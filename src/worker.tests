@@ -1,9 +1,9 @@
 import json { Json }
 import ./bench { Bench, Ending, Timed, reply_to, result_of }
 import ./catalog { Limits, ListField, Lists }
-import ./crowds { Crowd, Steps }
+import ./crowds { Crowd, Few, Headcount, Steps }
 import ./dossier { Answer }
-import ./facts { Key, Value }
+import ./facts { Value }
 import ./output
 import ./report { Gap, Report }
 import ./samples {
@@ -399,7 +399,6 @@ test "however calls overlap and end, each form gets one report, on time and all 
 
 // ## Generated crowds, with questions that a registry always fails on
 
-type Few = Int where 1 <= it <= 8
 type Trouble = harmless | fails_the_call | stalls_the_call | is_refused
 data Asker { trouble: Trouble, wants_vat: Bool, minutes_to_spare: Few, delay: Few }
 type Askers = List<Asker> where it.size <= 16
@@ -575,7 +574,6 @@ test "a form that a working registry has taken back leaves the backup" {
 data Pace { max_batch: Few, max_calls: Few, has_two_steps: Bool }
 data Rival { pace: Pace, ending: Ending? }
 type Rivals = List<Rival> where it.size <= 3
-type Headcount = Int where 1 <= it <= 60
 
 fn Pace.chain(self) -> List<Limits> {
   limits = Limits { max_batch: @max_batch, max_concurrent: 1, max_calls: @max_calls }
