@@ -1,8 +1,7 @@
 import ./bench { Bench, reply_to, result_of }
 import ./catalog { Limits, ListField, Lists }
-import ./crowds { Crowd, Steps }
-import ./dossier
-import ./samples { roomy, route_catalog, sample_catalog, sample_form }
+import ./crowds { Crowd, Few, Steps }
+import ./samples { roomy, route_catalog, sample_catalog, sample_form, text_of }
 
 // ## Forms with the same key
 
@@ -70,17 +69,116 @@ test "however calls overlap and end, each takes everyone who's in line for its k
   })
 }
 
-// ## Forms in line at a registry that's down
+// ## Batches that are refused or fail
 
-test "a form that stays in line through an outage is told of the latest fault" {
-  var bench = Bench.new(sample_catalog(Limits { ..roomy, max_batch: 1, max_concurrent: 1 }))
-  for code in ["10", "11", "12", "13"] { bench.submit(code, "vat_number") }
-  (earlier, latest) =
-    each((Fault.unavailable, Fault.timed_out), (Fault.timed_out, Fault.unavailable))
-  for fault in [earlier, earlier, latest] {
-    expect bench.wait(1s).size == 1
-    bench.reply(:failed(fault, none))
+test "a refused batch is halved until the bad key is alone" {
+  var bench = Bench.new()
+  for code in ["10", "bad", "12", "13"] { bench.submit(code, "vat_number") }
+  expect bench.wait(20ms) == ["vat 10 bad 12 13"]
+  bench.reply(:refused)
+  expect bench.wait(20ms) == ["vat 10 bad", "vat 12 13"]
+  bench.reply(:refused)
+  bench.answer(["vat_number=EE12", "vat_number=EE13"])
+  expect bench.wait(20ms) == ["vat 10", "vat bad"]
+  bench.answer(["vat_number=EE10"])
+  bench.reply(:refused)
+  expect bench.wait(0s) == [] and bench.results() == ["EE12", "EE13", "EE10", "unavailable"]
+}
+
+test "a batch that fails is halved, and those who came since go first" {
+  var bench = Bench.new(sample_catalog(Limits { ..roomy, max_batch: 4, max_concurrent: 1 }))
+  for code in ["bad", "11", "12", "13"] { bench.submit(code, "vat_number") }
+  expect bench.wait(0s) == ["vat bad 11 12 13"]
+  bench.reply(:failed(:unavailable, none))
+  for code in ["14", "15"] { bench.submit(code, "vat_number") }
+  expect bench.wait(100ms) == ["vat 14 15"]
+  bench.answer(["vat_number=EE14", "vat_number=EE15"])
+  expect bench.wait(0s) == ["vat bad 11"]
+  bench.reply(:failed(:unavailable, none))
+  expect bench.wait(100ms) == ["vat 12 13"]
+}
+
+test "a registry that says it's down keeps getting whole batches" {
+  var bench = Bench.new()
+  for code in ["10", "11"] { bench.submit(code, "vat_number") }
+  for _ in 0..3 {
+    expect bench.wait(2s) == ["vat 10 11"]
+    bench.reply(:down(none))
+  }
+}
+
+test "after a long outage, batches are full again" {
+  var bench = Bench.new(sample_catalog(Limits { ..roomy, max_concurrent: 1 }))
+  for code in 0..100 { bench.submit("{code}", "vat_number", 1h) }
+  for _ in 0..200 {
+    expect bench.wait(2s).size == 1
+    bench.reply(:failed(:timed_out, none))
   }
 
-  expect bench.wait(10s) == [] and bench.results() == List.filled(4, Text(latest.name))
+  for size in [1, 99] {
+    _ = bench.wait(2s)
+    expect bench.calls.map(call => call.batch.queries.size) == [size]
+    bench.reply(reply_to(bench.calls[0].batch, :answered))
+  }
+}
+
+// ## Generated crowds, with questions that a registry always fails on
+
+type Trouble = harmless | fails_the_call | stalls_the_call | is_refused
+data Asker { trouble: Trouble, wants_vat: Bool, minutes_to_spare: Few, delay: Few }
+type Askers = List<Asker> where it.size <= 16
+
+// Ends each call as its keys decide. A key is an asker's position.
+fn Bench.serve(edit self, askers: [Asker], is_vat_broken: Bool) {
+  while @calls.first()?.batch is some(batch) {
+    troubles = batch.queries.map(
+      (key, _) => askers[text_of(key[0].value).to_int() else panic("it is a position")].trouble
+    )
+    @reply(
+      if troubles.has(:fails_the_call) or (is_vat_broken and batch.lookup.name == "vat") {
+        :failed(:unavailable, none)
+      } else if troubles.has(:stalls_the_call) {
+        :failed(:timed_out, none)
+      } else {
+        reply_to(batch, if troubles.has(:is_refused) { :refused } else { :answered })
+      }
+    )
+  }
+}
+
+test "a form that its registry would answer is filled, whatever the other forms ask" (
+  askers: Askers,
+  max_batch: Few,
+  max_calls: Few,
+  is_vat_broken: Bool,
+) {
+  var bench = Bench.new(sample_catalog(Limits { max_batch, max_concurrent: each(1, 2), max_calls }))
+  var harmless = Set<Text>()
+  for at, asker in askers {
+    wanted = if asker.wants_vat { "vat_number" } else { "turnover" }
+    deadline = 10m + 1m * asker.minutes_to_spare
+    form = Form { ..sample_form("code={at} year=2026", wanted), deadline }
+    if asker.trouble is :harmless and not (asker.wants_vat and is_vat_broken) {
+      harmless.add(form.id)
+    }
+
+    bench.accept(form)
+    _ = bench.wait(5ms * (asker.delay - 1))
+    bench.serve(askers, is_vat_broken)
+  }
+
+  // None of them has to wait for a troubled form's deadline.
+  give_up = bench.now + 5m
+  while bench.reports.count(report => harmless.has(report.own.id)) < harmless.size {
+    expect bench.now < give_up
+    bench.serve(askers, is_vat_broken)
+    _ = bench.wait(0s)
+    if bench.calls.is_empty() and bench.worker.next_wake() is some(wake) {
+      _ = bench.wait(wake - bench.now)
+    }
+  }
+
+  for report in bench.reports {
+    expect (report.own.fields.values()[0] is :filled(_)) == harmless.has(report.own.id)
+  }
 }
