@@ -1,12 +1,12 @@
 import json { Json }
 import ./bench { Bench, reply_to }
-import ./catalog { Limits, ListField, Lists }
+import ./catalog { Limits }
 import ./crowds { Crowd, Steps }
-import ./dossier { Answer }
+import ./drawn_catalogs { Conduct, Edge, Edges, Letter, Letters, names, play, with_dissent }
 import ./facts { Value }
 import ./output
 import ./report { Gap, Report }
-import ./samples { fields, roomy, sample_catalog, sample_form }
+import ./samples { roomy, sample_catalog, sample_form }
 
 test "each step of several forms goes in one call" {
   var bench = Bench.new()
@@ -76,16 +76,6 @@ test "a cross-check that the limits held up doesn't look finished" {
 
 // ## Generated catalogs, against a plain model
 
-type Letter = a | b | c | d | e
-type Letters = List<Letter> where 1 <= it.size <= 2
-type Conduct = answers | differs | has_no_record | times_out | refuses
-data Edge { needs: Letters, gives: Letters, is_permitted: Bool, conduct: Conduct }
-type Edges = List<Edge> where it.size <= 12
-
-fn Edge.works(self) -> Bool { @is_permitted and @conduct is :answers | :differs }
-
-fn names(letters: [Letter]) -> Text { Set.of(letters).keys().map(letter => letter.name).join(" ") }
-
 // The letters that can be had from `a` by the edges that count.
 fn closure(edges: [Edge], counts: fn(Edge) -> Bool) -> Set<Letter> {
   var held = Set.of([Letter.a])
@@ -96,45 +86,6 @@ fn closure(edges: [Edge], counts: fn(Edge) -> Bool) -> Set<Letter> {
   }
 
   held
-}
-
-// Runs one form to its end. Each edge is a registry of its own, which always behaves the same way.
-// With `hangs`, a call that times out only does so after the form's deadline.
-fn play(edges: [Edge], take form: Form, hangs: Bool = false) -> Report {
-  play_with_rows(edges, form, hangs).own
-}
-
-// The catalog also has a list of `b`s, whose rows share `a` and `c`.
-fn play_with_rows(edges: [Edge], take form: Form, hangs: Bool = false) -> FullReport {
-  lists = Lists.of_pairs([("list", ListField { item: "b", shares: ["a", "c"] })])
-  var registries = List<catalog.Registry>()
-  for at, edge in edges {
-    purposes = if edge.is_permitted { "grant" } else { "permit" }
-    services = [samples.service("ask", names(edge.needs), names(edge.gives), purposes)]
-    registries.push(catalog.Registry { name: "r{at}", limits: roomy, services })
-  }
-
-  var bench = Bench.new(Catalog.new(registries, lists))
-  bench.accept(form)
-  while bench.reports.is_empty() {
-    while bench.calls.first()?.batch is some(batch) {
-      edge = edges[batch.lookup.registry]
-      expect edge.is_permitted
-      match edge.conduct {
-        :answers => bench.answer(List.filled(batch.queries.size, "a=1 b=1 c=1 d=1 e=1"))
-        :differs => bench.answer(List.filled(batch.queries.size, "a=2 b=2 c=2 d=2 e=2"))
-        :has_no_record =>
-          bench.reply(:answered(Map.of(batch.queries.keys(), key => (key, Answer.no_record))))
-        :times_out if hangs => _ = bench.calls.remove(0)
-        :times_out => bench.reply(:failed(:timed_out, none))
-        :refuses => bench.reply(:refused)
-      }
-    }
-
-    _ = bench.wait((bench.worker.next_wake() else bench.now) - bench.now)
-  }
-
-  bench.reports[0]
 }
 
 test "in any catalog, a field is filled if a permitted route works, or else says why not" (
@@ -227,16 +178,6 @@ data FieldReading { status: Text, unheard: List<Text>? }
 fn read_fields(report: Report) -> Map<Text, FieldReading> {
   (json.try_decode<Reading>(output.encode(FullReport { own: report }))
     else panic("it isn't a report")).fields
-}
-
-fn Edge.is_silent(self) -> Bool { @conduct is :times_out | :refuses }
-
-// The same catalog, but the silent registries at these positions answer, and with other values.
-fn with_dissent(edges: [Edge], speaks: fn(Int) -> Bool) -> List<Edge> {
-  List.filled_by(edges.size, at => {
-    edge = edges[at]
-    if edge.is_silent() and speaks(at) { Edge { ..edge, conduct: :differs } } else { edge }
-  })
 }
 
 test "in any catalog, a cross-checked field names each silence that could hide a dispute" (

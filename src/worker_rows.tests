@@ -2,8 +2,8 @@ import ./bench { Bench, Ending, reply_to, result_of }
 import ./catalog { Limits }
 import ./crowds { Crowd, Steps }
 import ./dossier { Answer }
+import ./drawn_catalogs { Edge, Edges, Letters, names, play, play_with_rows, with_dissent }
 import ./facts { Value }
-import ./report
 import ./samples { list_catalog, roomy, sample_form }
 
 // A form that wants these fields, and the name of each board member.
