@@ -12,7 +12,9 @@ import time
 
 sys.dont_write_bytecode = True
 sys.path.append(str(pathlib.Path(__file__).resolve().parent.parent / "test"))
-import signals
+from flooding import YEARS, form_with_rows, reports_after_sigterm, write_catalog
+
+FLOODS = 12
 
 # What a registry may do with each call. None is to hang until the worker gives up.
 TROUBLES = [[503], [500], [None], [500, 503, 504]]
@@ -39,6 +41,11 @@ class Registries(http.server.BaseHTTPRequestHandler):
 class Server(http.server.ThreadingHTTPServer):
     request_queue_size = 1000
 
+    def handle_error(self, request, client_address):
+        """The worker hangs up when a call times out and when it ends. Any other error is shown."""
+        if not isinstance(sys.exc_info()[1], ConnectionError):
+            super().handle_error(request, client_address)
+
 
 def test_a_flood(draw):
     unused, max_concurrent, rows = draw.choice([0, 10, 50]), draw.choice([1, 10, 300]), draw.choice([1, 10, 100])
@@ -47,11 +54,11 @@ def test_a_flood(draw):
     print(f"{count} forms, {rows=}, {unused=}, {max_concurrent=}, {cross_check=}, {server.trouble}", flush=True)
 
     def form_of(number):
-        known = {"code": str(number), "years": signals.YEARS[:rows]}
-        return {**signals.form_with_rows(number), "known": known, "cross_check": cross_check}
+        known = {"code": str(number), "years": YEARS[:rows]}
+        return {**form_with_rows(number), "known": known, "cross_check": cross_check}
 
-    signals.write_catalog(unused, max_concurrent)
-    for report in signals.reports_after_sigterm(count, form_of, pause=draw.uniform(0, 3)):
+    write_catalog(unused, max_concurrent)
+    for report in reports_after_sigterm(count, form_of, pause=draw.uniform(0, 3)):
         statuses = [row["fields"]["turnover"]["status"] for row in report["fields"]["years"]["rows"]]
         assert len(statuses) == rows and set(statuses) <= {"unavailable", "timed_out"}
 
@@ -62,5 +69,7 @@ os.environ.update(PROGRAM=os.path.abspath(sys.argv[1]), URL=f"http://127.0.0.1:{
 draw = random.Random(sys.argv[2] if len(sys.argv) > 2 else "1")
 with tempfile.TemporaryDirectory() as folder:
     os.chdir(folder)
-    for _ in range(12):
+    for _ in range(FLOODS):
         test_a_flood(draw)
+
+print(f"passed: each form of {FLOODS} floods got its report")
