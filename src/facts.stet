@@ -65,7 +65,13 @@ pub data Chain { given: List<Pair>, steps: List<Finding> }
 
 // The field of each link.
 pub fn Chain.fields(self) -> List<Str> {
-  @given.map(pair => pair.field[..]) + @steps.map(step => step.pair.field[..])
+  claim every pair in @given { result.has(pair.field) }
+  claim every step in @steps { result.has(step.pair.field) }
+
+  var fields = List<Str>()
+  for pair in @given { fields.push(pair.field) }
+  for step in @steps { fields.push(step.pair.field) }
+  fields
 }
 
 pub spec fn is_stated(known: Map<Text, Value>, pair: Pair) -> Bool {

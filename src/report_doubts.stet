@@ -55,10 +55,10 @@ fn Hearing.doubts_about(self, pairs: [Pair]) -> Doubts {
     }
   }
 
-  Doubts {
-    is_disputed: pairs.any(pair => @dossier.contradicts(pair)),
-    unheard: Set.of(unheard.bearing_on(@silences, pairs.map(pair => pair.field[..]))),
-  }
+  is_disputed = pairs.any(pair => @dossier.contradicts(pair))
+  if @silences.is_empty() { return Doubts { is_disputed } }
+  sources = unheard.bearing_on(@silences, pairs.map(pair => pair.field[..]))
+  Doubts { is_disputed, unheard: Set.of(sources) }
 }
 
 // A form's doubts about those of a row's pairs that the row has from the form.
