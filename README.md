@@ -1,11 +1,20 @@
 # prefill
 
-A worker that fills application forms from public registries. It reads forms on standard input,
-plans a chain of lookups for each wanted field, batches matching steps from different forms, keeps
-within each registry's limits, and takes another route when a registry is down. It writes each
-form's report as soon as it's done, or at its deadline with whatever it has.
+prefill is for an Estonian agency that takes applications from businesses, and wants them never to
+retype a fact that the state already holds. It fills in each form from public registries, and says
+where every value came from, so that a caseworker can check it. The registries here are invented.
+
+It's a command, called the worker below, that reads forms on standard input. A form says what the
+applicant has stated, which fields are wanted and for what purpose. A catalog says which registry
+turns which identifiers into which facts. The worker plans a chain of lookups for each wanted field,
+batches matching steps from different forms, keeps within each registry's limits, and takes another
+route when a registry is down. It writes each form's report as soon as it's done, or at its deadline
+with whatever it has.
 
 ## Try it
+
+You need Stet and Python 3. These commands build the worker, start the demo's registries on port
+8700, and fill six forms:
 
     stet build
     python3 demo/registries.py &
@@ -13,8 +22,29 @@ form's report as soon as it's done, or at its deadline with whatever it has.
     tmp/main demo/catalog.json < demo/forms.jsonl
     kill $!
 
-The demo's last two forms ask for each board member's name, and for three years' turnover and its
-sum. To see other routes taken, start `demo/registries.py business`, which has that registry down.
+The first form, `f1`, states only a company's code, and wants its address. No registry gives that
+directly, so the worker asks two in turn. Each report is one line, and this is `f1`'s, spread over
+several:
+
+    {"id":"f1",
+     "fields":{"address":{"status":"filled","value":"Pikk 1, Tallinn","chain":[
+       {"field":"code","value":"10000001","source":"form"},
+       {"field":"address_id","value":"A1","source":"business/company","key":{"code":"10000001"}},
+       {"field":"address","value":"Pikk 1, Tallinn","source":"land/address","key":{"address_id":"A1"}}]}},
+     "disagreements":{},
+     "lookups":{"business/company":"found","land/address":"found"}}
+
+The form `f4` has a code that no registry knows:
+
+    {"id":"f4",
+     "fields":{"name":{"status":"no_record"}},
+     "disagreements":{},
+     "lookups":{"business/company":"no_record","tax/vat":"no_record"}}
+
+Of the others, `f2` wants a field that its purpose doesn't permit, `f3` finds that two registries
+disagree, `f5` gets each board member's name, and `f6` adds up three years' turnover. To see other
+routes taken, start `python3 demo/registries.py business`, which has that registry down. Then `f1`
+gets its address by way of the tax board.
 
 The worker runs until its input ends and every form is answered. It exits with 1 if it rejected a
 line, 2 if it can't read the catalog or the input, and 3 if output was lost. At SIGTERM, SIGHUP or
@@ -168,10 +198,15 @@ another value for such an identifier, each once, in the catalog's order.
 
 ## Rules, and the limits that they set
 
+### Purposes
+
 - **A purpose permits lookups, and not fields.** To keep one field from a purpose, list it under a
   lookup of its own.
 - **A form's purpose and identifiers are taken as stated.** Whatever feeds the worker has to check
   that the applicant may act for that business.
+
+### Load
+
 - **A flood isn't turned away.** Each form is taken as it comes, and its deadline starts. At a busy
   registry, a form that's too late to finish loses its turn to those that can, and gets only the
   room that's left over. Those that the limits can't fit in end as `timed_out`. A flood also makes
@@ -183,6 +218,9 @@ another value for such an identifier, each once, in the catalog's order.
   with 10 unused lookups, and 8.8 s with 50.
 - **A signal waits for the step in hand.** That can take seconds if a registry that was working goes
   down with millions of rows in line, since each of them then looks for another route.
+
+### Registries
+
 - **A call is over when the worker hangs up.** So a registry that goes on working after `timeout_ms`
   can have more than `max_concurrent` calls under way.
 - **A restart forgets the rate.** Limits are for one run of one worker, so a registry can get more
@@ -197,6 +235,9 @@ another value for such an identifier, each once, in the catalog's order.
   one of those forms caused it.
 - **A registry that closes each connection without `Connection: close` looks down,** and many of its
   forms go unfilled.
+
+### Identifiers, rows and sums
+
 - **Only the first value of a disputed identifier is looked up,** since the other may be someone
   else's. That's the applicant's own, or else the first to arrive. So a field can be `no_record`
   though the other value has a record.
@@ -210,104 +251,52 @@ another value for such an identifier, each once, in the catalog's order.
 
 ## What's proved and what's tested
 
-The proofs start from the catalog, the forms and the responses as they were decoded from JSON. They
-don't say how long the worker takes, or that it can't stop on an error.
+`stet prove` checks the proofs, and `stet test --scripts` runs the tests. The proofs start from the
+catalog, the forms and the responses as they were decoded from JSON. They don't say how long the
+worker takes, or that it can't stop on an error.
 
-Only an identifier's first value is looked up. So the proofs allow a field to be `no_record` though
-another source, even one that was slow or down, had an identifier that leads to a record. A row like
-that adds nothing to a sum, but its doubts about the identifier reach the total.
+These are proved. What they say of a form's lookups and fields holds for each of its rows too.
 
-Proved:
-- **The catalog.** Each lookup has just the purposes, fields and batch limit that are listed for it,
-  and none is left out. Each registry is throttled by its own limits. No lookup needs a list, no
-  item or `with` field is one, and no `with` has its item.
-- **Purposes.** A form only waits for, is sent in or learns from a lookup that its purpose permits.
-  A call has just the keys of its own forms, each with just the purposes of the forms that asked for
-  it. Its request has nothing else, and goes once to that lookup's address. The function that sends
-  it is the only way to the network.
-- **No leaks.** A key's answer comes only from items of the response that repeat that very key, and
-  is only dropped if one of them is unreadable or two differ. A reply is paired with its own call.
-  The scheduler gives it to each form of that call that's still open, and to no other. A form takes
-  only the record under its own key, and from that, all the listed fields and no others.
-- **Sources.** A report has an entry for just the wanted fields, and a value for each that the form
-  stated or found. Its chain has no gap or detour, and is made of what that form stated or found.
-- **Disagreements.** A field with a value is `disputed` if and only if a source that was heard gave
-  another value for it or for a link in its chain. Each such link is under `disagreements`, with
-  each source's value. That has just the fields in dispute that are wanted, stated or used as
-  identifiers.
-- **Unheard lookups.** Only a cross-checked field with a value has `unheard`, which is never empty
-  and has only lookups that were tried and not answered. It has each of those that itself gives the
-  field or a link in its chain. Finding those that are further back on a route is only tested.
-- **Lists.** Two lists count as different values only if they have different items.
-- **Missing fields.** Each has the one status that fits, by which lookups could still have led to
-  it. So it's `no_record` only if no permitted chain of lookups that are still unanswered leads to
-  it, and it's `timed_out` if a lookup that's noted as timed out could have given it. A failed call
-  never counts as an answer, and only a 200 has answers.
-- **One report.** The scheduler keeps each form that it accepts until it gives out one report for
-  it, made from what that form learned. It asks to be woken by each deadline, and whenever it runs
-  it reports every form that's due. Each report that it gives out is queued for output, as JSON with
-  the same statuses, values, chains, `unheard`, rows and sums.
-- **Limits.** No batch has too many keys, and each call is counted by its registry's throttle. That
-  never counts more calls than the limits allow, and forgets one only when a whole period has passed
-  since it ended.
-- **Rows.** A row has its form's purpose, `cross_check` and deadline, and starts with just its item
-  and shared values. It's never in a lookup by `with` fields alone, and the first lookup in each of
-  its chains is by its item. What's proved above of a form's lookups and fields holds for each row.
-  The form's own fields are worked out without its rows.
-- **Shared values.** A row's field is also `disputed` if the form's sources dispute a shared value
-  in its chain. In a cross-check, its `unheard` also has each of the form's unheard lookups that
-  itself gives that value. A field with no shared value in its chain gets neither from the form.
-- **Sums.** A list has just the sums that were asked of it, each with the status that the table
-  gives. A value counts as an amount if and only if it has that shape. A total counts each of its
-  own list's rows once, and is exact to the cent, trusting Stet's library to turn an amount's digits
-  into a number. No sum is a total or `no_record` unless every item has a row, with a value or
-  `no_record`.
-- **A total's doubts.** It's `disputed` if and only if its list is, a value that it adds is, or
-  sources disagree about an identifier that a `no_record` row looked up on a route to the field. Its
-  `unheard` has those of its list and its values, and each unanswered lookup of a cross-check that
-  itself gives such an identifier. Any others in it were unanswered for the form or such a row.
-  Those identifiers were all looked up by the row, and include the keys of the lookups that give the
-  field itself. Finding the identifiers and the lookups that are further back is only tested.
+- **Purposes.** A form is only sent in, and only learns from, lookups that the catalog permits for
+  its purpose. A call carries just its own forms' keys and purposes, and nothing else is sent.
+- **No leaks.** A form takes only the record under its own key, and only the fields that the catalog
+  lists. A row starts from just its item and shared values, and never fills its form's own fields.
+- **Sources.** Each value has an unbroken chain of what its own form stated or found.
+- **Disagreements.** A field is `disputed` just when a source that was heard gave another value for
+  a link in its chain, and `disagreements` has each value. For a row, its form's sources count too
+  if the link is a shared value.
+- **Missing fields.** A failed call never counts as an answer. A field is `no_record` only if no
+  permitted chain of unanswered lookups leads to it. Since only an identifier's first value is
+  looked up, a source that was slow or down might still have had another that leads to a record.
+- **Sums.** A sum has the status that the table gives, and a total counts each of its list's rows
+  once. It's exact to the cent, trusting Stet's library to turn digits into a number.
+- **Doubts.** A cross-checked field's `unheard` has only unanswered lookups, and has each of those
+  that itself gives a link in its chain. A total has the doubts of its list and its values, and
+  those about the keys that a `no_record` row used to look up the field itself. Finding the lookups
+  and identifiers that are further back on a route is only tested.
+- **Limits.** No batch has too many keys, and each call is counted by its registry's throttle, which
+  never counts more calls than the limits allow.
+- **One report.** The scheduler gives out one report for each form that it accepts. It asks to be
+  woken by each deadline, and then reports every form that's due. The JSON that's queued for output
+  has the same statuses, values, chains, doubts, rows and sums.
 
-Checked on every call while the worker runs, so that a bug would stop it:
-- A registry's limits have room for each call that's scheduled.
-- A form is still in line when its turn comes, is still open when it's planned again, and is waiting
-  for the reply to each call that it's in.
-- A form and its rows are closed together, and each of the first `max_rows` items has its own row,
-  in order. Given that, it's proved that `rows_left_out` counts all the others.
-- Each amount can be turned into cents.
-- A form has each identifier of a lookup that it waits for or has tried, and none is a list.
+Some rules are checked on every call instead, so that a bug would stop the worker. A call has to fit
+its registry's limits, a reply has to be for forms that are waiting for it, and each of the first
+`max_rows` items has to have its own row. Given that, it's proved that the other items are counted.
 
-Only tested:
-- Decoding JSON, including which answers count as unreadable, the order of a list's items, that a
-  list on a form loses its repeats, and what `each` and `sum` may name. Responses are compared with
-  a model.
-- The order of `sums`, and that asking for one changes nothing else. Generated crowds make the same
-  calls and get the same answers with and without sums.
-- When rows start and end, and their half time. On generated catalogs, a row's report is that of a
-  form of its own, and its `unheard` covers whole routes, its form's too. In generated crowds, each
-  item gets its own row, on time.
-- Whether a lookup that was never answered ends as `timed_out` or `unavailable`. That follows its
-  registry's latest call, so a timeout and then a 503 is `unavailable`.
-- The tasks and queues around the scheduler: that each line is accepted once, each call is made and
-  each reply is handed back once, the scheduler is woken on time, and what's queued gets printed. So
-  "one answer, by its deadline" is proved of the scheduler and tested of the whole program, which
-  runs against fake registries that stall, fail and lose replies. Neither counts the time that the
-  worker itself takes, so a flood of forms can make reports late.
-- That the worker tries hard enough, since one that gave up at once would meet every proof above. On
-  generated catalogs, a field is filled whenever a permitted route works, and a cross-check hears
-  every source. In generated crowds, keys that a registry always fails on don't stop the other
-  forms. Examples cover sharing calls, resting a registry and halving a batch.
-- Who goes in a call. In generated crowds, a call takes everyone who's in line for its keys. Under
-  generated overloads, a registry fills at least 80% of the forms that its limits allow, or 50% if
-  each needs several keys there, and one with room leaves no form in line.
-- When a form takes more routes. On generated routes, forms keep to one until half time if no
-  registry fails, whatever else the answers give. They're filled just after it if any route works,
-  go back after a short outage, and lose no time at the backup to a registry that stays down.
-- The order of `unheard`, and that it covers whole routes. On generated catalogs, a `filled` field
-  stays so when the silent lookups that it doesn't name all give other values.
-- Reading each registry's `url`, and a report's `lookups`.
-- Real sockets, with 50,000 forms and a registry down, with 40,000 rows and a list of 200,000 items,
-  and with a sum of 20,000 of the largest amounts.
-- That reports start within 3 s of SIGTERM and are all written, with 20,000 forms of 100 rows, with
-  50 unused lookups and with a slow reader. `slow/floods.py` tries floods of other shapes.
+These are only tested, by examples and on generated catalogs and crowds of forms:
+
+- JSON is read correctly, including each registry's `url` and which answers are unreadable.
+- The whole program answers each form once and on time while registries stall, fail and lose
+  replies. That doesn't count the time that the worker itself takes, so a flood can make it late.
+- The worker tries hard enough, since one that gave up at once would meet every proof. It fills a
+  field whenever a permitted route works, and a cross-check hears every source.
+- Forms and rows share calls, keep to one route until half time, and go back after an outage.
+- An overloaded registry fills at least 80% of the forms that its limits allow, or 50% if each needs
+  several keys there.
+- Asking for a sum changes nothing else, a report's `lookups` is right, and its parts are in order.
+- A lookup that's never answered is `timed_out` or `unavailable` by its registry's latest call, so a
+  timeout and then a 503 is `unavailable`.
+- The built program copes with 50,000 forms over real sockets, with 40,000 rows, and with a list of
+  200,000 items. With 20,000 open forms of 100 rows, its reports start within 3 s of SIGTERM and are
+  all written. `slow/floods.py` tries floods of other shapes.
