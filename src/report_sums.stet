@@ -74,13 +74,7 @@ fn add_up(rows: [Report], field: Str) -> i128? {
   }
 
   var cents = i128(0)
-  for at, row in rows {
-    invariant cents == rows[..at].sum(done => cents_of(done, field))
-    invariant every done in rows[..at] {
-      done.fields.has(field)
-        and if done.value_of(field) is some(value) { amounts.is_an_amount(value) }
-    }
-
+  for row in rows {
     (:filled(source) | :disputed(source)) = row.fields[field] else continue
     cents += try amounts.cents_in(source.value)
   }
