@@ -30,7 +30,8 @@ several:
      "fields":{"address":{"status":"filled","value":"Pikk 1, Tallinn","chain":[
        {"field":"code","value":"10000001","source":"form"},
        {"field":"address_id","value":"A1","source":"business/company","key":{"code":"10000001"}},
-       {"field":"address","value":"Pikk 1, Tallinn","source":"land/address","key":{"address_id":"A1"}}]}},
+       {"field":"address","value":"Pikk 1, Tallinn","source":"land/address",
+        "key":{"address_id":"A1"}}]}},
      "disagreements":{},
      "lookups":{"business/company":"found","land/address":"found"}}
 
@@ -261,7 +262,7 @@ These are proved. What they say of a form's lookups and fields holds for each of
   its purpose. A call carries just its own forms' keys and purposes, and nothing else is sent.
 - **No leaks.** A form takes only the record under its own key, and only the fields that the catalog
   lists. A row starts from just its item and shared values, and never fills its form's own fields.
-- **Sources.** Each value has an unbroken chain of what its own form stated or found.
+- **Sources.** Each field's value has an unbroken chain of what its own form stated or found.
 - **Disagreements.** A field is `disputed` just when a source that was heard gave another value for
   a link in its chain, and `disagreements` has each value. For a row, its form's sources count too
   if the link is a shared value.
@@ -284,7 +285,7 @@ Some rules are checked on every call instead, so that a bug would stop the worke
 its registry's limits, a reply has to be for forms that are waiting for it, and each of the first
 `max_rows` items has to have its own row. Given that, it's proved that the other items are counted.
 
-These are only tested, by examples and on generated catalogs and crowds of forms:
+These are only tested, by examples or on generated catalogs and crowds of forms:
 
 - JSON is read correctly, including each registry's `url` and which answers are unreadable.
 - The whole program answers each form once and on time while registries stall, fail and lose
